@@ -1,0 +1,80 @@
+// An outing: a ride to a viewing spot, a stay there, and the same trails home.
+import ./cold { Celsius, Limits }
+import ./shelter { is_acceptable, reaches_hut }
+import ./terrain { Minutes, Terrain }
+
+// What a guide asks for.
+pub data Tour { start: Size, departs_at: Moment, minutes: Minutes, celsius: Celsius }
+
+pub fn Tour.ends_at(self) -> Moment { @departs_at + @minutes * 1m }
+
+// One trail, ridden in one direction.
+pub data Leg { trail: Size, from: Size, to: Size }
+
+pub data Outing { tour: Tour, spot: Size, way_home: List<Leg>, viewing_minutes: Minutes }
+
+pub fn Outing.way_out(self) -> List<Leg> {
+  claim result.size == @way_home.size
+  claim every at, leg in result {
+    back = @way_home[result.size - 1 - at]
+    leg.trail == back.trail and leg.from == back.to and leg.to == back.from
+  }
+
+  @way_home.reversed().map(leg => Leg { trail: leg.trail, from: leg.to, to: leg.from })
+}
+
+// The minutes that the ride takes in one direction, on `map`.
+pub fn Outing.ride_minutes(self, map: Terrain) -> Int {
+  require every leg in @way_home { leg.trail < map.trails.size }
+  claim result == minutes_along(map, @way_home)
+
+  @way_home.sum(leg => Int(map.trails[leg.trail].minutes))
+}
+
+// The last moment at which the group can leave the spot, and still be home when the tour ends.
+pub fn Outing.turnaround_at(self, map: Terrain) -> Moment {
+  require every leg in @way_home { leg.trail < map.trails.size }
+
+  // A Moment's arithmetic is only exact within 18,000 years of 1970, so this covers half of that.
+  claim if @tour.departs_at.micros().abs() <= 1 << 58 and minutes_along(map, @way_home) <= 1 << 30 {
+    result.micros() - @tour.departs_at.micros()
+      == (@tour.minutes - minutes_along(map, @way_home)) * 1m.micros()
+  }
+
+  @tour.ends_at() - @ride_minutes(map) * 1m
+}
+
+// ## The rules
+// Only claims use these.
+
+pub spec fn minutes_along(map: Terrain, legs: [Leg]) -> Int {
+  legs.sum(leg => if leg.trail < map.trails.size { Int(map.trails[leg.trail].minutes) } else { 0 })
+}
+
+// Whether the legs follow the map's trails from `from` to `to`, with no jumps.
+pub spec fn is_route(map: Terrain, legs: [Leg], from: Int, to: Int) -> Bool {
+  if legs.is_empty() { return from == to }
+  legs[0].from == from
+    and legs[legs.size - 1].to == to
+    and (every at in 1..legs.size { legs[at - 1].to == legs[at].from })
+    and every leg in legs { follows_trail(map, leg) }
+}
+
+spec fn follows_trail(map: Terrain, leg: Leg) -> Bool {
+  trail = map.trails.get(leg.trail) else return false
+  (trail.from == leg.from and trail.to == leg.to) or (trail.from == leg.to and trail.to == leg.from)
+}
+
+// Whether every trail is open, and every point is within the limit of an open hut. The start is
+// named too, since an outing that views from there has no trails.
+pub spec fn stays_near_shelter(map: Terrain, limits: Limits, outing: Outing) -> Bool {
+  limit = limits.at(outing.tour.celsius) else return false
+  reaches_hut(map, outing.tour.start, 60 * limit) and every leg in outing.way_home {
+    leg.trail < map.trails.size and is_acceptable(map, map.trails[leg.trail], limit)
+  }
+}
+
+// Whether the ride out, the viewing and the ride home fit in the tour's length.
+pub spec fn fits_tour(map: Terrain, outing: Outing) -> Bool {
+  2 * minutes_along(map, outing.way_home) + outing.viewing_minutes <= outing.tour.minutes
+}

@@ -1,0 +1,105 @@
+// Searches the acceptable trails for a viewing spot and a way home.
+import ./cold { Limits }
+import ./outing { Leg, Outing, Tour, fits_tour, is_route, minutes_along, stays_near_shelter }
+import ./shelter { Shelter }
+import ./sky { Forecast }
+import ./terrain { Minutes, Ride, Terrain }
+
+pub data Spot { place: Size, forecast: Forecast }
+pub data Offer { outing: Outing, clear_minutes: Minutes }
+pub type Refusal = too_cold | start_too_far_from_hut | no_clear_sky_in_reach
+
+// Offers the spot with the most clear minutes, if it has at least `least_clear_minutes`.
+pub fn plan(
+  shelter: Shelter,
+  limits: Limits,
+  spots: [Spot],
+  tour: Tour,
+  least_clear_minutes: Minutes,
+) -> Offer {
+  require tour.start < shelter.map.places.size
+  require every spot in spots { spot.place < shelter.map.places.size }
+  claim if succeeds { result.outing.tour == tour }
+  claim if succeeds {
+    is_route(shelter.map, result.outing.way_home, result.outing.spot, tour.start)
+  }
+
+  claim if succeeds { stays_near_shelter(shelter.map, limits, result.outing) }
+  claim if succeeds { fits_tour(shelter.map, result.outing) }
+  claim if succeeds {
+    least_clear_minutes <= result.clear_minutes <= result.outing.viewing_minutes
+  }
+
+  map = shelter.map
+  limit = limits.at(tour.celsius) else fail Refusal.too_cold
+  if not shelter.covers_place(tour.start, limit) { fail Refusal.start_too_far_from_hut }
+
+  is_acceptable = List.filled_by(map.trails.size, at => shelter.covers_trail(at, limit))
+  rides = map.quickest_rides([Int(tour.start)], is_acceptable)
+  stay = best_stay(spots, rides, tour) else fail Refusal.no_clear_sky_in_reach
+  if stay.clear_minutes < least_clear_minutes { fail Refusal.no_clear_sky_in_reach }
+
+  way_home = trace_home(map, rides, stay.place, tour.start, is_acceptable)
+  Offer {
+    outing: Outing { tour, spot: stay.place, way_home, viewing_minutes: stay.viewing_minutes },
+    clear_minutes: stay.clear_minutes,
+  }
+}
+
+data Stay { place: Size, viewing_minutes: Minutes, clear_minutes: Int }
+
+// The quickest ride arrives first and leaves last, so no other way to a spot sees more clear sky.
+// A tie goes to the nearer spot, and then to the one that's listed first.
+fn best_stay(spots: [Spot], rides: [Ride?], tour: Tour) -> Stay? {
+  require every spot in spots { spot.place < rides.size }
+  claim if result is some(stay) { is_stay_after_ride(stay, rides, tour) }
+
+  stays = spots.filter_map(spot => stay_at(spot, try rides[spot.place], tour))
+  copy stays.min_by(stay => (-stay.clear_minutes, -stay.viewing_minutes))
+}
+
+// It's none if the ride there and back leaves no time to stay.
+fn stay_at(spot: Spot, ride: Ride, tour: Tour) -> Stay? {
+  viewing_minutes = try Minutes.of(tour.minutes - 2 * ride.minutes)
+  arrives_at = tour.departs_at + ride.minutes * 1m
+  clear_minutes = spot.forecast.clear_minutes(arrives_at, arrives_at + viewing_minutes * 1m)
+  Stay { place: spot.place, viewing_minutes, clear_minutes }
+}
+
+spec fn is_stay_after_ride(stay: Stay, rides: [Ride?], tour: Tour) -> Bool {
+  stay.place < rides.size
+    and rides[stay.place] is some(ride)
+    and 2 * ride.minutes + stay.viewing_minutes == tour.minutes
+    and stay.clear_minutes <= stay.viewing_minutes
+}
+
+// Follows the rides from `spot` back to `home`, which is their one source.
+fn trace_home(
+  map: Terrain,
+  rides: [Ride?],
+  spot: Size,
+  home: Size,
+  is_usable: [Bool],
+) -> List<Leg> {
+  proved require rides.size == map.places.size and is_usable.size == map.trails.size
+  proved require spot < rides.size and rides[spot] is not none
+  proved require every place in 0..rides.size { map.leads_on(rides, place, [Int(home)], is_usable) }
+  claim is_route(map, result, spot, home)
+  claim every leg in result { leg.trail < is_usable.size and is_usable[leg.trail] }
+  claim rides[spot] is some(whole) and minutes_along(map, result) == whole.minutes
+
+  var legs = List<Leg>(), place = spot
+  while rides[place]?.first_trail is some(trail) {
+    invariant place < rides.size and is_route(map, legs, spot, place)
+    invariant every leg in legs { leg.trail < is_usable.size and is_usable[leg.trail] }
+    invariant rides[spot] is some(whole)
+      and rides[place] is some(rest)
+      and minutes_along(map, legs) + rest.minutes == whole.minutes
+
+    to = map.trails[trail].other_end(place)
+    legs.push(Leg { trail, from: place, to })
+    place = to
+  }
+
+  legs
+}
