@@ -1,0 +1,53 @@
+// What has spoiled an outing since it was offered.
+import json { Json }
+import ./cold { Limits }
+import ./outing { Outing, fits_tour, stays_near_shelter }
+import ./shelter { Shelter }
+import ./terrain { Minutes }
+
+pub data OnTrail { trail_id: Int }
+pub data Overrun { minutes: Int }
+
+pub type Warning =
+  | trail_closed(OnTrail)
+  | too_far_from_hut(OnTrail)
+  | start_too_far_from_hut
+  | too_cold
+  | over_time(Overrun)
+
+pub Warning is Json { tag = :member("type") }
+
+// The whole route is judged, since the service doesn't know how far along it the group is.
+pub fn for_outing(shelter: Shelter, limits: Limits, outing: Outing) -> List<Warning> {
+  require outing.tour.start < shelter.map.places.size
+  require every leg in outing.way_home { leg.trail < shelter.map.trails.size }
+  claim result.is_empty()
+    == (stays_near_shelter(shelter.map, limits, outing) and fits_tour(shelter.map, outing))
+
+  // No other trouble hides a closed trail.
+  claim every leg in outing.way_home {
+    trail = shelter.map.trails[leg.trail]
+    trail.is_open or result.has(:trail_closed(OnTrail { trail_id: trail.id }))
+  }
+
+  limit = limits.at(outing.tour.celsius)
+  var warnings = outing.way_home.filter_map(leg => for_trail(shelter, leg.trail, limit))
+  match limit {
+    none => warnings.push(:too_cold)
+    some(minutes) => if not shelter.covers_place(outing.tour.start, minutes) {
+      warnings.push(:start_too_far_from_hut)
+    }
+  }
+
+  overrun = 2 * outing.ride_minutes(shelter.map) + outing.viewing_minutes - outing.tour.minutes
+  if overrun > 0 { warnings.push(:over_time(Overrun { minutes: overrun })) }
+  warnings
+}
+
+// Without a limit only a closure is reported, since the whole outing is then too cold.
+fn for_trail(shelter: Shelter, at: Size, limit: Minutes?) -> Warning? {
+  trail = shelter.map.trails[at]
+  if not trail.is_open { return :trail_closed(OnTrail { trail_id: trail.id }) }
+  if shelter.covers_trail(at, try limit) { return none }
+  :too_far_from_hut(OnTrail { trail_id: trail.id })
+}

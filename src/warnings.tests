@@ -1,0 +1,41 @@
+import ./cold { Band, Celsius }
+import ./outing { Leg, Tour }
+import ./sample_maps { closed, map_of, open }
+import ./terrain { Trail }
+
+const limits = Limits { bands: [Band { down_to_celsius: -20, minutes: 30 }] }
+
+// The outing rides trail 0, from place 0 to place 1, and has 80 minutes for the two rides.
+fn warnings_on(huts: [Int], trails: [Trail], celsius: Celsius = -20) -> List<Warning> {
+  tour = Tour { start: 0, departs_at: Moment.epoch(), minutes: 120, celsius }
+  way_home: List<Leg> = [Leg { trail: 0, from: 1, to: 0 }]
+  planned = Outing { tour, spot: 1, way_home, viewing_minutes: 40 }
+  for_outing(Shelter.new(map_of(huts, trails)), limits, planned)
+}
+
+const ridden = OnTrail { trail_id: 0 }
+
+test "a closure that the outing doesn't depend on gives no warning" {
+  expect warnings_on(huts: [0, 2], [open(0, 1, 40), open(1, 2, 5), closed(0, 2, 5)]).is_empty()
+}
+
+test "a closed trail on the route is named" {
+  expect warnings_on(huts: [0, 1], [closed(0, 1, 40)]) == [:trail_closed(ridden)]
+}
+
+test "a closure off the route spoils it by cutting off a hut" {
+  expect warnings_on(huts: [0, 2], [open(0, 1, 40), closed(1, 2, 5)]) == [:too_far_from_hut(ridden)]
+}
+
+test "a closed hut can leave the start exposed too" {
+  expect warnings_on(huts: [1], [open(0, 1, 40)])
+    == [:too_far_from_hut(ridden), :start_too_far_from_hut]
+}
+
+test "a slower trail costs its delay in both directions" {
+  expect warnings_on(huts: [0, 1], [open(0, 1, 43)]) == [:over_time(Overrun { minutes: 6 })]
+}
+
+test "a closure is still named when it's too cold" {
+  expect warnings_on(huts: [0, 1], [closed(0, 1, 40)], -21) == [:trail_closed(ridden), :too_cold]
+}
