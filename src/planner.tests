@@ -1,7 +1,9 @@
+import random
 import ./cold { Band }
+import ./plain_model { Choice, PlainPlace, PlainTrail, World }
 import ./sample_maps { closed, map_of, open }
 import ./sky { Gap }
-import ./terrain { Trail }
+import ./terrain { Place, Trail }
 
 const limits = Limits {
   bands: [Band { down_to_celsius: -20, minutes: 30 }, Band { down_to_celsius: -30, minutes: 15 }],
@@ -75,4 +77,62 @@ test "viewing from the start needs no trail, but still needs a hut" {
 
 test "nobody goes out below the coldest band" {
   expect offer(huts: [0], [], [clear(0)], Tour { ..two_hours, celsius: -31 }) fails :too_cold
+}
+
+// ## Against the plain model
+
+// Short trails and limits make ties and exact fits common.
+fn random_world(edit rng: random.Rng) -> World {
+  places = List.filled_by(6, _ => {
+    opens = rng.below(30) - 5
+    PlainPlace {
+      has_open_hut: rng.below(5) < 2,
+      gap: if rng.below(3) == 0 { none } else { (opens, opens + 1 + rng.below(30)) },
+    }
+  })
+
+  trails = List.filled_by(rng.below(11), _ => PlainTrail {
+    ends: (rng.below(6), rng.below(6)),
+    minutes: 1 + rng.below(8),
+    is_open: rng.below(5) > 0,
+  })
+
+  World { places, trails, limit: 1 + rng.below(10) }
+}
+
+fn planned_in(world: World, tour: Tour, least: Minutes) -> Choice? {
+  map = Terrain {
+    places: world.places.map(place => Place { id: 0, has_open_hut: place.has_open_hut }),
+    trails: world.trails.map(trail => {
+      Trail { ..open(trail.ends.0, trail.ends.1, trail.minutes), is_open: trail.is_open }
+    }),
+  }
+
+  var spots = List<Spot>()
+  for at, place in world.places {
+    if place.gap is some((from, until)) { spots.push(clear(at, from, until)) }
+  }
+
+  one_band = Limits { bands: [Band { down_to_celsius: tour.celsius, minutes: world.limit }] }
+  found = plan(Shelter.new(map), one_band, spots, tour, least) catch _ { return none }
+  Choice {
+    spot: found.outing.spot,
+    clear_minutes: found.clear_minutes,
+    travel_minutes: 2 * found.outing.ride_minutes(map),
+  }
+}
+
+test "the planner finds the best outing whenever there is one" {
+  var rng = random.new(1), long_rides = 0, refusals = 0
+  for _ in 0..20_000 {
+    world = random_world(edit rng)
+    (tour, least) = (Tour { ..two_hours, minutes: 1 + rng.below(50) }, 1 + rng.below(8))
+    best = world.best_outing(tour.start, tour.minutes, least)
+    expect planned_in(world, tour, least) == best
+    if best is none { refusals += 1 }
+    if best is some(choice) and choice.travel_minutes > 16 { long_rides += 1 }
+  }
+
+  // The worlds have to include both kinds, or agreeing would show little.
+  expect refusals > 500 and long_rides > 50
 }

@@ -1,0 +1,73 @@
+// A slow version of the rules, written from SPEC.md, which calls nothing of the program's. It tries
+// every route, and looks at every half minute of a trail and every minute of a stay.
+
+pub data PlainTrail { ends: (Int, Int), minutes: Int, is_open: Bool }
+
+// A gap's times are minutes after the departure.
+pub data PlainPlace { has_open_hut: Bool, gap: (Int, Int)? }
+
+pub data World { places: List<PlainPlace>, trails: List<PlainTrail>, limit: Int }
+pub data Choice { spot: Int, clear_minutes: Int, travel_minutes: Int }
+
+// The length of each route from `from` to `to` that visits no place twice.
+fn route_lengths(trails: [PlainTrail], from: Int, to: Int) -> List<Int> {
+  if from == to { return [0] }
+  onward = trails.filter(trail => trail.ends.0 != from and trail.ends.1 != from)
+  var lengths = List<Int>()
+  for trail in trails {
+    for (here, next) in [trail.ends, (trail.ends.1, trail.ends.0)] {
+      if here != from or next == from or not trail.is_open { continue }
+      for rest in route_lengths(onward, next, to) { lengths.push(trail.minutes + rest) }
+    }
+  }
+
+  lengths
+}
+
+fn World.rides_to_huts(self, from: Int) -> List<Int> {
+  var lengths = List<Int>()
+  for hut, place in @places {
+    if place.has_open_hut { lengths.append(route_lengths(@trails, from, hut)) }
+  }
+
+  lengths
+}
+
+pub fn World.is_near_hut(self, place: Int) -> Bool {
+  @rides_to_huts(place).any(minutes => minutes <= @limit)
+}
+
+pub fn World.may_ride(self, trail: PlainTrail) -> Bool {
+  (back, onward) = (@rides_to_huts(trail.ends.0), @rides_to_huts(trail.ends.1))
+  for halves in 0..=2 * trail.minutes {
+    can_turn_back = back.any(minutes => halves + 2 * minutes <= 2 * @limit)
+    can_ride_on = onward.any(minutes => 2 * (trail.minutes + minutes) - halves <= 2 * @limit)
+    if not can_turn_back and not can_ride_on { return false }
+  }
+
+  trail.is_open
+}
+
+// The way out and the way home are chosen separately.
+pub fn World.best_outing(self, start: Int, tour_minutes: Int, least_clear: Int) -> Choice? {
+  if not @is_near_hut(start) { return none }
+  allowed = @trails.filter(trail => @may_ride(trail))
+  var choices = List<Choice>()
+  for spot, place in @places {
+    (opens, closes) = place.gap else continue
+    for out in route_lengths(allowed, start, spot) {
+      for home in route_lengths(allowed, spot, start) {
+        var clear_minutes = 0
+        for minute in 0..tour_minutes {
+          if out <= minute < tour_minutes - home and opens <= minute < closes { clear_minutes += 1 }
+        }
+
+        if clear_minutes >= least_clear {
+          choices.push(Choice { spot, clear_minutes, travel_minutes: out + home })
+        }
+      }
+    }
+  }
+
+  copy choices.min_by(choice => (-choice.clear_minutes, choice.travel_minutes, choice.spot))
+}
