@@ -1,15 +1,27 @@
-// Managers add accounts.
+// Managers add accounts, and hand out their tokens.
 import json { Json }
 import sql { Row }
-import server/db { Tx }
+import server/auth
+import server/db { Page, Tx }
 import server/http { Created }
 import server/row
 import server/verbs { Verbs }
 import ./access { Manager, Role }
+import ./inputs { Name, Paging }
 
-pub fn add_routes(edit router: http.Router<Text>) { router.change("POST /accounts", add_account) }
+pub fn add_routes(edit router: http.Router<Text>) {
+  router.read("GET /accounts", list_accounts)
+  router.change("POST /accounts", add_account)
 
-type Name = Text where 1 <= it.char_count() <= 100
+  // A token is never stored, so a retry can't be sent the same one. It gets a new one.
+  router.change("POST /accounts/:id/token", replace_token, key: :ignored)
+}
+
+data Account is Json, Row { id: Int, name: Text, role: Role }
+
+fn list_accounts(manager: Manager, paging: Paging) -> Page<Account> {
+  db.page<Account>(access.accounts(manager).read_only(), "id", paging.page())
+}
 
 data NewAccount is Json { name: Name, role: Role }
 data Added is Json, Row { id: Int }
@@ -19,4 +31,11 @@ fn add_account(manager: Manager, edit tx: Tx, new: NewAccount) -> Created<Added>
     insert into {access.accounts(manager)} (name, role) values ({new.name}, {new.role})
     returning *
     """)))
+}
+
+// The account's last token stops working, so this is also how to shut someone out.
+fn replace_token(manager: Manager, edit tx: Tx, id: Int) -> http.Response {
+  token = auth.new_token()
+  tx.must_change("update {access.accounts(manager)} set token_hash = {token.hash} where id = {id}")
+  http.json_with_token(201, "token", token)
 }

@@ -1,4 +1,5 @@
 // These tests run the real server beside an empty database, on a simulated network and clock.
+import json
 import keys { FakeKeys }
 import server/db { Schema }
 import server/scenarios { TestClient, anonymous, as_user }
@@ -20,6 +21,13 @@ fn with_token(name: Str, token: Str) -> TestClient {
 
 fn manager() -> TestClient { with_token("admin", admin_token) }
 
+fn add_account(name: Str, role: Str) -> TestClient {
+  id = manager()
+    .post("/accounts", json.object().text("name", name).text("role", role).finish())
+    .int_at("id")
+  with_token(name, manager().post("/accounts/{id}/token", "").text_at("token"))
+}
+
 // ## Accounts
 
 test "a manager adds accounts, and a stranger can't" {
@@ -28,5 +36,16 @@ test "a manager adds accounts, and a stranger can't" {
     expect manager().post("/accounts", body).int_at("id") == 2
     expect manager().post("/accounts", `{"name":"Aino","role":"guest"}`).status() == 400
     expect anonymous().post("/accounts", body).status() == 401
+  })
+}
+
+test "only managers hand out tokens, and a new token ends the last one" {
+  with_server(() => {
+    (olli, aino) = (add_account("olli", "manager"), add_account("aino", "guide"))
+    expect olli.get("/accounts").text_at("items.2.role") == "guide"
+    expect aino.post("/accounts/2/token", "").status() == 403
+    expect manager().post("/accounts/9/token", "").status() == 404
+    expect manager().post("/accounts/2/token", "").status() == 201
+    expect olli.get("/accounts").status() == 401
   })
 }
