@@ -7,6 +7,7 @@ import sql { Row }
 import server/auth
 import server/http { Staff }
 import server/tables
+import server/verbs
 
 // ## Callers
 
@@ -16,6 +17,9 @@ pub Role is Json
 pub Role is Row
 
 pub type Manager = Staff<Text>
+
+// A warden or a manager. The number is `Int(Role.warden)`.
+pub type Warden = verbs.HasRole<Text, 1>
 
 // The first migration adds this account, which is a manager.
 const admin_id: Str = "1"
@@ -50,3 +54,10 @@ Accounts is tables.OfMember {
 pub fn accounts(manager: Manager) -> sql.Writable<Accounts, sql.Everyone> {
   Accounts.whole().for_staff(manager)
 }
+
+pub type Places {}
+Places is tables.Shared { name = "place" }
+
+pub fn places() -> sql.Rows<Places> { Places.rows().read_only() }
+pub fn places_to_map(_: Manager) -> sql.Writable<Places, sql.Everyone> { Places.rows() }
+pub fn places_to_report_on(_: Warden) -> sql.Writable<Places, sql.Everyone> { Places.rows() }

@@ -23,5 +23,18 @@ pub Migrations is db.Schema {
         insert into account (name, role) values ('admin', 'manager')
         """,
     ),
+    db.step(
+      "create_place",
+      """
+        create table place (
+          id bigserial primary key,
+          name text not null unique,
+          is_viewing_spot boolean not null,
+          has_hut boolean not null,
+          is_hut_open boolean not null default false,
+          reported_at timestamptz,
+          constraint only_a_hut_is_open check (has_hut or not is_hut_open))
+        """,
+    ),
   ]
 }

@@ -2,7 +2,7 @@
 import json
 import keys { FakeKeys }
 import server/db { Schema }
-import server/scenarios { TestClient, anonymous, as_user }
+import server/scenarios { Reply, TestClient, anonymous, as_user }
 import server/test_db
 
 with scenarios
@@ -47,5 +47,55 @@ test "only managers hand out tokens, and a new token ends the last one" {
     expect manager().post("/accounts/9/token", "").status() == 404
     expect manager().post("/accounts/2/token", "").status() == 201
     expect olli.get("/accounts").status() == 401
+  })
+}
+
+// ## Places
+
+fn place_body(name: Str, has_hut: Bool = false, is_viewing_spot: Bool = false) -> Text {
+  json.object()
+    .put("name", name)
+    .put("has_hut", has_hut)
+    .put("is_viewing_spot", is_viewing_spot)
+    .finish()
+}
+
+fn add_place(name: Str, has_hut: Bool = false, is_viewing_spot: Bool = false) -> Int {
+  manager().post("/places", place_body(name, has_hut, is_viewing_spot)).int_at("id")
+}
+
+fn report_hut(id: Int, is_open: Bool, warden: TestClient = manager()) -> Reply {
+  warden.put("/places/{id}/hut", json.object().put("is_open", is_open).finish())
+}
+
+fn is_first_hut_open() -> Bool {
+  manager().get("/places").json_at("items.0.is_hut_open") == "true"
+}
+
+test "a hut is closed until a warden reports it open" {
+  with_server(() => {
+    (warden, guide) = (add_account("ville", "warden"), add_account("aino", "guide"))
+    (hut, fork) = (add_place("Kota", has_hut: true), add_place("Fork"))
+    expect report_hut(hut, true, guide).status() == 403 and not is_first_hut_open()
+    expect report_hut(hut, true, warden).status() == 204 and is_first_hut_open()
+    expect report_hut(hut, false, warden).status() == 204 and not is_first_hut_open()
+    expect report_hut(fork, true, warden).status() == 404
+    expect warden.post("/places", place_body("Lake")).status() == 403
+    expect manager().post("/places", place_body("Kota")).status() == 409
+  })
+}
+
+test "renaming a place leaves its hut open, and removing the hut closes it" {
+  with_server(() => {
+    hut = add_place("Kota", has_hut: true)
+    _ = report_hut(hut, true)
+    expect manager().put("/places/{hut}", place_body("Laavu", has_hut: true)).status() == 204
+    expect is_first_hut_open() and manager().get("/places").text_at("items.0.name") == "Laavu"
+    for has_hut in [false, true] {
+      expect manager().put("/places/{hut}", place_body("Laavu", has_hut)).status() == 204
+      expect not is_first_hut_open()
+    }
+
+    expect manager().put("/places/{add_place("Fork")}", place_body("Laavu")).status() == 409
   })
 }
