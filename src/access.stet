@@ -61,3 +61,15 @@ Places is tables.Shared { name = "place" }
 pub fn places() -> sql.Rows<Places> { Places.rows().read_only() }
 pub fn places_to_map(_: Manager) -> sql.Writable<Places, sql.Everyone> { Places.rows() }
 pub fn places_to_report_on(_: Warden) -> sql.Writable<Places, sql.Everyone> { Places.rows() }
+
+// A saved route is a list of trails, so a trail's ends never change.
+pub type Trails {}
+
+Trails is tables.Shared {
+  name = "trail"
+  fixed = ["from_id", "to_id"]
+}
+
+pub fn trails() -> sql.Rows<Trails> { Trails.rows().read_only() }
+pub fn trails_to_map(_: Manager) -> sql.Writable<Trails, sql.Everyone> { Trails.rows() }
+pub fn trails_to_report_on(_: Warden) -> sql.Writable<Trails, sql.Everyone> { Trails.rows() }

@@ -36,5 +36,20 @@ pub Migrations is db.Schema {
           constraint only_a_hut_is_open check (has_hut or not is_hut_open))
         """,
     ),
+    db.step(
+      "create_trail",
+      """
+        create table trail (
+          id bigserial primary key,
+          name text not null,
+          from_id bigint not null references place,
+          to_id bigint not null references place,
+          minutes integer not null check (minutes between 1 and 1440),
+          is_open boolean not null default false,
+          delay_minutes integer not null default 0 check (delay_minutes between 0 and 1440),
+          reported_at timestamptz,
+          constraint joins_two_places check (from_id <> to_id))
+        """,
+    ),
   ]
 }

@@ -12,10 +12,12 @@ import ./access { Role }
 import ./accounts
 import ./database
 import ./places
+import ./trails
 
 fn add_routes(edit router: http.Router<Text>) {
   accounts.add_routes(edit router)
   places.add_routes(edit router)
+  trails.add_routes(edit router)
   router.health("/healthz", () => true)
 }
 

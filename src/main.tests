@@ -99,3 +99,44 @@ test "renaming a place leaves its hut open, and removing the hut closes it" {
     expect manager().put("/places/{add_place("Fork")}", place_body("Laavu")).status() == 409
   })
 }
+
+// ## Trails
+
+fn post_trail(from_id: Int, to_id: Int, minutes: Int) -> Reply {
+  ends = json.object().put("from_id", from_id).put("to_id", to_id)
+  manager().post("/trails", ends.put("name", "Track").put("minutes", minutes).finish())
+}
+
+fn report_trail(id: Int, is_open: Bool, delay: Int = 0, warden: TestClient = manager()) -> Reply {
+  body = json.object().put("is_open", is_open).put("delay_minutes", delay).finish()
+  warden.put("/trails/{id}/condition", body)
+}
+
+test "a trail joins two places, and takes from a minute to a day" {
+  with_server(() => {
+    (lodge, lake) = (add_place("Lodge"), add_place("Lake"))
+    for minutes in [1, 1440] { expect post_trail(lodge, lake, minutes).status() == 201 }
+    for minutes in [0, 1441] { expect post_trail(lodge, lake, minutes).status() == 400 }
+    for end in [lodge, 99] { expect post_trail(lodge, end, 10).status() == 400 }
+    expect manager().get("/trails").int_at("items.size") == 2
+  })
+}
+
+test "a trail is closed until it's reported open, and a correction keeps its condition" {
+  with_server(() => {
+    (warden, guide) = (add_account("ville", "warden"), add_account("aino", "guide"))
+    id = post_trail(add_place("Lodge"), add_place("Lake"), 10).int_at("id")
+    expect report_trail(id, true, 0, guide).status() == 403
+    expect report_trail(id, true, -1, warden).status() == 400
+    expect report_trail(99, true, 0, warden).status() == 404
+    expect guide.get("/trails").json_at("items.0.is_open") == "false"
+
+    expect report_trail(id, true, 5, warden).status() == 204
+    correction = `{"name":"River","minutes":12}`
+    expect warden.put("/trails/{id}", correction).status() == 403
+    expect manager().put("/trails/{id}", correction).status() == 204
+    listed = guide.get("/trails")
+    expect listed.json_at("items.0.is_open") == "true"
+    expect listed.int_at("items.0.minutes") == 12 and listed.int_at("items.0.delay_minutes") == 5
+  })
+}
