@@ -73,3 +73,9 @@ Trails is tables.Shared {
 pub fn trails() -> sql.Rows<Trails> { Trails.rows().read_only() }
 pub fn trails_to_map(_: Manager) -> sql.Writable<Trails, sql.Everyone> { Trails.rows() }
 pub fn trails_to_report_on(_: Warden) -> sql.Writable<Trails, sql.Everyone> { Trails.rows() }
+
+pub type Bands {}
+Bands is tables.Shared { name = "band" }
+
+pub fn bands() -> sql.Rows<Bands> { Bands.rows().read_only() }
+pub fn bands_to_set(_: Manager) -> sql.Writable<Bands, sql.Everyone> { Bands.rows() }

@@ -51,5 +51,13 @@ pub Migrations is db.Schema {
           constraint joins_two_places check (from_id <> to_id))
         """,
     ),
+    db.step(
+      "create_band",
+      """
+        create table band (
+          down_to_celsius integer primary key check (down_to_celsius between -100 and 100),
+          minutes integer not null check (minutes between 1 and 1440))
+        """,
+    ),
   ]
 }

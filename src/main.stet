@@ -11,6 +11,7 @@ import server/http
 import ./access { Role }
 import ./accounts
 import ./database
+import ./limits
 import ./places
 import ./trails
 
@@ -18,6 +19,7 @@ fn add_routes(edit router: http.Router<Text>) {
   accounts.add_routes(edit router)
   places.add_routes(edit router)
   trails.add_routes(edit router)
+  limits.add_routes(edit router)
   router.health("/healthz", () => true)
 }
 

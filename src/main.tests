@@ -1,6 +1,7 @@
 // These tests run the real server beside an empty database, on a simulated network and clock.
 import json
 import keys { FakeKeys }
+import tasks
 import server/db { Schema }
 import server/scenarios { Reply, TestClient, anonymous, as_user }
 import server/test_db
@@ -138,5 +139,41 @@ test "a trail is closed until it's reported open, and a correction keeps its con
     listed = guide.get("/trails")
     expect listed.json_at("items.0.is_open") == "true"
     expect listed.int_at("items.0.minutes") == 12 and listed.int_at("items.0.delay_minutes") == 5
+  })
+}
+
+// ## Limits
+
+// Each band is its coldest temperature and its minutes.
+fn limits_body(bands: [(Int, Int)]) -> Text {
+  items = bands.map(((celsius, minutes)) => {
+    json.object().put("down_to_celsius", celsius).put("minutes", minutes).finish()
+  })
+
+  "\{\"bands\":[{items.join(",")}]}"
+}
+
+fn set_limits(bands: [(Int, Int)]) -> Reply { manager().put("/limits", limits_body(bands)) }
+
+test "only a manager sets the limits, and never looser for colder weather" {
+  with_server(() => {
+    warden = add_account("ville", "warden")
+    expect set_limits([(-30, 15), (-10, 60)]).status() == 204
+    expect warden.put("/limits", limits_body([(-30, 99)])).status() == 403
+    expect set_limits([(-30, 61), (-10, 60)]).status() == 400
+    expect set_limits([(-10, 60), (-10, 60)]).status() == 400
+    expect warden.get("/limits").body == limits_body([(-10, 60), (-30, 15)])
+
+    expect set_limits([]).status() == 204
+    expect warden.get("/limits").body == limits_body([])
+  })
+}
+
+test "tables that are set at the same time don't mix" {
+  with_server(() => {
+    tables = [[(-10, 20), (-20, 10)], [(-30, 90), (-40, 80)]]
+    expect tasks.map_index(2, at => set_limits(tables[at]).status()) == [204, 204]
+    saved = manager().get("/limits").body
+    expect tables.any(bands => saved == limits_body(bands))
   })
 }
