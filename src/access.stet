@@ -79,3 +79,9 @@ Bands is tables.Shared { name = "band" }
 
 pub fn bands() -> sql.Rows<Bands> { Bands.rows().read_only() }
 pub fn bands_to_set(_: Manager) -> sql.Writable<Bands, sql.Everyone> { Bands.rows() }
+
+pub type Gaps {}
+Gaps is tables.Shared { name = "gap" }
+
+pub fn gaps() -> sql.Rows<Gaps> { Gaps.rows().read_only() }
+pub fn gaps_to_report(_: Warden) -> sql.Writable<Gaps, sql.Everyone> { Gaps.rows() }

@@ -59,5 +59,16 @@ pub Migrations is db.Schema {
           minutes integer not null check (minutes between 1 and 1440))
         """,
     ),
+    db.step(
+      "create_gap",
+      """
+        create table gap (
+          place_id bigint not null references place,
+          starts_at timestamptz not null,
+          ends_at timestamptz not null,
+          primary key (place_id, starts_at),
+          constraint ends_after_it_starts check (starts_at < ends_at))
+        """,
+    ),
   ]
 }

@@ -11,6 +11,7 @@ import server/http
 import ./access { Role }
 import ./accounts
 import ./database
+import ./forecasts
 import ./limits
 import ./places
 import ./trails
@@ -20,6 +21,7 @@ fn add_routes(edit router: http.Router<Text>) {
   places.add_routes(edit router)
   trails.add_routes(edit router)
   limits.add_routes(edit router)
+  forecasts.add_routes(edit router)
   router.health("/healthz", () => true)
 }
 

@@ -177,3 +177,48 @@ test "tables that are set at the same time don't mix" {
     expect tables.any(bands => saved == limits_body(bands))
   })
 }
+
+// ## Forecasts
+
+// A scene starts at 09:00 on this day.
+fn today_at(clock: Str) -> Text { "2027-03-01T{clock}:00.000Z" }
+
+fn gap(from: Str, until: Str) -> Text { gap_between(today_at(from), today_at(until)) }
+
+fn gap_between(starts_at: Str, ends_at: Str) -> Text {
+  json.object().put("starts_at", starts_at).put("ends_at", ends_at).finish()
+}
+
+fn sky_body(gaps: [Text]) -> Text { "\{\"gaps\":[{gaps.join(",")}]}" }
+
+fn report_sky(id: Int, gaps: [Text], warden: TestClient = manager()) -> Reply {
+  warden.put("/places/{id}/sky", sky_body(gaps))
+}
+
+test "a warden's report replaces a viewing spot's gaps" {
+  with_server(() => {
+    (warden, guide) = (add_account("ville", "warden"), add_account("aino", "guide"))
+    (fell, fork) = (add_place("Fell", is_viewing_spot: true), add_place("Fork"))
+    (early, late) = (gap("20:00", "21:00"), gap("21:00", "23:00"))
+    expect report_sky(fell, [gap("19:00", "22:00")], warden).status() == 204
+    expect report_sky(fell, [late, early], warden).status() == 204
+
+    expect report_sky(fell, [], guide).status() == 403
+    expect report_sky(fork, [early], warden).status() == 404
+    expect report_sky(fell, [early, gap("20:59", "22:00")], warden).status() == 400
+    expect report_sky(fell, [gap("21:00", "21:00")], warden).status() == 400
+    expect guide.get("/places/{fell}/sky").body == sky_body([early, late])
+  })
+}
+
+test "a gap may reach to the ends of the calendar" {
+  with_server(() => {
+    fell = add_place("Fell", is_viewing_spot: true)
+    always_clear = gap_between("0000-01-01T00:00:00.000Z", "9999-12-31T23:59:59.999Z")
+    expect report_sky(fell, [always_clear]).status() == 204
+    expect manager().get("/places/{fell}/sky").body == sky_body([always_clear])
+
+    past_the_end = gap_between("2027-01-01T00:00:00Z", "9999-12-31T23:59:59-23:00")
+    expect report_sky(fell, [past_the_end]).status() == 400
+  })
+}

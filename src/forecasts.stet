@@ -1,0 +1,44 @@
+// Wardens enter the gaps in the clouds that are expected over each viewing spot.
+import error
+import json { Json }
+import sql { Row }
+import server/db { Tx }
+import server/http { SignedIn }
+import server/verbs { Verbs }
+import ./access { Warden }
+import ./sky { Gap }
+
+pub fn add_routes(edit router: http.Router<Text>) {
+  router.query("GET /places/:id/sky", show_sky)
+  router.change("PUT /places/:id/sky", report_sky)
+}
+
+type Gaps = List<Gap> where it.size <= 24
+data SkyReport is Json { gaps: Gaps }
+data GapRow is Row { place_id: Int, gap: Gap }
+
+fn show_sky(_: SignedIn<Text>, edit tx: Tx, id: Int) -> SkyReport {
+  check_viewing_spot(edit tx, id)
+  SkyReport {
+    gaps: tx.all<Gap>("select * from {access.gaps()} where place_id = {id} order by starts_at"),
+  }
+}
+
+// A report replaces the spot's whole forecast.
+fn report_sky(warden: Warden, edit tx: Tx, id: Int, report: SkyReport) {
+  check_viewing_spot(edit tx, id)
+  forecast = sky.forecast_of(report.gaps)
+    else fail error.bad_request("Two of the gaps overlap.", code: "gaps_overlap")
+
+  tx.execute("delete from {access.gaps_to_report(warden)} where place_id = {id}")
+  _ = tx.insert_all(
+    access.gaps_to_report(warden),
+    forecast.gaps.map(gap => GapRow { place_id: id, gap }),
+  )
+}
+
+fn check_viewing_spot(edit tx: Tx, id: Int) {
+  _ = error.found(
+    tx.one<Int>("select id from {access.places()} where id = {id} and is_viewing_spot")
+  )
+}
