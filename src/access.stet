@@ -5,7 +5,7 @@ import json { Json }
 import keys
 import sql { Row }
 import server/auth
-import server/http { Staff }
+import server/http { MaybeStaff, SignedIn, Staff }
 import server/tables
 import server/verbs
 
@@ -85,3 +85,20 @@ Gaps is tables.Shared { name = "gap" }
 
 pub fn gaps() -> sql.Rows<Gaps> { Gaps.rows().read_only() }
 pub fn gaps_to_report(_: Warden) -> sql.Writable<Gaps, sql.Everyone> { Gaps.rows() }
+
+pub type Outings {}
+
+Outings is tables.OfMember {
+  name = "outing"
+  member_column = "guide_id"
+}
+
+pub fn own_outings(guide: SignedIn<Text>) -> sql.Writable<Outings> {
+  Outings.writable(guide.owner())
+}
+
+// Managers see everyone's outings, and others only their own.
+pub fn visible_outings(user: MaybeStaff<Text>) -> sql.Rows<Outings> {
+  if user.staff is some(manager) { return Outings.whole().for_staff(manager).read_only() }
+  Outings.readable(user.caller.owner())
+}

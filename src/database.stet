@@ -70,5 +70,22 @@ pub Migrations is db.Schema {
           constraint ends_after_it_starts check (starts_at < ends_at))
         """,
     ),
+    db.step(
+      "create_outing",
+      """
+        create table outing (
+          id bigserial primary key,
+          guide_id bigint not null references account,
+          start_id bigint not null references place,
+          spot_id bigint not null references place,
+          departs_at timestamptz not null,
+          tour_minutes integer not null,
+          celsius integer not null,
+          viewing_minutes integer not null,
+          clear_minutes integer not null,
+          trails_home bigint[] not null);
+        create index outing_by_guide on outing (guide_id, id)
+        """,
+    ),
   ]
 }

@@ -6,7 +6,9 @@ import server/db { Tx }
 import server/http { SignedIn }
 import server/verbs { Verbs }
 import ./access { Warden }
-import ./sky { Gap }
+import ./outing { Tour }
+import ./planner { Spot }
+import ./sky { Forecast, Gap }
 
 pub fn add_routes(edit router: http.Router<Text>) {
   router.query("GET /places/:id/sky", show_sky)
@@ -41,4 +43,19 @@ fn check_viewing_spot(edit tx: Tx, id: Int) {
   _ = error.found(
     tx.one<Int>("select id from {access.places()} where id = {id} and is_viewing_spot")
   )
+}
+
+// The viewing spots that are clear at some time in the tour, in the order that they were mapped.
+pub fn spots_during(edit tx: Tx, tour: Tour, place_at: Map<Int, Size>) -> List<Spot> {
+  rows = tx.all<GapRow>("""
+    select * from {access.gaps()}
+    where starts_at < {tour.ends_at()} and ends_at > {tour.departs_at}
+      and place_id in (select id from {access.places()} where is_viewing_spot)
+    order by place_id, starts_at
+    """)
+
+  rows.chunks_by(each => each.place_id).map(of_spot => Spot {
+    place: place_at[of_spot[0].place_id],
+    forecast: Forecast { gaps: of_spot.map(each => each.gap) },
+  })
 }

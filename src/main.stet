@@ -13,6 +13,7 @@ import ./accounts
 import ./database
 import ./forecasts
 import ./limits
+import ./outings
 import ./places
 import ./trails
 
@@ -22,6 +23,7 @@ fn add_routes(edit router: http.Router<Text>) {
   trails.add_routes(edit router)
   limits.add_routes(edit router)
   forecasts.add_routes(edit router)
+  outings.add_routes(edit router)
   router.health("/healthz", () => true)
 }
 

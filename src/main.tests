@@ -115,10 +115,10 @@ fn report_trail(id: Int, is_open: Bool, delay: Int = 0, warden: TestClient = man
 
 test "a trail joins two places, and takes from a minute to a day" {
   with_server(() => {
-    (lodge, lake) = (add_place("Lodge"), add_place("Lake"))
-    for minutes in [1, 1440] { expect post_trail(lodge, lake, minutes).status() == 201 }
-    for minutes in [0, 1441] { expect post_trail(lodge, lake, minutes).status() == 400 }
-    for end in [lodge, 99] { expect post_trail(lodge, end, 10).status() == 400 }
+    (here, there) = (add_place("Lodge"), add_place("Lake"))
+    for minutes in [1, 1440] { expect post_trail(here, there, minutes).status() == 201 }
+    for minutes in [0, 1441] { expect post_trail(here, there, minutes).status() == 400 }
+    for end in [here, 99] { expect post_trail(here, end, 10).status() == 400 }
     expect manager().get("/trails").int_at("items.size") == 2
   })
 }
@@ -198,27 +198,126 @@ fn report_sky(id: Int, gaps: [Text], warden: TestClient = manager()) -> Reply {
 test "a warden's report replaces a viewing spot's gaps" {
   with_server(() => {
     (warden, guide) = (add_account("ville", "warden"), add_account("aino", "guide"))
-    (fell, fork) = (add_place("Fell", is_viewing_spot: true), add_place("Fork"))
+    (spot, fork) = (add_place("Fell", is_viewing_spot: true), add_place("Fork"))
     (early, late) = (gap("20:00", "21:00"), gap("21:00", "23:00"))
-    expect report_sky(fell, [gap("19:00", "22:00")], warden).status() == 204
-    expect report_sky(fell, [late, early], warden).status() == 204
+    expect report_sky(spot, [gap("19:00", "22:00")], warden).status() == 204
+    expect report_sky(spot, [late, early], warden).status() == 204
 
-    expect report_sky(fell, [], guide).status() == 403
+    expect report_sky(spot, [], guide).status() == 403
     expect report_sky(fork, [early], warden).status() == 404
-    expect report_sky(fell, [early, gap("20:59", "22:00")], warden).status() == 400
-    expect report_sky(fell, [gap("21:00", "21:00")], warden).status() == 400
-    expect guide.get("/places/{fell}/sky").body == sky_body([early, late])
+    expect report_sky(spot, [early, gap("20:59", "22:00")], warden).status() == 400
+    expect report_sky(spot, [gap("21:00", "21:00")], warden).status() == 400
+    expect guide.get("/places/{spot}/sky").body == sky_body([early, late])
   })
 }
 
 test "a gap may reach to the ends of the calendar" {
   with_server(() => {
-    fell = add_place("Fell", is_viewing_spot: true)
+    spot = add_place("Fell", is_viewing_spot: true)
     always_clear = gap_between("0000-01-01T00:00:00.000Z", "9999-12-31T23:59:59.999Z")
-    expect report_sky(fell, [always_clear]).status() == 204
-    expect manager().get("/places/{fell}/sky").body == sky_body([always_clear])
+    expect report_sky(spot, [always_clear]).status() == 204
+    expect manager().get("/places/{spot}/sky").body == sky_body([always_clear])
 
     past_the_end = gap_between("2027-01-01T00:00:00Z", "9999-12-31T23:59:59-23:00")
-    expect report_sky(fell, [past_the_end]).status() == 400
+    expect report_sky(spot, [past_the_end]).status() == 400
+  })
+}
+
+// ## Outings
+
+// The places and trails of `map_the_valley`.
+const lodge = 1
+const lake = 2
+const fell = 3
+const kota = 4
+const lake_trail = 1
+const fell_trail = 2
+const kota_trail = 3
+
+// lodge (hut) --20-- lake --20-- fell (viewing spot) --5-- kota (hut)
+fn map_the_valley() {
+  _ = report_hut(add_place("Lodge", has_hut: true), true)
+  _ = add_place("Lake")
+  _ = report_sky(add_place("Fell", is_viewing_spot: true), [gap("21:00", "23:00")])
+  _ = report_hut(add_place("Kota", has_hut: true), true)
+  for (from, to, minutes) in [(lodge, lake, 20), (fell, lake, 20), (fell, kota, 5)] {
+    _ = report_trail(post_trail(from, to, minutes).int_at("id"), true)
+  }
+
+  _ = set_limits([(-10, 60), (-20, 30), (-30, 15)])
+}
+
+fn plan(
+  guide: TestClient,
+  celsius: Int = -15,
+  start_id: Int = lodge,
+  departs_at: Str = "2027-03-01T20:00:00Z",
+) -> Reply {
+  wish = json.object().put("start_id", start_id).put("tour_minutes", 180).put("celsius", celsius)
+  guide.post("/outings", wish.put("departs_at", departs_at).finish())
+}
+
+fn leg(trail_id: Int, from_id: Int, to_id: Int, minutes: Int) -> Text {
+  ends = json.object().put("trail_id", trail_id).put("from_id", from_id).put("to_id", to_id)
+  ends.put("minutes", minutes).finish()
+}
+
+test "a guide gets a route and a turnaround time" {
+  with_server(() => {
+    map_the_valley()
+    offer = plan(add_account("aino", "guide"))
+    expect offer.status() == 201 and offer.int_at("spot_id") == fell
+    expect offer.json_at("way_out")
+      == "[{leg(lake_trail, lodge, lake, 20)},{leg(fell_trail, lake, fell, 20)}]"
+    expect offer.json_at("way_home")
+      == "[{leg(fell_trail, fell, lake, 20)},{leg(lake_trail, lake, lodge, 20)}]"
+    expect offer.text_at("arrives_at") == today_at("20:40")
+    expect offer.text_at("turnaround_at") == today_at("22:20")
+    expect offer.text_at("ends_at") == today_at("23:00")
+    expect offer.int_at("travel_minutes") == 80 and offer.int_at("viewing_minutes") == 100
+    expect offer.int_at("clear_minutes") == 80 and offer.int_at("limit_minutes") == 30
+  })
+}
+
+test "a refusal says why" {
+  with_server(() => {
+    map_the_valley()
+    guide = add_account("aino", "guide")
+    for (reply, status, code) in [
+      (plan(guide, celsius: -31), 409, "too_cold"),
+      (plan(guide, celsius: -21, start_id: lake), 409, "start_too_far_from_hut"),
+      (plan(guide, celsius: -21), 409, "no_clear_sky_in_reach"),
+      (plan(guide, departs_at: today_at("12:00")), 409, "no_clear_sky_in_reach"),
+      (plan(guide, start_id: 99), 400, "unknown_start"),
+      (plan(guide, departs_at: today_at("08:59")), 400, "bad_departure"),
+      (plan(guide, departs_at: "9999-12-31T23:00:00Z"), 400, "bad_departure"),
+    ] {
+      expect reply.status() == status and reply.text_at("code") == code
+    }
+
+    _ = manager().put("/places/{fell}", place_body("Fell", is_viewing_spot: false))
+    expect plan(guide).text_at("code") == "no_clear_sky_in_reach"
+  })
+}
+
+test "without a departure time, the outing leaves now" {
+  with_server(() => {
+    map_the_valley()
+    _ = report_sky(fell, [gap("09:00", "12:00")])
+    offer = manager().post("/outings", `{"start_id":1,"tour_minutes":95,"celsius":-15}`)
+    expect offer.text_at("departs_at").starts_with("2027-03-01T09:00")
+    expect manager().post("/outings", `{"start_id":1,"tour_minutes":94,"celsius":-15}`).status()
+      == 409
+  })
+}
+
+test "an outing is shown only to its guide and to managers" {
+  with_server(() => {
+    map_the_valley()
+    guide = add_account("aino", "guide")
+    offer = plan(guide)
+    path = "/outings/{offer.int_at("id")}"
+    expect guide.get(path).body == offer.body and manager().get(path).body == offer.body
+    for role in ["guide", "warden"] { expect add_account(role, role).get(path).status() == 404 }
   })
 }

@@ -1,0 +1,92 @@
+// Guides plan outings here.
+import error
+import json { Json }
+import server/db { Tx }
+import server/http { Created, MaybeStaff }
+import server/row
+import server/verbs { Verbs }
+import ./access
+import ./cold { Celsius }
+import ./conditions
+import ./forecasts
+import ./outing { Tour }
+import ./planner { Refusal }
+import ./saved_outing { OutingView, SavedOuting }
+import ./terrain { Minutes }
+
+const max_notice = 366 * 24h
+
+pub fn add_routes(edit router: http.Router<Text>) {
+  // The reply is made afresh, so a repeated request doesn't get an offer that has gone stale.
+  router.change_then("POST /outings", add_outing, show_added)
+  router.query("GET /outings/:id", show_outing)
+}
+
+data Wish is Json {
+  start_id: Int,
+  tour_minutes: Minutes,
+  celsius: Celsius,
+  departs_at: Moment? = none,
+  least_clear_minutes: Minutes = 15,
+}
+
+fn add_outing(user: MaybeStaff<Text>, edit tx: Tx, wish: Wish) -> http.Noted<db.NoNote, Int> {
+  time = Clock.now()
+  departs_at = wish.departs_at else time
+  error.check(
+    time <= departs_at <= time + max_notice,
+    "The departure has to be within the coming year. Leave it out to go now.",
+    code: "bad_departure",
+  )
+
+  now = conditions.load(edit tx)
+  start = now.place_at.get(wish.start_id)
+    else fail error.bad_request("The start isn't on the map.", code: "unknown_start")
+
+  tour = Tour { start, departs_at, minutes: wish.tour_minutes, celsius: wish.celsius }
+  spots = forecasts.spots_during(edit tx, tour, now.place_at)
+  offer = planner.plan(
+    now.shelter, now.limits, spots, tour, wish.least_clear_minutes,
+  ) catch refusal {
+    fail error_for(refusal)
+  }
+
+  plan = saved_outing.plan_of(offer, now.shelter.map)
+  id = row.required(tx.execute_one<Int>("""
+    insert into {access.own_outings(user.caller)} (
+      start_id, spot_id, departs_at, tour_minutes, celsius, viewing_minutes, clear_minutes,
+      trails_home)
+    values (
+      {plan.start_id}, {plan.spot_id}, {plan.departs_at}, {plan.tour_minutes}, {plan.celsius},
+      {plan.viewing_minutes}, {plan.clear_minutes}, {plan.trails_home}::bigint[])
+    returning id
+    """))
+
+  http.Noted { note: (), reply: id }
+}
+
+fn error_for(refusal: Refusal) -> error.Error {
+  match refusal {
+    :too_cold =>
+      error.conflict("No limit is set for such cold, so nobody may go out.", code: "too_cold")
+    :start_too_far_from_hut =>
+      error.conflict("The start is too far from an open hut.", code: "start_too_far_from_hut")
+    :no_clear_sky_in_reach => error.conflict(
+      "No spot with enough clear sky can be reached safely in time.",
+      code: "no_clear_sky_in_reach",
+    )
+  }
+}
+
+fn show_added(user: MaybeStaff<Text>, edit tx: Tx, id: Int) -> Created<OutingView>? {
+  Created(try find_view(user, edit tx, id))
+}
+
+fn show_outing(user: MaybeStaff<Text>, edit tx: Tx, id: Int) -> OutingView {
+  error.found(find_view(user, edit tx, id))
+}
+
+fn find_view(user: MaybeStaff<Text>, edit tx: Tx, id: Int) -> OutingView? {
+  saved = try tx.find<SavedOuting>(access.visible_outings(user), id)
+  saved.view(conditions.load(edit tx))
+}
