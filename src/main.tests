@@ -2,6 +2,7 @@
 import json
 import keys { FakeKeys }
 import tasks
+import server/access_test { Customer }
 import server/db { Schema }
 import server/scenarios { Reply, TestClient, anonymous, as_user }
 import server/test_db
@@ -320,4 +321,63 @@ test "an outing is shown only to its guide and to managers" {
     expect guide.get(path).body == offer.body and manager().get(path).body == offer.body
     for role in ["guide", "warden"] { expect add_account(role, role).get(path).status() == 404 }
   })
+}
+
+test "only its guide ends an outing" {
+  with_server(() => {
+    map_the_valley()
+    (aino, eero) = (add_account("aino", "guide"), add_account("eero", "guide"))
+    path = "/outings/{plan(aino).int_at("id")}"
+    expect eero.get("/outings").int_at("items.size") == 0
+    expect eero.delete(path).status() == 404 and manager().delete(path).status() == 404
+    expect manager().get("/outings").int_at("items.size") == 1
+    expect aino.delete(path).status() == 204 and aino.get(path).status() == 404
+  })
+}
+
+test "a guide keeps at most 100 outings, even when they're planned at the same time" {
+  set_time_limit(120s)
+  with_server(() => {
+    map_the_valley()
+    guide = add_account("aino", "guide")
+    for _ in 0..99 { expect plan(guide).status() == 201 }
+    expect tasks.map_index(3, _ => plan(guide).status()).sorted() == [201, 409, 409]
+    expect plan(guide).text_at("code") == "too_many_outings"
+    expect plan(manager()).status() == 201
+  })
+}
+
+test "a retry doesn't plan twice, even if a reply is lost" {
+  with_server(() => {
+    map_the_valley()
+    guide = add_account("aino", "guide").with_header("idempotency-key", "k")
+    _ = simulate(only: [:lost_reply], () => plan(guide))
+    expect plan(guide).status() == 201
+    expect guide.get("/outings").int_at("items.size") == 1
+  })
+}
+
+fn set_up_guide(name: Str) -> Customer {
+  guide = add_account(name, "guide")
+  for _ in 0..2 { _ = plan(guide) }
+  _ = guide.get("/outings?after={guide.get("/outings?limit=1").text_at("next")}")
+  Customer { people: [guide], staff: [manager()], staff_only: ["/accounts/*"] }
+}
+
+fn with_valley(scene: fn()) {
+  with_server(() => {
+    map_the_valley()
+    scene()
+  })
+}
+
+// This finds each route by itself, and fails if one guide can see or change another's data.
+test "each route keeps guides apart" {
+  set_time_limit(5m)
+  access_test.run(with_valley, set_up_guide, [
+    :shared("/places/*"),
+    :shared("/trails/*"),
+    :shared("/limits"),
+    :shared_input("POST /outings", "start_id"),
+  ])
 }

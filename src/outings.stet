@@ -1,25 +1,30 @@
-// Guides plan outings here.
+// Guides plan outings, and end them when the group is home. An outing never ends by the clock,
+// since a group that's late is still out in the cold.
 import error
 import json { Json }
-import server/db { Tx }
-import server/http { Created, MaybeStaff }
+import server/db { Page, Tx }
+import server/http { Created, MaybeStaff, SignedIn }
 import server/row
 import server/verbs { Verbs }
 import ./access
 import ./cold { Celsius }
 import ./conditions
 import ./forecasts
+import ./inputs { Paging }
 import ./outing { Tour }
 import ./planner { Refusal }
 import ./saved_outing { OutingView, SavedOuting }
 import ./terrain { Minutes }
 
+const max_outings_per_guide = 100
 const max_notice = 366 * 24h
 
 pub fn add_routes(edit router: http.Router<Text>) {
   // The reply is made afresh, so a repeated request doesn't get an offer that has gone stale.
   router.change_then("POST /outings", add_outing, show_added)
   router.query("GET /outings/:id", show_outing)
+  router.query("GET /outings", list_outings)
+  router.change("DELETE /outings/:id", end_outing)
 }
 
 data Wish is Json {
@@ -39,6 +44,11 @@ fn add_outing(user: MaybeStaff<Text>, edit tx: Tx, wish: Wish) -> http.Noted<db.
     code: "bad_departure",
   )
 
+  own = access.own_outings(user.caller)
+  if row.required(tx.one<Int>("select count(*) from {own}")) >= max_outings_per_guide {
+    fail error.conflict("End some of your outings first.", code: "too_many_outings")
+  }
+
   now = conditions.load(edit tx)
   start = now.place_at.get(wish.start_id)
     else fail error.bad_request("The start isn't on the map.", code: "unknown_start")
@@ -53,7 +63,7 @@ fn add_outing(user: MaybeStaff<Text>, edit tx: Tx, wish: Wish) -> http.Noted<db.
 
   plan = saved_outing.plan_of(offer, now.shelter.map)
   id = row.required(tx.execute_one<Int>("""
-    insert into {access.own_outings(user.caller)} (
+    insert into {own} (
       start_id, spot_id, departs_at, tour_minutes, celsius, viewing_minutes, clear_minutes,
       trails_home)
     values (
@@ -89,4 +99,14 @@ fn show_outing(user: MaybeStaff<Text>, edit tx: Tx, id: Int) -> OutingView {
 fn find_view(user: MaybeStaff<Text>, edit tx: Tx, id: Int) -> OutingView? {
   saved = try tx.find<SavedOuting>(access.visible_outings(user), id)
   saved.view(conditions.load(edit tx))
+}
+
+fn list_outings(user: MaybeStaff<Text>, edit tx: Tx, paging: Paging) -> Page<OutingView> {
+  page = tx.page<SavedOuting>(access.visible_outings(user), "id", paging.page())
+  now = conditions.load(edit tx)
+  Page { items: page.items.map(saved => saved.view(now)), next: page.next }
+}
+
+fn end_outing(guide: SignedIn<Text>, edit tx: Tx, id: Int) {
+  tx.must_change("delete from {access.own_outings(guide)} where id = {id}")
 }
