@@ -4,7 +4,7 @@ import keys { FakeKeys }
 import tasks
 import server/access_test { Customer }
 import server/db { Schema }
-import server/scenarios { Reply, TestClient, anonymous, as_user }
+import server/scenarios { Reply, TestClient, anonymous, as_user, kill, start, wait }
 import server/test_db
 
 with scenarios
@@ -357,9 +357,126 @@ test "a retry doesn't plan twice, even if a reply is lost" {
   })
 }
 
+// ## Warnings
+
+// The warnings on the guide's first spoiled outing, as JSON.
+fn warnings_for(guide: TestClient) -> Text {
+  reply = guide.get("/warnings")
+  if reply.int_at("outings.size") == 0 { "[]" } else { reply.json_at("outings.0.warnings") }
+}
+
+const fell_trail_exposed: Str = `[{"type":"too_far_from_hut","trail_id":2}]`
+
+test "each kind of closure warns the guide, until it's lifted" {
+  with_server(() => {
+    map_the_valley()
+    guide = add_account("aino", "guide")
+    expect plan(guide).json_at("warnings") == "[]" and warnings_for(guide) == "[]"
+
+    _ = report_trail(lake_trail, false)
+    expect warnings_for(guide) == `[{"type":"trail_closed","trail_id":1}]`
+    expect warnings_for(manager()) == "[]"
+    expect manager().get("/outings").json_at("items.0.warnings") == warnings_for(guide)
+    _ = report_trail(lake_trail, true)
+
+    _ = report_trail(kota_trail, false)
+    expect warnings_for(guide) == fell_trail_exposed and plan(guide).status() == 409
+    _ = report_trail(kota_trail, true)
+
+    _ = report_hut(kota, false)
+    expect warnings_for(guide) == fell_trail_exposed
+    _ = report_hut(kota, true)
+    expect warnings_for(guide) == "[]"
+  })
+}
+
+test "a delay brings the turnaround forward" {
+  with_server(() => {
+    map_the_valley()
+    guide = add_account("aino", "guide")
+    _ = plan(guide)
+    _ = report_trail(lake_trail, true, delay: 7)
+    expect warnings_for(guide) == `[{"type":"over_time","minutes":14}]`
+    expect guide.get("/warnings").text_at("outings.0.turnaround_at") == today_at("22:13")
+  })
+}
+
+test "an outing is judged by the current limits" {
+  with_server(() => {
+    map_the_valley()
+    guide = add_account("aino", "guide")
+    _ = plan(guide)
+    _ = set_limits([(-20, 22)])
+    expect warnings_for(guide) == fell_trail_exposed
+    _ = set_limits([(-14, 60)])
+    expect warnings_for(guide) == `[{"type":"too_cold"}]`
+  })
+}
+
+test "a group that's overdue is still warned, after a restart" {
+  with_server(() => {
+    map_the_valley()
+    guide = add_account("aino", "guide")
+    _ = plan(guide)
+    _ = report_hut(kota, false)
+    kill()
+    wait(48h)
+    start([])
+    expect warnings_for(guide) == fell_trail_exposed
+  })
+}
+
+test "a repeated request shows the closures since the first" {
+  with_server(() => {
+    map_the_valley()
+    guide = add_account("aino", "guide").with_header("idempotency-key", "k")
+    _ = plan(guide)
+    _ = report_hut(kota, false)
+    expect plan(guide).json_at("warnings") == fell_trail_exposed
+  })
+}
+
+test "an outing that's planned during a closure is refused or warned" {
+  with_server(() => {
+    map_the_valley()
+    guides = [add_account("aino", "guide"), add_account("eero", "guide")]
+    statuses = simulate(only: [], () => {
+      tasks.map_index(3, at => if at < 2 {
+        plan(guides[at]).status()
+      } else {
+        report_hut(kota, false).status()
+      })
+    })
+
+    expect statuses[2] == 204
+    for at, guide in guides {
+      expect statuses[at] is 201 | 409
+      expect warnings_for(guide) == if statuses[at] == 201 { fell_trail_exposed } else { "[]" }
+    }
+  })
+}
+
+test "whatever fails, a closure that was acknowledged gives a warning" {
+  set_time_limit(120s)
+  with_server(() => {
+    map_the_valley()
+    guide = add_account("aino", "guide")
+    _ = plan(guide)
+    reply = simulate(() => report_hut(kota, false))
+    if reply.end is :status(204) { expect warnings_for(guide) == fell_trail_exposed }
+  })
+}
+
+// ## Every route
+
 fn set_up_guide(name: Str) -> Customer {
   guide = add_account(name, "guide")
-  for _ in 0..2 { _ = plan(guide) }
+
+  // The first outing is spoiled, so that there's a warning to leak.
+  _ = report_hut(kota, true)
+  _ = plan(guide)
+  _ = report_hut(kota, false)
+  _ = plan(guide, celsius: -5)
   _ = guide.get("/outings?after={guide.get("/outings?limit=1").text_at("next")}")
   Customer { people: [guide], staff: [manager()], staff_only: ["/accounts/*"] }
 }

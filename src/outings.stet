@@ -25,6 +25,7 @@ pub fn add_routes(edit router: http.Router<Text>) {
   router.query("GET /outings/:id", show_outing)
   router.query("GET /outings", list_outings)
   router.change("DELETE /outings/:id", end_outing)
+  router.query("GET /warnings", list_spoiled)
 }
 
 data Wish is Json {
@@ -109,4 +110,15 @@ fn list_outings(user: MaybeStaff<Text>, edit tx: Tx, paging: Paging) -> Page<Out
 
 fn end_outing(guide: SignedIn<Text>, edit tx: Tx, id: Int) {
   tx.must_change("delete from {access.own_outings(guide)} where id = {id}")
+}
+
+data Spoiled is Json { outings: List<OutingView> }
+
+// A guide's app polls this. It has no pages, so that no warning can be missed on a later one.
+fn list_spoiled(guide: SignedIn<Text>, edit tx: Tx) -> Spoiled {
+  own = tx.all<SavedOuting>("select * from {access.own_outings(guide)} order by id")
+  now = conditions.load(edit tx)
+  Spoiled {
+    outings: own.map(saved => saved.view(now)).filter(view => not view.warnings.is_empty()),
+  }
 }

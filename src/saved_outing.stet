@@ -6,6 +6,7 @@ import ./conditions { Conditions }
 import ./outing { Leg, Outing, Tour }
 import ./planner { Offer }
 import ./terrain { Minutes, Terrain }
+import ./warnings { Warning }
 
 pub data Plan is Row {
   start_id: Int,
@@ -69,6 +70,7 @@ pub data OutingView is Json {
   ends_at: Moment,
   way_out: List<LegView>,
   way_home: List<LegView>,
+  warnings: List<Warning>,
 }
 
 // The times follow the trails' current delays, so a guide never sees a turnaround that's too late.
@@ -92,6 +94,7 @@ pub fn SavedOuting.view(self, now: Conditions) -> OutingView {
     ends_at: planned.tour.ends_at(),
     way_out: planned.way_out().map(leg => view_of(leg, map)),
     way_home: planned.way_home.map(leg => view_of(leg, map)),
+    warnings: warnings.for_outing(now.shelter, now.limits, planned),
   }
 }
 
