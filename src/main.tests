@@ -1,11 +1,13 @@
 // These tests run the real server beside an empty database, on a simulated network and clock.
 import json
 import keys { FakeKeys }
+import random
 import tasks
 import server/access_test { Customer }
 import server/db { Schema }
 import server/scenarios { Reply, TestClient, anonymous, as_user, kill, start, wait }
 import server/test_db
+import ./plain_model { World, random_world }
 
 with scenarios
 
@@ -464,6 +466,126 @@ test "whatever fails, a closure that was acknowledged gives a warning" {
     _ = plan(guide)
     reply = simulate(() => report_hut(kota, false))
     if reply.end is :status(204) { expect warnings_for(guide) == fell_trail_exposed }
+  })
+}
+
+// ## Against the plain model
+
+const evening = Moment.from_seconds(1_803_931_200)  // 2027-03-01 at 20:00
+
+// The ids that the server gave to a world's places and trails. It takes no trail that's a loop.
+data Mapped { places: List<Int>, trails: List<Int?> }
+
+fn map_world(world: World, name: Str) -> Mapped {
+  places = List.filled_by(world.places.size, at => {
+    id = add_place("{name} {at}", has_hut: true, is_viewing_spot: true)
+    _ = report_hut(id, world.places[at].has_open_hut)
+    if world.places[at].gap is some((opens, closes)) {
+      _ = report_sky(id, [gap_between("{evening + opens * 1m}", "{evening + closes * 1m}")])
+    }
+
+    // A refused name uses up an id, so that ids don't follow from positions.
+    _ = manager().post("/places", place_body("{name} {at}"))
+    id
+  })
+
+  trails = world.trails.map(trail => {
+    if trail.ends.0 == trail.ends.1 { return none }
+    id = post_trail(places[trail.ends.0], places[trail.ends.1], 1).int_at("id")
+    _ = report_trail(id, trail.is_open, delay: trail.minutes - 1)
+    some(id)
+  })
+
+  _ = set_limits([(-20, world.limit)])
+  Mapped { places, trails }
+}
+
+// Follows one of an offer's ways from `from`, and returns the world's trails that it takes.
+fn follow(offer: Reply, way: Str, from: Int, to: Int, world: World, ids: Mapped) -> List<Int> {
+  var here = from, taken = List<Int>()
+  for step in 0..offer.int_at("{way}.size") {
+    at = ids.trails.find(offer.int_at("{way}.{step}.trail_id")) else panic("a mapped trail")
+    ends = world.trails[at].ends
+    expect here == ends.0 or here == ends.1
+    expect offer.int_at("{way}.{step}.from_id") == ids.places[here]
+    here = ends.0 + ends.1 - here
+    expect offer.int_at("{way}.{step}.to_id") == ids.places[here]
+    taken.push(at)
+  }
+
+  expect here == to
+  taken
+}
+
+// Returns how many of the closures spoiled the outing.
+fn compare_with_model(world: World, name: Str) -> Int {
+  ids = map_world(world, name)
+  wish = json.object().put("start_id", ids.places[0]).put("tour_minutes", 40).put("celsius", -20)
+  offer = manager()
+    .post("/outings", wish.put("departs_at", "{evening}").put("least_clear_minutes", 2).finish())
+  best = world.best_outing(0, 40, 2) else {
+    expect offer.status() == 409
+    return 0
+  }
+
+  expect offer.int_at("spot_id") == ids.places[best.spot]
+  expect offer.int_at("clear_minutes") == best.clear_minutes
+  home = follow(offer, "way_home", best.spot, 0, world, ids)
+  route = follow(offer, "way_out", 0, best.spot, world, ids) + home
+  expect route.all(at => world.may_ride(world.trails[at]))
+  expect route.sum(at => world.trails[at].minutes) + offer.int_at("viewing_minutes") == 40
+  expect offer.text_at("turnaround_at")
+    == "{evening + (40 - home.sum(at => world.trails[at].minutes)) * 1m}"
+
+  // Each trail and each hut is closed in turn.
+  var spoiled = 0
+  for closing in 0..world.trails.size + world.places.size {
+    var after = copy world
+    if closing < world.trails.size {
+      after.trails[closing].is_open = false
+    } else {
+      after.places[closing - world.trails.size].has_open_hut = false
+    }
+
+    report_changes(world, after, ids)
+    is_sound = after.is_near_hut(0) and route.all(at => after.may_ride(after.trails[at]))
+    expect (warnings_for(manager()) == "[]") == is_sound
+    if not is_sound { spoiled += 1 }
+    report_changes(after, world, ids)
+  }
+
+  _ = manager().delete("/outings/{offer.int_at("id")}")
+  spoiled
+}
+
+fn report_changes(before: World, after: World, ids: Mapped) {
+  for at, place in after.places {
+    if place != before.places[at] { _ = report_hut(ids.places[at], place.has_open_hut) }
+  }
+
+  for at, trail in after.trails {
+    if trail != before.trails[at] and ids.trails[at] is some(id) {
+      _ = report_trail(id, trail.is_open, delay: trail.minutes - 1)
+    }
+  }
+}
+
+fn needs_a_ride(world: World) -> Bool {
+  world.best_outing(0, 40, 2) is some(best) and best.travel_minutes > 10
+}
+
+test "the server's offers and warnings agree with the plain model" {
+  set_time_limit(120s)
+  with_server(() => {
+    var rng = random.new(2), spoiled = 0
+    for round in 0..40 {
+      // Most worlds call for no ride, so every other round draws until one does.
+      var world = random_world(edit rng)
+      while round % 2 == 0 and not needs_a_ride(world) { world = random_world(edit rng) }
+      spoiled += compare_with_model(world, "World {round}")
+    }
+
+    expect spoiled > 20
   })
 }
 

@@ -1,5 +1,6 @@
 // A slow version of the rules, written from SPEC.md, which calls nothing of the program's. It tries
 // every route, and looks at every half minute of a trail and every minute of a stay.
+import random
 
 pub data PlainTrail { ends: (Int, Int), minutes: Int, is_open: Bool }
 
@@ -70,4 +71,23 @@ pub fn World.best_outing(self, start: Int, tour_minutes: Int, least_clear: Int) 
   }
 
   copy choices.min_by(choice => (-choice.clear_minutes, choice.travel_minutes, choice.spot))
+}
+
+// Short trails and limits make ties and exact fits common.
+pub fn random_world(edit rng: random.Rng) -> World {
+  places = List.filled_by(6, _ => {
+    opens = rng.below(30) - 5
+    PlainPlace {
+      has_open_hut: rng.below(5) < 2,
+      gap: if rng.below(3) == 0 { none } else { (opens, opens + 1 + rng.below(30)) },
+    }
+  })
+
+  trails = List.filled_by(rng.below(11), _ => PlainTrail {
+    ends: (rng.below(6), rng.below(6)),
+    minutes: 1 + rng.below(8),
+    is_open: rng.below(5) > 0,
+  })
+
+  World { places, trails, limit: 1 + rng.below(10) }
 }

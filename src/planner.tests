@@ -1,6 +1,6 @@
 import random
 import ./cold { Band }
-import ./plain_model { Choice, PlainPlace, PlainTrail, World }
+import ./plain_model { Choice, World, random_world }
 import ./sample_maps { closed, map_of, open }
 import ./sky { Gap }
 import ./terrain { Place, Trail }
@@ -80,25 +80,6 @@ test "nobody goes out below the coldest band" {
 }
 
 // ## Against the plain model
-
-// Short trails and limits make ties and exact fits common.
-fn random_world(edit rng: random.Rng) -> World {
-  places = List.filled_by(6, _ => {
-    opens = rng.below(30) - 5
-    PlainPlace {
-      has_open_hut: rng.below(5) < 2,
-      gap: if rng.below(3) == 0 { none } else { (opens, opens + 1 + rng.below(30)) },
-    }
-  })
-
-  trails = List.filled_by(rng.below(11), _ => PlainTrail {
-    ends: (rng.below(6), rng.below(6)),
-    minutes: 1 + rng.below(8),
-    is_open: rng.below(5) > 0,
-  })
-
-  World { places, trails, limit: 1 + rng.below(10) }
-}
 
 fn planned_in(world: World, tour: Tour, least: Minutes) -> Choice? {
   map = Terrain {
