@@ -36,8 +36,10 @@ pub fn load(edit tx: Tx) -> Conditions {
     is_open: trail.is_open,
   })
 
+  // allow(slow-guard): one more pass over the trails costs little beside reading them.
+  map = Terrain { places, trails }
   Conditions {
-    shelter: Shelter.new(Terrain { places, trails }),
+    shelter: Shelter.new(map),
     limits: limits.load(edit tx),
     place_at,
     trail_at: positions(trail_rows.map(trail => trail.id)),

@@ -13,6 +13,7 @@ pub fn add_routes(edit router: http.Router<Text>) {
 }
 
 pub fn load(edit tx: Tx) -> Limits {
+  // allow(slow-guard): there are at most 201 bands, and a table that was edited by hand is caught.
   Limits { bands: tx.all<Band>("select * from {access.bands()} order by down_to_celsius desc") }
 }
 

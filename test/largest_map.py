@@ -1,0 +1,117 @@
+#!/usr/bin/env python3
+"""Runs the built server on the largest map, forecast, route and list that its quotas allow."""
+import json
+import os
+import secrets
+import shutil
+import subprocess
+import sys
+import time
+import urllib.error
+import urllib.request
+from concurrent.futures import ThreadPoolExecutor
+from datetime import datetime, timedelta, timezone
+
+TOKEN = secrets.token_hex(16)
+DEPARTURE = (datetime.now(timezone.utc) + timedelta(days=1)).strftime("%Y-%m-%dT20:00:00Z")
+FAR_SPOT = 720  # 719 trails of one minute each way leave two minutes of a day for viewing.
+WISH = {"start_id": 1, "tour_minutes": 1440, "celsius": -20, "departs_at": DEPARTURE,
+        "least_clear_minutes": 2}
+
+# The places form a chain, with a hut at every tenth and slow trails between distant ones. Each has
+# 24 gaps of a second, except that the far spot is clear all day. The routes add the last place and
+# the last trail.
+SEED = f"""
+insert into place (name, is_viewing_spot, has_hut, is_hut_open)
+  select 'Place ' || n, true, n % 10 = 1, n % 10 = 1 from generate_series(1, 4999) n order by n;
+insert into trail (name, from_id, to_id, minutes, is_open)
+  select 'Link', n, n + 1, 1, true from generate_series(1, 4998) n order by n;
+insert into trail (name, from_id, to_id, minutes, is_open)
+  select 'Detour', 1 + n % 4999, 1 + (n + 1 + n % 997) % 4999, 1440, true
+  from generate_series(1, 15001) n;
+insert into gap
+  select id, at, at + case id when {FAR_SPOT} then interval '1h' else interval '1s' end
+  from place, generate_series('{DEPARTURE}', '{DEPARTURE}'::timestamptz + '23h', '1h') at;
+"""
+
+
+def call(method, path, body=None, status=200):
+    request = urllib.request.Request(
+        os.environ["URL"] + path, method=method,
+        data=None if body is None else json.dumps(body).encode(),
+        headers={"Authorization": f"Bearer {TOKEN}", "Content-Type": "application/json"})
+    began = time.monotonic()
+    try:
+        reply = urllib.request.urlopen(request, timeout=60)
+    except urllib.error.HTTPError as refusal:
+        reply = refusal
+    text = reply.read()
+    print(f"{method} {path}: {reply.status}, {len(text)} bytes, {time.monotonic() - began:.2f} s")
+    assert reply.status == status, text[:300]
+    return json.loads(text) if text else None
+
+
+def sql(statements):
+    subprocess.run(["psql", "-qX", "-v", "ON_ERROR_STOP=1", os.environ["DATABASE_URL"]],
+                   input=statements, text=True, check=True)
+
+
+def wait_until_up():
+    for _ in range(300):
+        try:
+            return urllib.request.urlopen(os.environ["URL"] + "/healthz", timeout=5)
+        except OSError:
+            time.sleep(0.1)
+    sys.exit("the server didn't start")
+
+
+def fill_the_map():
+    sql(SEED)
+    place = {"name": "Last", "has_hut": False, "is_viewing_spot": True}
+    call("POST", "/places", place, 201)
+    assert call("POST", "/places", {**place, "name": "More"}, 409)["code"] == "too_many_places"
+    trail = {"name": "Last", "from_id": 4999, "to_id": 5000, "minutes": 1}
+    call("POST", "/trails", trail, 201)
+    assert call("POST", "/trails", trail, 409)["code"] == "too_many_trails"
+
+    gaps = call("GET", f"/places/{FAR_SPOT}/sky")["gaps"]
+    call("PUT", "/places/5000/sky", {"gaps": gaps}, 204)
+    bands = [{"down_to_celsius": celsius, "minutes": 1440} for celsius in range(-100, 101)]
+    call("PUT", "/limits", {"bands": bands}, 204)
+
+
+def plan_and_spoil():
+    offer = call("POST", "/outings", WISH, 201)
+    assert offer["spot_id"] == FAR_SPOT and len(offer["way_home"]) == FAR_SPOT - 1
+
+    # Four more are planned at once, and the rest of the quota is copied.
+    with ThreadPoolExecutor(4) as pool:
+        list(pool.map(lambda _: call("POST", "/outings", WISH, 201), range(4)))
+    columns = ("guide_id, start_id, spot_id, departs_at, tour_minutes, celsius, viewing_minutes, "
+               "clear_minutes, trails_home")
+    sql(f"insert into outing ({columns}) select {columns} from outing, generate_series(1, 19)")
+    assert call("GET", "/warnings")["outings"] == []
+
+    call("PUT", "/trails/400/condition", {"is_open": False}, 204)
+    closed = [{"type": "trail_closed", "trail_id": 400}]
+    assert [outing["warnings"] for outing in call("GET", "/warnings")["outings"]] == [closed] * 100
+
+    # With no huts, every trail of every route has a warning, and so does the start.
+    sql("update place set is_hut_open = false")
+    for outings in call("GET", "/warnings")["outings"], call("GET", "/outings")["items"]:
+        assert [len(outing["warnings"]) for outing in outings] == [FAR_SPOT] * 100
+
+
+if not shutil.which("psql"):
+    with open(os.environ["SKIP_FILE"], "w") as reason:
+        reason.write("psql is needed to fill the map")
+    sys.exit(0)
+
+server = subprocess.Popen([os.environ["PROGRAM"]], env={**os.environ, "ADMIN_TOKEN": TOKEN})
+try:
+    wait_until_up()
+    fill_the_map()
+    plan_and_spoil()
+finally:
+    server.terminate()
+    server.wait()
