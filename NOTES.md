@@ -24,3 +24,24 @@ SPEC.md is a brief, so these were decided without the owner.
 ## Other rules
 - Trails take the same time in both directions, and meet only at places.
 - A new hut or trail is closed until someone reports it open.
+- A report replaces the last one. So a trail's report without a delay clears its delay, and a sky
+  report replaces all of the spot's gaps, which mustn't overlap. Outside its gaps a spot is cloudy.
+- Places and trails can be corrected or closed, but not deleted, and a trail's ends can't be moved.
+- A band applies from its own temperature up to the next band's. Temperatures are whole degrees
+  Celsius, so round down. Below the coldest band, or with no bands, nothing is offered.
+- A table of limits that allows more minutes in colder weather is refused.
+- A point that's exactly at the limit is within it.
+- An outing returns to its start, by the trails that it took out. The start has to be within the
+  limit too. If it's a viewing spot, the offer may have no ride at all.
+- The offer is the spot with the most clear minutes during the stay. A tie goes to the nearer spot,
+  and then to the one that was mapped first.
+- All of the tour that isn't riding is viewing, including any wait for the clouds to part. No spare
+  time is kept, so a guide who wants some asks for a shorter tour.
+- A departure can't be in the past, or more than 366 days ahead. It's planned on today's reports.
+- An outing's route, `viewing_minutes` and `clear_minutes` stay as they were offered. Its travel
+  minutes, arrival, turnaround, limit and warnings follow the current reports and limits.
+- A warning covers the whole route, even a part that the group has passed, and goes away when its
+  cause does. A change in the clouds gives no warning.
+- An outing is watched until its guide ends it, even after the tour's time is up. It's then deleted.
+- The quotas are 5,000 places, 20,000 trails, 24 gaps for a spot and 100 outings for a guide. A tour,
+  a limit, a trail and a delay are each at most 1,440 minutes.
