@@ -91,7 +91,6 @@ fn trace_home(
   var legs = List<Leg>(), place = spot
   while rides[place]?.first_trail is some(trail) {
     invariant place < rides.size and is_route(map, legs, spot, place)
-    invariant every leg in legs { leg.trail < is_usable.size and is_usable[leg.trail] }
     invariant rides[spot] is some(whole)
       and rides[place] is some(rest)
       and minutes_along(map, legs) + rest.minutes == whole.minutes

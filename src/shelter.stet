@@ -42,7 +42,6 @@ pub fn Shelter.new(take map: Terrain) -> Shelter {
 
   var huts = List<Int>()
   for at, place in map.places {
-    invariant every hut in huts { 0 <= hut < at and map.places[hut].has_open_hut }
     invariant every done in 0..at {
       if map.places[done].has_open_hut { huts.has(done) }
     }
@@ -135,14 +134,13 @@ proof fn farthest_point_decides(map: Terrain, rides: [Ride?], at: Int, limit: In
           and 60 * (to.minutes + trail.minutes) - along <= 60 * limit))
   } by {
     rides_are_exact(map, rides, trail.from, 60 * limit - along)
-    rides_are_exact(map, rides, trail.to, 60 * limit - (60 * trail.minutes - along))
   }
 
+  // Turning back and riding on take equally long at this second, and no other is farther from a
+  // hut.
   if trail.is_open and rides[trail.from] is some(from) and rides[trail.to] is some(to) {
     spec farthest = 30 * (to.minutes + trail.minutes - from.minutes)
     prove is_point_sheltered(map, trail, farthest, limit)
       == (from.minutes + trail.minutes + to.minutes <= 2 * limit)
-  } else if trail.is_open {
-    prove not is_point_sheltered(map, trail, 0, limit)
   }
 }

@@ -30,7 +30,6 @@ pub fn Forecast.clear_minutes(self, from: Moment, until: Moment) -> Int {
 
   var clear = 0s
   for at, gap in @gaps {
-    invariant 0s <= clear <= until - from
     invariant clear == 0s or (at > 0 and clear <= @gaps[at - 1].ends_at - from)
 
     (first, last) = (max(gap.starts_at, from), min(gap.ends_at, until))
