@@ -15,6 +15,8 @@ pub data Forecast { gaps: List<Gap> }
 
 // It's none if two of the gaps overlap.
 pub fn forecast_of(unsorted: [Gap]) -> Forecast? {
+  claim if result is some(forecast) { is_permutation(forecast.gaps, unsorted) }
+
   gaps = unsorted.sorted_by(gap => gap.starts_at)
   for at in 1..gaps.size {
     if gaps[at].starts_at < gaps[at - 1].ends_at { return none }
@@ -27,14 +29,60 @@ pub fn forecast_of(unsorted: [Gap]) -> Forecast? {
 pub fn Forecast.clear_minutes(self, from: Moment, until: Moment) -> Int {
   require from <= until
   claim 0 <= result <= (until - from) / 1m
+  claim result == clear_micros(@gaps, from.micros(), until.micros()) / 1m.micros()
 
   var clear = 0s
   for at, gap in @gaps {
     invariant clear == 0s or (at > 0 and clear <= @gaps[at - 1].ends_at - from)
+    invariant clear.micros() == clear_micros(@gaps[..at], from.micros(), until.micros())
 
+    proof next_gap_adds_its_part(self, at, from.micros(), until.micros())
     (first, last) = (max(gap.starts_at, from), min(gap.ends_at, until))
     if first < last { clear += last - first }
   }
 
   clear / 1m
+}
+
+// ## The rule
+// Only claims use these. Their times are in microseconds, which is as fine as a Moment goes.
+
+spec fn is_clear_at(gaps: [Gap], time: Int) -> Bool {
+  any gap in gaps { gap.starts_at.micros() <= time < gap.ends_at.micros() }
+}
+
+// Looks at the sky in each microsecond of a stay, and counts the clear ones.
+pub spec fn clear_micros(gaps: [Gap], from: Int, until: Int) -> Int {
+  decreases until - from
+  claim 0 <= result <= max(until - from, 0)
+
+  if until <= from { return 0 }
+  clear_micros(gaps, from, until - 1) + Int(is_clear_at(gaps, until - 1))
+}
+
+// ## Why adding up the gaps follows the rule
+
+proof fn next_gap_adds_its_part(forecast: Forecast, at: Int, from: Int, until: Int) {
+  require 0 <= at < forecast.gaps.size
+  decreases until - from
+
+  spec gap = forecast.gaps[at]
+  claim clear_micros(forecast.gaps[..at + 1], from, until)
+    == clear_micros(forecast.gaps[..at], from, until)
+      + max(min(gap.ends_at.micros(), until) - max(gap.starts_at.micros(), from), 0)
+
+  if from < until {
+    earlier_gaps_have_ended(forecast, at)
+    next_gap_adds_its_part(forecast, at, from, until - 1)
+  }
+}
+
+proof fn earlier_gaps_have_ended(forecast: Forecast, at: Int) {
+  require 0 <= at < forecast.gaps.size
+  decreases at
+  claim every earlier in 0..at {
+    forecast.gaps[earlier].ends_at <= forecast.gaps[at].starts_at
+  }
+
+  if at > 0 { earlier_gaps_have_ended(forecast, at - 1) }
 }
