@@ -1,9 +1,9 @@
 // What has spoiled an outing since it was offered.
 import json { Json }
 import ./cold { Limits }
-import ./outing { Outing, fits_tour, stays_near_shelter }
-import ./shelter { Shelter }
-import ./terrain { Minutes }
+import ./outing { Outing, fits_tour, minutes_along, stays_near_shelter }
+import ./shelter { Shelter, is_acceptable, reaches_hut }
+import ./terrain { Minutes, Terrain }
 
 pub data OnTrail { trail_id: Int }
 pub data Overrun { minutes: Int }
@@ -17,12 +17,39 @@ pub type Warning =
 
 pub Warning is Json { tag = :member("type") }
 
+// Whether what `warning` says of the outing is true. A closed trail is only reported as closed, and
+// without a limit nothing is too far.
+pub spec fn is_due(warning: Warning, map: Terrain, limits: Limits, outing: Outing) -> Bool {
+  limit = limits.at(outing.tour.celsius)
+  match warning {
+    :trail_closed(named) => any leg in outing.way_home {
+      map.trails.get(leg.trail) is some(trail) and trail.id == named.trail_id and not trail.is_open
+    }
+    :too_far_from_hut(named) => limit is some(minutes) and any leg in outing.way_home {
+      map.trails.get(leg.trail) is some(trail)
+        and trail.id == named.trail_id
+        and trail.is_open
+        and not is_acceptable(map, trail, minutes)
+    }
+    :start_too_far_from_hut =>
+      limit is some(minutes) and not reaches_hut(map, outing.tour.start, 60 * minutes)
+    :too_cold => limit is none
+    :over_time(overrun) => overrun.minutes > 0
+      and 2 * minutes_along(map, outing.way_home) + outing.viewing_minutes
+        == outing.tour.minutes + overrun.minutes
+  }
+}
+
 // The whole route is judged, since the service doesn't know how far along it the group is.
 pub fn for_outing(shelter: Shelter, limits: Limits, outing: Outing) -> List<Warning> {
   require outing.tour.start < shelter.map.places.size
   require every leg in outing.way_home { leg.trail < shelter.map.trails.size }
   claim result.is_empty()
     == (stays_near_shelter(shelter.map, limits, outing) and fits_tour(shelter.map, outing))
+
+  claim every warning: Warning {
+    result.has(warning) == is_due(warning, shelter.map, limits, outing)
+  }
 
   // No other trouble hides a closed trail.
   claim every leg in outing.way_home {
