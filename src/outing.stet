@@ -1,10 +1,11 @@
 // An outing: a ride to a viewing spot, a stay there, and the same trails home.
 import ./cold { Celsius, Limits }
 import ./shelter { is_acceptable, reaches_hut }
+import ./sky { CalendarTime }
 import ./terrain { Minutes, Terrain }
 
 // What a guide asks for.
-pub data Tour { start: Size, departs_at: Moment, minutes: Minutes, celsius: Celsius }
+pub data Tour { start: Size, departs_at: CalendarTime, minutes: Minutes, celsius: Celsius }
 
 pub fn Tour.ends_at(self) -> Moment { @departs_at + @minutes * 1m }
 
@@ -35,8 +36,8 @@ pub fn Outing.ride_minutes(self, map: Terrain) -> Int {
 pub fn Outing.turnaround_at(self, map: Terrain) -> Moment {
   require every leg in @way_home { leg.trail < map.trails.size }
 
-  // A Moment's arithmetic is only exact within 18,000 years of 1970, so this covers half of that.
-  claim if @tour.departs_at.micros().abs() <= 1 << 58 and minutes_along(map, @way_home) <= 1 << 30 {
+  // A Moment's arithmetic is only exact within 18,000 years of 1970. This allows a ride of 2,000.
+  claim if minutes_along(map, @way_home) <= 1 << 30 {
     result.micros() - @tour.departs_at.micros()
       == (@tour.minutes - minutes_along(map, @way_home)) * 1m.micros()
   }

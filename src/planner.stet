@@ -1,7 +1,7 @@
 // Searches the acceptable trails for a viewing spot and a way home.
 import ./cold { Limits }
 import ./outing { Leg, Outing, Tour, fits_tour, is_route, minutes_along, stays_near_shelter }
-import ./shelter { Shelter }
+import ./shelter { Shelter, reaches_hut }
 import ./sky { Forecast }
 import ./terrain { Minutes, Ride, Terrain }
 
@@ -19,6 +19,17 @@ pub fn plan(
 ) -> Offer {
   require tour.start < shelter.map.places.size
   require every spot in spots { spot.place < shelter.map.places.size }
+
+  // A refusal gives the first reason that applies.
+  claim match limits.at(tour.celsius) {
+    none => fails Refusal.too_cold
+    some(limit) => if reaches_hut(shelter.map, tour.start, 60 * limit) {
+      succeeds or fails Refusal.no_clear_sky_in_reach
+    } else {
+      fails Refusal.start_too_far_from_hut
+    }
+  }
+
   claim if succeeds { result.outing.tour == tour }
   claim if succeeds {
     is_route(shelter.map, result.outing.way_home, result.outing.spot, tour.start)

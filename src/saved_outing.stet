@@ -5,13 +5,14 @@ import ./cold { Celsius }
 import ./conditions { Conditions }
 import ./outing { Leg, Outing, Tour }
 import ./planner { Offer }
+import ./sky { CalendarTime }
 import ./terrain { Minutes, Terrain }
 import ./warnings { Warning }
 
 pub data Plan is Row {
   start_id: Int,
   spot_id: Int,
-  departs_at: Moment,
+  departs_at: CalendarTime,
   tour_minutes: Minutes,
   celsius: Celsius,
   viewing_minutes: Minutes,

@@ -4,7 +4,7 @@ import sql { Row }
 
 // The years 0 to 9999 in UTC. A time zone's offset can put a time outside them, and it then
 // couldn't be shown as it was sent.
-type CalendarTime = Moment where -62_167_219_200 <= it.seconds() < 253_402_300_800
+pub type CalendarTime = Moment where -62_167_219_200 <= it.seconds() < 253_402_300_800
 
 pub data Gap is Json, Row { starts_at: CalendarTime, ends_at: CalendarTime }
   where starts_at < ends_at, "has to end after it starts"
