@@ -4,6 +4,7 @@ import ./outing { Leg, Outing, Tour, fits_tour, is_route, minutes_along, stays_n
 import ./shelter { Shelter, reaches_hut }
 import ./sky { Forecast }
 import ./terrain { Minutes, Ride, Terrain }
+import ./trips { Merit, Trip, merit_of, quickest_ride_is_best }
 
 pub data Spot { place: Size, forecast: Forecast }
 pub data Offer { outing: Outing, clear_minutes: Minutes }
@@ -41,12 +42,45 @@ pub fn plan(
     least_clear_minutes <= result.clear_minutes <= result.outing.viewing_minutes
   }
 
+  // The clear minutes are those of the stay, and no safe trip is better.
+  claim if succeeds and limits.at(tour.celsius) is some(limit) {
+    any at, spot in spots {
+      ride = minutes_along(shelter.map, result.outing.way_home)
+      offered = merit_of(spots, at, tour, ride, ride)
+      spot.place == result.outing.spot
+        and result.clear_minutes == offered.clear_minutes
+        and result.outing.viewing_minutes == tour.minutes - 2 * ride
+        and every trip: Trip {
+          not trip.is_safe(shelter.map, limit, spots, tour.start)
+            or not trip.merit(shelter.map, spots, tour).beats(offered)
+        }
+    }
+  }
+
+  // Nobody is kept home while a safe trip would see enough clear sky.
+  claim if fails Refusal.no_clear_sky_in_reach and limits.at(tour.celsius) is some(limit) {
+    every trip: Trip {
+      not trip.is_safe(shelter.map, limit, spots, tour.start)
+        or trip.merit(shelter.map, spots, tour).clear_minutes < least_clear_minutes
+    }
+  }
+
   map = shelter.map
   limit = limits.at(tour.celsius) else fail Refusal.too_cold
   if not shelter.covers_place(tour.start, limit) { fail Refusal.start_too_far_from_hut }
 
   is_acceptable = List.filled_by(map.trails.size, at => shelter.covers_trail(at, limit))
   rides = map.quickest_rides([Int(tour.start)], is_acceptable)
+  prove every trip: Trip {
+    if trip.is_safe(map, limit, spots, tour.start) {
+      rides[spots[trip.spot].place] is some(ride)
+        and not trip.merit(map, spots, tour)
+          .beats(merit_of(spots, trip.spot, tour, ride.minutes, ride.minutes))
+    }
+  } by {
+    quickest_ride_is_best(trip, map, limit, rides, spots, tour)
+  }
+
   stay = best_stay(spots, rides, tour) else fail Refusal.no_clear_sky_in_reach
   if stay.clear_minutes < least_clear_minutes { fail Refusal.no_clear_sky_in_reach }
 
@@ -59,14 +93,31 @@ pub fn plan(
 
 data Stay { place: Size, viewing_minutes: Minutes, clear_minutes: Int }
 
-// The quickest ride arrives first and leaves last, so no other way to a spot sees more clear sky.
 // A tie goes to the nearer spot, and then to the one that's listed first.
 fn best_stay(spots: [Spot], rides: [Ride?], tour: Tour) -> Stay? {
   require every spot in spots { spot.place < rides.size }
   claim if result is some(stay) { is_stay_after_ride(stay, rides, tour) }
+  claim if result is none {
+    every at in 0..spots.size { merit_by_ride(spots, at, rides, tour).clear_minutes == 0 }
+  }
 
-  stays = spots.filter_map(spot => stay_at(spot, try rides[spot.place], tour))
-  copy stays.min_by(stay => (-stay.clear_minutes, -stay.viewing_minutes))
+  claim if result is some(stay) {
+    any best, spot in spots {
+      merit = merit_by_ride(spots, best, rides, tour)
+      spot.place == stay.place
+        and merit.clear_minutes == stay.clear_minutes
+        and every at in 0..spots.size { not merit_by_ride(spots, at, rides, tour).beats(merit) }
+    }
+  }
+
+  stays = spots.map(spot => stay_at(spot, try rides[spot.place], tour))
+  stays[try stays.find_min_by(stay => rank(stay))]
+}
+
+// The lowest is best. Every stay has some viewing minutes, so it comes before having none.
+fn rank(stay: Stay?) -> (Int, Int) {
+  found = stay else return (0, 0)
+  (-found.clear_minutes, -found.viewing_minutes)
 }
 
 // It's none if the ride there and back leaves no time to stay.
@@ -75,6 +126,12 @@ fn stay_at(spot: Spot, ride: Ride, tour: Tour) -> Stay? {
   arrives_at = tour.departs_at + ride.minutes * 1m
   clear_minutes = spot.forecast.clear_minutes(arrives_at, arrives_at + viewing_minutes * 1m)
   Stay { place: spot.place, viewing_minutes, clear_minutes }
+}
+
+// A spot that's cut off counts as one whose ride takes the whole tour.
+spec fn merit_by_ride(spots: [Spot], at: Int, rides: [Ride?], tour: Tour) -> Merit {
+  minutes = rides[spots[at].place]?.minutes else tour.minutes
+  merit_of(spots, at, tour, minutes, minutes)
 }
 
 spec fn is_stay_after_ride(stay: Stay, rides: [Ride?], tour: Tour) -> Bool {

@@ -60,6 +60,22 @@ pub spec fn clear_micros(gaps: [Gap], from: Int, until: Int) -> Int {
   clear_micros(gaps, from, until - 1) + Int(is_clear_at(gaps, until - 1))
 }
 
+pub proof fn longer_stay_sees_no_less(
+  gaps: [Gap],
+  earlier: Int,
+  from: Int,
+  until: Int,
+  later: Int,
+) {
+  require earlier <= from, until <= later
+  decreases later - earlier
+  claim clear_micros(gaps, from, until) <= clear_micros(gaps, earlier, later)
+
+  if from < until {
+    longer_stay_sees_no_less(gaps, earlier, from, min(until, later - 1), later - 1)
+  }
+}
+
 // ## Why adding up the gaps follows the rule
 
 proof fn next_gap_adds_its_part(forecast: Forecast, at: Int, from: Int, until: Int) {
