@@ -9,12 +9,16 @@ import ./shelter { Shelter }
 import ./terrain { Place, RideMinutes, Terrain, Trail }
 
 // The two Maps give the position in `shelter.map` of each id.
-pub data Conditions {
-  shelter: Shelter,
-  limits: Limits,
-  place_at: Map<Int, Size>,
-  trail_at: Map<Int, Size>,
+pub type Conditions {
+  pub readonly shelter: Shelter,
+  pub readonly limits: Limits,
+  pub readonly place_at: Map<Int, Size>,
+  pub readonly trail_at: Map<Int, Size>,
 }
+  claim every at, place in @shelter.map.places { @place_at.get(place.id) == at }
+  claim every at, trail in @shelter.map.trails { @trail_at.get(trail.id) == at }
+  claim every id, at in @place_at { @shelter.map.places.get(at)?.id == id }
+  claim every id, at in @trail_at { @shelter.map.trails.get(at)?.id == id }
 
 data PlaceRow is Row { id: Int, is_hut_open: Bool }
 data TrailRow is Row { id: Int, from_id: Int, to_id: Int, minutes: RideMinutes, is_open: Bool }
@@ -25,6 +29,28 @@ pub fn load(edit tx: Tx) -> Conditions {
     select id, from_id, to_id, minutes + delay_minutes as minutes, is_open
     from {access.trails()} order by id
     """)
+
+  from_rows(place_rows, trail_rows, limits.load(edit tx))
+}
+
+fn from_rows(place_rows: [PlaceRow], trail_rows: [TrailRow], take table: Limits) -> Conditions {
+  // The map says just what the rows do.
+  claim result.limits == old table
+  claim result.shelter.map.places.size == place_rows.size
+  claim result.shelter.map.trails.size == trail_rows.size
+  claim every at, place in result.shelter.map.places {
+    place_rows[at] == PlaceRow { id: place.id, is_hut_open: place.has_open_hut }
+  }
+
+  claim every at, trail in result.shelter.map.trails {
+    trail_rows[at] == TrailRow {
+      id: trail.id,
+      from_id: place_rows[trail.from].id,
+      to_id: place_rows[trail.to].id,
+      minutes: trail.minutes,
+      is_open: trail.is_open,
+    }
+  }
 
   place_at = positions(place_rows.map(place => place.id))
   places = place_rows.map(place => Place { id: place.id, has_open_hut: place.is_hut_open })
@@ -40,14 +66,20 @@ pub fn load(edit tx: Tx) -> Conditions {
   map = Terrain { places, trails }
   Conditions {
     shelter: Shelter.new(map),
-    limits: limits.load(edit tx),
+    limits: table,
     place_at,
     trail_at: positions(trail_rows.map(trail => trail.id)),
   }
 }
 
 fn positions(ids: [Int]) -> Map<Int, Size> {
+  claim every at, id in ids { result.get(id) == at }
+  claim every id, at in result { ids.get(at) == id }
+
   var found = Map<Int, Size>()
-  for at, id in ids { found[id] = at }
+  for at, id in ids {
+    if found.put(id, at) is not none { panic("an id is a primary key") }
+  }
+
   found
 }
