@@ -20,6 +20,8 @@ pub type Conditions {
   claim every id, at in @place_at { @shelter.map.places.get(at)?.id == id }
   claim every id, at in @trail_at { @shelter.map.trails.get(at)?.id == id }
 
+pub spec fn Conditions.trail(self, id: Int) -> Trail? { @shelter.map.trails[try @trail_at.get(id)] }
+
 data PlaceRow is Row { id: Int, is_hut_open: Bool }
 data TrailRow is Row { id: Int, from_id: Int, to_id: Int, minutes: RideMinutes, is_open: Bool }
 
