@@ -22,6 +22,21 @@ pub type Conditions {
 
 pub spec fn Conditions.trail(self, id: Int) -> Trail? { @shelter.map.trails[try @trail_at.get(id)] }
 
+// Whether the map has a trail with this id between these two places, in either direction.
+pub spec fn Conditions.joins(self, trail_id: Int, from_id: Int, to_id: Int) -> Bool {
+  trail = @trail(trail_id) else return false
+  (one, other) = (@shelter.map.places[trail.from].id, @shelter.map.places[trail.to].id)
+  (one == from_id and other == to_id) or (one == to_id and other == from_id)
+}
+
+// Whether each trail of an earlier map still joins the same places. Anything else may have changed,
+// including the positions in the lists.
+pub spec fn Conditions.has_trails_of(self, earlier: Terrain) -> Bool {
+  every trail in earlier.trails {
+    @joins(trail.id, earlier.places[trail.from].id, earlier.places[trail.to].id)
+  }
+}
+
 data PlaceRow is Row { id: Int, is_hut_open: Bool }
 data TrailRow is Row { id: Int, from_id: Int, to_id: Int, minutes: RideMinutes, is_open: Bool }
 

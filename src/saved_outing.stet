@@ -1,10 +1,12 @@
 // An outing as it's kept in the database, and as it's shown under the current conditions.
+part lemmas/saved_route
+
 import json { Json }
 import sql { Row }
 import ./cold { Celsius }
 import ./conditions { Conditions }
-import ./outing { Leg, Outing, Tour, minutes_along }
-import ./planner { Offer }
+import ./outing { Leg, Outing, Tour, fits_tour, is_route, minutes_along, stays_near_shelter }
+import ./planner { Offer, Spot }
 import ./shelter { is_acceptable, reaches_hut }
 import ./sky { CalendarTime }
 import ./terrain { Minutes, Terrain }
@@ -96,6 +98,10 @@ pub fn SavedOuting.view(self, now: Conditions) -> OutingView {
   claim result.id == @id, result.guide_id == @guide_id
   claim result.shows(@plan)
   claim result.keeps_time(now)
+  claim if @plan.outing(now) returns planned {
+    every at, leg in result.way_home { leg == view_of(planned.way_home[at], now.shelter.map) }
+  }
+
   claim result.limit_minutes == now.limits.at(@plan.celsius)
   claim result.warnings.is_empty() == result.keeps_rules(now)
   claim every warning: Warning {
@@ -180,4 +186,87 @@ spec fn OutingView.keeps_rules(self, now: Conditions) -> Bool {
     and every leg in @way_out + @way_home {
       now.trail(leg.trail_id) is some(trail) and is_acceptable(now.shelter.map, trail, limit)
     }
+}
+
+// Whether the legs follow the map's trails from one place to the other, with no jumps.
+spec fn is_way(now: Conditions, legs: [LegView], from_id: Int, to_id: Int) -> Bool {
+  if legs.is_empty() { return from_id == to_id }
+  legs[0].from_id == from_id
+    and legs[legs.size - 1].to_id == to_id
+    and (every at in 1..legs.size { legs[at - 1].to_id == legs[at].from_id })
+    and every leg in legs { now.joins(leg.trail_id, leg.from_id, leg.to_id) }
+}
+
+// Whether it has the route, the tour and the minutes of an offer that was made on `map`.
+spec fn OutingView.is_of(self, offer: Offer, map: Terrain) -> Bool {
+  (offered, tour) = (offer.outing, offer.outing.tour)
+  @start_id == map.places[tour.start].id
+    and @spot_id == map.places[offered.spot].id
+    and @celsius == tour.celsius
+    and @departs_at == tour.departs_at
+    and @tour_minutes == tour.minutes
+    and @viewing_minutes == offered.viewing_minutes
+    and @clear_minutes == offer.clear_minutes
+    and @way_home.size == offered.way_home.size
+    and every at, leg in offered.way_home {
+      @way_home[at].trail_id == map.trails[leg.trail].id
+        and @way_home[at].from_id == map.places[leg.from].id
+        and @way_home[at].to_id == map.places[leg.to].id
+    }
+}
+
+// ## From the offer to the reply
+
+// Whatever has been reported since, a guide is sent the outing that was offered.
+pub proof fn sends_the_offer(
+  offer: Offer,
+  then: Terrain,
+  saved: SavedOuting,
+  now: Conditions,
+  sent: OutingView,
+) {
+  require offer.outing.spot < then.places.size, offer.outing.tour.start < then.places.size
+  require is_route(then, offer.outing.way_home, offer.outing.spot, offer.outing.tour.start)
+  require plan_of(offer, then) == saved.plan
+  require now.has_trails_of(then)
+  require saved.view(now) == sent
+  claim sent.is_of(offer, then)
+  claim is_way(now, sent.way_out, sent.start_id, sent.spot_id)
+  claim is_way(now, sent.way_home, sent.spot_id, sent.start_id)
+
+  spec planned = saved.plan.outing(now)
+  prove every at in 0..planned.way_home.size {
+    is_same_leg(offer.outing.way_home[at], then, planned.way_home[at], now.shelter.map)
+  } by {
+    leg_is_found_again(offer, then, saved.plan, now, planned, at)
+  }
+
+  prove sent.is_of(offer, then)
+  offered_route_is_a_way(offer, then, now, sent)
+  way_out_retraces_way_home(sent, saved.plan, now)
+}
+
+// Until something is reported, what the planner offers is sent with no warning, and so keeps every
+// rule.
+pub proof fn sends_a_sound_offer(
+  now: Conditions,
+  spots: [Spot],
+  tour: Tour,
+  least_clear_minutes: Minutes,
+  offer: Offer,
+  saved: SavedOuting,
+  sent: OutingView,
+) {
+  require tour.start < now.shelter.map.places.size
+  require every spot in spots { spot.place < now.shelter.map.places.size }
+  require planner.plan(now.shelter, now.limits, spots, tour, least_clear_minutes) == offer
+  require plan_of(offer, now.shelter.map) == saved.plan
+  require saved.view(now) == sent
+  claim sent.is_of(offer, now.shelter.map)
+  claim sent.keeps_rules(now), sent.warnings.is_empty()
+  claim sent.travel_minutes + sent.viewing_minutes == sent.tour_minutes
+  claim is_later_by(sent.arrives_at, sent.turnaround_at, sent.viewing_minutes)
+
+  sends_the_offer(offer, now.shelter.map, saved, now, sent)
+  prove saved.plan.outing(now) == offer.outing
 }
