@@ -17,6 +17,9 @@ import ./outings
 import ./places
 import ./trails
 
+// The route that asks the planner is the only one that saves an outing.
+claim never uses outings.save except [outings.add_outing]
+
 fn add_routes(edit router: http.Router<Text>) {
   accounts.add_routes(edit router)
   places.add_routes(edit router)

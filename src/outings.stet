@@ -2,18 +2,19 @@
 // since a group that's late is still out in the cold.
 import error
 import json { Json }
+import sql
 import server/db { Page, Tx }
 import server/http { Created, MaybeStaff, SignedIn }
 import server/row
 import server/verbs { Verbs }
 import ./access
 import ./cold { Celsius }
-import ./conditions
+import ./conditions { Conditions }
 import ./forecasts
 import ./inputs { Paging }
 import ./outing { Tour }
 import ./planner { Refusal }
-import ./saved_outing { OutingView, SavedOuting }
+import ./saved_outing { OutingView, Plan, SavedOuting }
 import ./terrain { Minutes }
 
 const max_outings_per_guide = 100
@@ -37,6 +38,33 @@ data Wish is Json {
 }
 
 fn add_outing(user: MaybeStaff<Text>, edit tx: Tx, wish: Wish) -> http.Noted<db.NoNote, Int> {
+  // The planner is given what the guide asked for, and what has just been read.
+  claim before planner.plan(shelter, limits, spots, tour, least_clear_minutes) {
+    tour.minutes == wish.tour_minutes
+      and tour.celsius == wish.celsius
+      and (wish.departs_at is none or wish.departs_at == tour.departs_at)
+      and least_clear_minutes == wish.least_clear_minutes
+      and (any forecasts.spots_during(_, during, _) returned found {
+        during == tour and found == spots
+      })
+      and any conditions.load(_) returned now {
+        shelter == now.shelter
+          and limits == now.limits
+          and now.place_at.get(wish.start_id) == tour.start
+      }
+  }
+
+  // Nothing but the planner's offer is saved, and the reply is made from that row.
+  claim before save(_, _, plan) {
+    any planner.plan(shelter, _, _, _, _) returned offer {
+      plan == saved_outing.plan_of(offer, shelter.map)
+    }
+  }
+
+  claim if succeeds {
+    any save(_, _, _) returned id { result.reply == id }
+  }
+
   time = Clock.now()
   departs_at = wish.departs_at else time
   error.check(
@@ -62,8 +90,12 @@ fn add_outing(user: MaybeStaff<Text>, edit tx: Tx, wish: Wish) -> http.Noted<db.
     fail error_for(refusal)
   }
 
-  plan = saved_outing.plan_of(offer, now.shelter.map)
-  id = row.required(tx.execute_one<Int>("""
+  http.Noted { note: (), reply: save(edit tx, own, saved_outing.plan_of(offer, now.shelter.map)) }
+}
+
+// Returns the new outing's id.
+fn save(edit tx: Tx, own: sql.Writable<access.Outings>, plan: Plan) -> Int {
+  row.required(tx.execute_one<Int>("""
     insert into {own} (
       start_id, spot_id, departs_at, tour_minutes, celsius, viewing_minutes, clear_minutes,
       trails_home)
@@ -72,8 +104,6 @@ fn add_outing(user: MaybeStaff<Text>, edit tx: Tx, wish: Wish) -> http.Noted<db.
       {plan.viewing_minutes}, {plan.clear_minutes}, {plan.trails_home}::bigint[])
     returning id
     """))
-
-  http.Noted { note: (), reply: id }
 }
 
 fn error_for(refusal: Refusal) -> error.Error {
@@ -117,8 +147,13 @@ data Spoiled is Json { outings: List<OutingView> }
 // A guide's app polls this. It has no pages, so that no warning can be missed on a later one.
 fn list_spoiled(guide: SignedIn<Text>, edit tx: Tx) -> Spoiled {
   own = tx.all<SavedOuting>("select * from {access.own_outings(guide)} order by id")
-  now = conditions.load(edit tx)
-  Spoiled {
-    outings: own.map(saved => saved.view(now)).filter(view => not view.warnings.is_empty()),
+  Spoiled { outings: spoiled_among(own, conditions.load(edit tx)) }
+}
+
+fn spoiled_among(outings: [SavedOuting], now: Conditions) -> List<OutingView> {
+  claim every saved in outings {
+    if saved.view(now) returns view { result.has(view) == not view.keeps_rules(now) }
   }
+
+  outings.map(saved => saved.view(now)).filter(view => not view.warnings.is_empty())
 }

@@ -178,7 +178,7 @@ spec fn is_later_by(from: Moment, until: Moment, minutes: Int) -> Bool {
 
 // Whether both ways are open, every point is within the limit of an open hut, and travel and
 // viewing fit the tour.
-spec fn OutingView.keeps_rules(self, now: Conditions) -> Bool {
+pub spec fn OutingView.keeps_rules(self, now: Conditions) -> Bool {
   limit = @limit_minutes else return false
   start = now.place_at.get(@start_id) else return false
   reaches_hut(now.shelter.map, start, 60 * limit)
