@@ -1,5 +1,6 @@
 // The tables. Every statement in the program is checked against them.
 import server/db
+import server/db_rules
 import server/idempotency_sql
 
 pub type Migrations {}
@@ -87,5 +88,15 @@ pub Migrations is db.Schema {
         create index outing_by_guide on outing (guide_id, id)
         """,
     ),
+
+    // saved_outing.sends_the_offer relies on these three, since a saved route is only a list of
+    // ids.
+    db_rules.on_update(
+      "trail_keeps_its_ends",
+      "trail",
+      "new.id = old.id and new.from_id = old.from_id and new.to_id = old.to_id",
+    ),
+    db_rules.on_delete("trail_is_never_deleted", "trail", "false"),
+    db_rules.on_update("outing_stays_as_offered", "outing", "false"),
   ]
 }

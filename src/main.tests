@@ -359,6 +359,23 @@ test "a retry doesn't plan twice, even if a reply is lost" {
   })
 }
 
+test "the database refuses a change that would turn a saved route into another" {
+  with_server(() => {
+    map_the_valley()
+    offer = plan(manager())
+    with db.Pool = db.new_pool(), db.Db = test_db.of_scene() {
+      expect db.transaction(tx => tx.execute("update trail set name = 'River'")) succeeds
+      expect db.transaction(tx => tx.execute("update trail set to_id = 4 where id = 1")) fails _
+      expect db.transaction(tx => tx.execute("update trail set from_id = 4 where id = 1")) fails _
+      expect db.transaction(tx => tx.execute("update trail set id = 9 where id = 1")) fails _
+      expect db.transaction(tx => tx.execute("delete from trail where id = 1")) fails _
+      expect db.transaction(tx => tx.execute("update outing set celsius = 0")) fails _
+    }
+
+    expect manager().get("/outings/{offer.int_at("id")}").body == offer.body
+  })
+}
+
 // ## Warnings
 
 // The warnings on the guide's first spoiled outing, as JSON.
