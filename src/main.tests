@@ -490,6 +490,14 @@ test "whatever fails, a closure that was acknowledged gives a warning" {
 
 const evening = Moment.from_seconds(1_803_931_200)  // 2027-03-01 at 20:00
 
+// The times are minutes after `evening`.
+fn report_gaps(id: Int, gaps: [(Int, Int)]) -> Reply {
+  report_sky(
+    id,
+    gaps.map(((opens, closes)) => gap_between("{evening + opens * 1m}", "{evening + closes * 1m}")),
+  )
+}
+
 // The ids that the server gave to a world's places and trails. It takes no trail that's a loop.
 data Mapped { places: List<Int>, trails: List<Int?> }
 
@@ -497,9 +505,7 @@ fn map_world(world: World, name: Str) -> Mapped {
   places = List.filled_by(world.places.size, at => {
     id = add_place("{name} {at}", has_hut: true, is_viewing_spot: true)
     _ = report_hut(id, world.places[at].has_open_hut)
-    if world.places[at].gap is some((opens, closes)) {
-      _ = report_sky(id, [gap_between("{evening + opens * 1m}", "{evening + closes * 1m}")])
-    }
+    _ = report_gaps(id, world.places[at].gaps)
 
     // A refused name uses up an id, so that ids don't follow from positions.
     _ = manager().post("/places", place_body("{name} {at}"))

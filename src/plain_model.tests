@@ -5,7 +5,7 @@ import random
 pub data PlainTrail { ends: (Int, Int), minutes: Int, is_open: Bool }
 
 // A gap's times are minutes after the departure.
-pub data PlainPlace { has_open_hut: Bool, gap: (Int, Int)? }
+pub data PlainPlace { has_open_hut: Bool, gaps: List<(Int, Int)> }
 
 pub data World { places: List<PlainPlace>, trails: List<PlainTrail>, limit: Int }
 pub data Choice { spot: Int, clear_minutes: Int, travel_minutes: Int }
@@ -55,12 +55,13 @@ pub fn World.best_outing(self, start: Int, tour_minutes: Int, least_clear: Int) 
   allowed = @trails.filter(trail => @may_ride(trail))
   var choices = List<Choice>()
   for spot, place in @places {
-    (opens, closes) = place.gap else continue
+    if place.gaps.is_empty() { continue }
     for out in route_lengths(allowed, start, spot) {
       for home in route_lengths(allowed, spot, start) {
         var clear_minutes = 0
         for minute in 0..tour_minutes {
-          if out <= minute < tour_minutes - home and opens <= minute < closes { clear_minutes += 1 }
+          is_clear = place.gaps.any(((opens, closes)) => opens <= minute < closes)
+          if out <= minute < tour_minutes - home and is_clear { clear_minutes += 1 }
         }
 
         if clear_minutes >= least_clear {
@@ -73,14 +74,25 @@ pub fn World.best_outing(self, start: Int, tour_minutes: Int, least_clear: Int) 
   copy choices.min_by(choice => (-choice.clear_minutes, choice.travel_minutes, choice.spot))
 }
 
+// Up to three, in no order. They may touch, and may reach past either end of a tour.
+pub fn random_gaps(edit rng: random.Rng) -> List<(Int, Int)> {
+  count = max(rng.below(5) - 1, 0)
+  var gaps = List<(Int, Int)>(), opens = rng.below(30) - 5
+  for _ in 0..count {
+    closes = opens + 1 + rng.below(30 / count)
+    gaps.push((opens, closes))
+    opens = closes + rng.below(6)
+  }
+
+  rng.shuffle(edit gaps)
+  gaps
+}
+
 // Short trails and limits make ties and exact fits common.
 pub fn random_world(edit rng: random.Rng) -> World {
-  places = List.filled_by(6, _ => {
-    opens = rng.below(30) - 5
-    PlainPlace {
-      has_open_hut: rng.below(5) < 2,
-      gap: if rng.below(3) == 0 { none } else { (opens, opens + 1 + rng.below(30)) },
-    }
+  places = List.filled_by(6, _ => PlainPlace {
+    has_open_hut: rng.below(5) < 2,
+    gaps: random_gaps(edit rng),
   })
 
   trails = List.filled_by(rng.below(11), _ => PlainTrail {

@@ -12,9 +12,15 @@ const limits = Limits {
 const two_hours = Tour { start: 0, departs_at: Moment.epoch(), minutes: 120, celsius: -20 }
 
 // A spot that's clear between two times, in minutes after the departure.
-fn clear(place: Size, from: Int = 0, until: Int = 1440) -> Spot {
-  gap = Gap { starts_at: Moment.epoch() + from * 1m, ends_at: Moment.epoch() + until * 1m }
-  Spot { place, forecast: Forecast { gaps: [gap] } }
+fn clear(place: Size, from: Int = 0, until: Int = 1440) -> Spot { clear_in(place, [(from, until)]) }
+
+fn clear_in(place: Size, times: [(Int, Int)]) -> Spot {
+  gaps = times.sorted().map(((from, until)) => Gap {
+    starts_at: Moment.epoch() + from * 1m,
+    ends_at: Moment.epoch() + until * 1m,
+  })
+
+  Spot { place, forecast: Forecast { gaps } }
 }
 
 fn offer(
@@ -89,11 +95,7 @@ fn planned_in(world: World, tour: Tour, least: Minutes) -> Choice? {
     }),
   }
 
-  var spots = List<Spot>()
-  for at, place in world.places {
-    if place.gap is some((from, until)) { spots.push(clear(at, from, until)) }
-  }
-
+  spots = List.filled_by(world.places.size, at => clear_in(at, world.places[at].gaps))
   one_band = Limits { bands: [Band { down_to_celsius: tour.celsius, minutes: world.limit }] }
   found = plan(Shelter.new(map), one_band, spots, tour, least) catch _ { return none }
   Choice {
