@@ -1,5 +1,5 @@
 // These tests run the real server beside an empty database, on a simulated network and clock.
-import json
+import json { Json }
 import keys { FakeKeys }
 import random
 import tasks
@@ -8,6 +8,7 @@ import server/db { Schema }
 import server/scenarios { Reply, TestClient, anonymous, as_user, kill, start, wait }
 import server/test_db
 import ./plain_model { World, random_world }
+import ./plain_service { Booking, Change, Region, Request, Sent, Site, Track, evening }
 
 with scenarios
 
@@ -488,8 +489,6 @@ test "whatever fails, a closure that was acknowledged gives a warning" {
 
 // ## Against the plain model
 
-const evening = Moment.from_seconds(1_803_931_200)  // 2027-03-01 at 20:00
-
 // The times are minutes after `evening`.
 fn report_gaps(id: Int, gaps: [(Int, Int)]) -> Reply {
   report_sky(
@@ -610,6 +609,155 @@ test "the server's offers and warnings agree with the plain model" {
 
     expect spoiled > 20
   })
+}
+
+// ## Against the plain model, as conditions change
+
+fn make_change(edit region: Region, change: Change) {
+  reply = match change {
+    :hut(at, is_open) => report_hut(region.sites[at].id, is_open)
+    :details(at, has_hut, is_viewing_spot) => manager()
+      .put("/places/{region.sites[at].id}", place_body("Place {at}", has_hut, is_viewing_spot))
+    :sky(at, gaps) => report_gaps(region.sites[at].id, gaps)
+    :condition(at, is_open, delay) => report_trail(region.tracks[at].id, is_open, delay)
+    :length(at, minutes) => manager().put(
+      "/trails/{region.tracks[at].id}",
+      json.object().put("name", "Track").put("minutes", minutes).finish(),
+    )
+    :limits(bands) => set_limits(bands)
+  }
+
+  expect reply.status() == region.apply(change)
+}
+
+// Adds a place, and joins it to one or two of the others.
+fn extend_map(edit region: Region, edit rng: random.Rng) {
+  new = region.sites.size
+  id = add_place("Place {new}", has_hut: true, is_viewing_spot: true)
+  region.sites.push(Site { id, has_hut: true, is_viewing_spot: true })
+
+  // A refused name uses up an id, so that ids don't follow from positions.
+  _ = manager().post("/places", place_body("Place {new}"))
+  for _ in 0..min(new, 1 + rng.below(2)) {
+    (other, minutes) = (rng.below(new), 1 + rng.below(6))
+    ends = if rng.below(2) == 0 { (new, other) } else { (other, new) }
+    added = post_trail(region.sites[ends.0].id, region.sites[ends.1].id, minutes)
+    region.tracks.push(Track { id: added.int_at("id"), ends, minutes })
+    make_change(edit region, :condition(region.tracks.size - 1, true, 0))
+  }
+}
+
+fn send_request(guide: TestClient, region: Region, request: Request) -> Reply {
+  wish = json.object()
+    .put("start_id", region.sites[request.start].id)
+    .put("departs_at", "{evening + request.departs * 1m}")
+    .put("tour_minutes", request.minutes)
+    .put("celsius", request.celsius)
+    .put("least_clear_minutes", request.least_clear)
+  guide.post("/outings", wish.finish())
+}
+
+// Expects the model's refusal or its best outing. Routes can tie, so the server's is taken once
+// it's been found sound.
+fn expect_offer(reply: Reply, region: Region, request: Request, guide_id: Int) -> Booking? {
+  world = region.world_for(request) else return expect_refusal(reply, "too_cold")
+  if not world.is_near_hut(request.start) { return expect_refusal(reply, "start_too_far_from_hut") }
+  best = world.best_outing(request.start, request.minutes, request.least_clear)
+    else return expect_refusal(reply, "no_clear_sky_in_reach")
+
+  expect reply.status() == 201
+  sent = json.decode_strict<Sent>(reply.body)
+  booking = Booking {
+    id: sent.id,
+    guide_id,
+    request,
+    spot: best.spot,
+    route: sent.way_out.filter_map(
+      step => region.tracks.find_where(track => track.id == step.trail_id)
+    ),
+    viewing_minutes: request.minutes - best.travel_minutes,
+    clear_minutes: best.clear_minutes,
+  }
+
+  expect sent == region.sent_for(booking)
+  expect sent.warnings.is_empty() and sent.travel_minutes == best.travel_minutes
+  expect (sent.way_out.last()?.to_id else sent.start_id) == sent.spot_id
+  booking
+}
+
+fn expect_refusal(reply: Reply, code: Str) -> Booking? {
+  expect reply.status() == 409 and reply.text_at("code") == code
+  none
+}
+
+fn sent_in(reply: Reply, list: Str) -> List<Sent> {
+  json.decode_strict<List<Sent>>(reply.json_at(list)).map(sent => sent.normalized())
+}
+
+// Takes random steps on the server and the model, and after each compares every field of every
+// outing. Returns the kinds of reply and warning that it saw.
+fn walk_with_model(seed: Int, steps: Int) -> Set<Text> {
+  guides = [add_account("aino", "guide"), add_account("eero", "guide")]
+  var rng = random.new(seed), region = Region {}, bookings = List<Booking>(), seen = Set<Text>()
+  for _ in 0..4 { extend_map(edit region, edit rng) }
+  make_change(edit region, :limits([(-20, 8)]))
+  for _ in 0..15 { make_change(edit region, region.random_change(edit rng)) }
+
+  for step in 0..steps {
+    asker = rng.below(2)
+    guide_id = asker + 2  // The admin is the first account.
+    if step % 20 == 19 and region.sites.size < 7 {
+      extend_map(edit region, edit rng)
+    } else if bookings.size > 5 {
+      ended = bookings.remove(rng.below(bookings.size))
+      expect guides[ended.guide_id - 2].delete("/outings/{ended.id}").status() == 204
+    } else if rng.below(3) == 0 {
+      request = region.random_request(edit rng)
+      reply = send_request(guides[asker], region, request)
+      match expect_offer(reply, region, request, guide_id) {
+        some(booking) => {
+          seen.add("an offer with {min(booking.route.size, 2)} trails")
+          bookings.push(booking)
+        }
+        none => seen.add("refused as {reply.text_at("code")}")
+      }
+    } else {
+      make_change(edit region, region.random_change(edit rng))
+    }
+
+    expected = bookings.map(booking => region.sent_for(booking))
+    expect sent_in(manager().get("/outings"), "items") == expected
+    expect sent_in(guides[asker].get("/warnings"), "outings")
+      == expected.filter(sent => sent.guide_id == guide_id and not sent.warnings.is_empty())
+    for sent in expected { seen.extend(sent.warnings.map(warning => warning.kind)) }
+  }
+
+  seen
+}
+
+test "every outing and warning agrees with the plain model, as conditions change" {
+  set_time_limit(5m)
+  with_server(() => {
+    // The walk has to meet all of these, or agreeing would show little.
+    expect walk_with_model(seed: 1, steps: 600).keys().sorted() == [
+      "an offer with 0 trails",
+      "an offer with 1 trails",
+      "an offer with 2 trails",
+      "over_time",
+      "refused as no_clear_sky_in_reach",
+      "refused as start_too_far_from_hut",
+      "refused as too_cold",
+      "start_too_far_from_hut",
+      "too_cold",
+      "too_far_from_hut",
+      "trail_closed",
+    ]
+  })
+}
+
+test "short walks on other maps agree with the plain model too" (seed: u32) {
+  set_time_limit(5m)
+  with_server(() => { _ = walk_with_model(seed, steps: 30) })
 }
 
 // ## Every route

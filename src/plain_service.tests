@@ -1,0 +1,219 @@
+// The plain model over time: what wardens and managers have told the service, and what a guide
+// should then be sent. It's written from README.md and NOTES.md, and calls nothing of the
+// program's.
+import json { Json }
+import random
+import ./plain_model { PlainPlace, PlainTrail, World, random_gaps }
+
+// Places and trails are known by their positions, and times are minutes after this one.
+pub const evening = Moment.from_seconds(1_803_931_200)  // 2027-03-01 at 20:00
+
+pub data Site {
+  id: Int,
+  has_hut: Bool = false,
+  is_hut_open: Bool = false,
+  is_viewing_spot: Bool = false,
+  gaps: List<(Int, Int)> = [],
+}
+
+pub data Track { id: Int, ends: (Int, Int), minutes: Int, delay: Int = 0, is_open: Bool = false }
+
+// Each band is its coldest temperature and its minutes.
+pub data Region { sites: List<Site> = [], tracks: List<Track> = [], bands: List<(Int, Int)> = [] }
+
+pub type Change =
+  | hut(place: Int, is_open: Bool)
+  | details(place: Int, has_hut: Bool, is_viewing_spot: Bool)
+  | sky(place: Int, gaps: List<(Int, Int)>)
+  | condition(trail: Int, is_open: Bool, delay: Int)
+  | length(trail: Int, minutes: Int)
+  | limits(bands: List<(Int, Int)>)
+
+// Returns the status of the reply.
+pub fn Region.apply(edit self, change: Change) -> Int {
+  match change {
+    :hut(at, is_open) => {
+      if not @sites[at].has_hut { return 404 }
+      @sites[at].is_hut_open = is_open
+    }
+    :details(at, has_hut, is_viewing_spot) => {
+      @sites[at] = Site { ..@sites[at], has_hut, is_viewing_spot }
+      if not has_hut { @sites[at].is_hut_open = false }
+    }
+    :sky(at, gaps) => {
+      if not @sites[at].is_viewing_spot { return 404 }
+      if any_pair(gaps, (one, other) => one.0 <= other.0 < one.1) { return 400 }
+      @sites[at].gaps = gaps
+    }
+    :condition(at, is_open, delay) => @tracks[at] = Track { ..@tracks[at], is_open, delay }
+    :length(at, minutes) => @tracks[at].minutes = minutes
+    :limits(bands) => {
+      if any_pair(
+        bands,
+        (one, other) => one.0 == other.0 or (one.0 < other.0 and one.1 > other.1),
+      ) {
+        return 400
+      }
+
+      @bands = bands
+    }
+  }
+
+  204
+}
+
+fn any_pair(items: [(Int, Int)], clash: fn((Int, Int), (Int, Int)) -> Bool) -> Bool {
+  for at, one in items {
+    for other_at, other in items {
+      if at != other_at and clash(one, other) { return true }
+    }
+  }
+
+  false
+}
+
+pub data Request { start: Int, departs: Int, minutes: Int, celsius: Int, least_clear: Int }
+
+// It's none if it's too cold to go out.
+pub fn Region.world_for(self, request: Request) -> World? {
+  (_, limit) = try @bands.filter(band => band.0 <= request.celsius).max()
+  places = @sites.map(site => PlainPlace {
+    has_open_hut: site.is_hut_open,
+    gaps: site.gaps
+      .filter(_ => site.is_viewing_spot)
+      .map(((opens, closes)) => (opens - request.departs, closes - request.departs)),
+  })
+
+  trails = @tracks.map(track => {
+    PlainTrail { ends: track.ends, minutes: track.minutes + track.delay, is_open: track.is_open }
+  })
+
+  World { places, trails, limit }
+}
+
+// ## What a guide is sent
+
+// An outing as it was offered. `route` has the trails of its way out.
+pub data Booking {
+  id: Int,
+  guide_id: Int,
+  request: Request,
+  spot: Int,
+  route: List<Int>,
+  viewing_minutes: Int,
+  clear_minutes: Int,
+}
+
+pub data SentLeg { trail_id: Int, from_id: Int, to_id: Int, minutes: Int }
+pub data SentWarning { kind: Text, trail_id: Int? = none, minutes: Int? = none }
+pub SentWarning is Json { kind as "type" }
+
+pub data Sent is Json {
+  id: Int,
+  guide_id: Int,
+  start_id: Int,
+  spot_id: Int,
+  celsius: Int,
+  limit_minutes: Int?,
+  tour_minutes: Int,
+  travel_minutes: Int,
+  viewing_minutes: Int,
+  clear_minutes: Int,
+  departs_at: Moment,
+  arrives_at: Moment,
+  turnaround_at: Moment,
+  ends_at: Moment,
+  way_out: List<SentLeg>,
+  way_home: List<SentLeg>,
+  warnings: List<SentWarning>,
+}
+
+// No order is promised for warnings.
+pub fn Sent.normalized(self) -> Sent {
+  Sent { ..self, warnings: @warnings.sorted_by(warning => json.encode(warning)) }
+}
+
+pub fn Region.sent_for(self, booking: Booking) -> Sent {
+  request = booking.request
+  way_out = @legs(request.start, booking.route)
+  way_home = @legs(booking.spot, booking.route.reversed())
+  (out, home) = (way_out.sum(leg => leg.minutes), way_home.sum(leg => leg.minutes))
+  Sent {
+    id: booking.id,
+    guide_id: booking.guide_id,
+    start_id: @sites[request.start].id,
+    spot_id: @sites[booking.spot].id,
+    celsius: request.celsius,
+    limit_minutes: @world_for(request)?.limit,
+    tour_minutes: request.minutes,
+    travel_minutes: out + home,
+    viewing_minutes: booking.viewing_minutes,
+    clear_minutes: booking.clear_minutes,
+    departs_at: evening + request.departs * 1m,
+    arrives_at: evening + (request.departs + out) * 1m,
+    turnaround_at: evening + (request.departs + request.minutes - home) * 1m,
+    ends_at: evening + (request.departs + request.minutes) * 1m,
+    way_out,
+    way_home,
+    warnings: @warnings(booking, travel_minutes: out + home),
+  }.normalized()
+}
+
+fn Region.legs(self, from: Int, route: [Int]) -> List<SentLeg> {
+  var here = from, legs = List<SentLeg>()
+  for at in route {
+    track = @tracks[at]
+    expect here == track.ends.0 or here == track.ends.1
+    next = track.ends.0 + track.ends.1 - here
+    (from_id, to_id) = (@sites[here].id, @sites[next].id)
+    legs.push(SentLeg { trail_id: track.id, from_id, to_id, minutes: track.minutes + track.delay })
+    here = next
+  }
+
+  legs
+}
+
+fn Region.warnings(self, booking: Booking, travel_minutes: Int) -> List<SentWarning> {
+  (open, closed) = (
+    booking.route.filter(at => @tracks[at].is_open),
+    booking.route.filter(at => not @tracks[at].is_open),
+  )
+  var found = closed.map(at => SentWarning { kind: "trail_closed", trail_id: @tracks[at].id })
+  late = travel_minutes + booking.viewing_minutes - booking.request.minutes
+  if late > 0 { found.push(SentWarning { kind: "over_time", minutes: late }) }
+
+  world = @world_for(booking.request) else return found + [SentWarning { kind: "too_cold" }]
+  if not world.is_near_hut(booking.request.start) {
+    found.push(SentWarning { kind: "start_too_far_from_hut" })
+  }
+
+  exposed = open.filter(at => not world.may_ride(world.trails[at]))
+  found + exposed.map(at => SentWarning { kind: "too_far_from_hut", trail_id: @tracks[at].id })
+}
+
+// ## Random steps
+// Most leave things open and within reach, so that there are outings for the rest to spoil.
+
+pub fn Region.random_change(self, edit rng: random.Rng) -> Change {
+  (place, trail) = (rng.below(@sites.size), rng.below(@tracks.size))
+  match rng.below(12) {
+    0 | 1 | 2 => :hut(place, rng.below(4) > 0)
+    3 => :details(place, rng.below(4) > 0, rng.below(3) > 0)
+    4 | 5 => :sky(place, random_gaps(edit rng) + if rng.below(8) == 0 { [(10, 20)] } else { [] })
+    6 | 7 | 8 | 9 => :condition(trail, rng.below(5) > 0, max(rng.below(7) - 3, 0))
+    10 => :length(trail, 1 + rng.below(6))
+    else => :limits(List.filled_by(1 + rng.below(3), at => {
+      (-10 * at - 10 - rng.below(11), 8 - 3 * at + rng.below(5) - 1)
+    }))
+  }
+}
+
+pub fn Region.random_request(self, edit rng: random.Rng) -> Request {
+  Request {
+    start: rng.below(@sites.size),
+    departs: rng.below(10),
+    minutes: 20 + rng.below(40),
+    celsius: -5 - rng.below(25),
+    least_clear: 1 + rng.below(10),
+  }
+}
