@@ -7,6 +7,7 @@ import server/access_test { Customer }
 import server/db { Schema }
 import server/scenarios { Reply, TestClient, anonymous, as_user, kill, start, wait }
 import server/test_db
+import server/two_worlds
 import ./plain_model { World, random_world }
 import ./plain_service { Booking, Change, Region, Request, Sent, Site, Track, evening }
 
@@ -212,6 +213,17 @@ test "a warden's report replaces a viewing spot's gaps" {
     expect report_sky(spot, [early, gap("20:59", "22:00")], warden).status() == 400
     expect report_sky(spot, [gap("21:00", "21:00")], warden).status() == 400
     expect guide.get("/places/{spot}/sky").body == sky_body([early, late])
+  })
+}
+
+test "forecasts that are reported at the same time don't mix" {
+  with_server(() => {
+    spot = add_place("Fell", is_viewing_spot: true)
+    gaps = [gap("20:00", "22:00"), gap("21:00", "23:00")]
+    statuses =
+      simulate(only: [], () => tasks.map_index(2, at => report_sky(spot, [gaps[at]]).status()))
+    saved = manager().get("/places/{spot}/sky").body
+    expect statuses == [204, 204] and gaps.any(one => saved == sky_body([one]))
   })
 }
 
@@ -790,4 +802,63 @@ test "each route keeps guides apart" {
     :shared("/limits"),
     :shared_input("POST /outings", "start_id"),
   ])
+}
+
+test "each change is open to its role and those above it, and to nobody else" {
+  with_valley(() => {
+    callers = Role.all.map(role => add_account(role.name, role.name))
+    for (least, method, path, body) in [
+      (Role.warden, "PUT", "/places/{kota}/hut", `{"is_open":false}`),
+      (Role.warden, "PUT", "/places/{fell}/sky", `{"gaps":[]}`),
+      (Role.warden, "PUT", "/trails/{lake_trail}/condition", `{"is_open":false}`),
+      (Role.manager, "PUT", "/limits", `{"bands":[]}`),
+      (Role.manager, "POST", "/places", `{"name":"Fork","has_hut":true,"is_viewing_spot":true}`),
+      (
+        Role.manager,
+        "PUT",
+        "/places/{lake}",
+        `{"name":"Bay","has_hut":true,"is_viewing_spot":true}`,
+      ),
+      (Role.manager, "POST", "/trails", `{"name":"Track","from_id":1,"to_id":3,"minutes":1}`),
+      (Role.manager, "PUT", "/trails/{lake_trail}", `{"name":"Track","minutes":1}`),
+      (Role.manager, "POST", "/accounts", `{"name":"Olli","role":"manager"}`),
+      (Role.manager, "POST", "/accounts/5/token", ""),
+    ] {
+      expect status_of(anonymous(), method, path, body) == 401
+      for role in Role.all {
+        allowed = if method == "PUT" { 204 } else { 201 }
+        expect status_of(callers[Int(role)], method, path, body)
+          == if Int(role) < Int(least) { 403 } else { allowed }
+      }
+    }
+  })
+}
+
+fn status_of(caller: TestClient, method: Str, path: Str, body: Str) -> Int {
+  if method == "PUT" { caller.put(path, body).status() } else { caller.post(path, body).status() }
+}
+
+test "no reply tells another guide or a warden of an outing" {
+  set_time_limit(5m)
+  two_worlds.run(with_valley, worlds => {
+    (aino, eero, ville) =
+      (add_account("aino", "guide"), add_account("eero", "guide"), add_account("ville", "warden"))
+    _ = plan(eero)
+
+    // Ids count every outing that was ever planned (NOTES.md), so both worlds use one up.
+    _ = worlds.secretly_either(
+      owner: aino,
+      outsiders: [eero, ville, anonymous()],
+      () => plan(aino),
+      () => {
+        ended = plan(aino, celsius: -5, start_id: kota)
+        _ = aino.delete("/outings/{ended.int_at("id")}")
+        ended
+      },
+    )
+
+    // Both outings are spoiled, so that there's a warning to leak.
+    _ = report_trail(lake_trail, true, delay: 1)
+    worlds.also_get(["/outings?limit=1"])
+  })
 }
