@@ -316,6 +316,21 @@ test "a refusal says why" {
   })
 }
 
+test "a tie goes to the spot that was mapped first, whichever was reported first" {
+  with_server(() => {
+    map_the_valley()
+    twin = add_place("Twin", is_viewing_spot: true)
+    for (from, minutes) in [(lake, 20), (kota, 5)] {
+      _ = report_trail(post_trail(from, twin, minutes).int_at("id"), true)
+    }
+
+    for spot in [twin, fell] { _ = report_sky(spot, [gap("21:00", "22:00")]) }
+    expect plan(manager()).int_at("spot_id") == fell
+    _ = report_sky(twin, [gap("21:00", "22:01")])
+    expect plan(manager()).int_at("spot_id") == twin
+  })
+}
+
 test "without a departure time, the outing leaves now" {
   with_server(() => {
     map_the_valley()
