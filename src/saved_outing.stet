@@ -243,7 +243,6 @@ pub proof fn sends_the_offer(
 
   prove sent.is_of(offer, then)
   offered_route_is_a_way(offer, then, now, sent)
-  way_out_retraces_way_home(sent, saved.plan, now)
 }
 
 // Until something is reported, what the planner offers is sent with no warning, and so keeps every

@@ -87,18 +87,5 @@ proof fn next_gap_adds_its_part(forecast: Forecast, at: Int, from: Int, until: I
     == clear_micros(forecast.gaps[..at], from, until)
       + max(min(gap.ends_at.micros(), until) - max(gap.starts_at.micros(), from), 0)
 
-  if from < until {
-    earlier_gaps_have_ended(forecast, at)
-    next_gap_adds_its_part(forecast, at, from, until - 1)
-  }
-}
-
-proof fn earlier_gaps_have_ended(forecast: Forecast, at: Int) {
-  require 0 <= at < forecast.gaps.size
-  decreases at
-  claim every earlier in 0..at {
-    forecast.gaps[earlier].ends_at <= forecast.gaps[at].starts_at
-  }
-
-  if at > 0 { earlier_gaps_have_ended(forecast, at - 1) }
+  if from < until { next_gap_adds_its_part(forecast, at, from, until - 1) }
 }

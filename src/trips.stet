@@ -81,6 +81,8 @@ pub proof fn quickest_ride_is_best(
   spec spot = spots[trip.spot]
   no_way_is_a_shortcut(map, limit, rides, tour.start, trip.way_out, tour.start, spot.place)
   no_way_is_a_shortcut(map, limit, rides, tour.start, trip.way_home, spot.place, tour.start)
+
+  // So the trip's stay lies within the one that the quickest ride allows.
   if rides[spot.place] is some(ride) {
     spec (departs, minute) = (tour.departs_at.micros(), 1m.micros())
     sky.longer_stay_sees_no_less(

@@ -36,8 +36,3 @@ proof fn offered_route_is_a_way(offer: Offer, then: Terrain, now: Conditions, se
   require now.has_trails_of(then), sent.is_of(offer, then)
   claim is_way(now, sent.way_home, sent.spot_id, sent.start_id)
 }
-
-proof fn way_out_retraces_way_home(sent: OutingView, plan: Plan, now: Conditions) {
-  require sent.shows(plan), is_way(now, sent.way_home, sent.spot_id, sent.start_id)
-  claim is_way(now, sent.way_out, sent.start_id, sent.spot_id)
-}
