@@ -10,6 +10,8 @@ SPEC.md is a brief, so these were decided without the owner.
 - **Should a warden's report expire?** It stands until the next one, however old it is.
 - **Is the limit a time or a distance?** It's minutes of riding, so a slow trail puts a hut farther
   away.
+- **May a guide know how many outings others plan?** Outings are numbered from one counter, so the
+  gaps between a guide's own ids show that. They show nothing else about those outings.
 
 ## What must always hold
 1. My guests are never too far from warmth. Every point on an offered route, including the middle
@@ -20,6 +22,11 @@ SPEC.md is a brief, so these were decided without the owner.
 5. Colder weather never lets us go farther from a hut.
 6. Only wardens and managers report conditions, only managers set the limits, and no other guide
    sees or ends my outing.
+7. I'm sent the outing that was offered, and if we leave at its turnaround time, we're home as the
+   tour ends.
+8. I'm offered the safe outing with the most clear sky, and the sky is forecast to be clear in those
+   minutes. If I'm refused, the reason is true.
+9. Every warning is true, down to its trail and its minutes.
 
 ## Other rules
 - Trails take the same time in both directions, and meet only at places.
@@ -38,10 +45,13 @@ SPEC.md is a brief, so these were decided without the owner.
 - All of the tour that isn't riding is viewing, including any wait for the clouds to part. No spare
   time is kept, so a guide who wants some asks for a shorter tour.
 - A departure can't be in the past, or more than 366 days ahead. It's planned on today's reports.
+- A refusal gives the first reason that applies: the cold, then the start, and then the sky.
 - An outing's route, `viewing_minutes` and `clear_minutes` stay as they were offered. Its travel
   minutes, arrival, turnaround, limit and warnings follow the current reports and limits.
 - A warning covers the whole route, even a part that the group has passed, and goes away when its
   cause does. A change in the clouds gives no warning.
+- A closed trail is only reported as closed, even if it's also too far from a hut. While it's too
+  cold there's no limit, so nothing is reported as too far.
 - An outing is watched until its guide ends it, even after the tour's time is up. It's then deleted.
 - The quotas are 5,000 places, 20,000 trails, 24 gaps for a spot and 100 outings for a guide. A tour,
   a limit, a trail and a delay are each at most 1,440 minutes.

@@ -65,26 +65,59 @@ If there's no outing to offer, the reply is a 409 whose `code` is `too_cold`,
 | `over_time` | The planned viewing would now overrun the tour by `minutes`. Keep to the new `turnaround_at`. |
 
 ## What's proved, and what's tested
-These are proved for every map and table of limits that the planner can be given:
-- An offered route joins the start and the spot along open trails, with no jumps. At every second of
-  the ride, open trails lead to an open hut within the limit. Closed trails never count.
-- Travel and viewing minutes add up to no more than the tour's length, and a group that leaves at
-  the turnaround time is home as the tour ends.
-- An outing has no warnings exactly when its trails are open, every point is within the limit, and
-  it fits the tour. A closed trail on the route is always named.
-- The limit is that of the temperature's band, and colder weather never allows more. That the
-  manager's table is in order is checked each time that it's saved or read.
+These are proved for every map, forecast and table of limits.
+
+**The offer**
+- Its route joins the start and the spot along open trails, with no jumps. At every second of the
+  ride, open trails lead to an open hut within the limit. Closed trails never count.
+- Its clear minutes are the time during the stay that's inside a reported gap, rounded down, and are
+  at least as many as the guide asked for.
+- No safe trip to any of the spots has more clear minutes, even by different ways out and home. A
+  tie goes to the shorter ride, and then to the spot that the planner was given first.
+- It's refused only if it's too cold, the start is too far from a hut, or no safe trip has enough
+  clear minutes. The reason is the first of those that applies.
+- The limit is that of the temperature's band, and colder weather never allows more.
+
+**What a guide is sent**
+- The planner is given the guide's request, and a map that says just what its rows do. The route
+  that plans passes nothing but the planner's offer to be saved.
+- The outing that's rebuilt from that row has the offer's start, spot, tour, route, viewing minutes
+  and clear minutes, whatever has been reported since. Its way out is its way home in reverse.
+- If nothing has changed since the offer, it has no warnings, and its travel and viewing minutes
+  add up to the tour's length.
+- Its legs have their trails' current minutes, and the travel minutes and the arrival follow from
+  them. A group that leaves at the turnaround time is home as the tour ends.
+- It has no warnings exactly when both ways are open, every point is within the limit, and travel
+  and viewing fit the tour. It has a warning exactly when that warning is true, with its type, its
+  trail and its minutes. A closed trail is only reported as closed.
+- Of the outings that `GET /warnings` reads, it lists just those that break one of these rules.
+
+The proofs stop at the SQL statements, and at the record that's written as JSON. They cover calls
+that return, so they don't rule out a 500. They rely on the claims of Stet's libraries, such as its
+search for shortest paths.
+
+These are checked as the service runs:
+- The database refuses a commit that deletes a trail, moves its ends or changes a saved outing. The
+  proof that a guide is sent the offer relies on that.
+- That the manager's table is in order, and that a spot's gaps don't overlap, is checked each time
+  that they're saved, or read to plan an outing.
 
 These are only tested:
-- That an outing is found whenever there is one, and that it has the most clear minutes. The planner
-  is compared with a plain model that tries every route.
-- Reading the map from the database, saving a route, and writing the replies. The server's offers
-  and warnings are compared with the same model.
-- Who may do what, calls that race, retries and crashes.
+- The statements that save reports and outings and read them back. That includes adding a delay to
+  a trail's minutes, and finding the spots and their gaps in the order that they were mapped.
+- The JSON, and the `code` of each refusal.
+- For both, every field of the server's offers and warnings is compared with a plain model that
+  tries every route, while delays, trails' minutes, limits, huts, spots and the sky change, and the
+  map grows. The planner alone is compared with it on 20,000 maps.
+- Who may do what. Each role tries each change to the map, the reports, the limits and the accounts.
+  Another guide or a warden gets the same replies whether or not an outing is kept, except that ids
+  count the outings that have been planned.
+- Calls that race, retries and crashes.
 - The largest map that the quotas allow, on which a plan takes about 0.1 s.
 
 ## The code
 In src/, the rules use no database: terrain (quickest rides), shelter (acceptable trails), cold,
-sky, outing, planner and warnings. conditions and saved_outing carry rows to them and back. accounts,
-places, trails, limits, forecasts and outings have the routes, access says who may reach which rows,
-and database has the tables. NOTES.md has the open questions and the smaller rules.
+sky, outing, planner and warnings. trips and lemmas/ are only for proofs. conditions and
+saved_outing carry rows to the rules and back. accounts, places, trails, limits, forecasts and
+outings have the routes, access says who may reach which rows, and database has the tables. NOTES.md
+has the open questions and the smaller rules.
