@@ -103,9 +103,10 @@ These are checked as the service runs:
   that they're saved, or read to plan an outing.
 
 These are only tested:
-- The statements that save reports and outings and read them back. That includes adding a delay to
-  a trail's minutes, and finding the spots and their gaps in the order that they were mapped.
-- The JSON, and the `code` of each refusal.
+- The statements that save reports and outings and read them back, and the lines that hand their
+  rows to the proved functions. That includes adding a delay to a trail's minutes, and finding the
+  spots and their gaps in the order that they were mapped.
+- The JSON, the `code` of each refusal, and a request's defaults.
 - For both, every field of the server's offers and warnings is compared with a plain model that
   tries every route, while delays, trails' minutes, limits, huts, spots and the sky change, and the
   map grows. The planner alone is compared with it on 20,000 maps.
