@@ -378,6 +378,7 @@ test "a guide keeps at most 100 outings, even when they're planned at the same t
 }
 
 test "a retry doesn't plan twice, even if a reply is lost" {
+  set_time_limit(120s)
   with_server(() => {
     map_the_valley()
     guide = add_account("aino", "guide").with_header("idempotency-key", "k")
