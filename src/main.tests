@@ -56,6 +56,22 @@ test "only managers hand out tokens, and a new token ends the last one" {
   })
 }
 
+test "a manager who's shut out can't get back in by a request that they'd already begun" {
+  with_server(() => {
+    olli = add_account("olli", "manager")
+    statuses = tasks.map_index(2, at => {
+      if at == 0 {
+        return olli.with_slow_body(2s).post("/accounts/2/token", "\{}").status()
+      }
+
+      wait(500ms)
+      manager().post("/accounts/2/token", "").status()
+    })
+
+    expect statuses == [401, 201]
+  })
+}
+
 // ## Places
 
 fn place_body(name: Str, has_hut: Bool = false, is_viewing_spot: Bool = false) -> Text {
