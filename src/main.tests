@@ -56,19 +56,37 @@ test "only managers hand out tokens, and a new token ends the last one" {
   })
 }
 
+// Ends the account's token after the request's headers have arrived, and before its body has.
+fn status_if_shut_out(caller: TestClient, account_id: Int, method: Str, path: Str) -> Int {
+  statuses = tasks.map_index(2, at => {
+    if at == 0 {
+      return caller.with_slow_body(2s).call(method, path, "\{}").status()
+    }
+
+    wait(500ms)
+    manager().post("/accounts/{account_id}/token", "").status()
+  })
+
+  expect statuses[1] == 201
+  statuses[0]
+}
+
 test "a manager who's shut out can't get back in by a request that they'd already begun" {
   with_server(() => {
-    olli = add_account("olli", "manager")
-    statuses = tasks.map_index(2, at => {
-      if at == 0 {
-        return olli.with_slow_body(2s).post("/accounts/2/token", "\{}").status()
-      }
+    expect status_if_shut_out(add_account("olli", "manager"), 2, "POST", "/accounts/2/token") == 401
+  })
+}
 
-      wait(500ms)
-      manager().post("/accounts/2/token", "").status()
-    })
-
-    expect statuses == [401, 201]
+test "a manager who races to renew their own token is still shut out" {
+  with_server(() => {
+    callers = [add_account("olli", "manager"), manager()]
+    replies =
+      simulate(only: [], () => tasks.map_index(2, at => callers[at].post("/accounts/2/token", "")))
+    expect replies[0].status() is 201 | 401
+    expect with_token("admin's copy", replies[1].text_at("token")).get("/limits").status() == 200
+    if replies[0].status() == 201 {
+      expect with_token("olli", replies[0].text_at("token")).get("/limits").status() == 401
+    }
   })
 }
 
@@ -863,6 +881,19 @@ test "each change is open to its role and those above it, and to nobody else" {
           == if Int(role) < Int(least) { 403 } else { allowed }
       }
     }
+  })
+}
+
+// This finds each route by itself. The caller is refused before the body is looked at.
+test "no route serves a token that's ended while the request is on its way" {
+  with_valley(() => {
+    _ = add_account("olli", "manager")
+    not_refused = scenarios.served_routes().filter(((method, pattern)) => {
+      olli = with_token("olli", manager().post("/accounts/2/token", "").text_at("token"))
+      status_if_shut_out(olli, 2, method, pattern.replace(":id", "2")) != 401
+    })
+
+    expect not_refused == [("GET", "/healthz")]
   })
 }
 
