@@ -27,6 +27,8 @@ SPEC.md is a brief, so these were decided without the owner.
 8. I'm offered the safe outing with the most clear sky, and the sky is forecast to be clear in those
    minutes. If I'm refused, the reason is true.
 9. Every warning is true, down to its trail and its minutes.
+10. Once an account has a new token, its old one can do nothing, even in a request that was already
+    on its way. Only a transaction that had begun may finish, as if it had come first.
 
 ## Other rules
 - Trails take the same time in both directions, and meet only at places.

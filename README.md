@@ -113,6 +113,7 @@ These are only tested:
 - Who may do what. Each role tries each change to the map, the reports, the limits and the accounts.
   Another guide or a warden gets the same replies whether or not an outing is kept, except that ids
   count the outings that have been planned.
+- That an ended token is refused by every route, even if it's ended while the request is on its way.
 - Calls that race, retries and crashes.
 - The largest map that the quotas allow, on which a plan takes about 0.1 s.
 

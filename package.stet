@@ -8,3 +8,7 @@ limits src/main.stet
   // One file says which rows a statement can reach. Plain SQL can reach any.
   only src/access may use server/tables
   nobody may use db.unchecked
+
+  // The library's callers would go on trusting a token that has just been ended.
+  nobody may use http.SignedIn.admit, http.Staff.admit, http.MaybeStaff.admit
+  nobody may use http.IfSignedIn.admit, verbs.HasRole.admit

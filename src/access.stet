@@ -1,10 +1,12 @@
 // Who is calling, and which rows they may reach. A statement takes each table from one of these
 // functions, and the library adds the owner's condition, so a handler can't forget it.
 
+import error
 import json { Json }
 import keys
 import sql { Row }
 import server/auth
+import server/db { Tx }
 import server/http { MaybeStaff, SignedIn, Staff }
 import server/tables
 import server/verbs
@@ -16,30 +18,77 @@ pub type Role = guide | warden | manager
 pub Role is Json
 pub Role is Row
 
-pub type Manager = Staff<Text>
-
-// A warden or a manager. The number is `Int(Role.warden)`.
-pub type Warden = verbs.HasRole<Text, 1>
-
 // The first migration adds this account, which is a manager.
-const admin_id: Str = "1"
+const admin_id = 1
+
+// The account that a request signed in to, and with which token. The admin's has no hash.
+pub type Login { account_id: Int, token_hash: [u8; 32]? }
 
 data TokenOwner is Row { id: Int, role: Role }
 
 // The admin's token is a setting. Every other is stored, as its hash.
-pub fn sign_in(request: http.SignInRequest, admin_token: keys.Key) -> auth.SignIn<Text> {
+pub fn sign_in(request: http.SignInRequest, admin_token: keys.Key) -> auth.SignIn<Login> {
   proof = auth.verify_key("ADMIN_TOKEN", request.bearer(), admin_token) catch e {
     return auth.key_unavailable(e)
   }
 
   if proof is not none {
-    return auth.by_proof_lookup(proof, _ => :found(copy admin_id, Int(Role.manager)))
+    return auth.by_proof_lookup_with_id(
+      proof,
+      _ => :found(Login { account_id: admin_id, token_hash: none }, Int(Role.manager)),
+      login => "{login.account_id}",
+    )
   }
 
-  auth.by_hash(request.bearer(), hash => {
-    owner = Accounts.whole().find_by_token<TokenOwner>("token_hash", hash) else return :unknown
-    :found("{owner.id}", Int(owner.role))
-  })
+  auth.by_hash_with_id(
+    request.bearer(),
+    hash => {
+      owner = Accounts.whole().find_by_token<TokenOwner>("token_hash", hash) else return :unknown
+      :found(Login { account_id: owner.id, token_hash: hash }, Int(owner.role))
+    },
+    login => "{login.account_id}",
+  )
+}
+
+// A token can be ended after `sign_in` has accepted it. So each kind of caller below looks again,
+// in the handler's own transaction.
+fn check_token(caller: SignedIn<Login>, edit tx: Tx) {
+  hash = caller.id.token_hash else return
+  own = Accounts.readable(caller.owner())
+  if tx.one<Int>("select id from {own} where token_hash = {hash}") is none { fail error.new(401) }
+}
+
+// Anyone who has an account.
+pub check User { by: MaybeStaff<Login> }
+
+pub User is verbs.Caller<Login> {
+  checks = ["token"]
+  fn admit(take by: MaybeStaff<Login>, _given: (), edit tx: Tx) -> User {
+    check_token(by.caller, edit tx)
+    User { by }
+  }
+}
+
+// A warden or a manager.
+pub check Warden {}
+
+pub Warden is verbs.Caller<Login> {
+  checks = ["token"]
+  role = Int(Role.warden)
+  fn admit(take by: SignedIn<Login>, _given: (), edit tx: Tx) -> Warden {
+    check_token(by, edit tx)
+    Warden {}
+  }
+}
+
+pub check Manager { by: Staff<Login> }
+
+pub Manager is verbs.Caller<Login> {
+  checks = ["token"]
+  fn admit(take by: Staff<Login>, _given: (), edit tx: Tx) -> Manager {
+    check_token(http.caller_of_staff(by), edit tx)
+    Manager { by }
+  }
 }
 
 // ## Tables
@@ -52,7 +101,7 @@ Accounts is tables.OfMember {
 }
 
 pub fn accounts(manager: Manager) -> sql.Writable<Accounts, sql.Everyone> {
-  Accounts.whole().for_staff(manager)
+  Accounts.whole().for_staff(manager.by)
 }
 
 pub type Places {}
@@ -93,12 +142,12 @@ Outings is tables.OfMember {
   member_column = "guide_id"
 }
 
-pub fn own_outings(guide: SignedIn<Text>) -> sql.Writable<Outings> {
-  Outings.writable(guide.owner())
+pub fn own_outings(guide: User) -> sql.Writable<Outings> {
+  Outings.writable(guide.by.caller.owner())
 }
 
 // Managers see everyone's outings, and others only their own.
-pub fn visible_outings(user: MaybeStaff<Text>) -> sql.Rows<Outings> {
-  if user.staff is some(manager) { return Outings.whole().for_staff(manager).read_only() }
-  Outings.readable(user.caller.owner())
+pub fn visible_outings(user: User) -> sql.Rows<Outings> {
+  if user.by.staff is some(manager) { return Outings.whole().for_staff(manager).read_only() }
+  Outings.readable(user.by.caller.owner())
 }

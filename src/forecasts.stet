@@ -3,14 +3,14 @@ import error
 import json { Json }
 import sql { Row }
 import server/db { Tx }
-import server/http { SignedIn }
+import server/http
 import server/verbs { Verbs }
-import ./access { Warden }
+import ./access { Login, User, Warden }
 import ./outing { Tour }
 import ./planner { Spot }
 import ./sky { Forecast, Gap }
 
-pub fn add_routes(edit router: http.Router<Text>) {
+pub fn add_routes(edit router: http.Router<Login>) {
   router.query("GET /places/:id/sky", show_sky)
   router.change("PUT /places/:id/sky", report_sky)
 }
@@ -19,7 +19,7 @@ type Gaps = List<Gap> where it.size <= 24
 data SkyReport is Json { gaps: Gaps }
 data GapRow is Row { place_id: Int, gap: Gap }
 
-fn show_sky(_: SignedIn<Text>, edit tx: Tx, id: Int) -> SkyReport {
+fn show_sky(_: User, edit tx: Tx, id: Int) -> SkyReport {
   check_viewing_spot(edit tx, id)
   SkyReport {
     gaps: tx.all<Gap>("select * from {access.gaps()} where place_id = {id} order by starts_at"),

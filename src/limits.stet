@@ -2,12 +2,12 @@
 import error
 import json { Json }
 import server/db { Tx }
-import server/http { SignedIn }
+import server/http
 import server/verbs { Verbs }
-import ./access { Manager }
+import ./access { Login, Manager, User }
 import ./cold { Band, Limits }
 
-pub fn add_routes(edit router: http.Router<Text>) {
+pub fn add_routes(edit router: http.Router<Login>) {
   router.query("GET /limits", show_limits)
   router.change("PUT /limits", set_limits)
 }
@@ -19,7 +19,7 @@ pub fn load(edit tx: Tx) -> Limits {
 
 data Table is Json { bands: List<Band> }
 
-fn show_limits(_: SignedIn<Text>, edit tx: Tx) -> Table { Table { bands: load(edit tx).bands } }
+fn show_limits(_: User, edit tx: Tx) -> Table { Table { bands: load(edit tx).bands } }
 
 fn set_limits(manager: Manager, edit tx: Tx, table: Table) {
   error.check(

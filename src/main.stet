@@ -8,7 +8,7 @@ import system
 import server/config
 import server/db { Db, Tx }
 import server/http
-import ./access { Role }
+import ./access { Login, Role }
 import ./accounts
 import ./database
 import ./forecasts
@@ -20,7 +20,7 @@ import ./trails
 // The route that asks the planner is the only one that saves an outing.
 claim never uses outings.save except [outings.add_outing]
 
-fn add_routes(edit router: http.Router<Text>) {
+fn add_routes(edit router: http.Router<Login>) {
   accounts.add_routes(edit router)
   places.add_routes(edit router)
   trails.add_routes(edit router)

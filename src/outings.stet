@@ -4,10 +4,10 @@ import error
 import json { Json }
 import sql
 import server/db { Page, Tx }
-import server/http { Created, MaybeStaff, SignedIn }
+import server/http { Created }
 import server/row
 import server/verbs { Verbs }
-import ./access
+import ./access { Login, User }
 import ./cold { Celsius }
 import ./conditions { Conditions }
 import ./forecasts
@@ -20,7 +20,7 @@ import ./terrain { Minutes }
 const max_outings_per_guide = 100
 const max_notice = 366 * 24h
 
-pub fn add_routes(edit router: http.Router<Text>) {
+pub fn add_routes(edit router: http.Router<Login>) {
   // The reply is made afresh, so a repeated request doesn't get an offer that has gone stale.
   router.change_then("POST /outings", add_outing, show_added)
   router.query("GET /outings/:id", show_outing)
@@ -37,7 +37,7 @@ data Wish is Json {
   least_clear_minutes: Minutes = 15,
 }
 
-fn add_outing(user: MaybeStaff<Text>, edit tx: Tx, wish: Wish) -> http.Noted<db.NoNote, Int> {
+fn add_outing(user: User, edit tx: Tx, wish: Wish) -> http.Noted<db.NoNote, Int> {
   // The planner is given what the guide asked for, and what has just been read.
   claim before planner.plan(shelter, limits, spots, tour, least_clear_minutes) {
     tour.minutes == wish.tour_minutes
@@ -73,7 +73,7 @@ fn add_outing(user: MaybeStaff<Text>, edit tx: Tx, wish: Wish) -> http.Noted<db.
     code: "bad_departure",
   )
 
-  own = access.own_outings(user.caller)
+  own = access.own_outings(user)
   if row.required(tx.one<Int>("select count(*) from {own}")) >= max_outings_per_guide {
     fail error.conflict("End some of your outings first.", code: "too_many_outings")
   }
@@ -119,33 +119,33 @@ fn error_for(refusal: Refusal) -> error.Error {
   }
 }
 
-fn show_added(user: MaybeStaff<Text>, edit tx: Tx, id: Int) -> Created<OutingView>? {
+fn show_added(user: User, edit tx: Tx, id: Int) -> Created<OutingView>? {
   Created(try find_view(user, edit tx, id))
 }
 
-fn show_outing(user: MaybeStaff<Text>, edit tx: Tx, id: Int) -> OutingView {
+fn show_outing(user: User, edit tx: Tx, id: Int) -> OutingView {
   error.found(find_view(user, edit tx, id))
 }
 
-fn find_view(user: MaybeStaff<Text>, edit tx: Tx, id: Int) -> OutingView? {
+fn find_view(user: User, edit tx: Tx, id: Int) -> OutingView? {
   saved = try tx.find<SavedOuting>(access.visible_outings(user), id)
   saved.view(conditions.load(edit tx))
 }
 
-fn list_outings(user: MaybeStaff<Text>, edit tx: Tx, paging: Paging) -> Page<OutingView> {
+fn list_outings(user: User, edit tx: Tx, paging: Paging) -> Page<OutingView> {
   page = tx.page<SavedOuting>(access.visible_outings(user), "id", paging.page())
   now = conditions.load(edit tx)
   Page { items: page.items.map(saved => saved.view(now)), next: page.next }
 }
 
-fn end_outing(guide: SignedIn<Text>, edit tx: Tx, id: Int) {
+fn end_outing(guide: User, edit tx: Tx, id: Int) {
   tx.must_change("delete from {access.own_outings(guide)} where id = {id}")
 }
 
 data Spoiled is Json { outings: List<OutingView> }
 
 // A guide's app polls this. It has no pages, so that no warning can be missed on a later one.
-fn list_spoiled(guide: SignedIn<Text>, edit tx: Tx) -> Spoiled {
+fn list_spoiled(guide: User, edit tx: Tx) -> Spoiled {
   own = tx.all<SavedOuting>("select * from {access.own_outings(guide)} order by id")
   Spoiled { outings: spoiled_among(own, conditions.load(edit tx)) }
 }

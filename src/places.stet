@@ -3,16 +3,16 @@ import error
 import json { Json }
 import sql { Row }
 import server/db { Page, Tx }
-import server/http { Created, SignedIn }
+import server/http { Created }
 import server/row
 import server/verbs { Verbs }
-import ./access { Manager, Warden }
+import ./access { Login, Manager, User, Warden }
 import ./inputs { Name, Paging }
 
 // Each plan reads the whole map, so its size is limited.
 const max_places = 5_000
 
-pub fn add_routes(edit router: http.Router<Text>) {
+pub fn add_routes(edit router: http.Router<Login>) {
   router.read("GET /places", list_places)
   router.change("POST /places", add_place)
   router.change("PUT /places/:id", correct_place)
@@ -28,7 +28,7 @@ data Place is Json, Row {
   reported_at: Moment?,
 }
 
-fn list_places(_: SignedIn<Text>, paging: Paging) -> Page<Place> {
+fn list_places(_: User, paging: Paging) -> Page<Place> {
   db.page<Place>(access.places(), "id", paging.page())
 }
 

@@ -3,17 +3,17 @@ import error
 import json { Json }
 import sql { Row }
 import server/db { Page, Tx }
-import server/http { Created, SignedIn }
+import server/http { Created }
 import server/row
 import server/verbs { Verbs }
-import ./access { Manager, Warden }
+import ./access { Login, Manager, User, Warden }
 import ./inputs { Name, Paging }
 import ./terrain { Minutes }
 
 // Each plan reads the whole map, so its size is limited.
 const max_trails = 20_000
 
-pub fn add_routes(edit router: http.Router<Text>) {
+pub fn add_routes(edit router: http.Router<Login>) {
   router.read("GET /trails", list_trails)
   router.change("POST /trails", add_trail)
   router.change("PUT /trails/:id", correct_trail)
@@ -31,7 +31,7 @@ data Trail is Json, Row {
   reported_at: Moment?,
 }
 
-fn list_trails(_: SignedIn<Text>, paging: Paging) -> Page<Trail> {
+fn list_trails(_: User, paging: Paging) -> Page<Trail> {
   db.page<Trail>(access.trails(), "id", paging.page())
 }
 
