@@ -56,6 +56,13 @@ test "only managers hand out tokens, and a new token ends the last one" {
   })
 }
 
+test "the admin isn't given a second token, which ADMIN_TOKEN wouldn't end" {
+  with_server(() => {
+    reply = add_account("olli", "manager").post("/accounts/1/token", "")
+    expect reply.status() == 409 and reply.text_at("code") == "token_is_a_setting"
+  })
+}
+
 // Ends the account's token after the request's headers have arrived, and before its body has.
 fn status_if_shut_out(caller: TestClient, account_id: Int, method: Str, path: Str) -> Int {
   statuses = tasks.map_index(2, at => {
