@@ -63,6 +63,26 @@ test "the admin isn't given a second token, which ADMIN_TOKEN wouldn't end" {
   })
 }
 
+type AccountId = Int where 1 <= it <= 4
+
+test "each account has one token that works, and it's the last that it was given" (
+  renewals: [AccountId; 4],
+) {
+  with_server(() => {
+    var latest = [manager()] + Role.all.map(role => add_account(role.name, role.name))
+    var ended = List<TestClient>()
+    for id in renewals {
+      reply = manager().post("/accounts/{id}/token", "")
+      if reply.status() == 201 {
+        ended.push(replace(edit latest[id - 1], with_token("renewed", reply.text_at("token"))))
+      }
+
+      for caller in latest { expect caller.get("/limits").status() == 200 }
+      for caller in ended { expect caller.get("/limits").status() == 401 }
+    }
+  })
+}
+
 // Ends the account's token after the request's headers have arrived, and before its body has.
 fn status_if_shut_out(caller: TestClient, account_id: Int, method: Str, path: Str) -> Int {
   statuses = tasks.map_index(2, at => {
