@@ -53,6 +53,9 @@ account. A list takes `limit` and `after`, which is the last page's `next`. A wr
 | `GET /warnings` | anyone | None. It lists the caller's own spoiled outings. |
 | `DELETE /outings/:id` | its guide | None. It ends the outing, once the group is home. |
 
+Account 1 is the admin, whose only token is ADMIN_TOKEN. To replace it, change that setting and
+restart. Asking for a new one gets a 409 whose `code` is `token_is_a_setting`.
+
 If there's no outing to offer, the reply is a 409 whose `code` is `too_cold`,
 `start_too_far_from_hut` or `no_clear_sky_in_reach`. An outing's `warnings` each have a `type`:
 
@@ -99,6 +102,7 @@ search for shortest paths.
 These are checked as the service runs:
 - The database refuses a commit that deletes a trail, moves its ends or changes a saved outing. The
   proof that a guide is sent the offer relies on that.
+- The database refuses to store a token for the admin.
 - That the manager's table is in order, and that a spot's gaps don't overlap, is checked each time
   that they're saved, or read to plan an outing.
 
@@ -113,7 +117,8 @@ These are only tested:
 - Who may do what. Each role tries each change to the map, the reports, the limits and the accounts.
   Another guide or a warden gets the same replies whether or not an outing is kept, except that ids
   count the outings that have been planned.
-- That an ended token is refused by every route, even if it's ended while the request is on its way.
+- That each account has one working token, and that every route refuses one that's been ended, even
+  while the request is on its way.
 - Calls that race, retries and crashes.
 - The largest map that the quotas allow, on which a plan takes about 0.1 s.
 

@@ -19,7 +19,7 @@ pub Role is Json
 pub Role is Row
 
 // The first migration adds this account, which is a manager.
-const admin_id = 1
+pub const admin_id = 1
 
 // The account that a request signed in to, and with which token. The admin's has no hash.
 pub type Login { account_id: Int, token_hash: [u8; 32]? }

@@ -98,5 +98,15 @@ pub Migrations is db.Schema {
     ),
     db_rules.on_delete("trail_is_never_deleted", "trail", "false"),
     db_rules.on_update("outing_stays_as_offered", "outing", "false"),
+
+    // The admin's only token is ADMIN_TOKEN, so that changing the setting is sure to end it.
+    db.step(
+      "admin_has_no_stored_token",
+      """
+        update account set token_hash = null where id = 1;
+        alter table account
+          add constraint admin_has_no_stored_token check (id <> 1 or token_hash is null)
+        """,
+    ).ignorable(),
   ]
 }

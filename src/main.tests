@@ -2,6 +2,7 @@
 import json { Json }
 import keys { FakeKeys }
 import random
+import sql
 import tasks
 import server/access_test { Customer }
 import server/db { Schema }
@@ -60,6 +61,20 @@ test "the admin isn't given a second token, which ADMIN_TOKEN wouldn't end" {
   with_server(() => {
     reply = add_account("olli", "manager").post("/accounts/1/token", "")
     expect reply.status() == 409 and reply.text_at("code") == "token_is_a_setting"
+  })
+}
+
+test "an upgrade ends a token that was stored for the admin, and keeps the others" {
+  steps = database.Migrations.steps
+  inserts: List<Sql> = [
+    "update account set token_hash = sha256('stored for the admin')",
+    "insert into account (name, role, token_hash) values ('aino', 'guide', sha256('her own token'))",
+  ]
+
+  test_db.run(main, steps[..11], inserts: inserts, () => {
+    expect with_token("thief", "stored for the admin").get("/limits").status() == 401
+    expect with_token("aino", "her own token").get("/limits").status() == 200
+    expect manager().get("/limits").status() == 200
   })
 }
 
