@@ -35,11 +35,11 @@ insert into gap
 """
 
 
-def call(method, path, body=None, status=200):
+def call(method, path, body=None, status=200, token=TOKEN):
     request = urllib.request.Request(
         os.environ["URL"] + path, method=method,
         data=None if body is None else json.dumps(body).encode(),
-        headers={"Authorization": f"Bearer {TOKEN}", "Content-Type": "application/json"})
+        headers={"Authorization": f"Bearer {token}", "Content-Type": "application/json"})
     began = time.monotonic()
     try:
         reply = urllib.request.urlopen(request, timeout=60)
@@ -80,6 +80,20 @@ def fill_the_map():
     call("PUT", "/limits", {"bands": bands}, 204)
 
 
+def add_guide():
+    account = call("POST", "/accounts", {"name": "Guide", "role": "guide"}, 201)
+    return call("POST", f"/accounts/{account['id']}/token", status=201)["token"]
+
+
+def plan_in_a_rush():
+    guides = [add_guide() for _ in range(100)]
+    with ThreadPoolExecutor(len(guides)) as pool:
+        offers = list(pool.map(lambda guide: call("POST", "/outings", WISH, 201, guide), guides))
+    for guide, offer in zip(guides, offers):
+        assert offer["spot_id"] == FAR_SPOT
+        call("DELETE", f"/outings/{offer['id']}", status=204, token=guide)
+
+
 def plan_and_spoil():
     offer = call("POST", "/outings", WISH, 201)
     assert offer["spot_id"] == FAR_SPOT and len(offer["way_home"]) == FAR_SPOT - 1
@@ -111,6 +125,7 @@ server = subprocess.Popen([os.environ["PROGRAM"]], env={**os.environ, "ADMIN_TOK
 try:
     wait_until_up()
     fill_the_map()
+    plan_in_a_rush()
     plan_and_spoil()
 finally:
     server.terminate()
