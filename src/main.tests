@@ -453,6 +453,18 @@ test "a guide keeps at most 100 outings, even when they're planned at the same t
   })
 }
 
+// A transaction that conflicts is run again from the top, and a plan's search is costly. An attempt
+// that's rolled back uses up an id, so a gap in the ids gives it away.
+test "guides who plan at the same time never make each other start again" {
+  set_time_limit(120s)
+  with_server(() => {
+    map_the_valley()
+    guides = ["aino", "eero", "liisa"].map(name => add_account(name, "guide"))
+    ids = simulate(only: [], () => tasks.map_index(3, at => plan(guides[at]).int_at("id")))
+    expect ids.sorted() == [1, 2, 3]
+  })
+}
+
 test "a retry doesn't plan twice, even if a reply is lost" {
   set_time_limit(120s)
   with_server(() => {
