@@ -151,3 +151,12 @@ pub fn visible_outings(user: User) -> sql.Rows<Outings> {
   if user.by.staff is some(manager) { return Outings.whole().for_staff(manager).read_only() }
   Outings.readable(user.by.caller.owner())
 }
+
+pub type Tallies {}
+
+Tallies is tables.OfMember {
+  name = "tally"
+  member_column = "guide_id"
+}
+
+pub fn own_tally(guide: User) -> sql.Writable<Tallies> { Tallies.writable(guide.by.caller.owner()) }

@@ -108,5 +108,25 @@ pub Migrations is db.Schema {
           add constraint admin_has_no_stored_token check (id <> 1 or token_hash is null)
         """,
     ).ignorable(),
+
+    // How many outings each guide has. A trigger keeps it, so it's right whoever writes them.
+    db.step(
+      "create_tally",
+      """
+        create table tally (
+          guide_id bigint primary key references account,
+          outings integer not null);
+        create function update_tally() returns trigger language plpgsql as $$
+        begin
+          insert into tally
+          values (coalesce(new.guide_id, old.guide_id), case tg_op when 'INSERT' then 1 else -1 end)
+          on conflict (guide_id) do update set outings = tally.outings + excluded.outings;
+          return null;
+        end $$;
+        create trigger outing_is_tallied after insert or delete on outing
+          for each row execute function update_tally();
+        insert into tally select guide_id, count(*) from outing group by guide_id
+        """,
+    ).ignorable(),
   ]
 }

@@ -450,6 +450,25 @@ test "a guide keeps at most 100 outings, even when they're planned at the same t
     expect tasks.map_index(3, _ => plan(guide).status()).sorted() == [201, 409, 409]
     expect plan(guide).text_at("code") == "too_many_outings"
     expect plan(manager()).status() == 201
+
+    // Ending an outing makes room for one, and a refusal takes up none.
+    expect guide.delete("/outings/1").status() == 204
+    expect plan(guide, celsius: -31).text_at("code") == "too_cold"
+    expect plan(guide).status() == 201
+    expect plan(guide).text_at("code") == "too_many_outings"
+  })
+}
+
+test "outings from before an upgrade count toward the quota" {
+  inserts: List<Sql> = [
+    "insert into place (name, is_viewing_spot, has_hut) values ('Lodge', true, true)",
+    "insert into outing select n, 1, 1, 1, now(), 60, 0, 60, 60, '\{}' from generate_series(1, 100) n",
+  ]
+
+  test_db.run(main, database.Migrations.steps[..12], inserts: inserts, () => {
+    expect plan(manager()).text_at("code") == "too_many_outings"
+    expect manager().delete("/outings/1").status() == 204
+    expect plan(manager()).text_at("code") == "too_cold"
   })
 }
 

@@ -73,8 +73,7 @@ fn add_outing(user: User, edit tx: Tx, wish: Wish) -> http.Noted<db.NoNote, Int>
     code: "bad_departure",
   )
 
-  own = access.own_outings(user)
-  if row.required(tx.one<Int>("select count(*) from {own}")) >= max_outings_per_guide {
+  if count_outings(user, edit tx) >= max_outings_per_guide {
     fail error.conflict("End some of your outings first.", code: "too_many_outings")
   }
 
@@ -90,7 +89,17 @@ fn add_outing(user: User, edit tx: Tx, wish: Wish) -> http.Noted<db.NoNote, Int>
     fail error_for(refusal)
   }
 
+  own = access.own_outings(user)
   http.Noted { note: (), reply: save(edit tx, own, saved_outing.plan_of(offer, now.shelter.map)) }
+}
+
+// This reads by an upsert, which only touches the guide's own row. To Postgres, a select reads a
+// whole page or table, so guides who planned at once would conflict, and search again and again.
+fn count_outings(guide: User, edit tx: Tx) -> Int {
+  row.required(tx.execute_one<Int>("""
+    insert into {access.own_tally(guide)} (outings) values (0)
+    on conflict (guide_id) do update set outings = tally.outings returning outings
+    """))
 }
 
 // Returns the new outing's id.
