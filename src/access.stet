@@ -55,7 +55,9 @@ pub fn sign_in(request: http.SignInRequest, admin_token: keys.Key) -> auth.SignI
 fn check_token(caller: SignedIn<Login>, edit tx: Tx) {
   hash = caller.id.token_hash else return
   own = Accounts.readable(caller.owner())
-  if tx.one<Int>("select id from {own} where token_hash = {hash}") is none { fail error.new(401) }
+  if tx.one<Int>("select id from {own} where token_hash = {hash}") is none {
+    fail error.new(401, "sign in to do this")
+  }
 }
 
 // Anyone who has an account.
