@@ -21,8 +21,12 @@ const max_outings_per_guide = 100
 const max_notice = 366 * 24h
 
 pub fn add_routes(edit router: http.Router<Login>) {
-  // The reply is made afresh, so a repeated request doesn't get an offer that has gone stale.
-  router.change_then("POST /outings", add_outing, show_added)
+  // With a time limit, the limit on CPU time is for each search, and not for all of a plan's tries.
+  router.with(http.Options { time_limit: 60s }, group => {
+    // The reply is made afresh, so a repeated request doesn't get an offer that has gone stale.
+    group.change_then("POST /outings", add_outing, show_added)
+  })
+
   router.query("GET /outings/:id", show_outing)
   router.query("GET /outings", list_outings)
   router.change("DELETE /outings/:id", end_outing)
