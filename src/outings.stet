@@ -168,5 +168,9 @@ fn spoiled_among(outings: [SavedOuting], now: Conditions) -> List<OutingView> {
     if saved.view(now) returns view { result.has(view) == not view.keeps_rules(now) }
   }
 
+  claim every view in result {
+    any saved in outings { saved.view(now) == view }
+  }
+
   outings.map(saved => saved.view(now)).filter(view => not view.warnings.is_empty())
 }
