@@ -5,13 +5,25 @@ SPEC.md is a brief, so these were decided without the owner.
 
 - **Where does the weather come from?** No weather service is named, so none is called. Wardens
   enter each viewing spot's gaps in the clouds, and a guide gives the coldest temperature that they
-  expect on the tour. The service takes the guide's word for it.
+  expect on the tour. The service takes the guide's word for it, and it can't be changed later. So a
+  cold snap gives no warning, and the guide has to plan again. Wardens could report it instead.
+- **Should losing the view give a warning?** If a spot clouds over, or a manager says that it's no
+  longer a viewing spot, its outings get no warning and still show the clear minutes that were
+  offered. So to keep groups away from a place, close its trails. Each could be a new warning.
+- **What if a delay leaves no time at the spot?** The warning is `over_time`, as for a short delay,
+  and the turnaround is then before the arrival, or even before the departure. There could be a
+  warning that says not to go.
 - **Should a warning be pushed?** No channel is named, so a guide's app has to ask for its warnings.
-- **Should a warden's report expire?** It stands until the next one, however old it is.
+- **Should a warden's report expire?** It stands until the next one, however old it is. So a hut
+  that was reported open last winter still counts as shelter.
 - **Is the limit a time or a distance?** It's minutes of riding, so a slow trail puts a hut farther
   away.
 - **May a guide know how many outings others plan?** Outings are numbered from one counter, so the
   gaps between a guide's own ids show that. They show nothing else about those outings.
+- **May a manager act as someone else?** Whoever asks for an account's new token is the one who's
+  sent it. So a manager can end a guide's outing that way, and the guide's own token stops working.
+- **Should `/healthz` fail while the database is down?** It stays at 200, and the other routes give
+  503. So whatever watches it won't notice that guides can't get their warnings.
 
 ## What must always hold
 1. My guests are never too far from warmth. Every point on an offered route, including the middle

@@ -57,7 +57,9 @@ Account 1 is the admin, whose only token is ADMIN_TOKEN. To replace it, change t
 restart. Asking for a new one gets a 409 whose `code` is `token_is_a_setting`.
 
 If there's no outing to offer, the reply is a 409 whose `code` is `too_cold`,
-`start_too_far_from_hut` or `no_clear_sky_in_reach`. An outing's `warnings` each have a `type`:
+`start_too_far_from_hut` or `no_clear_sky_in_reach`. Before any search, a request can be refused
+with a 400 for `bad_departure` or `unknown_start`, or a 409 for `too_many_outings`. An outing's
+`warnings` each have a `type`:
 
 | Type | Meaning |
 |-|-|
@@ -65,7 +67,7 @@ If there's no outing to offer, the reply is a 409 whose `code` is `too_cold`,
 | `too_far_from_hut` | Part of the route's trail `trail_id` is beyond the limit. |
 | `start_too_far_from_hut` | The start is beyond the limit. |
 | `too_cold` | The limits no longer reach down to the outing's temperature. |
-| `over_time` | The planned viewing would now overrun the tour by `minutes`. Keep to the new `turnaround_at`. |
+| `over_time` | The planned viewing would now overrun the tour by `minutes`. Keep to the new `turnaround_at`. If that's before `arrives_at`, there's no longer time to reach the spot and get home. |
 
 ## What's proved, and what's tested
 These are proved for every map, forecast and table of limits.
@@ -74,11 +76,11 @@ These are proved for every map, forecast and table of limits.
 - Its route joins the start and the spot along open trails, with no jumps. At every second of the
   ride, open trails lead to an open hut within the limit. Closed trails never count.
 - Its clear minutes are the time during the stay that's inside a reported gap, rounded down, and are
-  at least as many as the guide asked for.
-- No safe trip to any of the spots has more clear minutes, even by different ways out and home. A
-  tie goes to the shorter ride, and then to the spot that the planner was given first.
-- It's refused only if it's too cold, the start is too far from a hut, or no safe trip has enough
-  clear minutes. The reason is the first of those that applies.
+  at least as many as the guide asked for. That's by the forecast when it's planned, and no later.
+- No safe trip that views from one spot has more clear minutes, even by different ways out and home.
+  A tie goes to the shorter ride, and then to the spot that the planner was given first.
+- The planner refuses only if it's too cold, the start is too far from a hut, or no safe trip has
+  enough clear minutes. The reason is the first of those that applies.
 - The limit is that of the temperature's band, and colder weather never allows more.
 
 **What a guide is sent**
@@ -89,7 +91,8 @@ These are proved for every map, forecast and table of limits.
 - If nothing has changed since the offer, it has no warnings, and its travel and viewing minutes
   add up to the tour's length.
 - Its legs have their trails' current minutes, and the travel minutes and the arrival follow from
-  them. A group that leaves at the turnaround time is home as the tour ends.
+  them. A group that leaves the spot at the turnaround time is home as the tour ends. After a long
+  delay, that time can be before they could get there, and there's then an `over_time` warning.
 - It has no warnings exactly when both ways are open, every point is within the limit, and travel
   and viewing fit the tour. It has a warning exactly when that warning is true, with its type, its
   trail and its minutes. A closed trail is only reported as closed.
@@ -110,7 +113,7 @@ These are only tested:
 - The statements that save reports and outings and read them back, and the lines that hand their
   rows to the proved functions. That includes adding a delay to a trail's minutes, and finding the
   spots and their gaps in the order that they were mapped.
-- The JSON, the `code` of each refusal, and a request's defaults.
+- The JSON, the `code` of each refusal, a request's defaults, and the refusals before the search.
 - For both, every field of the server's offers and warnings is compared with a plain model that
   tries every route, while delays, trails' minutes, limits, huts, spots and the sky change, and the
   map grows. The planner alone is compared with it on 20,000 maps.
@@ -121,7 +124,8 @@ These are only tested:
   while the request is on its way.
 - Calls that race, retries and crashes.
 - The largest map that the quotas allow. On four cores a plan takes about 0.15 s there, and 100
-  guides who ask at once all have theirs in about 5 s.
+  guides who ask at once all have theirs in about 5 s. By hand, that took up to 18 s if they sent
+  idempotency keys and few others had that day.
 
 ## The code
 In src/, the rules use no database: terrain (quickest rides), shelter (acceptable trails), cold,
