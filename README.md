@@ -123,8 +123,8 @@ These are only tested:
 - That each account has one working token, and that every route refuses one that's been ended, even
   while the request is on its way.
 - Calls that race, retries and crashes.
-- The largest map that the quotas allow. On four cores a plan takes about 0.15 s there, and 100
-  guides who ask at once all have theirs in about 5 s. By hand, that took up to 18 s if they sent
+- The largest map that the quotas allow. On four cores a plan takes about 0.1 s there, and 100
+  guides who ask at once all have theirs in about 4 s. By hand, that took up to 18 s if they sent
   idempotency keys and few others had that day.
 
 ## The code
