@@ -50,6 +50,7 @@ account. A list takes `limit` and `after`, which is the last page's `next`. A wr
 | `GET /places`, `/trails`, `/limits`, `/places/:id/sky` | anyone | |
 | `POST /outings` | anyone | `start_id`, `tour_minutes`, `celsius`, `departs_at` (now), `least_clear_minutes` (15) |
 | `GET /outings`, `/outings/:id` | its guide, or a manager | |
+| `PUT /outings/:id/temperature` | its guide | `celsius`. The reply is the outing, judged at that temperature. |
 | `GET /warnings` | anyone | None. It lists the caller's own spoiled outings. |
 | `DELETE /outings/:id` | its guide | None. It ends the outing, once the group is home. |
 
@@ -103,8 +104,8 @@ that return, so they don't rule out a 500. They rely on the claims of Stet's lib
 search for shortest paths.
 
 These are checked as the service runs:
-- The database refuses a commit that deletes a trail, moves its ends or changes a saved outing. The
-  proof that a guide is sent the offer relies on that.
+- The database refuses a commit that deletes a trail, moves its ends or changes anything of a saved
+  outing but its temperature. The proof that a guide is sent the offer relies on that.
 - The database refuses to store a token for the admin.
 - That the manager's table is in order, and that a spot's gaps don't overlap, is checked each time
   that they're saved, or read to plan an outing.

@@ -90,7 +90,7 @@ pub Migrations is db.Schema {
     ),
 
     // saved_outing.sends_the_offer relies on these three, since a saved route is only a list of
-    // ids.
+    // ids. A later step replaces the third.
     db_rules.on_update(
       "trail_keeps_its_ends",
       "trail",
@@ -128,5 +128,19 @@ pub Migrations is db.Schema {
         insert into tally select guide_id, count(*) from outing group by guide_id
         """,
     ).ignorable(),
+
+    // A guide may correct an outing's temperature. A new column needs a rule of its own.
+    db_rules.on_update(
+      "outing_changes_only_in_celsius",
+      "outing",
+      """
+        new.id = old.id and new.guide_id = old.guide_id
+          and new.start_id = old.start_id and new.spot_id = old.spot_id
+          and new.departs_at = old.departs_at and new.tour_minutes = old.tour_minutes
+          and new.viewing_minutes = old.viewing_minutes and new.clear_minutes = old.clear_minutes
+          and new.trails_home = old.trails_home
+        """,
+    ).ignorable(),
+    db_rules.drop("outing_stays_as_offered").ignorable(),
   ]
 }

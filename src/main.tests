@@ -495,20 +495,43 @@ test "a retry doesn't plan twice, even if a reply is lost" {
   })
 }
 
+type OutingChange {}
+
+fn update_outing(change: sql.Fragment<OutingChange>) {
+  db.transaction(tx => tx.execute("update outing set celsius = -16, {change}"))
+}
+
 test "the database refuses a change that would turn a saved route into another" {
   with_server(() => {
     map_the_valley()
     offer = plan(manager())
+    _ = add_account("aino", "guide")
     with db.Pool = db.new_pool(), db.Db = test_db.of_scene() {
       expect db.transaction(tx => tx.execute("update trail set name = 'River'")) succeeds
       expect db.transaction(tx => tx.execute("update trail set to_id = 4 where id = 1")) fails _
       expect db.transaction(tx => tx.execute("update trail set from_id = 4 where id = 1")) fails _
       expect db.transaction(tx => tx.execute("update trail set id = 9 where id = 1")) fails _
       expect db.transaction(tx => tx.execute("delete from trail where id = 1")) fails _
-      expect db.transaction(tx => tx.execute("update outing set celsius = 0")) fails _
+
+      // Only an outing's temperature may change, and that lets nothing else through with it.
+      expect update_outing("id = id") succeeds
+      changes: List<sql.Fragment<OutingChange>> = [
+        "id = 9",
+        "guide_id = 2",
+        "start_id = 2",
+        "spot_id = 2",
+        "departs_at = now()",
+        "tour_minutes = 1",
+        "viewing_minutes = 1",
+        "clear_minutes = 1",
+        "trails_home = array[3]",
+      ]
+
+      for change in changes { expect update_outing(change) fails _ }
     }
 
-    expect manager().get("/outings/{offer.int_at("id")}").body == offer.body
+    expect manager().get("/outings/{offer.int_at("id")}").body
+      == offer.body.replace(`"celsius":-15`, `"celsius":-16`)
   })
 }
 
@@ -619,6 +642,126 @@ test "whatever fails, a closure that was acknowledged gives a warning" {
     _ = plan(guide)
     reply = simulate(() => report_hut(kota, false))
     if reply.end is :status(204) { expect warnings_for(guide) == fell_trail_exposed }
+  })
+}
+
+// ## An evening on the fell
+
+fn tomorrow_at(clock: Str) -> Text { "2027-03-02T{clock}.000Z" }
+
+// The places and the trail of `with_fell_outing`. The lodge has the same id as in the valley.
+const near_fell = 2
+const fell_track = 1
+
+fn report_fell_clear(times: [(Str, Str)]) {
+  gaps = times.map(((from, until)) => gap_between(tomorrow_at(from), tomorrow_at(until)))
+  expect report_sky(near_fell, gaps).status() == 204
+}
+
+// lodge (hut) --25-- fell (viewing spot). The scene is given the guide, and the offer of outing 1.
+fn with_fell_outing(scene: fn(TestClient, Reply)) {
+  with_server(() => {
+    _ = report_hut(add_place("Lodge", has_hut: true), true)
+    _ = report_trail(
+      post_trail(lodge, add_place("Fell", is_viewing_spot: true), 25).int_at("id"),
+      true,
+    )
+    _ = set_limits([(-10, 200), (-20, 30), (-30, 15)])
+    report_fell_clear([("18:30:00", "19:30:00")])
+    wish = json.object()
+      .put("start_id", lodge)
+      .put("departs_at", tomorrow_at("18:00:00"))
+      .put("tour_minutes", 120)
+      .put("celsius", -8)
+      .put("least_clear_minutes", 30)
+    guide = add_account("aino", "guide")
+    scene(guide, guide.post("/outings", wish.finish()))
+  })
+}
+
+fn correct(guide: TestClient, celsius: Int, id: Int = 1) -> Reply {
+  guide.put("/outings/{id}/temperature", json.object().put("celsius", celsius).finish())
+}
+
+const fell_track_exposed: Str = `[{"type":"too_far_from_hut","trail_id":1}]`
+
+test "the limit and the warnings go by a corrected temperature, colder or warmer" {
+  with_fell_outing((guide, offer) => {
+    cold = correct(guide, -20)
+    expect cold.status() == 200 and cold.body == guide.get("/outings/1").body
+    expect cold.int_at("limit_minutes") == 30 and cold.json_at("warnings") == "[]"
+
+    colder = correct(guide, -21)
+    expect colder.int_at("limit_minutes") == 15 and colder.json_at("warnings") == fell_track_exposed
+    expect guide.get("/warnings").int_at("outings.0.celsius") == -21
+    kill()
+    start([])
+    expect guide.get("/warnings").json_at("outings") == "[{colder.body}]"
+
+    coldest = correct(guide, -31)
+    expect coldest.status() == 200 and not coldest.contains("limit_minutes")
+    expect coldest.json_at("warnings") == `[{"type":"too_cold"}]`
+    expect correct(guide, -8).body == offer.body
+  })
+}
+
+test "only its guide corrects an outing's temperature, and only to one that a plan could have" {
+  with_fell_outing((guide, offer) => {
+    for role in Role.all {
+      other = add_account(role.name, role.name)
+      refusal = correct(other, -25)
+      expect refusal.status() == 404 and refusal.body == correct(other, -25, id: 99).body
+    }
+
+    expect correct(manager(), -25).status() == 404 and correct(anonymous(), -25).status() == 401
+    for body in [
+      `{"celsius":-20.5}`,
+      `{"celsius":101}`,
+      `{"celsius":-101}`,
+      `{}`,
+      `{"celsius":-25,"tour_minutes":60}`,
+    ] {
+      expect guide.put("/outings/1/temperature", body).status() == 400
+    }
+
+    expect guide.get("/outings/1").body == offer.body
+    for celsius in [-100, 100] { expect correct(guide, celsius).int_at("celsius") == celsius }
+    expect guide.delete("/outings/1").status() == 204 and correct(guide, -25).status() == 404
+  })
+}
+
+test "a repeated correction doesn't undo a later one, and shows the outing as it is now" {
+  with_fell_outing((guide, _) => {
+    retrying = guide.with_header("idempotency-key", "k")
+    expect correct(retrying, -5).int_at("celsius") == -5
+    later = correct(guide, -25)
+    expect correct(retrying, -5).body == later.body and guide.get("/outings/1").body == later.body
+  })
+}
+
+test "corrections that race each other and a closure leave one temperature, and its warnings" {
+  with_fell_outing((guide, _) => {
+    statuses = simulate(only: [], () => {
+      tasks.map_index(3, at => match at {
+        0 => correct(guide, -21).status()
+        1 => correct(guide, -31).status()
+        else => report_trail(fell_track, false).status()
+      })
+    })
+
+    expect statuses == [200, 200, 204]
+    closed = `{"type":"trail_closed","trail_id":1}`
+    expect [(-21, "[{closed}]"), (-31, "[{closed},\{\"type\":\"too_cold\"}]")].has(
+      (guide.get("/outings/1").int_at("celsius"), warnings_for(guide))
+    )
+  })
+}
+
+test "whatever fails, a cold snap that was acknowledged gives a warning" {
+  set_time_limit(120s)
+  with_fell_outing((guide, _) => {
+    reply = simulate(() => correct(guide, -21))
+    if reply.end is :status(200) { expect warnings_for(guide) == fell_track_exposed }
   })
 }
 
@@ -856,6 +999,17 @@ fn walk_with_model(seed: Int, steps: Int) -> Set<Text> {
         }
         none => seen.add("refused as {reply.text_at("code")}")
       }
+    } else if not bookings.is_empty() and rng.below(8) == 0 {
+      edit booking = bookings[rng.below(bookings.size)]
+      celsius = -rng.below(45)
+      reply = correct(guides[asker], celsius, booking.id)
+      if booking.guide_id == guide_id {
+        booking.request.celsius = celsius
+        expect json.decode_strict<Sent>(reply.body).normalized() == region.sent_for(booking)
+        seen.add("a correction")
+      } else {
+        expect reply.status() == 404
+      }
     } else {
       make_change(edit region, region.random_change(edit rng))
     }
@@ -875,6 +1029,7 @@ test "every outing and warning agrees with the plain model, as conditions change
   with_server(() => {
     // The walk has to meet all of these, or agreeing would show little.
     expect walk_with_model(seed: 1, steps: 600).keys().sorted() == [
+      "a correction",
       "an offer with 0 trails",
       "an offer with 1 trails",
       "an offer with 2 trails",
@@ -904,7 +1059,7 @@ fn set_up_guide(name: Str) -> Customer {
   _ = report_hut(kota, true)
   _ = plan(guide)
   _ = report_hut(kota, false)
-  _ = plan(guide, celsius: -5)
+  _ = correct(guide, -6, plan(guide, celsius: -5).int_at("id"))
   _ = guide.get("/outings?after={guide.get("/outings?limit=1").text_at("next")}")
   Customer { people: [guide], staff: [manager()], staff_only: ["/accounts/*"] }
 }

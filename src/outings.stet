@@ -29,6 +29,7 @@ pub fn add_routes(edit router: http.Router<Login>) {
 
   router.query("GET /outings/:id", show_outing)
   router.query("GET /outings", list_outings)
+  router.change_then("PUT /outings/:id/temperature", correct_temperature, find_view)
   router.change("DELETE /outings/:id", end_outing)
   router.query("GET /warnings", list_spoiled)
 }
@@ -149,6 +150,22 @@ fn list_outings(user: User, edit tx: Tx, paging: Paging) -> Page<OutingView> {
   page = tx.page<SavedOuting>(access.visible_outings(user), "id", paging.page())
   now = conditions.load(edit tx)
   Page { items: page.items.map(saved => saved.view(now)), next: page.next }
+}
+
+data Correction is Json { celsius: Celsius }
+
+// It's taken however cold it is, since the group may already be out.
+fn correct_temperature(
+  guide: User,
+  edit tx: Tx,
+  id: Int,
+  correction: Correction,
+) -> http.Noted<db.NoNote, Int> {
+  tx.must_change(
+    "update {access.own_outings(guide)} set celsius = {correction.celsius} where id = {id}"
+  )
+
+  http.Noted { note: (), reply: id }
 }
 
 fn end_outing(guide: User, edit tx: Tx, id: Int) {

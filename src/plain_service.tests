@@ -93,7 +93,8 @@ pub fn Region.world_for(self, request: Request) -> World? {
 
 // ## What a guide is sent
 
-// An outing as it was offered. `route` has the trails of its way out.
+// An outing as it was offered, but with the last temperature that its guide gave in `request`.
+// `route` has the trails of its way out.
 pub data Booking {
   id: Int,
   guide_id: Int,
