@@ -68,7 +68,8 @@ with a 400 for `bad_departure` or `unknown_start`, or a 409 for `too_many_outing
 | `too_far_from_hut` | Part of the route's trail `trail_id` is beyond the limit. |
 | `start_too_far_from_hut` | The start is beyond the limit. |
 | `too_cold` | The limits no longer reach down to the outing's temperature. |
-| `over_time` | The planned viewing would now overrun the tour by `minutes`. Keep to the new `turnaround_at`. If that's before `arrives_at`, there's no longer time to reach the spot and get home. |
+| `over_time` | The planned viewing would now overrun the tour by `minutes`. Keep to the new `turnaround_at`. |
+| `no_time_at_spot` | The ride there and back now takes the whole tour or more, so don't set out. |
 
 ## What's proved, and what's tested
 These are proved for every map, forecast and table of limits.

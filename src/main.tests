@@ -765,6 +765,22 @@ test "whatever fails, a cold snap that was acknowledged gives a warning" {
   })
 }
 
+test "a delay that leaves no time at the spot says so, beside the overrun" {
+  with_fell_outing((guide, _) => {
+    for (delay, expected) in [
+      (20, `[{"type":"over_time","minutes":40}]`),
+      (34, `[{"type":"over_time","minutes":68}]`),
+      (35, `[{"type":"over_time","minutes":70},{"type":"no_time_at_spot"}]`),
+      (100, `[{"type":"over_time","minutes":200},{"type":"no_time_at_spot"}]`),
+    ] {
+      _ = report_trail(fell_track, true, delay)
+      expect warnings_for(guide) == expected
+    }
+
+    expect guide.get("/outings/1").text_at("turnaround_at") == tomorrow_at("17:55:00")
+  })
+}
+
 // ## Against the plain model
 
 // The times are minutes after `evening`.
@@ -1033,6 +1049,7 @@ test "every outing and warning agrees with the plain model, as conditions change
       "an offer with 0 trails",
       "an offer with 1 trails",
       "an offer with 2 trails",
+      "no_time_at_spot",
       "over_time",
       "refused as no_clear_sky_in_reach",
       "refused as start_too_far_from_hut",

@@ -182,6 +182,9 @@ fn Region.warnings(self, booking: Booking, travel_minutes: Int) -> List<SentWarn
   var found = closed.map(at => SentWarning { kind: "trail_closed", trail_id: @tracks[at].id })
   late = travel_minutes + booking.viewing_minutes - booking.request.minutes
   if late > 0 { found.push(SentWarning { kind: "over_time", minutes: late }) }
+  if travel_minutes >= booking.request.minutes {
+    found.push(SentWarning { kind: "no_time_at_spot" })
+  }
 
   world = @world_for(booking.request) else return found + [SentWarning { kind: "too_cold" }]
   if not world.is_near_hut(booking.request.start) {
@@ -201,12 +204,17 @@ pub fn Region.random_change(self, edit rng: random.Rng) -> Change {
     0 | 1 | 2 => :hut(place, rng.below(4) > 0)
     3 => :details(place, rng.below(4) > 0, rng.below(3) > 0)
     4 | 5 => :sky(place, random_gaps(edit rng) + if rng.below(8) == 0 { [(10, 20)] } else { [] })
-    6 | 7 | 8 | 9 => :condition(trail, rng.below(5) > 0, max(rng.below(7) - 3, 0))
+    6 | 7 | 8 | 9 => :condition(trail, rng.below(5) > 0, random_delay(edit rng))
     10 => :length(trail, 1 + rng.below(6))
     else => :limits(List.filled_by(1 + rng.below(3), at => {
       (-10 * at - 10 - rng.below(11), 8 - 3 * at + rng.below(5) - 1)
     }))
   }
+}
+
+// A few are long enough to leave no time at the spot.
+fn random_delay(edit rng: random.Rng) -> Int {
+  if rng.below(10) == 0 { rng.below(30) } else { max(rng.below(7) - 3, 0) }
 }
 
 pub fn Region.random_request(self, edit rng: random.Rng) -> Request {

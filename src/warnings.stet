@@ -14,6 +14,7 @@ pub type Warning =
   | start_too_far_from_hut
   | too_cold
   | over_time(Overrun)
+  | no_time_at_spot
 
 pub Warning is Json { tag = :member("type") }
 
@@ -37,6 +38,7 @@ pub spec fn is_due(warning: Warning, map: Terrain, limits: Limits, outing: Outin
     :over_time(overrun) => overrun.minutes > 0
       and 2 * minutes_along(map, outing.way_home) + outing.viewing_minutes
         == outing.tour.minutes + overrun.minutes
+    :no_time_at_spot => 2 * minutes_along(map, outing.way_home) >= outing.tour.minutes
   }
 }
 
@@ -66,8 +68,10 @@ pub fn for_outing(shelter: Shelter, limits: Limits, outing: Outing) -> List<Warn
     }
   }
 
-  overrun = 2 * outing.ride_minutes(shelter.map) + outing.viewing_minutes - outing.tour.minutes
+  travel_minutes = 2 * outing.ride_minutes(shelter.map)
+  overrun = travel_minutes + outing.viewing_minutes - outing.tour.minutes
   if overrun > 0 { warnings.push(:over_time(Overrun { minutes: overrun })) }
+  if travel_minutes >= outing.tour.minutes { warnings.push(:no_time_at_spot) }
   warnings
 }
 

@@ -36,6 +36,12 @@ test "a slower trail costs its delay in both directions" {
   expect warnings_on(huts: [0, 1], [open(0, 1, 43)]) == [:over_time(Overrun { minutes: 6 })]
 }
 
+test "a ride that takes the whole tour leaves no time at the spot" {
+  expect not warnings_on(huts: [0, 1], [open(0, 1, 59)]).has(:no_time_at_spot)
+  expect warnings_on(huts: [0, 1], [open(0, 1, 60)])
+    == [:over_time(Overrun { minutes: 40 }), :no_time_at_spot]
+}
+
 test "a closure is still named when it's too cold" {
   expect warnings_on(huts: [0, 1], [closed(0, 1, 40)], -21) == [:trail_closed(ridden), :too_cold]
 }
