@@ -8,7 +8,7 @@ import server/verbs { Verbs }
 import ./access { Login, User, Warden }
 import ./outing { Tour }
 import ./planner { Spot }
-import ./sky { Forecast, Gap }
+import ./sky { Forecast, Gap, Skies }
 
 pub fn add_routes(edit router: http.Router<Login>) {
   router.query("GET /places/:id/sky", show_sky)
@@ -58,4 +58,21 @@ pub fn spots_during(edit tx: Tx, tour: Tour, place_at: Map<Int, Size>) -> List<S
     place: place_at[of_spot[0].place_id],
     forecast: Forecast { gaps: of_spot.map(each => each.gap) },
   })
+}
+
+// Reads only these places' gaps, since the whole map may have 120,000.
+pub fn skies_over(edit tx: Tx, spot_ids: [Int]) -> Skies {
+  rows = tx.all<GapRow>("""
+    select * from {access.gaps()}
+    where place_id in (
+      select id from {access.places()} where id = any({spot_ids}) and is_viewing_spot)
+    order by place_id, starts_at
+    """)
+
+  Skies {
+    by_spot: Map.of(
+      rows.chunks_by(each => each.place_id),
+      of_spot => (of_spot[0].place_id, Forecast { gaps: of_spot.map(each => each.gap) }),
+    ),
+  }
 }

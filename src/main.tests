@@ -685,6 +685,16 @@ fn correct(guide: TestClient, celsius: Int, id: Int = 1) -> Reply {
 
 const fell_track_exposed: Str = `[{"type":"too_far_from_hut","trail_id":1}]`
 
+test "a fresh offer has no warnings, and all of its clear minutes" {
+  with_fell_outing((guide, offer) => {
+    expect offer.text_at("arrives_at") == tomorrow_at("18:25:00")
+    expect offer.text_at("turnaround_at") == tomorrow_at("19:35:00")
+    expect offer.int_at("viewing_minutes") == 70 and offer.int_at("limit_minutes") == 200
+    expect offer.int_at("clear_minutes") == 60 and offer.int_at("clear_minutes_now") == 60
+    expect offer.json_at("warnings") == "[]" and warnings_for(guide) == "[]"
+  })
+}
+
 test "the limit and the warnings go by a corrected temperature, colder or warmer" {
   with_fell_outing((guide, offer) => {
     cold = correct(guide, -20)
@@ -765,16 +775,56 @@ test "whatever fails, a cold snap that was acknowledged gives a warning" {
   })
 }
 
+fn clear_minutes_now(guide: TestClient) -> Int {
+  guide.get("/outings/1").int_at("clear_minutes_now")
+}
+
+test "the clear minutes now follow the sky, and are added up before they're rounded down" {
+  with_fell_outing((guide, _) => {
+    reports: List<(List<(Str, Str)>, Int)> = [
+      ([("18:30:00", "19:00:00")], 30),
+      ([("18:30:00", "18:59:59")], 29),
+      ([("18:00:00", "18:40:30"), ("19:20:30", "21:00:00")], 30),
+      ([], 0),
+      ([("00:00:00", "23:00:00")], 70),
+    ]
+
+    for (gaps, clear_minutes) in reports {
+      report_fell_clear(gaps)
+      expect clear_minutes_now(guide) == clear_minutes
+      expect guide.get("/outings/1").int_at("clear_minutes") == 60
+    }
+  })
+}
+
+test "a part of the stay that has passed still counts" {
+  with_fell_outing((guide, offer) => {
+    scenarios.move_clock(34h)  // to 19:00 tomorrow
+    expect guide.get("/outings/1").body == offer.body
+    scenarios.move_clock(24h)
+    expect guide.get("/outings/1").body == offer.body
+  })
+}
+
+test "a place that's no longer a viewing spot has no clear minutes, until it's one again" {
+  with_fell_outing((guide, offer) => {
+    _ = manager().put("/places/{near_fell}", place_body("Fell", is_viewing_spot: false))
+    expect clear_minutes_now(guide) == 0
+    _ = manager().put("/places/{near_fell}", place_body("Fell", is_viewing_spot: true))
+    expect guide.get("/outings/1").body == offer.body
+  })
+}
+
 test "a delay that leaves no time at the spot says so, beside the overrun" {
   with_fell_outing((guide, _) => {
-    for (delay, expected) in [
-      (20, `[{"type":"over_time","minutes":40}]`),
-      (34, `[{"type":"over_time","minutes":68}]`),
-      (35, `[{"type":"over_time","minutes":70},{"type":"no_time_at_spot"}]`),
-      (100, `[{"type":"over_time","minutes":200},{"type":"no_time_at_spot"}]`),
+    for (delay, clear_minutes, expected) in [
+      (20, 30, `[{"type":"over_time","minutes":40}]`),
+      (34, 2, `[{"type":"over_time","minutes":68}]`),
+      (35, 0, `[{"type":"over_time","minutes":70},{"type":"no_time_at_spot"}]`),
+      (100, 0, `[{"type":"over_time","minutes":200},{"type":"no_time_at_spot"}]`),
     ] {
       _ = report_trail(fell_track, true, delay)
-      expect warnings_for(guide) == expected
+      expect clear_minutes_now(guide) == clear_minutes and warnings_for(guide) == expected
     }
 
     expect guide.get("/outings/1").text_at("turnaround_at") == tomorrow_at("17:55:00")
@@ -975,6 +1025,7 @@ fn expect_offer(reply: Reply, region: Region, request: Request, guide_id: Int) -
 
   expect sent == region.sent_for(booking)
   expect sent.warnings.is_empty() and sent.travel_minutes == best.travel_minutes
+  expect sent.clear_minutes_now == sent.clear_minutes
   expect (sent.way_out.last()?.to_id else sent.start_id) == sent.spot_id
   booking
 }

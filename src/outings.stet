@@ -15,6 +15,7 @@ import ./inputs { Paging }
 import ./outing { Tour }
 import ./planner { Refusal }
 import ./saved_outing { OutingView, Plan, SavedOuting }
+import ./sky { Skies }
 import ./terrain { Minutes }
 
 const max_outings_per_guide = 100
@@ -143,13 +144,17 @@ fn show_outing(user: User, edit tx: Tx, id: Int) -> OutingView {
 
 fn find_view(user: User, edit tx: Tx, id: Int) -> OutingView? {
   saved = try tx.find<SavedOuting>(access.visible_outings(user), id)
-  saved.view(conditions.load(edit tx))
+  saved.view(conditions.load(edit tx), skies_for(edit tx, [saved]))
 }
 
 fn list_outings(user: User, edit tx: Tx, paging: Paging) -> Page<OutingView> {
   page = tx.page<SavedOuting>(access.visible_outings(user), "id", paging.page())
-  now = conditions.load(edit tx)
-  Page { items: page.items.map(saved => saved.view(now)), next: page.next }
+  (now, skies) = (conditions.load(edit tx), skies_for(edit tx, page.items))
+  Page { items: page.items.map(saved => saved.view(now, skies)), next: page.next }
+}
+
+fn skies_for(edit tx: Tx, outings: [SavedOuting]) -> Skies {
+  forecasts.skies_over(edit tx, outings.map(saved => saved.plan.spot_id))
 }
 
 data Correction is Json { celsius: Celsius }
@@ -177,17 +182,17 @@ data Spoiled is Json { outings: List<OutingView> }
 // A guide's app polls this. It has no pages, so that no warning can be missed on a later one.
 fn list_spoiled(guide: User, edit tx: Tx) -> Spoiled {
   own = tx.all<SavedOuting>("select * from {access.own_outings(guide)} order by id")
-  Spoiled { outings: spoiled_among(own, conditions.load(edit tx)) }
+  Spoiled { outings: spoiled_among(own, conditions.load(edit tx), skies_for(edit tx, own)) }
 }
 
-fn spoiled_among(outings: [SavedOuting], now: Conditions) -> List<OutingView> {
+fn spoiled_among(outings: [SavedOuting], now: Conditions, skies: Skies) -> List<OutingView> {
   claim every saved in outings {
-    if saved.view(now) returns view { result.has(view) == not view.keeps_rules(now) }
+    if saved.view(now, skies) returns view { result.has(view) == not view.keeps_rules(now) }
   }
 
   claim every view in result {
-    any saved in outings { saved.view(now) == view }
+    any saved in outings { saved.view(now, skies) == view }
   }
 
-  outings.map(saved => saved.view(now)).filter(view => not view.warnings.is_empty())
+  outings.map(saved => saved.view(now, skies)).filter(view => not view.warnings.is_empty())
 }

@@ -120,6 +120,7 @@ pub data Sent is Json {
   travel_minutes: Int,
   viewing_minutes: Int,
   clear_minutes: Int,
+  clear_minutes_now: Int,
   departs_at: Moment,
   arrives_at: Moment,
   turnaround_at: Moment,
@@ -139,6 +140,8 @@ pub fn Region.sent_for(self, booking: Booking) -> Sent {
   way_out = @legs(request.start, booking.route)
   way_home = @legs(booking.spot, booking.route.reversed())
   (out, home) = (way_out.sum(leg => leg.minutes), way_home.sum(leg => leg.minutes))
+  clear_minutes_now =
+    @clear_minutes(booking.spot, request.departs + out, request.departs + request.minutes - home)
   Sent {
     id: booking.id,
     guide_id: booking.guide_id,
@@ -150,6 +153,7 @@ pub fn Region.sent_for(self, booking: Booking) -> Sent {
     travel_minutes: out + home,
     viewing_minutes: booking.viewing_minutes,
     clear_minutes: booking.clear_minutes,
+    clear_minutes_now,
     departs_at: evening + request.departs * 1m,
     arrives_at: evening + (request.departs + out) * 1m,
     turnaround_at: evening + (request.departs + request.minutes - home) * 1m,
@@ -158,6 +162,17 @@ pub fn Region.sent_for(self, booking: Booking) -> Sent {
     way_home,
     warnings: @warnings(booking, travel_minutes: out + home),
   }.normalized()
+}
+
+// Looks at the sky in each minute of a stay.
+fn Region.clear_minutes(self, spot: Int, arrives: Int, leaves: Int) -> Int {
+  if leaves <= arrives or not @sites[spot].is_viewing_spot { return 0 }
+  var clear = 0
+  for minute in arrives..leaves {
+    if @sites[spot].gaps.any(((opens, closes)) => opens <= minute < closes) { clear += 1 }
+  }
+
+  clear
 }
 
 fn Region.legs(self, from: Int, route: [Int]) -> List<SentLeg> {

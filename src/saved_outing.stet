@@ -8,7 +8,7 @@ import ./conditions { Conditions }
 import ./outing { Leg, Outing, Tour, fits_tour, is_route, minutes_along, stays_near_shelter }
 import ./planner { Offer, Spot }
 import ./shelter { is_acceptable, reaches_hut }
-import ./sky { CalendarTime }
+import ./sky { CalendarTime, Skies, clear_micros }
 import ./terrain { Minutes, Terrain }
 import ./warnings { Warning, is_due }
 
@@ -82,6 +82,7 @@ pub type OutingView {
   travel_minutes: Int,
   viewing_minutes: Int,
   clear_minutes: Int,
+  clear_minutes_now: Int,
   departs_at: Moment,
   arrives_at: Moment,
   turnaround_at: Moment,
@@ -94,7 +95,7 @@ pub type OutingView {
 pub OutingView is Json
 
 // The times follow the trails' current delays, so a guide never sees a turnaround that's too late.
-pub fn SavedOuting.view(self, now: Conditions) -> OutingView {
+pub fn SavedOuting.view(self, now: Conditions, skies: Skies) -> OutingView {
   claim result.id == @id, result.guide_id == @guide_id
   claim result.shows(@plan)
   claim result.keeps_time(now)
@@ -102,6 +103,7 @@ pub fn SavedOuting.view(self, now: Conditions) -> OutingView {
     every at, leg in result.way_home { leg == view_of(planned.way_home[at], now.shelter.map) }
   }
 
+  claim result.clear_minutes_now == result.clear_micros_of_stay(skies) / 1m.micros()
   claim result.limit_minutes == now.limits.at(@plan.celsius)
   claim result.warnings.is_empty() == result.keeps_rules(now)
   claim every warning: Warning {
@@ -110,6 +112,7 @@ pub fn SavedOuting.view(self, now: Conditions) -> OutingView {
 
   (map, planned) = (now.shelter.map, @plan.outing(now))
   ride_minutes = planned.ride_minutes(map)
+  (arrives_at, turnaround_at) = (@plan.departs_at + ride_minutes * 1m, planned.turnaround_at(map))
   OutingView {
     id: @id,
     guide_id: @guide_id,
@@ -121,9 +124,10 @@ pub fn SavedOuting.view(self, now: Conditions) -> OutingView {
     travel_minutes: 2 * ride_minutes,
     viewing_minutes: @plan.viewing_minutes,
     clear_minutes: @plan.clear_minutes,
+    clear_minutes_now: skies.over(@plan.spot_id).clear_minutes(arrives_at, turnaround_at),
     departs_at: @plan.departs_at,
-    arrives_at: @plan.departs_at + ride_minutes * 1m,
-    turnaround_at: planned.turnaround_at(map),
+    arrives_at,
+    turnaround_at,
     ends_at: planned.tour.ends_at(),
     way_out: planned.way_out().map(leg => view_of(leg, map)),
     way_home: planned.way_home.map(leg => view_of(leg, map)),
@@ -176,6 +180,12 @@ spec fn is_later_by(from: Moment, until: Moment, minutes: Int) -> Bool {
   until.micros() - from.micros() == minutes * 1m.micros()
 }
 
+// The time between the arrival and the turnaround that's inside one of the spot's gaps.
+spec fn OutingView.clear_micros_of_stay(self, skies: Skies) -> Int {
+  forecast = skies.by_spot.get(@spot_id) else return 0
+  clear_micros(forecast.gaps, @arrives_at.micros(), @turnaround_at.micros())
+}
+
 // Whether both ways are open, every point is within the limit of an open hut, and travel and
 // viewing fit the tour.
 pub spec fn OutingView.keeps_rules(self, now: Conditions) -> Bool {
@@ -223,13 +233,14 @@ pub proof fn sends_the_offer(
   then: Terrain,
   saved: SavedOuting,
   now: Conditions,
+  skies: Skies,
   sent: OutingView,
 ) {
   require offer.outing.spot < then.places.size, offer.outing.tour.start < then.places.size
   require is_route(then, offer.outing.way_home, offer.outing.spot, offer.outing.tour.start)
   require plan_of(offer, then) == saved.plan
   require now.has_trails_of(then)
-  require saved.view(now) == sent
+  require saved.view(now, skies) == sent
   claim sent.is_of(offer, then)
   claim is_way(now, sent.way_out, sent.start_id, sent.spot_id)
   claim is_way(now, sent.way_home, sent.spot_id, sent.start_id)
@@ -249,6 +260,7 @@ pub proof fn sends_the_offer(
 // rule.
 pub proof fn sends_a_sound_offer(
   now: Conditions,
+  skies: Skies,
   spots: [Spot],
   tour: Tour,
   least_clear_minutes: Minutes,
@@ -260,12 +272,12 @@ pub proof fn sends_a_sound_offer(
   require every spot in spots { spot.place < now.shelter.map.places.size }
   require planner.plan(now.shelter, now.limits, spots, tour, least_clear_minutes) == offer
   require plan_of(offer, now.shelter.map) == saved.plan
-  require saved.view(now) == sent
+  require saved.view(now, skies) == sent
   claim sent.is_of(offer, now.shelter.map)
   claim sent.keeps_rules(now), sent.warnings.is_empty()
   claim sent.travel_minutes + sent.viewing_minutes == sent.tour_minutes
   claim is_later_by(sent.arrives_at, sent.turnaround_at, sent.viewing_minutes)
 
-  sends_the_offer(offer, now.shelter.map, saved, now, sent)
+  sends_the_offer(offer, now.shelter.map, saved, now, skies, sent)
   prove saved.plan.outing(now) == offer.outing
 }

@@ -13,6 +13,14 @@ pub data Gap is Json, Row { starts_at: CalendarTime, ends_at: CalendarTime }
 pub data Forecast { gaps: List<Gap> }
   where every at in 1..gaps.size { gaps[at - 1].ends_at <= gaps[at].starts_at }
 
+// The forecasts over some viewing spots, by each one's id.
+pub data Skies { by_spot: Map<Int, Forecast> }
+
+// No gaps are read for a place that's no longer a viewing spot.
+pub fn Skies.over(self, spot_id: Int) -> Forecast {
+  @by_spot.get(spot_id) else Forecast { gaps: [] }
+}
+
 // It's none if two of the gaps overlap.
 pub fn forecast_of(unsorted: [Gap]) -> Forecast? {
   claim if result is some(forecast) { is_permutation(forecast.gaps, unsorted) }
@@ -25,10 +33,9 @@ pub fn forecast_of(unsorted: [Gap]) -> Forecast? {
   Forecast { gaps }
 }
 
-// The whole minutes of clear sky during a stay.
+// The whole minutes of clear sky during a stay. There are none unless it ends after it starts.
 pub fn Forecast.clear_minutes(self, from: Moment, until: Moment) -> Int {
-  require from <= until
-  claim 0 <= result <= (until - from) / 1m
+  claim 0 <= result <= max((until - from) / 1m, 0)
   claim result == clear_micros(@gaps, from.micros(), until.micros()) / 1m.micros()
 
   var clear = 0s

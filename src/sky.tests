@@ -7,6 +7,7 @@ test "only the parts of the gaps that fall within the stay count" {
   expect forecast.clear_minutes(minute(10), minute(60)) == 10 + 5 + 10
   expect forecast.clear_minutes(minute(20), minute(30)) == 0
   expect forecast.clear_minutes(minute(5), minute(5)) == 0
+  expect forecast.clear_minutes(minute(15), minute(5)) == 0
 }
 
 test "part of a minute isn't promised as a whole one" {
