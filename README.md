@@ -3,7 +3,7 @@
 An HTTP service on Postgres that finds snowmobile outings to clear skies, on which guests are never
 too far along the trails from a warm hut. Managers map the trails and set a limit for each
 temperature. Wardens report huts, trail conditions and gaps in the clouds. Guides get a route, a
-turnaround time, and a warning if a closure spoils the outing.
+turnaround time, and a warning if a closure, a delay, the cold or the clouds spoil the outing.
 
 ## Running it
 Postgres 14 or later has to be installed. This starts a development database, unless DATABASE_URL
@@ -59,8 +59,11 @@ restart. Asking for a new one gets a 409 whose `code` is `token_is_a_setting`.
 
 If there's no outing to offer, the reply is a 409 whose `code` is `too_cold`,
 `start_too_far_from_hut` or `no_clear_sky_in_reach`. Before any search, a request can be refused
-with a 400 for `bad_departure` or `unknown_start`, or a 409 for `too_many_outings`. An outing's
-`warnings` each have a `type`:
+with a 400 for `bad_departure` or `unknown_start`, or a 409 for `too_many_outings`.
+
+An outing's `clear_minutes` are as offered. Its `clear_minutes_now` are those between its current
+`arrives_at` and `turnaround_at`, by the spot's current gaps, and are 0 if it's no longer a viewing
+spot. Its `warnings` each have a `type`:
 
 | Type | Meaning |
 |-|-|
@@ -69,6 +72,7 @@ with a 400 for `bad_departure` or `unknown_start`, or a 409 for `too_many_outing
 | `start_too_far_from_hut` | The start is beyond the limit. |
 | `too_cold` | The limits no longer reach down to the outing's temperature. |
 | `over_time` | The planned viewing would now overrun the tour by `minutes`. Keep to the new `turnaround_at`. |
+| `view_lost` | `clear_minutes_now` is below the `least_clear_minutes` that the guide planned with. |
 | `no_time_at_spot` | The ride there and back now takes the whole tour or more, so don't set out. |
 
 ## What's proved, and what's tested

@@ -142,5 +142,16 @@ pub Migrations is db.Schema {
         """,
     ).ignorable(),
     db_rules.drop("outing_stays_as_offered").ignorable(),
+
+    // It's null in an outing that an older build saved, even one that's still serving.
+    db.step(
+      "add_outing_least_clear_minutes",
+      "alter table outing add column least_clear_minutes integer",
+    ).ignorable(),
+    db_rules.on_update(
+      "outing_keeps_its_least_clear_minutes",
+      "outing",
+      "new.least_clear_minutes is not distinct from old.least_clear_minutes",
+    ).ignorable(),
   ]
 }

@@ -524,6 +524,8 @@ test "the database refuses a change that would turn a saved route into another" 
         "tour_minutes = 1",
         "viewing_minutes = 1",
         "clear_minutes = 1",
+        "least_clear_minutes = 1",
+        "least_clear_minutes = null",
         "trails_home = array[3]",
       ]
 
@@ -779,19 +781,21 @@ fn clear_minutes_now(guide: TestClient) -> Int {
   guide.get("/outings/1").int_at("clear_minutes_now")
 }
 
-test "the clear minutes now follow the sky, and are added up before they're rounded down" {
+const only_view_lost: Str = `[{"type":"view_lost"}]`
+
+test "the view is lost below the least clear minutes, which are added up and then rounded down" {
   with_fell_outing((guide, _) => {
-    reports: List<(List<(Str, Str)>, Int)> = [
-      ([("18:30:00", "19:00:00")], 30),
-      ([("18:30:00", "18:59:59")], 29),
-      ([("18:00:00", "18:40:30"), ("19:20:30", "21:00:00")], 30),
-      ([], 0),
-      ([("00:00:00", "23:00:00")], 70),
+    reports: List<(List<(Str, Str)>, Int, Text)> = [
+      ([("18:30:00", "19:00:00")], 30, "[]"),
+      ([("18:30:00", "18:59:59")], 29, only_view_lost),
+      ([("18:00:00", "18:40:30"), ("19:20:30", "21:00:00")], 30, "[]"),
+      ([], 0, only_view_lost),
+      ([("00:00:00", "23:00:00")], 70, "[]"),
     ]
 
-    for (gaps, clear_minutes) in reports {
+    for (gaps, clear_minutes, expected) in reports {
       report_fell_clear(gaps)
-      expect clear_minutes_now(guide) == clear_minutes
+      expect clear_minutes_now(guide) == clear_minutes and warnings_for(guide) == expected
       expect guide.get("/outings/1").int_at("clear_minutes") == 60
     }
   })
@@ -806,12 +810,43 @@ test "a part of the stay that has passed still counts" {
   })
 }
 
-test "a place that's no longer a viewing spot has no clear minutes, until it's one again" {
+test "a place that's no longer a viewing spot loses the view, until it's one again" {
   with_fell_outing((guide, offer) => {
     _ = manager().put("/places/{near_fell}", place_body("Fell", is_viewing_spot: false))
-    expect clear_minutes_now(guide) == 0
+    expect clear_minutes_now(guide) == 0 and warnings_for(guide) == only_view_lost
+    _ = report_trail(fell_track, false)
+    expect warnings_for(guide) == `[{"type":"trail_closed","trail_id":1},{"type":"view_lost"}]`
+    _ = report_trail(fell_track, true)
     _ = manager().put("/places/{near_fell}", place_body("Fell", is_viewing_spot: true))
     expect guide.get("/outings/1").body == offer.body
+  })
+}
+
+test "an outing from before an upgrade needs 15 clear minutes, or as many as it was offered" {
+  inserts: List<Sql> = [
+    """
+      insert into place (name, is_viewing_spot, has_hut, is_hut_open)
+      values ('Lodge', false, true, true), ('Fell', true, false, false)
+      """,
+    "insert into trail (name, from_id, to_id, minutes, is_open) values ('Track', 1, 2, 25, true)",
+    "insert into band values (-10, 200), (-30, 15)",
+    """
+      insert into outing
+      select id, 1, 1, 2, '2027-03-02T18:00:00Z', 120, -8, 70, clear_minutes, array[1]
+      from (values (1, 60), (2, 10)) offered (id, clear_minutes)
+      """,
+  ]
+
+  test_db.run(main, database.Migrations.steps[..13], inserts: inserts, () => {
+    for (id, least) in [(1, 15), (2, 10)] {
+      for (minutes, expected) in [(least - 1, only_view_lost), (least, "[]")] {
+        report_fell_clear([("19:00:00", "19:{minutes.zero_pad(2)}:00")])
+        sent = manager().get("/outings/{id}")
+        expect sent.int_at("clear_minutes_now") == minutes and sent.json_at("warnings") == expected
+      }
+
+      expect correct(manager(), -21, id).json_at("warnings") == fell_track_exposed
+    }
   })
 }
 
@@ -819,9 +854,17 @@ test "a delay that leaves no time at the spot says so, beside the overrun" {
   with_fell_outing((guide, _) => {
     for (delay, clear_minutes, expected) in [
       (20, 30, `[{"type":"over_time","minutes":40}]`),
-      (34, 2, `[{"type":"over_time","minutes":68}]`),
-      (35, 0, `[{"type":"over_time","minutes":70},{"type":"no_time_at_spot"}]`),
-      (100, 0, `[{"type":"over_time","minutes":200},{"type":"no_time_at_spot"}]`),
+      (34, 2, `[{"type":"over_time","minutes":68},{"type":"view_lost"}]`),
+      (
+        35,
+        0,
+        `[{"type":"over_time","minutes":70},{"type":"view_lost"},{"type":"no_time_at_spot"}]`,
+      ),
+      (
+        100,
+        0,
+        `[{"type":"over_time","minutes":200},{"type":"view_lost"},{"type":"no_time_at_spot"}]`,
+      ),
     ] {
       _ = report_trail(fell_track, true, delay)
       expect clear_minutes_now(guide) == clear_minutes and warnings_for(guide) == expected
@@ -1109,6 +1152,7 @@ test "every outing and warning agrees with the plain model, as conditions change
       "too_cold",
       "too_far_from_hut",
       "trail_closed",
+      "view_lost",
     ]
   })
 }

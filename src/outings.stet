@@ -63,7 +63,7 @@ fn add_outing(user: User, edit tx: Tx, wish: Wish) -> http.Noted<db.NoNote, Int>
   // Nothing but the planner's offer is saved, and the reply is made from that row.
   claim before save(_, _, plan) {
     any planner.plan(shelter, _, _, _, _) returned offer {
-      plan == saved_outing.plan_of(offer, shelter.map)
+      plan == saved_outing.plan_of(offer, shelter.map, wish.least_clear_minutes)
     }
   }
 
@@ -95,8 +95,8 @@ fn add_outing(user: User, edit tx: Tx, wish: Wish) -> http.Noted<db.NoNote, Int>
     fail error_for(refusal)
   }
 
-  own = access.own_outings(user)
-  http.Noted { note: (), reply: save(edit tx, own, saved_outing.plan_of(offer, now.shelter.map)) }
+  plan = saved_outing.plan_of(offer, now.shelter.map, wish.least_clear_minutes)
+  http.Noted { note: (), reply: save(edit tx, access.own_outings(user), plan) }
 }
 
 // This reads by an upsert, which only touches the guide's own row. To Postgres, a select reads a
@@ -113,10 +113,11 @@ fn save(edit tx: Tx, own: sql.Writable<access.Outings>, plan: Plan) -> Int {
   row.required(tx.execute_one<Int>("""
     insert into {own} (
       start_id, spot_id, departs_at, tour_minutes, celsius, viewing_minutes, clear_minutes,
-      trails_home)
+      least_clear_minutes, trails_home)
     values (
       {plan.start_id}, {plan.spot_id}, {plan.departs_at}, {plan.tour_minutes}, {plan.celsius},
-      {plan.viewing_minutes}, {plan.clear_minutes}, {plan.trails_home}::bigint[])
+      {plan.viewing_minutes}, {plan.clear_minutes}, {plan.least_clear_minutes},
+      {plan.trails_home}::bigint[])
     returning id
     """))
 }
@@ -187,7 +188,9 @@ fn list_spoiled(guide: User, edit tx: Tx) -> Spoiled {
 
 fn spoiled_among(outings: [SavedOuting], now: Conditions, skies: Skies) -> List<OutingView> {
   claim every saved in outings {
-    if saved.view(now, skies) returns view { result.has(view) == not view.keeps_rules(now) }
+    if saved.view(now, skies) returns view {
+      result.has(view) == (not view.keeps_rules(now) or view.has_lost_view(saved.plan))
+    }
   }
 
   claim every view in result {

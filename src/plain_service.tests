@@ -160,7 +160,7 @@ pub fn Region.sent_for(self, booking: Booking) -> Sent {
     ends_at: evening + (request.departs + request.minutes) * 1m,
     way_out,
     way_home,
-    warnings: @warnings(booking, travel_minutes: out + home),
+    warnings: @warnings(booking, travel_minutes: out + home, clear_minutes_now),
   }.normalized()
 }
 
@@ -189,7 +189,12 @@ fn Region.legs(self, from: Int, route: [Int]) -> List<SentLeg> {
   legs
 }
 
-fn Region.warnings(self, booking: Booking, travel_minutes: Int) -> List<SentWarning> {
+fn Region.warnings(
+  self,
+  booking: Booking,
+  travel_minutes: Int,
+  clear_minutes_now: Int,
+) -> List<SentWarning> {
   (open, closed) = (
     booking.route.filter(at => @tracks[at].is_open),
     booking.route.filter(at => not @tracks[at].is_open),
@@ -197,6 +202,10 @@ fn Region.warnings(self, booking: Booking, travel_minutes: Int) -> List<SentWarn
   var found = closed.map(at => SentWarning { kind: "trail_closed", trail_id: @tracks[at].id })
   late = travel_minutes + booking.viewing_minutes - booking.request.minutes
   if late > 0 { found.push(SentWarning { kind: "over_time", minutes: late }) }
+  if clear_minutes_now < booking.request.least_clear {
+    found.push(SentWarning { kind: "view_lost" })
+  }
+
   if travel_minutes >= booking.request.minutes {
     found.push(SentWarning { kind: "no_time_at_spot" })
   }

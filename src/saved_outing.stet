@@ -10,7 +10,7 @@ import ./planner { Offer, Spot }
 import ./shelter { is_acceptable, reaches_hut }
 import ./sky { CalendarTime, Skies, clear_micros }
 import ./terrain { Minutes, Terrain }
-import ./warnings { Warning, is_due }
+import ./warnings { Outlook, Warning, is_due }
 
 // A trail takes at least a minute each way, so no tour has time for more.
 type TrailIds = List<Int> where it.size <= 720
@@ -23,12 +23,13 @@ pub data Plan is Row {
   celsius: Celsius,
   viewing_minutes: Minutes,
   clear_minutes: Minutes,
+  least_clear_minutes: Minutes?,  // Older builds didn't save it.
   trails_home: TrailIds,
 }
 
 pub data SavedOuting is Row { id: Int, guide_id: Int, plan: Plan }
 
-pub fn plan_of(offer: Offer, map: Terrain) -> Plan {
+pub fn plan_of(offer: Offer, map: Terrain, least_clear_minutes: Minutes?) -> Plan {
   (offered, tour) = (offer.outing, offer.outing.tour)
   Plan {
     start_id: map.places[tour.start].id,
@@ -38,9 +39,13 @@ pub fn plan_of(offer: Offer, map: Terrain) -> Plan {
     celsius: tour.celsius,
     viewing_minutes: offered.viewing_minutes,
     clear_minutes: offer.clear_minutes,
+    least_clear_minutes,
     trails_home: offered.way_home.map(leg => map.trails[leg.trail].id),
   }
 }
+
+// With fewer clear minutes than this, the view is lost.
+fn Plan.needed_clear_minutes(self) -> Minutes { @least_clear_minutes else min(15, @clear_minutes) }
 
 // Places and trails are never deleted, so every id is still on the map.
 fn Plan.outing(self, now: Conditions) -> Outing {
@@ -105,14 +110,28 @@ pub fn SavedOuting.view(self, now: Conditions, skies: Skies) -> OutingView {
 
   claim result.clear_minutes_now == result.clear_micros_of_stay(skies) / 1m.micros()
   claim result.limit_minutes == now.limits.at(@plan.celsius)
-  claim result.warnings.is_empty() == result.keeps_rules(now)
+  claim result.warnings.is_empty() == (result.keeps_rules(now) and not result.has_lost_view(@plan))
+  claim result.warnings.any(warning => warning.is_about_safety()) == not result.keeps_rules(now)
+  claim result.warnings.has(:view_lost) == result.has_lost_view(@plan)
+  claim result.warnings.has(:no_time_at_spot) == (result.travel_minutes >= result.tour_minutes)
   claim every warning: Warning {
-    result.warnings.has(warning) == is_due(warning, now.shelter.map, now.limits, @plan.outing(now))
+    outlook = Outlook {
+      clear_minutes: result.clear_minutes_now,
+      least_clear_minutes: @plan.needed_clear_minutes(),
+    }
+
+    result.warnings.has(warning)
+      == is_due(warning, now.shelter.map, now.limits, @plan.outing(now), outlook)
   }
 
   (map, planned) = (now.shelter.map, @plan.outing(now))
   ride_minutes = planned.ride_minutes(map)
   (arrives_at, turnaround_at) = (@plan.departs_at + ride_minutes * 1m, planned.turnaround_at(map))
+  outlook = Outlook {
+    clear_minutes: skies.over(@plan.spot_id).clear_minutes(arrives_at, turnaround_at),
+    least_clear_minutes: @plan.needed_clear_minutes(),
+  }
+
   OutingView {
     id: @id,
     guide_id: @guide_id,
@@ -124,14 +143,14 @@ pub fn SavedOuting.view(self, now: Conditions, skies: Skies) -> OutingView {
     travel_minutes: 2 * ride_minutes,
     viewing_minutes: @plan.viewing_minutes,
     clear_minutes: @plan.clear_minutes,
-    clear_minutes_now: skies.over(@plan.spot_id).clear_minutes(arrives_at, turnaround_at),
+    clear_minutes_now: outlook.clear_minutes,
     departs_at: @plan.departs_at,
     arrives_at,
     turnaround_at,
     ends_at: planned.tour.ends_at(),
     way_out: planned.way_out().map(leg => view_of(leg, map)),
     way_home: planned.way_home.map(leg => view_of(leg, map)),
-    warnings: warnings.for_outing(now.shelter, now.limits, planned),
+    warnings: warnings.for_outing(now.shelter, now.limits, planned, outlook),
   }
 }
 
@@ -186,6 +205,15 @@ spec fn OutingView.clear_micros_of_stay(self, skies: Skies) -> Int {
   clear_micros(forecast.gaps, @arrives_at.micros(), @turnaround_at.micros())
 }
 
+// Whether it has fewer clear minutes than the guide asked for. If that wasn't saved, it's whether
+// it has fewer than 15, and fewer than were offered.
+pub spec fn OutingView.has_lost_view(self, plan: Plan) -> Bool {
+  match plan.least_clear_minutes {
+    some(least) => @clear_minutes_now < least
+    none => @clear_minutes_now < 15 and @clear_minutes_now < @clear_minutes
+  }
+}
+
 // Whether both ways are open, every point is within the limit of an open hut, and travel and
 // viewing fit the tour.
 pub spec fn OutingView.keeps_rules(self, now: Conditions) -> Bool {
@@ -238,7 +266,7 @@ pub proof fn sends_the_offer(
 ) {
   require offer.outing.spot < then.places.size, offer.outing.tour.start < then.places.size
   require is_route(then, offer.outing.way_home, offer.outing.spot, offer.outing.tour.start)
-  require plan_of(offer, then) == saved.plan
+  require plan_of(offer, then, saved.plan.least_clear_minutes) == saved.plan
   require now.has_trails_of(then)
   require saved.view(now, skies) == sent
   claim sent.is_of(offer, then)
@@ -271,7 +299,7 @@ pub proof fn sends_a_sound_offer(
   require tour.start < now.shelter.map.places.size
   require every spot in spots { spot.place < now.shelter.map.places.size }
   require planner.plan(now.shelter, now.limits, spots, tour, least_clear_minutes) == offer
-  require plan_of(offer, now.shelter.map) == saved.plan
+  require plan_of(offer, now.shelter.map, least_clear_minutes) == saved.plan
   require saved.view(now, skies) == sent
   claim sent.is_of(offer, now.shelter.map)
   claim sent.keeps_rules(now), sent.warnings.is_empty()

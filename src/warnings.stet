@@ -14,13 +14,27 @@ pub type Warning =
   | start_too_far_from_hut
   | too_cold
   | over_time(Overrun)
+  | view_lost
   | no_time_at_spot
 
 pub Warning is Json { tag = :member("type") }
 
+// The other two only say that the ride would be wasted.
+pub spec fn Warning.is_about_safety(self) -> Bool { self is not (:view_lost | :no_time_at_spot) }
+
+// The clear sky during the stay as it's now forecast, and the least that the guide would go out
+// for.
+pub data Outlook { clear_minutes: Int, least_clear_minutes: Minutes }
+
 // Whether what `warning` says of the outing is true. A closed trail is only reported as closed, and
 // without a limit nothing is too far.
-pub spec fn is_due(warning: Warning, map: Terrain, limits: Limits, outing: Outing) -> Bool {
+pub spec fn is_due(
+  warning: Warning,
+  map: Terrain,
+  limits: Limits,
+  outing: Outing,
+  outlook: Outlook,
+) -> Bool {
   limit = limits.at(outing.tour.celsius)
   match warning {
     :trail_closed(named) => any leg in outing.way_home {
@@ -38,19 +52,26 @@ pub spec fn is_due(warning: Warning, map: Terrain, limits: Limits, outing: Outin
     :over_time(overrun) => overrun.minutes > 0
       and 2 * minutes_along(map, outing.way_home) + outing.viewing_minutes
         == outing.tour.minutes + overrun.minutes
+    :view_lost => outlook.clear_minutes < outlook.least_clear_minutes
     :no_time_at_spot => 2 * minutes_along(map, outing.way_home) >= outing.tour.minutes
   }
 }
 
 // The whole route is judged, since the service doesn't know how far along it the group is.
-pub fn for_outing(shelter: Shelter, limits: Limits, outing: Outing) -> List<Warning> {
+pub fn for_outing(
+  shelter: Shelter,
+  limits: Limits,
+  outing: Outing,
+  outlook: Outlook,
+) -> List<Warning> {
   require outing.tour.start < shelter.map.places.size
   require every leg in outing.way_home { leg.trail < shelter.map.trails.size }
-  claim result.is_empty()
-    == (stays_near_shelter(shelter.map, limits, outing) and fits_tour(shelter.map, outing))
+  spec is_safe = stays_near_shelter(shelter.map, limits, outing) and fits_tour(shelter.map, outing)
+  claim result.is_empty() == (is_safe and outlook.clear_minutes >= outlook.least_clear_minutes)
+  claim result.any(warning => warning.is_about_safety()) == not is_safe
 
   claim every warning: Warning {
-    result.has(warning) == is_due(warning, shelter.map, limits, outing)
+    result.has(warning) == is_due(warning, shelter.map, limits, outing, outlook)
   }
 
   // No other trouble hides a closed trail.
@@ -71,6 +92,7 @@ pub fn for_outing(shelter: Shelter, limits: Limits, outing: Outing) -> List<Warn
   travel_minutes = 2 * outing.ride_minutes(shelter.map)
   overrun = travel_minutes + outing.viewing_minutes - outing.tour.minutes
   if overrun > 0 { warnings.push(:over_time(Overrun { minutes: overrun })) }
+  if outlook.clear_minutes < outlook.least_clear_minutes { warnings.push(:view_lost) }
   if travel_minutes >= outing.tour.minutes { warnings.push(:no_time_at_spot) }
   warnings
 }

@@ -6,11 +6,19 @@ import ./terrain { Trail }
 const limits = Limits { bands: [Band { down_to_celsius: -20, minutes: 30 }] }
 
 // The outing rides trail 0, from place 0 to place 1, and has 80 minutes for the two rides.
-fn warnings_on(huts: [Int], trails: [Trail], celsius: Celsius = -20) -> List<Warning> {
+fn warnings_on(
+  huts: [Int],
+  trails: [Trail],
+  celsius: Celsius = -20,
+  clear_minutes: Int = 30,
+) -> List<Warning> {
   tour = Tour { start: 0, departs_at: Moment.epoch(), minutes: 120, celsius }
   way_home: List<Leg> = [Leg { trail: 0, from: 1, to: 0 }]
   planned = Outing { tour, spot: 1, way_home, viewing_minutes: 40 }
-  for_outing(Shelter.new(map_of(huts, trails)), limits, planned)
+  for_outing(Shelter.new(map_of(huts, trails)), limits, planned, Outlook {
+    clear_minutes,
+    least_clear_minutes: 30,
+  })
 }
 
 const ridden = OnTrail { trail_id: 0 }
@@ -40,6 +48,17 @@ test "a ride that takes the whole tour leaves no time at the spot" {
   expect not warnings_on(huts: [0, 1], [open(0, 1, 59)]).has(:no_time_at_spot)
   expect warnings_on(huts: [0, 1], [open(0, 1, 60)])
     == [:over_time(Overrun { minutes: 40 }), :no_time_at_spot]
+}
+
+test "a lost view comes after the warnings about safety, and hides none" {
+  expect warnings_on(huts: [0, 1], [open(0, 1, 40)], clear_minutes: 29) == [:view_lost]
+  expect warnings_on(huts: [0, 1], [closed(0, 1, 60)], -21, clear_minutes: 0) == [
+    :trail_closed(ridden),
+    :too_cold,
+    :over_time(Overrun { minutes: 40 }),
+    :view_lost,
+    :no_time_at_spot,
+  ]
 }
 
 test "a closure is still named when it's too cold" {

@@ -22,7 +22,9 @@ proof fn leg_is_found_again(
 ) {
   require offer.outing.spot < then.places.size, offer.outing.tour.start < then.places.size
   require is_route(then, offer.outing.way_home, offer.outing.spot, offer.outing.tour.start)
-  require plan_of(offer, then) == plan, now.has_trails_of(then), plan.outing(now) == planned
+  require plan_of(offer, then, plan.least_clear_minutes) == plan,
+    now.has_trails_of(then),
+    plan.outing(now) == planned
   require 0 <= at < planned.way_home.size
   decreases at
   claim is_same_leg(offer.outing.way_home[at], then, planned.way_home[at], now.shelter.map)
