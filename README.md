@@ -35,6 +35,9 @@ All but `/healthz` need a bearer token. A manager may do all that a warden may. 
 account. A list takes `limit` and `after`, which is the last page's `next`. A write may have an
 `Idempotency-Key` header, so that it's safe to repeat.
 
+`/healthz` gives 503 while the database refuses connections, or takes over 3 s to answer, and
+otherwise 200. Each check briefly opens a connection of its own, so leave Postgres room for that.
+
 | Route | Who | Body |
 |-|-|-|
 | `POST /accounts` | manager | `name`, and `role`: `guide`, `warden` or `manager` |

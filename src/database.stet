@@ -1,7 +1,16 @@
-// The tables. Every statement in the program is checked against them.
+// The tables, and whether their database is up. Every statement is checked against them.
+import tasks
 import server/db
 import server/db_rules
 import server/idempotency_sql
+
+// This makes a connection of its own. One from the server's pool could outlast a refusal of new
+// ones, as in a shutdown that waits for its clients, and could be slow to get in a rush.
+pub fn is_up() -> Bool {
+  with db.Pool = db.new_pool() {
+    tasks.limit_waits(3s, () => db.one<Int>("select 1") is not none) catch _ { false }
+  }
+}
 
 pub type Migrations {}
 

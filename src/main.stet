@@ -27,7 +27,7 @@ fn add_routes(edit router: http.Router<Login>) {
   limits.add_routes(edit router)
   forecasts.add_routes(edit router)
   outings.add_routes(edit router)
-  router.health("/healthz", () => true)
+  router.health("/healthz", database.is_up)
 }
 
 // HOSTS lists the names that the server answers to, and DATABASE_URL names the database.

@@ -6,7 +6,9 @@ import sql
 import tasks
 import server/access_test { Customer }
 import server/db { Schema }
-import server/scenarios { Reply, TestClient, anonymous, as_user, kill, start, wait }
+import server/scenarios {
+  Reply, TestClient, anonymous, as_user, becomes_true, kill, set_peer, start, wait,
+}
 import server/test_db
 import server/two_worlds
 import ./plain_model { World, random_world }
@@ -33,6 +35,24 @@ fn add_account(name: Str, role: Str) -> TestClient {
     .post("/accounts", json.object().text("name", name).text("role", role).finish())
     .int_at("id")
   with_token(name, manager().post("/accounts/{id}/token", "").text_at("token"))
+}
+
+// ## Health
+
+test "/healthz fails within five seconds of losing the database, and recovers with it" {
+  with_server(() => {
+    expect anonymous().get("/healthz").status() == 200
+    set_peer("sql", each(:down, :drop, :stall))
+    lost_at = Clock.monotonic()
+    expect becomes_true(5s, () => anonymous().get("/healthz").status() == 503)
+    expect Clock.monotonic() - lost_at <= 5s
+
+    wait(10m)
+    expect tasks.map_index(3, _ => anonymous().get("/healthz").status()) == [503, 503, 503]
+    set_peer("sql", :ok)
+    expect becomes_true(5s, () => anonymous().get("/healthz").status() == 200)
+    expect manager().get("/warnings").status() == 200
+  })
 }
 
 // ## Accounts
