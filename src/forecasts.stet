@@ -60,12 +60,13 @@ pub fn spots_during(edit tx: Tx, tour: Tour, place_at: Map<Int, Size>) -> List<S
   })
 }
 
-// Reads only these places' gaps, since the whole map may have 120,000.
+// Reads only these places' gaps, since the whole map may have 120,000. Given a join in place of the
+// array, Postgres would scan them all.
 pub fn skies_over(edit tx: Tx, spot_ids: [Int]) -> Skies {
   rows = tx.all<GapRow>("""
     select * from {access.gaps()}
-    where place_id in (
-      select id from {access.places()} where id = any({spot_ids}) and is_viewing_spot)
+    where place_id = any(array(
+      select id from {access.places()} where id = any({spot_ids}) and is_viewing_spot))
     order by place_id, starts_at
     """)
 

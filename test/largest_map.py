@@ -85,12 +85,17 @@ def add_guide():
     return call("POST", f"/accounts/{account['id']}/token", status=201)["token"]
 
 
+def correct(outing, celsius, guide):
+    return call("PUT", f"/outings/{outing['id']}/temperature", {"celsius": celsius}, token=guide)
+
+
 def plan_in_a_rush():
     guides = [add_guide() for _ in range(100)]
     with ThreadPoolExecutor(len(guides)) as pool:
         offers = list(pool.map(lambda guide: call("POST", "/outings", WISH, 201, guide), guides))
-    for guide, offer in zip(guides, offers):
-        assert offer["spot_id"] == FAR_SPOT
+        corrected = list(pool.map(lambda guide, offer: correct(offer, -100, guide), guides, offers))
+    for guide, offer, colder in zip(guides, offers, corrected):
+        assert offer["spot_id"] == FAR_SPOT and colder == {**offer, "celsius": -100}
         call("DELETE", f"/outings/{offer['id']}", status=204, token=guide)
 
 
@@ -102,7 +107,7 @@ def plan_and_spoil():
     with ThreadPoolExecutor(4) as pool:
         list(pool.map(lambda _: call("POST", "/outings", WISH, 201), range(4)))
     columns = ("guide_id, start_id, spot_id, departs_at, tour_minutes, celsius, viewing_minutes, "
-               "clear_minutes, trails_home")
+               "clear_minutes, least_clear_minutes, trails_home")
     sql(f"insert into outing ({columns}) select {columns} from outing, generate_series(1, 19)")
     assert call("GET", "/warnings")["outings"] == []
 
@@ -116,6 +121,22 @@ def plan_and_spoil():
         assert [len(outing["warnings"]) for outing in outings] == [FAR_SPOT] * 100
 
 
+def lose_every_view():
+    """A full list with a different spot for each outing has the most gaps to read."""
+    guide = add_guide()
+    sql(f"""
+        update place set is_hut_open = has_hut;
+        update trail set is_open = true;
+        insert into outing (guide_id, start_id, spot_id, departs_at, tour_minutes, celsius,
+                            viewing_minutes, clear_minutes, least_clear_minutes, trails_home)
+        select (select max(id) from account), 1, spot, '{DEPARTURE}', 1440, -20, 2, 2, 2,
+               array(select generate_series(spot - 1, 1, -1))
+        from generate_series({FAR_SPOT - 100}, {FAR_SPOT - 1}) spot
+        """)
+    outings = call("GET", "/warnings", token=guide)["outings"]
+    assert [outing["warnings"] for outing in outings] == [[{"type": "view_lost"}]] * 100
+
+
 if not shutil.which("psql"):
     with open(os.environ["SKIP_FILE"], "w") as reason:
         reason.write("psql is needed to fill the map")
@@ -127,6 +148,7 @@ try:
     fill_the_map()
     plan_in_a_rush()
     plan_and_spoil()
+    lose_every_view()
 finally:
     server.terminate()
     server.wait()
