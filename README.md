@@ -96,16 +96,26 @@ These are proved for every map, forecast and table of limits.
 - The planner is given the guide's request, and a map that says just what its rows do. The route
   that plans passes nothing but the planner's offer to be saved.
 - The outing that's rebuilt from that row has the offer's start, spot, tour, route, viewing minutes
-  and clear minutes, whatever has been reported since. Its way out is its way home in reverse.
-- If nothing has changed since the offer, it has no warnings, and its travel and viewing minutes
-  add up to the tour's length.
+  and clear minutes, whatever has been reported or corrected since. Its way out is its way home in
+  reverse. Its temperature, its limit and its warnings go by the temperature that the row has now.
+- If nothing has changed since the offer, it has no warnings, its `clear_minutes_now` equals its
+  `clear_minutes`, and its travel and viewing minutes add up to the tour's length. That takes it as
+  given that the gaps that are read to plan it and to send it agree during the tour.
 - Its legs have their trails' current minutes, and the travel minutes and the arrival follow from
   them. A group that leaves the spot at the turnaround time is home as the tour ends. After a long
-  delay, that time can be before they could get there, and there's then an `over_time` warning.
-- It has no warnings exactly when both ways are open, every point is within the limit, and travel
-  and viewing fit the tour. It has a warning exactly when that warning is true, with its type, its
-  trail and its minutes. A closed trail is only reported as closed.
-- Of the outings that `GET /warnings` reads, it lists just those that break one of these rules.
+  delay, that time can be before they could get there. Unless it's after the arrival, there's a
+  `no_time_at_spot` warning, and `clear_minutes_now` is 0.
+- Its `clear_minutes_now` is the time from the arrival to the turnaround that's inside one of the
+  gaps that were read for its spot, rounded down.
+- It has `view_lost` exactly when that's below the least that the guide planned with. If that wasn't
+  saved, the least is 15, or its `clear_minutes` if that's less. It has `no_time_at_spot` exactly
+  when its travel minutes are at least the tour's.
+- The other warnings are about safety, and those two never hide one. It has none of them exactly
+  when both ways are open, every point is within the limit, and travel and viewing fit the tour.
+- It has a warning exactly when that warning is true, with its type, its trail and its minutes. A
+  closed trail is only reported as closed.
+- Of the outings that `GET /warnings` reads, it lists just those that break a rule of safety or have
+  lost the view. That takes in every one that has no time at the spot.
 
 The proofs stop at the SQL statements, and at the record that's written as JSON. They cover calls
 that return, so they don't rule out a 500. They rely on the claims of Stet's libraries, such as its
@@ -116,22 +126,24 @@ These are checked as the service runs:
   outing but its temperature. The proof that a guide is sent the offer relies on that.
 - The database refuses to store a token for the admin.
 - That the manager's table is in order, and that a spot's gaps don't overlap, is checked each time
-  that they're saved, or read to plan an outing.
+  that they're saved, or read to plan or send an outing.
 
 These are only tested:
 - The statements that save reports and outings and read them back, and the lines that hand their
-  rows to the proved functions. That includes adding a delay to a trail's minutes, and finding the
-  spots and their gaps in the order that they were mapped.
+  rows to the proved functions. That includes adding a delay to a trail's minutes, finding the spots
+  and their gaps in the order that they were mapped, reading no gaps for a place that's no longer a
+  viewing spot, and saving a corrected temperature.
 - The JSON, the `code` of each refusal, a request's defaults, and the refusals before the search.
 - For both, every field of the server's offers and warnings is compared with a plain model that
-  tries every route, while delays, trails' minutes, limits, huts, spots and the sky change, and the
-  map grows. The planner alone is compared with it on 20,000 maps.
+  tries every route, while delays, trails' minutes, limits, huts, spots, temperatures and the sky
+  change, and the map grows. The planner alone is compared with it on 20,000 maps.
 - Who may do what. Each role tries each change to the map, the reports, the limits and the accounts.
   Another guide or a warden gets the same replies whether or not an outing is kept, except that ids
-  count the outings that have been planned.
+  count the outings that have been planned. Only its guide can correct an outing's temperature.
 - That each account has one working token, and that every route refuses one that's been ended, even
   while the request is on its way.
-- Calls that race, retries and crashes.
+- Calls that race, retries and crashes, and outings that an older build saved.
+- That `/healthz` fails and recovers with the database.
 - The largest map that the quotas allow. On four cores a plan takes about 0.1 s there, and 100
   guides who ask at once all have theirs in about 4 s. By hand, that took up to 18 s if they sent
   idempotency keys and few others had that day.

@@ -112,6 +112,12 @@ pub fn SavedOuting.view(self, now: Conditions, skies: Skies) -> OutingView {
   claim result.limit_minutes == now.limits.at(@plan.celsius)
   claim result.warnings.is_empty() == (result.keeps_rules(now) and not result.has_lost_view(@plan))
   claim result.warnings.any(warning => warning.is_about_safety()) == not result.keeps_rules(now)
+
+  // A guide is never left to find out that they'd have to turn around before they arrive.
+  claim if result.turnaround_at <= result.arrives_at {
+    result.clear_minutes_now == 0 and result.warnings.has(:no_time_at_spot)
+  }
+
   claim result.warnings.has(:view_lost) == result.has_lost_view(@plan)
   claim result.warnings.has(:no_time_at_spot) == (result.travel_minutes >= result.tour_minutes)
   claim every warning: Warning {
@@ -132,7 +138,7 @@ pub fn SavedOuting.view(self, now: Conditions, skies: Skies) -> OutingView {
     least_clear_minutes: @plan.needed_clear_minutes(),
   }
 
-  OutingView {
+  sent = OutingView {
     id: @id,
     guide_id: @guide_id,
     start_id: @plan.start_id,
@@ -152,6 +158,9 @@ pub fn SavedOuting.view(self, now: Conditions, skies: Skies) -> OutingView {
     way_home: planned.way_home.map(leg => view_of(leg, map)),
     warnings: warnings.for_outing(now.shelter, now.limits, planned, outlook),
   }
+
+  proof sent_legs_are_judged_alike(sent, planned, now)
+  sent
 }
 
 fn view_of(leg: Leg, map: Terrain) -> LegView {
@@ -235,12 +244,11 @@ spec fn is_way(now: Conditions, legs: [LegView], from_id: Int, to_id: Int) -> Bo
     and every leg in legs { now.joins(leg.trail_id, leg.from_id, leg.to_id) }
 }
 
-// Whether it has the route, the tour and the minutes of an offer that was made on `map`.
+// Whether it has the route, the times and the minutes of an offer that was made on `map`.
 spec fn OutingView.is_of(self, offer: Offer, map: Terrain) -> Bool {
   (offered, tour) = (offer.outing, offer.outing.tour)
   @start_id == map.places[tour.start].id
     and @spot_id == map.places[offered.spot].id
-    and @celsius == tour.celsius
     and @departs_at == tour.departs_at
     and @tour_minutes == tour.minutes
     and @viewing_minutes == offered.viewing_minutes
@@ -255,7 +263,7 @@ spec fn OutingView.is_of(self, offer: Offer, map: Terrain) -> Bool {
 
 // ## From the offer to the reply
 
-// Whatever has been reported since, a guide is sent the outing that was offered.
+// Whatever has been reported or corrected since, a guide is sent the outing that was offered.
 pub proof fn sends_the_offer(
   offer: Offer,
   then: Terrain,
@@ -266,10 +274,11 @@ pub proof fn sends_the_offer(
 ) {
   require offer.outing.spot < then.places.size, offer.outing.tour.start < then.places.size
   require is_route(then, offer.outing.way_home, offer.outing.spot, offer.outing.tour.start)
-  require plan_of(offer, then, saved.plan.least_clear_minutes) == saved.plan
+  require saved.plan
+    == Plan { ..plan_of(offer, then, saved.plan.least_clear_minutes), celsius: saved.plan.celsius }
   require now.has_trails_of(then)
   require saved.view(now, skies) == sent
-  claim sent.is_of(offer, then)
+  claim sent.is_of(offer, then), sent.celsius == saved.plan.celsius
   claim is_way(now, sent.way_out, sent.start_id, sent.spot_id)
   claim is_way(now, sent.way_home, sent.spot_id, sent.start_id)
 
@@ -299,13 +308,34 @@ pub proof fn sends_a_sound_offer(
   require tour.start < now.shelter.map.places.size
   require every spot in spots { spot.place < now.shelter.map.places.size }
   require planner.plan(now.shelter, now.limits, spots, tour, least_clear_minutes) == offer
+
+  // The planner was only given the gaps that touch the tour.
+  require every spot in spots {
+    sky.agree_during(
+      spot.forecast.gaps,
+      skies.over(now.shelter.map.places[spot.place].id).gaps,
+      tour.departs_at.micros(),
+      tour.ends_at().micros(),
+    )
+  }
+
   require plan_of(offer, now.shelter.map, least_clear_minutes) == saved.plan
   require saved.view(now, skies) == sent
-  claim sent.is_of(offer, now.shelter.map)
+  claim sent.is_of(offer, now.shelter.map), sent.celsius == tour.celsius
+  claim sent.clear_minutes_now == sent.clear_minutes
   claim sent.keeps_rules(now), sent.warnings.is_empty()
   claim sent.travel_minutes + sent.viewing_minutes == sent.tour_minutes
   claim is_later_by(sent.arrives_at, sent.turnaround_at, sent.viewing_minutes)
 
   sends_the_offer(offer, now.shelter.map, saved, now, skies, sent)
   prove saved.plan.outing(now) == offer.outing
+  spec (gaps, from, until) =
+    (skies.over(sent.spot_id).gaps, sent.arrives_at.micros(), sent.turnaround_at.micros())
+  prove every spot in spots {
+    if spot.place == offer.outing.spot {
+      clear_micros(spot.forecast.gaps, from, until) == clear_micros(gaps, from, until)
+    }
+  } by {
+    sky.only_the_stay_counts(spot.forecast.gaps, gaps, from, until)
+  }
 }

@@ -83,6 +83,19 @@ pub proof fn longer_stay_sees_no_less(
   }
 }
 
+// Whether two lists of gaps say the same of the sky between these times.
+pub spec fn agree_during(one: [Gap], other: [Gap], from: Int, until: Int) -> Bool {
+  every time in from..until { is_clear_at(one, time) == is_clear_at(other, time) }
+}
+
+pub proof fn only_the_stay_counts(one: [Gap], other: [Gap], from: Int, until: Int) {
+  require agree_during(one, other, from, until)
+  decreases until - from
+  claim clear_micros(one, from, until) == clear_micros(other, from, until)
+
+  if from < until { only_the_stay_counts(one, other, from, until - 1) }
+}
+
 // ## Why adding up the gaps follows the rule
 
 proof fn next_gap_adds_its_part(forecast: Forecast, at: Int, from: Int, until: Int) {
