@@ -289,7 +289,6 @@ pub proof fn sends_the_offer(
     leg_is_found_again(offer, then, saved.plan, now, planned, at)
   }
 
-  prove sent.is_of(offer, then)
   offered_route_is_a_way(offer, then, now, sent)
 }
 
