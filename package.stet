@@ -12,3 +12,6 @@ limits src/main.stet
   // The library's callers would go on trusting a token that has just been ended.
   nobody may use http.SignedIn.admit, http.Staff.admit, http.MaybeStaff.admit
   nobody may use http.IfSignedIn.admit, verbs.HasRole.admit
+
+  // Only the health check connects outside the server's pool.
+  only src/database may use db.Pool.implement
