@@ -6,8 +6,9 @@ import server/idempotency_sql
 
 // This makes a connection of its own. One from the server's pool could outlast a refusal of new
 // ones, as in a shutdown that waits for its clients, and could be slow to get in a rush.
-pub fn is_up() -> Bool {
-  with db.Pool = db.new_pool() {
+pub fn is_up(opened: db.Database) -> Bool {
+  // A Db keeps the Pool that it was provided under, so it has to be provided again.
+  with db.Pool = db.new_pool(), db.Db = opened {
     tasks.limit_waits(3s, () => db.one<Int>("select 1") is not none) catch _ { false }
   }
 }

@@ -20,14 +20,16 @@ import ./trails
 // The route that asks the planner is the only one that saves an outing.
 claim never uses outings.save except [outings.add_outing]
 
-fn add_routes(edit router: http.Router<Login>) {
+fn add_routes(edit router: http.Router<Login>, opened: db.Database) {
+  from opened
+
   accounts.add_routes(edit router)
   places.add_routes(edit router)
   trails.add_routes(edit router)
   limits.add_routes(edit router)
   forecasts.add_routes(edit router)
   outings.add_routes(edit router)
-  router.health("/healthz", database.is_up)
+  router.health("/healthz", () => database.is_up(opened))
 }
 
 // HOSTS lists the names that the server answers to, and DATABASE_URL names the database.
@@ -60,7 +62,7 @@ fn main() {
         http_config,
         request => access.sign_in(request, admin_token),
         http.json_errors,
-        add_routes,
+        router => add_routes(edit router, opened),
       )
     }
   })

@@ -77,6 +77,10 @@ def expect_health(status, seconds=5):
     print(f"{status} after {took:.2f} s")
     assert took <= seconds
 
+    # Each core reuses its last answer for 250 ms, so a single reply may be an old one.
+    time.sleep(0.3)
+    assert [status_of("/healthz") for _ in range(20)] == [status] * 20
+
 
 def expect_recovery():
     relay.listen()
