@@ -110,8 +110,9 @@ These are proved for every map, forecast and table of limits.
 - It has `view_lost` exactly when that's below the least that the guide planned with. If that wasn't
   saved, the least is 15, or its `clear_minutes` if that's less. It has `no_time_at_spot` exactly
   when its travel minutes are at least the tour's.
-- The other warnings are about safety, and those two never hide one. It has none of them exactly
-  when both ways are open, every point is within the limit, and travel and viewing fit the tour.
+- The other warnings are about safety, and those two never hide one. It has no warning about safety
+  exactly when both ways are open, every point is within the limit, and travel and viewing fit the
+  tour.
 - It has a warning exactly when that warning is true, with its type, its trail and its minutes. A
   closed trail is only reported as closed.
 - Of the outings that `GET /warnings` reads, it lists just those that break a rule of safety or have
