@@ -5,10 +5,11 @@ None.
 
 ## What must always hold
 1. My guests are never too far from warmth. Every point on an offered route, including the middle
-   of a trail, is within the limit of an open hut.
+   of a trail, is within the limit of an open hut. A way to shelter isn't an offer.
 2. We're home on time. Travel and viewing minutes add up to no more than the tour's length.
 3. A closed trail never counts as a way to shelter, and I'm never sent along one.
-4. If a closure spoils my outing, I'm warned the next time that I ask.
+4. If a closure spoils my outing, or my way back once I've turned back, I'm warned the next time
+   that I ask.
 5. Colder weather never lets us go farther from a hut.
 6. Only wardens and managers report conditions, only managers set the limits, and no other guide
    sees or ends my outing.
@@ -21,9 +22,15 @@ None.
     on its way. Only a transaction that had begun may finish, as if it had come first.
 11. My outing's limit and warnings go by the last temperature that I gave, and nobody else can
     change it.
-12. I'm warned exactly when the view is lost or there's no time at the spot, and that never hides a
-    warning about safety.
+12. Unless I've turned back, I'm warned exactly when the view is lost or there's no time at the
+    spot, and that never hides a warning about safety.
 13. A fresh offer has no warnings, and its `clear_minutes_now` equals its `clear_minutes`.
+14. When I turn for home, I'm given the quickest safe way whenever there is one, and otherwise the
+    quickest way to an open hut. It never uses a closed trail, and I'm refused as cut off only if I
+    am.
+15. Once I've turned back, I'm warned of exactly what's wrong with that way. If I leave at
+    `leave_by`, I'm home as the tour ends.
+16. Nobody else can turn my group back, and turning back never changes what was offered.
 
 ## Other rules
 - No weather service is called. Wardens enter the sky, and guides the temperature.
@@ -39,7 +46,7 @@ None.
   Celsius, so round down. Below the coldest band, or with no bands, nothing is offered.
 - A table of limits that allows more minutes in colder weather is refused.
 - A point that's exactly at the limit is within it.
-- An outing returns to its start, by the trails that it took out. The start has to be within the
+- An offer returns to its start, by the trails that it took out. The start has to be within the
   limit too. If it's a viewing spot, the offer may have no ride at all.
 - The offer is the spot with the most clear minutes during the stay. A tie goes to the nearer spot,
   and then to the one that was mapped first.
@@ -56,10 +63,21 @@ None.
 - The view is lost while `clear_minutes_now` is below the guide's `least_clear_minutes`. For an
   outing that was saved without that, it's 15, or the outing's `clear_minutes` if that's less.
 - There's no time at the spot while `travel_minutes` are at least `tour_minutes`.
-- A warning covers the whole route, even a part that the group has passed, and goes away when its
-  cause does.
+- A warning covers the whole route, or the whole way back once there is one, even a part that the
+  group has passed. It goes away when its cause does.
 - A closed trail is only reported as closed, even if it's also too far from a hut. While it's too
   cold there's no limit, so nothing is reported as too far.
+- A group may turn back from any mapped place, even before the outing departs. It may leave at any
+  time from the departure until 366 days from now, even one that's past.
+- A way home is given however long it is, so `leave_by` may be past, or even before the departure.
+  A group that's already at the start is only "home" if the start is within the limit.
+- A way to shelter is given if the guide asks for it, if it's too cold for any limit, or if there's
+  no safe way home. It may be beyond the limit. Of equally near huts it goes to the outing's start,
+  and otherwise to the one that was mapped first. Its goal is `shelter` even if it ends at the start.
+- A way back keeps its goal and its trails until the guide asks again. Its minutes, `arrives_at`
+  and `leave_by` follow the current reports. A refusal leaves the last way in place.
+- A refusal to turn back gives the first reason that applies: no such outing of the caller's, then
+  the place, then the time, and then `cut_off`.
 - An outing is watched until its guide ends it, even after the tour's time is up. It's then deleted.
 - Outings are numbered from one counter, so a guide's own ids show how many others were planned.
 - Whoever asks for an account's new token is the one who's sent it. So a manager can act as a guide
