@@ -14,14 +14,17 @@ pub data Leg { trail: Size, from: Size, to: Size }
 
 pub data Outing { tour: Tour, spot: Size, way_home: List<Leg>, viewing_minutes: Minutes }
 
-pub fn Outing.way_out(self) -> List<Leg> {
-  claim result.size == @way_home.size
+pub fn Outing.way_out(self) -> List<Leg> { turned_around(@way_home) }
+
+// The same trails, ridden from the other end.
+pub fn turned_around(legs: [Leg]) -> List<Leg> {
+  claim result.size == legs.size
   claim every at, leg in result {
-    back = @way_home[result.size - 1 - at]
+    back = legs[result.size - 1 - at]
     leg.trail == back.trail and leg.from == back.to and leg.to == back.from
   }
 
-  @way_home.reversed().map(leg => Leg { trail: leg.trail, from: leg.to, to: leg.from })
+  legs.reversed().map(leg => Leg { trail: leg.trail, from: leg.to, to: leg.from })
 }
 
 // The minutes that the ride takes in one direction, on `map`.

@@ -74,6 +74,30 @@ pub fn World.best_outing(self, start: Int, tour_minutes: Int, least_clear: Int) 
   copy choices.min_by(choice => (-choice.clear_minutes, choice.travel_minutes, choice.spot))
 }
 
+pub data Retreat { is_home: Bool, to: Int, minutes: Int }
+
+// The limit plays no part in a way to shelter. It's none if the group is cut off.
+pub fn World.best_retreat(self, from: Int, start: Int, tries_home: Bool) -> Retreat? {
+  if tries_home and @is_near_hut(from) and @is_near_hut(start) {
+    allowed = @trails.filter(trail => @may_ride(trail))
+    if route_lengths(allowed, from, start).min() is some(minutes) {
+      return Retreat { is_home: true, to: start, minutes }
+    }
+  }
+
+  var choices = List<Retreat>()
+  for to, place in @places {
+    if not place.has_open_hut { continue }
+    for minutes in route_lengths(@trails, from, to) {
+      choices.push(Retreat { is_home: false, to, minutes })
+    }
+  }
+
+  least = try choices.map(choice => choice.minutes).min()
+  nearest = choices.filter(choice => choice.minutes == least)
+  nearest.first_where(choice => choice.to == start) else nearest[0]
+}
+
 // Up to three, in no order. They may touch, and may reach past either end of a tour.
 pub fn random_gaps(edit rng: random.Rng) -> List<(Int, Int)> {
   count = max(rng.below(5) - 1, 0)

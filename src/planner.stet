@@ -142,7 +142,7 @@ spec fn is_stay_after_ride(stay: Stay, rides: [Ride?], tour: Tour) -> Bool {
 }
 
 // Follows the rides from `spot` back to `home`, which is their one source.
-fn trace_home(
+pub fn trace_home(
   map: Terrain,
   rides: [Ride?],
   spot: Size,

@@ -1,9 +1,9 @@
 import random
 import ./cold { Band }
 import ./plain_model { Choice, World, random_world }
-import ./sample_maps { closed, map_of, open }
+import ./sample_maps { closed, map_of, map_of_world, open }
 import ./sky { Gap }
-import ./terrain { Place, Trail }
+import ./terrain { Trail }
 
 const limits = Limits {
   bands: [Band { down_to_celsius: -20, minutes: 30 }, Band { down_to_celsius: -30, minutes: 15 }],
@@ -88,13 +88,7 @@ test "nobody goes out below the coldest band" {
 // ## Against the plain model
 
 fn planned_in(world: World, tour: Tour, least: Minutes) -> Choice? {
-  map = Terrain {
-    places: world.places.map(place => Place { id: 0, has_open_hut: place.has_open_hut }),
-    trails: world.trails.map(trail => {
-      Trail { ..open(trail.ends.0, trail.ends.1, trail.minutes), is_open: trail.is_open }
-    }),
-  }
-
+  map = map_of_world(world)
   spots = List.filled_by(world.places.size, at => clear_in(at, world.places[at].gaps))
   one_band = Limits { bands: [Band { down_to_celsius: tour.celsius, minutes: world.limit }] }
   found = plan(Shelter.new(map), one_band, spots, tour, least) catch _ { return none }

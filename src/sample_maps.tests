@@ -1,4 +1,5 @@
 // Small maps for tests.
+import ./plain_model { World }
 import ./terrain { Place, RideMinutes, Terrain, Trail }
 
 pub fn open(from: Size, to: Size, minutes: RideMinutes) -> Trail {
@@ -16,5 +17,14 @@ pub fn map_of(huts: [Int], trails: [Trail]) -> Terrain {
   Terrain {
     places: List.filled_by(last + 1, id => Place { id, has_open_hut: huts.has(id) }),
     trails: List.filled_by(trails.size, id => Trail { ..trails[id], id }),
+  }
+}
+
+pub fn map_of_world(world: World) -> Terrain {
+  Terrain {
+    places: world.places.map(place => Place { id: 0, has_open_hut: place.has_open_hut }),
+    trails: world.trails.map(trail => {
+      Trail { ..open(trail.ends.0, trail.ends.1, trail.minutes), is_open: trail.is_open }
+    }),
   }
 }
