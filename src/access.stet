@@ -154,6 +154,23 @@ pub fn visible_outings(user: User) -> sql.Rows<Outings> {
   Outings.readable(user.by.caller.owner())
 }
 
+pub type TurnBacks {}
+
+TurnBacks is tables.OfParent {
+  Parent = Outings
+  name = "turn_back"
+  parent_column = "outing_id"
+}
+
+pub fn own_turn_backs(guide: User) -> sql.Writable<TurnBacks, sql.Children> {
+  TurnBacks.under(own_outings(guide).as_parents()).writable()
+}
+
+pub fn visible_turn_backs(user: User) -> sql.Rows<TurnBacks> {
+  manager = user.by.staff else return own_turn_backs(user).read_only()
+  TurnBacks.under(Outings.whole().for_staff(manager).as_parents()).readable()
+}
+
 pub type Tallies {}
 
 Tallies is tables.OfMember {

@@ -163,5 +163,19 @@ pub Migrations is db.Schema {
       "outing",
       "new.least_clear_minutes is not distinct from old.least_clear_minutes",
     ).ignorable(),
+
+    // This isn't ignorable, since an older build wouldn't warn a group about its way back.
+    db.step(
+      "create_turn_back",
+      """
+        create table turn_back (
+          outing_id bigint primary key references outing on delete cascade,
+          goal text not null check (goal in ('home', 'shelter')),
+          from_id bigint not null references place,
+          to_id bigint not null references place,
+          leaves_at timestamptz not null,
+          trail_ids bigint[] not null)
+        """,
+    ),
   ]
 }

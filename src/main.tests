@@ -894,6 +894,155 @@ test "a delay that leaves no time at the spot says so, beside the overrun" {
   })
 }
 
+// ## Turning back
+
+// The places and trails of `with_round_outing`. Its lodge isn't the first place, as the valley's
+// is.
+const cabin_id = 1
+const lodge_id = 2
+const lake_id = 3
+const fell_id = 4
+const lodge_lake = 1
+const lake_fell = 2
+const fell_cabin = 3
+const cabin_lodge = 4
+const fell_lodge = 5
+
+// lodge (hut) --10-- lake --15-- fell (viewing spot) --10-- cabin (hut) --30-- lodge --34-- fell
+// The scene is given the guide, and the offer of outing 1, which goes by the lake.
+fn with_round_outing(scene: fn(TestClient, Reply)) {
+  with_server(() => {
+    for name in ["Cabin", "Lodge"] { _ = report_hut(add_place(name, has_hut: true), true) }
+    _ = add_place("Lake")
+    clear = gap_between(tomorrow_at("18:30:00"), tomorrow_at("19:30:00"))
+    _ = report_sky(add_place("Fell", is_viewing_spot: true), [clear])
+    for (from, to, minutes) in [
+      (lodge_id, lake_id, 10),
+      (lake_id, fell_id, 15),
+      (fell_id, cabin_id, 10),
+      (cabin_id, lodge_id, 30),
+      (fell_id, lodge_id, 34),
+    ] {
+      _ = report_trail(post_trail(from, to, minutes).int_at("id"), true)
+    }
+
+    _ = set_limits([(-10, 25), (-20, 20), (-30, 12)])
+    guide = add_account("aino", "guide")
+    scene(guide, plan_round(guide))
+  })
+}
+
+fn plan_round(guide: TestClient) -> Reply {
+  wish = json.object().put("start_id", lodge_id).put("tour_minutes", 120).put("celsius", -18)
+  guide.post("/outings", wish.put("departs_at", tomorrow_at("18:00:00")).finish())
+}
+
+fn turn_group(
+  guide: TestClient,
+  from_id: Int = fell_id,
+  at: Str = "19:00:00",
+  goal: Str = "home",
+  id: Int = 1,
+) -> Reply {
+  body = json.object().put("from_id", from_id).put("leaves_at", tomorrow_at(at)).put("goal", goal)
+  guide.put("/outings/{id}/turn-back", body.finish())
+}
+
+// Expects the outing's way back to have this goal, end, trails and minutes.
+fn expect_way(sent: Reply, goal: Str, to_id: Int, trail_ids: [Int], minutes: Int) {
+  expect sent.status() == 200 and sent.text_at("turn_back.goal") == goal
+  expect sent.int_at("turn_back.to_id") == to_id and sent.int_at("turn_back.minutes") == minutes
+  legs = sent.int_at("turn_back.legs.size")
+  expect List.filled_by(legs, at => sent.int_at("turn_back.legs.{at}.trail_id")) == trail_ids
+  expect sent.contains("leave_by") == (goal == "home")
+}
+
+test "a group that turns back is sent home the safe way, and the offer stays as it was" {
+  with_round_outing((guide, offer) => {
+    expect not offer.contains("turn_back")
+    _ = report_trail(lake_fell, false)
+    sent = guide.put("/outings/1/turn-back", `{"from_id":4,"leaves_at":"2027-03-02T19:00:00Z"}`)
+    expect_way(sent, "home", lodge_id, [fell_cabin, cabin_lodge], 40)
+    expect sent.int_at("turn_back.from_id") == fell_id
+    expect sent.json_at("turn_back.legs")
+      == "[{leg(fell_cabin, fell_id, cabin_id, 10)},{leg(cabin_lodge, cabin_id, lodge_id, 30)}]"
+    expect sent.text_at("turn_back.leaves_at") == tomorrow_at("19:00:00")
+    expect sent.text_at("turn_back.arrives_at") == tomorrow_at("19:40:00")
+    expect sent.text_at("turn_back.leave_by") == tomorrow_at("19:20:00")
+    expect sent.json_at("way_home") == offer.json_at("way_home")
+    expect sent.int_at("way_home.0.to_id") == lake_id
+    expect sent.text_at("turnaround_at") == tomorrow_at("19:35:00")
+
+    kill()
+    start([])
+    for reader in [guide, manager()] {
+      expect reader.get("/outings/1").body == sent.body
+      expect reader.get("/outings").json_at("items") == "[{sent.body}]"
+    }
+  })
+}
+
+test "only its guide turns a group back, from a mapped place at a possible time" {
+  with_round_outing((guide, offer) => {
+    for role in Role.all {
+      other = add_account(role.name, role.name)
+      refusal = turn_group(other)
+      expect refusal.status() == 404 and refusal.body == turn_group(other, id: 99).body
+      expect turn_group(other, from_id: 99, at: "17:59:59").body == refusal.body
+    }
+
+    expect turn_group(manager()).status() == 404 and turn_group(anonymous()).status() == 401
+    path = "/outings/1/turn-back"
+    for (reply, code) in [
+      (turn_group(guide, from_id: 99), "unknown_place"),
+      (turn_group(guide, from_id: 99, at: "17:59:59"), "unknown_place"),
+      (turn_group(guide, at: "17:59:59"), "bad_time"),
+      (guide.put(path, `{"from_id":4}`), "bad_time"),
+      (guide.put(path, `{"from_id":4,"leaves_at":"2028-03-01T09:01:00Z"}`), "bad_time"),
+      (guide.put(path, `{"from_id":4,"leaves_at":"9999-12-31T23:59:59-23:00"}`), "bad_time"),
+    ] {
+      expect reply.status() == 400 and reply.text_at("code") == code
+    }
+
+    expect turn_group(guide, goal: "spot").status() == 400
+    expect guide.put(path, `{"leaves_at":"2027-03-02T19:00:00Z"}`).status() == 400
+    expect guide.get("/outings/1").body == offer.body
+
+    expect turn_group(guide, at: "18:00:00").status() == 200
+    expect guide.put(path, `{"from_id":4,"leaves_at":"2028-03-01T09:00:00Z"}`).status() == 200
+    expect guide.delete("/outings/1").status() == 204 and turn_group(guide).status() == 404
+  })
+}
+
+test "a group leaves now unless it says otherwise, and may have left already" {
+  with_round_outing((guide, _) => {
+    scenarios.move_clock(34h)  // to 19:00 tomorrow
+    sent = guide.put("/outings/1/turn-back", `{"from_id":4}`)
+    expect sent.text_at("turn_back.leaves_at").starts_with("2027-03-02T19:00")
+    scenarios.move_clock(400 * 24h)
+    expect guide.get("/outings/1").body == sent.body
+    expect turn_group(guide, at: "18:30:00").text_at("turn_back.arrives_at")
+      == tomorrow_at("18:55:00")
+  })
+}
+
+test "an outing from before an upgrade can turn back" {
+  inserts: List<Sql> = [
+    """
+      insert into place (name, is_viewing_spot, has_hut, is_hut_open)
+      values ('Lodge', false, true, true), ('Fell', true, false, false)
+      """,
+    "insert into trail (name, from_id, to_id, minutes, is_open) values ('Track', 1, 2, 25, true)",
+    "insert into band values (-10, 200)",
+    "insert into outing values (1, 1, 1, 2, '2027-03-02T18:00:00Z', 120, -8, 70, 60, array[1])",
+  ]
+
+  test_db.run(main, database.Migrations.steps[..each(13, 17)], inserts: inserts, () => {
+    expect not manager().get("/outings/1").contains("turn_back")
+    expect_way(turn_group(manager(), near_fell), "home", lodge, [fell_track], 25)
+  })
+}
+
 // ## Against the plain model
 
 // The times are minutes after `evening`.
@@ -1191,7 +1340,9 @@ fn set_up_guide(name: Str) -> Customer {
   _ = report_hut(kota, true)
   _ = plan(guide)
   _ = report_hut(kota, false)
-  _ = correct(guide, -6, plan(guide, celsius: -5).int_at("id"))
+  second = plan(guide, celsius: -5).int_at("id")
+  _ = correct(guide, -6, second)
+  _ = turn_group(guide, fell, id: second)
   _ = guide.get("/outings?after={guide.get("/outings?limit=1").text_at("next")}")
   Customer { people: [guide], staff: [manager()], staff_only: ["/accounts/*"] }
 }
@@ -1211,6 +1362,7 @@ test "each route keeps guides apart" {
     :shared("/trails/*"),
     :shared("/limits"),
     :shared_input("POST /outings", "start_id"),
+    :shared_input("PUT /outings/:id/turn-back", "from_id"),
   ])
 }
 
@@ -1282,6 +1434,11 @@ test "no reply tells another guide or a warden of an outing" {
 
     // Both outings are spoiled, so that there's a warning to leak.
     _ = report_trail(lake_trail, true, delay: 1)
+
+    for outsider in [eero, ville] {
+      for id in [1, 2] { _ = turn_group(outsider, fell, id: id) }
+    }
+
     worlds.also_get(["/outings?limit=1"])
   })
 }

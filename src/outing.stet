@@ -28,11 +28,13 @@ pub fn turned_around(legs: [Leg]) -> List<Leg> {
 }
 
 // The minutes that the ride takes in one direction, on `map`.
-pub fn Outing.ride_minutes(self, map: Terrain) -> Int {
-  require every leg in @way_home { leg.trail < map.trails.size }
-  claim result == minutes_along(map, @way_home)
+pub fn Outing.ride_minutes(self, map: Terrain) -> Int { minutes_to_ride(map, @way_home) }
 
-  @way_home.sum(leg => Int(map.trails[leg.trail].minutes))
+pub fn minutes_to_ride(map: Terrain, legs: [Leg]) -> Int {
+  require every leg in legs { leg.trail < map.trails.size }
+  claim result == minutes_along(map, legs)
+
+  legs.sum(leg => Int(map.trails[leg.trail].minutes))
 }
 
 // The last moment at which the group can leave the spot, and still be home when the tour ends.

@@ -2,7 +2,7 @@
 // since a group that's late is still out in the cold.
 import error
 import json { Json }
-import sql
+import sql { Row }
 import server/db { Page, Tx }
 import server/http { Created }
 import server/row
@@ -17,6 +17,8 @@ import ./planner { Refusal }
 import ./saved_outing { OutingView, Plan, SavedOuting }
 import ./sky { Skies }
 import ./terrain { Minutes }
+import ./turn_back { TurnBack, turn_back_of }
+import ./way_back { Goal }
 
 const max_outings_per_guide = 100
 const max_notice = 366 * 24h
@@ -26,6 +28,7 @@ pub fn add_routes(edit router: http.Router<Login>) {
   router.with(http.Options { time_limit: 60s }, group => {
     // The reply is made afresh, so a repeated request doesn't get an offer that has gone stale.
     group.change_then("POST /outings", add_outing, show_added)
+    group.change_then("PUT /outings/:id/turn-back", turn_around, find_view)
   })
 
   router.query("GET /outings/:id", show_outing)
@@ -144,14 +147,33 @@ fn show_outing(user: User, edit tx: Tx, id: Int) -> OutingView {
 }
 
 fn find_view(user: User, edit tx: Tx, id: Int) -> OutingView? {
-  saved = try tx.find<SavedOuting>(access.visible_outings(user), id)
-  saved.view(conditions.load(edit tx), skies_for(edit tx, [saved]))
+  found = try tx.find<OutingRow>(access.visible_outings(user), id)
+  saved = with_turn_backs(user, edit tx, [found])
+  saved[0].view(conditions.load(edit tx), skies_for(edit tx, saved))
 }
 
 fn list_outings(user: User, edit tx: Tx, paging: Paging) -> Page<OutingView> {
-  page = tx.page<SavedOuting>(access.visible_outings(user), "id", paging.page())
-  (now, skies) = (conditions.load(edit tx), skies_for(edit tx, page.items))
-  Page { items: page.items.map(saved => saved.view(now, skies)), next: page.next }
+  page = tx.page<OutingRow>(access.visible_outings(user), "id", paging.page())
+  listed = with_turn_backs(user, edit tx, page.items)
+  (now, skies) = (conditions.load(edit tx), skies_for(edit tx, listed))
+  Page { items: listed.map(saved => saved.view(now, skies)), next: page.next }
+}
+
+data OutingRow is Row { id: Int, guide_id: Int, plan: Plan }
+data TurnBackRow is Row { outing_id: Int, turn_back: TurnBack }
+
+fn with_turn_backs(user: User, edit tx: Tx, outings: [OutingRow]) -> List<SavedOuting> {
+  ids = outings.map(each => each.id)
+  rows = tx.all<TurnBackRow>(
+    "select * from {access.visible_turn_backs(user)} where outing_id = any({ids})"
+  )
+
+  outings.map(each => SavedOuting {
+    id: each.id,
+    guide_id: each.guide_id,
+    plan: each.plan,
+    turn_back: rows.first_where(found => found.outing_id == each.id)?.turn_back,
+  })
 }
 
 fn skies_for(edit tx: Tx, outings: [SavedOuting]) -> Skies {
@@ -174,6 +196,40 @@ fn correct_temperature(
   http.Noted { note: (), reply: id }
 }
 
+data Retreat is Json { from_id: Int, leaves_at: Moment? = none, goal: Goal = :home }
+
+fn turn_around(guide: User, edit tx: Tx, id: Int, retreat: Retreat) -> http.Noted<db.NoNote, Int> {
+  plan = error.found(tx.one<Plan>("select * from {access.own_outings(guide)} where id = {id}"))
+  now = conditions.load(edit tx)
+  from = now.place_at.get(retreat.from_id)
+    else fail error.bad_request("That place isn't on the map.", code: "unknown_place")
+
+  time = Clock.now()
+  leaves_at = retreat.leaves_at else time
+  error.check(
+    plan.departs_at <= leaves_at <= time + max_notice,
+    "The group can't leave before the outing departs, or over a year from now.",
+    code: "bad_time",
+  )
+
+  way = way_back.find(now.shelter, now.limits, plan.tour(now), from, retreat.goal)
+    else fail error.conflict("No open trails lead from there to an open hut.", code: "cut_off")
+
+  save_turn_back(guide, edit tx, id, turn_back_of(way, now.shelter.map, leaves_at))
+  http.Noted { note: (), reply: id }
+}
+
+fn save_turn_back(guide: User, edit tx: Tx, id: Int, new: TurnBack) {
+  tx.execute("""
+    insert into {access.own_turn_backs(guide).under_parent(id)}
+      (goal, from_id, to_id, leaves_at, trail_ids)
+    values ({new.goal}, {new.from_id}, {new.to_id}, {new.leaves_at}, {new.trail_ids}::bigint[])
+    on conflict (outing_id) do update
+    set goal = excluded.goal, from_id = excluded.from_id, to_id = excluded.to_id,
+      leaves_at = excluded.leaves_at, trail_ids = excluded.trail_ids
+    """)
+}
+
 fn end_outing(guide: User, edit tx: Tx, id: Int) {
   tx.must_change("delete from {access.own_outings(guide)} where id = {id}")
 }
@@ -182,7 +238,8 @@ data Spoiled is Json { outings: List<OutingView> }
 
 // A guide's app polls this. It has no pages, so that no warning can be missed on a later one.
 fn list_spoiled(guide: User, edit tx: Tx) -> Spoiled {
-  own = tx.all<SavedOuting>("select * from {access.own_outings(guide)} order by id")
+  rows = tx.all<OutingRow>("select * from {access.own_outings(guide)} order by id")
+  own = with_turn_backs(guide, edit tx, rows)
   Spoiled { outings: spoiled_among(own, conditions.load(edit tx), skies_for(edit tx, own)) }
 }
 

@@ -10,6 +10,7 @@ import ./planner { Offer, Spot }
 import ./shelter { is_acceptable, reaches_hut }
 import ./sky { CalendarTime, Skies, clear_micros }
 import ./terrain { Minutes, Terrain }
+import ./turn_back { TurnBack, TurnBackView }
 import ./warnings { Outlook, Warning, is_due }
 
 // A trail takes at least a minute each way, so no tour has time for more.
@@ -27,7 +28,7 @@ pub data Plan is Row {
   trails_home: TrailIds,
 }
 
-pub data SavedOuting is Row { id: Int, guide_id: Int, plan: Plan }
+pub data SavedOuting { id: Int, guide_id: Int, plan: Plan, turn_back: TurnBack? }
 
 pub fn plan_of(offer: Offer, map: Terrain, least_clear_minutes: Minutes?) -> Plan {
   (offered, tour) = (offer.outing, offer.outing.tour)
@@ -48,6 +49,11 @@ pub fn plan_of(offer: Offer, map: Terrain, least_clear_minutes: Minutes?) -> Pla
 fn Plan.needed_clear_minutes(self) -> Minutes { @least_clear_minutes else min(15, @clear_minutes) }
 
 // Places and trails are never deleted, so every id is still on the map.
+pub fn Plan.tour(self, now: Conditions) -> Tour {
+  start = now.place_at[@start_id]
+  Tour { start, departs_at: @departs_at, minutes: @tour_minutes, celsius: @celsius }
+}
+
 fn Plan.outing(self, now: Conditions) -> Outing {
   claim result.way_home.size == @trails_home.size
   claim now.place_at.get(@spot_id) == result.spot, now.place_at.get(@start_id) == result.tour.start
@@ -60,17 +66,20 @@ fn Plan.outing(self, now: Conditions) -> Outing {
   }
 
   spot = now.place_at[@spot_id]
-  var way_home = List<Leg>(), from = spot
-  for id in @trails_home {
+  way_home = legs_along(now, spot, @trails_home)
+  Outing { tour: @tour(now), spot, way_home, viewing_minutes: @viewing_minutes }
+}
+
+pub fn legs_along(now: Conditions, first: Size, trail_ids: [Int]) -> List<Leg> {
+  var legs = List<Leg>(), from = first
+  for id in trail_ids {
     trail = now.trail_at[id]
     to = now.shelter.map.trails[trail].other_end(from)
-    way_home.push(Leg { trail, from, to })
+    legs.push(Leg { trail, from, to })
     from = to
   }
 
-  start = now.place_at[@start_id]
-  tour = Tour { start, departs_at: @departs_at, minutes: @tour_minutes, celsius: @celsius }
-  Outing { tour, spot, way_home, viewing_minutes: @viewing_minutes }
+  legs
 }
 
 pub data LegView { trail_id: Int, from_id: Int, to_id: Int, minutes: Int }
@@ -94,6 +103,7 @@ pub type OutingView {
   ends_at: Moment,
   way_out: List<LegView>,
   way_home: List<LegView>,
+  turn_back: TurnBackView?,
   pub readonly warnings: List<Warning>,
 }
 
@@ -156,6 +166,7 @@ pub fn SavedOuting.view(self, now: Conditions, skies: Skies) -> OutingView {
     ends_at: planned.tour.ends_at(),
     way_out: planned.way_out().map(leg => view_of(leg, map)),
     way_home: planned.way_home.map(leg => view_of(leg, map)),
+    turn_back: @turn_back.map(saved => saved.view(now, planned.tour)),
     warnings: warnings.for_outing(now.shelter, now.limits, planned, outlook),
   }
 
@@ -163,7 +174,7 @@ pub fn SavedOuting.view(self, now: Conditions, skies: Skies) -> OutingView {
   sent
 }
 
-fn view_of(leg: Leg, map: Terrain) -> LegView {
+pub fn view_of(leg: Leg, map: Terrain) -> LegView {
   LegView {
     trail_id: map.trails[leg.trail].id,
     from_id: map.places[leg.from].id,

@@ -1,4 +1,6 @@
 // Finds a way home, or to the nearest hut, for a group that's already out.
+import json { Json }
+import sql { Row }
 import ./cold { Limits }
 import ./outing { Leg, Tour, turned_around }
 import ./planner { trace_home }
@@ -6,6 +8,8 @@ import ./shelter { Shelter }
 import ./terrain { Minutes, Ride, Terrain }
 
 pub type Goal = home | shelter
+pub Goal is Json
+pub Goal is Row
 
 pub data WayBack { goal: Goal, from: Size, to: Size, legs: List<Leg> }
 
