@@ -1014,6 +1014,40 @@ test "only its guide turns a group back, from a mapped place at a possible time"
   })
 }
 
+fn take_back(guide: TestClient, id: Int = 1) -> Reply { guide.delete("/outings/{id}/turn-back") }
+
+test "only its guide takes a turn-back back, and only that outing's" {
+  with_round_outing((guide, offer) => {
+    other = turn_group(guide, id: plan_round(guide).int_at("id"))
+    sent = turn_group(guide)
+    for role in Role.all {
+      stranger = add_account(role.name, role.name)
+      refusal = take_back(stranger)
+      expect refusal.status() == 404 and refusal.body == take_back(stranger, id: 99).body
+    }
+
+    expect take_back(manager()).status() == 404 and take_back(anonymous()).status() == 401
+    expect guide.get("/outings/1").body == sent.body
+    for _ in 0..2 {
+      expect take_back(guide).status() == 204 and guide.get("/outings/1").body == offer.body
+    }
+
+    expect guide.get("/outings/2").body == other.body
+    expect guide.delete("/outings/2").status() == 204 and take_back(guide, id: 2).status() == 404
+  })
+}
+
+test "a repeated turn-back doesn't undo what came later, and shows the outing as it is now" {
+  with_round_outing((guide, offer) => {
+    retrying = guide.with_header("idempotency-key", "k")
+    expect turn_group(retrying).int_at("turn_back.from_id") == fell_id
+    later = turn_group(guide, lake_id)
+    expect later.int_at("turn_back.from_id") == lake_id and turn_group(retrying).body == later.body
+    _ = take_back(guide)
+    expect turn_group(retrying).body == offer.body
+  })
+}
+
 test "a group leaves now unless it says otherwise, and may have left already" {
   with_round_outing((guide, _) => {
     scenarios.move_clock(34h)  // to 19:00 tomorrow

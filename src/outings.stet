@@ -34,6 +34,7 @@ pub fn add_routes(edit router: http.Router<Login>) {
   router.query("GET /outings/:id", show_outing)
   router.query("GET /outings", list_outings)
   router.change_then("PUT /outings/:id/temperature", correct_temperature, find_view)
+  router.change("DELETE /outings/:id/turn-back", carry_on)
   router.change("DELETE /outings/:id", end_outing)
   router.query("GET /warnings", list_spoiled)
 }
@@ -199,7 +200,7 @@ fn correct_temperature(
 data Retreat is Json { from_id: Int, leaves_at: Moment? = none, goal: Goal = :home }
 
 fn turn_around(guide: User, edit tx: Tx, id: Int, retreat: Retreat) -> http.Noted<db.NoNote, Int> {
-  plan = error.found(tx.one<Plan>("select * from {access.own_outings(guide)} where id = {id}"))
+  plan = own_plan(guide, edit tx, id)
   now = conditions.load(edit tx)
   from = now.place_at.get(retreat.from_id)
     else fail error.bad_request("That place isn't on the map.", code: "unknown_place")
@@ -228,6 +229,16 @@ fn save_turn_back(guide: User, edit tx: Tx, id: Int, new: TurnBack) {
     set goal = excluded.goal, from_id = excluded.from_id, to_id = excluded.to_id,
       leaves_at = excluded.leaves_at, trail_ids = excluded.trail_ids
     """)
+}
+
+// Takes back a turn-back, if there is one.
+fn carry_on(guide: User, edit tx: Tx, id: Int) {
+  _ = own_plan(guide, edit tx, id)
+  tx.execute("delete from {access.own_turn_backs(guide)} where outing_id = {id}")
+}
+
+fn own_plan(guide: User, edit tx: Tx, id: Int) -> Plan {
+  error.found(tx.find<OutingRow>(access.own_outings(guide), id)).plan
 }
 
 fn end_outing(guide: User, edit tx: Tx, id: Int) {
