@@ -957,10 +957,24 @@ fn expect_way(sent: Reply, goal: Str, to_id: Int, trail_ids: [Int], minutes: Int
   expect sent.contains("leave_by") == (goal == "home")
 }
 
+// Expects these warnings on outing 1, which is listed as spoiled just if there are any.
+fn expect_warnings(guide: TestClient, expected: Str) {
+  sent = guide.get("/outings/1")
+  expect sent.json_at("warnings") == expected
+  expect guide.get("/warnings").json_at("outings")
+    == if expected == "[]" { "[]" } else { "[{sent.body}]" }
+}
+
+fn closed_warning(id: Int) -> Text { "[\{\"type\":\"trail_closed\",\"trail_id\":{id}}]" }
+fn exposed_warning(id: Int) -> Text { "[\{\"type\":\"too_far_from_hut\",\"trail_id\":{id}}]" }
+fn late_warning(minutes: Int) -> Text { "[\{\"type\":\"over_time\",\"minutes\":{minutes}}]" }
+
 test "a group that turns back is sent home the safe way, and the offer stays as it was" {
   with_round_outing((guide, offer) => {
     expect not offer.contains("turn_back")
     _ = report_trail(lake_fell, false)
+    spoiled = guide.get("/outings/1")
+    expect warnings_for(guide) == closed_warning(lake_fell)
     sent = guide.put("/outings/1/turn-back", `{"from_id":4,"leaves_at":"2027-03-02T19:00:00Z"}`)
     expect_way(sent, "home", lodge_id, [fell_cabin, cabin_lodge], 40)
     expect sent.int_at("turn_back.from_id") == fell_id
@@ -973,12 +987,151 @@ test "a group that turns back is sent home the safe way, and the offer stays as 
     expect sent.int_at("way_home.0.to_id") == lake_id
     expect sent.text_at("turnaround_at") == tomorrow_at("19:35:00")
 
+    expect_warnings(guide, "[]")
+
     kill()
     start([])
+    expect_warnings(guide, "[]")
     for reader in [guide, manager()] {
       expect reader.get("/outings/1").body == sent.body
       expect reader.get("/outings").json_at("items") == "[{sent.body}]"
     }
+
+    expect take_back(guide).status() == 204 and guide.get("/outings/1").body == spoiled.body
+    expect_warnings(guide, closed_warning(lake_fell))
+  })
+}
+
+test "lateness is rounded up, and a way stays until the guide asks again" {
+  with_round_outing((guide, _) => {
+    _ = report_trail(lake_fell, false)
+    for (at, expected) in [
+      ("19:20:00", "[]"),
+      ("19:20:01", late_warning(1)),
+      ("19:35:00", late_warning(15)),
+    ] {
+      expect turn_group(guide, at: at).json_at("warnings") == expected
+      expect_warnings(guide, expected)
+    }
+
+    expect_way(correct(guide, -8), "home", lodge_id, [fell_cabin, cabin_lodge], 40)
+    again = turn_group(guide, at: "19:20:00")
+    expect_way(again, "home", lodge_id, [fell_lodge], 34)
+    expect again.text_at("turn_back.leave_by") == tomorrow_at("19:26:00")
+    expect_warnings(guide, "[]")
+  })
+}
+
+test "a way home follows the reports on its trails, and not the sky" {
+  with_round_outing((guide, _) => {
+    _ = report_trail(lake_fell, false)
+    _ = turn_group(guide)
+    _ = report_sky(fell_id, [])
+    expect_warnings(guide, "[]")
+
+    _ = report_trail(cabin_lodge, true, delay: 10)
+    slower = guide.get("/outings/1")
+    expect_way(slower, "home", lodge_id, [fell_cabin, cabin_lodge], 50)
+    expect slower.text_at("turn_back.leave_by") == tomorrow_at("19:10:00")
+    expect_warnings(guide, "[]")
+    _ = report_trail(cabin_lodge, true, delay: 11)
+    expect_warnings(guide, exposed_warning(cabin_lodge))
+    _ = report_trail(cabin_lodge, true, delay: 25)
+    expect_warnings(
+      guide,
+      `[{"type":"too_far_from_hut","trail_id":4},{"type":"over_time","minutes":5}]`,
+    )
+
+    _ = report_trail(cabin_lodge, false)
+    expect_warnings(guide, closed_warning(cabin_lodge))
+    expect_way(guide.get("/outings/1"), "home", lodge_id, [fell_cabin, cabin_lodge], 40)
+    expect_way(turn_group(guide), "shelter", cabin_id, [fell_cabin], 10)
+    expect_warnings(guide, "[]")
+  })
+}
+
+test "a group with no safe way home is sent to shelter, and warned if that closes" {
+  with_round_outing((guide, _) => {
+    _ = correct(guide, -25)
+    expect_way(turn_group(guide), "shelter", cabin_id, [fell_cabin], 10)
+    expect_warnings(guide, "[]")
+    _ = report_hut(cabin_id, false)
+    expect_warnings(
+      guide,
+      `[{"type":"too_far_from_hut","trail_id":3},{"type":"hut_closed","place_id":1}]`,
+    )
+
+    expect_way(turn_group(guide), "shelter", lodge_id, [lake_fell, lodge_lake], 25)
+    expect_warnings(guide, exposed_warning(lake_fell))
+    _ = correct(guide, -31)
+    expect_way(turn_group(guide), "shelter", lodge_id, [lake_fell, lodge_lake], 25)
+    expect_warnings(guide, `[{"type":"too_cold"}]`)
+  })
+}
+
+test "a way may have no legs, and shelter is the nearest hut, or the start in a tie" {
+  with_round_outing((guide, _) => {
+    already_home = turn_group(guide, lodge_id)
+    expect_way(already_home, "home", lodge_id, [], 0)
+    expect already_home.text_at("turn_back.leave_by") == tomorrow_at("20:00:00")
+    expect_warnings(guide, "[]")
+    _ = report_hut(lodge_id, false)
+    expect_warnings(guide, `[{"type":"start_too_far_from_hut"}]`)
+    _ = report_hut(lodge_id, true)
+
+    expect_way(turn_group(guide, cabin_id, goal: "shelter"), "shelter", cabin_id, [], 0)
+    expect_way(turn_group(guide, goal: "shelter"), "shelter", cabin_id, [fell_cabin], 10)
+    _ = report_trail(fell_cabin, true, delay: 15)
+    tied = turn_group(guide, at: "23:00:00", goal: "shelter")
+    expect_way(tied, "shelter", lodge_id, [lake_fell, lodge_lake], 25)
+    expect_warnings(guide, exposed_warning(lake_fell))
+  })
+}
+
+fn expect_cut_off(guide: TestClient) {
+  before = guide.get("/outings/1")
+  for goal in ["home", "shelter"] {
+    reply = turn_group(guide, at: "19:10:00", goal: goal)
+    expect reply.status() == 409 and reply.text_at("code") == "cut_off"
+  }
+
+  expect guide.get("/outings/1").body == before.body
+}
+
+test "a group that's cut off keeps its last way" {
+  with_round_outing((guide, _) => {
+    expect_way(turn_group(guide), "home", lodge_id, [lake_fell, lodge_lake], 25)
+    fell_trails = [lake_fell, fell_cabin, fell_lodge]
+    for id in fell_trails { _ = report_trail(id, false) }
+    expect_cut_off(guide)
+    expect_warnings(guide, closed_warning(lake_fell))
+
+    for id in fell_trails { _ = report_trail(id, true) }
+    for id in [cabin_id, lodge_id] { _ = report_hut(id, false) }
+    expect_cut_off(guide)
+  })
+}
+
+test "a way home may be longer than any offer's" {
+  with_round_outing((guide, _) => {
+    // Through the routes, these would be 2,400 calls.
+    with db.Pool = db.new_pool(), db.Db = test_db.of_scene() {
+      db.transaction(tx => {
+        tx.execute("""
+          insert into place (id, name, is_viewing_spot, has_hut)
+          select n, 'Post ' || n, false, false from generate_series(5, 804) n
+          """)
+        tx.execute("""
+          insert into trail (id, name, from_id, to_id, minutes, is_open)
+          select n + 1, 'Line', case n when 5 then 2 else n - 1 end, n, 1, true
+          from generate_series(5, 804) n
+          """)
+      })
+    }
+
+    _ = set_limits([(-30, 1440)])
+    expect_way(turn_group(guide, 804), "home", lodge_id, List.filled_by(800, at => 805 - at), 800)
+    expect_warnings(guide, late_warning(740))
   })
 }
 

@@ -148,6 +148,11 @@ pub fn SavedOuting.view(self, now: Conditions, skies: Skies) -> OutingView {
     least_clear_minutes: @plan.needed_clear_minutes(),
   }
 
+  (turn_back, found): (TurnBackView?, List<Warning>) = match @turn_back {
+    none => (none, warnings.for_outing(now.shelter, now.limits, planned, outlook))
+    some(saved) => saved.view(now, planned.tour)
+  }
+
   sent = OutingView {
     id: @id,
     guide_id: @guide_id,
@@ -166,8 +171,8 @@ pub fn SavedOuting.view(self, now: Conditions, skies: Skies) -> OutingView {
     ends_at: planned.tour.ends_at(),
     way_out: planned.way_out().map(leg => view_of(leg, map)),
     way_home: planned.way_home.map(leg => view_of(leg, map)),
-    turn_back: @turn_back.map(saved => saved.view(now, planned.tour)),
-    warnings: warnings.for_outing(now.shelter, now.limits, planned, outlook),
+    turn_back,
+    warnings: found,
   }
 
   proof sent_legs_are_judged_alike(sent, planned, now)

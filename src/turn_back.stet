@@ -6,6 +6,7 @@ import ./outing { Tour, minutes_to_ride }
 import ./saved_outing { LegView, legs_along, view_of }
 import ./sky { CalendarTime }
 import ./terrain { Terrain }
+import ./warnings { Warning }
 import ./way_back { Goal, WayBack }
 
 pub data TurnBack is Row {
@@ -26,7 +27,7 @@ pub fn turn_back_of(way: WayBack, map: Terrain, leaves_at: CalendarTime) -> Turn
   }
 }
 
-pub fn TurnBack.way(self, now: Conditions) -> WayBack {
+fn TurnBack.way(self, now: Conditions) -> WayBack {
   (from, to) = (now.place_at[@from_id], now.place_at[@to_id])
   WayBack { goal: @goal, from, to, legs: legs_along(now, from, @trail_ids) }
 }
@@ -42,10 +43,11 @@ pub data TurnBackView is Json {
   leave_by: Moment?,
 }
 
-pub fn TurnBack.view(self, now: Conditions, tour: Tour) -> TurnBackView {
+// The way with its current minutes, and what's now wrong with it.
+pub fn TurnBack.view(self, now: Conditions, tour: Tour) -> (TurnBackView, List<Warning>) {
   (map, way) = (now.shelter.map, @way(now))
   minutes = minutes_to_ride(map, way.legs)
-  TurnBackView {
+  sent = TurnBackView {
     goal: @goal,
     from_id: @from_id,
     to_id: @to_id,
@@ -55,4 +57,6 @@ pub fn TurnBack.view(self, now: Conditions, tour: Tour) -> TurnBackView {
     arrives_at: @leaves_at + minutes * 1m,
     leave_by: if @goal is :home { tour.ends_at() - minutes * 1m } else { none },
   }
+
+  (sent, warnings.for_way_back(now.shelter, now.limits, tour, way, sent.arrives_at))
 }

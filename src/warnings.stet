@@ -1,11 +1,13 @@
-// What has spoiled an outing since it was offered.
+// What has spoiled an outing since it was offered, or its way back once it has turned back.
 import json { Json }
 import ./cold { Limits }
-import ./outing { Outing, fits_tour, minutes_along, stays_near_shelter }
+import ./outing { Outing, Tour, fits_tour, minutes_along, stays_near_shelter }
 import ./shelter { Shelter, is_acceptable, reaches_hut }
 import ./terrain { Minutes, Terrain }
+import ./way_back { WayBack }
 
 pub data OnTrail { trail_id: Int }
+pub data AtPlace { place_id: Int }
 pub data Overrun { minutes: Int }
 
 pub type Warning =
@@ -13,6 +15,7 @@ pub type Warning =
   | too_far_from_hut(OnTrail)
   | start_too_far_from_hut
   | too_cold
+  | hut_closed(AtPlace)
   | over_time(Overrun)
   | view_lost
   | no_time_at_spot
@@ -49,6 +52,7 @@ pub spec fn is_due(
     :start_too_far_from_hut =>
       limit is some(minutes) and not reaches_hut(map, outing.tour.start, 60 * minutes)
     :too_cold => limit is none
+    :hut_closed(_) => false
     :over_time(overrun) => overrun.minutes > 0
       and 2 * minutes_along(map, outing.way_home) + outing.viewing_minutes
         == outing.tour.minutes + overrun.minutes
@@ -94,6 +98,37 @@ pub fn for_outing(
   if overrun > 0 { warnings.push(:over_time(Overrun { minutes: overrun })) }
   if outlook.clear_minutes < outlook.least_clear_minutes { warnings.push(:view_lost) }
   if travel_minutes >= outing.tour.minutes { warnings.push(:no_time_at_spot) }
+  warnings
+}
+
+pub fn for_way_back(
+  shelter: Shelter,
+  limits: Limits,
+  tour: Tour,
+  way: WayBack,
+  arrives_at: Moment,
+) -> List<Warning> {
+  require tour.start < shelter.map.places.size, way.to < shelter.map.places.size
+  require every leg in way.legs { leg.trail < shelter.map.trails.size }
+
+  limit = limits.at(tour.celsius)
+  var warnings = way.legs.filter_map(leg => for_trail(shelter, leg.trail, limit))
+  if limit is none { warnings.push(:too_cold) }
+  match way.goal {
+    :home => {
+      if limit is some(minutes) and not shelter.covers_place(tour.start, minutes) {
+        warnings.push(:start_too_far_from_hut)
+      }
+
+      overrun = (arrives_at - tour.ends_at()).micros().ceil_div(1m.micros())
+      if overrun > 0 { warnings.push(:over_time(Overrun { minutes: overrun })) }
+    }
+    :shelter => {
+      end = shelter.map.places[way.to]
+      if not end.has_open_hut { warnings.push(:hut_closed(AtPlace { place_id: end.id })) }
+    }
+  }
+
   warnings
 }
 
