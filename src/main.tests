@@ -12,7 +12,7 @@ import server/scenarios {
 import server/test_db
 import server/two_worlds
 import ./plain_model { World, random_world }
-import ./plain_service { Booking, Change, Region, Request, Sent, Site, Track, evening }
+import ./plain_service { Booking, Change, Region, Request, Sent, Site, Track, Turned, evening }
 
 with scenarios
 
@@ -1434,6 +1434,47 @@ fn expect_refusal(reply: Reply, code: Str) -> Booking? {
   none
 }
 
+// Turns the group back from a random place, or sometimes takes that back, and returns what came of
+// it. Ways can tie, so the server's is taken once it's been found sound.
+fn turn_with_model(
+  guide: TestClient,
+  region: Region,
+  edit booking: Booking,
+  edit rng: random.Rng,
+) -> Text {
+  if booking.turned is not none and rng.below(3) == 0 {
+    expect take_back(guide, booking.id).status() == 204
+    booking.turned = none
+    return "a turn-back that's taken back"
+  }
+
+  request = booking.request
+  (from, wants_home) = (rng.below(region.sites.size), rng.below(3) > 0)
+  leaves = 30 * rng.below(2 * request.minutes + 20)
+  body = json.object()
+    .put("from_id", region.sites[from].id)
+    .put("leaves_at", "{evening + request.departs * 1m + leaves * 1s}")
+    .put("goal", if wants_home { "home" } else { "shelter" })
+  reply = guide.put("/outings/{booking.id}/turn-back", body.finish())
+  best = region.best_retreat(request, from, wants_home) else {
+    _ = expect_refusal(reply, "cut_off")
+    return "refused as cut_off"
+  }
+
+  sent = json.decode_strict<Sent>(reply.body)
+  way = sent.turn_back else panic("it has turned back")
+  route = way.legs.filter_map(step => region.tracks.find_where(track => track.id == step.trail_id))
+  booking.turned = Turned { is_home: best.is_home, from, to: best.to, route, leaves }
+  expect sent.normalized() == region.sent_for(booking) and way.minutes == best.minutes
+  expect (way.legs.last()?.to_id else way.from_id) == way.to_id
+  expect route.all(at => region.tracks[at].is_open)
+  if best.is_home {
+    expect sent.warnings.all(warning => warning.kind == "over_time")
+  }
+
+  "a way with {min(route.size, 2)} trails, for {way.goal}"
+}
+
 fn sent_in(reply: Reply, list: Str) -> List<Sent> {
   json.decode_strict<List<Sent>>(reply.json_at(list)).map(sent => sent.normalized())
 }
@@ -1476,6 +1517,9 @@ fn walk_with_model(seed: Int, steps: Int) -> Set<Text> {
       } else {
         expect reply.status() == 404
       }
+    } else if not bookings.is_empty() and rng.below(5) == 0 {
+      edit booking = bookings[rng.below(bookings.size)]
+      seen.add(turn_with_model(guides[booking.guide_id - 2], region, edit booking, edit rng))
     } else {
       make_change(edit region, region.random_change(edit rng))
     }
@@ -1484,7 +1528,10 @@ fn walk_with_model(seed: Int, steps: Int) -> Set<Text> {
     expect sent_in(manager().get("/outings"), "items") == expected
     expect sent_in(guides[asker].get("/warnings"), "outings")
       == expected.filter(sent => sent.guide_id == guide_id and not sent.warnings.is_empty())
-    for sent in expected { seen.extend(sent.warnings.map(warning => warning.kind)) }
+    for sent in expected {
+      suffix: Text = if sent.turn_back is some(way) { ", for {way.goal}" } else { "" }
+      seen.extend(sent.warnings.map(warning => warning.kind + suffix))
+    }
   }
 
   seen
@@ -1494,20 +1541,37 @@ test "every outing and warning agrees with the plain model, as conditions change
   set_time_limit(5m)
   with_server(() => {
     // The walk has to meet all of these, or agreeing would show little.
-    expect walk_with_model(seed: 1, steps: 600).keys().sorted() == [
+    expect walk_with_model(seed: 5, steps: 900).keys().sorted() == [
       "a correction",
+      "a turn-back that's taken back",
+      "a way with 0 trails, for home",
+      "a way with 0 trails, for shelter",
+      "a way with 1 trails, for home",
+      "a way with 1 trails, for shelter",
+      "a way with 2 trails, for home",
+      "a way with 2 trails, for shelter",
       "an offer with 0 trails",
       "an offer with 1 trails",
       "an offer with 2 trails",
+      "hut_closed, for shelter",
       "no_time_at_spot",
       "over_time",
+      "over_time, for home",
+      "refused as cut_off",
       "refused as no_clear_sky_in_reach",
       "refused as start_too_far_from_hut",
       "refused as too_cold",
       "start_too_far_from_hut",
+      "start_too_far_from_hut, for home",
       "too_cold",
+      "too_cold, for home",
+      "too_cold, for shelter",
       "too_far_from_hut",
+      "too_far_from_hut, for home",
+      "too_far_from_hut, for shelter",
       "trail_closed",
+      "trail_closed, for home",
+      "trail_closed, for shelter",
       "view_lost",
     ]
   })
@@ -1515,7 +1579,7 @@ test "every outing and warning agrees with the plain model, as conditions change
 
 test "short walks on other maps agree with the plain model too" (seed: u32) {
   set_time_limit(5m)
-  with_server(() => { _ = walk_with_model(seed, steps: 30) })
+  with_server(() => { _ = walk_with_model(seed, steps: 35) })
 }
 
 // ## Every route

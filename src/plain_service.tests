@@ -3,7 +3,7 @@
 // program's.
 import json { Json }
 import random
-import ./plain_model { PlainPlace, PlainTrail, World, random_gaps }
+import ./plain_model { PlainPlace, PlainTrail, Retreat, World, random_gaps }
 
 // Places and trails are known by their positions, and times are minutes after this one.
 pub const evening = Moment.from_seconds(1_803_931_200)  // 2027-03-01 at 20:00
@@ -77,6 +77,17 @@ pub data Request { start: Int, departs: Int, minutes: Int, celsius: Int, least_c
 // It's none if it's too cold to go out.
 pub fn Region.world_for(self, request: Request) -> World? {
   (_, limit) = try @bands.filter(band => band.0 <= request.celsius).max()
+  @world_with(request, limit)
+}
+
+pub fn Region.best_retreat(self, request: Request, from: Int, wants_home: Bool) -> Retreat? {
+  match @world_for(request) {
+    some(world) => world.best_retreat(from, request.start, tries_home: wants_home)
+    none => @world_with(request, limit: 0).best_retreat(from, request.start, tries_home: false)
+  }
+}
+
+fn Region.world_with(self, request: Request, limit: Int) -> World {
   places = @sites.map(site => PlainPlace {
     has_open_hut: site.is_hut_open,
     gaps: site.gaps
@@ -103,11 +114,33 @@ pub data Booking {
   route: List<Int>,
   viewing_minutes: Int,
   clear_minutes: Int,
+  turned: Turned? = none,
 }
 
+// The last way back that a guide was given. It leaves this many seconds after the departure.
+pub data Turned { is_home: Bool, from: Int, to: Int, route: List<Int>, leaves: Int }
+
 pub data SentLeg { trail_id: Int, from_id: Int, to_id: Int, minutes: Int }
-pub data SentWarning { kind: Text, trail_id: Int? = none, minutes: Int? = none }
+
+pub data SentWarning {
+  kind: Text,
+  trail_id: Int? = none,
+  place_id: Int? = none,
+  minutes: Int? = none,
+}
+
 pub SentWarning is Json { kind as "type" }
+
+pub data SentTurnBack {
+  goal: Text,
+  from_id: Int,
+  to_id: Int,
+  legs: List<SentLeg>,
+  minutes: Int,
+  leaves_at: Moment,
+  arrives_at: Moment,
+  leave_by: Moment?,
+}
 
 pub data Sent is Json {
   id: Int,
@@ -127,6 +160,7 @@ pub data Sent is Json {
   ends_at: Moment,
   way_out: List<SentLeg>,
   way_home: List<SentLeg>,
+  turn_back: SentTurnBack?,
   warnings: List<SentWarning>,
 }
 
@@ -160,8 +194,28 @@ pub fn Region.sent_for(self, booking: Booking) -> Sent {
     ends_at: evening + (request.departs + request.minutes) * 1m,
     way_out,
     way_home,
-    warnings: @warnings(booking, travel_minutes: out + home, clear_minutes_now),
+    turn_back: booking.turned.map(turned => @turn_back(request, turned)),
+    warnings: match booking.turned {
+      none => @warnings(booking, travel_minutes: out + home, clear_minutes_now)
+      some(turned) => @warnings_once_turned(request, turned)
+    },
   }.normalized()
+}
+
+fn Region.turn_back(self, request: Request, turned: Turned) -> SentTurnBack {
+  legs = @legs(turned.from, turned.route)
+  minutes = legs.sum(leg => leg.minutes)
+  departs_at = evening + request.departs * 1m
+  SentTurnBack {
+    goal: if turned.is_home { "home" } else { "shelter" },
+    from_id: @sites[turned.from].id,
+    to_id: @sites[turned.to].id,
+    legs,
+    minutes,
+    leaves_at: departs_at + turned.leaves * 1s,
+    arrives_at: departs_at + (turned.leaves + 60 * minutes) * 1s,
+    leave_by: if turned.is_home { departs_at + (request.minutes - minutes) * 1m } else { none },
+  }
 }
 
 // Looks at the sky in each minute of a stay.
@@ -195,11 +249,7 @@ fn Region.warnings(
   travel_minutes: Int,
   clear_minutes_now: Int,
 ) -> List<SentWarning> {
-  (open, closed) = (
-    booking.route.filter(at => @tracks[at].is_open),
-    booking.route.filter(at => not @tracks[at].is_open),
-  )
-  var found = closed.map(at => SentWarning { kind: "trail_closed", trail_id: @tracks[at].id })
+  var found = @warnings_along(booking.request, booking.route, ends_at_start: true)
   late = travel_minutes + booking.viewing_minutes - booking.request.minutes
   if late > 0 { found.push(SentWarning { kind: "over_time", minutes: late }) }
   if clear_minutes_now < booking.request.least_clear {
@@ -210,8 +260,34 @@ fn Region.warnings(
     found.push(SentWarning { kind: "no_time_at_spot" })
   }
 
-  world = @world_for(booking.request) else return found + [SentWarning { kind: "too_cold" }]
-  if not world.is_near_hut(booking.request.start) {
+  found
+}
+
+fn Region.warnings_once_turned(self, request: Request, turned: Turned) -> List<SentWarning> {
+  var found = @warnings_along(request, turned.route, ends_at_start: turned.is_home)
+  if turned.is_home {
+    arrives = turned.leaves + 60 * @legs(turned.from, turned.route).sum(leg => leg.minutes)
+    var late = 0
+    while 60 * (request.minutes + late) < arrives { late += 1 }
+    if late > 0 { found.push(SentWarning { kind: "over_time", minutes: late }) }
+  } else if not @sites[turned.to].is_hut_open {
+    found.push(SentWarning { kind: "hut_closed", place_id: @sites[turned.to].id })
+  }
+
+  found
+}
+
+fn Region.warnings_along(
+  self,
+  request: Request,
+  route: [Int],
+  ends_at_start: Bool,
+) -> List<SentWarning> {
+  (open, closed) =
+    (route.filter(at => @tracks[at].is_open), route.filter(at => not @tracks[at].is_open))
+  var found = closed.map(at => SentWarning { kind: "trail_closed", trail_id: @tracks[at].id })
+  world = @world_for(request) else return found + [SentWarning { kind: "too_cold" }]
+  if ends_at_start and not world.is_near_hut(request.start) {
     found.push(SentWarning { kind: "start_too_far_from_hut" })
   }
 
