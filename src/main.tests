@@ -1213,6 +1213,69 @@ test "a group leaves now unless it says otherwise, and may have left already" {
   })
 }
 
+test "turn-backs that race each other and a closure leave one whole way, and its warnings" {
+  set_time_limit(120s)
+  with_round_outing((guide, _) => {
+    statuses = simulate(only: [], () => {
+      tasks.map_index(3, at => match at {
+        0 => turn_group(guide).status()
+        1 => turn_group(guide, lake_id, at: "19:10:00", goal: "shelter").status()
+        else => report_trail(lake_fell, false).status()
+      })
+    })
+
+    expect statuses == [200, 200, 204]
+    sent = guide.get("/outings/1")
+    if sent.text_at("turn_back.leaves_at") == tomorrow_at("19:10:00") {
+      expect_way(sent, "shelter", lodge_id, [lodge_lake], 10)
+      expect_warnings(guide, "[]")
+    } else if sent.int_at("turn_back.minutes") == 25 {
+      expect_way(sent, "home", lodge_id, [lake_fell, lodge_lake], 25)
+      expect_warnings(guide, closed_warning(lake_fell))
+    } else {
+      expect_way(sent, "home", lodge_id, [fell_cabin, cabin_lodge], 40)
+      expect_warnings(guide, "[]")
+    }
+  })
+}
+
+test "a turn-back that races the end of its outing leaves nothing behind" {
+  with_round_outing((guide, _) => {
+    replies = simulate(only: [], () => {
+      tasks.map_index(2, at => if at == 0 { turn_group(guide) } else { guide.delete("/outings/1") })
+    })
+
+    // If it's saved first, there may be no outing left to show.
+    expect replies[0].status() is 200 | 404 or replies[0].text_at("code") == "already_done"
+    expect replies[1].status() == 204 and guide.get("/outings/1").status() == 404
+    expect test_db.rows("select outing_id from turn_back").is_empty()
+  })
+}
+
+test "guides who turn back at the same time each get their own way" {
+  set_time_limit(120s)
+  with_round_outing((aino, _) => {
+    guides = [aino, add_account("eero", "guide")]
+    _ = plan_round(guides[1])
+    places = [fell_id, lake_id]
+    replies = simulate(
+      only: [],
+      () => tasks.map_index(2, at => turn_group(guides[at], places[at], id: at + 1)),
+    )
+    expect_way(replies[0], "home", lodge_id, [lake_fell, lodge_lake], 25)
+    expect_way(replies[1], "home", lodge_id, [lodge_lake], 10)
+    expect manager().get("/outings").json_at("items") == "[{replies[0].body},{replies[1].body}]"
+  })
+}
+
+test "whatever fails, a turn-back that was acknowledged is watched" {
+  set_time_limit(120s)
+  with_round_outing((guide, _) => {
+    reply = simulate(() => turn_group(guide, at: "19:40:00"))
+    if reply.end is :status(200) { expect_warnings(guide, late_warning(5)) }
+  })
+}
+
 test "an outing from before an upgrade can turn back" {
   inserts: List<Sql> = [
     """
