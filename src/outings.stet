@@ -31,12 +31,16 @@ pub fn add_routes(edit router: http.Router<Login>) {
     group.change_then("PUT /outings/:id/turn-back", turn_around, find_view)
   })
 
+  // A full list of the longest ways back is 60 MB, and writing it could pass the usual CPU limit.
+  router.with(http.Options { cpu: 2s }, group => {
+    group.query("GET /outings", list_outings)
+    group.query("GET /warnings", list_spoiled)
+  })
+
   router.query("GET /outings/:id", show_outing)
-  router.query("GET /outings", list_outings)
   router.change_then("PUT /outings/:id/temperature", correct_temperature, find_view)
   router.change("DELETE /outings/:id/turn-back", carry_on)
   router.change("DELETE /outings/:id", end_outing)
-  router.query("GET /warnings", list_spoiled)
 }
 
 data Wish is Json {

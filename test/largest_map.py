@@ -71,7 +71,8 @@ def fill_the_map():
     call("POST", "/places", place, 201)
     assert call("POST", "/places", {**place, "name": "More"}, 409)["code"] == "too_many_places"
     trail = {"name": "Last", "from_id": 4999, "to_id": 5000, "minutes": 1}
-    call("POST", "/trails", trail, 201)
+    added = call("POST", "/trails", trail, 201)
+    call("PUT", f"/trails/{added['id']}/condition", {"is_open": True}, 204)
     assert call("POST", "/trails", trail, 409)["code"] == "too_many_trails"
 
     gaps = call("GET", f"/places/{FAR_SPOT}/sky")["gaps"]
@@ -89,11 +90,18 @@ def correct(outing, celsius, guide):
     return call("PUT", f"/outings/{outing['id']}/temperature", {"celsius": celsius}, token=guide)
 
 
+def turn_back(outing, guide, goal="home"):
+    body = {"from_id": 5000, "leaves_at": DEPARTURE, "goal": goal}
+    return call("PUT", f"/outings/{outing['id']}/turn-back", body, token=guide)
+
+
 def plan_in_a_rush():
     guides = [add_guide() for _ in range(100)]
     with ThreadPoolExecutor(len(guides)) as pool:
         offers = list(pool.map(lambda guide: call("POST", "/outings", WISH, 201, guide), guides))
         corrected = list(pool.map(lambda guide, offer: correct(offer, -100, guide), guides, offers))
+        ways = [outing["turn_back"] for outing in pool.map(turn_back, offers, guides)]
+    assert ways[0]["goal"] == "home" and ways == [ways[0]] * 100
     for guide, offer, colder in zip(guides, offers, corrected):
         assert offer["spot_id"] == FAR_SPOT and colder == {**offer, "celsius": -100}
         call("DELETE", f"/outings/{offer['id']}", status=204, token=guide)
@@ -119,6 +127,24 @@ def plan_and_spoil():
     sql("update place set is_hut_open = false")
     for outings in call("GET", "/warnings")["outings"], call("GET", "/outings")["items"]:
         assert [len(outing["warnings"]) for outing in outings] == [FAR_SPOT] * 100
+
+
+def turn_every_group_back():
+    """Each of a full list takes the longest way that there is, which passes every place."""
+    sql("update place set is_hut_open = has_hut; update trail set is_open = minutes = 1")
+    outings = call("GET", "/outings")["items"]
+    assert turn_back(outings[0], TOKEN, "shelter")["turn_back"]["to_id"] == 4991
+    late = [{"type": "over_time", "minutes": 4999 - 1440}]
+    assert turn_back(outings[0], TOKEN)["warnings"] == late
+    sql("""insert into turn_back select id, goal, from_id, to_id, leaves_at, trail_ids
+           from outing, turn_back where id <> outing_id""")
+    assert [outing["warnings"] for outing in call("GET", "/warnings")["outings"]] == [late] * 100
+
+    # With no huts, every leg has a warning too, and so does the start.
+    sql("update place set is_hut_open = false")
+    for listed in call("GET", "/warnings")["outings"], call("GET", "/outings")["items"]:
+        assert [len(outing["warnings"]) for outing in listed] == [5001] * 100
+    call("DELETE", f"/outings/{outings[0]['id']}/turn-back", status=204)
 
 
 def lose_every_view():
@@ -148,6 +174,7 @@ try:
     fill_the_map()
     plan_in_a_rush()
     plan_and_spoil()
+    turn_every_group_back()
     lose_every_view()
 finally:
     server.terminate()
