@@ -17,7 +17,7 @@ pub spec fn Trip.is_safe(self, map: Terrain, limit: Int, spots: [Spot], start: I
     and is_safe_way(map, limit, @way_home, spot.place, start)
 }
 
-spec fn is_safe_way(map: Terrain, limit: Int, legs: [Leg], from: Int, to: Int) -> Bool {
+pub spec fn is_safe_way(map: Terrain, limit: Int, legs: [Leg], from: Int, to: Int) -> Bool {
   is_route(map, legs, from, to) and every leg in legs {
     leg.trail < map.trails.size and is_acceptable(map, map.trails[leg.trail], limit)
   }
@@ -79,8 +79,8 @@ pub proof fn quickest_ride_is_best(
       .beats(merit_of(spots, trip.spot, tour, ride.minutes, ride.minutes))
 
   spec spot = spots[trip.spot]
-  no_way_is_a_shortcut(map, limit, rides, tour.start, trip.way_out, tour.start, spot.place)
-  no_way_is_a_shortcut(map, limit, rides, tour.start, trip.way_home, spot.place, tour.start)
+  no_way_is_a_shortcut(map, rides, trip.way_out, tour.start, spot.place)
+  no_way_is_a_shortcut(map, rides, trip.way_home, spot.place, tour.start)
 
   // So the trip's stay lies within the one that the quickest ride allows.
   if rides[spot.place] is some(ride) {
@@ -95,16 +95,9 @@ pub proof fn quickest_ride_is_best(
   }
 }
 
-proof fn no_way_is_a_shortcut(
-  map: Terrain,
-  limit: Int,
-  rides: [Ride?],
-  start: Int,
-  legs: [Leg],
-  from: Int,
-  to: Int,
-) {
-  require are_quickest(map, limit, rides, start), is_safe_way(map, limit, legs, from, to)
+pub proof fn no_way_is_a_shortcut(map: Terrain, rides: [Ride?], legs: [Leg], from: Int, to: Int) {
+  require rides.size == map.places.size, is_route(map, legs, from, to)
+  require every leg in legs { is_no_shortcut(map.trails[leg.trail], rides) }
   require 0 <= from < rides.size, 0 <= to < rides.size
   decreases legs.size
   claim match (rides[from], rides[to]) {
@@ -114,6 +107,6 @@ proof fn no_way_is_a_shortcut(
   }
 
   if legs.last() is some(leg) {
-    no_way_is_a_shortcut(map, limit, rides, start, legs[..legs.size - 1], from, leg.from)
+    no_way_is_a_shortcut(map, rides, legs[..legs.size - 1], from, leg.from)
   }
 }

@@ -2,10 +2,11 @@
 import json { Json }
 import sql { Row }
 import ./cold { Limits }
-import ./outing { Leg, Tour, turned_around }
+import ./outing { Leg, Tour, is_route, minutes_along, turned_around }
 import ./planner { trace_home }
-import ./shelter { Shelter }
+import ./shelter { Shelter, reaches_hut }
 import ./terrain { Minutes, Ride, Terrain }
+import ./trips { is_safe_way, no_way_is_a_shortcut }
 
 pub type Goal = home | shelter
 pub Goal is Json
@@ -16,6 +17,32 @@ pub data WayBack { goal: Goal, from: Size, to: Size, legs: List<Leg> }
 // A group that can't get home safely is sent to shelter. It's none if they're cut off.
 pub fn find(shelter: Shelter, limits: Limits, tour: Tour, from: Size, wanted: Goal) -> WayBack? {
   require tour.start < shelter.map.places.size, from < shelter.map.places.size
+  spec map = shelter.map
+  spec cold_limit = limits.at(tour.celsius)
+
+  // It starts where the group is, and never takes a closed trail.
+  claim if result is some(way) { way.is_open_from(map, from) }
+
+  // A group that wants to go home is given the quickest safe way, whenever there is one.
+  claim if wanted is :home and cold_limit is some(limit) {
+    every other: WayBack {
+      if other.is_safe_home(map, limit, from, tour.start) {
+        result is some(way) and way.goal is :home and way.minutes(map) <= other.minutes(map)
+      }
+    }
+  }
+
+  claim if result is some(way) and way.goal is :home {
+    wanted is :home and cold_limit is some(limit) and way.is_safe_home(map, limit, from, tour.start)
+  }
+
+  // Otherwise it's given the nearest open hut, and it's only cut off if there's no way to any.
+  claim if result is some(way) and way.goal is :shelter { way.is_to_hut(map, from) }
+  claim every other: WayBack {
+    if other.is_to_hut(map, from) {
+      result is some(way) and (way.goal is :home or not other.is_nearer(way, map, tour.start))
+    }
+  }
 
   if wanted is :home
       and limits.at(tour.celsius) is some(limit)
@@ -27,20 +54,53 @@ pub fn find(shelter: Shelter, limits: Limits, tour: Tour, from: Size, wanted: Go
 }
 
 fn safe_way_home(shelter: Shelter, limit: Minutes, from: Size, start: Size) -> WayBack? {
+  require start < shelter.map.places.size, from < shelter.map.places.size
+  claim if result is some(way) {
+    way.goal is :home and way.is_safe_home(shelter.map, limit, from, start)
+  }
+
+  claim every other: WayBack {
+    if other.is_safe_home(shelter.map, limit, from, start) {
+      result is some(way) and way.minutes(shelter.map) <= other.minutes(shelter.map)
+    }
+  }
+
   // A way with no legs has no trail to vouch for its end.
   if not shelter.covers_place(start, limit) { return none }
 
   map = shelter.map
   is_acceptable = List.filled_by(map.trails.size, at => shelter.covers_trail(at, limit))
   rides = map.quickest_rides([Int(start)], is_acceptable)
+  prove every other: WayBack {
+    if other.is_safe_home(map, limit, from, start) {
+      rides[from] is some(ride) and ride.minutes <= other.minutes(map)
+    }
+  } by {
+    no_way_is_a_shortcut(map, rides, other.legs, from, start)
+  }
+
   if rides[from] is none { return none }
   WayBack { goal: :home, from, to: start, legs: trace_home(map, rides, from, start, is_acceptable) }
 }
 
 // This searches from the group, since Shelter's search from the huts breaks ties in any way.
 fn way_to_nearest_hut(map: Terrain, from: Size, start: Size) -> WayBack? {
+  require from < map.places.size
+  claim if result is some(way) { way.goal is :shelter and way.is_to_hut(map, from) }
+  claim every other: WayBack {
+    if other.is_to_hut(map, from) { result is some(way) and not other.is_nearer(way, map, start) }
+  }
+
   is_open = map.trails.map(trail => trail.is_open)
   rides = map.quickest_rides([Int(from)], is_open)
+  prove every other: WayBack {
+    if other.is_to_hut(map, from) {
+      rides[other.to] is some(ride) and ride.minutes <= other.minutes(map)
+    }
+  } by {
+    no_way_is_a_shortcut(map, rides, other.legs, from, other.to)
+  }
+
   hut = try nearest_hut(map, rides, start)
   legs = turned_around(trace_home(map, rides, hut, from, is_open))
   WayBack { goal: :shelter, from, to: hut, legs }
@@ -48,8 +108,31 @@ fn way_to_nearest_hut(map: Terrain, from: Size, start: Size) -> WayBack? {
 
 // A tie goes to the start, and then to the hut that's listed first.
 fn nearest_hut(map: Terrain, rides: [Ride?], start: Size) -> Size? {
+  require rides.size == map.places.size
+  claim if result is some(hut) {
+    hut < rides.size and map.places[hut].has_open_hut and rides[hut] is not none
+  }
+
+  claim every at, place in map.places {
+    if place.has_open_hut and rides[at] is some(ride) {
+      result is some(hut)
+        and rides[hut] is some(best)
+        and not comes_first(ride.minutes, at, best.minutes, hut, start)
+    }
+  }
+
   var nearest: Size? = none, least = 0
   for at, place in map.places {
+    invariant if nearest is some(hut) {
+      hut < at and map.places[hut].has_open_hut and rides[hut]?.minutes == least
+    }
+
+    invariant every done in 0..at {
+      if map.places[done].has_open_hut and rides[done] is some(ride) {
+        nearest is some(hut) and not comes_first(ride.minutes, done, least, hut, start)
+      }
+    }
+
     if not place.has_open_hut { continue }
     minutes = rides[at]?.minutes else continue
     if nearest is none or minutes < least or (minutes == least and at == start) {
@@ -59,4 +142,47 @@ fn nearest_hut(map: Terrain, rides: [Ride?], start: Size) -> Size? {
   }
 
   nearest
+}
+
+// ## The rules
+// Only claims use these. They set the way that's found against every other, with no search.
+
+spec fn WayBack.minutes(self, map: Terrain) -> Int { minutes_along(map, @legs) }
+
+// Whether it leads from `from` to its end along open trails, with no jumps.
+pub spec fn WayBack.is_open_from(self, map: Terrain, from: Int) -> Bool {
+  @from == from
+    and @to < map.places.size
+    and is_route(map, @legs, from, @to)
+    and every leg in @legs {
+      leg.trail < map.trails.size and map.trails[leg.trail].is_open
+    }
+}
+
+// Whether it leads to `start`, and every point, both ends included, is within the limit.
+spec fn WayBack.is_safe_home(self, map: Terrain, limit: Int, from: Int, start: Int) -> Bool {
+  @from == from
+    and @to == start
+    and reaches_hut(map, start, 60 * limit)
+    and is_safe_way(map, limit, @legs, from, start)
+}
+
+spec fn WayBack.is_to_hut(self, map: Terrain, from: Int) -> Bool {
+  @is_open_from(map, from) and map.places[@to].has_open_hut
+}
+
+spec fn WayBack.is_nearer(self, other: WayBack, map: Terrain, start: Int) -> Bool {
+  comes_first(@minutes(map), @to, other.minutes(map), other.to, start)
+}
+
+// The quicker ride wins. A tie goes to the start, and then to the hut that's listed first.
+spec fn comes_first(
+  minutes: Int,
+  hut: Int,
+  other_minutes: Int,
+  other_hut: Int,
+  start: Int,
+) -> Bool {
+  if minutes != other_minutes { return minutes < other_minutes }
+  other_hut != start and (hut == start or hut < other_hut)
 }
