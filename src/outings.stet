@@ -260,9 +260,7 @@ fn list_spoiled(guide: User, edit tx: Tx) -> Spoiled {
 
 fn spoiled_among(outings: [SavedOuting], now: Conditions, skies: Skies) -> List<OutingView> {
   claim every saved in outings {
-    if saved.view(now, skies) returns view {
-      result.has(view) == (not view.keeps_rules(now) or view.has_lost_view(saved.plan))
-    }
+    if saved.view(now, skies) returns view { result.has(view) == view.is_spoiled(saved.plan, now) }
   }
 
   claim every view in result {

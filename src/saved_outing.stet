@@ -55,15 +55,10 @@ pub fn Plan.tour(self, now: Conditions) -> Tour {
 }
 
 fn Plan.outing(self, now: Conditions) -> Outing {
-  claim result.way_home.size == @trails_home.size
+  claim legs_along(now, result.spot, @trails_home) == result.way_home
   claim now.place_at.get(@spot_id) == result.spot, now.place_at.get(@start_id) == result.tour.start
   claim result.tour.departs_at == @departs_at, result.tour.minutes == @tour_minutes
   claim result.tour.celsius == @celsius, result.viewing_minutes == @viewing_minutes
-  claim every at, leg in result.way_home {
-    now.trail_at.get(@trails_home[at]) == leg.trail
-      and leg.from == (if at == 0 { result.spot } else { result.way_home[at - 1].to })
-      and leg.to == now.shelter.map.trails[leg.trail].other_end(leg.from)
-  }
 
   spot = now.place_at[@spot_id]
   way_home = legs_along(now, spot, @trails_home)
@@ -71,6 +66,13 @@ fn Plan.outing(self, now: Conditions) -> Outing {
 }
 
 pub fn legs_along(now: Conditions, first: Size, trail_ids: [Int]) -> List<Leg> {
+  claim result.size == trail_ids.size
+  claim every at, leg in result {
+    now.trail_at.get(trail_ids[at]) == leg.trail
+      and leg.from == (if at == 0 { first } else { result[at - 1].to })
+      and leg.to == now.shelter.map.trails[leg.trail].other_end(leg.from)
+  }
+
   var legs = List<Leg>(), from = first
   for id in trail_ids {
     trail = now.trail_at[id]
@@ -120,24 +122,38 @@ pub fn SavedOuting.view(self, now: Conditions, skies: Skies) -> OutingView {
 
   claim result.clear_minutes_now == result.clear_micros_of_stay(skies) / 1m.micros()
   claim result.limit_minutes == now.limits.at(@plan.celsius)
-  claim result.warnings.is_empty() == (result.keeps_rules(now) and not result.has_lost_view(@plan))
-  claim result.warnings.any(warning => warning.is_about_safety()) == not result.keeps_rules(now)
+  claim result.warnings.is_empty() == not result.is_spoiled(@plan, now)
+
+  // Once the group has turned back, the warnings are about that way alone.
+  claim (result.turn_back is none) == (@turn_back is none)
+  claim if @turn_back is some(saved) and result.turn_back is some(way) {
+    saved.view(now, @plan.tour(now)) == (way, result.warnings)
+      and way.keeps_time(now, result.ends_at)
+  }
+
+  spec follows_offer = @turn_back is none
+  claim if follows_offer {
+    result.warnings.any(warning => warning.is_about_safety()) == not result.keeps_rules(now)
+  }
 
   // A guide is never left to find out that they'd have to turn around before they arrive.
   claim if result.turnaround_at <= result.arrives_at {
-    result.clear_minutes_now == 0 and result.warnings.has(:no_time_at_spot)
+    result.clear_minutes_now == 0 and (result.warnings.has(:no_time_at_spot) or not follows_offer)
   }
 
-  claim result.warnings.has(:view_lost) == result.has_lost_view(@plan)
-  claim result.warnings.has(:no_time_at_spot) == (result.travel_minutes >= result.tour_minutes)
-  claim every warning: Warning {
-    outlook = Outlook {
-      clear_minutes: result.clear_minutes_now,
-      least_clear_minutes: @plan.needed_clear_minutes(),
-    }
+  claim result.warnings.has(:view_lost) == (follows_offer and result.has_lost_view(@plan))
+  claim result.warnings.has(:no_time_at_spot)
+    == (follows_offer and result.travel_minutes >= result.tour_minutes)
+  claim if follows_offer {
+    every warning: Warning {
+      outlook = Outlook {
+        clear_minutes: result.clear_minutes_now,
+        least_clear_minutes: @plan.needed_clear_minutes(),
+      }
 
-    result.warnings.has(warning)
-      == is_due(warning, now.shelter.map, now.limits, @plan.outing(now), outlook)
+      result.warnings.has(warning)
+        == is_due(warning, now.shelter.map, now.limits, @plan.outing(now), outlook)
+    }
   }
 
   (map, planned) = (now.shelter.map, @plan.outing(now))
@@ -220,7 +236,7 @@ spec fn OutingView.keeps_time(self, now: Conditions) -> Bool {
     and is_later_by(@departs_at, @ends_at, @tour_minutes)
 }
 
-spec fn is_later_by(from: Moment, until: Moment, minutes: Int) -> Bool {
+pub spec fn is_later_by(from: Moment, until: Moment, minutes: Int) -> Bool {
   until.micros() - from.micros() == minutes * 1m.micros()
 }
 
@@ -232,7 +248,7 @@ spec fn OutingView.clear_micros_of_stay(self, skies: Skies) -> Int {
 
 // Whether it has fewer clear minutes than the guide asked for. If that wasn't saved, it's whether
 // it has fewer than 15, and fewer than were offered.
-pub spec fn OutingView.has_lost_view(self, plan: Plan) -> Bool {
+spec fn OutingView.has_lost_view(self, plan: Plan) -> Bool {
   match plan.least_clear_minutes {
     some(least) => @clear_minutes_now < least
     none => @clear_minutes_now < 15 and @clear_minutes_now < @clear_minutes
@@ -241,7 +257,7 @@ pub spec fn OutingView.has_lost_view(self, plan: Plan) -> Bool {
 
 // Whether both ways are open, every point is within the limit of an open hut, and travel and
 // viewing fit the tour.
-pub spec fn OutingView.keeps_rules(self, now: Conditions) -> Bool {
+spec fn OutingView.keeps_rules(self, now: Conditions) -> Bool {
   limit = @limit_minutes else return false
   start = now.place_at.get(@start_id) else return false
   reaches_hut(now.shelter.map, start, 60 * limit)
@@ -249,6 +265,14 @@ pub spec fn OutingView.keeps_rules(self, now: Conditions) -> Bool {
     and every leg in @way_out + @way_home {
       now.trail(leg.trail_id) is some(trail) and is_acceptable(now.shelter.map, trail, limit)
     }
+}
+
+// Whether anything is wrong with the way back, or with the offer if there's none.
+pub spec fn OutingView.is_spoiled(self, plan: Plan, now: Conditions) -> Bool {
+  match @turn_back {
+    none => not @keeps_rules(now) or @has_lost_view(plan)
+    some(way) => not way.keeps_rules(now, @limit_minutes, @start_id, @ends_at)
+  }
 }
 
 // Whether the legs follow the map's trails from one place to the other, with no jumps.
@@ -334,7 +358,8 @@ pub proof fn sends_a_sound_offer(
     )
   }
 
-  require plan_of(offer, now.shelter.map, least_clear_minutes) == saved.plan
+  require plan_of(offer, now.shelter.map, least_clear_minutes) == saved.plan,
+    saved.turn_back is none
   require saved.view(now, skies) == sent
   claim sent.is_of(offer, now.shelter.map), sent.celsius == tour.celsius
   claim sent.clear_minutes_now == sent.clear_minutes

@@ -1,7 +1,7 @@
 // What has spoiled an outing since it was offered, or its way back once it has turned back.
 import json { Json }
 import ./cold { Limits }
-import ./outing { Outing, Tour, fits_tour, minutes_along, stays_near_shelter }
+import ./outing { Leg, Outing, Tour, fits_tour, minutes_along, stays_near_shelter }
 import ./shelter { Shelter, is_acceptable, reaches_hut }
 import ./terrain { Minutes, Terrain }
 import ./way_back { WayBack }
@@ -40,15 +40,9 @@ pub spec fn is_due(
 ) -> Bool {
   limit = limits.at(outing.tour.celsius)
   match warning {
-    :trail_closed(named) => any leg in outing.way_home {
-      map.trails.get(leg.trail) is some(trail) and trail.id == named.trail_id and not trail.is_open
-    }
-    :too_far_from_hut(named) => limit is some(minutes) and any leg in outing.way_home {
-      map.trails.get(leg.trail) is some(trail)
-        and trail.id == named.trail_id
-        and trail.is_open
-        and not is_acceptable(map, trail, minutes)
-    }
+    :trail_closed(named) => takes_closed_trail(map, outing.way_home, named)
+    :too_far_from_hut(named) =>
+      limit is some(minutes) and takes_exposed_trail(map, outing.way_home, named, minutes)
     :start_too_far_from_hut =>
       limit is some(minutes) and not reaches_hut(map, outing.tour.start, 60 * minutes)
     :too_cold => limit is none
@@ -58,6 +52,53 @@ pub spec fn is_due(
         == outing.tour.minutes + overrun.minutes
     :view_lost => outlook.clear_minutes < outlook.least_clear_minutes
     :no_time_at_spot => 2 * minutes_along(map, outing.way_home) >= outing.tour.minutes
+  }
+}
+
+// The same, once the group has turned back. Lateness is rounded up to a whole minute.
+pub spec fn is_due_on_way_back(
+  warning: Warning,
+  map: Terrain,
+  limits: Limits,
+  tour: Tour,
+  way: WayBack,
+  arrives_at: Moment,
+) -> Bool {
+  limit = limits.at(tour.celsius)
+  match warning {
+    :trail_closed(named) => takes_closed_trail(map, way.legs, named)
+    :too_far_from_hut(named) =>
+      limit is some(minutes) and takes_exposed_trail(map, way.legs, named, minutes)
+    :start_too_far_from_hut => way.goal is :home
+      and limit is some(minutes)
+      and not reaches_hut(map, tour.start, 60 * minutes)
+    :too_cold => limit is none
+    :hut_closed(named) => way.goal is :shelter
+      and map.places.get(way.to) is some(end)
+      and end.id == named.place_id
+      and not end.has_open_hut
+    :over_time(overrun) => {
+      late = arrives_at.micros() - tour.ends_at().micros()
+      way.goal is :home
+        and late > 0
+        and (overrun.minutes - 1) * 1m.micros() < late <= overrun.minutes * 1m.micros()
+    }
+    :view_lost | :no_time_at_spot => false
+  }
+}
+
+spec fn takes_closed_trail(map: Terrain, legs: [Leg], named: OnTrail) -> Bool {
+  any leg in legs {
+    map.trails.get(leg.trail) is some(trail) and trail.id == named.trail_id and not trail.is_open
+  }
+}
+
+spec fn takes_exposed_trail(map: Terrain, legs: [Leg], named: OnTrail, limit: Int) -> Bool {
+  any leg in legs {
+    map.trails.get(leg.trail) is some(trail)
+      and trail.id == named.trail_id
+      and trail.is_open
+      and not is_acceptable(map, trail, limit)
   }
 }
 
@@ -110,6 +151,20 @@ pub fn for_way_back(
 ) -> List<Warning> {
   require tour.start < shelter.map.places.size, way.to < shelter.map.places.size
   require every leg in way.legs { leg.trail < shelter.map.trails.size }
+  claim every warning: Warning {
+    result.has(warning) == is_due_on_way_back(warning, shelter.map, limits, tour, way, arrives_at)
+  }
+
+  // Silence means that the way is safe, and ends at home in time or at an open hut.
+  claim result.is_empty()
+    == (limits.at(tour.celsius) is some(minutes)
+      and (every leg in way.legs {
+        is_acceptable(shelter.map, shelter.map.trails[leg.trail], minutes)
+      })
+      and match way.goal {
+        :home => reaches_hut(shelter.map, tour.start, 60 * minutes) and arrives_at <= tour.ends_at()
+        :shelter => shelter.map.places[way.to].has_open_hut
+      })
 
   limit = limits.at(tour.celsius)
   var warnings = way.legs.filter_map(leg => for_trail(shelter, leg.trail, limit))
