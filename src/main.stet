@@ -20,6 +20,9 @@ import ./trails
 // The route that asks the planner is the only one that saves an outing.
 claim never uses outings.save except [outings.add_outing]
 
+// Likewise for a way back.
+claim never uses outings.save_turn_back except [outings.turn_around]
+
 fn add_routes(edit router: http.Router<Login>, opened: db.Database) {
   from opened
 

@@ -204,6 +204,29 @@ fn correct_temperature(
 data Retreat is Json { from_id: Int, leaves_at: Moment? = none, goal: Goal = :home }
 
 fn turn_around(guide: User, edit tx: Tx, id: Int, retreat: Retreat) -> http.Noted<db.NoNote, Int> {
+  // The search is given what the guide asked for, and what has just been read.
+  claim before way_back.find(shelter, limits, tour, from, wanted) {
+    wanted == retreat.goal and any conditions.load(_) returned now {
+      shelter == now.shelter
+        and limits == now.limits
+        and now.place_at.get(retreat.from_id) == from
+        and any own_plan(_, _, outing_id) returned plan {
+          outing_id == id and tour == plan.tour(now)
+        }
+    }
+  }
+
+  // Nothing but the way that it finds is saved, so nothing is if the group is cut off.
+  claim before save_turn_back(_, _, outing_id, new) {
+    outing_id == id
+      and (retreat.leaves_at is none or retreat.leaves_at == new.leaves_at)
+      and any way_back.find(shelter, _, _, _, _) returned some(way) {
+        new == turn_back_of(way, shelter.map, new.leaves_at)
+      }
+  }
+
+  claim if succeeds { save_turn_back returned _ and result.reply == id }
+
   plan = own_plan(guide, edit tx, id)
   now = conditions.load(edit tx)
   from = now.place_at.get(retreat.from_id)

@@ -10,8 +10,9 @@ import ./planner { Offer, Spot }
 import ./shelter { is_acceptable, reaches_hut }
 import ./sky { CalendarTime, Skies, clear_micros }
 import ./terrain { Minutes, Terrain }
-import ./turn_back { TurnBack, TurnBackView }
+import ./turn_back { TurnBack, TurnBackView, turn_back_of }
 import ./warnings { Outlook, Warning, is_due }
+import ./way_back { Goal, WayBack }
 
 // A trail takes at least a minute each way, so no tour has time for more.
 type TrailIds = List<Int> where it.size <= 720
@@ -50,15 +51,17 @@ fn Plan.needed_clear_minutes(self) -> Minutes { @least_clear_minutes else min(15
 
 // Places and trails are never deleted, so every id is still on the map.
 pub fn Plan.tour(self, now: Conditions) -> Tour {
+  claim now.place_at.get(@start_id) == result.start, result.departs_at == @departs_at
+  claim result.minutes == @tour_minutes, result.celsius == @celsius
+
   start = now.place_at[@start_id]
   Tour { start, departs_at: @departs_at, minutes: @tour_minutes, celsius: @celsius }
 }
 
 fn Plan.outing(self, now: Conditions) -> Outing {
   claim legs_along(now, result.spot, @trails_home) == result.way_home
-  claim now.place_at.get(@spot_id) == result.spot, now.place_at.get(@start_id) == result.tour.start
-  claim result.tour.departs_at == @departs_at, result.tour.minutes == @tour_minutes
-  claim result.tour.celsius == @celsius, result.viewing_minutes == @viewing_minutes
+  claim now.place_at.get(@spot_id) == result.spot
+  claim result.tour == @tour(now), result.viewing_minutes == @viewing_minutes
 
   spot = now.place_at[@spot_id]
   way_home = legs_along(now, spot, @trails_home)
@@ -66,12 +69,7 @@ fn Plan.outing(self, now: Conditions) -> Outing {
 }
 
 pub fn legs_along(now: Conditions, first: Size, trail_ids: [Int]) -> List<Leg> {
-  claim result.size == trail_ids.size
-  claim every at, leg in result {
-    now.trail_at.get(trail_ids[at]) == leg.trail
-      and leg.from == (if at == 0 { first } else { result[at - 1].to })
-      and leg.to == now.shelter.map.trails[leg.trail].other_end(leg.from)
-  }
+  claim is_read_back(result, now, first, trail_ids)
 
   var legs = List<Leg>(), from = first
   for id in trail_ids {
@@ -293,12 +291,16 @@ spec fn OutingView.is_of(self, offer: Offer, map: Terrain) -> Bool {
     and @tour_minutes == tour.minutes
     and @viewing_minutes == offered.viewing_minutes
     and @clear_minutes == offer.clear_minutes
-    and @way_home.size == offered.way_home.size
-    and every at, leg in offered.way_home {
-      @way_home[at].trail_id == map.trails[leg.trail].id
-        and @way_home[at].from_id == map.places[leg.from].id
-        and @way_home[at].to_id == map.places[leg.to].id
-    }
+    and show_route(@way_home, offered.way_home, map)
+}
+
+// Whether the legs have the trails and the places of a route on `map`.
+pub spec fn show_route(legs: [LegView], route: [Leg], map: Terrain) -> Bool {
+  legs.size == route.size and every at, leg in route {
+    legs[at].trail_id == map.trails[leg.trail].id
+      and legs[at].from_id == map.places[leg.from].id
+      and legs[at].to_id == map.places[leg.to].id
+  }
 }
 
 // ## From the offer to the reply
@@ -326,10 +328,15 @@ pub proof fn sends_the_offer(
   prove every at in 0..planned.way_home.size {
     is_same_leg(offer.outing.way_home[at], then, planned.way_home[at], now.shelter.map)
   } by {
-    leg_is_found_again(offer, then, saved.plan, now, planned, at)
+    leg_is_found_again(
+      offer.outing.way_home, then, offer.outing.spot, offer.outing.tour.start, planned.way_home,
+      now, at,
+    )
   }
 
-  offered_route_is_a_way(offer, then, now, sent)
+  shown_route_is_a_way(
+    offer.outing.way_home, then, offer.outing.spot, offer.outing.tour.start, sent.way_home, now,
+  )
 }
 
 // Until something is reported, what the planner offers is sent with no warning, and so keeps every
@@ -378,4 +385,73 @@ pub proof fn sends_a_sound_offer(
   } by {
     sky.only_the_stay_counts(spot.forecast.gaps, gaps, from, until)
   }
+}
+
+// ## From the way back to the reply
+
+// Turning back changes nothing that's sent but `turn_back` and the warnings.
+pub proof fn keeps_the_offer(saved: SavedOuting, now: Conditions, skies: Skies) {
+  claim if saved.view(now, skies) returns sent {
+    if SavedOuting { ..saved, turn_back: none }.view(now, skies) returns offered {
+      offered == OutingView { ..sent, turn_back: none, warnings: offered.warnings }
+    }
+  }
+}
+
+// Whatever has been reported or corrected since, a guide is sent the way back that was found.
+pub proof fn sends_the_way_back(
+  found: WayBack,
+  then: Terrain,
+  leaves_at: CalendarTime,
+  saved: SavedOuting,
+  now: Conditions,
+  skies: Skies,
+  sent: OutingView,
+) {
+  require found.from < then.places.size, found.is_open_from(then, found.from)
+  require saved.turn_back == turn_back_of(found, then, leaves_at)
+  require now.has_trails_of(then)
+  require saved.view(now, skies) == sent
+  claim sent.turn_back is some(way) and way.is_of(found, then) and way.leaves_at == leaves_at
+  claim sent.turn_back is some(way) and is_way(now, way.legs, way.from_id, way.to_id)
+
+  spec read = turn_back_of(found, then, leaves_at).way(now)
+  prove every at in 0..read.legs.size {
+    is_same_leg(found.legs[at], then, read.legs[at], now.shelter.map)
+  } by {
+    leg_is_found_again(found.legs, then, found.from, found.to, read.legs, now, at)
+  }
+
+  if sent.turn_back is some(way) {
+    shown_route_is_a_way(found.legs, then, found.from, found.to, way.legs, now)
+  }
+}
+
+// Until something is reported, a way home can only be late, and a way to shelter can only be too
+// far from a hut or too cold. So neither is closed, and nor is its hut.
+pub proof fn sends_a_sound_way_back(
+  now: Conditions,
+  skies: Skies,
+  from: Size,
+  wanted: Goal,
+  found: WayBack,
+  leaves_at: CalendarTime,
+  saved: SavedOuting,
+  sent: OutingView,
+) {
+  require from < now.shelter.map.places.size
+  require way_back.find(now.shelter, now.limits, saved.plan.tour(now), from, wanted) == found
+  require saved.turn_back == turn_back_of(found, now.shelter.map, leaves_at)
+  require saved.view(now, skies) == sent
+  claim every warning in sent.warnings {
+    match found.goal {
+      :home => warning is :over_time(_)
+      :shelter => warning is :too_far_from_hut(_) | :too_cold
+    }
+  }
+
+  claim if found.goal is :home { sent.turn_back?.to_id == sent.start_id }
+
+  sends_the_way_back(found, now.shelter.map, leaves_at, saved, now, skies, sent)
+  prove turn_back_of(found, now.shelter.map, leaves_at).way(now) == found
 }

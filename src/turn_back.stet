@@ -3,7 +3,7 @@ import json { Json }
 import sql { Row }
 import ./conditions { Conditions }
 import ./outing { Tour, minutes_to_ride }
-import ./saved_outing { LegView, is_later_by, legs_along, view_of }
+import ./saved_outing { LegView, is_later_by, legs_along, show_route, view_of }
 import ./shelter { is_acceptable, reaches_hut }
 import ./sky { CalendarTime }
 import ./terrain { Terrain }
@@ -28,7 +28,7 @@ pub fn turn_back_of(way: WayBack, map: Terrain, leaves_at: CalendarTime) -> Turn
   }
 }
 
-fn TurnBack.way(self, now: Conditions) -> WayBack {
+pub fn TurnBack.way(self, now: Conditions) -> WayBack {
   (from, to) = (now.place_at[@from_id], now.place_at[@to_id])
   WayBack { goal: @goal, from, to, legs: legs_along(now, from, @trail_ids) }
 }
@@ -92,6 +92,14 @@ spec fn TurnBackView.shows(self, saved: TurnBack) -> Bool {
     and @leaves_at == saved.leaves_at
     and @legs.size == saved.trail_ids.size
     and every at, leg in @legs { leg.trail_id == saved.trail_ids[at] }
+}
+
+// Whether it has the goal, the ends and the legs of a way that was found on `map`.
+pub spec fn TurnBackView.is_of(self, found: WayBack, map: Terrain) -> Bool {
+  @goal == found.goal
+    and @from_id == map.places[found.from].id
+    and @to_id == map.places[found.to].id
+    and show_route(@legs, found.legs, map)
 }
 
 // Whether a group that rides each trail in its current minutes arrives when it says, and is home as

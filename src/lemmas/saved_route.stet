@@ -1,6 +1,15 @@
 // Why a route that's saved as a list of ids is read back as the same route.
 part of saved_outing
 
+// Whether the legs take these trails in turn, beginning at `first`.
+spec fn is_read_back(legs: [Leg], now: Conditions, first: Int, trail_ids: [Int]) -> Bool {
+  legs.size == trail_ids.size and every at, leg in legs {
+    now.trail_at.get(trail_ids[at]) == leg.trail
+      and leg.from == (if at == 0 { first } else { legs[at - 1].to })
+      and leg.to == now.shelter.map.trails[leg.trail].other_end(leg.from)
+  }
+}
+
 spec fn is_same_leg(offered: Leg, then: Terrain, found: Leg, map: Terrain) -> Bool {
   offered.trail < then.trails.size
     and offered.from < then.places.size
@@ -13,29 +22,37 @@ spec fn is_same_leg(offered: Leg, then: Terrain, found: Leg, map: Terrain) -> Bo
 // Only the trails' ids are saved, so each leg's direction follows from where the one before it
 // ends.
 proof fn leg_is_found_again(
-  offer: Offer,
+  route: [Leg],
   then: Terrain,
-  plan: Plan,
+  from: Int,
+  to: Int,
+  found: [Leg],
   now: Conditions,
-  planned: Outing,
   at: Int,
 ) {
-  require offer.outing.spot < then.places.size, offer.outing.tour.start < then.places.size
-  require is_route(then, offer.outing.way_home, offer.outing.spot, offer.outing.tour.start)
-  require plan == Plan { ..plan_of(offer, then, plan.least_clear_minutes), celsius: plan.celsius }
-  require now.has_trails_of(then), plan.outing(now) == planned
-  require 0 <= at < planned.way_home.size
+  require 0 <= from < then.places.size, is_route(then, route, from, to), now.has_trails_of(then)
+  require now.place_at.get(then.places[from].id) is some(first)
+    and is_read_back(found, now, first, route.map(leg => then.trails[leg.trail].id))
+  require 0 <= at < found.size
   decreases at
-  claim is_same_leg(offer.outing.way_home[at], then, planned.way_home[at], now.shelter.map)
+  claim is_same_leg(route[at], then, found[at], now.shelter.map)
 
-  if at > 0 { leg_is_found_again(offer, then, plan, now, planned, at - 1) }
+  if at > 0 {
+    leg_is_found_again(route, then, from, to, found, now, at - 1)
+  }
 }
 
-proof fn offered_route_is_a_way(offer: Offer, then: Terrain, now: Conditions, sent: OutingView) {
-  require offer.outing.spot < then.places.size, offer.outing.tour.start < then.places.size
-  require is_route(then, offer.outing.way_home, offer.outing.spot, offer.outing.tour.start)
-  require now.has_trails_of(then), sent.is_of(offer, then)
-  claim is_way(now, sent.way_home, sent.spot_id, sent.start_id)
+proof fn shown_route_is_a_way(
+  route: [Leg],
+  then: Terrain,
+  from: Int,
+  to: Int,
+  legs: [LegView],
+  now: Conditions,
+) {
+  require 0 <= from < then.places.size, 0 <= to < then.places.size
+  require is_route(then, route, from, to), now.has_trails_of(then), show_route(legs, route, then)
+  claim is_way(now, legs, then.places[from].id, then.places[to].id)
 }
 
 // The rules say the same of the legs that are sent, both ways, as of the planned way home.
