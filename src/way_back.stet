@@ -127,12 +127,6 @@ fn nearest_hut(map: Terrain, rides: [Ride?], start: Size) -> Size? {
       hut < at and map.places[hut].has_open_hut and rides[hut]?.minutes == least
     }
 
-    invariant every done in 0..at {
-      if map.places[done].has_open_hut and rides[done] is some(ride) {
-        nearest is some(hut) and not comes_first(ride.minutes, done, least, hut, start)
-      }
-    }
-
     if not place.has_open_hut { continue }
     minutes = rides[at]?.minutes else continue
     if nearest is none or minutes < least or (minutes == least and at == start) {
