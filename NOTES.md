@@ -8,8 +8,8 @@ None.
    of a trail, is within the limit of an open hut. A way to shelter isn't an offer.
 2. We're home on time. Travel and viewing minutes add up to no more than the tour's length.
 3. A closed trail never counts as a way to shelter, and I'm never sent along one.
-4. If a closure spoils my outing, or my way back once I've turned back, I'm warned the next time
-   that I ask.
+4. If a closure spoils my outing, I'm warned the next time that I ask. Once I've turned back, that's
+   if it spoils my way back.
 5. Colder weather never lets us go farther from a hut.
 6. Only wardens and managers report conditions, only managers set the limits, and no other guide
    sees or ends my outing.

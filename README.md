@@ -3,7 +3,8 @@
 An HTTP service on Postgres that finds snowmobile outings to clear skies, on which guests are never
 too far along the trails from a warm hut. Managers map the trails and set a limit for each
 temperature. Wardens report huts, trail conditions and gaps in the clouds. Guides get a route, a
-turnaround time, and a warning if a closure, a delay, the cold or the clouds spoil the outing.
+turnaround time, and a warning if a closure, a delay, the cold or the clouds spoil the outing. A
+group that's already out can turn back, and is given a new way home or to the nearest hut.
 
 ## Running it
 Postgres 14 or later has to be installed. This starts a development database, unless DATABASE_URL
@@ -54,6 +55,8 @@ otherwise 200. Each check briefly opens a connection of its own, so leave Postgr
 | `POST /outings` | anyone | `start_id`, `tour_minutes`, `celsius`, `departs_at` (now), `least_clear_minutes` (15) |
 | `GET /outings`, `/outings/:id` | its guide, or a manager | |
 | `PUT /outings/:id/temperature` | its guide | `celsius`. The reply is the outing, judged at that temperature. |
+| `PUT /outings/:id/turn-back` | its guide | `from_id`, `leaves_at` (now), `goal`: `home` (the default) or `shelter`. The reply is the outing. |
+| `DELETE /outings/:id/turn-back` | its guide | None. It takes the turn-back back, if there is one. |
 | `GET /warnings` | anyone | None. It lists the caller's own spoiled outings. |
 | `DELETE /outings/:id` | its guide | None. It ends the outing, once the group is home. |
 
@@ -77,6 +80,25 @@ spot. Its `warnings` each have a `type`:
 | `over_time` | The planned viewing would now overrun the tour by `minutes`. Keep to the new `turnaround_at`. |
 | `view_lost` | `clear_minutes_now` is below the `least_clear_minutes` that the guide planned with. |
 | `no_time_at_spot` | The ride there and back now takes the whole tour or more, so don't set out. |
+| `hut_closed` | The way to shelter ends at `place_id`, which no longer has an open hut. |
+
+### Turning back
+The group is given the quickest way to the outing's start that stays within the limit, however long
+that is. If there's none, or the guide asks for `shelter`, it's given the quickest way to the nearest
+open hut, which may be beyond the limit. If no open hut can be reached, the reply is a 409 for
+`cut_off`, and nothing changes. Before any search, a request can be refused with a 400 for
+`unknown_place` or `bad_time`.
+
+The outing then has a `turn_back`, with the `goal` that was given, `from_id`, `to_id`, `legs`,
+`minutes`, `leaves_at` and `arrives_at`. A way home also has `leave_by`, the latest time to leave and
+be home as the tour ends. The outing's warnings are now about that way alone, and its other fields
+are the record of the offer.
+
+| Goal | Its warnings |
+|-|-|
+| Either | `trail_closed`, `too_far_from_hut` and `too_cold` |
+| `home` | `start_too_far_from_hut`, and `over_time` with the `minutes` by which it arrives after the tour ends, rounded up |
+| `shelter` | `hut_closed` |
 
 ## What's proved, and what's tested
 These are proved for every map, forecast and table of limits.
@@ -93,6 +115,8 @@ These are proved for every map, forecast and table of limits.
 - The limit is that of the temperature's band, and colder weather never allows more.
 
 **What a guide is sent**
+
+What this says of an outing's warnings is for one that hasn't turned back.
 - The planner is given the guide's request, and a map that says just what its rows do. The route
   that plans passes nothing but the planner's offer to be saved.
 - The outing that's rebuilt from that row has the offer's start, spot, tour, route, viewing minutes
@@ -118,40 +142,65 @@ These are proved for every map, forecast and table of limits.
 - Of the outings that `GET /warnings` reads, it lists just those that break a rule of safety or have
   lost the view. That takes in every one that has no time at the spot.
 
+**Turning back**
+- The way starts where the guide said, and follows open trails with no jumps.
+- If the guide asks for home, and any way to the start is within the limit at every second and at
+  both ends, they're given such a way, and none is quicker.
+- Otherwise the way ends at an open hut, and no open way to any open hut is quicker. A tie goes to
+  the start, and then to the hut that the search was given first. There's no way to give only if no
+  open trails lead to an open hut.
+- The search is given the guide's request, the outing that was read and the map. The route that
+  turns back passes nothing but the way that was found to be saved.
+- The way that's rebuilt from that row has the same goal, ends, legs and time of leaving, whatever
+  has been reported or corrected since. The outing's other fields, apart from its warnings, are
+  just what they'd be without it.
+- Its legs have their trails' current minutes, and its `minutes` and `arrives_at` follow from them.
+  Only a way home has a `leave_by`, and a group that leaves then is home as the tour ends. The times
+  are proved for rides of up to 2,000 years.
+- The outing has a warning exactly when that's true of the way, with its type, its trail or place
+  and its minutes. It has none exactly when the way is open, every point is within the limit, and it
+  ends at home in time or at an open hut. `GET /warnings` lists it unless that's so.
+- If nothing has changed since a way home was found, it can only be late. A way to shelter can only
+  be too far from a hut, or too cold.
+
 The proofs stop at the SQL statements, and at the record that's written as JSON. They cover calls
 that return, so they don't rule out a 500. They rely on the claims of Stet's libraries, such as its
 search for shortest paths.
 
 These are checked as the service runs:
 - The database refuses a commit that deletes a trail, moves its ends or changes anything of a saved
-  outing but its temperature. The proof that a guide is sent the offer relies on that.
+  outing but its temperature. The proofs that a guide is sent the offer and the way back rely on
+  that.
 - The database refuses to store a token for the admin.
 - That the manager's table is in order, and that a spot's gaps don't overlap, is checked each time
   that they're saved, or read to plan or send an outing.
 
 These are only tested:
-- The statements that save reports and outings and read them back, and the lines that hand their
-  rows to the proved functions. That includes adding a delay to a trail's minutes, finding the spots
-  and their gaps in the order that they were mapped, reading no gaps for a place that's no longer a
-  viewing spot, and saving a corrected temperature.
+- The statements that save reports, outings and ways back and read them again, and the lines that
+  hand their rows to the proved functions. That includes adding a delay to a trail's minutes, finding
+  the huts, the spots and their gaps in the order that they were mapped, reading no gaps for a place
+  that's no longer a viewing spot, saving a corrected temperature, matching each outing with its way
+  back, and taking that back.
 - The JSON, the `code` of each refusal, a request's defaults, and the refusals before the search.
-- For both, every field of the server's offers and warnings is compared with a plain model that
-  tries every route, while delays, trails' minutes, limits, huts, spots, temperatures and the sky
-  change, and the map grows. The planner alone is compared with it on 20,000 maps.
+- For both, every field of the server's offers, ways back and warnings is compared with a plain model
+  that tries every route, while delays, trails' minutes, limits, huts, spots, temperatures and the
+  sky change, and the map grows. Each of the two searches alone is compared with it on 20,000 maps.
 - Who may do what. Each role tries each change to the map, the reports, the limits and the accounts.
   Another guide or a warden gets the same replies whether or not an outing is kept, except that ids
-  count the outings that have been planned. Only its guide can correct an outing's temperature.
+  count the outings that have been planned. Only its guide can correct an outing's temperature, turn
+  it back or take that back.
 - That each account has one working token, and that every route refuses one that's been ended, even
   while the request is on its way.
 - Calls that race, retries and crashes, and outings that an older build saved.
 - That `/healthz` fails and recovers with the database.
 - The largest map that the quotas allow. On four cores a plan takes about 0.1 s there, and 100
   guides who ask at once all have theirs in about 4 s. By hand, that took up to 18 s if they sent
-  idempotency keys and few others had that day.
+  idempotency keys and few others had that day. Turning back is quicker than a plan. A guide's 100
+  outings, each with a way back past all 5,000 places, are listed in about half a second.
 
 ## The code
 In src/, the rules use no database: terrain (quickest rides), shelter (acceptable trails), cold,
-sky, outing, planner and warnings. trips and lemmas/ are only for proofs. conditions and
-saved_outing carry rows to the rules and back. accounts, places, trails, limits, forecasts and
-outings have the routes, access says who may reach which rows, and database has the tables. NOTES.md
-has the open questions and the smaller rules.
+sky, outing, planner, way_back and warnings. trips and lemmas/ are only for proofs. conditions,
+saved_outing and turn_back carry rows to the rules and back. accounts, places, trails, limits,
+forecasts and outings have the routes, access says who may reach which rows, and database has the
+tables. NOTES.md has the open questions and the smaller rules.
