@@ -1,7 +1,11 @@
 # Notes
 
 ## Open questions
-None.
+- May a group's own limit ever allow more than the manager's table? The ticket that added it says
+  that it's used "in place of the table's". But then a guide could give 1,440 and take guests
+  anywhere in any cold, and a corrected temperature would warn of nothing, against rules 1, 6 and
+  11. So those rules win: an outing goes by the smaller of the two limits, and it's still too cold
+  below the coldest band. `Tour.limit` in src/outing.stet decides this.
 
 ## What must always hold
 1. My guests are never too far from warmth. Every point on an offered route, including the middle
@@ -31,6 +35,9 @@ None.
 15. Once I've turned back, I'm warned of exactly what's wrong with that way. If I leave at
     `leave_by`, I'm home as the tour ends.
 16. Nobody else can turn my group back, and turning back never changes what was offered.
+17. If I give my group a limit, I'm never offered a route, or a way home, that goes beyond it.
+18. If a later report puts part of our route beyond my group's limit, I'm warned the next time that
+    I ask.
 
 ## Other rules
 - No weather service is called. Wardens enter the sky, and guides the temperature.
@@ -46,6 +53,9 @@ None.
   Celsius, so round down. Below the coldest band, or with no bands, nothing is offered.
 - A table of limits that allows more minutes in colder weather is refused.
 - A point that's exactly at the limit is within it.
+- A group's own limit stays with its outing, can't be edited, and affects no other outing. One
+  that's above the table's is taken and sent back as given, and applies whenever the table allows
+  that much. A null is the same as giving none.
 - An offer returns to its start, by the trails that it took out. The start has to be within the
   limit too. If it's a viewing spot, the offer may have no ride at all.
 - The offer is the spot with the most clear minutes during the stay. A tie goes to the nearer spot,
@@ -66,7 +76,7 @@ None.
 - A warning covers the whole route, or the whole way back once there is one, even a part that the
   group has passed. It goes away when its cause does.
 - A closed trail is only reported as closed, even if it's also too far from a hut. While it's too
-  cold there's no limit, so nothing is reported as too far.
+  cold there's no limit, even for a group with its own, so nothing is reported as too far.
 - A group may turn back from any mapped place, even before the outing departs. It may leave at any
   time from the departure until 366 days from now, even one that's past.
 - A way home is given however long it is, so `leave_by` may be past, or even before the departure.
