@@ -5,9 +5,23 @@ import ./sky { CalendarTime }
 import ./terrain { Minutes, Terrain }
 
 // What a guide asks for.
-pub data Tour { start: Size, departs_at: CalendarTime, minutes: Minutes, celsius: Celsius }
+pub data Tour {
+  start: Size,
+  departs_at: CalendarTime,
+  minutes: Minutes,
+  celsius: Celsius,
+  group_limit_minutes: Minutes? = none,
+}
 
 pub fn Tour.ends_at(self) -> Moment { @departs_at + @minutes * 1m }
+
+// How far this group may be from an open hut. It's none if it's too cold for anyone to go out. The
+// group's own limit can only tighten the table's, since only a manager may say what the cold
+// allows.
+pub fn Tour.limit(self, limits: Limits) -> Minutes? {
+  for_cold = try limits.at(@celsius)
+  min(for_cold, @group_limit_minutes else for_cold)
+}
 
 // One trail, ridden in one direction.
 pub data Leg { trail: Size, from: Size, to: Size }
@@ -74,7 +88,7 @@ spec fn follows_trail(map: Terrain, leg: Leg) -> Bool {
 // Whether every trail is open, and every point is within the limit of an open hut. The start is
 // named too, since an outing that views from there has no trails.
 pub spec fn stays_near_shelter(map: Terrain, limits: Limits, outing: Outing) -> Bool {
-  limit = limits.at(outing.tour.celsius) else return false
+  limit = outing.tour.limit(limits) else return false
   reaches_hut(map, outing.tour.start, 60 * limit) and every leg in outing.way_home {
     leg.trail < map.trails.size and is_acceptable(map, map.trails[leg.trail], limit)
   }

@@ -22,7 +22,7 @@ pub fn plan(
   require every spot in spots { spot.place < shelter.map.places.size }
 
   // A refusal gives the first reason that applies.
-  claim match limits.at(tour.celsius) {
+  claim match tour.limit(limits) {
     none => fails Refusal.too_cold
     some(limit) => if reaches_hut(shelter.map, tour.start, 60 * limit) {
       succeeds or fails Refusal.no_clear_sky_in_reach
@@ -43,7 +43,7 @@ pub fn plan(
   }
 
   // The clear minutes are those of the stay, and no safe trip is better.
-  claim if succeeds and limits.at(tour.celsius) is some(limit) {
+  claim if succeeds and tour.limit(limits) is some(limit) {
     any at, spot in spots {
       ride = minutes_along(shelter.map, result.outing.way_home)
       offered = merit_of(spots, at, tour, ride, ride)
@@ -58,7 +58,7 @@ pub fn plan(
   }
 
   // Nobody is kept home while a safe trip would see enough clear sky.
-  claim if fails Refusal.no_clear_sky_in_reach and limits.at(tour.celsius) is some(limit) {
+  claim if fails Refusal.no_clear_sky_in_reach and tour.limit(limits) is some(limit) {
     every trip: Trip {
       not trip.is_safe(shelter.map, limit, spots, tour.start)
         or trip.merit(shelter.map, spots, tour).clear_minutes < least_clear_minutes
@@ -66,7 +66,7 @@ pub fn plan(
   }
 
   map = shelter.map
-  limit = limits.at(tour.celsius) else fail Refusal.too_cold
+  limit = tour.limit(limits) else fail Refusal.too_cold
   if not shelter.covers_place(tour.start, limit) { fail Refusal.start_too_far_from_hut }
 
   is_acceptable = List.filled_by(map.trails.size, at => shelter.covers_trail(at, limit))

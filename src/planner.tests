@@ -85,6 +85,18 @@ test "nobody goes out below the coldest band" {
   expect offer(huts: [0], [], [clear(0)], Tour { ..two_hours, celsius: -31 }) fails :too_cold
 }
 
+test "a group's own limit tightens the table's, and never loosens it" {
+  (family, hardy) =
+    (Tour { ..two_hours, group_limit_minutes: 20 }, Tour { ..two_hours, group_limit_minutes: 1440 })
+  for (tour, limit) in [(family, 20), (hardy, 30), (Tour { ..family, celsius: -21 }, 15)] {
+    expect offer(huts: [0], [open(0, 1, limit)], [clear(1)], tour).outing.spot == 1
+    too_long = [open(0, 1, limit + 1)]
+    expect offer(huts: [0], too_long, [clear(1)], tour) fails :no_clear_sky_in_reach
+    expect offer(huts: [1], too_long, [clear(0)], tour) fails :start_too_far_from_hut
+    expect offer(huts: [0], [], [clear(0)], Tour { ..tour, celsius: -31 }) fails :too_cold
+  }
+}
+
 // ## Against the plain model
 
 fn planned_in(world: World, tour: Tour, least: Minutes) -> Choice? {

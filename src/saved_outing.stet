@@ -119,7 +119,7 @@ pub fn SavedOuting.view(self, now: Conditions, skies: Skies) -> OutingView {
   }
 
   claim result.clear_minutes_now == result.clear_micros_of_stay(skies) / 1m.micros()
-  claim result.limit_minutes == now.limits.at(@plan.celsius)
+  claim result.limit_minutes == @plan.tour(now).limit(now.limits)
   claim result.warnings.is_empty() == not result.is_spoiled(@plan, now)
 
   // Once the group has turned back, the warnings are about that way alone.
@@ -173,7 +173,7 @@ pub fn SavedOuting.view(self, now: Conditions, skies: Skies) -> OutingView {
     start_id: @plan.start_id,
     spot_id: @plan.spot_id,
     celsius: @plan.celsius,
-    limit_minutes: now.limits.at(@plan.celsius),
+    limit_minutes: planned.tour.limit(now.limits),
     tour_minutes: @plan.tour_minutes,
     travel_minutes: 2 * ride_minutes,
     viewing_minutes: @plan.viewing_minutes,

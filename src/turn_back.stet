@@ -64,7 +64,7 @@ pub fn TurnBack.view(self, now: Conditions, tour: Tour) -> (TurnBackView, List<W
 
   claim now.shelter.map.places.get(tour.start) is some(start)
     and result.1.is_empty()
-      == result.0.keeps_rules(now, now.limits.at(tour.celsius), start.id, tour.ends_at())
+      == result.0.keeps_rules(now, tour.limit(now.limits), start.id, tour.ends_at())
 
   (map, way) = (now.shelter.map, @way(now))
   minutes = minutes_to_ride(map, way.legs)

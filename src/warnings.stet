@@ -38,7 +38,7 @@ pub spec fn is_due(
   outing: Outing,
   outlook: Outlook,
 ) -> Bool {
-  limit = limits.at(outing.tour.celsius)
+  limit = outing.tour.limit(limits)
   match warning {
     :trail_closed(named) => takes_closed_trail(map, outing.way_home, named)
     :too_far_from_hut(named) =>
@@ -64,7 +64,7 @@ pub spec fn is_due_on_way_back(
   way: WayBack,
   arrives_at: Moment,
 ) -> Bool {
-  limit = limits.at(tour.celsius)
+  limit = tour.limit(limits)
   match warning {
     :trail_closed(named) => takes_closed_trail(map, way.legs, named)
     :too_far_from_hut(named) =>
@@ -125,7 +125,7 @@ pub fn for_outing(
     trail.is_open or result.has(:trail_closed(OnTrail { trail_id: trail.id }))
   }
 
-  limit = limits.at(outing.tour.celsius)
+  limit = outing.tour.limit(limits)
   var warnings = outing.way_home.filter_map(leg => for_trail(shelter, leg.trail, limit))
   match limit {
     none => warnings.push(:too_cold)
@@ -157,7 +157,7 @@ pub fn for_way_back(
 
   // Silence means that the way is safe, and ends at home in time or at an open hut.
   claim result.is_empty()
-    == (limits.at(tour.celsius) is some(minutes)
+    == (tour.limit(limits) is some(minutes)
       and (every leg in way.legs {
         is_acceptable(shelter.map, shelter.map.trails[leg.trail], minutes)
       })
@@ -166,7 +166,7 @@ pub fn for_way_back(
         :shelter => shelter.map.places[way.to].has_open_hut
       })
 
-  limit = limits.at(tour.celsius)
+  limit = tour.limit(limits)
   var warnings = way.legs.filter_map(leg => for_trail(shelter, leg.trail, limit))
   if limit is none { warnings.push(:too_cold) }
   match way.goal {

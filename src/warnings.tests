@@ -11,8 +11,9 @@ fn warnings_on(
   trails: [Trail],
   celsius: Celsius = -20,
   clear_minutes: Int = 30,
+  group_limit_minutes: Minutes? = none,
 ) -> List<Warning> {
-  tour = Tour { start: 0, departs_at: Moment.epoch(), minutes: 120, celsius }
+  tour = Tour { start: 0, departs_at: Moment.epoch(), minutes: 120, celsius, group_limit_minutes }
   way_home: List<Leg> = [Leg { trail: 0, from: 1, to: 0 }]
   planned = Outing { tour, spot: 1, way_home, viewing_minutes: 40 }
   for_outing(Shelter.new(map_of(huts, trails)), limits, planned, Outlook {
@@ -38,6 +39,14 @@ test "a closure off the route spoils it by cutting off a hut" {
 test "a closed hut can leave the start exposed too" {
   expect warnings_on(huts: [1], [open(0, 1, 40)])
     == [:too_far_from_hut(ridden), :start_too_far_from_hut]
+}
+
+test "a trail is too far if it's beyond the group's limit, or the table's" {
+  trails = [open(0, 1, 40)]
+  expect warnings_on(huts: [0, 1], trails, group_limit_minutes: 20).is_empty()
+  expect warnings_on(huts: [0, 1], trails, group_limit_minutes: 19) == [:too_far_from_hut(ridden)]
+  expect warnings_on(huts: [0], trails, group_limit_minutes: 40) == [:too_far_from_hut(ridden)]
+  expect warnings_on(huts: [0, 1], trails, -21, group_limit_minutes: 19) == [:too_cold]
 }
 
 test "a slower trail costs its delay in both directions" {

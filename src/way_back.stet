@@ -18,13 +18,13 @@ pub data WayBack { goal: Goal, from: Size, to: Size, legs: List<Leg> }
 pub fn find(shelter: Shelter, limits: Limits, tour: Tour, from: Size, wanted: Goal) -> WayBack? {
   require tour.start < shelter.map.places.size, from < shelter.map.places.size
   spec map = shelter.map
-  spec cold_limit = limits.at(tour.celsius)
+  spec tour_limit = tour.limit(limits)
 
   // It starts where the group is, and never takes a closed trail.
   claim if result is some(way) { way.is_open_from(map, from) }
 
   // A group that wants to go home is given the quickest safe way, whenever there is one.
-  claim if wanted is :home and cold_limit is some(limit) {
+  claim if wanted is :home and tour_limit is some(limit) {
     every other: WayBack {
       if other.is_safe_home(map, limit, from, tour.start) {
         result is some(way) and way.goal is :home and way.minutes(map) <= other.minutes(map)
@@ -33,7 +33,7 @@ pub fn find(shelter: Shelter, limits: Limits, tour: Tour, from: Size, wanted: Go
   }
 
   claim if result is some(way) and way.goal is :home {
-    wanted is :home and cold_limit is some(limit) and way.is_safe_home(map, limit, from, tour.start)
+    wanted is :home and tour_limit is some(limit) and way.is_safe_home(map, limit, from, tour.start)
   }
 
   // Otherwise it's given the nearest open hut, and it's only cut off if there's no way to any.
@@ -45,7 +45,7 @@ pub fn find(shelter: Shelter, limits: Limits, tour: Tour, from: Size, wanted: Go
   }
 
   if wanted is :home
-      and limits.at(tour.celsius) is some(limit)
+      and tour.limit(limits) is some(limit)
       and safe_way_home(shelter, limit, from, tour.start) is some(way) {
     return way
   }

@@ -18,8 +18,10 @@ fn places_passed(
   wanted: Goal = :home,
   start: Size = 0,
   celsius: Celsius = -20,
+  group_limit_minutes: Minutes? = none,
 ) -> (Goal, List<Int>)? {
-  way = try find(Shelter.new(map_of(huts, trails)), limits, tour_from(start, celsius), from, wanted)
+  tour = Tour { ..tour_from(start, celsius), group_limit_minutes }
+  way = try find(Shelter.new(map_of(huts, trails)), limits, tour, from, wanted)
   (way.goal, [Int(way.from)] + way.legs.map(leg => Int(leg.to)))
 }
 
@@ -28,6 +30,16 @@ test "home is the quickest way that stays within the limit, however long it is" 
   expect places_passed([0, 1, 2], round_by_a_hut + [open(0, 1, 60)], 1) == (:home, [1, 0])
   expect places_passed([0, 1, 2], round_by_a_hut + [open(0, 1, 61)], 1) == (:home, [1, 2, 0])
   expect places_passed([0, 1, 2], round_by_a_hut + [closed(0, 1, 5)], 1) == (:home, [1, 2, 0])
+}
+
+test "a way home stays within the group's limit, and the table's" {
+  (huts, trails) = ([0, 1, 2], [open(0, 1, 61), open(1, 2, 40), open(2, 0, 40)])
+  expect places_passed(huts, trails, 1, group_limit_minutes: 19) == (:shelter, [1])
+  for limit in [20, 1440] {
+    expect places_passed(huts, trails, 1, group_limit_minutes: limit) == (:home, [1, 2, 0])
+    expect places_passed(huts, trails, 1, celsius: -21, group_limit_minutes: limit)
+      == (:shelter, [1])
+  }
 }
 
 test "a group that's at the start is only home if that's within the limit" {

@@ -59,7 +59,7 @@ proof fn shown_route_is_a_way(
 proof fn sent_legs_are_judged_alike(sent: OutingView, planned: Outing, now: Conditions) {
   spec (map, size) = (now.shelter.map, planned.way_home.size)
 
-  require sent.limit_minutes == now.limits.at(planned.tour.celsius)
+  require sent.limit_minutes == planned.tour.limit(now.limits)
   require now.place_at.get(sent.start_id) == planned.tour.start
   require sent.way_home.size == size, sent.way_out.size == size
   require every at, leg in sent.way_home {
