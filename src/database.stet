@@ -177,5 +177,16 @@ pub Migrations is db.Schema {
           trail_ids bigint[] not null)
         """,
     ),
+
+    // This isn't ignorable, since an older build would send a group beyond its own limit.
+    db.step(
+      "add_outing_group_limit_minutes",
+      "alter table outing add column group_limit_minutes integer",
+    ),
+    db_rules.on_update(
+      "outing_keeps_its_group_limit_minutes",
+      "outing",
+      "new.group_limit_minutes is not distinct from old.group_limit_minutes",
+    ).ignorable(),
   ]
 }

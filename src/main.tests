@@ -546,6 +546,7 @@ test "the database refuses a change that would turn a saved route into another" 
         "clear_minutes = 1",
         "least_clear_minutes = 1",
         "least_clear_minutes = null",
+        "group_limit_minutes = 1",
         "trails_home = array[3]",
       ]
 
@@ -896,8 +897,7 @@ test "a delay that leaves no time at the spot says so, beside the overrun" {
 
 // ## Turning back
 
-// The places and trails of `with_round_outing`. Its lodge isn't the first place, as the valley's
-// is.
+// The places and trails of `with_round_map`. Its lodge isn't the first place, as the valley's is.
 const cabin_id = 1
 const lodge_id = 2
 const lake_id = 3
@@ -909,8 +909,7 @@ const cabin_lodge = 4
 const fell_lodge = 5
 
 // lodge (hut) --10-- lake --15-- fell (viewing spot) --10-- cabin (hut) --30-- lodge --34-- fell
-// The scene is given the guide, and the offer of outing 1, which goes by the lake.
-fn with_round_outing(scene: fn(TestClient, Reply)) {
+fn with_round_map(scene: fn(TestClient)) {
   with_server(() => {
     for name in ["Cabin", "Lodge"] { _ = report_hut(add_place(name, has_hut: true), true) }
     _ = add_place("Lake")
@@ -927,9 +926,13 @@ fn with_round_outing(scene: fn(TestClient, Reply)) {
     }
 
     _ = set_limits([(-10, 25), (-20, 20), (-30, 12)])
-    guide = add_account("aino", "guide")
-    scene(guide, plan_round(guide))
+    scene(add_account("aino", "guide"))
   })
+}
+
+// The scene is given the guide, and the offer of outing 1, which goes by the lake.
+fn with_round_outing(scene: fn(TestClient, Reply)) {
+  with_round_map(guide => scene(guide, plan_round(guide)))
 }
 
 fn plan_round(guide: TestClient) -> Reply {
@@ -1287,9 +1290,192 @@ test "an outing from before an upgrade can turn back" {
     "insert into outing values (1, 1, 1, 2, '2027-03-02T18:00:00Z', 120, -8, 70, 60, array[1])",
   ]
 
-  test_db.run(main, database.Migrations.steps[..each(13, 17)], inserts: inserts, () => {
-    expect not manager().get("/outings/1").contains("turn_back")
+  test_db.run(main, database.Migrations.steps[..each(13, 17, 18)], inserts: inserts, () => {
+    sent = manager().get("/outings/1")
+    expect not sent.contains("turn_back")
+    expect_limits(sent, 200, group: none)
     expect_way(turn_group(manager(), near_fell), "home", lodge, [fell_track], 25)
+  })
+}
+
+// ## A group's own limit
+
+// The round map, where the lake is a viewing spot too.
+fn with_two_spots(scene: fn(TestClient)) {
+  with_round_map(guide => {
+    _ = manager().put("/places/{lake_id}", place_body("Lake", is_viewing_spot: true))
+    _ = report_sky(lake_id, [gap_between(tomorrow_at("18:00:00"), tomorrow_at("18:30:00"))])
+    scene(guide)
+  })
+}
+
+fn group_wish(limit: Int?, start_id: Int = lodge_id, celsius: Int = -8) -> Text {
+  wish = json.object()
+    .put("start_id", start_id)
+    .put("departs_at", tomorrow_at("18:00:00"))
+    .put("tour_minutes", 120)
+    .put("celsius", celsius)
+  if limit is some(minutes) {
+    wish.put("group_limit_minutes", minutes).finish()
+  } else {
+    wish.finish()
+  }
+}
+
+fn plan_group(
+  guide: TestClient,
+  limit: Int?,
+  start_id: Int = lodge_id,
+  celsius: Int = -8,
+) -> Reply {
+  guide.post("/outings", group_wish(limit, start_id, celsius))
+}
+
+// Expects the outing's `limit_minutes` and `group_limit_minutes`, or that they're left out.
+fn expect_limits(sent: Reply, limit: Int?, group: Int?) {
+  for (field, expected) in [("limit_minutes", limit), ("group_limit_minutes", group)] {
+    match expected {
+      some(minutes) => expect sent.int_at(field) == minutes
+      none => expect not sent.body.contains("\"{field}\"")
+    }
+  }
+}
+
+// Expects a new outing with no warnings, and with this spot, way out and minutes.
+fn expect_route(offer: Reply, spot_id: Int, trail_ids: [Int], travel: Int, clear: Int) {
+  expect offer.status() == 201 and offer.int_at("spot_id") == spot_id
+  legs = offer.int_at("way_out.size")
+  expect List.filled_by(legs, at => offer.int_at("way_out.{at}.trail_id")) == trail_ids
+  expect offer.int_at("travel_minutes") == travel and offer.int_at("clear_minutes") == clear
+  expect offer.json_at("warnings") == "[]"
+}
+
+test "a group is offered the best outing within its own limit" {
+  with_two_spots(guide => {
+    usual = plan_group(guide, none)
+    expect_route(usual, fell_id, [lodge_lake, lake_fell], travel: 50, clear: 60)
+    expect_limits(usual, 25, group: none)
+
+    offers: List<(Int, Int, List<Int>, Int, Int)> = [
+      (18, fell_id, [lodge_lake, lake_fell], 50, 60),
+      (17, fell_id, [cabin_lodge, fell_cabin], 80, 40),
+      (15, fell_id, [cabin_lodge, fell_cabin], 80, 40),
+      (14, lake_id, [lodge_lake], 20, 20),
+      (10, lake_id, [lodge_lake], 20, 20),
+    ]
+
+    for (limit, spot_id, trail_ids, travel, clear) in offers {
+      offer = plan_group(guide, limit)
+      expect_route(offer, spot_id, trail_ids, travel, clear)
+      expect_limits(offer, limit, group: limit)
+    }
+
+    _ = expect_refusal(plan_group(guide, 9), "no_clear_sky_in_reach")
+    expect guide.get("/outings/1").body == usual.body
+    expect guide.get("/limits").body == limits_body([(-10, 25), (-20, 20), (-30, 12)])
+  })
+}
+
+test "the start has to be within the group's limit" {
+  with_two_spots(guide => {
+    expect_route(plan_group(guide, 10, lake_id), lake_id, [], travel: 0, clear: 30)
+    _ = expect_refusal(plan_group(guide, 9, lake_id), "start_too_far_from_hut")
+    _ = expect_refusal(plan_group(guide, 9, lake_id, celsius: -31), "too_cold")
+  })
+}
+
+test "each outing is warned by its own limit" {
+  with_two_spots(guide => {
+    for limit in [some(15), some(17), none] { _ = plan_group(guide, limit) }
+    _ = report_trail(cabin_lodge, true, delay: 1)
+    sent = [1, 2, 3].map(id => guide.get("/outings/{id}"))
+    expect sent[0].json_at("warnings")
+      == `[{"type":"too_far_from_hut","trail_id":4},{"type":"over_time","minutes":2}]`
+    expect sent[1].json_at("warnings") == late_warning(2) and sent[2].json_at("warnings") == "[]"
+    expect guide.get("/warnings").json_at("outings") == "[{sent[0].body},{sent[1].body}]"
+  })
+}
+
+test "a group's limit can't be edited, and outlasts a correction, a new table and a restart" {
+  with_two_spots(guide => {
+    _ = plan_group(guide, 15)
+    expect_limits(correct(guide, -18), 15, group: 15)
+    expect guide.put("/outings/1/temperature", `{"celsius":-18,"group_limit_minutes":20}`).status()
+      == 400
+    with db.Pool = db.new_pool(), db.Db = test_db.of_scene() {
+      expect update_outing("group_limit_minutes = 20") fails _
+      expect update_outing("group_limit_minutes = null") fails _
+    }
+
+    _ = set_limits([(-30, 60)])
+    sent = guide.get("/outings/1")
+    expect_limits(sent, 15, group: 15)
+
+    kill()
+    start([])
+    for reader in [guide, manager()] {
+      expect reader.get("/outings/1").body == sent.body
+      expect reader.get("/outings").json_at("items") == "[{sent.body}]"
+    }
+
+    expect_limits(plan_group(guide, none), 60, group: none)
+  })
+}
+
+test "a group turns back within its own limit" {
+  with_two_spots(guide => {
+    _ = plan_group(guide, 17)
+    home = turn_group(guide)
+    expect_way(home, "home", lodge_id, [fell_cabin, cabin_lodge], 40)
+    expect_limits(home, 17, group: 17)
+    expect_warnings(guide, "[]")
+
+    _ = report_trail(cabin_lodge, true, delay: 5)
+    expect_warnings(guide, exposed_warning(cabin_lodge))
+    expect_way(turn_group(guide), "shelter", cabin_id, [fell_cabin], 10)
+    expect_warnings(guide, "[]")
+
+    usual = turn_group(guide, id: plan_group(guide, none).int_at("id"))
+    expect_way(usual, "home", lodge_id, [lake_fell, lodge_lake], 25)
+  })
+}
+
+test "a group's limit is a whole number from a minute to a day" {
+  with_two_spots(guide => {
+    wish = group_wish(777)
+    for limit in ["0", "-1", "1441", "12.5", `"15"`, "true", "1e30"] {
+      expect guide.post("/outings", wish.replace("777", limit)).status() == 400
+    }
+
+    expect guide.get("/outings").int_at("items.size") == 0
+    _ = expect_refusal(plan_group(guide, 1), "no_clear_sky_in_reach")
+    expect plan_group(guide, 1440).int_at("group_limit_minutes") == 1440
+    expect_limits(guide.post("/outings", wish.replace("777", "null")), 25, group: none)
+  })
+}
+
+test "a group's limit never takes it farther than the cold allows" {
+  with_two_spots(guide => {
+    offer = plan_group(guide, 1440, celsius: -25)
+    expect_route(offer, lake_id, [lodge_lake], travel: 20, clear: 20)
+    expect_limits(offer, 12, group: 1440)
+    expect_way(turn_group(guide), "shelter", cabin_id, [fell_cabin], 10)
+    _ = expect_refusal(plan_group(guide, 1440, celsius: -31), "too_cold")
+  })
+}
+
+test "a group with its own limit is still warned of a cold snap, or a stricter table" {
+  with_two_spots(guide => {
+    offer = plan_group(guide, 18)
+    expect_limits(correct(guide, -25), 12, group: 18)
+    expect_warnings(guide, exposed_warning(lake_fell))
+    expect_limits(correct(guide, -31), none, group: 18)
+    expect_warnings(guide, `[{"type":"too_cold"}]`)
+    expect correct(guide, -8).body == offer.body
+
+    _ = set_limits([(-10, 17)])
+    expect_limits(guide.get("/outings/1"), 17, group: 18)
+    expect_warnings(guide, exposed_warning(lake_fell))
   })
 }
 

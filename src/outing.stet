@@ -10,7 +10,7 @@ pub data Tour {
   departs_at: CalendarTime,
   minutes: Minutes,
   celsius: Celsius,
-  group_limit_minutes: Minutes? = none,
+  group_limit_minutes: Minutes?,
 }
 
 pub fn Tour.ends_at(self) -> Moment { @departs_at + @minutes * 1m }

@@ -49,6 +49,7 @@ data Wish is Json {
   celsius: Celsius,
   departs_at: Moment? = none,
   least_clear_minutes: Minutes = 15,
+  group_limit_minutes: Minutes? = none,
 }
 
 fn add_outing(user: User, edit tx: Tx, wish: Wish) -> http.Noted<db.NoNote, Int> {
@@ -56,6 +57,7 @@ fn add_outing(user: User, edit tx: Tx, wish: Wish) -> http.Noted<db.NoNote, Int>
   claim before planner.plan(shelter, limits, spots, tour, least_clear_minutes) {
     tour.minutes == wish.tour_minutes
       and tour.celsius == wish.celsius
+      and tour.group_limit_minutes == wish.group_limit_minutes
       and (wish.departs_at is none or wish.departs_at == tour.departs_at)
       and least_clear_minutes == wish.least_clear_minutes
       and (any forecasts.spots_during(_, during, _) returned found {
@@ -95,7 +97,14 @@ fn add_outing(user: User, edit tx: Tx, wish: Wish) -> http.Noted<db.NoNote, Int>
   start = now.place_at.get(wish.start_id)
     else fail error.bad_request("The start isn't on the map.", code: "unknown_start")
 
-  tour = Tour { start, departs_at, minutes: wish.tour_minutes, celsius: wish.celsius }
+  tour = Tour {
+    start,
+    departs_at,
+    minutes: wish.tour_minutes,
+    celsius: wish.celsius,
+    group_limit_minutes: wish.group_limit_minutes,
+  }
+
   spots = forecasts.spots_during(edit tx, tour, now.place_at)
   offer = planner.plan(
     now.shelter, now.limits, spots, tour, wish.least_clear_minutes,
@@ -121,11 +130,11 @@ fn save(edit tx: Tx, own: sql.Writable<access.Outings>, plan: Plan) -> Int {
   row.required(tx.execute_one<Int>("""
     insert into {own} (
       start_id, spot_id, departs_at, tour_minutes, celsius, viewing_minutes, clear_minutes,
-      least_clear_minutes, trails_home)
+      least_clear_minutes, group_limit_minutes, trails_home)
     values (
       {plan.start_id}, {plan.spot_id}, {plan.departs_at}, {plan.tour_minutes}, {plan.celsius},
       {plan.viewing_minutes}, {plan.clear_minutes}, {plan.least_clear_minutes},
-      {plan.trails_home}::bigint[])
+      {plan.group_limit_minutes}, {plan.trails_home}::bigint[])
     returning id
     """))
 }

@@ -9,7 +9,13 @@ const limits = Limits {
   bands: [Band { down_to_celsius: -20, minutes: 30 }, Band { down_to_celsius: -30, minutes: 15 }],
 }
 
-const two_hours = Tour { start: 0, departs_at: Moment.epoch(), minutes: 120, celsius: -20 }
+const two_hours = Tour {
+  start: 0,
+  departs_at: Moment.epoch(),
+  minutes: 120,
+  celsius: -20,
+  group_limit_minutes: none,
+}
 
 // A spot that's clear between two times, in minutes after the departure.
 fn clear(place: Size, from: Int = 0, until: Int = 1440) -> Spot { clear_in(place, [(from, until)]) }

@@ -23,6 +23,7 @@ pub data Plan is Row {
   departs_at: CalendarTime,
   tour_minutes: Minutes,
   celsius: Celsius,
+  group_limit_minutes: Minutes?,
   viewing_minutes: Minutes,
   clear_minutes: Minutes,
   least_clear_minutes: Minutes?,  // Older builds didn't save it.
@@ -39,6 +40,7 @@ pub fn plan_of(offer: Offer, map: Terrain, least_clear_minutes: Minutes?) -> Pla
     departs_at: tour.departs_at,
     tour_minutes: tour.minutes,
     celsius: tour.celsius,
+    group_limit_minutes: tour.group_limit_minutes,
     viewing_minutes: offered.viewing_minutes,
     clear_minutes: offer.clear_minutes,
     least_clear_minutes,
@@ -53,9 +55,16 @@ fn Plan.needed_clear_minutes(self) -> Minutes { @least_clear_minutes else min(15
 pub fn Plan.tour(self, now: Conditions) -> Tour {
   claim now.place_at.get(@start_id) == result.start, result.departs_at == @departs_at
   claim result.minutes == @tour_minutes, result.celsius == @celsius
+  claim result.group_limit_minutes == @group_limit_minutes
 
   start = now.place_at[@start_id]
-  Tour { start, departs_at: @departs_at, minutes: @tour_minutes, celsius: @celsius }
+  Tour {
+    start,
+    departs_at: @departs_at,
+    minutes: @tour_minutes,
+    celsius: @celsius,
+    group_limit_minutes: @group_limit_minutes,
+  }
 }
 
 fn Plan.outing(self, now: Conditions) -> Outing {
@@ -92,6 +101,7 @@ pub type OutingView {
   spot_id: Int,
   celsius: Int,
   limit_minutes: Int?,
+  group_limit_minutes: Int?,
   tour_minutes: Int,
   travel_minutes: Int,
   viewing_minutes: Int,
@@ -174,6 +184,7 @@ pub fn SavedOuting.view(self, now: Conditions, skies: Skies) -> OutingView {
     spot_id: @plan.spot_id,
     celsius: @plan.celsius,
     limit_minutes: planned.tour.limit(now.limits),
+    group_limit_minutes: @plan.group_limit_minutes,
     tour_minutes: @plan.tour_minutes,
     travel_minutes: 2 * ride_minutes,
     viewing_minutes: @plan.viewing_minutes,
@@ -210,6 +221,7 @@ spec fn OutingView.shows(self, plan: Plan) -> Bool {
   @start_id == plan.start_id
     and @spot_id == plan.spot_id
     and @celsius == plan.celsius
+    and @group_limit_minutes == plan.group_limit_minutes
     and @departs_at == plan.departs_at
     and @tour_minutes == plan.tour_minutes
     and @viewing_minutes == plan.viewing_minutes
@@ -282,13 +294,15 @@ spec fn is_way(now: Conditions, legs: [LegView], from_id: Int, to_id: Int) -> Bo
     and every leg in legs { now.joins(leg.trail_id, leg.from_id, leg.to_id) }
 }
 
-// Whether it has the route, the times and the minutes of an offer that was made on `map`.
+// Whether it has the route, the times, the minutes and the group's limit of an offer that was made
+// on `map`.
 spec fn OutingView.is_of(self, offer: Offer, map: Terrain) -> Bool {
   (offered, tour) = (offer.outing, offer.outing.tour)
   @start_id == map.places[tour.start].id
     and @spot_id == map.places[offered.spot].id
     and @departs_at == tour.departs_at
     and @tour_minutes == tour.minutes
+    and @group_limit_minutes == tour.group_limit_minutes
     and @viewing_minutes == offered.viewing_minutes
     and @clear_minutes == offer.clear_minutes
     and show_route(@way_home, offered.way_home, map)

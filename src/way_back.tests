@@ -7,7 +7,7 @@ import ./terrain { Trail }
 const limits = Limits { bands: [Band { down_to_celsius: -20, minutes: 30 }] }
 
 fn tour_from(start: Size, celsius: Celsius) -> Tour {
-  Tour { start, departs_at: Moment.epoch(), minutes: 120, celsius }
+  Tour { start, departs_at: Moment.epoch(), minutes: 120, celsius, group_limit_minutes: none }
 }
 
 // The goal, and each place along the way.
