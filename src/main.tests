@@ -1640,12 +1640,13 @@ fn extend_map(edit region: Region, edit rng: random.Rng) {
 }
 
 fn send_request(guide: TestClient, region: Region, request: Request) -> Reply {
-  wish = json.object()
+  var wish = json.object()
     .put("start_id", region.sites[request.start].id)
     .put("departs_at", "{evening + request.departs * 1m}")
     .put("tour_minutes", request.minutes)
     .put("celsius", request.celsius)
     .put("least_clear_minutes", request.least_clear)
+  if request.group_limit is some(minutes) { wish = wish.put("group_limit_minutes", minutes) }
   guide.post("/outings", wish.finish())
 }
 
@@ -1780,6 +1781,13 @@ fn walk_with_model(seed: Int, steps: Int) -> Set<Text> {
     for sent in expected {
       suffix: Text = if sent.turn_back is some(way) { ", for {way.goal}" } else { "" }
       seen.extend(sent.warnings.map(warning => warning.kind + suffix))
+      if sent.group_limit_minutes is some(own) {
+        seen.add(match sent.limit_minutes {
+          none => "a group's limit, while it's too cold"
+          some(limit) if limit < own => "a group's limit that's above the table's"
+          some(_) => "a group's limit that applies{suffix}"
+        })
+      }
     }
   }
 
@@ -1790,8 +1798,13 @@ test "every outing and warning agrees with the plain model, as conditions change
   set_time_limit(5m)
   with_server(() => {
     // The walk has to meet all of these, or agreeing would show little.
-    expect walk_with_model(seed: 5, steps: 900).keys().sorted() == [
+    expect walk_with_model(seed: 5, steps: 1100).keys().sorted() == [
       "a correction",
+      "a group's limit that applies",
+      "a group's limit that applies, for home",
+      "a group's limit that applies, for shelter",
+      "a group's limit that's above the table's",
+      "a group's limit, while it's too cold",
       "a turn-back that's taken back",
       "a way with 0 trails, for home",
       "a way with 0 trails, for shelter",

@@ -72,11 +72,19 @@ fn any_pair(items: [(Int, Int)], clash: fn((Int, Int), (Int, Int)) -> Bool) -> B
   false
 }
 
-pub data Request { start: Int, departs: Int, minutes: Int, celsius: Int, least_clear: Int }
+pub data Request {
+  start: Int,
+  departs: Int,
+  minutes: Int,
+  celsius: Int,
+  least_clear: Int,
+  group_limit: Int?,
+}
 
-// It's none if it's too cold to go out.
+// It's none if it's too cold to go out. A group goes by its own limit, unless the cold allows less.
 pub fn Region.world_for(self, request: Request) -> World? {
   (_, limit) = try @bands.filter(band => band.0 <= request.celsius).max()
+  if request.group_limit is some(own) and own <= limit { return @world_with(request, own) }
   @world_with(request, limit)
 }
 
@@ -149,6 +157,7 @@ pub data Sent is Json {
   spot_id: Int,
   celsius: Int,
   limit_minutes: Int?,
+  group_limit_minutes: Int?,
   tour_minutes: Int,
   travel_minutes: Int,
   viewing_minutes: Int,
@@ -183,6 +192,7 @@ pub fn Region.sent_for(self, booking: Booking) -> Sent {
     spot_id: @sites[booking.spot].id,
     celsius: request.celsius,
     limit_minutes: @world_for(request)?.limit,
+    group_limit_minutes: request.group_limit,
     tour_minutes: request.minutes,
     travel_minutes: out + home,
     viewing_minutes: booking.viewing_minutes,
@@ -324,5 +334,6 @@ pub fn Region.random_request(self, edit rng: random.Rng) -> Request {
     minutes: 20 + rng.below(40),
     celsius: -5 - rng.below(25),
     least_clear: 1 + rng.below(10),
+    group_limit: if rng.below(2) == 0 { 1 + rng.below(10) } else { none },
   }
 }
