@@ -17,6 +17,8 @@ DEPARTURE = (datetime.now(timezone.utc) + timedelta(days=1)).strftime("%Y-%m-%dT
 FAR_SPOT = 720  # 719 trails of one minute each way leave two minutes of a day for viewing.
 WISH = {"start_id": 1, "tour_minutes": 1440, "celsius": -20, "departs_at": DEPARTURE,
         "least_clear_minutes": 2}
+COLUMNS = ("guide_id, start_id, spot_id, departs_at, tour_minutes, celsius, viewing_minutes, "
+           "clear_minutes, least_clear_minutes, trails_home")
 
 # The places form a chain, with a hut at every tenth and slow trails between distant ones. Each has
 # 24 gaps of a second, except that the far spot is clear all day. The routes add the last place and
@@ -114,9 +116,7 @@ def plan_and_spoil():
     # Four more are planned at once, and the rest of the quota is copied.
     with ThreadPoolExecutor(4) as pool:
         list(pool.map(lambda _: call("POST", "/outings", WISH, 201), range(4)))
-    columns = ("guide_id, start_id, spot_id, departs_at, tour_minutes, celsius, viewing_minutes, "
-               "clear_minutes, least_clear_minutes, trails_home")
-    sql(f"insert into outing ({columns}) select {columns} from outing, generate_series(1, 19)")
+    sql(f"insert into outing ({COLUMNS}) select {COLUMNS} from outing, generate_series(1, 19)")
     assert call("GET", "/warnings")["outings"] == []
 
     call("PUT", "/trails/400/condition", {"is_open": False}, 204)
@@ -163,6 +163,26 @@ def lose_every_view():
     assert [outing["warnings"] for outing in outings] == [[{"type": "view_lost"}]] * 100
 
 
+def limit_every_group():
+    """Each of a full list has its own limit, and the chain is never over 5 minutes from a hut."""
+    guide = add_guide()
+    refusal = call("POST", "/outings", {**WISH, "group_limit_minutes": 4}, 409, guide)
+    assert refusal["code"] == "no_clear_sky_in_reach"
+    offer = call("POST", "/outings", {**WISH, "group_limit_minutes": 5}, 201, guide)
+    assert offer["spot_id"] == FAR_SPOT and offer["limit_minutes"] == 5
+    sql(f"""insert into outing ({COLUMNS}, group_limit_minutes)
+            select {COLUMNS}, own from outing, generate_series(6, 104) own
+            where id = {offer['id']}""")
+    assert call("GET", "/warnings", token=guide)["outings"] == []
+
+    # The last place is 9 minutes from a hut, and a closed hut leaves its own place 10 from one.
+    assert turn_back(offer, guide)["turn_back"]["goal"] == "shelter"
+    call("DELETE", f"/outings/{offer['id']}/turn-back", status=204, token=guide)
+    call("PUT", "/places/401/hut", {"is_open": False}, 204)
+    spoiled = call("GET", "/warnings", token=guide)["outings"]
+    assert [outing["group_limit_minutes"] for outing in spoiled] == [5, 6, 7, 8, 9]
+
+
 if not shutil.which("psql"):
     with open(os.environ["SKIP_FILE"], "w") as reason:
         reason.write("psql is needed to fill the map")
@@ -176,6 +196,7 @@ try:
     plan_and_spoil()
     turn_every_group_back()
     lose_every_view()
+    limit_every_group()
 finally:
     server.terminate()
     server.wait()
