@@ -19,8 +19,22 @@ pub fn Tour.ends_at(self) -> Moment { @departs_at + @minutes * 1m }
 // group's own limit can only tighten the table's, since only a manager may say what the cold
 // allows.
 pub fn Tour.limit(self, limits: Limits) -> Minutes? {
+  claim (result is none) == (limits.at(@celsius) is none)
+  claim result == limits.at(@celsius) or result == @group_limit_minutes
+  claim if result is some(limit) and limits.at(@celsius) is some(table) { limit <= table }
+  claim if result is some(limit) and @group_limit_minutes is some(own) { limit <= own }
+
   for_cold = try limits.at(@celsius)
   min(for_cold, @group_limit_minutes else for_cold)
+}
+
+pub proof fn colder_never_lets_a_group_go_farther(limits: Limits, tour: Tour, colder: Celsius) {
+  require colder <= tour.celsius
+  claim if Tour { ..tour, celsius: colder }.limit(limits) is some(minutes) {
+    tour.limit(limits) is some(more) and minutes <= more
+  }
+
+  cold.colder_never_allows_more(limits, colder, tour.celsius)
 }
 
 // One trail, ridden in one direction.

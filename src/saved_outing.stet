@@ -1,5 +1,5 @@
 // An outing as it's kept in the database, and as it's shown under the current conditions.
-part lemmas/saved_route
+part lemmas/saved_route, lemmas/within_limit
 
 import json { Json }
 import sql { Row }
@@ -11,7 +11,7 @@ import ./shelter { is_acceptable, reaches_hut }
 import ./sky { CalendarTime, Skies, clear_micros }
 import ./terrain { Minutes, Terrain }
 import ./turn_back { TurnBack, TurnBackView, turn_back_of }
-import ./warnings { Outlook, Warning, is_due }
+import ./warnings { OnTrail, Outlook, Warning, is_due }
 import ./way_back { Goal, WayBack }
 
 // A trail takes at least a minute each way, so no tour has time for more.
@@ -285,6 +285,37 @@ pub spec fn OutingView.is_spoiled(self, plan: Plan, now: Conditions) -> Bool {
   }
 }
 
+// Whether the way back, or the offer's route if there's none, is open and within `limit` minutes of
+// an open hut at every point.
+spec fn OutingView.stays_within(self, now: Conditions, limit: Int) -> Bool {
+  is_start_within =
+    now.place_at.get(@start_id) is some(start) and reaches_hut(now.shelter.map, start, 60 * limit)
+  match @turn_back {
+    none => is_start_within and are_within(now, @way_out + @way_home, limit)
+    some(way) => (is_start_within or way.goal is :shelter) and are_within(now, way.legs, limit)
+  }
+}
+
+spec fn are_within(now: Conditions, legs: [LegView], limit: Int) -> Bool {
+  every leg in legs {
+    now.trail(leg.trail_id) is some(trail) and is_acceptable(now.shelter.map, trail, limit)
+  }
+}
+
+// Whether it stays within what the table allows for the cold, and within the group's own limit.
+// This leaves out `limit_minutes`, so that it doesn't depend on how that's chosen.
+spec fn OutingView.keeps_both_limits(self, plan: Plan, now: Conditions) -> Bool {
+  now.limits.at(plan.celsius) is some(table)
+    and @stays_within(now, table)
+    and if plan.group_limit_minutes is some(own) { @stays_within(now, own) }
+}
+
+spec fn OutingView.warns_of_exposure(self) -> Bool {
+  any warning in @warnings {
+    warning is :too_far_from_hut(_) | :start_too_far_from_hut | :trail_closed(_) | :too_cold
+  }
+}
+
 // Whether the legs follow the map's trails from one place to the other, with no jumps.
 spec fn is_way(now: Conditions, legs: [LegView], from_id: Int, to_id: Int) -> Bool {
   if legs.is_empty() { return from_id == to_id }
@@ -314,6 +345,28 @@ pub spec fn show_route(legs: [LegView], route: [Leg], map: Terrain) -> Bool {
     legs[at].trail_id == map.trails[leg.trail].id
       and legs[at].from_id == map.places[leg.from].id
       and legs[at].to_id == map.places[leg.to].id
+  }
+}
+
+// ## The table's limit and the group's
+
+// Whatever has been reported or corrected, a group that would go beyond either limit is warned, and
+// not only about the time or the sky.
+pub proof fn warns_beyond_either_limit(
+  saved: SavedOuting,
+  now: Conditions,
+  skies: Skies,
+  sent: OutingView,
+) {
+  require saved.view(now, skies) == sent
+  claim sent.keeps_both_limits(saved.plan, now) or sent.warns_of_exposure()
+
+  warns_beyond_its_limit(saved, now, skies, sent)
+  if sent.limit_minutes is some(limit) and now.limits.at(saved.plan.celsius) is some(table) {
+    stays_within_a_larger_limit(sent, now, limit, table)
+    if saved.plan.group_limit_minutes is some(own) {
+      stays_within_a_larger_limit(sent, now, limit, own)
+    }
   }
 }
 
@@ -385,10 +438,12 @@ pub proof fn sends_a_sound_offer(
   claim sent.is_of(offer, now.shelter.map), sent.celsius == tour.celsius
   claim sent.clear_minutes_now == sent.clear_minutes
   claim sent.keeps_rules(now), sent.warnings.is_empty()
+  claim sent.keeps_both_limits(saved.plan, now)
   claim sent.travel_minutes + sent.viewing_minutes == sent.tour_minutes
   claim is_later_by(sent.arrives_at, sent.turnaround_at, sent.viewing_minutes)
 
   sends_the_offer(offer, now.shelter.map, saved, now, skies, sent)
+  warns_beyond_either_limit(saved, now, skies, sent)
   prove saved.plan.outing(now) == offer.outing
   spec (gaps, from, until) =
     (skies.over(sent.spot_id).gaps, sent.arrives_at.micros(), sent.turnaround_at.micros())
@@ -465,7 +520,9 @@ pub proof fn sends_a_sound_way_back(
   }
 
   claim if found.goal is :home { sent.turn_back?.to_id == sent.start_id }
+  claim if found.goal is :home { sent.keeps_both_limits(saved.plan, now) }
 
   sends_the_way_back(found, now.shelter.map, leaves_at, saved, now, skies, sent)
+  warns_beyond_either_limit(saved, now, skies, sent)
   prove turn_back_of(found, now.shelter.map, leaves_at).way(now) == found
 }

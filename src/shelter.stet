@@ -74,6 +74,24 @@ pub fn Shelter.covers_trail(self, at: Size, limit: Minutes) -> Bool {
   trail.is_open and from.minutes + trail.minutes + to.minutes <= 2 * limit
 }
 
+// What's within a limit is within any larger one.
+pub proof fn Shelter.larger_limit_covers_it(self, limit: Int, larger: Int) {
+  require limit <= larger
+  claim every place in 0..@map.places.size {
+    if reaches_hut(@map, place, 60 * limit) { reaches_hut(@map, place, 60 * larger) }
+  } by {
+    rides_are_exact(@map, @rides, place, 60 * limit)
+    rides_are_exact(@map, @rides, place, 60 * larger)
+  }
+
+  claim every at, trail in @map.trails {
+    if is_acceptable(@map, trail, limit) { is_acceptable(@map, trail, larger) }
+  } by {
+    farthest_point_decides(@map, @rides, at, limit)
+    farthest_point_decides(@map, @rides, at, larger)
+  }
+}
+
 // ## Why the search follows the rule
 
 spec fn are_rides_to_huts(map: Terrain, rides: [Ride?]) -> Bool {

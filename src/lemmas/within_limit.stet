@@ -1,0 +1,37 @@
+// Why an outing that isn't warned of exposure is within its limit, and so within any larger one.
+part of saved_outing
+
+proof fn warns_beyond_its_limit(
+  saved: SavedOuting,
+  now: Conditions,
+  skies: Skies,
+  sent: OutingView,
+) {
+  require saved.view(now, skies) == sent
+  claim sent.warns_of_exposure()
+    or (sent.limit_minutes is some(limit) and sent.stays_within(now, limit))
+
+  prove sent.limit_minutes is not none or sent.warnings.has(:too_cold)
+
+  if sent.limit_minutes is some(limit) {
+    spec legs = sent.turn_back?.legs else sent.way_home
+    prove every leg in legs {
+      named = OnTrail { trail_id: leg.trail_id }
+      (now.trail(leg.trail_id) is some(trail) and is_acceptable(now.shelter.map, trail, limit))
+        or sent.warnings.has(:trail_closed(named))
+        or sent.warnings.has(:too_far_from_hut(named))
+    }
+
+    prove (now.place_at.get(sent.start_id) is some(start)
+        and reaches_hut(now.shelter.map, start, 60 * limit))
+      or sent.turn_back?.goal == Goal.shelter
+      or sent.warnings.has(:start_too_far_from_hut)
+  }
+}
+
+proof fn stays_within_a_larger_limit(sent: OutingView, now: Conditions, limit: Int, larger: Int) {
+  require limit <= larger
+  claim if sent.stays_within(now, limit) { sent.stays_within(now, larger) }
+
+  now.shelter.larger_limit_covers_it(limit, larger)
+}
