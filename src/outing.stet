@@ -33,8 +33,6 @@ pub proof fn colder_never_lets_a_group_go_farther(limits: Limits, tour: Tour, co
   claim if Tour { ..tour, celsius: colder }.limit(limits) is some(minutes) {
     tour.limit(limits) is some(more) and minutes <= more
   }
-
-  cold.colder_never_allows_more(limits, colder, tour.celsius)
 }
 
 // One trail, ridden in one direction.

@@ -365,6 +365,7 @@ pub proof fn warns_beyond_either_limit(
   if sent.limit_minutes is some(limit) and now.limits.at(saved.plan.celsius) is some(table) {
     stays_within_a_larger_limit(sent, now, limit, table)
     if saved.plan.group_limit_minutes is some(own) {
+      // The outing's limit is no more than the group's, either.
       stays_within_a_larger_limit(sent, now, limit, own)
     }
   }

@@ -81,14 +81,12 @@ pub proof fn Shelter.larger_limit_covers_it(self, limit: Int, larger: Int) {
     if reaches_hut(@map, place, 60 * limit) { reaches_hut(@map, place, 60 * larger) }
   } by {
     rides_are_exact(@map, @rides, place, 60 * limit)
-    rides_are_exact(@map, @rides, place, 60 * larger)
   }
 
   claim every at, trail in @map.trails {
     if is_acceptable(@map, trail, limit) { is_acceptable(@map, trail, larger) }
   } by {
     farthest_point_decides(@map, @rides, at, limit)
-    farthest_point_decides(@map, @rides, at, larger)
   }
 }
 
