@@ -4,7 +4,8 @@ An HTTP service on Postgres that finds snowmobile outings to clear skies, on whi
 too far along the trails from a warm hut. Managers map the trails and set a limit for each
 temperature. Wardens report huts, trail conditions and gaps in the clouds. Guides get a route, a
 turnaround time, and a warning if a closure, a delay, the cold or the clouds spoil the outing. A
-group that's already out can turn back, and is given a new way home or to the nearest hut.
+group that's already out can turn back, and is given a new way home or to the nearest hut. A guide
+can also give a group a tighter limit of its own.
 
 ## Running it
 Postgres 14 or later has to be installed. This starts a development database, unless DATABASE_URL
@@ -52,7 +53,7 @@ otherwise 200. Each check briefly opens a connection of its own, so leave Postgr
 | `PUT /trails/:id/condition` | warden | `is_open`, `delay_minutes` (0) |
 | `PUT /places/:id/sky` | warden | `gaps`, each with `starts_at` and `ends_at` |
 | `GET /places`, `/trails`, `/limits`, `/places/:id/sky` | anyone | |
-| `POST /outings` | anyone | `start_id`, `tour_minutes`, `celsius`, `departs_at` (now), `least_clear_minutes` (15) |
+| `POST /outings` | anyone | `start_id`, `tour_minutes`, `celsius`, `departs_at` (now), `least_clear_minutes` (15), `group_limit_minutes` (none) |
 | `GET /outings`, `/outings/:id` | its guide, or a manager | |
 | `PUT /outings/:id/temperature` | its guide | `celsius`. The reply is the outing, judged at that temperature. |
 | `PUT /outings/:id/turn-back` | its guide | `from_id`, `leaves_at` (now), `goal`: `home` (the default) or `shelter`. The reply is the outing. |
@@ -81,6 +82,12 @@ spot. Its `warnings` each have a `type`:
 | `view_lost` | `clear_minutes_now` is below the `least_clear_minutes` that the guide planned with. |
 | `no_time_at_spot` | The ride there and back now takes the whole tour or more, so don't set out. |
 | `hut_closed` | The way to shelter ends at `place_id`, which no longer has an open hut. |
+
+### A group's own limit
+`group_limit_minutes` is how far this group may be from an open hut, from 1 to 1,440. It's sent with
+the outing as it was given, and can't be edited. `limit_minutes` is what the offer, the warnings and
+turning back go by: the group's limit, or the table's for the current temperature if that's less.
+Below the coldest band it's too cold for every group, and there's no `limit_minutes`.
 
 ### Turning back
 The group is given the quickest way to the outing's start that stays within the limit, however long
@@ -112,16 +119,18 @@ These are proved for every map, forecast and table of limits.
   A tie goes to the shorter ride, and then to the spot that the planner was given first.
 - The planner refuses only if it's too cold, the start is too far from a hut, or no safe trip has
   enough clear minutes. The reason is the first of those that applies.
-- The limit is that of the temperature's band, and colder weather never allows more.
+- The limit is that of the temperature's band, or the group's own if that's less. Below the coldest
+  band there's none, and colder weather never allows more.
 
 **What a guide is sent**
 
 What this says of an outing's warnings is for one that hasn't turned back.
 - The planner is given the guide's request, and a map that says just what its rows do. The route
   that plans passes nothing but the planner's offer to be saved.
-- The outing that's rebuilt from that row has the offer's start, spot, tour, route, viewing minutes
-  and clear minutes, whatever has been reported or corrected since. Its way out is its way home in
-  reverse. Its temperature, its limit and its warnings go by the temperature that the row has now.
+- The outing that's rebuilt from that row has the offer's start, spot, tour, group's limit, route,
+  viewing minutes and clear minutes, whatever has been reported or corrected since. Its way out is
+  its way home in reverse. Its temperature, its limit and its warnings go by the temperature that
+  the row has now.
 - If nothing has changed since the offer, it has no warnings, its `clear_minutes_now` equals its
   `clear_minutes`, and its travel and viewing minutes add up to the tour's length. That takes it as
   given that the gaps that are read to plan it and to send it agree during the tour.
@@ -163,6 +172,13 @@ What this says of an outing's warnings is for one that hasn't turned back.
 - If nothing has changed since a way home was found, it can only be late. A way to shelter can only
   be too far from a hut, or too cold.
 
+**A group's own limit**
+- If nothing has changed since an offer or a way home was found, every point of it is within the
+  group's limit, and within the table's too. A way to shelter may be beyond both.
+- Whatever has been reported or corrected since, if any point of the route is beyond either, the
+  outing has `too_far_from_hut`, `start_too_far_from_hut`, `trail_closed` or `too_cold`. Once the
+  group has turned back, that's of the way back's trails, and of the start if it's going home.
+
 The proofs stop at the SQL statements, and at the record that's written as JSON. They cover calls
 that return, so they don't rule out a 500. They rely on the claims of Stet's libraries, such as its
 search for shortest paths.
@@ -184,7 +200,8 @@ These are only tested:
 - The JSON, the `code` of each refusal, a request's defaults, and the refusals before the search.
 - For both, every field of the server's offers, ways back and warnings is compared with a plain model
   that tries every route, while delays, trails' minutes, limits, huts, spots, temperatures and the
-  sky change, and the map grows. Each of the two searches alone is compared with it on 20,000 maps.
+  sky change, and the map grows. Half of those requests give the group a limit. Each of the two
+  searches alone is compared with it on 20,000 maps.
 - Who may do what. Each role tries each change to the map, the reports, the limits and the accounts.
   Another guide or a warden gets the same replies whether or not an outing is kept, except that ids
   count the outings that have been planned. Only its guide can correct an outing's temperature, turn
