@@ -123,65 +123,64 @@ These are proved for every map, forecast and table of limits.
   band there's none, and colder weather never allows more.
 
 **What a guide is sent**
-
-What this says of an outing's warnings is for one that hasn't turned back.
-- The planner is given the guide's request, and a map that says just what its rows do. The route
-  that plans passes nothing but the planner's offer to be saved.
-- The outing that's rebuilt from that row has the offer's start, spot, tour, group's limit, route,
-  viewing minutes and clear minutes, whatever has been reported or corrected since. Its way out is
-  its way home in reverse. Its temperature, its limit and its warnings go by the temperature that
-  the row has now.
+- The planner is given the guide's request and the map that was read. `POST /outings` passes only
+  the planner's offer on to be saved.
+- A saved outing is sent with the offer's start, spot, tour, group's limit, route, viewing minutes
+  and clear minutes, whatever has been reported or corrected since. Its way out is its way home in
+  reverse. Its limit and its warnings go by the temperature that's now saved with it.
 - If nothing has changed since the offer, it has no warnings, its `clear_minutes_now` equals its
-  `clear_minutes`, and its travel and viewing minutes add up to the tour's length. That takes it as
-  given that the gaps that are read to plan it and to send it agree during the tour.
+  `clear_minutes`, and its travel and viewing minutes add up to the tour's length. This assumes that
+  planning and sending read the same sky for the tour, which is only tested.
 - Its legs have their trails' current minutes, and the travel minutes and the arrival follow from
-  them. A group that leaves the spot at the turnaround time is home as the tour ends. After a long
-  delay, that time can be before they could get there. Unless it's after the arrival, there's a
-  `no_time_at_spot` warning, and `clear_minutes_now` is 0.
-- Its `clear_minutes_now` is the time from the arrival to the turnaround that's inside one of the
-  gaps that were read for its spot, rounded down.
-- It has `view_lost` exactly when that's below the least that the guide planned with. If that wasn't
-  saved, the least is 15, or its `clear_minutes` if that's less. It has `no_time_at_spot` exactly
-  when its travel minutes are at least the tour's.
-- The other warnings are about safety, and those two never hide one. It has no warning about safety
-  exactly when both ways are open, every point is within the limit, and travel and viewing fit the
+  them. A group that leaves the spot at the turnaround time is home as the tour ends.
+- Its `clear_minutes_now` is the time from the arrival to the turnaround that's inside one of its
+  spot's gaps, rounded down. It's 0 if a delay puts the turnaround at or before the arrival.
+
+**Warnings, until the group turns back**
+- An outing has a warning exactly when that warning is true, with its type, its trail and its
+  minutes. A closed trail is only reported as closed.
+- It has `view_lost` exactly when `clear_minutes_now` is below the least that the guide planned
+  with. For an older outing that didn't save that, the least is 15, or its `clear_minutes` if fewer.
+- It has `no_time_at_spot` exactly when its travel minutes are at least the tour's. So it's warned
+  whenever the turnaround is at or before the arrival.
+- The other warnings are about safety, and those two never hide one. It has none about safety
+  exactly when the route is open, every point is within the limit, and travel and viewing fit the
   tour.
-- It has a warning exactly when that warning is true, with its type, its trail and its minutes. A
-  closed trail is only reported as closed.
-- Of the outings that `GET /warnings` reads, it lists just those that break a rule of safety or have
-  lost the view. That takes in every one that has no time at the spot.
+- Of the outings that `GET /warnings` reads, it lists just those that have a warning.
 
 **Turning back**
 - The way starts where the guide said, and follows open trails with no jumps.
 - If the guide asks for home, and any way to the start is within the limit at every second and at
   both ends, they're given such a way, and none is quicker.
 - Otherwise the way ends at an open hut, and no open way to any open hut is quicker. A tie goes to
-  the start, and then to the hut that the search was given first. There's no way to give only if no
+  the start, and then to the hut that the search was given first. The search finds no way only if no
   open trails lead to an open hut.
-- The search is given the guide's request, the outing that was read and the map. The route that
-  turns back passes nothing but the way that was found to be saved.
-- The way that's rebuilt from that row has the same goal, ends, legs and time of leaving, whatever
-  has been reported or corrected since. The outing's other fields, apart from its warnings, are
-  just what they'd be without it.
+- The search is given the guide's request, and the outing and the map that were read. Only the way
+  that it finds is passed on to be saved.
+- A saved way is sent with the same goal, ends, legs and time of leaving, whatever has been reported
+  or corrected since. Turning back changes nothing else that's sent but the warnings.
 - Its legs have their trails' current minutes, and its `minutes` and `arrives_at` follow from them.
   Only a way home has a `leave_by`, and a group that leaves then is home as the tour ends. The times
   are proved for rides of up to 2,000 years.
-- The outing has a warning exactly when that's true of the way, with its type, its trail or place
-  and its minutes. It has none exactly when the way is open, every point is within the limit, and it
-  ends at home in time or at an open hut. `GET /warnings` lists it unless that's so.
-- If nothing has changed since a way home was found, it can only be late. A way to shelter can only
-  be too far from a hut, or too cold.
+- The outing has a warning exactly when that's true of the way back, with its type, its trail or
+  place and its minutes. It has none exactly when the way is open, every point is within the limit,
+  and it ends at home in time or at an open hut. `GET /warnings` lists it if it has any.
+- If nothing has changed since a way home was found, its only possible warning is `over_time`. For a
+  way to shelter, they're `too_far_from_hut` and `too_cold`.
 
 **A group's own limit**
 - If nothing has changed since an offer or a way home was found, every point of it is within the
   group's limit, and within the table's too. A way to shelter may be beyond both.
-- Whatever has been reported or corrected since, if any point of the route is beyond either, the
-  outing has `too_far_from_hut`, `start_too_far_from_hut`, `trail_closed` or `too_cold`. Once the
-  group has turned back, that's of the way back's trails, and of the start if it's going home.
+- Whatever has been reported or corrected since, if any point of the route is beyond either limit,
+  the outing has `too_far_from_hut`, `start_too_far_from_hut`, `trail_closed` or `too_cold`. Once the
+  group has turned back, this covers only the way back's trails, and the start if it's going home.
 
-The proofs stop at the SQL statements, and at the record that's written as JSON. They cover calls
-that return, so they don't rule out a 500. They rely on the claims of Stet's libraries, such as its
-search for shortest paths.
+All of this goes by the reports and by the times that the guide gave, and not by the clock or by
+where the group is. So a group that's overdue, or leaves later than it said, isn't warned of that.
+And once a way back is saved, the offer's route is no longer watched, even before the group sets out.
+
+The proofs stop short of the SQL statements and of writing the JSON, and they don't rule out a 500.
+They rely on the claims of Stet's libraries, such as its search for shortest paths.
 
 These are checked as the service runs:
 - The database refuses a commit that deletes a trail, moves its ends or changes anything of a saved
