@@ -4,6 +4,7 @@ import keys { FakeKeys }
 import random
 import sql
 import tasks
+import time
 import server/access_test { Customer }
 import server/db { Schema }
 import server/scenarios {
@@ -1476,6 +1477,52 @@ test "a group with its own limit is still warned of a cold snap, or a stricter t
     _ = set_limits([(-10, 17)])
     expect_limits(guide.get("/outings/1"), 17, group: 18)
     expect_warnings(guide, exposed_warning(lake_fell))
+  })
+}
+
+// ## Asking for a way back ahead of time
+
+// Moves the server's clock to this time on the day of the outing.
+fn set_clock(clock: Str) {
+  scenarios.move_clock((time.parse(tomorrow_at(clock)) else panic("a time")) - Clock.now())
+}
+
+// At noon, the guide is offered outing 1, which goes by the lake to the fell at 18:00.
+fn with_noon_outing(scene: fn(TestClient)) {
+  with_two_spots(guide => {
+    set_clock("12:00:00")
+    expect_route(plan_group(guide, none), fell_id, [lodge_lake, lake_fell], travel: 50, clear: 60)
+    scene(guide)
+  })
+}
+
+test "the offered route is watched until the group leaves by its way back" {
+  with_noon_outing(guide => {
+    sent = turn_group(guide, at: "19:30:00", goal: "shelter")
+    expect_way(sent, "shelter", cabin_id, [fell_cabin], 10)
+    expect_warnings(guide, "[]")
+    _ = report_trail(lodge_lake, false)
+    expect_warnings(guide, closed_warning(lodge_lake))
+
+    // The offer is over time now too, which isn't said.
+    _ = report_trail(lodge_lake, true, delay: 20)
+    expect_warnings(guide, exposed_warning(lodge_lake))
+    set_clock("19:29:00")
+    expect_warnings(guide, exposed_warning(lodge_lake))
+    set_clock("19:30:00")
+    expect_warnings(guide, "[]")
+  })
+}
+
+test "a trail that's on both the offered route and the way back is listed once" {
+  with_noon_outing(guide => {
+    expect_way(turn_group(guide), "home", lodge_id, [lake_fell, lodge_lake], 25)
+    _ = report_trail(lake_fell, false)
+    expect_warnings(guide, closed_warning(lake_fell))
+    expect_way(turn_group(guide), "home", lodge_id, [fell_lodge], 34)
+    expect_warnings(guide, closed_warning(lake_fell))
+    set_clock("19:00:00")
+    expect_warnings(guide, "[]")
   })
 }
 
