@@ -8,8 +8,9 @@ import ./limits
 import ./shelter { Shelter }
 import ./terrain { Place, RideMinutes, Terrain, Trail }
 
-// The two Maps give the position in `shelter.map` of each id.
+// `time` is when they were read. The two Maps give the position in `shelter.map` of each id.
 pub type Conditions {
+  pub readonly time: Moment,
   pub readonly shelter: Shelter,
   pub readonly limits: Limits,
   pub readonly place_at: Map<Int, Size>,
@@ -47,12 +48,17 @@ pub fn load(edit tx: Tx) -> Conditions {
     from {access.trails()} order by id
     """)
 
-  from_rows(place_rows, trail_rows, limits.load(edit tx))
+  from_rows(place_rows, trail_rows, limits.load(edit tx), Clock.now())
 }
 
-fn from_rows(place_rows: [PlaceRow], trail_rows: [TrailRow], take table: Limits) -> Conditions {
+fn from_rows(
+  place_rows: [PlaceRow],
+  trail_rows: [TrailRow],
+  take table: Limits,
+  time: Moment,
+) -> Conditions {
   // The map says just what the rows do.
-  claim result.limits == old table
+  claim result.limits == old table, result.time == time
   claim result.shelter.map.places.size == place_rows.size
   claim result.shelter.map.trails.size == trail_rows.size
   claim every at, place in result.shelter.map.places {
@@ -82,6 +88,7 @@ fn from_rows(place_rows: [PlaceRow], trail_rows: [TrailRow], take table: Limits)
   // allow(slow-guard): one more pass over the trails costs little beside reading them.
   map = Terrain { places, trails }
   Conditions {
+    time,
     shelter: Shelter.new(map),
     limits: table,
     place_at,

@@ -1752,7 +1752,7 @@ fn turn_with_model(
     .put("from_id", region.sites[from].id)
     .put("leaves_at", "{evening + request.departs * 1m + leaves * 1s}")
     .put("goal", if wants_home { "home" } else { "shelter" })
-  reply = guide.put("/outings/{booking.id}/turn-back", body.finish())
+  reply = in_the_evening(region, () => guide.put("/outings/{booking.id}/turn-back", body.finish()))
   best = region.best_retreat(request, from, wants_home) else {
     _ = expect_refusal(reply, "cut_off")
     return "refused as cut_off"
@@ -1761,12 +1761,14 @@ fn turn_with_model(
   sent = json.decode_strict<Sent>(reply.body)
   way = sent.turn_back else panic("it has turned back")
   route = way.legs.filter_map(step => region.tracks.find_where(track => track.id == step.trail_id))
-  booking.turned = Turned { is_home: best.is_home, from, to: best.to, route, leaves }
+  turned = Turned { is_home: best.is_home, from, to: best.to, route, leaves }
+  booking.turned = turned
   expect sent.normalized() == region.sent_for(booking) and way.minutes == best.minutes
   expect (way.legs.last()?.to_id else way.from_id) == way.to_id
   expect route.all(at => region.tracks[at].is_open)
   if best.is_home {
-    expect sent.warnings.all(warning => warning.kind == "over_time")
+    of_offer = region.warnings_of_offer(booking, turned)
+    expect sent.warnings.all(warning => warning.kind == "over_time" or of_offer.has(warning))
   }
 
   "a way with {min(route.size, 2)} trails, for {way.goal}"
@@ -1774,6 +1776,16 @@ fn turn_with_model(
 
 fn sent_in(reply: Reply, list: Str) -> List<Sent> {
   json.decode_strict<List<Sent>>(reply.json_at(list)).map(sent => sent.normalized())
+}
+
+// Runs `f` at the model's time, and then puts the server's clock back to the morning, when outings
+// are planned and reports are made.
+fn in_the_evening<R>(region: Region, f: fn() -> R) -> R {
+  ahead = evening + region.clock * 1s - Clock.now()
+  scenarios.move_clock(ahead)
+  outcome = f()
+  scenarios.move_clock(0s - ahead)
+  outcome
 }
 
 // Takes random steps on the server and the model, and after each compares every field of every
@@ -1788,6 +1800,9 @@ fn walk_with_model(seed: Int, steps: Int) -> Set<Text> {
   for step in 0..steps {
     asker = rng.below(2)
     guide_id = asker + 2  // The admin is the first account.
+
+    // Groups leave on the half minute, so a call's own milliseconds don't matter.
+    region.clock = 30 * rng.below(180) - 585
     if step % 20 == 19 and region.sites.size < 7 {
       extend_map(edit region, edit rng)
     } else if bookings.size > 5 {
@@ -1806,7 +1821,7 @@ fn walk_with_model(seed: Int, steps: Int) -> Set<Text> {
     } else if not bookings.is_empty() and rng.below(8) == 0 {
       edit booking = bookings[rng.below(bookings.size)]
       celsius = -rng.below(45)
-      reply = correct(guides[asker], celsius, booking.id)
+      reply = in_the_evening(region, () => correct(guides[asker], celsius, booking.id))
       if booking.guide_id == guide_id {
         booking.request.celsius = celsius
         expect json.decode_strict<Sent>(reply.body).normalized() == region.sent_for(booking)
@@ -1822,8 +1837,10 @@ fn walk_with_model(seed: Int, steps: Int) -> Set<Text> {
     }
 
     expected = bookings.map(booking => region.sent_for(booking))
-    expect sent_in(manager().get("/outings"), "items") == expected
-    expect sent_in(guides[asker].get("/warnings"), "outings")
+    (listed, spoiled) =
+      in_the_evening(region, () => (manager().get("/outings"), guides[asker].get("/warnings")))
+    expect sent_in(listed, "items") == expected
+    expect sent_in(spoiled, "outings")
       == expected.filter(sent => sent.guide_id == guide_id and not sent.warnings.is_empty())
     for sent in expected {
       suffix: Text = if sent.turn_back is some(way) { ", for {way.goal}" } else { "" }

@@ -18,8 +18,13 @@ pub data Site {
 
 pub data Track { id: Int, ends: (Int, Int), minutes: Int, delay: Int = 0, is_open: Bool = false }
 
-// Each band is its coldest temperature and its minutes.
-pub data Region { sites: List<Site> = [], tracks: List<Track> = [], bands: List<(Int, Int)> = [] }
+// Each band is its coldest temperature and its minutes. `clock` is in seconds after `evening`.
+pub data Region {
+  sites: List<Site> = [],
+  tracks: List<Track> = [],
+  bands: List<(Int, Int)> = [],
+  clock: Int = 0,
+}
 
 pub type Change =
   | hut(place: Int, is_open: Bool)
@@ -207,7 +212,7 @@ pub fn Region.sent_for(self, booking: Booking) -> Sent {
     turn_back: booking.turned.map(turned => @turn_back(request, turned)),
     warnings: match booking.turned {
       none => @warnings(booking, travel_minutes: out + home, clear_minutes_now)
-      some(turned) => @warnings_once_turned(request, turned)
+      some(turned) => @warnings_once_turned(booking, turned)
     },
   }.normalized()
 }
@@ -273,8 +278,17 @@ fn Region.warnings(
   found
 }
 
-fn Region.warnings_once_turned(self, request: Request, turned: Turned) -> List<SentWarning> {
+// What the offered route adds to the warnings about a way back.
+pub fn Region.warnings_of_offer(self, booking: Booking, turned: Turned) -> List<SentWarning> {
+  has_left = @clock >= 60 * booking.request.departs + turned.leaves
+  if has_left and turned.leaves >= 0 { return [] }
+  @warnings_along(booking.request, booking.route, ends_at_start: true)
+}
+
+fn Region.warnings_once_turned(self, booking: Booking, turned: Turned) -> List<SentWarning> {
+  request = booking.request
   var found = @warnings_along(request, turned.route, ends_at_start: turned.is_home)
+  for warning in @warnings_of_offer(booking, turned) { found.push_unique(warning) }
   if turned.is_home {
     arrives = turned.leaves + 60 * @legs(turned.from, turned.route).sum(leg => leg.minutes)
     var late = 0

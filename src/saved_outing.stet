@@ -311,9 +311,7 @@ spec fn OutingView.keeps_both_limits(self, plan: Plan, now: Conditions) -> Bool 
 }
 
 spec fn OutingView.warns_of_exposure(self) -> Bool {
-  any warning in @warnings {
-    warning is :too_far_from_hut(_) | :start_too_far_from_hut | :trail_closed(_) | :too_cold
-  }
+  any warning in @warnings { warning.is_about_exposure() }
 }
 
 // Whether the legs follow the map's trails from one place to the other, with no jumps.
@@ -465,6 +463,29 @@ pub proof fn keeps_the_offer(saved: SavedOuting, now: Conditions, skies: Skies) 
     if SavedOuting { ..saved, turn_back: none }.view(now, skies) returns offered {
       offered == OutingView { ..sent, turn_back: none, warnings: offered.warnings }
     }
+  }
+}
+
+// Until the time that the guide said they'd leave, asking for a way back hides no closure on the
+// offered route, and no other warning that the route is exposed.
+pub proof fn hides_nothing_before_leaving(
+  saved: SavedOuting,
+  now: Conditions,
+  skies: Skies,
+  sent: OutingView,
+  offered: OutingView,
+) {
+  require saved.turn_back is some(way) and now.time < way.leaves_at
+  require saved.view(now, skies) == sent
+  require SavedOuting { ..saved, turn_back: none }.view(now, skies) == offered
+  claim every leg in sent.way_home {
+    if now.trail(leg.trail_id)?.is_open == false {
+      sent.warnings.has(:trail_closed(OnTrail { trail_id: leg.trail_id }))
+    }
+  }
+
+  claim every warning in offered.warnings {
+    if warning.is_about_exposure() { sent.warnings.has(warning) }
   }
 }
 

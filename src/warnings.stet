@@ -25,6 +25,10 @@ pub Warning is Json { tag = :member("type") }
 // The other two only say that the ride would be wasted.
 pub spec fn Warning.is_about_safety(self) -> Bool { self is not (:view_lost | :no_time_at_spot) }
 
+pub spec fn Warning.is_about_exposure(self) -> Bool {
+  self is :too_far_from_hut(_) | :start_too_far_from_hut | :trail_closed(_) | :too_cold
+}
+
 // The clear sky during the stay as it's now forecast, and the least that the guide would go out
 // for.
 pub data Outlook { clear_minutes: Int, least_clear_minutes: Minutes }
