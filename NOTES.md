@@ -13,7 +13,7 @@
 2. We're home on time. Travel and viewing minutes add up to no more than the tour's length.
 3. A closed trail never counts as a way to shelter, and I'm never sent along one.
 4. If a closure spoils my outing, I'm warned the next time that I ask. Once I've turned back, that's
-   if it spoils my way back.
+   if it spoils my way back, or the offered route while that's still watched.
 5. Colder weather never lets us go farther from a hut.
 6. Only wardens and managers report conditions, only managers set the limits, and no other guide
    sees or ends my outing.
@@ -32,12 +32,13 @@
 14. When I turn for home, I'm given the quickest safe way whenever there is one, and otherwise the
     quickest way to an open hut. It never uses a closed trail, and I'm refused as cut off only if I
     am.
-15. Once I've turned back, I'm warned of exactly what's wrong with that way. If I leave at
-    `leave_by`, I'm home as the tour ends.
+15. Once I've turned back, I'm warned of exactly what's wrong with that way, beside any warnings by
+    rule 19. If I leave at `leave_by`, I'm home as the tour ends.
 16. Nobody else can turn my group back, and turning back never changes what was offered.
 17. If I give my group a limit, I'm never offered a route, or a way home, that goes beyond it.
 18. If a later report puts part of our route beyond my group's limit, I'm warned the next time that
     I ask.
+19. Asking for a way back never hides a closure on my route before the time that I said we'd leave.
 
 ## Other rules
 - No weather service is called. Wardens enter the sky, and guides the temperature.
@@ -73,8 +74,10 @@
 - The view is lost while `clear_minutes_now` is below the guide's `least_clear_minutes`. For an
   outing that was saved without that, it's 15, or the outing's `clear_minutes` if that's less.
 - There's no time at the spot while `travel_minutes` are at least `tour_minutes`.
-- A warning covers the whole route, or the whole way back once there is one, even a part that the
-  group has passed. It goes away when its cause does.
+- A warning covers the whole route or way back, even a part that the group has passed. It goes away
+  when its cause does.
+- A new way back replaces the last at once, even if it leaves later. Until then it's the offered
+  route that's watched beside it, and not the way that it replaced.
 - A closed trail is only reported as closed, even if it's also too far from a hut. While it's too
   cold there's no limit, even for a group with its own, so nothing is reported as too far.
 - A group may turn back from any mapped place, even before the outing departs. It may leave at any

@@ -98,14 +98,18 @@ open hut, which may be beyond the limit. If no open hut can be reached, the repl
 
 The outing then has a `turn_back`, with the `goal` that was given, `from_id`, `to_id`, `legs`,
 `minutes`, `leaves_at` and `arrives_at`. A way home also has `leave_by`, the latest time to leave and
-be home as the tour ends. The outing's warnings are now about that way alone, and its other fields
-are the record of the offer.
+be home as the tour ends. The outing's other fields are the record of the offer, and its warnings are
+now about that way.
 
 | Goal | Its warnings |
 |-|-|
 | Either | `trail_closed`, `too_far_from_hut` and `too_cold` |
 | `home` | `start_too_far_from_hut`, and `over_time` with the `minutes` by which it arrives after the tour ends, rounded up |
 | `shelter` | `hut_closed` |
+
+The offered route is still watched until the clock reaches `leaves_at`, and throughout if that's
+before `departs_at`. Meanwhile the outing also has that route's `trail_closed`, `too_far_from_hut`
+and `start_too_far_from_hut`, with none listed twice.
 
 ## What's proved, and what's tested
 These are proved for every map, forecast and table of limits.

@@ -936,6 +936,19 @@ fn with_round_outing(scene: fn(TestClient, Reply)) {
   with_round_map(guide => scene(guide, plan_round(guide)))
 }
 
+// Moves the server's clock to this time on the day of the outing.
+fn set_clock(clock: Str) {
+  scenarios.move_clock((time.parse(tomorrow_at(clock)) else panic("a time")) - Clock.now())
+}
+
+// The same, so late that the group has left by any way back, and only that way is watched.
+fn with_group_out(scene: fn(TestClient, Reply)) {
+  with_round_outing((guide, offer) => {
+    set_clock("23:30:00")
+    scene(guide, offer)
+  })
+}
+
 fn plan_round(guide: TestClient) -> Reply {
   wish = json.object().put("start_id", lodge_id).put("tour_minutes", 120).put("celsius", -18)
   guide.post("/outings", wish.put("departs_at", tomorrow_at("18:00:00")).finish())
@@ -974,7 +987,7 @@ fn exposed_warning(id: Int) -> Text { "[\{\"type\":\"too_far_from_hut\",\"trail_
 fn late_warning(minutes: Int) -> Text { "[\{\"type\":\"over_time\",\"minutes\":{minutes}}]" }
 
 test "a group that turns back is sent home the safe way, and the offer stays as it was" {
-  with_round_outing((guide, offer) => {
+  with_group_out((guide, offer) => {
     expect not offer.contains("turn_back")
     _ = report_trail(lake_fell, false)
     spoiled = guide.get("/outings/1")
@@ -1007,7 +1020,7 @@ test "a group that turns back is sent home the safe way, and the offer stays as 
 }
 
 test "lateness is rounded up, and a way stays until the guide asks again" {
-  with_round_outing((guide, _) => {
+  with_group_out((guide, _) => {
     _ = report_trail(lake_fell, false)
     for (at, expected) in [
       ("19:20:00", "[]"),
@@ -1027,7 +1040,7 @@ test "lateness is rounded up, and a way stays until the guide asks again" {
 }
 
 test "a way home follows the reports on its trails, and not the sky" {
-  with_round_outing((guide, _) => {
+  with_group_out((guide, _) => {
     _ = report_trail(lake_fell, false)
     _ = turn_group(guide)
     _ = report_sky(fell_id, [])
@@ -1055,7 +1068,7 @@ test "a way home follows the reports on its trails, and not the sky" {
 }
 
 test "a group with no safe way home is sent to shelter, and warned if that closes" {
-  with_round_outing((guide, _) => {
+  with_group_out((guide, _) => {
     _ = correct(guide, -25)
     expect_way(turn_group(guide), "shelter", cabin_id, [fell_cabin], 10)
     expect_warnings(guide, "[]")
@@ -1074,7 +1087,7 @@ test "a group with no safe way home is sent to shelter, and warned if that close
 }
 
 test "a way may have no legs, and shelter is the nearest hut, or the start in a tie" {
-  with_round_outing((guide, _) => {
+  with_group_out((guide, _) => {
     already_home = turn_group(guide, lodge_id)
     expect_way(already_home, "home", lodge_id, [], 0)
     expect already_home.text_at("turn_back.leave_by") == tomorrow_at("20:00:00")
@@ -1219,7 +1232,7 @@ test "a group leaves now unless it says otherwise, and may have left already" {
 
 test "turn-backs that race each other and a closure leave one whole way, and its warnings" {
   set_time_limit(120s)
-  with_round_outing((guide, _) => {
+  with_group_out((guide, _) => {
     statuses = simulate(only: [], () => {
       tasks.map_index(3, at => match at {
         0 => turn_group(guide).status()
@@ -1426,6 +1439,8 @@ test "a group's limit can't be edited, and outlasts a correction, a new table an
 test "a group turns back within its own limit" {
   with_two_spots(guide => {
     _ = plan_group(guide, 17)
+    usual_id = plan_group(guide, none).int_at("id")
+    set_clock("19:00:00")
     home = turn_group(guide)
     expect_way(home, "home", lodge_id, [fell_cabin, cabin_lodge], 40)
     expect_limits(home, 17, group: 17)
@@ -1436,7 +1451,7 @@ test "a group turns back within its own limit" {
     expect_way(turn_group(guide), "shelter", cabin_id, [fell_cabin], 10)
     expect_warnings(guide, "[]")
 
-    usual = turn_group(guide, id: plan_group(guide, none).int_at("id"))
+    usual = turn_group(guide, id: usual_id)
     expect_way(usual, "home", lodge_id, [lake_fell, lodge_lake], 25)
   })
 }
@@ -1481,11 +1496,6 @@ test "a group with its own limit is still warned of a cold snap, or a stricter t
 }
 
 // ## Asking for a way back ahead of time
-
-// Moves the server's clock to this time on the day of the outing.
-fn set_clock(clock: Str) {
-  scenarios.move_clock((time.parse(tomorrow_at(clock)) else panic("a time")) - Clock.now())
-}
 
 // At noon, the guide is offered outing 1, which goes by the lake to the fell at 18:00.
 fn with_noon_outing(scene: fn(TestClient)) {
@@ -1793,6 +1803,7 @@ fn in_the_evening<R>(region: Region, f: fn() -> R) -> R {
 fn walk_with_model(seed: Int, steps: Int) -> Set<Text> {
   guides = [add_account("aino", "guide"), add_account("eero", "guide")]
   var rng = random.new(seed), region = Region {}, bookings = List<Booking>(), seen = Set<Text>()
+  var clock_rng = random.new(seed + 1)
   for _ in 0..4 { extend_map(edit region, edit rng) }
   make_change(edit region, :limits([(-20, 8)]))
   for _ in 0..15 { make_change(edit region, region.random_change(edit rng)) }
@@ -1802,7 +1813,7 @@ fn walk_with_model(seed: Int, steps: Int) -> Set<Text> {
     guide_id = asker + 2  // The admin is the first account.
 
     // Groups leave on the half minute, so a call's own milliseconds don't matter.
-    region.clock = 30 * rng.below(180) - 585
+    region.clock = 30 * clock_rng.below(180) - 585
     if step % 20 == 19 and region.sites.size < 7 {
       extend_map(edit region, edit rng)
     } else if bookings.size > 5 {
@@ -1842,9 +1853,15 @@ fn walk_with_model(seed: Int, steps: Int) -> Set<Text> {
     expect sent_in(listed, "items") == expected
     expect sent_in(spoiled, "outings")
       == expected.filter(sent => sent.guide_id == guide_id and not sent.warnings.is_empty())
-    for sent in expected {
+    for at, sent in expected {
       suffix: Text = if sent.turn_back is some(way) { ", for {way.goal}" } else { "" }
-      seen.extend(sent.warnings.map(warning => warning.kind + suffix))
+      of_way =
+        bookings[at].turned.map(way => region.warnings_once_turned(bookings[at].request, way))
+      seen.extend(sent.warnings.map(warning => {
+        is_beside = of_way is some(own) and not own.has(warning)
+        warning.kind + if is_beside { ", beside a way back" } else { suffix }
+      }))
+
       if sent.group_limit_minutes is some(own) {
         seen.add(match sent.limit_minutes {
           none => "a group's limit, while it's too cold"
@@ -1888,14 +1905,17 @@ test "every outing and warning agrees with the plain model, as conditions change
       "refused as start_too_far_from_hut",
       "refused as too_cold",
       "start_too_far_from_hut",
+      "start_too_far_from_hut, beside a way back",
       "start_too_far_from_hut, for home",
       "too_cold",
       "too_cold, for home",
       "too_cold, for shelter",
       "too_far_from_hut",
+      "too_far_from_hut, beside a way back",
       "too_far_from_hut, for home",
       "too_far_from_hut, for shelter",
       "trail_closed",
+      "trail_closed, beside a way back",
       "trail_closed, for home",
       "trail_closed, for shelter",
       "view_lost",

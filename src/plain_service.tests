@@ -212,7 +212,11 @@ pub fn Region.sent_for(self, booking: Booking) -> Sent {
     turn_back: booking.turned.map(turned => @turn_back(request, turned)),
     warnings: match booking.turned {
       none => @warnings(booking, travel_minutes: out + home, clear_minutes_now)
-      some(turned) => @warnings_once_turned(booking, turned)
+      some(turned) => {
+        var found = @warnings_once_turned(request, turned)
+        for warning in @warnings_of_offer(booking, turned) { found.push_unique(warning) }
+        found
+      }
     },
   }.normalized()
 }
@@ -285,10 +289,8 @@ pub fn Region.warnings_of_offer(self, booking: Booking, turned: Turned) -> List<
   @warnings_along(booking.request, booking.route, ends_at_start: true)
 }
 
-fn Region.warnings_once_turned(self, booking: Booking, turned: Turned) -> List<SentWarning> {
-  request = booking.request
+pub fn Region.warnings_once_turned(self, request: Request, turned: Turned) -> List<SentWarning> {
   var found = @warnings_along(request, turned.route, ends_at_start: turned.is_home)
-  for warning in @warnings_of_offer(booking, turned) { found.push_unique(warning) }
   if turned.is_home {
     arrives = turned.leaves + 60 * @legs(turned.from, turned.route).sum(leg => leg.minutes)
     var late = 0

@@ -132,11 +132,9 @@ pub fn SavedOuting.view(self, now: Conditions, skies: Skies) -> OutingView {
   claim result.limit_minutes == @plan.tour(now).limit(now.limits)
   claim result.warnings.is_empty() == not result.is_spoiled(@plan, now)
 
-  // Once the group has turned back, the warnings are about that way alone.
   claim (result.turn_back is none) == (@turn_back is none)
   claim if @turn_back is some(saved) and result.turn_back is some(way) {
-    saved.view(now, @plan.tour(now)) == (way, result.warnings)
-      and way.keeps_time(now, result.ends_at)
+    saved.view(now, @plan.tour(now)).0 == way and way.keeps_time(now, result.ends_at)
   }
 
   spec follows_offer = @turn_back is none
@@ -152,15 +150,20 @@ pub fn SavedOuting.view(self, now: Conditions, skies: Skies) -> OutingView {
   claim result.warnings.has(:view_lost) == (follows_offer and result.has_lost_view(@plan))
   claim result.warnings.has(:no_time_at_spot)
     == (follows_offer and result.travel_minutes >= result.tour_minutes)
-  claim if follows_offer {
-    every warning: Warning {
-      outlook = Outlook {
-        clear_minutes: result.clear_minutes_now,
-        least_clear_minutes: @plan.needed_clear_minutes(),
-      }
 
-      result.warnings.has(warning)
-        == is_due(warning, now.shelter.map, now.limits, @plan.outing(now), outlook)
+  // Once there's a way back, the offer's only warnings are of exposure, and only while it's
+  // watched.
+  claim every warning: Warning {
+    outlook = Outlook {
+      clear_minutes: result.clear_minutes_now,
+      least_clear_minutes: @plan.needed_clear_minutes(),
+    }
+
+    is_of_offer = is_due(warning, now.shelter.map, now.limits, @plan.outing(now), outlook)
+    result.warnings.has(warning) == match @turn_back {
+      none => is_of_offer
+      some(saved) => saved.view(now, @plan.tour(now)).1.has(warning)
+        or (is_of_offer and warning.is_about_exposure() and result.watches_offer(now))
     }
   }
 
@@ -172,9 +175,14 @@ pub fn SavedOuting.view(self, now: Conditions, skies: Skies) -> OutingView {
     least_clear_minutes: @plan.needed_clear_minutes(),
   }
 
+  of_offer = warnings.for_outing(now.shelter, now.limits, planned, outlook)
   (turn_back, found): (TurnBackView?, List<Warning>) = match @turn_back {
-    none => (none, warnings.for_outing(now.shelter, now.limits, planned, outlook))
-    some(saved) => saved.view(now, planned.tour)
+    none => (none, of_offer)
+    some(saved) => {
+      (way, of_way) = saved.view(now, planned.tour)
+      is_watched = saved.leaves_offer_watched(@plan.departs_at, now.time)
+      (way, if is_watched { warnings.with_exposure(of_way, of_offer) } else { of_way })
+    }
   }
 
   sent = OutingView {
@@ -265,23 +273,28 @@ spec fn OutingView.has_lost_view(self, plan: Plan) -> Bool {
   }
 }
 
-// Whether both ways are open, every point is within the limit of an open hut, and travel and
-// viewing fit the tour.
-spec fn OutingView.keeps_rules(self, now: Conditions) -> Bool {
+// Whether both ways are open, and every point is within the limit of an open hut.
+spec fn OutingView.is_offer_sheltered(self, now: Conditions) -> Bool {
   limit = @limit_minutes else return false
   start = now.place_at.get(@start_id) else return false
-  reaches_hut(now.shelter.map, start, 60 * limit)
-    and @travel_minutes + @viewing_minutes <= @tour_minutes
-    and every leg in @way_out + @way_home {
-      now.trail(leg.trail_id) is some(trail) and is_acceptable(now.shelter.map, trail, limit)
-    }
+  reaches_hut(now.shelter.map, start, 60 * limit) and are_within(now, @way_out + @way_home, limit)
 }
 
-// Whether anything is wrong with the way back, or with the offer if there's none.
+spec fn OutingView.keeps_rules(self, now: Conditions) -> Bool {
+  @is_offer_sheltered(now) and @travel_minutes + @viewing_minutes <= @tour_minutes
+}
+
+// The offered route is watched unless the group has left by a way back, since the departure.
+spec fn OutingView.watches_offer(self, now: Conditions) -> Bool {
+  not (@turn_back is some(way) and @departs_at <= way.leaves_at <= now.time)
+}
+
+// Whether anything is wrong with the offer, or with the way back and a route that's still watched.
 pub spec fn OutingView.is_spoiled(self, plan: Plan, now: Conditions) -> Bool {
   match @turn_back {
     none => not @keeps_rules(now) or @has_lost_view(plan)
     some(way) => not way.keeps_rules(now, @limit_minutes, @start_id, @ends_at)
+      or (@watches_offer(now) and not @is_offer_sheltered(now))
   }
 }
 
@@ -519,7 +532,8 @@ pub proof fn sends_the_way_back(
 }
 
 // Until something is reported, a way home can only be late, and a way to shelter can only be too
-// far from a hut or too cold. So neither is closed, and nor is its hut.
+// far from a hut or too cold. So neither is closed, and nor is its hut. That's apart from any
+// warnings about the offered route.
 pub proof fn sends_a_sound_way_back(
   now: Conditions,
   skies: Skies,
@@ -534,7 +548,8 @@ pub proof fn sends_a_sound_way_back(
   require way_back.find(now.shelter, now.limits, saved.plan.tour(now), from, wanted) == found
   require saved.turn_back == turn_back_of(found, now.shelter.map, leaves_at)
   require saved.view(now, skies) == sent
-  claim every warning in sent.warnings {
+  claim every warning in turn_back_of(found, now.shelter.map, leaves_at)
+      .view(now, saved.plan.tour(now)).1 {
     match found.goal {
       :home => warning is :over_time(_)
       :shelter => warning is :too_far_from_hut(_) | :too_cold

@@ -25,7 +25,8 @@ pub Warning is Json { tag = :member("type") }
 // The other two only say that the ride would be wasted.
 pub spec fn Warning.is_about_safety(self) -> Bool { self is not (:view_lost | :no_time_at_spot) }
 
-pub spec fn Warning.is_about_exposure(self) -> Bool {
+// Whether it says that the route is closed or beyond the limit, or that there's no limit.
+pub fn Warning.is_about_exposure(self) -> Bool {
   self is :too_far_from_hut(_) | :start_too_far_from_hut | :trail_closed(_) | :too_cold
 }
 
@@ -118,6 +119,8 @@ pub fn for_outing(
   spec is_safe = stays_near_shelter(shelter.map, limits, outing) and fits_tour(shelter.map, outing)
   claim result.is_empty() == (is_safe and outlook.clear_minutes >= outlook.least_clear_minutes)
   claim result.any(warning => warning.is_about_safety()) == not is_safe
+  claim result.any(warning => warning.is_about_exposure())
+    == not stays_near_shelter(shelter.map, limits, outing)
 
   claim every warning: Warning {
     result.has(warning) == is_due(warning, shelter.map, limits, outing, outlook)
@@ -189,6 +192,21 @@ pub fn for_way_back(
   }
 
   warnings
+}
+
+// A way back's warnings, and those of the offer that are still to be given beside them. A set finds
+// the repeats, since the two may have thousands.
+pub fn with_exposure(of_way_back: [Warning], of_offer: [Warning]) -> List<Warning> {
+  claim every warning: Warning {
+    result.has(warning)
+      == (of_way_back.has(warning) or (of_offer.has(warning) and warning.is_about_exposure()))
+  }
+
+  claim every at, warning in result { not result[..at].has(warning) }
+
+  var found = Set.of(of_way_back)
+  found.extend(of_offer.filter(warning => warning.is_about_exposure()))
+  found.into_list()
 }
 
 // Without a limit only a closure is reported, since the whole outing is then too cold.

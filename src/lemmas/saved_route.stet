@@ -68,7 +68,5 @@ proof fn sent_legs_are_judged_alike(sent: OutingView, planned: Outing, now: Cond
 
   require every at, leg in sent.way_out { leg.trail_id == sent.way_home[size - 1 - at].trail_id }
 
-  claim sent.keeps_rules(now)
-    == (stays_near_shelter(map, now.limits, planned)
-      and sent.travel_minutes + sent.viewing_minutes <= sent.tour_minutes)
+  claim sent.is_offer_sheltered(now) == stays_near_shelter(map, now.limits, planned)
 }
