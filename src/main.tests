@@ -1536,6 +1536,68 @@ test "a trail that's on both the offered route and the way back is listed once" 
   })
 }
 
+// ## A group that's cut off
+
+fn cut_off_warning(id: Int) -> Text { "[\{\"type\":\"cut_off\",\"place_id\":{id}}]" }
+
+fn ask_for_shelter_now(guide: TestClient, from_id: Int = fell_id) -> Reply {
+  guide.put(
+    "/outings/1/turn-back",
+    json.object().put("from_id", from_id).put("goal", "shelter").finish(),
+  )
+}
+
+fn set_lake_trails(is_open: Bool) {
+  for id in [lodge_lake, lake_fell] { expect report_trail(id, is_open).status() == 204 }
+}
+
+test "a group that's refused as cut off is warned while that's true, until it's given a way" {
+  with_noon_outing(guide => {
+    set_clock("19:00:00")
+    way = ask_for_shelter_now(guide).json_at("turn_back")
+    set_lake_trails(is_open: false)
+    expect_warnings(guide, "[]")
+
+    _ = expect_refusal(ask_for_shelter_now(guide, lake_id), "cut_off")
+    expect_way(guide.get("/outings/1"), "shelter", cabin_id, [fell_cabin], 10)
+    expect guide.get("/outings/1").json_at("turn_back") == way
+    expect_warnings(guide, cut_off_warning(lake_id))
+    expect manager().get("/outings/1").json_at("warnings") == cut_off_warning(lake_id)
+    kill()
+    start([])
+    expect_warnings(guide, cut_off_warning(lake_id))
+
+    _ = report_trail(lake_fell, true)
+    expect_warnings(guide, "[]")
+    _ = report_trail(lake_fell, false)
+    expect_warnings(guide, cut_off_warning(lake_id))
+    expect ask_for_shelter_now(guide).json_at("warnings") == "[]"
+    expect_warnings(guide, "[]")
+  })
+}
+
+test "a group with no way back is warned that it's cut off too, until the guide takes that back" {
+  with_noon_outing(guide => {
+    set_clock("18:10:00")
+    set_lake_trails(is_open: false)
+    closed = `{"type":"trail_closed","trail_id":2},{"type":"trail_closed","trail_id":1}`
+    expect ask_for_shelter_now(add_account("eero", "guide"), lake_id).status() == 404
+    expect_warnings(guide, "[{closed}]")
+
+    _ = expect_refusal(ask_for_shelter_now(guide, lake_id), "cut_off")
+    all_three = "[{closed}," + `{"type":"cut_off","place_id":3}]`
+    expect_warnings(guide, all_three)
+    expect not guide.get("/outings/1").contains("turn_back")
+
+    expect ask_for_shelter_now(guide, 99).text_at("code") == "unknown_place"
+    expect turn_group(guide, at: "12:00:00").text_at("code") == "bad_time"
+    expect take_back(manager()).status() == 404
+    expect_warnings(guide, all_three)
+    expect take_back(guide).status() == 204
+    expect_warnings(guide, "[{closed}]")
+  })
+}
+
 // ## Against the plain model
 
 // The times are minutes after `evening`.
