@@ -1811,9 +1811,10 @@ fn turn_with_model(
   edit booking: Booking,
   edit rng: random.Rng,
 ) -> Text {
-  if booking.turned is not none and rng.below(3) == 0 {
+  if (booking.turned is not none or booking.refused_at is not none) and rng.below(3) == 0 {
     expect take_back(guide, booking.id).status() == 204
     booking.turned = none
+    if booking.refused_at.take() is not none { return "a cut_off that's taken back" }
     return "a turn-back that's taken back"
   }
 
@@ -1827,6 +1828,7 @@ fn turn_with_model(
   reply = in_the_evening(region, () => guide.put("/outings/{booking.id}/turn-back", body.finish()))
   best = region.best_retreat(request, from, wants_home) else {
     _ = expect_refusal(reply, "cut_off")
+    booking.refused_at = from
     return "refused as cut_off"
   }
 
@@ -1835,6 +1837,7 @@ fn turn_with_model(
   route = way.legs.filter_map(step => region.tracks.find_where(track => track.id == step.trail_id))
   turned = Turned { is_home: best.is_home, from, to: best.to, route, leaves }
   booking.turned = turned
+  booking.refused_at = none
   expect sent.normalized() == region.sent_for(booking) and way.minutes == best.minutes
   expect (way.legs.last()?.to_id else way.from_id) == way.to_id
   expect route.all(at => region.tracks[at].is_open)
@@ -1943,6 +1946,7 @@ test "every outing and warning agrees with the plain model, as conditions change
     // The walk has to meet all of these, or agreeing would show little.
     expect walk_with_model(seed: 5, steps: 1100).keys().sorted() == [
       "a correction",
+      "a cut_off that's taken back",
       "a group's limit that applies",
       "a group's limit that applies, for home",
       "a group's limit that applies, for shelter",
@@ -1958,6 +1962,8 @@ test "every outing and warning agrees with the plain model, as conditions change
       "an offer with 0 trails",
       "an offer with 1 trails",
       "an offer with 2 trails",
+      "cut_off",
+      "cut_off, beside a way back",
       "hut_closed, for shelter",
       "no_time_at_spot",
       "over_time",

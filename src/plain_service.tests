@@ -118,7 +118,8 @@ fn Region.world_with(self, request: Request, limit: Int) -> World {
 // ## What a guide is sent
 
 // An outing as it was offered, but with the last temperature that its guide gave in `request`.
-// `route` has the trails of its way out.
+// `route` has the trails of its way out, and `refused_at` is where it was last told that it's cut
+// off.
 pub data Booking {
   id: Int,
   guide_id: Int,
@@ -128,6 +129,7 @@ pub data Booking {
   viewing_minutes: Int,
   clear_minutes: Int,
   turned: Turned? = none,
+  refused_at: Int? = none,
 }
 
 // The last way back that a guide was given. It leaves this many seconds after the departure.
@@ -210,7 +212,7 @@ pub fn Region.sent_for(self, booking: Booking) -> Sent {
     way_out,
     way_home,
     turn_back: booking.turned.map(turned => @turn_back(request, turned)),
-    warnings: match booking.turned {
+    warnings: @warnings_if_cut_off(booking) + match booking.turned {
       none => @warnings(booking, travel_minutes: out + home, clear_minutes_now)
       some(turned) => {
         var found = @warnings_once_turned(request, turned)
@@ -280,6 +282,12 @@ fn Region.warnings(
   }
 
   found
+}
+
+fn Region.warnings_if_cut_off(self, booking: Booking) -> List<SentWarning> {
+  place = booking.refused_at else return []
+  if @best_retreat(booking.request, place, wants_home: false) is not none { return [] }
+  [SentWarning { kind: "cut_off", place_id: @sites[place].id }]
 }
 
 // What the offered route adds to the warnings about a way back.
