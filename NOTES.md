@@ -33,12 +33,14 @@
     quickest way to an open hut. It never uses a closed trail, and I'm refused as cut off only if I
     am.
 15. Once I've turned back, I'm warned of exactly what's wrong with that way, beside any warnings by
-    rule 19. If I leave at `leave_by`, I'm home as the tour ends.
+    rules 19 and 20. If I leave at `leave_by`, I'm home as the tour ends.
 16. Nobody else can turn my group back, and turning back never changes what was offered.
 17. If I give my group a limit, I'm never offered a route, or a way home, that goes beyond it.
 18. If a later report puts part of our route beyond my group's limit, I'm warned the next time that
     I ask.
 19. Asking for a way back never hides a closure on my route before the time that I said we'd leave.
+20. Once I've been refused as cut off, my outing says so while that's true, until I'm given a way or
+    take it back.
 
 ## Other rules
 - No weather service is called. Wardens enter the sky, and guides the temperature.
@@ -91,6 +93,7 @@
   and `leave_by` follow the current reports. A refusal leaves the last way in place.
 - A refusal to turn back gives the first reason that applies: no such outing of the caller's, then
   the place, then the time, and then `cut_off`.
+- A `cut_off` doesn't use up an idempotency key, so a repeat is searched for afresh.
 - An outing is watched until its guide ends it, even after the tour's time is up. It's then deleted.
 - Outings are numbered from one counter, so a guide's own ids show how many others were planned.
 - Whoever asks for an account's new token is the one who's sent it. So a manager can act as a guide

@@ -57,7 +57,7 @@ otherwise 200. Each check briefly opens a connection of its own, so leave Postgr
 | `GET /outings`, `/outings/:id` | its guide, or a manager | |
 | `PUT /outings/:id/temperature` | its guide | `celsius`. The reply is the outing, judged at that temperature. |
 | `PUT /outings/:id/turn-back` | its guide | `from_id`, `leaves_at` (now), `goal`: `home` (the default) or `shelter`. The reply is the outing. |
-| `DELETE /outings/:id/turn-back` | its guide | None. It takes the turn-back back, if there is one. |
+| `DELETE /outings/:id/turn-back` | its guide | None. It takes back the turn-back and the `cut_off`, if there are any. |
 | `GET /warnings` | anyone | None. It lists the caller's own spoiled outings. |
 | `DELETE /outings/:id` | its guide | None. It ends the outing, once the group is home. |
 
@@ -82,6 +82,7 @@ spot. Its `warnings` each have a `type`:
 | `view_lost` | `clear_minutes_now` is below the `least_clear_minutes` that the guide planned with. |
 | `no_time_at_spot` | The ride there and back now takes the whole tour or more, so don't set out. |
 | `hut_closed` | The way to shelter ends at `place_id`, which no longer has an open hut. |
+| `cut_off` | The guide was refused a way from `place_id`, and no open trails lead from there to an open hut. |
 
 ### A group's own limit
 `group_limit_minutes` is how far this group may be from an open hut, from 1 to 1,440. It's sent with
@@ -92,11 +93,15 @@ Below the coldest band it's too cold for every group, and there's no `limit_minu
 ### Turning back
 The group is given the quickest way to the outing's start that stays within the limit, however long
 that is. If there's none, or the guide asks for `shelter`, it's given the quickest way to the nearest
-open hut, which may be beyond the limit. If no open hut can be reached, the reply is a 409 for
-`cut_off`, and nothing changes. Before any search, a request can be refused with a 400 for
-`unknown_place` or `bad_time`.
+open hut, which may be beyond the limit. Before any search, a request can be refused with a 400 for
+`unknown_place` or `bad_time`, which changes nothing.
 
-The outing then has a `turn_back`, with the `goal` that was given, `from_id`, `to_id`, `legs`,
+If no open hut can be reached, the reply is a 409 for `cut_off`, and any earlier way stays. The
+outing remembers that place, and has the warning `cut_off`, beside any others, whenever no open
+trails lead from there to an open hut. A later `cut_off` replaces the place. Being given a way
+forgets it, and so does `DELETE /outings/:id/turn-back`.
+
+An outing that's been given a way has a `turn_back`, with the `goal` that was given, `from_id`, `to_id`, `legs`,
 `minutes`, `leaves_at` and `arrives_at`. A way home also has `leave_by`, the latest time to leave and
 be home as the tour ends. The outing's other fields are the record of the offer, and its warnings are
 now about that way.

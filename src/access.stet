@@ -171,6 +171,23 @@ pub fn visible_turn_backs(user: User) -> sql.Rows<TurnBacks> {
   TurnBacks.under(Outings.whole().for_staff(manager).as_parents()).readable()
 }
 
+pub type CutOffs {}
+
+CutOffs is tables.OfParent {
+  Parent = Outings
+  name = "cut_off"
+  parent_column = "outing_id"
+}
+
+pub fn own_cut_offs(guide: User) -> sql.Writable<CutOffs, sql.Children> {
+  CutOffs.under(own_outings(guide).as_parents()).writable()
+}
+
+pub fn visible_cut_offs(user: User) -> sql.Rows<CutOffs> {
+  manager = user.by.staff else return own_cut_offs(user).read_only()
+  CutOffs.under(Outings.whole().for_staff(manager).as_parents()).readable()
+}
+
 pub type Tallies {}
 
 Tallies is tables.OfMember {

@@ -188,5 +188,16 @@ pub Migrations is db.Schema {
       "outing",
       "new.group_limit_minutes is not distinct from old.group_limit_minutes",
     ).ignorable(),
+
+    // Where a group was last refused as cut off. As a column of outing, it would make guides who
+    // are cut off at the same time conflict, and search again.
+    db.step(
+      "create_cut_off",
+      """
+        create table cut_off (
+          outing_id bigint primary key references outing on delete cascade,
+          place_id bigint not null references place)
+        """,
+    ),
   ]
 }

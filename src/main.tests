@@ -1112,7 +1112,8 @@ fn expect_cut_off(guide: TestClient) {
     expect reply.status() == 409 and reply.text_at("code") == "cut_off"
   }
 
-  expect guide.get("/outings/1").body == before.body
+  after = guide.get("/outings/1")
+  expect after.body == before.body.replace(before.json_at("warnings"), after.json_at("warnings"))
 }
 
 test "a group that's cut off keeps its last way" {
@@ -1121,11 +1122,13 @@ test "a group that's cut off keeps its last way" {
     fell_trails = [lake_fell, fell_cabin, fell_lodge]
     for id in fell_trails { _ = report_trail(id, false) }
     expect_cut_off(guide)
-    expect_warnings(guide, closed_warning(lake_fell))
+    expect_warnings(guide, `[{"type":"trail_closed","trail_id":2},{"type":"cut_off","place_id":4}]`)
 
     for id in fell_trails { _ = report_trail(id, true) }
     for id in [cabin_id, lodge_id] { _ = report_hut(id, false) }
+    exposed = warnings_for(guide)
     expect_cut_off(guide)
+    expect_warnings(guide, exposed)
   })
 }
 
@@ -1598,6 +1601,94 @@ test "a group with no way back is warned that it's cut off too, until the guide 
   })
 }
 
+// At 19:00 the group has a way from the fell to the cabin, and both of the lake's trails are
+// closed.
+fn with_lake_cut_off(scene: fn(TestClient)) {
+  with_noon_outing(guide => {
+    set_clock("19:00:00")
+    _ = ask_for_shelter_now(guide)
+    set_lake_trails(is_open: false)
+    scene(guide)
+  })
+}
+
+test "a later cut_off replaces the place, and ending the outing leaves nothing behind" {
+  with_lake_cut_off(guide => {
+    island = add_place("Island")
+    for place in [lake_id, island, lake_id] {
+      _ = expect_refusal(ask_for_shelter_now(guide, place), "cut_off")
+      expect_warnings(guide, cut_off_warning(place))
+    }
+
+    expect guide.delete("/outings/1").status() == 204
+    expect test_db.rows("select outing_id from cut_off").is_empty()
+  })
+}
+
+test "a cut_off doesn't use up its idempotency key, and a repeated way doesn't forget one" {
+  with_lake_cut_off(guide => {
+    retrying = guide.with_header("idempotency-key", "k")
+    for _ in 0..2 {
+      _ = expect_refusal(ask_for_shelter_now(retrying, lake_id), "cut_off")
+      expect_warnings(guide, cut_off_warning(lake_id))
+      expect ask_for_shelter_now(guide).json_at("warnings") == "[]"
+    }
+
+    set_lake_trails(is_open: true)
+    expect_way(ask_for_shelter_now(retrying, lake_id), "shelter", lodge_id, [lodge_lake], 10)
+    expect ask_for_shelter_now(retrying, fell_id).text_at("code") == "key_reused"
+
+    island = add_place("Island")
+    _ = expect_refusal(ask_for_shelter_now(guide, island), "cut_off")
+    expect ask_for_shelter_now(retrying, lake_id).json_at("warnings") == cut_off_warning(island)
+    _ = guide.delete("/outings/1")
+    expect ask_for_shelter_now(retrying, lake_id).text_at("code") == "already_done"
+  })
+}
+
+test "a request that races a reopening is given a way, or else remembered as cut off" {
+  set_time_limit(120s)
+  with_lake_cut_off(guide => {
+    statuses = simulate(only: [], () => {
+      tasks.map_index(2, at => if at == 0 {
+        ask_for_shelter_now(guide, lake_id).status()
+      } else {
+        report_trail(lodge_lake, true).status()
+      })
+    })
+
+    expect statuses[0] is 200 | 409 and statuses[1] == 204
+    _ = report_trail(lodge_lake, false)
+    expect_warnings(
+      guide,
+      if statuses[0] == 200 { closed_warning(lodge_lake) } else { cut_off_warning(lake_id) },
+    )
+  })
+}
+
+test "a cut_off that races the end of its outing leaves nothing behind" {
+  with_lake_cut_off(guide => {
+    statuses = simulate(only: [], () => {
+      tasks.map_index(2, at => if at == 0 {
+        ask_for_shelter_now(guide, lake_id).status()
+      } else {
+        guide.delete("/outings/1").status()
+      })
+    })
+
+    expect statuses[0] is 404 | 409 and statuses[1] == 204
+    expect test_db.rows("select outing_id from cut_off").is_empty()
+  })
+}
+
+test "whatever fails, a group that was refused as cut off is warned" {
+  set_time_limit(120s)
+  with_lake_cut_off(guide => {
+    reply = simulate(() => ask_for_shelter_now(guide, lake_id))
+    if reply.end is :status(409) { expect_warnings(guide, cut_off_warning(lake_id)) }
+  })
+}
+
 // ## Against the plain model
 
 // The times are minutes after `evening`.
@@ -2008,6 +2099,7 @@ fn set_up_guide(name: Str) -> Customer {
   second = plan(guide, celsius: -5).int_at("id")
   _ = correct(guide, -6, second)
   _ = turn_group(guide, fell, id: second)
+  _ = turn_group(guide, add_place("{name}'s island"), id: second)  // It's cut off there.
   _ = guide.get("/outings?after={guide.get("/outings?limit=1").text_at("next")}")
   Customer { people: [guide], staff: [manager()], staff_only: ["/accounts/*"] }
 }

@@ -18,6 +18,7 @@ import ./saved_outing { OutingView, Plan, SavedOuting }
 import ./sky { Skies }
 import ./terrain { Minutes }
 import ./turn_back { TurnBack, turn_back_of }
+import ./turn_back_route
 import ./way_back { Goal }
 
 const max_outings_per_guide = 100
@@ -28,7 +29,7 @@ pub fn add_routes(edit router: http.Router<Login>) {
   router.with(http.Options { time_limit: 60s }, group => {
     // The reply is made afresh, so a repeated request doesn't get an offer that has gone stale.
     group.change_then("POST /outings", add_outing, show_added)
-    group.change_then("PUT /outings/:id/turn-back", turn_around, find_view)
+    turn_back_route.add(edit group)
   })
 
   // A full list of the longest ways back is 60 MB, and writing it could pass the usual CPU limit.
@@ -160,7 +161,7 @@ fn show_outing(user: User, edit tx: Tx, id: Int) -> OutingView {
   error.found(find_view(user, edit tx, id))
 }
 
-fn find_view(user: User, edit tx: Tx, id: Int) -> OutingView? {
+pub fn find_view(user: User, edit tx: Tx, id: Int) -> OutingView? {
   found = try tx.find<OutingRow>(access.visible_outings(user), id)
   saved = with_turn_backs(user, edit tx, [found])
   saved[0].view(conditions.load(edit tx), skies_for(edit tx, saved))
@@ -175,6 +176,7 @@ fn list_outings(user: User, edit tx: Tx, paging: Paging) -> Page<OutingView> {
 
 data OutingRow is Row { id: Int, guide_id: Int, plan: Plan }
 data TurnBackRow is Row { outing_id: Int, turn_back: TurnBack }
+data CutOffRow is Row { outing_id: Int, place_id: Int }
 
 fn with_turn_backs(user: User, edit tx: Tx, outings: [OutingRow]) -> List<SavedOuting> {
   ids = outings.map(each => each.id)
@@ -182,11 +184,15 @@ fn with_turn_backs(user: User, edit tx: Tx, outings: [OutingRow]) -> List<SavedO
     "select * from {access.visible_turn_backs(user)} where outing_id = any({ids})"
   )
 
+  cut_offs =
+    tx.all<CutOffRow>("select * from {access.visible_cut_offs(user)} where outing_id = any({ids})")
+
   outings.map(each => SavedOuting {
     id: each.id,
     guide_id: each.guide_id,
     plan: each.plan,
     turn_back: rows.first_where(found => found.outing_id == each.id)?.turn_back,
+    cut_off_place_id: cut_offs.first_where(found => found.outing_id == each.id)?.place_id,
   })
 }
 
@@ -210,9 +216,10 @@ fn correct_temperature(
   http.Noted { note: (), reply: id }
 }
 
-data Retreat is Json { from_id: Int, leaves_at: Moment? = none, goal: Goal = :home }
+pub data Retreat is Json { from_id: Int, leaves_at: Moment? = none, goal: Goal = :home }
 
-fn turn_around(guide: User, edit tx: Tx, id: Int, retreat: Retreat) -> http.Noted<db.NoNote, Int> {
+// Returns false, and saves nothing, if the group is cut off.
+pub fn turn_around(guide: User, edit tx: Tx, id: Int, retreat: Retreat) -> Bool {
   // The search is given what the guide asked for, and what has just been read.
   claim before way_back.find(shelter, limits, tour, from, wanted) {
     wanted == retreat.goal and any conditions.load(_) returned now {
@@ -225,7 +232,7 @@ fn turn_around(guide: User, edit tx: Tx, id: Int, retreat: Retreat) -> http.Note
     }
   }
 
-  // Nothing but the way that it finds is saved, so nothing is if the group is cut off.
+  // Nothing but the way that it finds is saved, so the last one stays if the group is cut off.
   claim before save_turn_back(_, _, outing_id, new) {
     outing_id == id
       and (retreat.leaves_at is none or retreat.leaves_at == new.leaves_at)
@@ -234,7 +241,11 @@ fn turn_around(guide: User, edit tx: Tx, id: Int, retreat: Retreat) -> http.Note
       }
   }
 
-  claim if succeeds { save_turn_back returned _ and result.reply == id }
+  // A place where the group was cut off is forgotten just when it's given a way.
+  claim before forget_cut_off(_, _, outing_id) { outing_id == id and save_turn_back returned _ }
+  claim if succeeds {
+    if result { forget_cut_off returned _ } else { way_back.find returned none }
+  }
 
   plan = own_plan(guide, edit tx, id)
   now = conditions.load(edit tx)
@@ -249,11 +260,10 @@ fn turn_around(guide: User, edit tx: Tx, id: Int, retreat: Retreat) -> http.Note
     code: "bad_time",
   )
 
-  way = way_back.find(now.shelter, now.limits, plan.tour(now), from, retreat.goal)
-    else fail error.conflict("No open trails lead from there to an open hut.", code: "cut_off")
-
+  way = way_back.find(now.shelter, now.limits, plan.tour(now), from, retreat.goal) else return false
   save_turn_back(guide, edit tx, id, turn_back_of(way, now.shelter.map, leaves_at))
-  http.Noted { note: (), reply: id }
+  forget_cut_off(guide, edit tx, id)
+  true
 }
 
 fn save_turn_back(guide: User, edit tx: Tx, id: Int, new: TurnBack) {
@@ -267,10 +277,22 @@ fn save_turn_back(guide: User, edit tx: Tx, id: Int, new: TurnBack) {
     """)
 }
 
-// Takes back a turn-back, if there is one.
+pub fn save_cut_off(guide: User, edit tx: Tx, id: Int, place_id: Int) {
+  tx.execute("""
+    insert into {access.own_cut_offs(guide).under_parent(id)} (place_id) values ({place_id})
+    on conflict (outing_id) do update set place_id = excluded.place_id
+    """)
+}
+
+fn forget_cut_off(guide: User, edit tx: Tx, id: Int) {
+  tx.execute("delete from {access.own_cut_offs(guide)} where outing_id = {id}")
+}
+
+// Takes back a turn-back, and a place where the group was cut off, if there is either.
 fn carry_on(guide: User, edit tx: Tx, id: Int) {
   _ = own_plan(guide, edit tx, id)
   tx.execute("delete from {access.own_turn_backs(guide)} where outing_id = {id}")
+  forget_cut_off(guide, edit tx, id)
 }
 
 fn own_plan(guide: User, edit tx: Tx, id: Int) -> Plan {
@@ -292,7 +314,7 @@ fn list_spoiled(guide: User, edit tx: Tx) -> Spoiled {
 
 fn spoiled_among(outings: [SavedOuting], now: Conditions, skies: Skies) -> List<OutingView> {
   claim every saved in outings {
-    if saved.view(now, skies) returns view { result.has(view) == view.is_spoiled(saved.plan, now) }
+    if saved.view(now, skies) returns view { result.has(view) == view.is_spoiled(saved, now) }
   }
 
   claim every view in result {

@@ -7,11 +7,11 @@ import ./cold { Celsius }
 import ./conditions { Conditions }
 import ./outing { Leg, Outing, Tour, fits_tour, is_route, minutes_along, stays_near_shelter }
 import ./planner { Offer, Spot }
-import ./shelter { is_acceptable, reaches_hut }
+import ./shelter { is_acceptable, reaches_hut, reaches_no_hut }
 import ./sky { CalendarTime, Skies, clear_micros }
 import ./terrain { Minutes, Terrain }
 import ./turn_back { TurnBack, TurnBackView, turn_back_of }
-import ./warnings { OnTrail, Outlook, Warning, is_due }
+import ./warnings { AtPlace, OnTrail, Outlook, Warning, is_due }
 import ./way_back { Goal, WayBack }
 
 // A trail takes at least a minute each way, so no tour has time for more.
@@ -30,7 +30,13 @@ pub data Plan is Row {
   trails_home: TrailIds,
 }
 
-pub data SavedOuting { id: Int, guide_id: Int, plan: Plan, turn_back: TurnBack? }
+pub data SavedOuting {
+  id: Int,
+  guide_id: Int,
+  plan: Plan,
+  turn_back: TurnBack?,
+  cut_off_place_id: Int?,  // Where its guide was last refused as cut off.
+}
 
 pub fn plan_of(offer: Offer, map: Terrain, least_clear_minutes: Minutes?) -> Plan {
   (offered, tour) = (offer.outing, offer.outing.tour)
@@ -130,7 +136,7 @@ pub fn SavedOuting.view(self, now: Conditions, skies: Skies) -> OutingView {
 
   claim result.clear_minutes_now == result.clear_micros_of_stay(skies) / 1m.micros()
   claim result.limit_minutes == @plan.tour(now).limit(now.limits)
-  claim result.warnings.is_empty() == not result.is_spoiled(@plan, now)
+  claim result.warnings.is_empty() == not result.is_spoiled(self, now)
 
   claim (result.turn_back is none) == (@turn_back is none)
   claim if @turn_back is some(saved) and result.turn_back is some(way) {
@@ -139,7 +145,8 @@ pub fn SavedOuting.view(self, now: Conditions, skies: Skies) -> OutingView {
 
   spec follows_offer = @turn_back is none
   claim if follows_offer {
-    result.warnings.any(warning => warning.is_about_safety()) == not result.keeps_rules(now)
+    result.warnings.any(warning => warning.is_about_safety())
+      == (not result.keeps_rules(now) or @is_cut_off(now))
   }
 
   // A guide is never left to find out that they'd have to turn around before they arrive.
@@ -161,6 +168,7 @@ pub fn SavedOuting.view(self, now: Conditions, skies: Skies) -> OutingView {
 
     is_of_offer = is_due(warning, now.shelter.map, now.limits, @plan.outing(now), outlook)
     result.warnings.has(warning) == match @turn_back {
+      _ if warning is :cut_off(named) => @cut_off_place_id == named.place_id and @is_cut_off(now)
       none => is_of_offer
       some(saved) => saved.view(now, @plan.tour(now)).1.has(warning)
         or (is_of_offer and warning.is_about_exposure() and result.watches_offer(now))
@@ -176,6 +184,7 @@ pub fn SavedOuting.view(self, now: Conditions, skies: Skies) -> OutingView {
   }
 
   of_offer = warnings.for_outing(now.shelter, now.limits, planned, outlook)
+  spec offer_had = of_offer
   (turn_back, found): (TurnBackView?, List<Warning>) = match @turn_back {
     none => (none, of_offer)
     some(saved) => {
@@ -205,11 +214,30 @@ pub fn SavedOuting.view(self, now: Conditions, skies: Skies) -> OutingView {
     way_out: planned.way_out().map(leg => view_of(leg, map)),
     way_home: planned.way_home.map(leg => view_of(leg, map)),
     turn_back,
-    warnings: found,
+    warnings: @add_cut_off(found, now),
   }
 
   proof sent_legs_are_judged_alike(sent, planned, now)
+  prove offer_had.any(warning => warning.is_about_exposure()) == not sent.is_offer_sheltered(now)
+  prove offer_had.is_empty() == (sent.keeps_rules(now) and not sent.has_lost_view(@plan))
   sent
+}
+
+fn SavedOuting.add_cut_off(self, take others: List<Warning>, now: Conditions) -> List<Warning> {
+  claim result.is_empty() == ((old others).is_empty() and not @is_cut_off(now))
+  claim result.any(warning => warning.is_about_safety())
+    == ((old others).any(warning => warning.is_about_safety()) or @is_cut_off(now))
+  claim every warning: Warning {
+    result.has(warning)
+      == ((old others).has(warning)
+        or (warning is :cut_off(named)
+          and @cut_off_place_id == named.place_id
+          and @is_cut_off(now)))
+  }
+
+  place_id = @cut_off_place_id else return others
+  if not now.shelter.is_cut_off(now.place_at[place_id]) { return others }
+  others + [:cut_off(AtPlace { place_id })]
 }
 
 pub fn view_of(leg: Leg, map: Terrain) -> LegView {
@@ -289,10 +317,18 @@ spec fn OutingView.watches_offer(self, now: Conditions) -> Bool {
   not (@turn_back is some(way) and @departs_at <= way.leaves_at <= now.time)
 }
 
-// Whether anything is wrong with the offer, or with the way back and a route that's still watched.
-pub spec fn OutingView.is_spoiled(self, plan: Plan, now: Conditions) -> Bool {
-  match @turn_back {
-    none => not @keeps_rules(now) or @has_lost_view(plan)
+// Whether the group was refused at a place from which no open trails now lead to an open hut.
+spec fn SavedOuting.is_cut_off(self, now: Conditions) -> Bool {
+  @cut_off_place_id is some(id)
+    and now.place_at.get(id) is some(place)
+    and reaches_no_hut(now.shelter.map, place)
+}
+
+// Whether the group is cut off, or anything is wrong with the offer, or with the way back and a
+// route that's still watched.
+pub spec fn OutingView.is_spoiled(self, saved: SavedOuting, now: Conditions) -> Bool {
+  saved.is_cut_off(now) or match @turn_back {
+    none => not @keeps_rules(now) or @has_lost_view(saved.plan)
     some(way) => not way.keeps_rules(now, @limit_minutes, @start_id, @ends_at)
       or (@watches_offer(now) and not @is_offer_sheltered(now))
   }
@@ -373,13 +409,7 @@ pub proof fn warns_beyond_either_limit(
   claim sent.keeps_both_limits(saved.plan, now) or sent.warns_of_exposure()
 
   warns_beyond_its_limit(saved, now, skies, sent)
-  if sent.limit_minutes is some(limit) and now.limits.at(saved.plan.celsius) is some(table) {
-    stays_within_a_larger_limit(sent, now, limit, table)
-    if saved.plan.group_limit_minutes is some(own) {
-      // The outing's limit is no more than the group's, either.
-      stays_within_a_larger_limit(sent, now, limit, own)
-    }
-  }
+  its_limit_is_within_both(saved, now, skies, sent)
 }
 
 // ## From the offer to the reply
@@ -445,7 +475,8 @@ pub proof fn sends_a_sound_offer(
   }
 
   require plan_of(offer, now.shelter.map, least_clear_minutes) == saved.plan,
-    saved.turn_back is none
+    saved.turn_back is none,
+    saved.cut_off_place_id is none
   require saved.view(now, skies) == sent
   claim sent.is_of(offer, now.shelter.map), sent.celsius == tour.celsius
   claim sent.clear_minutes_now == sent.clear_minutes
@@ -470,10 +501,12 @@ pub proof fn sends_a_sound_offer(
 
 // ## From the way back to the reply
 
-// Turning back changes nothing that's sent but `turn_back` and the warnings.
+// Turning back, or being refused, changes nothing that's sent but `turn_back` and the warnings.
 pub proof fn keeps_the_offer(saved: SavedOuting, now: Conditions, skies: Skies) {
   claim if saved.view(now, skies) returns sent {
-    if SavedOuting { ..saved, turn_back: none }.view(now, skies) returns offered {
+    if SavedOuting { ..saved, turn_back: none, cut_off_place_id: none }.view(
+      now, skies,
+    ) returns offered {
       offered == OutingView { ..sent, turn_back: none, warnings: offered.warnings }
     }
   }
@@ -500,6 +533,22 @@ pub proof fn hides_nothing_before_leaving(
   claim every warning in offered.warnings {
     if warning.is_about_exposure() { sent.warnings.has(warning) }
   }
+}
+
+// Whatever else is saved, an outing says that it's cut off where the search would refuse it again.
+pub proof fn says_that_it_is_cut_off(
+  saved: SavedOuting,
+  now: Conditions,
+  skies: Skies,
+  place_id: Int,
+  from: Size,
+  wanted: Goal,
+  sent: OutingView,
+) {
+  require saved.cut_off_place_id == place_id, now.place_at.get(place_id) == from
+  require way_back.find(now.shelter, now.limits, saved.plan.tour(now), from, wanted) is none
+  require saved.view(now, skies) == sent
+  claim sent.warnings.has(:cut_off(AtPlace { place_id }))
 }
 
 // Whatever has been reported or corrected since, a guide is sent the way back that was found.
@@ -560,6 +609,9 @@ pub proof fn sends_a_sound_way_back(
   claim if found.goal is :home { sent.keeps_both_limits(saved.plan, now) }
 
   sends_the_way_back(found, now.shelter.map, leaves_at, saved, now, skies, sent)
-  warns_beyond_either_limit(saved, now, skies, sent)
+  its_limit_is_within_both(saved, now, skies, sent)
   prove turn_back_of(found, now.shelter.map, leaves_at).way(now) == found
+  prove if found.goal is :home {
+    sent.limit_minutes is some(limit) and sent.stays_within(now, limit)
+  }
 }

@@ -31,6 +31,13 @@ pub spec fn is_acceptable(map: Terrain, trail: Trail, limit: Int) -> Bool {
     and every along in 0..=60 * trail.minutes { is_point_sheltered(map, trail, along, limit) }
 }
 
+// Whether no open trails lead from `place` to an open hut, however long the ride.
+pub spec fn reaches_no_hut(map: Terrain, place: Int) -> Bool {
+  opaque
+
+  every seconds: Int { not reaches_hut(map, place, seconds) }
+}
+
 // ## The search
 
 // How far each place is from an open hut. It's worked out once, and answers for any limit.
@@ -59,6 +66,21 @@ pub fn Shelter.covers_place(self, place: Size, limit: Minutes) -> Bool {
 
   proof rides_are_exact(@map, @rides, place, 60 * limit)
   @rides[place] is some(ride) and ride.minutes <= limit
+}
+
+pub fn Shelter.is_cut_off(self, place: Size) -> Bool {
+  require place < @map.places.size
+  claim result == reaches_no_hut(@map, place)
+
+  prove every seconds: Int {
+    reaches_hut(@map, place, seconds)
+      == (@rides[place] is some(ride) and 60 * ride.minutes <= seconds)
+  } by {
+    rides_are_exact(@map, @rides, place, seconds)
+  }
+
+  prove if @rides[place] is some(ride) { reaches_hut(@map, place, 60 * ride.minutes) }
+  @rides[place] is none
 }
 
 pub fn Shelter.covers_trail(self, at: Size, limit: Minutes) -> Bool {

@@ -16,6 +16,7 @@ pub type Warning =
   | start_too_far_from_hut
   | too_cold
   | hut_closed(AtPlace)
+  | cut_off(AtPlace)
   | over_time(Overrun)
   | view_lost
   | no_time_at_spot
@@ -51,7 +52,7 @@ pub spec fn is_due(
     :start_too_far_from_hut =>
       limit is some(minutes) and not reaches_hut(map, outing.tour.start, 60 * minutes)
     :too_cold => limit is none
-    :hut_closed(_) => false
+    :hut_closed(_) | :cut_off(_) => false
     :over_time(overrun) => overrun.minutes > 0
       and 2 * minutes_along(map, outing.way_home) + outing.viewing_minutes
         == outing.tour.minutes + overrun.minutes
@@ -88,7 +89,7 @@ pub spec fn is_due_on_way_back(
         and late > 0
         and (overrun.minutes - 1) * 1m.micros() < late <= overrun.minutes * 1m.micros()
     }
-    :view_lost | :no_time_at_spot => false
+    :cut_off(_) | :view_lost | :no_time_at_spot => false
   }
 }
 
@@ -202,6 +203,8 @@ pub fn with_exposure(of_way_back: [Warning], of_offer: [Warning]) -> List<Warnin
       == (of_way_back.has(warning) or (of_offer.has(warning) and warning.is_about_exposure()))
   }
 
+  claim result.is_empty()
+    == (of_way_back.is_empty() and not of_offer.any(warning => warning.is_about_exposure()))
   claim every at, warning in result { not result[..at].has(warning) }
 
   var found = Set.of(of_way_back)

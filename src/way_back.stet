@@ -4,8 +4,8 @@ import sql { Row }
 import ./cold { Limits }
 import ./outing { Leg, Tour, is_route, minutes_along, turned_around }
 import ./planner { trace_home }
-import ./shelter { Shelter, reaches_hut }
-import ./terrain { Minutes, Ride, Terrain }
+import ./shelter { Shelter, reaches_hut, reaches_no_hut }
+import ./terrain { Minutes, Ride, Terrain, is_no_shortcut }
 import ./trips { is_safe_way, no_way_is_a_shortcut }
 
 pub type Goal = home | shelter
@@ -43,6 +43,9 @@ pub fn find(shelter: Shelter, limits: Limits, tour: Tour, from: Size, wanted: Go
       result is some(way) and (way.goal is :home or not other.is_nearer(way, map, tour.start))
     }
   }
+
+  // A group that's refused has the warning `cut_off`.
+  claim if result is none { reaches_no_hut(map, from) }
 
   if wanted is :home
       and tour.limit(limits) is some(limit)
@@ -91,8 +94,16 @@ fn way_to_nearest_hut(map: Terrain, from: Size, start: Size) -> WayBack? {
     if other.is_to_hut(map, from) { result is some(way) and not other.is_nearer(way, map, start) }
   }
 
+  claim if result is none { reaches_no_hut(map, from) }
+
   is_open = map.trails.map(trail => trail.is_open)
   rides = map.quickest_rides([Int(from)], is_open)
+  prove every seconds: Int {
+    if reaches_hut(map, from, seconds) { has_ride_to_hut(map, rides) }
+  } by {
+    search_finds_a_hut(map, rides, from, seconds)
+  }
+
   prove every other: WayBack {
     if other.is_to_hut(map, from) {
       rides[other.to] is some(ride) and ride.minutes <= other.minutes(map)
@@ -179,4 +190,38 @@ spec fn comes_first(
 ) -> Bool {
   if minutes != other_minutes { return minutes < other_minutes }
   other_hut != start and (hut == start or hut < other_hut)
+}
+
+// ## Why a group that's refused is cut off
+
+spec fn has_ride_to_hut(map: Terrain, rides: [Ride?]) -> Bool {
+  any at, place in map.places {
+    place.has_open_hut and at < rides.size and rides[at] is not none
+  }
+}
+
+proof fn search_finds_a_hut(map: Terrain, rides: [Ride?], place: Int, seconds: Int) {
+  require rides.size == map.places.size, 0 <= place < rides.size
+  require every trail in map.trails {
+    if trail.is_open { is_no_shortcut(trail, rides) }
+  }
+
+  decreases seconds
+  claim if rides[place] is not none and reaches_hut(map, place, seconds) {
+    has_ride_to_hut(map, rides)
+  }
+
+  prove every trail in map.trails {
+    left = seconds - 60 * trail.minutes
+    if left >= 0
+        and ((rides[trail.from] is not none and reaches_hut(map, trail.from, left))
+          or (rides[trail.to] is not none and reaches_hut(map, trail.to, left))) {
+      has_ride_to_hut(map, rides)
+    }
+  } by {
+    if seconds >= 60 * trail.minutes {
+      search_finds_a_hut(map, rides, trail.from, seconds - 60 * trail.minutes)
+      search_finds_a_hut(map, rides, trail.to, seconds - 60 * trail.minutes)
+    }
+  }
 }

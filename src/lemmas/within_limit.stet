@@ -29,6 +29,26 @@ proof fn warns_beyond_its_limit(
   }
 }
 
+proof fn its_limit_is_within_both(
+  saved: SavedOuting,
+  now: Conditions,
+  skies: Skies,
+  sent: OutingView,
+) {
+  require saved.view(now, skies) == sent
+  claim if sent.limit_minutes is some(limit) and sent.stays_within(now, limit) {
+    sent.keeps_both_limits(saved.plan, now)
+  }
+
+  if sent.limit_minutes is some(limit) and now.limits.at(saved.plan.celsius) is some(table) {
+    stays_within_a_larger_limit(sent, now, limit, table)
+    if saved.plan.group_limit_minutes is some(own) {
+      // The outing's limit is no more than the group's, either.
+      stays_within_a_larger_limit(sent, now, limit, own)
+    }
+  }
+}
+
 proof fn stays_within_a_larger_limit(sent: OutingView, now: Conditions, limit: Int, larger: Int) {
   require limit <= larger
   claim if sent.stays_within(now, limit) { sent.stays_within(now, larger) }
