@@ -1689,6 +1689,32 @@ test "whatever fails, a group that was refused as cut off is warned" {
   })
 }
 
+// ## A group that set out early
+
+test "a group that set out early is given shelter, and its offered route stays watched" {
+  with_noon_outing(guide => {
+    set_clock("17:49:59")  // The calls take a little time, so this is 17:50 to the nearest second.
+    refusal = turn_group(guide, at: "16:49:00")
+    expect refusal.status() == 400 and refusal.text_at("code") == "bad_time"
+    for at in ["16:50:00", "17:45:00", "17:55:00"] {
+      expect turn_group(guide, at: at).text_at("turn_back.leaves_at") == tomorrow_at(at)
+    }
+
+    set_clock("17:50:00")
+    sent = ask_for_shelter_now(guide)
+    expect_way(sent, "shelter", cabin_id, [fell_cabin], 10)
+    expect sent.text_at("turn_back.leaves_at").starts_with("2027-03-02T17:50:00")
+    expect sent.text_at("turn_back.arrives_at").starts_with("2027-03-02T18:00:00")
+
+    _ = report_trail(lodge_lake, false)
+    expect_warnings(guide, closed_warning(lodge_lake))
+    set_clock("19:00:00")
+    expect_warnings(guide, closed_warning(lodge_lake))
+    expect ask_for_shelter_now(guide).json_at("warnings") == "[]"
+    expect_warnings(guide, "[]")
+  })
+}
+
 // ## Against the plain model
 
 // The times are minutes after `evening`.
