@@ -1715,6 +1715,30 @@ test "a group that set out early is given shelter, and its offered route stays w
   })
 }
 
+test "whatever the time, a group may leave now, within the last hour or since the departure" {
+  with_noon_outing(guide => {
+    departure = time.parse(tomorrow_at("18:00:00")) else panic("a time")
+    quarters = List.filled_by(17, at => departure + (at - 8) * 15m)
+
+    // Just before or just after each quarter, so that the hour's edge is tried from both sides.
+    offset = each(0s - 5s, 5s)
+    for quarter in quarters {
+      clock = quarter + offset
+      scenarios.move_clock(clock - Clock.now())
+      expect ask_for_shelter_now(guide).is_time_near("turn_back.leaves_at", 0s)
+      for leaves_at in quarters {
+        body = json.object().put("from_id", fell_id).put("leaves_at", "{leaves_at}")
+        reply = guide.put("/outings/1/turn-back", body.finish())
+        if leaves_at < departure and clock - leaves_at > 1h {
+          expect reply.status() == 400 and reply.text_at("code") == "bad_time"
+        } else {
+          expect reply.text_at("turn_back.leaves_at") == "{leaves_at}"
+        }
+      }
+    }
+  })
+}
+
 // ## Against the plain model
 
 // The times are minutes after `evening`.
@@ -1937,12 +1961,17 @@ fn turn_with_model(
 
   request = booking.request
   (from, wants_home) = (rng.below(region.sites.size), rng.below(3) > 0)
-  leaves = 30 * rng.below(2 * request.minutes + 20)
+  leaves = 30 * rng.below(2 * request.minutes + 40) - 600
   body = json.object()
     .put("from_id", region.sites[from].id)
     .put("leaves_at", "{evening + request.departs * 1m + leaves * 1s}")
     .put("goal", if wants_home { "home" } else { "shelter" })
   reply = in_the_evening(region, () => guide.put("/outings/{booking.id}/turn-back", body.finish()))
+  if leaves < 0 and region.clock - (60 * request.departs + leaves) > 3600 {
+    expect reply.status() == 400 and reply.text_at("code") == "bad_time"
+    return "refused as bad_time"
+  }
+
   best = region.best_retreat(request, from, wants_home) else {
     _ = expect_refusal(reply, "cut_off")
     booking.refused_at = from
@@ -2085,6 +2114,7 @@ test "every outing and warning agrees with the plain model, as conditions change
       "no_time_at_spot",
       "over_time",
       "over_time, for home",
+      "refused as bad_time",
       "refused as cut_off",
       "refused as no_clear_sky_in_reach",
       "refused as start_too_far_from_hut",
