@@ -82,8 +82,7 @@
   route that's watched beside it, and not the way that it replaced.
 - A closed trail is only reported as closed, even if it's also too far from a hut. While it's too
   cold there's no limit, even for a group with its own, so nothing is reported as too far.
-- A group may turn back from any mapped place, even before the outing departs. It may leave at any
-  time from the departure until 366 days from now, even one that's past.
+- A group may turn back from any mapped place, even before the outing departs.
 - A way home is given however long it is, so `leave_by` may be past, or even before the departure.
   A group that's already at the start is only "home" if the start is within the limit.
 - A way to shelter is given if the guide asks for it, if it's too cold for any limit, or if there's

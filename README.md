@@ -94,7 +94,8 @@ Below the coldest band it's too cold for every group, and there's no `limit_minu
 The group is given the quickest way to the outing's start that stays within the limit, however long
 that is. If there's none, or the guide asks for `shelter`, it's given the quickest way to the nearest
 open hut, which may be beyond the limit. Before any search, a request can be refused with a 400 for
-`unknown_place` or `bad_time`, which changes nothing.
+`unknown_place` or `bad_time`, which changes nothing. A `leaves_at` is a bad time if it's both before
+the departure and more than an hour ago, or if it's over 366 days ahead. Left out, it's never refused.
 
 If no open hut can be reached, the reply is a 409 for `cut_off`, and any earlier way stays. The
 outing remembers that place, and has the warning `cut_off`, beside any others, whenever no open

@@ -1157,20 +1157,21 @@ test "a way home may be longer than any offer's" {
 
 test "only its guide turns a group back, from a mapped place at a possible time" {
   with_round_outing((guide, offer) => {
+    too_early = `"leaves_at":"2027-03-01T07:59:00Z"`
+    path = "/outings/1/turn-back"
     for role in Role.all {
       other = add_account(role.name, role.name)
       refusal = turn_group(other)
       expect refusal.status() == 404 and refusal.body == turn_group(other, id: 99).body
-      expect turn_group(other, from_id: 99, at: "17:59:59").body == refusal.body
+      expect other.put(path, "\{\"from_id\":99,{too_early}}").body == refusal.body
     }
 
     expect turn_group(manager()).status() == 404 and turn_group(anonymous()).status() == 401
-    path = "/outings/1/turn-back"
     for (reply, code) in [
       (turn_group(guide, from_id: 99), "unknown_place"),
-      (turn_group(guide, from_id: 99, at: "17:59:59"), "unknown_place"),
-      (turn_group(guide, at: "17:59:59"), "bad_time"),
-      (guide.put(path, `{"from_id":4}`), "bad_time"),
+      (guide.put(path, "\{\"from_id\":99,{too_early}}"), "unknown_place"),
+      (guide.put(path, "\{\"from_id\":4,{too_early}}"), "bad_time"),
+      (guide.put(path, `{"from_id":4,"leaves_at":"0000-01-01T00:00:00+23:00"}`), "bad_time"),
       (guide.put(path, `{"from_id":4,"leaves_at":"2028-03-01T09:01:00Z"}`), "bad_time"),
       (guide.put(path, `{"from_id":4,"leaves_at":"9999-12-31T23:59:59-23:00"}`), "bad_time"),
     ] {
@@ -1181,7 +1182,8 @@ test "only its guide turns a group back, from a mapped place at a possible time"
     expect guide.put(path, `{"leaves_at":"2027-03-02T19:00:00Z"}`).status() == 400
     expect guide.get("/outings/1").body == offer.body
 
-    expect turn_group(guide, at: "18:00:00").status() == 200
+    for at in ["17:59:59", "18:00:00"] { expect turn_group(guide, at: at).status() == 200 }
+    expect guide.put(path, `{"from_id":4}`).status() == 200
     expect guide.put(path, `{"from_id":4,"leaves_at":"2028-03-01T09:00:00Z"}`).status() == 200
     expect guide.delete("/outings/1").status() == 204 and turn_group(guide).status() == 404
   })
@@ -1961,7 +1963,8 @@ fn turn_with_model(
 
   request = booking.request
   (from, wants_home) = (rng.below(region.sites.size), rng.below(3) > 0)
-  leaves = 30 * rng.below(2 * request.minutes + 40) - 600
+  drawn = 30 * rng.below(2 * request.minutes + 40) - 600
+  leaves = if drawn < -450 { 10 * drawn } else { drawn }  // A few are over an hour early.
   body = json.object()
     .put("from_id", region.sites[from].id)
     .put("leaves_at", "{evening + request.departs * 1m + leaves * 1s}")

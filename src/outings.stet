@@ -252,11 +252,11 @@ pub fn turn_around(guide: User, edit tx: Tx, id: Int, retreat: Retreat) -> Bool 
   from = now.place_at.get(retreat.from_id)
     else fail error.bad_request("That place isn't on the map.", code: "unknown_place")
 
-  time = Clock.now()
-  leaves_at = retreat.leaves_at else time
+  // A group may have set out early, so it can always leave now.
+  leaves_at = retreat.leaves_at else now.time
   error.check(
-    plan.departs_at <= leaves_at <= time + max_notice,
-    "The group can't leave before the outing departs, or over a year from now.",
+    min(plan.departs_at, now.time - 1h) <= leaves_at <= now.time + max_notice,
+    "That's both before the departure and over an hour ago, or it's over a year from now.",
     code: "bad_time",
   )
 
