@@ -1741,6 +1741,79 @@ test "whatever the time, a group may leave now, within the last hour or since th
   })
 }
 
+// ## Reports that arrive out of order
+
+// Where a trail's or a hut's reports go, and where it's listed.
+data Subject { path: Text, list: Text, item: Text, field: Text }
+
+fn subjects() -> List<Subject> {
+  [
+    Subject { path: "/trails/2/condition", list: "/trails", item: "items.1", field: "is_open" },
+    Subject { path: "/places/1/hut", list: "/places", item: "items.0", field: "is_hut_open" },
+  ]
+}
+
+fn Subject.report(self, warden: TestClient, is_open: Bool, made_at: Str? = none) -> Reply {
+  body = json.object().put("is_open", is_open)
+  warden.put(
+    @path,
+    if made_at is some(at) { body.put("made_at", at).finish() } else { body.finish() },
+  )
+}
+
+fn Subject.listing(self) -> Text { manager().get(@list).json_at(@item) }
+fn Subject.is_open(self) -> Bool { manager().get(@list).json_at("{@item}.{@field}") == "true" }
+
+test "a slow report that a trail or a hut is open doesn't undo a later closure" {
+  with_noon_outing(guide => {
+    (subject, slow) = (subjects()[each(0, 1)], each(2s, 10s))
+    (ville, kaisa) = (add_account("ville", "warden"), add_account("kaisa", "warden"))
+    _ = set_limits([(-10, 20)])  // so that the route depends on the cabin's hut
+    replies = tasks.map_index(2, at => {
+      if at == 0 { return subject.report(ville.with_slow_body(slow), true) }
+      wait(1s)
+      subject.report(kaisa, false)
+    })
+
+    expect replies[1].status() == 204
+    _ = expect_refusal(replies[0], "stale_report")
+    expect not subject.is_open() and warnings_for(guide) != "[]"
+    expect subject.report(ville, true).status() == 204
+    expect subject.is_open() and warnings_for(guide) == "[]"
+  })
+}
+
+test "an open report is judged by when it was made, and a closure is always taken" {
+  with_noon_outing(_ => {
+    (subject, ville) = (subjects()[each(0, 1)], add_account("ville", "warden"))
+    set_clock("18:20:00")
+    expect subject.report(ville, false, tomorrow_at("18:10:00")).status() == 204
+    closed = subject.listing()
+    expect closed.contains(`"reported_at":"2027-03-02T18:20:00`)
+    _ = expect_refusal(subject.report(ville, true, tomorrow_at("18:05:00")), "stale_report")
+    expect subject.listing() == closed
+    expect subject.report(ville, true, tomorrow_at("18:10:00")).status() == 204
+      and subject.is_open()
+
+    expect subject.report(ville, false, tomorrow_at("18:00:00")).status() == 204
+    kill()
+    start([])
+    _ = expect_refusal(subject.report(ville, true, tomorrow_at("18:05:00")), "stale_report")
+    expect not subject.is_open()
+
+    for made_at in [
+      "2099-01-01T00:00:00Z", "9999-12-31T23:59:59-23:00", "0000-01-01T00:00:00+23:00",
+    ] {
+      expect subject.report(ville, false, made_at).status() == 204 and not subject.is_open()
+      expect subject.report(ville, true).status() == 204 and subject.is_open()
+    }
+
+    for made_at in ["soon", "", "2027-03-02"] {
+      expect subject.report(ville, false, made_at).status() == 400 and subject.is_open()
+    }
+  })
+}
+
 // ## Against the plain model
 
 // The times are minutes after `evening`.
