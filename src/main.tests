@@ -1814,6 +1814,61 @@ test "an open report is judged by when it was made, and a closure is always take
   })
 }
 
+type Seconds = Int where 0 <= it <= 7
+
+// Report n is begun n seconds into the test. It may say that it was made at another of those
+// seconds, and its body takes `takes` seconds to arrive.
+data Drawn { is_open: Bool, made: Seconds?, takes: Seconds }
+
+test "in whatever order reports arrive, none that says open undoes a later one" (
+  reports: [Drawn; 6],
+  is_of_hut: Bool,
+) {
+  set_time_limit(120s)
+  with_round_map(_ => {
+    (subject, ville) = (subjects()[if is_of_hut { 1 } else { 0 }], add_account("ville", "warden"))
+    first = Clock.now() + 1s
+
+    // The tenths keep any two from ending together, or a given time from tying with a beginning.
+    begins = List.filled_by(6, at => first + at * 1s + 100ms)
+    ends = List.filled_by(6, at => begins[at] + reports[at].takes * 1s + (at + 1) * 130ms)
+    given = reports.map(report => report.made.map(seconds => first + seconds * 1s))
+    replies = tasks.map_index(6, at => {
+      wait(begins[at] - Clock.now())
+      warden = ville.with_slow_body(ends[at] - begins[at])
+      made_at: Text? = given[at].map(moment => "{moment}")
+      subject.report(warden, reports[at].is_open, made_at)
+    })
+
+    var taken = List<Moment>(), is_open = true
+    for at in List.filled_by(6, at => at).sorted_by(at => ends[at]) {
+      made_at = if given[at] is some(said) and said < begins[at] { said } else { begins[at] }
+      if reports[at].is_open and taken.any(other => other > made_at) {
+        _ = expect_refusal(replies[at], "stale_report")
+      } else {
+        expect replies[at].status() == 204
+        taken.push(made_at)
+        is_open = reports[at].is_open
+      }
+    }
+
+    expect subject.is_open() == is_open
+  })
+}
+
+test "reports that race are judged as if they'd come one at a time" {
+  set_time_limit(120s)
+  with_noon_outing(_ => {
+    (subject, ville) = (subjects()[each(0, 1)], add_account("ville", "warden"))
+    replies = simulate(only: [], () => {
+      tasks.map_index(2, at => subject.report(ville, at == 0, tomorrow_at("11:0{at}:00")))
+    })
+
+    expect replies[0].status() is 204 | 409 and replies[1].status() == 204
+    expect not subject.is_open()
+  })
+}
+
 // ## Against the plain model
 
 // The times are minutes after `evening`.
