@@ -41,6 +41,7 @@
 19. Asking for a way back never hides a closure on my route before the time that I said we'd leave.
 20. Once I've been refused as cut off, my outing says so while that's true, until I'm given a way or
     take it back.
+21. A report that a trail or hut is open never undoes one that was made later.
 
 ## Other rules
 - No weather service is called. Wardens enter the sky, and guides the temperature.
@@ -48,9 +49,11 @@
 - A limit is minutes of riding, so a slow trail puts a hut farther away.
 - Trails take the same time in both directions, and meet only at places.
 - A new hut or trail is closed until someone reports it open.
-- A report stands until the next, however old it is, and that one replaces it. So a trail's report
+- A report stands until the next that's taken, however old it is, and that one replaces it. So a trail's report
   without a delay clears its delay, and a sky report replaces all of the spot's gaps, which mustn't
   overlap. Outside its gaps a spot is cloudy.
+- A `made_at` that's after its request began to arrive counts as in the future. A null is the same
+  as giving none. A hut's 404 comes before `stale_report`, and a manager's correction isn't a report.
 - Places and trails can be corrected or closed, but not deleted, and a trail's ends can't be moved.
 - A band applies from its own temperature up to the next band's. Temperatures are whole degrees
   Celsius, so round down. Below the coldest band, or with no bands, nothing is offered.

@@ -49,8 +49,8 @@ otherwise 200. Each check briefly opens a connection of its own, so leave Postgr
 | `POST /trails` | manager | `name`, `from_id`, `to_id`, `minutes` |
 | `PUT /trails/:id` | manager | `name`, `minutes` |
 | `PUT /limits` | manager | `bands`, each with `down_to_celsius` and `minutes` |
-| `PUT /places/:id/hut` | warden | `is_open` |
-| `PUT /trails/:id/condition` | warden | `is_open`, `delay_minutes` (0) |
+| `PUT /places/:id/hut` | warden | `is_open`, `made_at` (now) |
+| `PUT /trails/:id/condition` | warden | `is_open`, `delay_minutes` (0), `made_at` (now) |
 | `PUT /places/:id/sky` | warden | `gaps`, each with `starts_at` and `ends_at` |
 | `GET /places`, `/trails`, `/limits`, `/places/:id/sky` | anyone | |
 | `POST /outings` | anyone | `start_id`, `tour_minutes`, `celsius`, `departs_at` (now), `least_clear_minutes` (15), `group_limit_minutes` (none) |
@@ -83,6 +83,17 @@ spot. Its `warnings` each have a `type`:
 | `no_time_at_spot` | The ride there and back now takes the whole tour or more, so don't set out. |
 | `hut_closed` | The way to shelter ends at `place_id`, which no longer has an open hut. |
 | `cut_off` | The guide was refused a way from `place_id`, and no open trails lead from there to an open hut. |
+
+### Reports that arrive late
+A trail's or a hut's report may give `made_at`. If that's left out or in the future, the report was
+made when its request began to arrive. One that says open gets a 409 for `stale_report`, and changes
+nothing, if any report already taken for that trail or hut was made later. A closure is always
+taken. `reported_at` is when the last report was saved.
+
+**A report that's held up before it reaches the service can only be caught by its `made_at`,** so a
+warden's app should always send that. The service first sees a request once all of its headers have
+arrived, so that includes a delay in those, or in a proxy that waits for the whole request. Each copy
+of the service goes by its own clock, so keep those in step.
 
 ### A group's own limit
 `group_limit_minutes` is how far this group may be from an open hut, from 1 to 1,440. It's sent with

@@ -21,13 +21,16 @@ pub Role is Row
 // The first migration adds this account, which is a manager.
 pub const admin_id = 1
 
-// The account that a request signed in to, and with which token. The admin's has no hash.
-pub type Login { account_id: Int, token_hash: [u8; 32]? }
+// The account that a request signed in to, with which token, and when. The admin's has no hash.
+pub type Login { account_id: Int, token_hash: [u8; 32]?, began_at: Moment }
 
 data TokenOwner is Row { id: Int, role: Role }
 
 // The admin's token is a setting. Every other is stored, as its hash.
 pub fn sign_in(request: http.SignInRequest, admin_token: keys.Key) -> auth.SignIn<Login> {
+  // This is the first that we see of a request: its headers have arrived, but maybe not its body.
+  // The library may call this again later, but the handler is given the first Login.
+  began_at = Clock.now()
   proof = auth.verify_key("ADMIN_TOKEN", request.bearer(), admin_token) catch e {
     return auth.key_unavailable(e)
   }
@@ -35,7 +38,7 @@ pub fn sign_in(request: http.SignInRequest, admin_token: keys.Key) -> auth.SignI
   if proof is not none {
     return auth.by_proof_lookup_with_id(
       proof,
-      _ => :found(Login { account_id: admin_id, token_hash: none }, Int(Role.manager)),
+      _ => :found(Login { account_id: admin_id, token_hash: none, began_at }, Int(Role.manager)),
       login => "{login.account_id}",
     )
   }
@@ -44,7 +47,7 @@ pub fn sign_in(request: http.SignInRequest, admin_token: keys.Key) -> auth.SignI
     request.bearer(),
     hash => {
       owner = Accounts.whole().find_by_token<TokenOwner>("token_hash", hash) else return :unknown
-      :found(Login { account_id: owner.id, token_hash: hash }, Int(owner.role))
+      :found(Login { account_id: owner.id, token_hash: hash, began_at }, Int(owner.role))
     },
     login => "{login.account_id}",
   )
@@ -72,14 +75,14 @@ pub User is verbs.Caller<Login> {
 }
 
 // A warden or a manager.
-pub check Warden {}
+pub check Warden { pub readonly request_began_at: Moment }
 
 pub Warden is verbs.Caller<Login> {
   checks = ["token"]
   role = Int(Role.warden)
   fn admit(take by: SignedIn<Login>, _given: (), edit tx: Tx) -> Warden {
     check_token(by, edit tx)
-    Warden {}
+    Warden { request_began_at: by.id.began_at }
   }
 }
 

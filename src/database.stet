@@ -199,5 +199,21 @@ pub Migrations is db.Schema {
           place_id bigint not null references place)
         """,
     ),
+
+    // When the latest of its reports was made, which needn't be the last that arrived.
+    db.step(
+      "add_trail_latest_made_at",
+      """
+        alter table trail add column latest_made_at timestamptz;
+        update trail set latest_made_at = reported_at where reported_at is not null
+        """,
+    ),
+    db.step(
+      "add_place_latest_made_at",
+      """
+        alter table place add column latest_made_at timestamptz;
+        update place set latest_made_at = reported_at where reported_at is not null
+        """,
+    ),
   ]
 }

@@ -1869,6 +1869,42 @@ test "reports that race are judged as if they'd come one at a time" {
   })
 }
 
+test "a report from before an upgrade was made when it was saved" {
+  inserts: List<Sql> = [
+    """
+      insert into place (name, is_viewing_spot, has_hut, reported_at)
+      values ('Cabin', false, true, '2027-03-01T07:00:00Z'), ('Lodge', false, true, null)
+      """,
+    """
+      insert into trail (name, from_id, to_id, minutes, reported_at)
+      values ('New', 1, 2, 25, null), ('Track', 1, 2, 25, '2027-03-01T07:00:00Z')
+      """,
+  ]
+
+  test_db.run(main, database.Migrations.steps[..20], inserts: inserts, () => {
+    for subject in subjects() {
+      _ = expect_refusal(subject.report(manager(), true, today_at("06:59")), "stale_report")
+      expect subject.listing().contains(today_at("07:00"))
+      expect subject.report(manager(), true, today_at("07:00")).status() == 204
+    }
+
+    for path in ["/trails/1/condition", "/places/2/hut"] {
+      expect manager().put(path, `{"is_open":true,"made_at":"1999-01-01T00:00:00Z"}`).status()
+        == 204
+    }
+  })
+}
+
+test "a repeated report is answered as it first was, and undoes nothing" {
+  with_round_map(_ => {
+    (subject, ville) = (subjects()[each(0, 1)], add_account("ville", "warden"))
+    retrying = ville.with_header("idempotency-key", "k")
+    expect subject.report(retrying, true).status() == 204
+    expect subject.report(ville, false).status() == 204
+    expect subject.report(retrying, true).status() == 204 and not subject.is_open()
+  })
+}
+
 // ## Against the plain model
 
 // The times are minutes after `evening`.

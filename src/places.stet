@@ -8,6 +8,7 @@ import server/row
 import server/verbs { Verbs }
 import ./access { Login, Manager, User, Warden }
 import ./inputs { Name, Paging }
+import ./reports { Reported }
 
 // Each plan reads the whole map, so its size is limited.
 const max_places = 5_000
@@ -60,12 +61,14 @@ fn correct_place(manager: Manager, edit tx: Tx, id: Int, details: Details) {
     """)
 }
 
-data HutReport is Json { is_open: Bool }
+data HutReport is Json { is_open: Bool, made_at: Moment? = none }
 
 fn report_hut(warden: Warden, edit tx: Tx, id: Int, report: HutReport) {
+  latest = error.found(tx.find<Reported>(access.places().where("has_hut"), id))
+    .take_report(warden, report.is_open, report.made_at)
   tx.must_change("""
     update {access.places_to_report_on(warden)}
-    set is_hut_open = {report.is_open}, reported_at = now()
-    where id = {id} and has_hut
+    set is_hut_open = {report.is_open}, reported_at = now(), latest_made_at = {latest}
+    where id = {id}
     """)
 }

@@ -8,6 +8,7 @@ import server/row
 import server/verbs { Verbs }
 import ./access { Login, Manager, User, Warden }
 import ./inputs { Name, Paging }
+import ./reports { Reported }
 import ./terrain { Minutes }
 
 // Each plan reads the whole map, so its size is limited.
@@ -65,12 +66,15 @@ fn correct_trail(manager: Manager, edit tx: Tx, id: Int, correction: Correction)
 }
 
 type Delay = Int where 0 <= it <= 1440
-data Condition is Json { is_open: Bool, delay_minutes: Delay = 0 }
+data Condition is Json { is_open: Bool, delay_minutes: Delay = 0, made_at: Moment? = none }
 
 fn report_condition(warden: Warden, edit tx: Tx, id: Int, condition: Condition) {
+  latest = error.found(tx.find<Reported>(access.trails(), id))
+    .take_report(warden, condition.is_open, condition.made_at)
   tx.must_change("""
     update {access.trails_to_report_on(warden)}
-    set is_open = {condition.is_open}, delay_minutes = {condition.delay_minutes}, reported_at = now()
+    set is_open = {condition.is_open}, delay_minutes = {condition.delay_minutes},
+      reported_at = now(), latest_made_at = {latest}
     where id = {id}
     """)
 }
