@@ -1,4 +1,5 @@
 // These tests run the real server beside an empty database, on a simulated network and clock.
+import error
 import json { Json }
 import keys { FakeKeys }
 import random
@@ -1902,6 +1903,32 @@ test "a repeated report is answered as it first was, and undoes nothing" {
     expect subject.report(retrying, true).status() == 204
     expect subject.report(ville, false).status() == 204
     expect subject.report(retrying, true).status() == 204 and not subject.is_open()
+  })
+}
+
+// ## Older builds
+
+// The migrations of a build that had only the first n.
+type Older<n> {}
+Older<n> is Schema { steps = copy database.Migrations.steps[..n] }
+
+// Whether a build with these migrations gets past them, on the scene's database.
+fn starts<S: Schema>() -> Bool {
+  with db.Pool = db.new_pool() {
+    var opened = test_db.of_scene()
+    opened.migrate<S>() catch error.Error { status: 500, .. } { return false }
+  }
+
+  true
+}
+
+test "no build that drops warnings starts on a database that this one has upgraded" {
+  test_db.run(main, database.Migrations.steps[..each(13, 18, 20)], () => {
+    expect starts<database.Migrations>()
+    expect not starts<Older<20>>()  // It has no cut_off, and takes stale reports.
+    expect not starts<Older<18>>()  // It has no group limits either.
+    expect not starts<Older<17>>()  // Nor has it ways back.
+    expect not starts<Older<3>>()
   })
 }
 
