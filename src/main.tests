@@ -1932,6 +1932,20 @@ test "no build that drops warnings starts on a database that this one has upgrad
   })
 }
 
+// This covers steps that are yet to be written. If an older build is right without the last few,
+// mark those as ignorable, and count them here.
+const ignorable_at_end = 0
+
+type OneShort {}
+
+OneShort is Schema {
+  steps = copy database.Migrations.steps[..database.Migrations.steps.size - ignorable_at_end - 1]
+}
+
+test "no build starts that lacks a step which it needs" {
+  with_server(() => { expect not starts<OneShort>() })
+}
+
 // ## Against the plain model
 
 // The times are minutes after `evening`.
