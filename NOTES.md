@@ -42,6 +42,7 @@
 20. Once I've been refused as cut off, my outing says so while that's true, until I'm given a way or
     take it back.
 21. A report that a trail or hut is open never undoes one that was made later.
+22. A build that would drop a warning doesn't start on a database that a newer one has used.
 
 ## Other rules
 - No weather service is called. Wardens enter the sky, and guides the temperature.

@@ -32,6 +32,11 @@ The offer has 50 minutes of travel and 70 of viewing. Close the hut, and it's sp
     api PUT /places/1/hut '{"is_open": false}'
     api GET /warnings
 
+### Upgrading
+**Stop every old copy before upgrading.** One that's left running keeps serving the upgraded
+database, and drops safety warnings. The new build migrates the database as it starts, and opens all
+that older builds saved. From then on they refuse to start on it, so going back takes a backup.
+
 ## Routes
 All but `/healthz` need a bearer token. A manager may do all that a warden may. "Anyone" is any
 account. A list takes `limit` and `after`, which is the last page's `next`. A write may have an

@@ -16,7 +16,8 @@ pub fn is_up(opened: db.Database) -> Bool {
 pub type Migrations {}
 
 // At startup the server runs any of these that it hasn't run before. To change a table, add a step
-// at the end, and never edit one that has run.
+// at the end, and never edit one that has run. Unless an older build is right without it, end it
+// with `.block_rollback()`, or that build would start and serve as if it weren't there.
 pub Migrations is db.Schema {
   steps = [
     // Another app has another id, so neither starts on the other's database. Only change it if you
@@ -164,7 +165,7 @@ pub Migrations is db.Schema {
       "new.least_clear_minutes is not distinct from old.least_clear_minutes",
     ).ignorable(),
 
-    // This isn't ignorable, since an older build wouldn't warn a group about its way back.
+    // An older build wouldn't warn a group about its way back.
     db.step(
       "create_turn_back",
       """
@@ -176,13 +177,13 @@ pub Migrations is db.Schema {
           leaves_at timestamptz not null,
           trail_ids bigint[] not null)
         """,
-    ),
+    ).block_rollback(),
 
-    // This isn't ignorable, since an older build would send a group beyond its own limit.
+    // An older build would send a group beyond its own limit.
     db.step(
       "add_outing_group_limit_minutes",
       "alter table outing add column group_limit_minutes integer",
-    ),
+    ).block_rollback(),
     db_rules.on_update(
       "outing_keeps_its_group_limit_minutes",
       "outing",
@@ -198,7 +199,7 @@ pub Migrations is db.Schema {
           outing_id bigint primary key references outing on delete cascade,
           place_id bigint not null references place)
         """,
-    ),
+    ).block_rollback(),
 
     // When the latest of its reports was made, which needn't be the last that arrived.
     db.step(
@@ -207,13 +208,13 @@ pub Migrations is db.Schema {
         alter table trail add column latest_made_at timestamptz;
         update trail set latest_made_at = reported_at where reported_at is not null
         """,
-    ),
+    ).block_rollback(),
     db.step(
       "add_place_latest_made_at",
       """
         alter table place add column latest_made_at timestamptz;
         update place set latest_made_at = reported_at where reported_at is not null
         """,
-    ),
+    ).block_rollback(),
   ]
 }
