@@ -92,9 +92,28 @@ def correct(outing, celsius, guide):
     return call("PUT", f"/outings/{outing['id']}/temperature", {"celsius": celsius}, token=guide)
 
 
-def turn_back(outing, guide, goal="home"):
+def turn_back(outing, guide, goal="home", status=200):
     body = {"from_id": 5000, "leaves_at": DEPARTURE, "goal": goal}
-    return call("PUT", f"/outings/{outing['id']}/turn-back", body, token=guide)
+    return call("PUT", f"/outings/{outing['id']}/turn-back", body, status, guide)
+
+
+def cut_off_in_a_rush(offers, guides, way):
+    """The last place's only trail closes, and every guide asks for a way from there at once."""
+    call("PUT", "/trails/20000/condition", {"is_open": False}, 204)
+    with ThreadPoolExecutor(len(guides)) as pool:
+        refusals = list(pool.map(lambda *asked: turn_back(*asked, status=409), offers, guides))
+        assert [refusal["code"] for refusal in refusals] == ["cut_off"] * 100
+        warnings = [{"type": "trail_closed", "trail_id": 20000},
+                    {"type": "over_time", "minutes": way["minutes"] - 1440},
+                    {"type": "cut_off", "place_id": 5000}]
+        assert [sent["warnings"] for sent in call("GET", "/outings")["items"]] == [warnings] * 100
+
+        # They're all given a way at once too, which forgets the place.
+        call("PUT", "/trails/20000/condition", {"is_open": True}, 204)
+        list(pool.map(turn_back, offers, guides))
+    call("PUT", "/trails/20000/condition", {"is_open": False}, 204)
+    assert [sent["warnings"] for sent in call("GET", "/outings")["items"]] == [warnings[:2]] * 100
+    call("PUT", "/trails/20000/condition", {"is_open": True}, 204)
 
 
 def plan_in_a_rush():
@@ -104,6 +123,7 @@ def plan_in_a_rush():
         corrected = list(pool.map(lambda guide, offer: correct(offer, -100, guide), guides, offers))
         ways = [outing["turn_back"] for outing in pool.map(turn_back, offers, guides)]
     assert ways[0]["goal"] == "home" and ways == [ways[0]] * 100
+    cut_off_in_a_rush(offers, guides, ways[0])
     for guide, offer, colder in zip(guides, offers, corrected):
         assert offer["spot_id"] == FAR_SPOT and colder == {**offer, "celsius": -100}
         call("DELETE", f"/outings/{offer['id']}", status=204, token=guide)
@@ -140,10 +160,13 @@ def turn_every_group_back():
            from outing, turn_back where id <> outing_id""")
     assert [outing["warnings"] for outing in call("GET", "/warnings")["outings"]] == [late] * 100
 
-    # With no huts, every leg has a warning too, and so does the start.
+    # With no huts, every leg has a warning too, and so does the start. The offered routes are still
+    # watched, and all of their warnings are repeats.
     sql("update place set is_hut_open = false")
     for listed in call("GET", "/warnings")["outings"], call("GET", "/outings")["items"]:
         assert [len(outing["warnings"]) for outing in listed] == [5001] * 100
+    assert turn_back(outings[0], TOKEN, status=409)["code"] == "cut_off"
+    assert len(call("GET", f"/outings/{outings[0]['id']}")["warnings"]) == 5002
     call("DELETE", f"/outings/{outings[0]['id']}/turn-back", status=204)
 
 
