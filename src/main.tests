@@ -1639,13 +1639,16 @@ test "a cut_off doesn't use up its idempotency key, and a repeated way doesn't f
 
     set_lake_trails(is_open: true)
     expect_way(ask_for_shelter_now(retrying, lake_id), "shelter", lodge_id, [lodge_lake], 10)
-    expect ask_for_shelter_now(retrying, fell_id).text_at("code") == "key_reused"
+    _ = expect_refusal(ask_for_shelter_now(retrying, fell_id), "key_reused")
+    expect retrying.put("/outings/1/turn-back", "\{}").status() == 400
 
     island = add_place("Island")
     _ = expect_refusal(ask_for_shelter_now(guide, island), "cut_off")
     expect ask_for_shelter_now(retrying, lake_id).json_at("warnings") == cut_off_warning(island)
     _ = guide.delete("/outings/1")
-    expect ask_for_shelter_now(retrying, lake_id).text_at("code") == "already_done"
+    gone = ask_for_shelter_now(retrying, lake_id)
+    _ = expect_refusal(gone, "already_done")
+    expect gone.header("x-already-done") == "1"
   })
 }
 

@@ -41,6 +41,7 @@ fn guide_of(call: Call, edit tx: Tx) -> User { User.admit(call.verified(), (), e
 
 fn turn_around_once(call: Call, edit tx: Tx, key: repeats.Key?) -> Outcome {
   guide = guide_of(call, edit tx)
+  sent = call.inputs<Inputs>()
   match tx.claim_key(key) {
     :first | :lapsed => {}
     :same(_) => return :repeat
@@ -49,7 +50,6 @@ fn turn_around_once(call: Call, edit tx: Tx, key: repeats.Key?) -> Outcome {
     :unsettled => fail repeats.unsettled()
   }
 
-  sent = call.inputs<Inputs>()
   if not outings.turn_around(guide, edit tx, sent.id, sent.retreat) { return :cut_off }
   tx.remember("{sent.id}")
   :given_a_way
@@ -64,8 +64,13 @@ fn show(call: Call) -> http.Response {
     none
   }
 
-  view = found
-    else fail error.new_with_cause(409, "It's been done.", :already_done, code: "already_done")
+  view = found else {
+    http.add_response_header("x-already-done", "1")
+    fail error.conflict(
+      "this was done, and there's no longer anything to show for it",
+      code: "already_done",
+    )
+  }
 
   http.json(200, json.encode(view))
 }
