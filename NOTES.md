@@ -1,11 +1,7 @@
 # Notes
 
 ## Open questions
-- May a group's own limit ever allow more than the manager's table? The ticket that added it says
-  that it's used "in place of the table's". But then a guide could give 1,440 and take guests
-  anywhere in any cold, and a corrected temperature would warn of nothing, against rules 1, 6 and
-  11. So those rules win: an outing goes by the smaller of the two limits, and it's still too cold
-  below the coldest band. `Tour.limit` in src/outing.stet decides this.
+None.
 
 ## What must always hold
 1. My guests are never too far from warmth. Every point on an offered route, including the middle
@@ -42,7 +38,7 @@
 20. Once I've been refused as cut off, my outing says so while that's true, until I'm given a way or
     take it back.
 21. A report that a trail or hut is open never undoes one that was made later.
-22. A build that would drop a warning doesn't start on a database that a newer one has used.
+22. An older build that would drop a warning doesn't start on an upgraded database.
 
 ## Other rules
 - No weather service is called. Wardens enter the sky, and guides the temperature.
@@ -50,11 +46,12 @@
 - A limit is minutes of riding, so a slow trail puts a hut farther away.
 - Trails take the same time in both directions, and meet only at places.
 - A new hut or trail is closed until someone reports it open.
-- A report stands until the next that's taken, however old it is, and that one replaces it. So a trail's report
-  without a delay clears its delay, and a sky report replaces all of the spot's gaps, which mustn't
-  overlap. Outside its gaps a spot is cloudy.
+- A report stands until the next that's taken, however old it is, and that one replaces it. So a
+  trail's report without a delay clears its delay, and a sky report replaces all of the spot's gaps,
+  which mustn't overlap. Outside its gaps a spot is cloudy.
 - A `made_at` that's after its request began to arrive counts as in the future. A null is the same
-  as giving none. A hut's 404 comes before `stale_report`, and a manager's correction isn't a report.
+  as giving none. A hut's 404 comes before `stale_report`, and a manager's correction isn't a
+  report.
 - Places and trails can be corrected or closed, but not deleted, and a trail's ends can't be moved.
 - A band applies from its own temperature up to the next band's. Temperatures are whole degrees
   Celsius, so round down. Below the coldest band, or with no bands, nothing is offered.
@@ -98,6 +95,8 @@
   the place, then the time, and then `cut_off`.
 - A `cut_off` doesn't use up an idempotency key, so a repeat is searched for afresh.
 - An outing is watched until its guide ends it, even after the tour's time is up. It's then deleted.
+- Being overdue gives no warning, and a manager's `GET /warnings` lists only their own outings.
+- A closed hut at home matters only through the limit, so a way home never has `hut_closed`.
 - Outings are numbered from one counter, so a guide's own ids show how many others were planned.
 - Whoever asks for an account's new token is the one who's sent it. So a manager can act as a guide
   that way, and the guide's own token then stops working.

@@ -54,8 +54,8 @@ otherwise 200. Each check briefly opens a connection of its own, so leave Postgr
 | `POST /trails` | manager | `name`, `from_id`, `to_id`, `minutes` |
 | `PUT /trails/:id` | manager | `name`, `minutes` |
 | `PUT /limits` | manager | `bands`, each with `down_to_celsius` and `minutes` |
-| `PUT /places/:id/hut` | warden | `is_open`, `made_at` (now) |
-| `PUT /trails/:id/condition` | warden | `is_open`, `delay_minutes` (0), `made_at` (now) |
+| `PUT /places/:id/hut` | warden | `is_open`, `made_at` (as it begins to arrive) |
+| `PUT /trails/:id/condition` | warden | `is_open`, `delay_minutes` (0), `made_at` (as it begins to arrive) |
 | `PUT /places/:id/sky` | warden | `gaps`, each with `starts_at` and `ends_at` |
 | `GET /places`, `/trails`, `/limits`, `/places/:id/sky` | anyone | |
 | `POST /outings` | anyone | `start_id`, `tour_minutes`, `celsius`, `departs_at` (now), `least_clear_minutes` (15), `group_limit_minutes` (none) |
@@ -97,8 +97,8 @@ taken. `reported_at` is when the last report was saved.
 
 **A report that's held up before it reaches the service can only be caught by its `made_at`,** so a
 warden's app should always send that. The service first sees a request once all of its headers have
-arrived, so that includes a delay in those, or in a proxy that waits for the whole request. Each copy
-of the service goes by its own clock, so keep those in step.
+arrived, so that includes a delay in those, or in a proxy that waits for the whole request. Each
+copy of the service goes by its own clock, so keep those in step.
 
 ### A group's own limit
 `group_limit_minutes` is how far this group may be from an open hut, from 1 to 1,440. It's sent with
@@ -108,20 +108,21 @@ Below the coldest band it's too cold for every group, and there's no `limit_minu
 
 ### Turning back
 The group is given the quickest way to the outing's start that stays within the limit, however long
-that is. If there's none, or the guide asks for `shelter`, it's given the quickest way to the nearest
-open hut, which may be beyond the limit. Before any search, a request can be refused with a 400 for
-`unknown_place` or `bad_time`, which changes nothing. A `leaves_at` is a bad time if it's both before
-the departure and more than an hour ago, or if it's over 366 days ahead. Left out, it's never refused.
+that is. If there's none, or the guide asks for `shelter`, it's given the quickest way to the
+nearest open hut, which may be beyond the limit. Before any search, a request can be refused with a
+400 for `unknown_place` or `bad_time`, which changes nothing. A `leaves_at` is a bad time if it's
+both before the departure and more than an hour ago, or if it's over 366 days ahead. Left out, it's
+never refused.
 
 If no open hut can be reached, the reply is a 409 for `cut_off`, and any earlier way stays. The
 outing remembers that place, and has the warning `cut_off`, beside any others, whenever no open
 trails lead from there to an open hut. A later `cut_off` replaces the place. Being given a way
 forgets it, and so does `DELETE /outings/:id/turn-back`.
 
-An outing that's been given a way has a `turn_back`, with the `goal` that was given, `from_id`, `to_id`, `legs`,
-`minutes`, `leaves_at` and `arrives_at`. A way home also has `leave_by`, the latest time to leave and
-be home as the tour ends. The outing's other fields are the record of the offer, and its warnings are
-now about that way.
+An outing that's been given a way has a `turn_back`, with the `goal` that was given, `from_id`,
+`to_id`, `legs`, `minutes`, `leaves_at` and `arrives_at`. A way home also has `leave_by`, the latest
+time to leave and be home as the tour ends. The outing's other fields are the record of the offer,
+and its warnings are now about that way.
 
 | Goal | Its warnings |
 |-|-|
@@ -170,8 +171,8 @@ These are proved for every map, forecast and table of limits.
 - It has `no_time_at_spot` exactly when its travel minutes are at least the tour's. So it's warned
   whenever the turnaround is at or before the arrival.
 - The other warnings are about safety, and those two never hide one. It has none about safety
-  exactly when the route is open, every point is within the limit, and travel and viewing fit the
-  tour.
+  exactly when the route is open, every point is within the limit, travel and viewing fit the tour,
+  and it doesn't have `cut_off`.
 - Of the outings that `GET /warnings` reads, it lists just those that have a warning.
 
 **Turning back**
@@ -188,22 +189,38 @@ These are proved for every map, forecast and table of limits.
 - Its legs have their trails' current minutes, and its `minutes` and `arrives_at` follow from them.
   Only a way home has a `leave_by`, and a group that leaves then is home as the tour ends. The times
   are proved for rides of up to 2,000 years.
-- The outing has a warning exactly when that's true of the way back, with its type, its trail or
-  place and its minutes. It has none exactly when the way is open, every point is within the limit,
-  and it ends at home in time or at an open hut. `GET /warnings` lists it if it has any.
-- If nothing has changed since a way home was found, its only possible warning is `over_time`. For a
-  way to shelter, they're `too_far_from_hut` and `too_cold`.
+- Apart from `cut_off`, the outing has a warning exactly when that's true of the way back, with its
+  type, its trail or place and its minutes, or when it says that the offered route is closed or
+  beyond the limit while that's still watched. `GET /warnings` lists it if it has any.
+- It has none exactly when the way is open, every point is within the limit, it ends at home in time
+  or at an open hut, a route that's still watched is open and within the limit, and it doesn't have
+  `cut_off`.
+- Until the clock reaches `leaves_at`, the outing has `trail_closed` for each closed trail of the
+  offered route, and each warning that it's beyond the limit that it would have with no way back.
+- If nothing has changed since a way home was found, that way's only possible warning is
+  `over_time`. For a way to shelter, they're `too_far_from_hut` and `too_cold`.
+
+**Being cut off**
+- An outing that remembers a place has `cut_off` for it exactly while no open trails lead from there
+  to an open hut, with or without a way back. So it has it whenever the search would refuse that
+  place. Remembering the place and forgetting it are only tested.
+
+**Reports that arrive late**
+- Given the latest time at which a trail's or a hut's reports were made, one is refused exactly when
+  it says open, and its `made_at` or the start of its request is before that. So a closure is never
+  refused. That latest time never goes back, and a `made_at` in the future doesn't move it past the
+  start of its request. Noting that start, and saving and reading the latest time, are only tested.
 
 **A group's own limit**
 - If nothing has changed since an offer or a way home was found, every point of it is within the
   group's limit, and within the table's too. A way to shelter may be beyond both.
 - Whatever has been reported or corrected since, if any point of the route is beyond either limit,
   the outing has `too_far_from_hut`, `start_too_far_from_hut`, `trail_closed` or `too_cold`. Once the
-  group has turned back, this covers only the way back's trails, and the start if it's going home.
+  group has turned back, this is said of the way back's trails, and the start if it's going home.
 
-All of this goes by the reports and by the times that the guide gave, and not by the clock or by
-where the group is. So a group that's overdue, or leaves later than it said, isn't warned of that.
-And once a way back is saved, the offer's route is no longer watched, even before the group sets out.
+All of this goes by the reports and by the times that the guide gave, and not by where the group is.
+The clock only says when to stop watching the offered route. So a group that's overdue isn't warned
+of that, and one that leaves later than it said is no longer warned about the offered route.
 
 The proofs stop short of the SQL statements and of writing the JSON, and they don't rule out a 500.
 They rely on the claims of Stet's libraries, such as its search for shortest paths.
@@ -221,19 +238,23 @@ These are only tested:
   hand their rows to the proved functions. That includes adding a delay to a trail's minutes, finding
   the huts, the spots and their gaps in the order that they were mapped, reading no gaps for a place
   that's no longer a viewing spot, saving a corrected temperature, matching each outing with its way
-  back, and taking that back.
-- The JSON, the `code` of each refusal, a request's defaults, and the refusals before the search.
-- For both, every field of the server's offers, ways back and warnings is compared with a plain model
-  that tries every route, while delays, trails' minutes, limits, huts, spots, temperatures and the
-  sky change, and the map grows. Half of those requests give the group a limit. Each of the two
-  searches alone is compared with it on 20,000 maps.
+  back and the place where it was cut off, and taking those back.
+- The JSON, the `code` of each refusal, a request's defaults, the refusals before the search, such
+  as `bad_time`, and that no warning is listed twice.
+- For both, every field of the server's offers, ways back and warnings is compared with a plain
+  model that tries every route, while delays, trails' minutes, limits, huts, spots, temperatures,
+  the sky and the clock change, and the map grows. Half of those requests give the group a limit.
+  Each of the two searches alone is compared with it on 20,000 maps.
 - Who may do what. Each role tries each change to the map, the reports, the limits and the accounts.
   Another guide or a warden gets the same replies whether or not an outing is kept, except that ids
   count the outings that have been planned. Only its guide can correct an outing's temperature, turn
   it back or take that back.
 - That each account has one working token, and that every route refuses one that's been ended, even
   while the request is on its way.
-- Calls that race, retries and crashes, and outings that an older build saved.
+- Calls that race, slow reports that overlap, retries and crashes, and outings and reports that an
+  older build saved.
+- That a build with an older list of migrations doesn't start. Four real older builds were tried by
+  hand.
 - That `/healthz` fails and recovers with the database.
 - The largest map that the quotas allow. On four cores a plan takes about 0.1 s there, and 100
   guides who ask at once all have theirs in about 4 s. By hand, that took up to 18 s if they sent
@@ -244,5 +265,5 @@ These are only tested:
 In src/, the rules use no database: terrain (quickest rides), shelter (acceptable trails), cold,
 sky, outing, planner, way_back and warnings. trips and lemmas/ are only for proofs. conditions,
 saved_outing and turn_back carry rows to the rules and back. accounts, places, trails, limits,
-forecasts and outings have the routes, access says who may reach which rows, and database has the
-tables. NOTES.md has the open questions and the smaller rules.
+forecasts, outings and turn_back_route have the routes, reports finds the reports that are stale,
+access says who may reach which rows, and database has the tables. NOTES.md has the smaller rules.
