@@ -163,13 +163,13 @@ fn show_outing(user: User, edit tx: Tx, id: Int) -> OutingView {
 
 pub fn find_view(user: User, edit tx: Tx, id: Int) -> OutingView? {
   found = try tx.find<OutingRow>(access.visible_outings(user), id)
-  saved = with_turn_backs(user, edit tx, [found])
+  saved = read_saved(user, edit tx, [found])
   saved[0].view(conditions.load(edit tx), skies_for(edit tx, saved))
 }
 
 fn list_outings(user: User, edit tx: Tx, paging: Paging) -> Page<OutingView> {
   page = tx.page<OutingRow>(access.visible_outings(user), "id", paging.page())
-  listed = with_turn_backs(user, edit tx, page.items)
+  listed = read_saved(user, edit tx, page.items)
   (now, skies) = (conditions.load(edit tx), skies_for(edit tx, listed))
   Page { items: listed.map(saved => saved.view(now, skies)), next: page.next }
 }
@@ -178,7 +178,8 @@ data OutingRow is Row { id: Int, guide_id: Int, plan: Plan }
 data TurnBackRow is Row { outing_id: Int, turn_back: TurnBack }
 data CutOffRow is Row { outing_id: Int, place_id: Int }
 
-fn with_turn_backs(user: User, edit tx: Tx, outings: [OutingRow]) -> List<SavedOuting> {
+// Adds each outing's way back, and the place where it was cut off.
+fn read_saved(user: User, edit tx: Tx, outings: [OutingRow]) -> List<SavedOuting> {
   ids = outings.map(each => each.id)
   rows = tx.all<TurnBackRow>(
     "select * from {access.visible_turn_backs(user)} where outing_id = any({ids})"
@@ -308,7 +309,7 @@ data Spoiled is Json { outings: List<OutingView> }
 // A guide's app polls this. It has no pages, so that no warning can be missed on a later one.
 fn list_spoiled(guide: User, edit tx: Tx) -> Spoiled {
   rows = tx.all<OutingRow>("select * from {access.own_outings(guide)} order by id")
-  own = with_turn_backs(guide, edit tx, rows)
+  own = read_saved(guide, edit tx, rows)
   Spoiled { outings: spoiled_among(own, conditions.load(edit tx), skies_for(edit tx, own)) }
 }
 

@@ -189,7 +189,7 @@ pub fn SavedOuting.view(self, now: Conditions, skies: Skies) -> OutingView {
     none => (none, of_offer)
     some(saved) => {
       (way, of_way) = saved.view(now, planned.tour)
-      is_watched = saved.leaves_offer_watched(@plan.departs_at, now.time)
+      is_watched = saved.keeps_offer_watched(@plan.departs_at, now.time)
       (way, if is_watched { warnings.with_exposure(of_way, of_offer) } else { of_way })
     }
   }
@@ -504,9 +504,8 @@ pub proof fn sends_a_sound_offer(
 // Turning back, or being refused, changes nothing that's sent but `turn_back` and the warnings.
 pub proof fn keeps_the_offer(saved: SavedOuting, now: Conditions, skies: Skies) {
   claim if saved.view(now, skies) returns sent {
-    if SavedOuting { ..saved, turn_back: none, cut_off_place_id: none }.view(
-      now, skies,
-    ) returns offered {
+    as_planned = SavedOuting { ..saved, turn_back: none, cut_off_place_id: none }
+    if as_planned.view(now, skies) returns offered {
       offered == OutingView { ..sent, turn_back: none, warnings: offered.warnings }
     }
   }

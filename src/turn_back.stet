@@ -33,9 +33,9 @@ pub fn TurnBack.way(self, now: Conditions) -> WayBack {
   WayBack { goal: @goal, from, to, legs: legs_along(now, from, @trail_ids) }
 }
 
-// Whether the group may still ride the offered route. One that leaves before the departure has set
-// out early or is yet to, and nothing says which.
-pub fn TurnBack.leaves_offer_watched(self, departs_at: Moment, time: Moment) -> Bool {
+// Whether the group may still ride the offered route. If this way leaves before the departure, the
+// group may yet set out on that route after it.
+pub fn TurnBack.keeps_offer_watched(self, departs_at: Moment, time: Moment) -> Bool {
   time < @leaves_at or @leaves_at < departs_at
 }
 

@@ -27,7 +27,7 @@ pub Warning is Json { tag = :member("type") }
 pub spec fn Warning.is_about_safety(self) -> Bool { self is not (:view_lost | :no_time_at_spot) }
 
 // Whether it says that the route is closed or beyond the limit, or that there's no limit.
-pub fn Warning.is_about_exposure(self) -> Bool {
+pub spec fn Warning.is_about_exposure(self) -> Bool {
   self is :too_far_from_hut(_) | :start_too_far_from_hut | :trail_closed(_) | :too_cold
 }
 
@@ -208,7 +208,10 @@ pub fn with_exposure(of_way_back: [Warning], of_offer: [Warning]) -> List<Warnin
   claim every at, warning in result { not result[..at].has(warning) }
 
   var found = Set.of(of_way_back)
-  found.extend(of_offer.filter(warning => warning.is_about_exposure()))
+  found.extend(of_offer.filter(warning => {
+    warning is :trail_closed(_) | :too_far_from_hut(_) | :start_too_far_from_hut | :too_cold
+  }))
+
   found.into_list()
 }
 
