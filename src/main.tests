@@ -339,26 +339,35 @@ test "a gap may reach to the ends of the calendar" {
 
 // ## Outings
 
-// The places and trails of `map_the_valley`.
-const lodge = 1
-const lake = 2
-const fell = 3
-const kota = 4
-const lake_trail = 1
-const fell_trail = 2
-const kota_trail = 3
+// Every map has these four places, and the first few of these trails. So each has one id.
+const cabin = 1
+const lodge = 2
+const lake = 3
+const fell = 4
+const lodge_lake = 1
+const lake_fell = 2
+const fell_cabin = 3
+const cabin_lodge = 4
+const fell_lodge = 5
 
-// lodge (hut) --20-- lake --20-- fell (viewing spot) --5-- kota (hut)
-fn map_the_valley() {
-  _ = report_hut(add_place("Lodge", has_hut: true), true)
-  _ = add_place("Lake")
-  _ = report_sky(add_place("Fell", is_viewing_spot: true), [gap("21:00", "23:00")])
-  _ = report_hut(add_place("Kota", has_hut: true), true)
-  for (from, to, minutes) in [(lodge, lake, 20), (fell, lake, 20), (fell, kota, 5)] {
+// The cabin and the lodge have open huts. Each trail is its two ends and its minutes, and is open.
+fn draw_map(spot: Int, trails: [(Int, Int, Int)]) {
+  for name in ["Cabin", "Lodge"] { _ = report_hut(add_place(name, has_hut: true), true) }
+  _ = add_place("Lake", is_viewing_spot: spot == lake)
+  _ = add_place("Fell", is_viewing_spot: spot == fell)
+  for (from, to, minutes) in trails {
     _ = report_trail(post_trail(from, to, minutes).int_at("id"), true)
   }
+}
 
-  _ = set_limits([(-10, 60), (-20, 30), (-30, 15)])
+// lodge (hut) --20-- lake --20-- fell (viewing spot) --5-- cabin (hut)
+fn with_valley(scene: fn()) {
+  with_server(() => {
+    draw_map(spot: fell, [(lodge, lake, 20), (fell, lake, 20), (fell, cabin, 5)])
+    _ = report_sky(fell, [gap("21:00", "23:00")])
+    _ = set_limits([(-10, 60), (-20, 30), (-30, 15)])
+    scene()
+  })
 }
 
 fn plan(
@@ -377,14 +386,13 @@ fn leg(trail_id: Int, from_id: Int, to_id: Int, minutes: Int) -> Text {
 }
 
 test "a guide gets a route and a turnaround time" {
-  with_server(() => {
-    map_the_valley()
+  with_valley(() => {
     offer = plan(add_account("aino", "guide"))
     expect offer.status() == 201 and offer.int_at("spot_id") == fell
     expect offer.json_at("way_out")
-      == "[{leg(lake_trail, lodge, lake, 20)},{leg(fell_trail, lake, fell, 20)}]"
+      == "[{leg(lodge_lake, lodge, lake, 20)},{leg(lake_fell, lake, fell, 20)}]"
     expect offer.json_at("way_home")
-      == "[{leg(fell_trail, fell, lake, 20)},{leg(lake_trail, lake, lodge, 20)}]"
+      == "[{leg(lake_fell, fell, lake, 20)},{leg(lodge_lake, lake, lodge, 20)}]"
     expect offer.text_at("arrives_at") == today_at("20:40")
     expect offer.text_at("turnaround_at") == today_at("22:20")
     expect offer.text_at("ends_at") == today_at("23:00")
@@ -394,8 +402,7 @@ test "a guide gets a route and a turnaround time" {
 }
 
 test "a refusal says why" {
-  with_server(() => {
-    map_the_valley()
+  with_valley(() => {
     guide = add_account("aino", "guide")
     for (reply, status, code) in [
       (plan(guide, celsius: -31), 409, "too_cold"),
@@ -415,10 +422,9 @@ test "a refusal says why" {
 }
 
 test "a tie goes to the spot that was mapped first, whichever was reported first" {
-  with_server(() => {
-    map_the_valley()
+  with_valley(() => {
     twin = add_place("Twin", is_viewing_spot: true)
-    for (from, minutes) in [(lake, 20), (kota, 5)] {
+    for (from, minutes) in [(lake, 20), (cabin, 5)] {
       _ = report_trail(post_trail(from, twin, minutes).int_at("id"), true)
     }
 
@@ -430,19 +436,17 @@ test "a tie goes to the spot that was mapped first, whichever was reported first
 }
 
 test "without a departure time, the outing leaves now" {
-  with_server(() => {
-    map_the_valley()
+  with_valley(() => {
     _ = report_sky(fell, [gap("09:00", "12:00")])
-    offer = manager().post("/outings", `{"start_id":1,"tour_minutes":95,"celsius":-15}`)
+    offer = manager().post("/outings", `{"start_id":2,"tour_minutes":95,"celsius":-15}`)
     expect offer.text_at("departs_at").starts_with("2027-03-01T09:00")
-    expect manager().post("/outings", `{"start_id":1,"tour_minutes":94,"celsius":-15}`).status()
+    expect manager().post("/outings", `{"start_id":2,"tour_minutes":94,"celsius":-15}`).status()
       == 409
   })
 }
 
 test "an outing is shown only to its guide and to managers" {
-  with_server(() => {
-    map_the_valley()
+  with_valley(() => {
     guide = add_account("aino", "guide")
     offer = plan(guide)
     path = "/outings/{offer.int_at("id")}"
@@ -452,8 +456,7 @@ test "an outing is shown only to its guide and to managers" {
 }
 
 test "only its guide ends an outing" {
-  with_server(() => {
-    map_the_valley()
+  with_valley(() => {
     (aino, eero) = (add_account("aino", "guide"), add_account("eero", "guide"))
     path = "/outings/{plan(aino).int_at("id")}"
     expect eero.get("/outings").int_at("items.size") == 0
@@ -465,8 +468,7 @@ test "only its guide ends an outing" {
 
 test "a guide keeps at most 100 outings, even when they're planned at the same time" {
   set_time_limit(120s)
-  with_server(() => {
-    map_the_valley()
+  with_valley(() => {
     guide = add_account("aino", "guide")
     for _ in 0..99 { expect plan(guide).status() == 201 }
     expect tasks.map_index(3, _ => plan(guide).status()).sorted() == [201, 409, 409]
@@ -483,8 +485,8 @@ test "a guide keeps at most 100 outings, even when they're planned at the same t
 
 test "outings from before an upgrade count toward the quota" {
   inserts: List<Sql> = [
-    "insert into place (name, is_viewing_spot, has_hut) values ('Lodge', true, true)",
-    "insert into outing select n, 1, 1, 1, now(), 60, 0, 60, 60, '\{}' from generate_series(1, 100) n",
+    lake_map_rows,
+    "insert into outing select n, 1, 2, 2, now(), 60, 0, 60, 60, '\{}' from generate_series(1, 100) n",
   ]
 
   test_db.run(main, database.Migrations.steps[..12], inserts: inserts, () => {
@@ -498,8 +500,7 @@ test "outings from before an upgrade count toward the quota" {
 // that's rolled back uses up an id, so a gap in the ids gives it away.
 test "guides who plan at the same time never make each other start again" {
   set_time_limit(120s)
-  with_server(() => {
-    map_the_valley()
+  with_valley(() => {
     guides = ["aino", "eero", "liisa"].map(name => add_account(name, "guide"))
     ids = simulate(only: [], () => tasks.map_index(3, at => plan(guides[at]).int_at("id")))
     expect ids.sorted() == [1, 2, 3]
@@ -508,8 +509,7 @@ test "guides who plan at the same time never make each other start again" {
 
 test "a retry doesn't plan twice, even if a reply is lost" {
   set_time_limit(120s)
-  with_server(() => {
-    map_the_valley()
+  with_valley(() => {
     guide = add_account("aino", "guide").with_header("idempotency-key", "k")
     _ = simulate(only: [:lost_reply], () => plan(guide))
     expect plan(guide).status() == 201
@@ -524,8 +524,7 @@ fn update_outing(change: sql.Fragment<OutingChange>) {
 }
 
 test "the database refuses a change that would turn a saved route into another" {
-  with_server(() => {
-    map_the_valley()
+  with_valley(() => {
     offer = plan(manager())
     _ = add_account("aino", "guide")
     with db.Pool = db.new_pool(), db.Db = test_db.of_scene() {
@@ -540,8 +539,8 @@ test "the database refuses a change that would turn a saved route into another" 
       changes: List<sql.Fragment<OutingChange>> = [
         "id = 9",
         "guide_id = 2",
-        "start_id = 2",
-        "spot_id = 2",
+        "start_id = 3",
+        "spot_id = 3",
         "departs_at = now()",
         "tour_minutes = 1",
         "viewing_minutes = 1",
@@ -571,42 +570,39 @@ fn warnings_for(guide: TestClient) -> Text {
 const fell_trail_exposed: Str = `[{"type":"too_far_from_hut","trail_id":2}]`
 
 test "each kind of closure warns the guide, until it's lifted" {
-  with_server(() => {
-    map_the_valley()
+  with_valley(() => {
     guide = add_account("aino", "guide")
     expect plan(guide).json_at("warnings") == "[]" and warnings_for(guide) == "[]"
 
-    _ = report_trail(lake_trail, false)
+    _ = report_trail(lodge_lake, false)
     expect warnings_for(guide) == `[{"type":"trail_closed","trail_id":1}]`
     expect warnings_for(manager()) == "[]"
     expect manager().get("/outings").json_at("items.0.warnings") == warnings_for(guide)
-    _ = report_trail(lake_trail, true)
+    _ = report_trail(lodge_lake, true)
 
-    _ = report_trail(kota_trail, false)
+    _ = report_trail(fell_cabin, false)
     expect warnings_for(guide) == fell_trail_exposed and plan(guide).status() == 409
-    _ = report_trail(kota_trail, true)
+    _ = report_trail(fell_cabin, true)
 
-    _ = report_hut(kota, false)
+    _ = report_hut(cabin, false)
     expect warnings_for(guide) == fell_trail_exposed
-    _ = report_hut(kota, true)
+    _ = report_hut(cabin, true)
     expect warnings_for(guide) == "[]"
   })
 }
 
 test "a delay brings the turnaround forward" {
-  with_server(() => {
-    map_the_valley()
+  with_valley(() => {
     guide = add_account("aino", "guide")
     _ = plan(guide)
-    _ = report_trail(lake_trail, true, delay: 7)
+    _ = report_trail(lodge_lake, true, delay: 7)
     expect warnings_for(guide) == `[{"type":"over_time","minutes":14}]`
     expect guide.get("/warnings").text_at("outings.0.turnaround_at") == today_at("22:13")
   })
 }
 
 test "an outing is judged by the current limits" {
-  with_server(() => {
-    map_the_valley()
+  with_valley(() => {
     guide = add_account("aino", "guide")
     _ = plan(guide)
     _ = set_limits([(-20, 22)])
@@ -617,11 +613,10 @@ test "an outing is judged by the current limits" {
 }
 
 test "a group that's overdue is still warned, after a restart" {
-  with_server(() => {
-    map_the_valley()
+  with_valley(() => {
     guide = add_account("aino", "guide")
     _ = plan(guide)
-    _ = report_hut(kota, false)
+    _ = report_hut(cabin, false)
     kill()
     wait(48h)
     start([])
@@ -630,24 +625,22 @@ test "a group that's overdue is still warned, after a restart" {
 }
 
 test "a repeated request shows the closures since the first" {
-  with_server(() => {
-    map_the_valley()
+  with_valley(() => {
     guide = add_account("aino", "guide").with_header("idempotency-key", "k")
     _ = plan(guide)
-    _ = report_hut(kota, false)
+    _ = report_hut(cabin, false)
     expect plan(guide).json_at("warnings") == fell_trail_exposed
   })
 }
 
 test "an outing that's planned during a closure is refused or warned" {
-  with_server(() => {
-    map_the_valley()
+  with_valley(() => {
     guides = [add_account("aino", "guide"), add_account("eero", "guide")]
     statuses = simulate(only: [], () => {
       tasks.map_index(3, at => if at < 2 {
         plan(guides[at]).status()
       } else {
-        report_hut(kota, false).status()
+        report_hut(cabin, false).status()
       })
     })
 
@@ -661,38 +654,29 @@ test "an outing that's planned during a closure is refused or warned" {
 
 test "whatever fails, a closure that was acknowledged gives a warning" {
   set_time_limit(120s)
-  with_server(() => {
-    map_the_valley()
+  with_valley(() => {
     guide = add_account("aino", "guide")
     _ = plan(guide)
-    reply = simulate(() => report_hut(kota, false))
+    reply = simulate(() => report_hut(cabin, false))
     if reply.end is :status(204) { expect warnings_for(guide) == fell_trail_exposed }
   })
 }
 
-// ## An evening on the fell
+// ## An evening by the lake
 
 fn tomorrow_at(clock: Str) -> Text { "2027-03-02T{clock}.000Z" }
 
-// The places and the trail of `with_fell_outing`. The lodge has the same id as in the valley.
-const near_fell = 2
-const fell_track = 1
-
-fn report_fell_clear(times: [(Str, Str)]) {
+fn report_lake_clear(times: [(Str, Str)]) {
   gaps = times.map(((from, until)) => gap_between(tomorrow_at(from), tomorrow_at(until)))
-  expect report_sky(near_fell, gaps).status() == 204
+  expect report_sky(lake, gaps).status() == 204
 }
 
-// lodge (hut) --25-- fell (viewing spot). The scene is given the guide, and the offer of outing 1.
-fn with_fell_outing(scene: fn(TestClient, Reply)) {
+// lodge (hut) --25-- lake (viewing spot). The scene is given the guide, and the offer of outing 1.
+fn with_lake_outing(scene: fn(TestClient, Reply)) {
   with_server(() => {
-    _ = report_hut(add_place("Lodge", has_hut: true), true)
-    _ = report_trail(
-      post_trail(lodge, add_place("Fell", is_viewing_spot: true), 25).int_at("id"),
-      true,
-    )
+    draw_map(spot: lake, [(lodge, lake, 25)])
     _ = set_limits([(-10, 200), (-20, 30), (-30, 15)])
-    report_fell_clear([("18:30:00", "19:30:00")])
+    report_lake_clear([("18:30:00", "19:30:00")])
     wish = json.object()
       .put("start_id", lodge)
       .put("departs_at", tomorrow_at("18:00:00"))
@@ -704,6 +688,13 @@ fn with_fell_outing(scene: fn(TestClient, Reply)) {
   })
 }
 
+// The lake's map, for a database that an older build left.
+const lake_map_rows: Sql = """
+  insert into place (name, is_viewing_spot, has_hut, is_hut_open)
+  values ('Cabin', false, true, true), ('Lodge', false, true, true), ('Lake', true, false, false);
+  insert into trail (name, from_id, to_id, minutes, is_open) values ('Track', 2, 3, 25, true)
+  """
+
 fn correct(guide: TestClient, celsius: Int, id: Int = 1) -> Reply {
   guide.put("/outings/{id}/temperature", json.object().put("celsius", celsius).finish())
 }
@@ -711,7 +702,7 @@ fn correct(guide: TestClient, celsius: Int, id: Int = 1) -> Reply {
 const fell_track_exposed: Str = `[{"type":"too_far_from_hut","trail_id":1}]`
 
 test "a fresh offer has no warnings, and all of its clear minutes" {
-  with_fell_outing((guide, offer) => {
+  with_lake_outing((guide, offer) => {
     expect offer.text_at("arrives_at") == tomorrow_at("18:25:00")
     expect offer.text_at("turnaround_at") == tomorrow_at("19:35:00")
     expect offer.int_at("viewing_minutes") == 70 and offer.int_at("limit_minutes") == 200
@@ -721,7 +712,7 @@ test "a fresh offer has no warnings, and all of its clear minutes" {
 }
 
 test "the limit and the warnings go by a corrected temperature, colder or warmer" {
-  with_fell_outing((guide, offer) => {
+  with_lake_outing((guide, offer) => {
     cold = correct(guide, -20)
     expect cold.status() == 200 and cold.body == guide.get("/outings/1").body
     expect cold.int_at("limit_minutes") == 30 and cold.json_at("warnings") == "[]"
@@ -741,7 +732,7 @@ test "the limit and the warnings go by a corrected temperature, colder or warmer
 }
 
 test "only its guide corrects an outing's temperature, and only to one that a plan could have" {
-  with_fell_outing((guide, offer) => {
+  with_lake_outing((guide, offer) => {
     for role in Role.all {
       other = add_account(role.name, role.name)
       refusal = correct(other, -25)
@@ -766,7 +757,7 @@ test "only its guide corrects an outing's temperature, and only to one that a pl
 }
 
 test "a repeated correction doesn't undo a later one, and shows the outing as it is now" {
-  with_fell_outing((guide, _) => {
+  with_lake_outing((guide, _) => {
     retrying = guide.with_header("idempotency-key", "k")
     expect correct(retrying, -5).int_at("celsius") == -5
     later = correct(guide, -25)
@@ -775,12 +766,12 @@ test "a repeated correction doesn't undo a later one, and shows the outing as it
 }
 
 test "corrections that race each other and a closure leave one temperature, and its warnings" {
-  with_fell_outing((guide, _) => {
+  with_lake_outing((guide, _) => {
     statuses = simulate(only: [], () => {
       tasks.map_index(3, at => match at {
         0 => correct(guide, -21).status()
         1 => correct(guide, -31).status()
-        else => report_trail(fell_track, false).status()
+        else => report_trail(lodge_lake, false).status()
       })
     })
 
@@ -794,7 +785,7 @@ test "corrections that race each other and a closure leave one temperature, and 
 
 test "whatever fails, a cold snap that was acknowledged gives a warning" {
   set_time_limit(120s)
-  with_fell_outing((guide, _) => {
+  with_lake_outing((guide, _) => {
     reply = simulate(() => correct(guide, -21))
     if reply.end is :status(200) { expect warnings_for(guide) == fell_track_exposed }
   })
@@ -807,7 +798,7 @@ fn clear_minutes_now(guide: TestClient) -> Int {
 const only_view_lost: Str = `[{"type":"view_lost"}]`
 
 test "the view is lost below the least clear minutes, which are added up and then rounded down" {
-  with_fell_outing((guide, _) => {
+  with_lake_outing((guide, _) => {
     reports: List<(List<(Str, Str)>, Int, Text)> = [
       ([("18:30:00", "19:00:00")], 30, "[]"),
       ([("18:30:00", "18:59:59")], 29, only_view_lost),
@@ -817,7 +808,7 @@ test "the view is lost below the least clear minutes, which are added up and the
     ]
 
     for (gaps, clear_minutes, expected) in reports {
-      report_fell_clear(gaps)
+      report_lake_clear(gaps)
       expect clear_minutes_now(guide) == clear_minutes and warnings_for(guide) == expected
       expect guide.get("/outings/1").int_at("clear_minutes") == 60
     }
@@ -825,7 +816,7 @@ test "the view is lost below the least clear minutes, which are added up and the
 }
 
 test "a part of the stay that has passed still counts" {
-  with_fell_outing((guide, offer) => {
+  with_lake_outing((guide, offer) => {
     scenarios.move_clock(34h)  // to 19:00 tomorrow
     expect guide.get("/outings/1").body == offer.body
     scenarios.move_clock(24h)
@@ -834,28 +825,24 @@ test "a part of the stay that has passed still counts" {
 }
 
 test "a place that's no longer a viewing spot loses the view, until it's one again" {
-  with_fell_outing((guide, offer) => {
-    _ = manager().put("/places/{near_fell}", place_body("Fell", is_viewing_spot: false))
+  with_lake_outing((guide, offer) => {
+    _ = manager().put("/places/{lake}", place_body("Lake", is_viewing_spot: false))
     expect clear_minutes_now(guide) == 0 and warnings_for(guide) == only_view_lost
-    _ = report_trail(fell_track, false)
+    _ = report_trail(lodge_lake, false)
     expect warnings_for(guide) == `[{"type":"trail_closed","trail_id":1},{"type":"view_lost"}]`
-    _ = report_trail(fell_track, true)
-    _ = manager().put("/places/{near_fell}", place_body("Fell", is_viewing_spot: true))
+    _ = report_trail(lodge_lake, true)
+    _ = manager().put("/places/{lake}", place_body("Lake", is_viewing_spot: true))
     expect guide.get("/outings/1").body == offer.body
   })
 }
 
 test "an outing from before an upgrade needs 15 clear minutes, or as many as it was offered" {
   inserts: List<Sql> = [
-    """
-      insert into place (name, is_viewing_spot, has_hut, is_hut_open)
-      values ('Lodge', false, true, true), ('Fell', true, false, false)
-      """,
-    "insert into trail (name, from_id, to_id, minutes, is_open) values ('Track', 1, 2, 25, true)",
+    lake_map_rows,
     "insert into band values (-10, 200), (-30, 15)",
     """
       insert into outing
-      select id, 1, 1, 2, '2027-03-02T18:00:00Z', 120, -8, 70, clear_minutes, array[1]
+      select id, 1, 2, 3, '2027-03-02T18:00:00Z', 120, -8, 70, clear_minutes, array[1]
       from (values (1, 60), (2, 10)) offered (id, clear_minutes)
       """,
   ]
@@ -863,7 +850,7 @@ test "an outing from before an upgrade needs 15 clear minutes, or as many as it 
   test_db.run(main, database.Migrations.steps[..13], inserts: inserts, () => {
     for (id, least) in [(1, 15), (2, 10)] {
       for (minutes, expected) in [(least - 1, only_view_lost), (least, "[]")] {
-        report_fell_clear([("19:00:00", "19:{minutes.zero_pad(2)}:00")])
+        report_lake_clear([("19:00:00", "19:{minutes.zero_pad(2)}:00")])
         sent = manager().get("/outings/{id}")
         expect sent.int_at("clear_minutes_now") == minutes and sent.json_at("warnings") == expected
       }
@@ -874,7 +861,7 @@ test "an outing from before an upgrade needs 15 clear minutes, or as many as it 
 }
 
 test "a delay that leaves no time at the spot says so, beside the overrun" {
-  with_fell_outing((guide, _) => {
+  with_lake_outing((guide, _) => {
     for (delay, clear_minutes, expected) in [
       (20, 30, `[{"type":"over_time","minutes":40}]`),
       (34, 2, `[{"type":"over_time","minutes":68},{"type":"view_lost"}]`),
@@ -889,7 +876,7 @@ test "a delay that leaves no time at the spot says so, beside the overrun" {
         `[{"type":"over_time","minutes":200},{"type":"view_lost"},{"type":"no_time_at_spot"}]`,
       ),
     ] {
-      _ = report_trail(fell_track, true, delay)
+      _ = report_trail(lodge_lake, true, delay)
       expect clear_minutes_now(guide) == clear_minutes and warnings_for(guide) == expected
     }
 
@@ -899,34 +886,18 @@ test "a delay that leaves no time at the spot says so, beside the overrun" {
 
 // ## Turning back
 
-// The places and trails of `with_round_map`. Its lodge isn't the first place, as the valley's is.
-const cabin_id = 1
-const lodge_id = 2
-const lake_id = 3
-const fell_id = 4
-const lodge_lake = 1
-const lake_fell = 2
-const fell_cabin = 3
-const cabin_lodge = 4
-const fell_lodge = 5
-
 // lodge (hut) --10-- lake --15-- fell (viewing spot) --10-- cabin (hut) --30-- lodge --34-- fell
 fn with_round_map(scene: fn(TestClient)) {
   with_server(() => {
-    for name in ["Cabin", "Lodge"] { _ = report_hut(add_place(name, has_hut: true), true) }
-    _ = add_place("Lake")
-    clear = gap_between(tomorrow_at("18:30:00"), tomorrow_at("19:30:00"))
-    _ = report_sky(add_place("Fell", is_viewing_spot: true), [clear])
-    for (from, to, minutes) in [
-      (lodge_id, lake_id, 10),
-      (lake_id, fell_id, 15),
-      (fell_id, cabin_id, 10),
-      (cabin_id, lodge_id, 30),
-      (fell_id, lodge_id, 34),
-    ] {
-      _ = report_trail(post_trail(from, to, minutes).int_at("id"), true)
-    }
+    draw_map(spot: fell, [
+      (lodge, lake, 10),
+      (lake, fell, 15),
+      (fell, cabin, 10),
+      (cabin, lodge, 30),
+      (fell, lodge, 34),
+    ])
 
+    _ = report_sky(fell, [gap_between(tomorrow_at("18:30:00"), tomorrow_at("19:30:00"))])
     _ = set_limits([(-10, 25), (-20, 20), (-30, 12)])
     scene(add_account("aino", "guide"))
   })
@@ -951,13 +922,13 @@ fn with_group_out(scene: fn(TestClient, Reply)) {
 }
 
 fn plan_round(guide: TestClient) -> Reply {
-  wish = json.object().put("start_id", lodge_id).put("tour_minutes", 120).put("celsius", -18)
+  wish = json.object().put("start_id", lodge).put("tour_minutes", 120).put("celsius", -18)
   guide.post("/outings", wish.put("departs_at", tomorrow_at("18:00:00")).finish())
 }
 
 fn turn_group(
   guide: TestClient,
-  from_id: Int = fell_id,
+  from_id: Int = fell,
   at: Str = "19:00:00",
   goal: Str = "home",
   id: Int = 1,
@@ -994,15 +965,15 @@ test "a group that turns back is sent home the safe way, and the offer stays as 
     spoiled = guide.get("/outings/1")
     expect warnings_for(guide) == closed_warning(lake_fell)
     sent = guide.put("/outings/1/turn-back", `{"from_id":4,"leaves_at":"2027-03-02T19:00:00Z"}`)
-    expect_way(sent, "home", lodge_id, [fell_cabin, cabin_lodge], 40)
-    expect sent.int_at("turn_back.from_id") == fell_id
+    expect_way(sent, "home", lodge, [fell_cabin, cabin_lodge], 40)
+    expect sent.int_at("turn_back.from_id") == fell
     expect sent.json_at("turn_back.legs")
-      == "[{leg(fell_cabin, fell_id, cabin_id, 10)},{leg(cabin_lodge, cabin_id, lodge_id, 30)}]"
+      == "[{leg(fell_cabin, fell, cabin, 10)},{leg(cabin_lodge, cabin, lodge, 30)}]"
     expect sent.text_at("turn_back.leaves_at") == tomorrow_at("19:00:00")
     expect sent.text_at("turn_back.arrives_at") == tomorrow_at("19:40:00")
     expect sent.text_at("turn_back.leave_by") == tomorrow_at("19:20:00")
     expect sent.json_at("way_home") == offer.json_at("way_home")
-    expect sent.int_at("way_home.0.to_id") == lake_id
+    expect sent.int_at("way_home.0.to_id") == lake
     expect sent.text_at("turnaround_at") == tomorrow_at("19:35:00")
 
     expect_warnings(guide, "[]")
@@ -1032,9 +1003,9 @@ test "lateness is rounded up, and a way stays until the guide asks again" {
       expect_warnings(guide, expected)
     }
 
-    expect_way(correct(guide, -8), "home", lodge_id, [fell_cabin, cabin_lodge], 40)
+    expect_way(correct(guide, -8), "home", lodge, [fell_cabin, cabin_lodge], 40)
     again = turn_group(guide, at: "19:20:00")
-    expect_way(again, "home", lodge_id, [fell_lodge], 34)
+    expect_way(again, "home", lodge, [fell_lodge], 34)
     expect again.text_at("turn_back.leave_by") == tomorrow_at("19:26:00")
     expect_warnings(guide, "[]")
   })
@@ -1044,12 +1015,12 @@ test "a way home follows the reports on its trails, and not the sky" {
   with_group_out((guide, _) => {
     _ = report_trail(lake_fell, false)
     _ = turn_group(guide)
-    _ = report_sky(fell_id, [])
+    _ = report_sky(fell, [])
     expect_warnings(guide, "[]")
 
     _ = report_trail(cabin_lodge, true, delay: 10)
     slower = guide.get("/outings/1")
-    expect_way(slower, "home", lodge_id, [fell_cabin, cabin_lodge], 50)
+    expect_way(slower, "home", lodge, [fell_cabin, cabin_lodge], 50)
     expect slower.text_at("turn_back.leave_by") == tomorrow_at("19:10:00")
     expect_warnings(guide, "[]")
     _ = report_trail(cabin_lodge, true, delay: 11)
@@ -1062,8 +1033,8 @@ test "a way home follows the reports on its trails, and not the sky" {
 
     _ = report_trail(cabin_lodge, false)
     expect_warnings(guide, closed_warning(cabin_lodge))
-    expect_way(guide.get("/outings/1"), "home", lodge_id, [fell_cabin, cabin_lodge], 40)
-    expect_way(turn_group(guide), "shelter", cabin_id, [fell_cabin], 10)
+    expect_way(guide.get("/outings/1"), "home", lodge, [fell_cabin, cabin_lodge], 40)
+    expect_way(turn_group(guide), "shelter", cabin, [fell_cabin], 10)
     expect_warnings(guide, "[]")
   })
 }
@@ -1071,37 +1042,37 @@ test "a way home follows the reports on its trails, and not the sky" {
 test "a group with no safe way home is sent to shelter, and warned if that closes" {
   with_group_out((guide, _) => {
     _ = correct(guide, -25)
-    expect_way(turn_group(guide), "shelter", cabin_id, [fell_cabin], 10)
+    expect_way(turn_group(guide), "shelter", cabin, [fell_cabin], 10)
     expect_warnings(guide, "[]")
-    _ = report_hut(cabin_id, false)
+    _ = report_hut(cabin, false)
     expect_warnings(
       guide,
       `[{"type":"too_far_from_hut","trail_id":3},{"type":"hut_closed","place_id":1}]`,
     )
 
-    expect_way(turn_group(guide), "shelter", lodge_id, [lake_fell, lodge_lake], 25)
+    expect_way(turn_group(guide), "shelter", lodge, [lake_fell, lodge_lake], 25)
     expect_warnings(guide, exposed_warning(lake_fell))
     _ = correct(guide, -31)
-    expect_way(turn_group(guide), "shelter", lodge_id, [lake_fell, lodge_lake], 25)
+    expect_way(turn_group(guide), "shelter", lodge, [lake_fell, lodge_lake], 25)
     expect_warnings(guide, `[{"type":"too_cold"}]`)
   })
 }
 
 test "a way may have no legs, and shelter is the nearest hut, or the start in a tie" {
   with_group_out((guide, _) => {
-    already_home = turn_group(guide, lodge_id)
-    expect_way(already_home, "home", lodge_id, [], 0)
+    already_home = turn_group(guide, lodge)
+    expect_way(already_home, "home", lodge, [], 0)
     expect already_home.text_at("turn_back.leave_by") == tomorrow_at("20:00:00")
     expect_warnings(guide, "[]")
-    _ = report_hut(lodge_id, false)
+    _ = report_hut(lodge, false)
     expect_warnings(guide, `[{"type":"start_too_far_from_hut"}]`)
-    _ = report_hut(lodge_id, true)
+    _ = report_hut(lodge, true)
 
-    expect_way(turn_group(guide, cabin_id, goal: "shelter"), "shelter", cabin_id, [], 0)
-    expect_way(turn_group(guide, goal: "shelter"), "shelter", cabin_id, [fell_cabin], 10)
+    expect_way(turn_group(guide, cabin, goal: "shelter"), "shelter", cabin, [], 0)
+    expect_way(turn_group(guide, goal: "shelter"), "shelter", cabin, [fell_cabin], 10)
     _ = report_trail(fell_cabin, true, delay: 15)
     tied = turn_group(guide, at: "23:00:00", goal: "shelter")
-    expect_way(tied, "shelter", lodge_id, [lake_fell, lodge_lake], 25)
+    expect_way(tied, "shelter", lodge, [lake_fell, lodge_lake], 25)
     expect_warnings(guide, exposed_warning(lake_fell))
   })
 }
@@ -1119,14 +1090,14 @@ fn expect_cut_off(guide: TestClient) {
 
 test "a group that's cut off keeps its last way" {
   with_round_outing((guide, _) => {
-    expect_way(turn_group(guide), "home", lodge_id, [lake_fell, lodge_lake], 25)
+    expect_way(turn_group(guide), "home", lodge, [lake_fell, lodge_lake], 25)
     fell_trails = [lake_fell, fell_cabin, fell_lodge]
     for id in fell_trails { _ = report_trail(id, false) }
     expect_cut_off(guide)
     expect_warnings(guide, `[{"type":"trail_closed","trail_id":2},{"type":"cut_off","place_id":4}]`)
 
     for id in fell_trails { _ = report_trail(id, true) }
-    for id in [cabin_id, lodge_id] { _ = report_hut(id, false) }
+    for id in [cabin, lodge] { _ = report_hut(id, false) }
     exposed = warnings_for(guide)
     expect_cut_off(guide)
     expect_warnings(guide, exposed)
@@ -1151,7 +1122,7 @@ test "a way home may be longer than any offer's" {
     }
 
     _ = set_limits([(-30, 1440)])
-    expect_way(turn_group(guide, 804), "home", lodge_id, List.filled_by(800, at => 805 - at), 800)
+    expect_way(turn_group(guide, 804), "home", lodge, List.filled_by(800, at => 805 - at), 800)
     expect_warnings(guide, late_warning(740))
   })
 }
@@ -1216,9 +1187,9 @@ test "only its guide takes a turn-back back, and only that outing's" {
 test "a repeated turn-back doesn't undo what came later, and shows the outing as it is now" {
   with_round_outing((guide, offer) => {
     retrying = guide.with_header("idempotency-key", "k")
-    expect turn_group(retrying).int_at("turn_back.from_id") == fell_id
-    later = turn_group(guide, lake_id)
-    expect later.int_at("turn_back.from_id") == lake_id and turn_group(retrying).body == later.body
+    expect turn_group(retrying).int_at("turn_back.from_id") == fell
+    later = turn_group(guide, lake)
+    expect later.int_at("turn_back.from_id") == lake and turn_group(retrying).body == later.body
     _ = take_back(guide)
     expect turn_group(retrying).body == offer.body
   })
@@ -1242,7 +1213,7 @@ test "turn-backs that race each other and a closure leave one whole way, and its
     statuses = simulate(only: [], () => {
       tasks.map_index(3, at => match at {
         0 => turn_group(guide).status()
-        1 => turn_group(guide, lake_id, at: "19:10:00", goal: "shelter").status()
+        1 => turn_group(guide, lake, at: "19:10:00", goal: "shelter").status()
         else => report_trail(lake_fell, false).status()
       })
     })
@@ -1250,13 +1221,13 @@ test "turn-backs that race each other and a closure leave one whole way, and its
     expect statuses == [200, 200, 204]
     sent = guide.get("/outings/1")
     if sent.text_at("turn_back.leaves_at") == tomorrow_at("19:10:00") {
-      expect_way(sent, "shelter", lodge_id, [lodge_lake], 10)
+      expect_way(sent, "shelter", lodge, [lodge_lake], 10)
       expect_warnings(guide, "[]")
     } else if sent.int_at("turn_back.minutes") == 25 {
-      expect_way(sent, "home", lodge_id, [lake_fell, lodge_lake], 25)
+      expect_way(sent, "home", lodge, [lake_fell, lodge_lake], 25)
       expect_warnings(guide, closed_warning(lake_fell))
     } else {
-      expect_way(sent, "home", lodge_id, [fell_cabin, cabin_lodge], 40)
+      expect_way(sent, "home", lodge, [fell_cabin, cabin_lodge], 40)
       expect_warnings(guide, "[]")
     }
   })
@@ -1280,13 +1251,13 @@ test "guides who turn back at the same time each get their own way" {
   with_round_outing((aino, _) => {
     guides = [aino, add_account("eero", "guide")]
     _ = plan_round(guides[1])
-    places = [fell_id, lake_id]
+    places = [fell, lake]
     replies = simulate(
       only: [],
       () => tasks.map_index(2, at => turn_group(guides[at], places[at], id: at + 1)),
     )
-    expect_way(replies[0], "home", lodge_id, [lake_fell, lodge_lake], 25)
-    expect_way(replies[1], "home", lodge_id, [lodge_lake], 10)
+    expect_way(replies[0], "home", lodge, [lake_fell, lodge_lake], 25)
+    expect_way(replies[1], "home", lodge, [lodge_lake], 10)
     expect manager().get("/outings").json_at("items") == "[{replies[0].body},{replies[1].body}]"
   })
 }
@@ -1301,20 +1272,16 @@ test "whatever fails, a turn-back that was acknowledged is watched" {
 
 test "an outing from before an upgrade can turn back" {
   inserts: List<Sql> = [
-    """
-      insert into place (name, is_viewing_spot, has_hut, is_hut_open)
-      values ('Lodge', false, true, true), ('Fell', true, false, false)
-      """,
-    "insert into trail (name, from_id, to_id, minutes, is_open) values ('Track', 1, 2, 25, true)",
+    lake_map_rows,
     "insert into band values (-10, 200)",
-    "insert into outing values (1, 1, 1, 2, '2027-03-02T18:00:00Z', 120, -8, 70, 60, array[1])",
+    "insert into outing values (1, 1, 2, 3, '2027-03-02T18:00:00Z', 120, -8, 70, 60, array[1])",
   ]
 
   test_db.run(main, database.Migrations.steps[..each(13, 17, 18)], inserts: inserts, () => {
     sent = manager().get("/outings/1")
     expect not sent.contains("turn_back")
     expect_limits(sent, 200, group: none)
-    expect_way(turn_group(manager(), near_fell), "home", lodge, [fell_track], 25)
+    expect_way(turn_group(manager(), lake), "home", lodge, [lodge_lake], 25)
   })
 }
 
@@ -1323,13 +1290,13 @@ test "an outing from before an upgrade can turn back" {
 // The round map, where the lake is a viewing spot too.
 fn with_two_spots(scene: fn(TestClient)) {
   with_round_map(guide => {
-    _ = manager().put("/places/{lake_id}", place_body("Lake", is_viewing_spot: true))
-    _ = report_sky(lake_id, [gap_between(tomorrow_at("18:00:00"), tomorrow_at("18:30:00"))])
+    _ = manager().put("/places/{lake}", place_body("Lake", is_viewing_spot: true))
+    _ = report_sky(lake, [gap_between(tomorrow_at("18:00:00"), tomorrow_at("18:30:00"))])
     scene(guide)
   })
 }
 
-fn group_wish(limit: Int?, start_id: Int = lodge_id, celsius: Int = -8) -> Text {
+fn group_wish(limit: Int?, start_id: Int = lodge, celsius: Int = -8) -> Text {
   wish = json.object()
     .put("start_id", start_id)
     .put("departs_at", tomorrow_at("18:00:00"))
@@ -1342,12 +1309,7 @@ fn group_wish(limit: Int?, start_id: Int = lodge_id, celsius: Int = -8) -> Text 
   }
 }
 
-fn plan_group(
-  guide: TestClient,
-  limit: Int?,
-  start_id: Int = lodge_id,
-  celsius: Int = -8,
-) -> Reply {
+fn plan_group(guide: TestClient, limit: Int?, start_id: Int = lodge, celsius: Int = -8) -> Reply {
   guide.post("/outings", group_wish(limit, start_id, celsius))
 }
 
@@ -1373,15 +1335,15 @@ fn expect_route(offer: Reply, spot_id: Int, trail_ids: [Int], travel: Int, clear
 test "a group is offered the best outing within its own limit" {
   with_two_spots(guide => {
     usual = plan_group(guide, none)
-    expect_route(usual, fell_id, [lodge_lake, lake_fell], travel: 50, clear: 60)
+    expect_route(usual, fell, [lodge_lake, lake_fell], travel: 50, clear: 60)
     expect_limits(usual, 25, group: none)
 
     offers: List<(Int, Int, List<Int>, Int, Int)> = [
-      (18, fell_id, [lodge_lake, lake_fell], 50, 60),
-      (17, fell_id, [cabin_lodge, fell_cabin], 80, 40),
-      (15, fell_id, [cabin_lodge, fell_cabin], 80, 40),
-      (14, lake_id, [lodge_lake], 20, 20),
-      (10, lake_id, [lodge_lake], 20, 20),
+      (18, fell, [lodge_lake, lake_fell], 50, 60),
+      (17, fell, [cabin_lodge, fell_cabin], 80, 40),
+      (15, fell, [cabin_lodge, fell_cabin], 80, 40),
+      (14, lake, [lodge_lake], 20, 20),
+      (10, lake, [lodge_lake], 20, 20),
     ]
 
     for (limit, spot_id, trail_ids, travel, clear) in offers {
@@ -1398,9 +1360,9 @@ test "a group is offered the best outing within its own limit" {
 
 test "the start has to be within the group's limit" {
   with_two_spots(guide => {
-    expect_route(plan_group(guide, 10, lake_id), lake_id, [], travel: 0, clear: 30)
-    _ = expect_refusal(plan_group(guide, 9, lake_id), "start_too_far_from_hut")
-    _ = expect_refusal(plan_group(guide, 9, lake_id, celsius: -31), "too_cold")
+    expect_route(plan_group(guide, 10, lake), lake, [], travel: 0, clear: 30)
+    _ = expect_refusal(plan_group(guide, 9, lake), "start_too_far_from_hut")
+    _ = expect_refusal(plan_group(guide, 9, lake, celsius: -31), "too_cold")
   })
 }
 
@@ -1448,17 +1410,17 @@ test "a group turns back within its own limit" {
     usual_id = plan_group(guide, none).int_at("id")
     set_clock("19:00:00")
     home = turn_group(guide)
-    expect_way(home, "home", lodge_id, [fell_cabin, cabin_lodge], 40)
+    expect_way(home, "home", lodge, [fell_cabin, cabin_lodge], 40)
     expect_limits(home, 17, group: 17)
     expect_warnings(guide, "[]")
 
     _ = report_trail(cabin_lodge, true, delay: 5)
     expect_warnings(guide, exposed_warning(cabin_lodge))
-    expect_way(turn_group(guide), "shelter", cabin_id, [fell_cabin], 10)
+    expect_way(turn_group(guide), "shelter", cabin, [fell_cabin], 10)
     expect_warnings(guide, "[]")
 
     usual = turn_group(guide, id: usual_id)
-    expect_way(usual, "home", lodge_id, [lake_fell, lodge_lake], 25)
+    expect_way(usual, "home", lodge, [lake_fell, lodge_lake], 25)
   })
 }
 
@@ -1479,9 +1441,9 @@ test "a group's limit is a whole number from a minute to a day" {
 test "a group's limit never takes it farther than the cold allows" {
   with_two_spots(guide => {
     offer = plan_group(guide, 1440, celsius: -25)
-    expect_route(offer, lake_id, [lodge_lake], travel: 20, clear: 20)
+    expect_route(offer, lake, [lodge_lake], travel: 20, clear: 20)
     expect_limits(offer, 12, group: 1440)
-    expect_way(turn_group(guide), "shelter", cabin_id, [fell_cabin], 10)
+    expect_way(turn_group(guide), "shelter", cabin, [fell_cabin], 10)
     _ = expect_refusal(plan_group(guide, 1440, celsius: -31), "too_cold")
   })
 }
@@ -1507,7 +1469,7 @@ test "a group with its own limit is still warned of a cold snap, or a stricter t
 fn with_noon_outing(scene: fn(TestClient)) {
   with_two_spots(guide => {
     set_clock("12:00:00")
-    expect_route(plan_group(guide, none), fell_id, [lodge_lake, lake_fell], travel: 50, clear: 60)
+    expect_route(plan_group(guide, none), fell, [lodge_lake, lake_fell], travel: 50, clear: 60)
     scene(guide)
   })
 }
@@ -1515,7 +1477,7 @@ fn with_noon_outing(scene: fn(TestClient)) {
 test "the offered route is watched until the group leaves by its way back" {
   with_noon_outing(guide => {
     sent = turn_group(guide, at: "19:30:00", goal: "shelter")
-    expect_way(sent, "shelter", cabin_id, [fell_cabin], 10)
+    expect_way(sent, "shelter", cabin, [fell_cabin], 10)
     expect_warnings(guide, "[]")
     _ = report_trail(lodge_lake, false)
     expect_warnings(guide, closed_warning(lodge_lake))
@@ -1532,10 +1494,10 @@ test "the offered route is watched until the group leaves by its way back" {
 
 test "a trail that's on both the offered route and the way back is listed once" {
   with_noon_outing(guide => {
-    expect_way(turn_group(guide), "home", lodge_id, [lake_fell, lodge_lake], 25)
+    expect_way(turn_group(guide), "home", lodge, [lake_fell, lodge_lake], 25)
     _ = report_trail(lake_fell, false)
     expect_warnings(guide, closed_warning(lake_fell))
-    expect_way(turn_group(guide), "home", lodge_id, [fell_lodge], 34)
+    expect_way(turn_group(guide), "home", lodge, [fell_lodge], 34)
     expect_warnings(guide, closed_warning(lake_fell))
     set_clock("19:00:00")
     expect_warnings(guide, "[]")
@@ -1546,7 +1508,7 @@ test "a trail that's on both the offered route and the way back is listed once" 
 
 fn cut_off_warning(id: Int) -> Text { "[\{\"type\":\"cut_off\",\"place_id\":{id}}]" }
 
-fn ask_for_shelter_now(guide: TestClient, from_id: Int = fell_id) -> Reply {
+fn ask_for_shelter_now(guide: TestClient, from_id: Int = fell) -> Reply {
   guide.put(
     "/outings/1/turn-back",
     json.object().put("from_id", from_id).put("goal", "shelter").finish(),
@@ -1564,19 +1526,19 @@ test "a group that's refused as cut off is warned while that's true, until it's 
     set_lake_trails(is_open: false)
     expect_warnings(guide, "[]")
 
-    _ = expect_refusal(ask_for_shelter_now(guide, lake_id), "cut_off")
-    expect_way(guide.get("/outings/1"), "shelter", cabin_id, [fell_cabin], 10)
+    _ = expect_refusal(ask_for_shelter_now(guide, lake), "cut_off")
+    expect_way(guide.get("/outings/1"), "shelter", cabin, [fell_cabin], 10)
     expect guide.get("/outings/1").json_at("turn_back") == way
-    expect_warnings(guide, cut_off_warning(lake_id))
-    expect manager().get("/outings/1").json_at("warnings") == cut_off_warning(lake_id)
+    expect_warnings(guide, cut_off_warning(lake))
+    expect manager().get("/outings/1").json_at("warnings") == cut_off_warning(lake)
     kill()
     start([])
-    expect_warnings(guide, cut_off_warning(lake_id))
+    expect_warnings(guide, cut_off_warning(lake))
 
     _ = report_trail(lake_fell, true)
     expect_warnings(guide, "[]")
     _ = report_trail(lake_fell, false)
-    expect_warnings(guide, cut_off_warning(lake_id))
+    expect_warnings(guide, cut_off_warning(lake))
     expect ask_for_shelter_now(guide).json_at("warnings") == "[]"
     expect_warnings(guide, "[]")
   })
@@ -1587,10 +1549,10 @@ test "a group with no way back is warned that it's cut off too, until the guide 
     set_clock("18:10:00")
     set_lake_trails(is_open: false)
     closed = `{"type":"trail_closed","trail_id":2},{"type":"trail_closed","trail_id":1}`
-    expect ask_for_shelter_now(add_account("eero", "guide"), lake_id).status() == 404
+    expect ask_for_shelter_now(add_account("eero", "guide"), lake).status() == 404
     expect_warnings(guide, "[{closed}]")
 
-    _ = expect_refusal(ask_for_shelter_now(guide, lake_id), "cut_off")
+    _ = expect_refusal(ask_for_shelter_now(guide, lake), "cut_off")
     all_three = "[{closed}," + `{"type":"cut_off","place_id":3}]`
     expect_warnings(guide, all_three)
     expect not guide.get("/outings/1").contains("turn_back")
@@ -1618,7 +1580,7 @@ fn with_lake_cut_off(scene: fn(TestClient)) {
 test "a later cut_off replaces the place, and ending the outing leaves nothing behind" {
   with_lake_cut_off(guide => {
     island = add_place("Island")
-    for place in [lake_id, island, lake_id] {
+    for place in [lake, island, lake] {
       _ = expect_refusal(ask_for_shelter_now(guide, place), "cut_off")
       expect_warnings(guide, cut_off_warning(place))
     }
@@ -1632,21 +1594,21 @@ test "a cut_off doesn't use up its idempotency key, and a repeated way doesn't f
   with_lake_cut_off(guide => {
     retrying = guide.with_header("idempotency-key", "k")
     for _ in 0..2 {
-      _ = expect_refusal(ask_for_shelter_now(retrying, lake_id), "cut_off")
-      expect_warnings(guide, cut_off_warning(lake_id))
+      _ = expect_refusal(ask_for_shelter_now(retrying, lake), "cut_off")
+      expect_warnings(guide, cut_off_warning(lake))
       expect ask_for_shelter_now(guide).json_at("warnings") == "[]"
     }
 
     set_lake_trails(is_open: true)
-    expect_way(ask_for_shelter_now(retrying, lake_id), "shelter", lodge_id, [lodge_lake], 10)
-    _ = expect_refusal(ask_for_shelter_now(retrying, fell_id), "key_reused")
+    expect_way(ask_for_shelter_now(retrying, lake), "shelter", lodge, [lodge_lake], 10)
+    _ = expect_refusal(ask_for_shelter_now(retrying, fell), "key_reused")
     expect retrying.put("/outings/1/turn-back", "\{}").status() == 400
 
     island = add_place("Island")
     _ = expect_refusal(ask_for_shelter_now(guide, island), "cut_off")
-    expect ask_for_shelter_now(retrying, lake_id).json_at("warnings") == cut_off_warning(island)
+    expect ask_for_shelter_now(retrying, lake).json_at("warnings") == cut_off_warning(island)
     _ = guide.delete("/outings/1")
-    gone = ask_for_shelter_now(retrying, lake_id)
+    gone = ask_for_shelter_now(retrying, lake)
     _ = expect_refusal(gone, "already_done")
     expect gone.header("x-already-done") == "1"
   })
@@ -1657,7 +1619,7 @@ test "a request that races a reopening is given a way, or else remembered as cut
   with_lake_cut_off(guide => {
     statuses = simulate(only: [], () => {
       tasks.map_index(2, at => if at == 0 {
-        ask_for_shelter_now(guide, lake_id).status()
+        ask_for_shelter_now(guide, lake).status()
       } else {
         report_trail(lodge_lake, true).status()
       })
@@ -1667,7 +1629,7 @@ test "a request that races a reopening is given a way, or else remembered as cut
     _ = report_trail(lodge_lake, false)
     expect_warnings(
       guide,
-      if statuses[0] == 200 { closed_warning(lodge_lake) } else { cut_off_warning(lake_id) },
+      if statuses[0] == 200 { closed_warning(lodge_lake) } else { cut_off_warning(lake) },
     )
   })
 }
@@ -1676,7 +1638,7 @@ test "a cut_off that races the end of its outing leaves nothing behind" {
   with_lake_cut_off(guide => {
     statuses = simulate(only: [], () => {
       tasks.map_index(2, at => if at == 0 {
-        ask_for_shelter_now(guide, lake_id).status()
+        ask_for_shelter_now(guide, lake).status()
       } else {
         guide.delete("/outings/1").status()
       })
@@ -1690,8 +1652,8 @@ test "a cut_off that races the end of its outing leaves nothing behind" {
 test "whatever fails, a group that was refused as cut off is warned" {
   set_time_limit(120s)
   with_lake_cut_off(guide => {
-    reply = simulate(() => ask_for_shelter_now(guide, lake_id))
-    if reply.end is :status(409) { expect_warnings(guide, cut_off_warning(lake_id)) }
+    reply = simulate(() => ask_for_shelter_now(guide, lake))
+    if reply.end is :status(409) { expect_warnings(guide, cut_off_warning(lake)) }
   })
 }
 
@@ -1708,7 +1670,7 @@ test "a group that set out early is given shelter, and its offered route stays w
 
     set_clock("17:50:00")
     sent = ask_for_shelter_now(guide)
-    expect_way(sent, "shelter", cabin_id, [fell_cabin], 10)
+    expect_way(sent, "shelter", cabin, [fell_cabin], 10)
     expect sent.text_at("turn_back.leaves_at").starts_with("2027-03-02T17:50:00")
     expect sent.text_at("turn_back.arrives_at").starts_with("2027-03-02T18:00:00")
 
@@ -1733,7 +1695,7 @@ test "whatever the time, a group may leave now, within the last hour or since th
       scenarios.move_clock(clock - Clock.now())
       expect ask_for_shelter_now(guide).is_time_near("turn_back.leaves_at", 0s)
       for leaves_at in quarters {
-        body = json.object().put("from_id", fell_id).put("leaves_at", "{leaves_at}")
+        body = json.object().put("from_id", fell).put("leaves_at", "{leaves_at}")
         reply = guide.put("/outings/1/turn-back", body.finish())
         if leaves_at < departure and clock - leaves_at > 1h {
           expect reply.status() == 400 and reply.text_at("code") == "bad_time"
@@ -2360,22 +2322,15 @@ fn set_up_guide(name: Str) -> Customer {
   guide = add_account(name, "guide")
 
   // The first outing is spoiled, so that there's a warning to leak.
-  _ = report_hut(kota, true)
+  _ = report_hut(cabin, true)
   _ = plan(guide)
-  _ = report_hut(kota, false)
+  _ = report_hut(cabin, false)
   second = plan(guide, celsius: -5).int_at("id")
   _ = correct(guide, -6, second)
   _ = turn_group(guide, fell, id: second)
   _ = turn_group(guide, add_place("{name}'s island"), id: second)  // It's cut off there.
   _ = guide.get("/outings?after={guide.get("/outings?limit=1").text_at("next")}")
   Customer { people: [guide], staff: [manager()], staff_only: ["/accounts/*"] }
-}
-
-fn with_valley(scene: fn()) {
-  with_server(() => {
-    map_the_valley()
-    scene()
-  })
 }
 
 // This finds each route by itself, and fails if one guide can see or change another's data.
@@ -2394,9 +2349,9 @@ test "each change is open to its role and those above it, and to nobody else" {
   with_valley(() => {
     callers = Role.all.map(role => add_account(role.name, role.name))
     for (least, method, path, body) in [
-      (Role.warden, "PUT", "/places/{kota}/hut", `{"is_open":false}`),
+      (Role.warden, "PUT", "/places/{cabin}/hut", `{"is_open":false}`),
       (Role.warden, "PUT", "/places/{fell}/sky", `{"gaps":[]}`),
-      (Role.warden, "PUT", "/trails/{lake_trail}/condition", `{"is_open":false}`),
+      (Role.warden, "PUT", "/trails/{lodge_lake}/condition", `{"is_open":false}`),
       (Role.manager, "PUT", "/limits", `{"bands":[]}`),
       (Role.manager, "POST", "/places", `{"name":"Fork","has_hut":true,"is_viewing_spot":true}`),
       (
@@ -2406,7 +2361,7 @@ test "each change is open to its role and those above it, and to nobody else" {
         `{"name":"Bay","has_hut":true,"is_viewing_spot":true}`,
       ),
       (Role.manager, "POST", "/trails", `{"name":"Track","from_id":1,"to_id":3,"minutes":1}`),
-      (Role.manager, "PUT", "/trails/{lake_trail}", `{"name":"Track","minutes":1}`),
+      (Role.manager, "PUT", "/trails/{lodge_lake}", `{"name":"Track","minutes":1}`),
       (Role.manager, "POST", "/accounts", `{"name":"Olli","role":"manager"}`),
       (Role.manager, "POST", "/accounts/5/token", ""),
     ] {
@@ -2450,14 +2405,14 @@ test "no reply tells another guide or a warden of an outing" {
       outsiders: [eero, ville, anonymous()],
       () => plan(aino),
       () => {
-        ended = plan(aino, celsius: -5, start_id: kota)
+        ended = plan(aino, celsius: -5, start_id: cabin)
         _ = aino.delete("/outings/{ended.int_at("id")}")
         ended
       },
     )
 
     // Both outings are spoiled, so that there's a warning to leak.
-    _ = report_trail(lake_trail, true, delay: 1)
+    _ = report_trail(lodge_lake, true, delay: 1)
 
     for outsider in [eero, ville] {
       for id in [1, 2] { _ = turn_group(outsider, fell, id: id) }
