@@ -283,8 +283,17 @@ test "tables that are set at the same time don't mix" {
 
 // ## Forecasts
 
-// A scene starts at 09:00 on this day.
-fn today_at(clock: Str) -> Text { "2027-03-01T{clock}:00.000Z" }
+// A time such as "18:30" or "18:30:15" on the day of every scene, as the server writes it. A scene
+// starts at 09:00.
+fn today_at(clock: Str) -> Text {
+  seconds = if clock.count(":") == 1 { ":00" } else { "" }
+  "2027-03-01T{clock}{seconds}.000Z"
+}
+
+fn moment_of(text: Str) -> Moment { time.parse(text) else panic("a time") }
+
+// Changes the server's date, without letting any time pass.
+fn set_clock(to: Str) { scenarios.move_clock(moment_of(to) - Clock.now()) }
 
 fn gap(from: Str, until: Str) -> Text { gap_between(today_at(from), today_at(until)) }
 
@@ -374,7 +383,7 @@ fn plan(
   guide: TestClient,
   celsius: Int = -15,
   start_id: Int = lodge,
-  departs_at: Str = "2027-03-01T20:00:00Z",
+  departs_at: Str = today_at("20:00"),
 ) -> Reply {
   wish = json.object().put("start_id", start_id).put("tour_minutes", 180).put("celsius", celsius)
   guide.post("/outings", wish.put("departs_at", departs_at).finish())
@@ -664,22 +673,15 @@ test "whatever fails, a closure that was acknowledged gives a warning" {
 
 // ## An evening by the lake
 
-fn tomorrow_at(clock: Str) -> Text { "2027-03-02T{clock}.000Z" }
-
-fn report_lake_clear(times: [(Str, Str)]) {
-  gaps = times.map(((from, until)) => gap_between(tomorrow_at(from), tomorrow_at(until)))
-  expect report_sky(lake, gaps).status() == 204
-}
-
 // lodge (hut) --25-- lake (viewing spot). The scene is given the guide, and the offer of outing 1.
 fn with_lake_outing(scene: fn(TestClient, Reply)) {
   with_server(() => {
     draw_map(spot: lake, [(lodge, lake, 25)])
     _ = set_limits([(-10, 200), (-20, 30), (-30, 15)])
-    report_lake_clear([("18:30:00", "19:30:00")])
+    _ = report_sky(lake, [gap("18:30", "19:30")])
     wish = json.object()
       .put("start_id", lodge)
-      .put("departs_at", tomorrow_at("18:00:00"))
+      .put("departs_at", today_at("18:00"))
       .put("tour_minutes", 120)
       .put("celsius", -8)
       .put("least_clear_minutes", 30)
@@ -703,8 +705,8 @@ const fell_track_exposed: Str = `[{"type":"too_far_from_hut","trail_id":1}]`
 
 test "a fresh offer has no warnings, and all of its clear minutes" {
   with_lake_outing((guide, offer) => {
-    expect offer.text_at("arrives_at") == tomorrow_at("18:25:00")
-    expect offer.text_at("turnaround_at") == tomorrow_at("19:35:00")
+    expect offer.text_at("arrives_at") == today_at("18:25")
+    expect offer.text_at("turnaround_at") == today_at("19:35")
     expect offer.int_at("viewing_minutes") == 70 and offer.int_at("limit_minutes") == 200
     expect offer.int_at("clear_minutes") == 60 and offer.int_at("clear_minutes_now") == 60
     expect offer.json_at("warnings") == "[]" and warnings_for(guide) == "[]"
@@ -799,16 +801,16 @@ const only_view_lost: Str = `[{"type":"view_lost"}]`
 
 test "the view is lost below the least clear minutes, which are added up and then rounded down" {
   with_lake_outing((guide, _) => {
-    reports: List<(List<(Str, Str)>, Int, Text)> = [
-      ([("18:30:00", "19:00:00")], 30, "[]"),
-      ([("18:30:00", "18:59:59")], 29, only_view_lost),
-      ([("18:00:00", "18:40:30"), ("19:20:30", "21:00:00")], 30, "[]"),
+    reports: List<(List<Text>, Int, Text)> = [
+      ([gap("18:30", "19:00")], 30, "[]"),
+      ([gap("18:30", "18:59:59")], 29, only_view_lost),
+      ([gap("18:00", "18:40:30"), gap("19:20:30", "21:00")], 30, "[]"),
       ([], 0, only_view_lost),
-      ([("00:00:00", "23:00:00")], 70, "[]"),
+      ([gap("00:00", "23:00")], 70, "[]"),
     ]
 
     for (gaps, clear_minutes, expected) in reports {
-      report_lake_clear(gaps)
+      expect report_sky(lake, gaps).status() == 204
       expect clear_minutes_now(guide) == clear_minutes and warnings_for(guide) == expected
       expect guide.get("/outings/1").int_at("clear_minutes") == 60
     }
@@ -817,9 +819,9 @@ test "the view is lost below the least clear minutes, which are added up and the
 
 test "a part of the stay that has passed still counts" {
   with_lake_outing((guide, offer) => {
-    scenarios.move_clock(34h)  // to 19:00 tomorrow
+    set_clock(today_at("19:00"))
     expect guide.get("/outings/1").body == offer.body
-    scenarios.move_clock(24h)
+    set_clock("2027-03-02T19:00:00Z")
     expect guide.get("/outings/1").body == offer.body
   })
 }
@@ -842,7 +844,7 @@ test "an outing from before an upgrade needs 15 clear minutes, or as many as it 
     "insert into band values (-10, 200), (-30, 15)",
     """
       insert into outing
-      select id, 1, 2, 3, '2027-03-02T18:00:00Z', 120, -8, 70, clear_minutes, array[1]
+      select id, 1, 2, 3, '2027-03-01T18:00:00Z', 120, -8, 70, clear_minutes, array[1]
       from (values (1, 60), (2, 10)) offered (id, clear_minutes)
       """,
   ]
@@ -850,7 +852,7 @@ test "an outing from before an upgrade needs 15 clear minutes, or as many as it 
   test_db.run(main, database.Migrations.steps[..13], inserts: inserts, () => {
     for (id, least) in [(1, 15), (2, 10)] {
       for (minutes, expected) in [(least - 1, only_view_lost), (least, "[]")] {
-        report_lake_clear([("19:00:00", "19:{minutes.zero_pad(2)}:00")])
+        expect report_sky(lake, [gap("19:00", "19:{minutes.zero_pad(2)}")]).status() == 204
         sent = manager().get("/outings/{id}")
         expect sent.int_at("clear_minutes_now") == minutes and sent.json_at("warnings") == expected
       }
@@ -880,7 +882,7 @@ test "a delay that leaves no time at the spot says so, beside the overrun" {
       expect clear_minutes_now(guide) == clear_minutes and warnings_for(guide) == expected
     }
 
-    expect guide.get("/outings/1").text_at("turnaround_at") == tomorrow_at("17:55:00")
+    expect guide.get("/outings/1").text_at("turnaround_at") == today_at("17:55")
   })
 }
 
@@ -897,7 +899,7 @@ fn with_round_map(scene: fn(TestClient)) {
       (fell, lodge, 34),
     ])
 
-    _ = report_sky(fell, [gap_between(tomorrow_at("18:30:00"), tomorrow_at("19:30:00"))])
+    _ = report_sky(fell, [gap("18:30", "19:30")])
     _ = set_limits([(-10, 25), (-20, 20), (-30, 12)])
     scene(add_account("aino", "guide"))
   })
@@ -908,32 +910,27 @@ fn with_round_outing(scene: fn(TestClient, Reply)) {
   with_round_map(guide => scene(guide, plan_round(guide)))
 }
 
-// Moves the server's clock to this time on the day of the outing.
-fn set_clock(clock: Str) {
-  scenarios.move_clock((time.parse(tomorrow_at(clock)) else panic("a time")) - Clock.now())
-}
-
 // The same, so late that the group has left by any way back, and only that way is watched.
 fn with_group_out(scene: fn(TestClient, Reply)) {
   with_round_outing((guide, offer) => {
-    set_clock("23:30:00")
+    set_clock(today_at("23:30"))
     scene(guide, offer)
   })
 }
 
 fn plan_round(guide: TestClient) -> Reply {
   wish = json.object().put("start_id", lodge).put("tour_minutes", 120).put("celsius", -18)
-  guide.post("/outings", wish.put("departs_at", tomorrow_at("18:00:00")).finish())
+  guide.post("/outings", wish.put("departs_at", today_at("18:00")).finish())
 }
 
 fn turn_group(
   guide: TestClient,
   from_id: Int = fell,
-  at: Str = "19:00:00",
+  at: Str = "19:00",
   goal: Str = "home",
   id: Int = 1,
 ) -> Reply {
-  body = json.object().put("from_id", from_id).put("leaves_at", tomorrow_at(at)).put("goal", goal)
+  body = json.object().put("from_id", from_id).put("leaves_at", today_at(at)).put("goal", goal)
   guide.put("/outings/{id}/turn-back", body.finish())
 }
 
@@ -964,17 +961,17 @@ test "a group that turns back is sent home the safe way, and the offer stays as 
     _ = report_trail(lake_fell, false)
     spoiled = guide.get("/outings/1")
     expect warnings_for(guide) == closed_warning(lake_fell)
-    sent = guide.put("/outings/1/turn-back", `{"from_id":4,"leaves_at":"2027-03-02T19:00:00Z"}`)
+    sent = guide.put("/outings/1/turn-back", `{"from_id":4,"leaves_at":"2027-03-01T19:00:00Z"}`)
     expect_way(sent, "home", lodge, [fell_cabin, cabin_lodge], 40)
     expect sent.int_at("turn_back.from_id") == fell
     expect sent.json_at("turn_back.legs")
       == "[{leg(fell_cabin, fell, cabin, 10)},{leg(cabin_lodge, cabin, lodge, 30)}]"
-    expect sent.text_at("turn_back.leaves_at") == tomorrow_at("19:00:00")
-    expect sent.text_at("turn_back.arrives_at") == tomorrow_at("19:40:00")
-    expect sent.text_at("turn_back.leave_by") == tomorrow_at("19:20:00")
+    expect sent.text_at("turn_back.leaves_at") == today_at("19:00")
+    expect sent.text_at("turn_back.arrives_at") == today_at("19:40")
+    expect sent.text_at("turn_back.leave_by") == today_at("19:20")
     expect sent.json_at("way_home") == offer.json_at("way_home")
     expect sent.int_at("way_home.0.to_id") == lake
-    expect sent.text_at("turnaround_at") == tomorrow_at("19:35:00")
+    expect sent.text_at("turnaround_at") == today_at("19:35")
 
     expect_warnings(guide, "[]")
 
@@ -995,18 +992,18 @@ test "lateness is rounded up, and a way stays until the guide asks again" {
   with_group_out((guide, _) => {
     _ = report_trail(lake_fell, false)
     for (at, expected) in [
-      ("19:20:00", "[]"),
+      ("19:20", "[]"),
       ("19:20:01", late_warning(1)),
-      ("19:35:00", late_warning(15)),
+      ("19:35", late_warning(15)),
     ] {
       expect turn_group(guide, at: at).json_at("warnings") == expected
       expect_warnings(guide, expected)
     }
 
     expect_way(correct(guide, -8), "home", lodge, [fell_cabin, cabin_lodge], 40)
-    again = turn_group(guide, at: "19:20:00")
+    again = turn_group(guide, at: "19:20")
     expect_way(again, "home", lodge, [fell_lodge], 34)
-    expect again.text_at("turn_back.leave_by") == tomorrow_at("19:26:00")
+    expect again.text_at("turn_back.leave_by") == today_at("19:26")
     expect_warnings(guide, "[]")
   })
 }
@@ -1021,7 +1018,7 @@ test "a way home follows the reports on its trails, and not the sky" {
     _ = report_trail(cabin_lodge, true, delay: 10)
     slower = guide.get("/outings/1")
     expect_way(slower, "home", lodge, [fell_cabin, cabin_lodge], 50)
-    expect slower.text_at("turn_back.leave_by") == tomorrow_at("19:10:00")
+    expect slower.text_at("turn_back.leave_by") == today_at("19:10")
     expect_warnings(guide, "[]")
     _ = report_trail(cabin_lodge, true, delay: 11)
     expect_warnings(guide, exposed_warning(cabin_lodge))
@@ -1062,7 +1059,7 @@ test "a way may have no legs, and shelter is the nearest hut, or the start in a 
   with_group_out((guide, _) => {
     already_home = turn_group(guide, lodge)
     expect_way(already_home, "home", lodge, [], 0)
-    expect already_home.text_at("turn_back.leave_by") == tomorrow_at("20:00:00")
+    expect already_home.text_at("turn_back.leave_by") == today_at("20:00")
     expect_warnings(guide, "[]")
     _ = report_hut(lodge, false)
     expect_warnings(guide, `[{"type":"start_too_far_from_hut"}]`)
@@ -1071,7 +1068,7 @@ test "a way may have no legs, and shelter is the nearest hut, or the start in a 
     expect_way(turn_group(guide, cabin, goal: "shelter"), "shelter", cabin, [], 0)
     expect_way(turn_group(guide, goal: "shelter"), "shelter", cabin, [fell_cabin], 10)
     _ = report_trail(fell_cabin, true, delay: 15)
-    tied = turn_group(guide, at: "23:00:00", goal: "shelter")
+    tied = turn_group(guide, at: "23:00", goal: "shelter")
     expect_way(tied, "shelter", lodge, [lake_fell, lodge_lake], 25)
     expect_warnings(guide, exposed_warning(lake_fell))
   })
@@ -1080,7 +1077,7 @@ test "a way may have no legs, and shelter is the nearest hut, or the start in a 
 fn expect_cut_off(guide: TestClient) {
   before = guide.get("/outings/1")
   for goal in ["home", "shelter"] {
-    reply = turn_group(guide, at: "19:10:00", goal: goal)
+    reply = turn_group(guide, at: "19:10", goal: goal)
     expect reply.status() == 409 and reply.text_at("code") == "cut_off"
   }
 
@@ -1151,10 +1148,10 @@ test "only its guide turns a group back, from a mapped place at a possible time"
     }
 
     expect turn_group(guide, goal: "spot").status() == 400
-    expect guide.put(path, `{"leaves_at":"2027-03-02T19:00:00Z"}`).status() == 400
+    expect guide.put(path, `{"leaves_at":"2027-03-01T19:00:00Z"}`).status() == 400
     expect guide.get("/outings/1").body == offer.body
 
-    for at in ["17:59:59", "18:00:00"] { expect turn_group(guide, at: at).status() == 200 }
+    for at in ["17:59:59", "18:00"] { expect turn_group(guide, at: at).status() == 200 }
     expect guide.put(path, `{"from_id":4}`).status() == 200
     expect guide.put(path, `{"from_id":4,"leaves_at":"2028-03-01T09:00:00Z"}`).status() == 200
     expect guide.delete("/outings/1").status() == 204 and turn_group(guide).status() == 404
@@ -1197,13 +1194,12 @@ test "a repeated turn-back doesn't undo what came later, and shows the outing as
 
 test "a group leaves now unless it says otherwise, and may have left already" {
   with_round_outing((guide, _) => {
-    scenarios.move_clock(34h)  // to 19:00 tomorrow
+    set_clock(today_at("19:00"))
     sent = guide.put("/outings/1/turn-back", `{"from_id":4}`)
-    expect sent.text_at("turn_back.leaves_at").starts_with("2027-03-02T19:00")
-    scenarios.move_clock(400 * 24h)
+    expect sent.text_at("turn_back.leaves_at").starts_with("2027-03-01T19:00")
+    set_clock("2028-04-05T19:00:00Z")
     expect guide.get("/outings/1").body == sent.body
-    expect turn_group(guide, at: "18:30:00").text_at("turn_back.arrives_at")
-      == tomorrow_at("18:55:00")
+    expect turn_group(guide, at: "18:30").text_at("turn_back.arrives_at") == today_at("18:55")
   })
 }
 
@@ -1213,14 +1209,14 @@ test "turn-backs that race each other and a closure leave one whole way, and its
     statuses = simulate(only: [], () => {
       tasks.map_index(3, at => match at {
         0 => turn_group(guide).status()
-        1 => turn_group(guide, lake, at: "19:10:00", goal: "shelter").status()
+        1 => turn_group(guide, lake, at: "19:10", goal: "shelter").status()
         else => report_trail(lake_fell, false).status()
       })
     })
 
     expect statuses == [200, 200, 204]
     sent = guide.get("/outings/1")
-    if sent.text_at("turn_back.leaves_at") == tomorrow_at("19:10:00") {
+    if sent.text_at("turn_back.leaves_at") == today_at("19:10") {
       expect_way(sent, "shelter", lodge, [lodge_lake], 10)
       expect_warnings(guide, "[]")
     } else if sent.int_at("turn_back.minutes") == 25 {
@@ -1265,7 +1261,7 @@ test "guides who turn back at the same time each get their own way" {
 test "whatever fails, a turn-back that was acknowledged is watched" {
   set_time_limit(120s)
   with_round_outing((guide, _) => {
-    reply = simulate(() => turn_group(guide, at: "19:40:00"))
+    reply = simulate(() => turn_group(guide, at: "19:40"))
     if reply.end is :status(200) { expect_warnings(guide, late_warning(5)) }
   })
 }
@@ -1274,7 +1270,7 @@ test "an outing from before an upgrade can turn back" {
   inserts: List<Sql> = [
     lake_map_rows,
     "insert into band values (-10, 200)",
-    "insert into outing values (1, 1, 2, 3, '2027-03-02T18:00:00Z', 120, -8, 70, 60, array[1])",
+    "insert into outing values (1, 1, 2, 3, '2027-03-01T18:00:00Z', 120, -8, 70, 60, array[1])",
   ]
 
   test_db.run(main, database.Migrations.steps[..each(13, 17, 18)], inserts: inserts, () => {
@@ -1291,7 +1287,7 @@ test "an outing from before an upgrade can turn back" {
 fn with_two_spots(scene: fn(TestClient)) {
   with_round_map(guide => {
     _ = manager().put("/places/{lake}", place_body("Lake", is_viewing_spot: true))
-    _ = report_sky(lake, [gap_between(tomorrow_at("18:00:00"), tomorrow_at("18:30:00"))])
+    _ = report_sky(lake, [gap("18:00", "18:30")])
     scene(guide)
   })
 }
@@ -1299,7 +1295,7 @@ fn with_two_spots(scene: fn(TestClient)) {
 fn group_wish(limit: Int?, start_id: Int = lodge, celsius: Int = -8) -> Text {
   wish = json.object()
     .put("start_id", start_id)
-    .put("departs_at", tomorrow_at("18:00:00"))
+    .put("departs_at", today_at("18:00"))
     .put("tour_minutes", 120)
     .put("celsius", celsius)
   if limit is some(minutes) {
@@ -1408,7 +1404,7 @@ test "a group turns back within its own limit" {
   with_two_spots(guide => {
     _ = plan_group(guide, 17)
     usual_id = plan_group(guide, none).int_at("id")
-    set_clock("19:00:00")
+    set_clock(today_at("19:00"))
     home = turn_group(guide)
     expect_way(home, "home", lodge, [fell_cabin, cabin_lodge], 40)
     expect_limits(home, 17, group: 17)
@@ -1468,7 +1464,7 @@ test "a group with its own limit is still warned of a cold snap, or a stricter t
 // At noon, the guide is offered outing 1, which goes by the lake to the fell at 18:00.
 fn with_noon_outing(scene: fn(TestClient)) {
   with_two_spots(guide => {
-    set_clock("12:00:00")
+    set_clock(today_at("12:00"))
     expect_route(plan_group(guide, none), fell, [lodge_lake, lake_fell], travel: 50, clear: 60)
     scene(guide)
   })
@@ -1476,7 +1472,7 @@ fn with_noon_outing(scene: fn(TestClient)) {
 
 test "the offered route is watched until the group leaves by its way back" {
   with_noon_outing(guide => {
-    sent = turn_group(guide, at: "19:30:00", goal: "shelter")
+    sent = turn_group(guide, at: "19:30", goal: "shelter")
     expect_way(sent, "shelter", cabin, [fell_cabin], 10)
     expect_warnings(guide, "[]")
     _ = report_trail(lodge_lake, false)
@@ -1485,9 +1481,9 @@ test "the offered route is watched until the group leaves by its way back" {
     // The offer is over time now too, which isn't said.
     _ = report_trail(lodge_lake, true, delay: 20)
     expect_warnings(guide, exposed_warning(lodge_lake))
-    set_clock("19:29:00")
+    set_clock(today_at("19:29"))
     expect_warnings(guide, exposed_warning(lodge_lake))
-    set_clock("19:30:00")
+    set_clock(today_at("19:30"))
     expect_warnings(guide, "[]")
   })
 }
@@ -1499,7 +1495,7 @@ test "a trail that's on both the offered route and the way back is listed once" 
     expect_warnings(guide, closed_warning(lake_fell))
     expect_way(turn_group(guide), "home", lodge, [fell_lodge], 34)
     expect_warnings(guide, closed_warning(lake_fell))
-    set_clock("19:00:00")
+    set_clock(today_at("19:00"))
     expect_warnings(guide, "[]")
   })
 }
@@ -1521,7 +1517,7 @@ fn set_lake_trails(is_open: Bool) {
 
 test "a group that's refused as cut off is warned while that's true, until it's given a way" {
   with_noon_outing(guide => {
-    set_clock("19:00:00")
+    set_clock(today_at("19:00"))
     way = ask_for_shelter_now(guide).json_at("turn_back")
     set_lake_trails(is_open: false)
     expect_warnings(guide, "[]")
@@ -1546,7 +1542,7 @@ test "a group that's refused as cut off is warned while that's true, until it's 
 
 test "a group with no way back is warned that it's cut off too, until the guide takes that back" {
   with_noon_outing(guide => {
-    set_clock("18:10:00")
+    set_clock(today_at("18:10"))
     set_lake_trails(is_open: false)
     closed = `{"type":"trail_closed","trail_id":2},{"type":"trail_closed","trail_id":1}`
     expect ask_for_shelter_now(add_account("eero", "guide"), lake).status() == 404
@@ -1558,7 +1554,7 @@ test "a group with no way back is warned that it's cut off too, until the guide 
     expect not guide.get("/outings/1").contains("turn_back")
 
     expect ask_for_shelter_now(guide, 99).text_at("code") == "unknown_place"
-    expect turn_group(guide, at: "12:00:00").text_at("code") == "bad_time"
+    expect turn_group(guide, at: "12:00").text_at("code") == "bad_time"
     expect take_back(manager()).status() == 404
     expect_warnings(guide, all_three)
     expect take_back(guide).status() == 204
@@ -1570,7 +1566,7 @@ test "a group with no way back is warned that it's cut off too, until the guide 
 // closed.
 fn with_lake_cut_off(scene: fn(TestClient)) {
   with_noon_outing(guide => {
-    set_clock("19:00:00")
+    set_clock(today_at("19:00"))
     _ = ask_for_shelter_now(guide)
     set_lake_trails(is_open: false)
     scene(guide)
@@ -1661,22 +1657,23 @@ test "whatever fails, a group that was refused as cut off is warned" {
 
 test "a group that set out early is given shelter, and its offered route stays watched" {
   with_noon_outing(guide => {
-    set_clock("17:49:59")  // The calls take a little time, so this is 17:50 to the nearest second.
-    refusal = turn_group(guide, at: "16:49:00")
+    // The calls take a little time, so this is 17:50 to the nearest second.
+    set_clock(today_at("17:49:59"))
+    refusal = turn_group(guide, at: "16:49")
     expect refusal.status() == 400 and refusal.text_at("code") == "bad_time"
-    for at in ["16:50:00", "17:45:00", "17:55:00"] {
-      expect turn_group(guide, at: at).text_at("turn_back.leaves_at") == tomorrow_at(at)
+    for at in ["16:50", "17:45", "17:55"] {
+      expect turn_group(guide, at: at).text_at("turn_back.leaves_at") == today_at(at)
     }
 
-    set_clock("17:50:00")
+    set_clock(today_at("17:50"))
     sent = ask_for_shelter_now(guide)
     expect_way(sent, "shelter", cabin, [fell_cabin], 10)
-    expect sent.text_at("turn_back.leaves_at").starts_with("2027-03-02T17:50:00")
-    expect sent.text_at("turn_back.arrives_at").starts_with("2027-03-02T18:00:00")
+    expect sent.text_at("turn_back.leaves_at").starts_with("2027-03-01T17:50:00")
+    expect sent.text_at("turn_back.arrives_at").starts_with("2027-03-01T18:00:00")
 
     _ = report_trail(lodge_lake, false)
     expect_warnings(guide, closed_warning(lodge_lake))
-    set_clock("19:00:00")
+    set_clock(today_at("19:00"))
     expect_warnings(guide, closed_warning(lodge_lake))
     expect ask_for_shelter_now(guide).json_at("warnings") == "[]"
     expect_warnings(guide, "[]")
@@ -1685,14 +1682,14 @@ test "a group that set out early is given shelter, and its offered route stays w
 
 test "whatever the time, a group may leave now, within the last hour or since the departure" {
   with_noon_outing(guide => {
-    departure = time.parse(tomorrow_at("18:00:00")) else panic("a time")
+    departure = moment_of(today_at("18:00"))
     quarters = List.filled_by(17, at => departure + (at - 8) * 15m)
 
     // Just before or just after each quarter, so that the hour's edge is tried from both sides.
     offset = each(0s - 5s, 5s)
     for quarter in quarters {
       clock = quarter + offset
-      scenarios.move_clock(clock - Clock.now())
+      set_clock("{clock}")
       expect ask_for_shelter_now(guide).is_time_near("turn_back.leaves_at", 0s)
       for leaves_at in quarters {
         body = json.object().put("from_id", fell).put("leaves_at", "{leaves_at}")
@@ -1752,19 +1749,18 @@ test "a slow report that a trail or a hut is open doesn't undo a later closure" 
 test "an open report is judged by when it was made, and a closure is always taken" {
   with_noon_outing(_ => {
     (subject, ville) = (subjects()[each(0, 1)], add_account("ville", "warden"))
-    set_clock("18:20:00")
-    expect subject.report(ville, false, tomorrow_at("18:10:00")).status() == 204
+    set_clock(today_at("18:20"))
+    expect subject.report(ville, false, today_at("18:10")).status() == 204
     closed = subject.listing()
-    expect closed.contains(`"reported_at":"2027-03-02T18:20:00`)
-    _ = expect_refusal(subject.report(ville, true, tomorrow_at("18:05:00")), "stale_report")
+    expect closed.contains(`"reported_at":"2027-03-01T18:20:00`)
+    _ = expect_refusal(subject.report(ville, true, today_at("18:05")), "stale_report")
     expect subject.listing() == closed
-    expect subject.report(ville, true, tomorrow_at("18:10:00")).status() == 204
-      and subject.is_open()
+    expect subject.report(ville, true, today_at("18:10")).status() == 204 and subject.is_open()
 
-    expect subject.report(ville, false, tomorrow_at("18:00:00")).status() == 204
+    expect subject.report(ville, false, today_at("18:00")).status() == 204
     kill()
     start([])
-    _ = expect_refusal(subject.report(ville, true, tomorrow_at("18:05:00")), "stale_report")
+    _ = expect_refusal(subject.report(ville, true, today_at("18:05")), "stale_report")
     expect not subject.is_open()
 
     for made_at in [
@@ -1827,7 +1823,7 @@ test "reports that race are judged as if they'd come one at a time" {
   with_noon_outing(_ => {
     (subject, ville) = (subjects()[each(0, 1)], add_account("ville", "warden"))
     replies = simulate(only: [], () => {
-      tasks.map_index(2, at => subject.report(ville, at == 0, tomorrow_at("11:0{at}:00")))
+      tasks.map_index(2, at => subject.report(ville, at == 0, today_at("11:0{at}")))
     })
 
     expect replies[0].status() is 204 | 409 and replies[1].status() == 204
