@@ -379,15 +379,22 @@ fn with_valley(scene: fn()) {
   })
 }
 
-fn plan(
-  guide: TestClient,
-  celsius: Int = -15,
+// A request for an outing. The defaults suit every map but the valley.
+data Wish is Json {
   start_id: Int = lodge,
-  departs_at: Str = today_at("20:00"),
-) -> Reply {
-  wish = json.object().put("start_id", start_id).put("tour_minutes", 180).put("celsius", celsius)
-  guide.post("/outings", wish.put("departs_at", departs_at).finish())
+  departs_at: Text = today_at("18:00"),
+  tour_minutes: Int = 120,
+  celsius: Int = -8,
+  least_clear_minutes: Int? = none,
+  group_limit_minutes: Int? = none,
 }
+
+fn plan(guide: TestClient, wish: Wish = Wish {}) -> Reply {
+  guide.post("/outings", json.encode(wish))
+}
+
+// In the valley, this is offered the fell.
+const valley_wish = Wish { departs_at: today_at("20:00"), tour_minutes: 180, celsius: -15 }
 
 fn leg(trail_id: Int, from_id: Int, to_id: Int, minutes: Int) -> Text {
   ends = json.object().put("trail_id", trail_id).put("from_id", from_id).put("to_id", to_id)
@@ -396,7 +403,7 @@ fn leg(trail_id: Int, from_id: Int, to_id: Int, minutes: Int) -> Text {
 
 test "a guide gets a route and a turnaround time" {
   with_valley(() => {
-    offer = plan(add_account("aino", "guide"))
+    offer = plan(add_account("aino", "guide"), valley_wish)
     expect offer.status() == 201 and offer.int_at("spot_id") == fell
     expect offer.json_at("way_out")
       == "[{leg(lodge_lake, lodge, lake, 20)},{leg(lake_fell, lake, fell, 20)}]"
@@ -414,19 +421,31 @@ test "a refusal says why" {
   with_valley(() => {
     guide = add_account("aino", "guide")
     for (reply, status, code) in [
-      (plan(guide, celsius: -31), 409, "too_cold"),
-      (plan(guide, celsius: -21, start_id: lake), 409, "start_too_far_from_hut"),
-      (plan(guide, celsius: -21), 409, "no_clear_sky_in_reach"),
-      (plan(guide, departs_at: today_at("12:00")), 409, "no_clear_sky_in_reach"),
-      (plan(guide, start_id: 99), 400, "unknown_start"),
-      (plan(guide, departs_at: today_at("08:59")), 400, "bad_departure"),
-      (plan(guide, departs_at: "9999-12-31T23:00:00Z"), 400, "bad_departure"),
+      (plan(guide, Wish { ..valley_wish, celsius: -31 }), 409, "too_cold"),
+      (
+        plan(guide, Wish { ..valley_wish, celsius: -21, start_id: lake }),
+        409,
+        "start_too_far_from_hut",
+      ),
+      (plan(guide, Wish { ..valley_wish, celsius: -21 }), 409, "no_clear_sky_in_reach"),
+      (
+        plan(guide, Wish { ..valley_wish, departs_at: today_at("12:00") }),
+        409,
+        "no_clear_sky_in_reach",
+      ),
+      (plan(guide, Wish { ..valley_wish, start_id: 99 }), 400, "unknown_start"),
+      (plan(guide, Wish { ..valley_wish, departs_at: today_at("08:59") }), 400, "bad_departure"),
+      (
+        plan(guide, Wish { ..valley_wish, departs_at: "9999-12-31T23:00:00Z" }),
+        400,
+        "bad_departure",
+      ),
     ] {
       expect reply.status() == status and reply.text_at("code") == code
     }
 
     _ = manager().put("/places/{fell}", place_body("Fell", is_viewing_spot: false))
-    expect plan(guide).text_at("code") == "no_clear_sky_in_reach"
+    expect plan(guide, valley_wish).text_at("code") == "no_clear_sky_in_reach"
   })
 }
 
@@ -438,9 +457,9 @@ test "a tie goes to the spot that was mapped first, whichever was reported first
     }
 
     for spot in [twin, fell] { _ = report_sky(spot, [gap("21:00", "22:00")]) }
-    expect plan(manager()).int_at("spot_id") == fell
+    expect plan(manager(), valley_wish).int_at("spot_id") == fell
     _ = report_sky(twin, [gap("21:00", "22:01")])
-    expect plan(manager()).int_at("spot_id") == twin
+    expect plan(manager(), valley_wish).int_at("spot_id") == twin
   })
 }
 
@@ -457,7 +476,7 @@ test "without a departure time, the outing leaves now" {
 test "an outing is shown only to its guide and to managers" {
   with_valley(() => {
     guide = add_account("aino", "guide")
-    offer = plan(guide)
+    offer = plan(guide, valley_wish)
     path = "/outings/{offer.int_at("id")}"
     expect guide.get(path).body == offer.body and manager().get(path).body == offer.body
     for role in ["guide", "warden"] { expect add_account(role, role).get(path).status() == 404 }
@@ -467,7 +486,7 @@ test "an outing is shown only to its guide and to managers" {
 test "only its guide ends an outing" {
   with_valley(() => {
     (aino, eero) = (add_account("aino", "guide"), add_account("eero", "guide"))
-    path = "/outings/{plan(aino).int_at("id")}"
+    path = "/outings/{plan(aino, valley_wish).int_at("id")}"
     expect eero.get("/outings").int_at("items.size") == 0
     expect eero.delete(path).status() == 404 and manager().delete(path).status() == 404
     expect manager().get("/outings").int_at("items.size") == 1
@@ -479,16 +498,16 @@ test "a guide keeps at most 100 outings, even when they're planned at the same t
   set_time_limit(120s)
   with_valley(() => {
     guide = add_account("aino", "guide")
-    for _ in 0..99 { expect plan(guide).status() == 201 }
-    expect tasks.map_index(3, _ => plan(guide).status()).sorted() == [201, 409, 409]
-    expect plan(guide).text_at("code") == "too_many_outings"
-    expect plan(manager()).status() == 201
+    for _ in 0..99 { expect plan(guide, valley_wish).status() == 201 }
+    expect tasks.map_index(3, _ => plan(guide, valley_wish).status()).sorted() == [201, 409, 409]
+    expect plan(guide, valley_wish).text_at("code") == "too_many_outings"
+    expect plan(manager(), valley_wish).status() == 201
 
     // Ending an outing makes room for one, and a refusal takes up none.
     expect guide.delete("/outings/1").status() == 204
-    expect plan(guide, celsius: -31).text_at("code") == "too_cold"
-    expect plan(guide).status() == 201
-    expect plan(guide).text_at("code") == "too_many_outings"
+    expect plan(guide, Wish { ..valley_wish, celsius: -31 }).text_at("code") == "too_cold"
+    expect plan(guide, valley_wish).status() == 201
+    expect plan(guide, valley_wish).text_at("code") == "too_many_outings"
   })
 }
 
@@ -499,9 +518,9 @@ test "outings from before an upgrade count toward the quota" {
   ]
 
   test_db.run(main, database.Migrations.steps[..12], inserts: inserts, () => {
-    expect plan(manager()).text_at("code") == "too_many_outings"
+    expect plan(manager(), valley_wish).text_at("code") == "too_many_outings"
     expect manager().delete("/outings/1").status() == 204
-    expect plan(manager()).text_at("code") == "too_cold"
+    expect plan(manager(), valley_wish).text_at("code") == "too_cold"
   })
 }
 
@@ -511,7 +530,10 @@ test "guides who plan at the same time never make each other start again" {
   set_time_limit(120s)
   with_valley(() => {
     guides = ["aino", "eero", "liisa"].map(name => add_account(name, "guide"))
-    ids = simulate(only: [], () => tasks.map_index(3, at => plan(guides[at]).int_at("id")))
+    ids = simulate(
+      only: [],
+      () => tasks.map_index(3, at => plan(guides[at], valley_wish).int_at("id")),
+    )
     expect ids.sorted() == [1, 2, 3]
   })
 }
@@ -520,8 +542,8 @@ test "a retry doesn't plan twice, even if a reply is lost" {
   set_time_limit(120s)
   with_valley(() => {
     guide = add_account("aino", "guide").with_header("idempotency-key", "k")
-    _ = simulate(only: [:lost_reply], () => plan(guide))
-    expect plan(guide).status() == 201
+    _ = simulate(only: [:lost_reply], () => plan(guide, valley_wish))
+    expect plan(guide, valley_wish).status() == 201
     expect guide.get("/outings").int_at("items.size") == 1
   })
 }
@@ -534,7 +556,7 @@ fn update_outing(change: sql.Fragment<OutingChange>) {
 
 test "the database refuses a change that would turn a saved route into another" {
   with_valley(() => {
-    offer = plan(manager())
+    offer = plan(manager(), valley_wish)
     _ = add_account("aino", "guide")
     with db.Pool = db.new_pool(), db.Db = test_db.of_scene() {
       expect db.transaction(tx => tx.execute("update trail set name = 'River'")) succeeds
@@ -581,7 +603,7 @@ const fell_trail_exposed: Str = `[{"type":"too_far_from_hut","trail_id":2}]`
 test "each kind of closure warns the guide, until it's lifted" {
   with_valley(() => {
     guide = add_account("aino", "guide")
-    expect plan(guide).json_at("warnings") == "[]" and warnings_for(guide) == "[]"
+    expect plan(guide, valley_wish).json_at("warnings") == "[]" and warnings_for(guide) == "[]"
 
     _ = report_trail(lodge_lake, false)
     expect warnings_for(guide) == `[{"type":"trail_closed","trail_id":1}]`
@@ -590,7 +612,7 @@ test "each kind of closure warns the guide, until it's lifted" {
     _ = report_trail(lodge_lake, true)
 
     _ = report_trail(fell_cabin, false)
-    expect warnings_for(guide) == fell_trail_exposed and plan(guide).status() == 409
+    expect warnings_for(guide) == fell_trail_exposed and plan(guide, valley_wish).status() == 409
     _ = report_trail(fell_cabin, true)
 
     _ = report_hut(cabin, false)
@@ -603,7 +625,7 @@ test "each kind of closure warns the guide, until it's lifted" {
 test "a delay brings the turnaround forward" {
   with_valley(() => {
     guide = add_account("aino", "guide")
-    _ = plan(guide)
+    _ = plan(guide, valley_wish)
     _ = report_trail(lodge_lake, true, delay: 7)
     expect warnings_for(guide) == `[{"type":"over_time","minutes":14}]`
     expect guide.get("/warnings").text_at("outings.0.turnaround_at") == today_at("22:13")
@@ -613,7 +635,7 @@ test "a delay brings the turnaround forward" {
 test "an outing is judged by the current limits" {
   with_valley(() => {
     guide = add_account("aino", "guide")
-    _ = plan(guide)
+    _ = plan(guide, valley_wish)
     _ = set_limits([(-20, 22)])
     expect warnings_for(guide) == fell_trail_exposed
     _ = set_limits([(-14, 60)])
@@ -624,7 +646,7 @@ test "an outing is judged by the current limits" {
 test "a group that's overdue is still warned, after a restart" {
   with_valley(() => {
     guide = add_account("aino", "guide")
-    _ = plan(guide)
+    _ = plan(guide, valley_wish)
     _ = report_hut(cabin, false)
     kill()
     wait(48h)
@@ -636,9 +658,9 @@ test "a group that's overdue is still warned, after a restart" {
 test "a repeated request shows the closures since the first" {
   with_valley(() => {
     guide = add_account("aino", "guide").with_header("idempotency-key", "k")
-    _ = plan(guide)
+    _ = plan(guide, valley_wish)
     _ = report_hut(cabin, false)
-    expect plan(guide).json_at("warnings") == fell_trail_exposed
+    expect plan(guide, valley_wish).json_at("warnings") == fell_trail_exposed
   })
 }
 
@@ -647,7 +669,7 @@ test "an outing that's planned during a closure is refused or warned" {
     guides = [add_account("aino", "guide"), add_account("eero", "guide")]
     statuses = simulate(only: [], () => {
       tasks.map_index(3, at => if at < 2 {
-        plan(guides[at]).status()
+        plan(guides[at], valley_wish).status()
       } else {
         report_hut(cabin, false).status()
       })
@@ -665,7 +687,7 @@ test "whatever fails, a closure that was acknowledged gives a warning" {
   set_time_limit(120s)
   with_valley(() => {
     guide = add_account("aino", "guide")
-    _ = plan(guide)
+    _ = plan(guide, valley_wish)
     reply = simulate(() => report_hut(cabin, false))
     if reply.end is :status(204) { expect warnings_for(guide) == fell_trail_exposed }
   })
@@ -679,14 +701,8 @@ fn with_lake_outing(scene: fn(TestClient, Reply)) {
     draw_map(spot: lake, [(lodge, lake, 25)])
     _ = set_limits([(-10, 200), (-20, 30), (-30, 15)])
     _ = report_sky(lake, [gap("18:30", "19:30")])
-    wish = json.object()
-      .put("start_id", lodge)
-      .put("departs_at", today_at("18:00"))
-      .put("tour_minutes", 120)
-      .put("celsius", -8)
-      .put("least_clear_minutes", 30)
     guide = add_account("aino", "guide")
-    scene(guide, guide.post("/outings", wish.finish()))
+    scene(guide, plan(guide, Wish { least_clear_minutes: 30 }))
   })
 }
 
@@ -905,9 +921,12 @@ fn with_round_map(scene: fn(TestClient)) {
   })
 }
 
+// At this temperature, the trail from the fell straight to the lodge is beyond the limit.
+const round_wish = Wish { celsius: -18 }
+
 // The scene is given the guide, and the offer of outing 1, which goes by the lake.
 fn with_round_outing(scene: fn(TestClient, Reply)) {
-  with_round_map(guide => scene(guide, plan_round(guide)))
+  with_round_map(guide => scene(guide, plan(guide, round_wish)))
 }
 
 // The same, so late that the group has left by any way back, and only that way is watched.
@@ -916,11 +935,6 @@ fn with_group_out(scene: fn(TestClient, Reply)) {
     set_clock(today_at("23:30"))
     scene(guide, offer)
   })
-}
-
-fn plan_round(guide: TestClient) -> Reply {
-  wish = json.object().put("start_id", lodge).put("tour_minutes", 120).put("celsius", -18)
-  guide.post("/outings", wish.put("departs_at", today_at("18:00")).finish())
 }
 
 fn turn_group(
@@ -1162,7 +1176,7 @@ fn take_back(guide: TestClient, id: Int = 1) -> Reply { guide.delete("/outings/{
 
 test "only its guide takes a turn-back back, and only that outing's" {
   with_round_outing((guide, offer) => {
-    other = turn_group(guide, id: plan_round(guide).int_at("id"))
+    other = turn_group(guide, id: plan(guide, round_wish).int_at("id"))
     sent = turn_group(guide)
     for role in Role.all {
       stranger = add_account(role.name, role.name)
@@ -1246,7 +1260,7 @@ test "guides who turn back at the same time each get their own way" {
   set_time_limit(120s)
   with_round_outing((aino, _) => {
     guides = [aino, add_account("eero", "guide")]
-    _ = plan_round(guides[1])
+    _ = plan(guides[1], round_wish)
     places = [fell, lake]
     replies = simulate(
       only: [],
@@ -1292,23 +1306,6 @@ fn with_two_spots(scene: fn(TestClient)) {
   })
 }
 
-fn group_wish(limit: Int?, start_id: Int = lodge, celsius: Int = -8) -> Text {
-  wish = json.object()
-    .put("start_id", start_id)
-    .put("departs_at", today_at("18:00"))
-    .put("tour_minutes", 120)
-    .put("celsius", celsius)
-  if limit is some(minutes) {
-    wish.put("group_limit_minutes", minutes).finish()
-  } else {
-    wish.finish()
-  }
-}
-
-fn plan_group(guide: TestClient, limit: Int?, start_id: Int = lodge, celsius: Int = -8) -> Reply {
-  guide.post("/outings", group_wish(limit, start_id, celsius))
-}
-
 // Expects the outing's `limit_minutes` and `group_limit_minutes`, or that they're left out.
 fn expect_limits(sent: Reply, limit: Int?, group: Int?) {
   for (field, expected) in [("limit_minutes", limit), ("group_limit_minutes", group)] {
@@ -1330,7 +1327,7 @@ fn expect_route(offer: Reply, spot_id: Int, trail_ids: [Int], travel: Int, clear
 
 test "a group is offered the best outing within its own limit" {
   with_two_spots(guide => {
-    usual = plan_group(guide, none)
+    usual = plan(guide)
     expect_route(usual, fell, [lodge_lake, lake_fell], travel: 50, clear: 60)
     expect_limits(usual, 25, group: none)
 
@@ -1343,12 +1340,12 @@ test "a group is offered the best outing within its own limit" {
     ]
 
     for (limit, spot_id, trail_ids, travel, clear) in offers {
-      offer = plan_group(guide, limit)
+      offer = plan(guide, Wish { group_limit_minutes: limit })
       expect_route(offer, spot_id, trail_ids, travel, clear)
       expect_limits(offer, limit, group: limit)
     }
 
-    _ = expect_refusal(plan_group(guide, 9), "no_clear_sky_in_reach")
+    _ = expect_refusal(plan(guide, Wish { group_limit_minutes: 9 }), "no_clear_sky_in_reach")
     expect guide.get("/outings/1").body == usual.body
     expect guide.get("/limits").body == limits_body([(-10, 25), (-20, 20), (-30, 12)])
   })
@@ -1356,15 +1353,27 @@ test "a group is offered the best outing within its own limit" {
 
 test "the start has to be within the group's limit" {
   with_two_spots(guide => {
-    expect_route(plan_group(guide, 10, lake), lake, [], travel: 0, clear: 30)
-    _ = expect_refusal(plan_group(guide, 9, lake), "start_too_far_from_hut")
-    _ = expect_refusal(plan_group(guide, 9, lake, celsius: -31), "too_cold")
+    expect_route(
+      plan(guide, Wish { start_id: lake, group_limit_minutes: 10 }),
+      lake,
+      [],
+      travel: 0,
+      clear: 30,
+    )
+    _ = expect_refusal(
+      plan(guide, Wish { start_id: lake, group_limit_minutes: 9 }),
+      "start_too_far_from_hut",
+    )
+    _ = expect_refusal(
+      plan(guide, Wish { start_id: lake, celsius: -31, group_limit_minutes: 9 }),
+      "too_cold",
+    )
   })
 }
 
 test "each outing is warned by its own limit" {
   with_two_spots(guide => {
-    for limit in [some(15), some(17), none] { _ = plan_group(guide, limit) }
+    for limit in [some(15), some(17), none] { _ = plan(guide, Wish { group_limit_minutes: limit }) }
     _ = report_trail(cabin_lodge, true, delay: 1)
     sent = [1, 2, 3].map(id => guide.get("/outings/{id}"))
     expect sent[0].json_at("warnings")
@@ -1376,7 +1385,7 @@ test "each outing is warned by its own limit" {
 
 test "a group's limit can't be edited, and outlasts a correction, a new table and a restart" {
   with_two_spots(guide => {
-    _ = plan_group(guide, 15)
+    _ = plan(guide, Wish { group_limit_minutes: 15 })
     expect_limits(correct(guide, -18), 15, group: 15)
     expect guide.put("/outings/1/temperature", `{"celsius":-18,"group_limit_minutes":20}`).status()
       == 400
@@ -1396,14 +1405,14 @@ test "a group's limit can't be edited, and outlasts a correction, a new table an
       expect reader.get("/outings").json_at("items") == "[{sent.body}]"
     }
 
-    expect_limits(plan_group(guide, none), 60, group: none)
+    expect_limits(plan(guide), 60, group: none)
   })
 }
 
 test "a group turns back within its own limit" {
   with_two_spots(guide => {
-    _ = plan_group(guide, 17)
-    usual_id = plan_group(guide, none).int_at("id")
+    _ = plan(guide, Wish { group_limit_minutes: 17 })
+    usual_id = plan(guide).int_at("id")
     set_clock(today_at("19:00"))
     home = turn_group(guide)
     expect_way(home, "home", lodge, [fell_cabin, cabin_lodge], 40)
@@ -1422,31 +1431,31 @@ test "a group turns back within its own limit" {
 
 test "a group's limit is a whole number from a minute to a day" {
   with_two_spots(guide => {
-    wish = group_wish(777)
+    wish = json.encode(Wish { group_limit_minutes: 777 })
     for limit in ["0", "-1", "1441", "12.5", `"15"`, "true", "1e30"] {
       expect guide.post("/outings", wish.replace("777", limit)).status() == 400
     }
 
     expect guide.get("/outings").int_at("items.size") == 0
-    _ = expect_refusal(plan_group(guide, 1), "no_clear_sky_in_reach")
-    expect plan_group(guide, 1440).int_at("group_limit_minutes") == 1440
+    _ = expect_refusal(plan(guide, Wish { group_limit_minutes: 1 }), "no_clear_sky_in_reach")
+    expect plan(guide, Wish { group_limit_minutes: 1440 }).int_at("group_limit_minutes") == 1440
     expect_limits(guide.post("/outings", wish.replace("777", "null")), 25, group: none)
   })
 }
 
 test "a group's limit never takes it farther than the cold allows" {
   with_two_spots(guide => {
-    offer = plan_group(guide, 1440, celsius: -25)
+    offer = plan(guide, Wish { celsius: -25, group_limit_minutes: 1440 })
     expect_route(offer, lake, [lodge_lake], travel: 20, clear: 20)
     expect_limits(offer, 12, group: 1440)
     expect_way(turn_group(guide), "shelter", cabin, [fell_cabin], 10)
-    _ = expect_refusal(plan_group(guide, 1440, celsius: -31), "too_cold")
+    _ = expect_refusal(plan(guide, Wish { celsius: -31, group_limit_minutes: 1440 }), "too_cold")
   })
 }
 
 test "a group with its own limit is still warned of a cold snap, or a stricter table" {
   with_two_spots(guide => {
-    offer = plan_group(guide, 18)
+    offer = plan(guide, Wish { group_limit_minutes: 18 })
     expect_limits(correct(guide, -25), 12, group: 18)
     expect_warnings(guide, exposed_warning(lake_fell))
     expect_limits(correct(guide, -31), none, group: 18)
@@ -1465,7 +1474,7 @@ test "a group with its own limit is still warned of a cold snap, or a stricter t
 fn with_noon_outing(scene: fn(TestClient)) {
   with_two_spots(guide => {
     set_clock(today_at("12:00"))
-    expect_route(plan_group(guide, none), fell, [lodge_lake, lake_fell], travel: 50, clear: 60)
+    expect_route(plan(guide), fell, [lodge_lake, lake_fell], travel: 50, clear: 60)
     scene(guide)
   })
 }
@@ -1962,9 +1971,14 @@ fn follow(offer: Reply, way: Str, from: Int, to: Int, world: World, ids: Mapped)
 // Returns how many of the closures spoiled the outing.
 fn compare_with_model(world: World, name: Str) -> Int {
   ids = map_world(world, name)
-  wish = json.object().put("start_id", ids.places[0]).put("tour_minutes", 40).put("celsius", -20)
-  offer = manager()
-    .post("/outings", wish.put("departs_at", "{evening}").put("least_clear_minutes", 2).finish())
+  offer = plan(manager(), Wish {
+    start_id: ids.places[0],
+    departs_at: "{evening}",
+    tour_minutes: 40,
+    celsius: -20,
+    least_clear_minutes: 2,
+  })
+
   best = world.best_outing(0, 40, 2) else {
     expect offer.status() == 409
     return 0
@@ -2067,15 +2081,15 @@ fn extend_map(edit region: Region, edit rng: random.Rng) {
   }
 }
 
-fn send_request(guide: TestClient, region: Region, request: Request) -> Reply {
-  var wish = json.object()
-    .put("start_id", region.sites[request.start].id)
-    .put("departs_at", "{evening + request.departs * 1m}")
-    .put("tour_minutes", request.minutes)
-    .put("celsius", request.celsius)
-    .put("least_clear_minutes", request.least_clear)
-  if request.group_limit is some(minutes) { wish = wish.put("group_limit_minutes", minutes) }
-  guide.post("/outings", wish.finish())
+fn wish_for(request: Request, region: Region) -> Wish {
+  Wish {
+    start_id: region.sites[request.start].id,
+    departs_at: "{evening + request.departs * 1m}",
+    tour_minutes: request.minutes,
+    celsius: request.celsius,
+    least_clear_minutes: request.least_clear,
+    group_limit_minutes: request.group_limit,
+  }
 }
 
 // Expects the model's refusal or its best outing. Routes can tie, so the server's is taken once
@@ -2201,7 +2215,7 @@ fn walk_with_model(seed: Int, steps: Int) -> Set<Text> {
       expect guides[ended.guide_id - 2].delete("/outings/{ended.id}").status() == 204
     } else if rng.below(3) == 0 {
       request = region.random_request(edit rng)
-      reply = send_request(guides[asker], region, request)
+      reply = plan(guides[asker], wish_for(request, region))
       match expect_offer(reply, region, request, guide_id) {
         some(booking) => {
           seen.add("an offer with {min(booking.route.size, 2)} trails")
@@ -2319,9 +2333,9 @@ fn set_up_guide(name: Str) -> Customer {
 
   // The first outing is spoiled, so that there's a warning to leak.
   _ = report_hut(cabin, true)
-  _ = plan(guide)
+  _ = plan(guide, valley_wish)
   _ = report_hut(cabin, false)
-  second = plan(guide, celsius: -5).int_at("id")
+  second = plan(guide, Wish { ..valley_wish, celsius: -5 }).int_at("id")
   _ = correct(guide, -6, second)
   _ = turn_group(guide, fell, id: second)
   _ = turn_group(guide, add_place("{name}'s island"), id: second)  // It's cut off there.
@@ -2393,15 +2407,15 @@ test "no reply tells another guide or a warden of an outing" {
   two_worlds.run(with_valley, worlds => {
     (aino, eero, ville) =
       (add_account("aino", "guide"), add_account("eero", "guide"), add_account("ville", "warden"))
-    _ = plan(eero)
+    _ = plan(eero, valley_wish)
 
     // Ids count every outing that was ever planned (NOTES.md), so both worlds use one up.
     _ = worlds.secretly_either(
       owner: aino,
       outsiders: [eero, ville, anonymous()],
-      () => plan(aino),
+      () => plan(aino, valley_wish),
       () => {
-        ended = plan(aino, celsius: -5, start_id: cabin)
+        ended = plan(aino, Wish { ..valley_wish, celsius: -5, start_id: cabin })
         _ = aino.delete("/outings/{ended.int_at("id")}")
         ended
       },
