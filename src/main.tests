@@ -168,8 +168,24 @@ fn add_place(name: Str, has_hut: Bool = false, is_viewing_spot: Bool = false) ->
   manager().post("/places", place_body(name, has_hut, is_viewing_spot)).int_at("id")
 }
 
-fn report_hut(id: Int, is_open: Bool, warden: TestClient = manager()) -> Reply {
-  warden.put("/places/{id}/hut", json.object().put("is_open", is_open).finish())
+fn correct_place(
+  id: Int,
+  name: Str,
+  has_hut: Bool = false,
+  is_viewing_spot: Bool = false,
+) -> Reply {
+  manager().put("/places/{id}", place_body(name, has_hut, is_viewing_spot))
+}
+
+data Report is Json { is_open: Bool, delay_minutes: Int? = none, made_at: Text? }
+
+fn report_hut(
+  id: Int,
+  is_open: Bool,
+  warden: TestClient = manager(),
+  made_at: Text? = none,
+) -> Reply {
+  warden.put("/places/{id}/hut", json.encode(Report { is_open, made_at }))
 }
 
 fn is_first_hut_open() -> Bool {
@@ -193,14 +209,14 @@ test "renaming a place leaves its hut open, and removing the hut closes it" {
   with_server(() => {
     hut = add_place("Kota", has_hut: true)
     _ = report_hut(hut, true)
-    expect manager().put("/places/{hut}", place_body("Laavu", has_hut: true)).status() == 204
+    expect correct_place(hut, "Laavu", has_hut: true).status() == 204
     expect is_first_hut_open() and manager().get("/places").text_at("items.0.name") == "Laavu"
     for has_hut in [false, true] {
-      expect manager().put("/places/{hut}", place_body("Laavu", has_hut)).status() == 204
+      expect correct_place(hut, "Laavu", has_hut).status() == 204
       expect not is_first_hut_open()
     }
 
-    expect manager().put("/places/{add_place("Fork")}", place_body("Laavu")).status() == 409
+    expect correct_place(add_place("Fork"), "Laavu").status() == 409
   })
 }
 
@@ -211,9 +227,22 @@ fn post_trail(from_id: Int, to_id: Int, minutes: Int) -> Reply {
   manager().post("/trails", ends.put("name", "Track").put("minutes", minutes).finish())
 }
 
-fn report_trail(id: Int, is_open: Bool, delay: Int = 0, warden: TestClient = manager()) -> Reply {
-  body = json.object().put("is_open", is_open).put("delay_minutes", delay).finish()
-  warden.put("/trails/{id}/condition", body)
+fn report_trail(
+  id: Int,
+  is_open: Bool,
+  delay: Int? = none,
+  warden: TestClient = manager(),
+  made_at: Text? = none,
+) -> Reply {
+  warden.put("/trails/{id}/condition", json.encode(Report {
+    is_open,
+    delay_minutes: delay,
+    made_at,
+  }))
+}
+
+fn correct_trail(id: Int, name: Str, minutes: Int, caller: TestClient = manager()) -> Reply {
+  caller.put("/trails/{id}", json.object().put("name", name).put("minutes", minutes).finish())
 }
 
 test "a trail joins two places, and takes from a minute to a day" {
@@ -236,9 +265,8 @@ test "a trail is closed until it's reported open, and a correction keeps its con
     expect guide.get("/trails").json_at("items.0.is_open") == "false"
 
     expect report_trail(id, true, 5, warden).status() == 204
-    correction = `{"name":"River","minutes":12}`
-    expect warden.put("/trails/{id}", correction).status() == 403
-    expect manager().put("/trails/{id}", correction).status() == 204
+    expect correct_trail(id, "River", 12, warden).status() == 403
+    expect correct_trail(id, "River", 12).status() == 204
     listed = guide.get("/trails")
     expect listed.json_at("items.0.is_open") == "true"
     expect listed.int_at("items.0.minutes") == 12 and listed.int_at("items.0.delay_minutes") == 5
@@ -444,7 +472,7 @@ test "a refusal says why" {
       expect reply.status() == status and reply.text_at("code") == code
     }
 
-    _ = manager().put("/places/{fell}", place_body("Fell", is_viewing_spot: false))
+    _ = correct_place(fell, "Fell", is_viewing_spot: false)
     expect plan(guide, valley_wish).text_at("code") == "no_clear_sky_in_reach"
   })
 }
@@ -713,7 +741,7 @@ const lake_map_rows: Sql = """
   insert into trail (name, from_id, to_id, minutes, is_open) values ('Track', 2, 3, 25, true)
   """
 
-fn correct(guide: TestClient, celsius: Int, id: Int = 1) -> Reply {
+fn correct_temperature(guide: TestClient, celsius: Int, id: Int = 1) -> Reply {
   guide.put("/outings/{id}/temperature", json.object().put("celsius", celsius).finish())
 }
 
@@ -731,21 +759,21 @@ test "a fresh offer has no warnings, and all of its clear minutes" {
 
 test "the limit and the warnings go by a corrected temperature, colder or warmer" {
   with_lake_outing((guide, offer) => {
-    cold = correct(guide, -20)
+    cold = correct_temperature(guide, -20)
     expect cold.status() == 200 and cold.body == guide.get("/outings/1").body
     expect cold.int_at("limit_minutes") == 30 and cold.json_at("warnings") == "[]"
 
-    colder = correct(guide, -21)
+    colder = correct_temperature(guide, -21)
     expect colder.int_at("limit_minutes") == 15 and colder.json_at("warnings") == fell_track_exposed
     expect guide.get("/warnings").int_at("outings.0.celsius") == -21
     kill()
     start([])
     expect guide.get("/warnings").json_at("outings") == "[{colder.body}]"
 
-    coldest = correct(guide, -31)
+    coldest = correct_temperature(guide, -31)
     expect coldest.status() == 200 and not coldest.contains("limit_minutes")
     expect coldest.json_at("warnings") == `[{"type":"too_cold"}]`
-    expect correct(guide, -8).body == offer.body
+    expect correct_temperature(guide, -8).body == offer.body
   })
 }
 
@@ -753,11 +781,13 @@ test "only its guide corrects an outing's temperature, and only to one that a pl
   with_lake_outing((guide, offer) => {
     for role in Role.all {
       other = add_account(role.name, role.name)
-      refusal = correct(other, -25)
-      expect refusal.status() == 404 and refusal.body == correct(other, -25, id: 99).body
+      refusal = correct_temperature(other, -25)
+      expect refusal.status() == 404
+        and refusal.body == correct_temperature(other, -25, id: 99).body
     }
 
-    expect correct(manager(), -25).status() == 404 and correct(anonymous(), -25).status() == 401
+    expect correct_temperature(manager(), -25).status() == 404
+      and correct_temperature(anonymous(), -25).status() == 401
     for body in [
       `{"celsius":-20.5}`,
       `{"celsius":101}`,
@@ -769,17 +799,22 @@ test "only its guide corrects an outing's temperature, and only to one that a pl
     }
 
     expect guide.get("/outings/1").body == offer.body
-    for celsius in [-100, 100] { expect correct(guide, celsius).int_at("celsius") == celsius }
-    expect guide.delete("/outings/1").status() == 204 and correct(guide, -25).status() == 404
+    for celsius in [-100, 100] {
+      expect correct_temperature(guide, celsius).int_at("celsius") == celsius
+    }
+
+    expect guide.delete("/outings/1").status() == 204
+      and correct_temperature(guide, -25).status() == 404
   })
 }
 
 test "a repeated correction doesn't undo a later one, and shows the outing as it is now" {
   with_lake_outing((guide, _) => {
     retrying = guide.with_header("idempotency-key", "k")
-    expect correct(retrying, -5).int_at("celsius") == -5
-    later = correct(guide, -25)
-    expect correct(retrying, -5).body == later.body and guide.get("/outings/1").body == later.body
+    expect correct_temperature(retrying, -5).int_at("celsius") == -5
+    later = correct_temperature(guide, -25)
+    expect correct_temperature(retrying, -5).body == later.body
+      and guide.get("/outings/1").body == later.body
   })
 }
 
@@ -787,8 +822,8 @@ test "corrections that race each other and a closure leave one temperature, and 
   with_lake_outing((guide, _) => {
     statuses = simulate(only: [], () => {
       tasks.map_index(3, at => match at {
-        0 => correct(guide, -21).status()
-        1 => correct(guide, -31).status()
+        0 => correct_temperature(guide, -21).status()
+        1 => correct_temperature(guide, -31).status()
         else => report_trail(lodge_lake, false).status()
       })
     })
@@ -804,7 +839,7 @@ test "corrections that race each other and a closure leave one temperature, and 
 test "whatever fails, a cold snap that was acknowledged gives a warning" {
   set_time_limit(120s)
   with_lake_outing((guide, _) => {
-    reply = simulate(() => correct(guide, -21))
+    reply = simulate(() => correct_temperature(guide, -21))
     if reply.end is :status(200) { expect warnings_for(guide) == fell_track_exposed }
   })
 }
@@ -844,12 +879,12 @@ test "a part of the stay that has passed still counts" {
 
 test "a place that's no longer a viewing spot loses the view, until it's one again" {
   with_lake_outing((guide, offer) => {
-    _ = manager().put("/places/{lake}", place_body("Lake", is_viewing_spot: false))
+    _ = correct_place(lake, "Lake", is_viewing_spot: false)
     expect clear_minutes_now(guide) == 0 and warnings_for(guide) == only_view_lost
     _ = report_trail(lodge_lake, false)
     expect warnings_for(guide) == `[{"type":"trail_closed","trail_id":1},{"type":"view_lost"}]`
     _ = report_trail(lodge_lake, true)
-    _ = manager().put("/places/{lake}", place_body("Lake", is_viewing_spot: true))
+    _ = correct_place(lake, "Lake", is_viewing_spot: true)
     expect guide.get("/outings/1").body == offer.body
   })
 }
@@ -873,7 +908,7 @@ test "an outing from before an upgrade needs 15 clear minutes, or as many as it 
         expect sent.int_at("clear_minutes_now") == minutes and sent.json_at("warnings") == expected
       }
 
-      expect correct(manager(), -21, id).json_at("warnings") == fell_track_exposed
+      expect correct_temperature(manager(), -21, id).json_at("warnings") == fell_track_exposed
     }
   })
 }
@@ -937,15 +972,16 @@ fn with_group_out(scene: fn(TestClient, Reply)) {
   })
 }
 
-fn turn_group(
+data Asked is Json { from_id: Int, leaves_at: Text?, goal: Text }
+
+fn turn_back(
   guide: TestClient,
   from_id: Int = fell,
-  at: Str = "19:00",
+  leaves_at: Text? = today_at("19:00"),
   goal: Str = "home",
   id: Int = 1,
 ) -> Reply {
-  body = json.object().put("from_id", from_id).put("leaves_at", today_at(at)).put("goal", goal)
-  guide.put("/outings/{id}/turn-back", body.finish())
+  guide.put("/outings/{id}/turn-back", json.encode(Asked { from_id, leaves_at, goal }))
 }
 
 // Expects the outing's way back to have this goal, end, trails and minutes.
@@ -1010,12 +1046,12 @@ test "lateness is rounded up, and a way stays until the guide asks again" {
       ("19:20:01", late_warning(1)),
       ("19:35", late_warning(15)),
     ] {
-      expect turn_group(guide, at: at).json_at("warnings") == expected
+      expect turn_back(guide, leaves_at: today_at(at)).json_at("warnings") == expected
       expect_warnings(guide, expected)
     }
 
-    expect_way(correct(guide, -8), "home", lodge, [fell_cabin, cabin_lodge], 40)
-    again = turn_group(guide, at: "19:20")
+    expect_way(correct_temperature(guide, -8), "home", lodge, [fell_cabin, cabin_lodge], 40)
+    again = turn_back(guide, leaves_at: today_at("19:20"))
     expect_way(again, "home", lodge, [fell_lodge], 34)
     expect again.text_at("turn_back.leave_by") == today_at("19:26")
     expect_warnings(guide, "[]")
@@ -1025,7 +1061,7 @@ test "lateness is rounded up, and a way stays until the guide asks again" {
 test "a way home follows the reports on its trails, and not the sky" {
   with_group_out((guide, _) => {
     _ = report_trail(lake_fell, false)
-    _ = turn_group(guide)
+    _ = turn_back(guide)
     _ = report_sky(fell, [])
     expect_warnings(guide, "[]")
 
@@ -1045,15 +1081,15 @@ test "a way home follows the reports on its trails, and not the sky" {
     _ = report_trail(cabin_lodge, false)
     expect_warnings(guide, closed_warning(cabin_lodge))
     expect_way(guide.get("/outings/1"), "home", lodge, [fell_cabin, cabin_lodge], 40)
-    expect_way(turn_group(guide), "shelter", cabin, [fell_cabin], 10)
+    expect_way(turn_back(guide), "shelter", cabin, [fell_cabin], 10)
     expect_warnings(guide, "[]")
   })
 }
 
 test "a group with no safe way home is sent to shelter, and warned if that closes" {
   with_group_out((guide, _) => {
-    _ = correct(guide, -25)
-    expect_way(turn_group(guide), "shelter", cabin, [fell_cabin], 10)
+    _ = correct_temperature(guide, -25)
+    expect_way(turn_back(guide), "shelter", cabin, [fell_cabin], 10)
     expect_warnings(guide, "[]")
     _ = report_hut(cabin, false)
     expect_warnings(
@@ -1061,17 +1097,17 @@ test "a group with no safe way home is sent to shelter, and warned if that close
       `[{"type":"too_far_from_hut","trail_id":3},{"type":"hut_closed","place_id":1}]`,
     )
 
-    expect_way(turn_group(guide), "shelter", lodge, [lake_fell, lodge_lake], 25)
+    expect_way(turn_back(guide), "shelter", lodge, [lake_fell, lodge_lake], 25)
     expect_warnings(guide, exposed_warning(lake_fell))
-    _ = correct(guide, -31)
-    expect_way(turn_group(guide), "shelter", lodge, [lake_fell, lodge_lake], 25)
+    _ = correct_temperature(guide, -31)
+    expect_way(turn_back(guide), "shelter", lodge, [lake_fell, lodge_lake], 25)
     expect_warnings(guide, `[{"type":"too_cold"}]`)
   })
 }
 
 test "a way may have no legs, and shelter is the nearest hut, or the start in a tie" {
   with_group_out((guide, _) => {
-    already_home = turn_group(guide, lodge)
+    already_home = turn_back(guide, lodge)
     expect_way(already_home, "home", lodge, [], 0)
     expect already_home.text_at("turn_back.leave_by") == today_at("20:00")
     expect_warnings(guide, "[]")
@@ -1079,10 +1115,10 @@ test "a way may have no legs, and shelter is the nearest hut, or the start in a 
     expect_warnings(guide, `[{"type":"start_too_far_from_hut"}]`)
     _ = report_hut(lodge, true)
 
-    expect_way(turn_group(guide, cabin, goal: "shelter"), "shelter", cabin, [], 0)
-    expect_way(turn_group(guide, goal: "shelter"), "shelter", cabin, [fell_cabin], 10)
+    expect_way(turn_back(guide, cabin, goal: "shelter"), "shelter", cabin, [], 0)
+    expect_way(turn_back(guide, goal: "shelter"), "shelter", cabin, [fell_cabin], 10)
     _ = report_trail(fell_cabin, true, delay: 15)
-    tied = turn_group(guide, at: "23:00", goal: "shelter")
+    tied = turn_back(guide, leaves_at: today_at("23:00"), goal: "shelter")
     expect_way(tied, "shelter", lodge, [lake_fell, lodge_lake], 25)
     expect_warnings(guide, exposed_warning(lake_fell))
   })
@@ -1091,7 +1127,7 @@ test "a way may have no legs, and shelter is the nearest hut, or the start in a 
 fn expect_cut_off(guide: TestClient) {
   before = guide.get("/outings/1")
   for goal in ["home", "shelter"] {
-    reply = turn_group(guide, at: "19:10", goal: goal)
+    reply = turn_back(guide, leaves_at: today_at("19:10"), goal: goal)
     expect reply.status() == 409 and reply.text_at("code") == "cut_off"
   }
 
@@ -1101,7 +1137,7 @@ fn expect_cut_off(guide: TestClient) {
 
 test "a group that's cut off keeps its last way" {
   with_round_outing((guide, _) => {
-    expect_way(turn_group(guide), "home", lodge, [lake_fell, lodge_lake], 25)
+    expect_way(turn_back(guide), "home", lodge, [lake_fell, lodge_lake], 25)
     fell_trails = [lake_fell, fell_cabin, fell_lodge]
     for id in fell_trails { _ = report_trail(id, false) }
     expect_cut_off(guide)
@@ -1133,42 +1169,45 @@ test "a way home may be longer than any offer's" {
     }
 
     _ = set_limits([(-30, 1440)])
-    expect_way(turn_group(guide, 804), "home", lodge, List.filled_by(800, at => 805 - at), 800)
+    expect_way(turn_back(guide, 804), "home", lodge, List.filled_by(800, at => 805 - at), 800)
     expect_warnings(guide, late_warning(740))
   })
 }
 
 test "only its guide turns a group back, from a mapped place at a possible time" {
   with_round_outing((guide, offer) => {
-    too_early = `"leaves_at":"2027-03-01T07:59:00Z"`
+    too_early = today_at("07:59")
     path = "/outings/1/turn-back"
     for role in Role.all {
       other = add_account(role.name, role.name)
-      refusal = turn_group(other)
-      expect refusal.status() == 404 and refusal.body == turn_group(other, id: 99).body
-      expect other.put(path, "\{\"from_id\":99,{too_early}}").body == refusal.body
+      refusal = turn_back(other)
+      expect refusal.status() == 404 and refusal.body == turn_back(other, id: 99).body
+      expect turn_back(other, from_id: 99, leaves_at: too_early).body == refusal.body
     }
 
-    expect turn_group(manager()).status() == 404 and turn_group(anonymous()).status() == 401
+    expect turn_back(manager()).status() == 404 and turn_back(anonymous()).status() == 401
     for (reply, code) in [
-      (turn_group(guide, from_id: 99), "unknown_place"),
-      (guide.put(path, "\{\"from_id\":99,{too_early}}"), "unknown_place"),
-      (guide.put(path, "\{\"from_id\":4,{too_early}}"), "bad_time"),
-      (guide.put(path, `{"from_id":4,"leaves_at":"0000-01-01T00:00:00+23:00"}`), "bad_time"),
-      (guide.put(path, `{"from_id":4,"leaves_at":"2028-03-01T09:01:00Z"}`), "bad_time"),
-      (guide.put(path, `{"from_id":4,"leaves_at":"9999-12-31T23:59:59-23:00"}`), "bad_time"),
+      (turn_back(guide, from_id: 99), "unknown_place"),
+      (turn_back(guide, from_id: 99, leaves_at: too_early), "unknown_place"),
+      (turn_back(guide, leaves_at: too_early), "bad_time"),
+      (turn_back(guide, leaves_at: "0000-01-01T00:00:00+23:00"), "bad_time"),
+      (turn_back(guide, leaves_at: "2028-03-01T09:01:00Z"), "bad_time"),
+      (turn_back(guide, leaves_at: "9999-12-31T23:59:59-23:00"), "bad_time"),
     ] {
       expect reply.status() == 400 and reply.text_at("code") == code
     }
 
-    expect turn_group(guide, goal: "spot").status() == 400
+    expect turn_back(guide, goal: "spot").status() == 400
     expect guide.put(path, `{"leaves_at":"2027-03-01T19:00:00Z"}`).status() == 400
     expect guide.get("/outings/1").body == offer.body
 
-    for at in ["17:59:59", "18:00"] { expect turn_group(guide, at: at).status() == 200 }
+    for at in ["17:59:59", "18:00"] {
+      expect turn_back(guide, leaves_at: today_at(at)).status() == 200
+    }
+
     expect guide.put(path, `{"from_id":4}`).status() == 200
-    expect guide.put(path, `{"from_id":4,"leaves_at":"2028-03-01T09:00:00Z"}`).status() == 200
-    expect guide.delete("/outings/1").status() == 204 and turn_group(guide).status() == 404
+    expect turn_back(guide, leaves_at: "2028-03-01T09:00:00Z").status() == 200
+    expect guide.delete("/outings/1").status() == 204 and turn_back(guide).status() == 404
   })
 }
 
@@ -1176,8 +1215,8 @@ fn take_back(guide: TestClient, id: Int = 1) -> Reply { guide.delete("/outings/{
 
 test "only its guide takes a turn-back back, and only that outing's" {
   with_round_outing((guide, offer) => {
-    other = turn_group(guide, id: plan(guide, round_wish).int_at("id"))
-    sent = turn_group(guide)
+    other = turn_back(guide, id: plan(guide, round_wish).int_at("id"))
+    sent = turn_back(guide)
     for role in Role.all {
       stranger = add_account(role.name, role.name)
       refusal = take_back(stranger)
@@ -1198,11 +1237,11 @@ test "only its guide takes a turn-back back, and only that outing's" {
 test "a repeated turn-back doesn't undo what came later, and shows the outing as it is now" {
   with_round_outing((guide, offer) => {
     retrying = guide.with_header("idempotency-key", "k")
-    expect turn_group(retrying).int_at("turn_back.from_id") == fell
-    later = turn_group(guide, lake)
-    expect later.int_at("turn_back.from_id") == lake and turn_group(retrying).body == later.body
+    expect turn_back(retrying).int_at("turn_back.from_id") == fell
+    later = turn_back(guide, lake)
+    expect later.int_at("turn_back.from_id") == lake and turn_back(retrying).body == later.body
     _ = take_back(guide)
-    expect turn_group(retrying).body == offer.body
+    expect turn_back(retrying).body == offer.body
   })
 }
 
@@ -1213,7 +1252,8 @@ test "a group leaves now unless it says otherwise, and may have left already" {
     expect sent.text_at("turn_back.leaves_at").starts_with("2027-03-01T19:00")
     set_clock("2028-04-05T19:00:00Z")
     expect guide.get("/outings/1").body == sent.body
-    expect turn_group(guide, at: "18:30").text_at("turn_back.arrives_at") == today_at("18:55")
+    expect turn_back(guide, leaves_at: today_at("18:30")).text_at("turn_back.arrives_at")
+      == today_at("18:55")
   })
 }
 
@@ -1222,8 +1262,8 @@ test "turn-backs that race each other and a closure leave one whole way, and its
   with_group_out((guide, _) => {
     statuses = simulate(only: [], () => {
       tasks.map_index(3, at => match at {
-        0 => turn_group(guide).status()
-        1 => turn_group(guide, lake, at: "19:10", goal: "shelter").status()
+        0 => turn_back(guide).status()
+        1 => turn_back(guide, lake, leaves_at: today_at("19:10"), goal: "shelter").status()
         else => report_trail(lake_fell, false).status()
       })
     })
@@ -1246,7 +1286,7 @@ test "turn-backs that race each other and a closure leave one whole way, and its
 test "a turn-back that races the end of its outing leaves nothing behind" {
   with_round_outing((guide, _) => {
     replies = simulate(only: [], () => {
-      tasks.map_index(2, at => if at == 0 { turn_group(guide) } else { guide.delete("/outings/1") })
+      tasks.map_index(2, at => if at == 0 { turn_back(guide) } else { guide.delete("/outings/1") })
     })
 
     // If it's saved first, there may be no outing left to show.
@@ -1264,7 +1304,7 @@ test "guides who turn back at the same time each get their own way" {
     places = [fell, lake]
     replies = simulate(
       only: [],
-      () => tasks.map_index(2, at => turn_group(guides[at], places[at], id: at + 1)),
+      () => tasks.map_index(2, at => turn_back(guides[at], places[at], id: at + 1)),
     )
     expect_way(replies[0], "home", lodge, [lake_fell, lodge_lake], 25)
     expect_way(replies[1], "home", lodge, [lodge_lake], 10)
@@ -1275,7 +1315,7 @@ test "guides who turn back at the same time each get their own way" {
 test "whatever fails, a turn-back that was acknowledged is watched" {
   set_time_limit(120s)
   with_round_outing((guide, _) => {
-    reply = simulate(() => turn_group(guide, at: "19:40"))
+    reply = simulate(() => turn_back(guide, leaves_at: today_at("19:40")))
     if reply.end is :status(200) { expect_warnings(guide, late_warning(5)) }
   })
 }
@@ -1291,7 +1331,7 @@ test "an outing from before an upgrade can turn back" {
     sent = manager().get("/outings/1")
     expect not sent.contains("turn_back")
     expect_limits(sent, 200, group: none)
-    expect_way(turn_group(manager(), lake), "home", lodge, [lodge_lake], 25)
+    expect_way(turn_back(manager(), lake), "home", lodge, [lodge_lake], 25)
   })
 }
 
@@ -1300,7 +1340,7 @@ test "an outing from before an upgrade can turn back" {
 // The round map, where the lake is a viewing spot too.
 fn with_two_spots(scene: fn(TestClient)) {
   with_round_map(guide => {
-    _ = manager().put("/places/{lake}", place_body("Lake", is_viewing_spot: true))
+    _ = correct_place(lake, "Lake", is_viewing_spot: true)
     _ = report_sky(lake, [gap("18:00", "18:30")])
     scene(guide)
   })
@@ -1386,7 +1426,7 @@ test "each outing is warned by its own limit" {
 test "a group's limit can't be edited, and outlasts a correction, a new table and a restart" {
   with_two_spots(guide => {
     _ = plan(guide, Wish { group_limit_minutes: 15 })
-    expect_limits(correct(guide, -18), 15, group: 15)
+    expect_limits(correct_temperature(guide, -18), 15, group: 15)
     expect guide.put("/outings/1/temperature", `{"celsius":-18,"group_limit_minutes":20}`).status()
       == 400
     with db.Pool = db.new_pool(), db.Db = test_db.of_scene() {
@@ -1414,17 +1454,17 @@ test "a group turns back within its own limit" {
     _ = plan(guide, Wish { group_limit_minutes: 17 })
     usual_id = plan(guide).int_at("id")
     set_clock(today_at("19:00"))
-    home = turn_group(guide)
+    home = turn_back(guide)
     expect_way(home, "home", lodge, [fell_cabin, cabin_lodge], 40)
     expect_limits(home, 17, group: 17)
     expect_warnings(guide, "[]")
 
     _ = report_trail(cabin_lodge, true, delay: 5)
     expect_warnings(guide, exposed_warning(cabin_lodge))
-    expect_way(turn_group(guide), "shelter", cabin, [fell_cabin], 10)
+    expect_way(turn_back(guide), "shelter", cabin, [fell_cabin], 10)
     expect_warnings(guide, "[]")
 
-    usual = turn_group(guide, id: usual_id)
+    usual = turn_back(guide, id: usual_id)
     expect_way(usual, "home", lodge, [lake_fell, lodge_lake], 25)
   })
 }
@@ -1448,7 +1488,7 @@ test "a group's limit never takes it farther than the cold allows" {
     offer = plan(guide, Wish { celsius: -25, group_limit_minutes: 1440 })
     expect_route(offer, lake, [lodge_lake], travel: 20, clear: 20)
     expect_limits(offer, 12, group: 1440)
-    expect_way(turn_group(guide), "shelter", cabin, [fell_cabin], 10)
+    expect_way(turn_back(guide), "shelter", cabin, [fell_cabin], 10)
     _ = expect_refusal(plan(guide, Wish { celsius: -31, group_limit_minutes: 1440 }), "too_cold")
   })
 }
@@ -1456,11 +1496,11 @@ test "a group's limit never takes it farther than the cold allows" {
 test "a group with its own limit is still warned of a cold snap, or a stricter table" {
   with_two_spots(guide => {
     offer = plan(guide, Wish { group_limit_minutes: 18 })
-    expect_limits(correct(guide, -25), 12, group: 18)
+    expect_limits(correct_temperature(guide, -25), 12, group: 18)
     expect_warnings(guide, exposed_warning(lake_fell))
-    expect_limits(correct(guide, -31), none, group: 18)
+    expect_limits(correct_temperature(guide, -31), none, group: 18)
     expect_warnings(guide, `[{"type":"too_cold"}]`)
-    expect correct(guide, -8).body == offer.body
+    expect correct_temperature(guide, -8).body == offer.body
 
     _ = set_limits([(-10, 17)])
     expect_limits(guide.get("/outings/1"), 17, group: 18)
@@ -1481,7 +1521,7 @@ fn with_noon_outing(scene: fn(TestClient)) {
 
 test "the offered route is watched until the group leaves by its way back" {
   with_noon_outing(guide => {
-    sent = turn_group(guide, at: "19:30", goal: "shelter")
+    sent = turn_back(guide, leaves_at: today_at("19:30"), goal: "shelter")
     expect_way(sent, "shelter", cabin, [fell_cabin], 10)
     expect_warnings(guide, "[]")
     _ = report_trail(lodge_lake, false)
@@ -1499,10 +1539,10 @@ test "the offered route is watched until the group leaves by its way back" {
 
 test "a trail that's on both the offered route and the way back is listed once" {
   with_noon_outing(guide => {
-    expect_way(turn_group(guide), "home", lodge, [lake_fell, lodge_lake], 25)
+    expect_way(turn_back(guide), "home", lodge, [lake_fell, lodge_lake], 25)
     _ = report_trail(lake_fell, false)
     expect_warnings(guide, closed_warning(lake_fell))
-    expect_way(turn_group(guide), "home", lodge, [fell_lodge], 34)
+    expect_way(turn_back(guide), "home", lodge, [fell_lodge], 34)
     expect_warnings(guide, closed_warning(lake_fell))
     set_clock(today_at("19:00"))
     expect_warnings(guide, "[]")
@@ -1514,10 +1554,7 @@ test "a trail that's on both the offered route and the way back is listed once" 
 fn cut_off_warning(id: Int) -> Text { "[\{\"type\":\"cut_off\",\"place_id\":{id}}]" }
 
 fn ask_for_shelter_now(guide: TestClient, from_id: Int = fell) -> Reply {
-  guide.put(
-    "/outings/1/turn-back",
-    json.object().put("from_id", from_id).put("goal", "shelter").finish(),
-  )
+  turn_back(guide, from_id, leaves_at: none, goal: "shelter")
 }
 
 fn set_lake_trails(is_open: Bool) {
@@ -1563,7 +1600,7 @@ test "a group with no way back is warned that it's cut off too, until the guide 
     expect not guide.get("/outings/1").contains("turn_back")
 
     expect ask_for_shelter_now(guide, 99).text_at("code") == "unknown_place"
-    expect turn_group(guide, at: "12:00").text_at("code") == "bad_time"
+    expect turn_back(guide, leaves_at: today_at("12:00")).text_at("code") == "bad_time"
     expect take_back(manager()).status() == 404
     expect_warnings(guide, all_three)
     expect take_back(guide).status() == 204
@@ -1668,10 +1705,11 @@ test "a group that set out early is given shelter, and its offered route stays w
   with_noon_outing(guide => {
     // The calls take a little time, so this is 17:50 to the nearest second.
     set_clock(today_at("17:49:59"))
-    refusal = turn_group(guide, at: "16:49")
+    refusal = turn_back(guide, leaves_at: today_at("16:49"))
     expect refusal.status() == 400 and refusal.text_at("code") == "bad_time"
     for at in ["16:50", "17:45", "17:55"] {
-      expect turn_group(guide, at: at).text_at("turn_back.leaves_at") == today_at(at)
+      expect turn_back(guide, leaves_at: today_at(at)).text_at("turn_back.leaves_at")
+        == today_at(at)
     }
 
     set_clock(today_at("17:50"))
@@ -1701,8 +1739,7 @@ test "whatever the time, a group may leave now, within the last hour or since th
       set_clock("{clock}")
       expect ask_for_shelter_now(guide).is_time_near("turn_back.leaves_at", 0s)
       for leaves_at in quarters {
-        body = json.object().put("from_id", fell).put("leaves_at", "{leaves_at}")
-        reply = guide.put("/outings/1/turn-back", body.finish())
+        reply = turn_back(guide, leaves_at: "{leaves_at}")
         if leaves_at < departure and clock - leaves_at > 1h {
           expect reply.status() == 400 and reply.text_at("code") == "bad_time"
         } else {
@@ -1715,30 +1752,30 @@ test "whatever the time, a group may leave now, within the last hour or since th
 
 // ## Reports that arrive out of order
 
-// Where a trail's or a hut's reports go, and where it's listed.
-data Subject { path: Text, list: Text, item: Text, field: Text }
+// What a report is about: the trail from the lake to the fell, or the cabin's hut.
+type Subject = trail | hut
 
-fn subjects() -> List<Subject> {
-  [
-    Subject { path: "/trails/2/condition", list: "/trails", item: "items.1", field: "is_open" },
-    Subject { path: "/places/1/hut", list: "/places", item: "items.0", field: "is_hut_open" },
-  ]
+fn Subject.report(self, warden: TestClient, is_open: Bool, made_at: Text? = none) -> Reply {
+  match self {
+    :trail => report_trail(lake_fell, is_open, warden: warden, made_at: made_at)
+    :hut => report_hut(cabin, is_open, warden, made_at)
+  }
 }
 
-fn Subject.report(self, warden: TestClient, is_open: Bool, made_at: Str? = none) -> Reply {
-  body = json.object().put("is_open", is_open)
-  warden.put(
-    @path,
-    if made_at is some(at) { body.put("made_at", at).finish() } else { body.finish() },
-  )
+fn Subject.listing(self) -> Text {
+  match self {
+    :trail => manager().get("/trails").json_at("items.1")
+    :hut => manager().get("/places").json_at("items.0")
+  }
 }
 
-fn Subject.listing(self) -> Text { manager().get(@list).json_at(@item) }
-fn Subject.is_open(self) -> Bool { manager().get(@list).json_at("{@item}.{@field}") == "true" }
+fn Subject.is_open(self) -> Bool {
+  json.parse(@listing()).at(if self is :trail { "is_open" } else { "is_hut_open" }).bool()
+}
 
 test "a slow report that a trail or a hut is open doesn't undo a later closure" {
   with_noon_outing(guide => {
-    (subject, slow) = (subjects()[each(0, 1)], each(2s, 10s))
+    (subject, slow) = (each(Subject.all), each(2s, 10s))
     (ville, kaisa) = (add_account("ville", "warden"), add_account("kaisa", "warden"))
     _ = set_limits([(-10, 20)])  // so that the route depends on the cabin's hut
     replies = tasks.map_index(2, at => {
@@ -1757,7 +1794,7 @@ test "a slow report that a trail or a hut is open doesn't undo a later closure" 
 
 test "an open report is judged by when it was made, and a closure is always taken" {
   with_noon_outing(_ => {
-    (subject, ville) = (subjects()[each(0, 1)], add_account("ville", "warden"))
+    (subject, ville) = (each(Subject.all), add_account("ville", "warden"))
     set_clock(today_at("18:20"))
     expect subject.report(ville, false, today_at("18:10")).status() == 204
     closed = subject.listing()
@@ -1793,11 +1830,11 @@ data Drawn { is_open: Bool, made: Seconds?, takes: Seconds }
 
 test "in whatever order reports arrive, none that says open undoes a later one" (
   reports: [Drawn; 6],
-  is_of_hut: Bool,
+  subject: Subject,
 ) {
   set_time_limit(120s)
   with_round_map(_ => {
-    (subject, ville) = (subjects()[if is_of_hut { 1 } else { 0 }], add_account("ville", "warden"))
+    ville = add_account("ville", "warden")
     first = Clock.now() + 1s
 
     // The tenths keep any two from ending together, or a given time from tying with a beginning.
@@ -1830,7 +1867,7 @@ test "in whatever order reports arrive, none that says open undoes a later one" 
 test "reports that race are judged as if they'd come one at a time" {
   set_time_limit(120s)
   with_noon_outing(_ => {
-    (subject, ville) = (subjects()[each(0, 1)], add_account("ville", "warden"))
+    (subject, ville) = (each(Subject.all), add_account("ville", "warden"))
     replies = simulate(only: [], () => {
       tasks.map_index(2, at => subject.report(ville, at == 0, today_at("11:0{at}")))
     })
@@ -1853,22 +1890,22 @@ test "a report from before an upgrade was made when it was saved" {
   ]
 
   test_db.run(main, database.Migrations.steps[..20], inserts: inserts, () => {
-    for subject in subjects() {
+    for subject in Subject.all {
       _ = expect_refusal(subject.report(manager(), true, today_at("06:59")), "stale_report")
       expect subject.listing().contains(today_at("07:00"))
       expect subject.report(manager(), true, today_at("07:00")).status() == 204
     }
 
-    for path in ["/trails/1/condition", "/places/2/hut"] {
-      expect manager().put(path, `{"is_open":true,"made_at":"1999-01-01T00:00:00Z"}`).status()
-        == 204
-    }
+    // These two had no report.
+    long_ago = "1999-01-01T00:00:00Z"
+    expect report_trail(lodge_lake, true, made_at: long_ago).status() == 204
+    expect report_hut(lodge, true, made_at: long_ago).status() == 204
   })
 }
 
 test "a repeated report is answered as it first was, and undoes nothing" {
   with_round_map(_ => {
-    (subject, ville) = (subjects()[each(0, 1)], add_account("ville", "warden"))
+    (subject, ville) = (each(Subject.all), add_account("ville", "warden"))
     retrying = ville.with_header("idempotency-key", "k")
     expect subject.report(retrying, true).status() == 204
     expect subject.report(ville, false).status() == 204
@@ -2050,14 +2087,11 @@ test "the server's offers and warnings agree with the plain model" {
 fn make_change(edit region: Region, change: Change) {
   reply = match change {
     :hut(at, is_open) => report_hut(region.sites[at].id, is_open)
-    :details(at, has_hut, is_viewing_spot) => manager()
-      .put("/places/{region.sites[at].id}", place_body("Place {at}", has_hut, is_viewing_spot))
+    :details(at, has_hut, is_viewing_spot) =>
+      correct_place(region.sites[at].id, "Place {at}", has_hut, is_viewing_spot)
     :sky(at, gaps) => report_gaps(region.sites[at].id, gaps)
     :condition(at, is_open, delay) => report_trail(region.tracks[at].id, is_open, delay)
-    :length(at, minutes) => manager().put(
-      "/trails/{region.tracks[at].id}",
-      json.object().put("name", "Track").put("minutes", minutes).finish(),
-    )
+    :length(at, minutes) => correct_trail(region.tracks[at].id, "Track", minutes)
     :limits(bands) => set_limits(bands)
   }
 
@@ -2145,11 +2179,12 @@ fn turn_with_model(
   (from, wants_home) = (rng.below(region.sites.size), rng.below(3) > 0)
   drawn = 30 * rng.below(2 * request.minutes + 40) - 600
   leaves = if drawn < -450 { 10 * drawn } else { drawn }  // A few are over an hour early.
-  body = json.object()
-    .put("from_id", region.sites[from].id)
-    .put("leaves_at", "{evening + request.departs * 1m + leaves * 1s}")
-    .put("goal", if wants_home { "home" } else { "shelter" })
-  reply = in_the_evening(region, () => guide.put("/outings/{booking.id}/turn-back", body.finish()))
+  leaves_at = "{evening + request.departs * 1m + leaves * 1s}"
+  goal = if wants_home { "home" } else { "shelter" }
+  reply = in_the_evening(
+    region,
+    () => turn_back(guide, region.sites[from].id, leaves_at, goal, booking.id),
+  )
   if leaves < 0 and region.clock - (60 * request.departs + leaves) > 3600 {
     expect reply.status() == 400 and reply.text_at("code") == "bad_time"
     return "refused as bad_time"
@@ -2226,7 +2261,7 @@ fn walk_with_model(seed: Int, steps: Int) -> Set<Text> {
     } else if not bookings.is_empty() and rng.below(8) == 0 {
       edit booking = bookings[rng.below(bookings.size)]
       celsius = -rng.below(45)
-      reply = in_the_evening(region, () => correct(guides[asker], celsius, booking.id))
+      reply = in_the_evening(region, () => correct_temperature(guides[asker], celsius, booking.id))
       if booking.guide_id == guide_id {
         booking.request.celsius = celsius
         expect json.decode_strict<Sent>(reply.body).normalized() == region.sent_for(booking)
@@ -2336,9 +2371,9 @@ fn set_up_guide(name: Str) -> Customer {
   _ = plan(guide, valley_wish)
   _ = report_hut(cabin, false)
   second = plan(guide, Wish { ..valley_wish, celsius: -5 }).int_at("id")
-  _ = correct(guide, -6, second)
-  _ = turn_group(guide, fell, id: second)
-  _ = turn_group(guide, add_place("{name}'s island"), id: second)  // It's cut off there.
+  _ = correct_temperature(guide, -6, second)
+  _ = turn_back(guide, fell, id: second)
+  _ = turn_back(guide, add_place("{name}'s island"), id: second)  // It's cut off there.
   _ = guide.get("/outings?after={guide.get("/outings?limit=1").text_at("next")}")
   Customer { people: [guide], staff: [manager()], staff_only: ["/accounts/*"] }
 }
@@ -2425,7 +2460,7 @@ test "no reply tells another guide or a warden of an outing" {
     _ = report_trail(lodge_lake, true, delay: 1)
 
     for outsider in [eero, ville] {
-      for id in [1, 2] { _ = turn_group(outsider, fell, id: id) }
+      for id in [1, 2] { _ = turn_back(outsider, fell, id: id) }
     }
 
     worlds.also_get(["/outings?limit=1"])
