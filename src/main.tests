@@ -620,33 +620,55 @@ test "the database refuses a change that would turn a saved route into another" 
 
 // ## Warnings
 
-// The warnings on the guide's first spoiled outing, as JSON.
-fn warnings_for(guide: TestClient) -> Text {
-  reply = guide.get("/warnings")
-  if reply.int_at("outings.size") == 0 { "[]" } else { reply.json_at("outings.0.warnings") }
+// Each warning as its exact JSON.
+fn trail_closed(id: Int) -> Text { warning_with("trail_closed", "trail_id", id) }
+fn too_far_from_hut(id: Int) -> Text { warning_with("too_far_from_hut", "trail_id", id) }
+fn hut_closed(id: Int) -> Text { warning_with("hut_closed", "place_id", id) }
+fn cut_off(id: Int) -> Text { warning_with("cut_off", "place_id", id) }
+fn over_time(minutes: Int) -> Text { warning_with("over_time", "minutes", minutes) }
+const start_too_far_from_hut: Text = `{"type":"start_too_far_from_hut"}`
+const too_cold: Text = `{"type":"too_cold"}`
+const view_lost: Text = `{"type":"view_lost"}`
+const no_time_at_spot: Text = `{"type":"no_time_at_spot"}`
+
+fn warning_with(kind: Str, field: Str, value: Int) -> Text {
+  json.object().put("type", kind).put(field, value).finish()
 }
 
-const fell_trail_exposed: Str = `[{"type":"too_far_from_hut","trail_id":2}]`
+fn warnings_in(reply: Reply, path: Str = "warnings") -> List<Text> {
+  List.filled_by(reply.int_at("{path}.size"), at => reply.json_at("{path}.{at}"))
+}
+
+// The outing's warnings now. It also expects the guide's `GET /warnings` to list that outing just
+// if there are any, and to list no other.
+fn warnings_for(guide: TestClient, id: Int = 1) -> List<Text> {
+  sent = guide.get("/outings/{id}")
+  found = warnings_in(sent)
+  expect guide.get("/warnings").json_at("outings")
+    == if found.is_empty() { "[]" } else { "[{sent.body}]" }
+  found
+}
 
 test "each kind of closure warns the guide, until it's lifted" {
   with_valley(() => {
     guide = add_account("aino", "guide")
-    expect plan(guide, valley_wish).json_at("warnings") == "[]" and warnings_for(guide) == "[]"
+    expect warnings_in(plan(guide, valley_wish)).is_empty() and warnings_for(guide).is_empty()
 
     _ = report_trail(lodge_lake, false)
-    expect warnings_for(guide) == `[{"type":"trail_closed","trail_id":1}]`
-    expect warnings_for(manager()) == "[]"
-    expect manager().get("/outings").json_at("items.0.warnings") == warnings_for(guide)
+    expect warnings_for(guide) == [trail_closed(lodge_lake)]
+    expect manager().get("/warnings").int_at("outings.size") == 0
+    expect warnings_in(manager().get("/outings"), "items.0.warnings") == warnings_for(guide)
     _ = report_trail(lodge_lake, true)
 
     _ = report_trail(fell_cabin, false)
-    expect warnings_for(guide) == fell_trail_exposed and plan(guide, valley_wish).status() == 409
+    expect warnings_for(guide) == [too_far_from_hut(lake_fell)]
+      and plan(guide, valley_wish).status() == 409
     _ = report_trail(fell_cabin, true)
 
     _ = report_hut(cabin, false)
-    expect warnings_for(guide) == fell_trail_exposed
+    expect warnings_for(guide) == [too_far_from_hut(lake_fell)]
     _ = report_hut(cabin, true)
-    expect warnings_for(guide) == "[]"
+    expect warnings_for(guide).is_empty()
   })
 }
 
@@ -655,7 +677,7 @@ test "a delay brings the turnaround forward" {
     guide = add_account("aino", "guide")
     _ = plan(guide, valley_wish)
     _ = report_trail(lodge_lake, true, delay: 7)
-    expect warnings_for(guide) == `[{"type":"over_time","minutes":14}]`
+    expect warnings_for(guide) == [over_time(14)]
     expect guide.get("/warnings").text_at("outings.0.turnaround_at") == today_at("22:13")
   })
 }
@@ -665,9 +687,9 @@ test "an outing is judged by the current limits" {
     guide = add_account("aino", "guide")
     _ = plan(guide, valley_wish)
     _ = set_limits([(-20, 22)])
-    expect warnings_for(guide) == fell_trail_exposed
+    expect warnings_for(guide) == [too_far_from_hut(lake_fell)]
     _ = set_limits([(-14, 60)])
-    expect warnings_for(guide) == `[{"type":"too_cold"}]`
+    expect warnings_for(guide) == [too_cold]
   })
 }
 
@@ -679,7 +701,7 @@ test "a group that's overdue is still warned, after a restart" {
     kill()
     wait(48h)
     start([])
-    expect warnings_for(guide) == fell_trail_exposed
+    expect warnings_for(guide) == [too_far_from_hut(lake_fell)]
   })
 }
 
@@ -688,25 +710,28 @@ test "a repeated request shows the closures since the first" {
     guide = add_account("aino", "guide").with_header("idempotency-key", "k")
     _ = plan(guide, valley_wish)
     _ = report_hut(cabin, false)
-    expect plan(guide, valley_wish).json_at("warnings") == fell_trail_exposed
+    expect warnings_in(plan(guide, valley_wish)) == [too_far_from_hut(lake_fell)]
   })
 }
 
 test "an outing that's planned during a closure is refused or warned" {
   with_valley(() => {
     guides = [add_account("aino", "guide"), add_account("eero", "guide")]
-    statuses = simulate(only: [], () => {
+    replies = simulate(only: [], () => {
       tasks.map_index(3, at => if at < 2 {
-        plan(guides[at], valley_wish).status()
+        plan(guides[at], valley_wish)
       } else {
-        report_hut(cabin, false).status()
+        report_hut(cabin, false)
       })
     })
 
-    expect statuses[2] == 204
+    expect replies[2].status() == 204
     for at, guide in guides {
-      expect statuses[at] is 201 | 409
-      expect warnings_for(guide) == if statuses[at] == 201 { fell_trail_exposed } else { "[]" }
+      if replies[at].status() == 201 {
+        expect warnings_for(guide, replies[at].int_at("id")) == [too_far_from_hut(lake_fell)]
+      } else {
+        expect replies[at].status() == 409 and guide.get("/warnings").int_at("outings.size") == 0
+      }
     }
   })
 }
@@ -717,7 +742,7 @@ test "whatever fails, a closure that was acknowledged gives a warning" {
     guide = add_account("aino", "guide")
     _ = plan(guide, valley_wish)
     reply = simulate(() => report_hut(cabin, false))
-    if reply.end is :status(204) { expect warnings_for(guide) == fell_trail_exposed }
+    if reply.end is :status(204) { expect warnings_for(guide) == [too_far_from_hut(lake_fell)] }
   })
 }
 
@@ -745,15 +770,13 @@ fn correct_temperature(guide: TestClient, celsius: Int, id: Int = 1) -> Reply {
   guide.put("/outings/{id}/temperature", json.object().put("celsius", celsius).finish())
 }
 
-const fell_track_exposed: Str = `[{"type":"too_far_from_hut","trail_id":1}]`
-
 test "a fresh offer has no warnings, and all of its clear minutes" {
   with_lake_outing((guide, offer) => {
     expect offer.text_at("arrives_at") == today_at("18:25")
     expect offer.text_at("turnaround_at") == today_at("19:35")
     expect offer.int_at("viewing_minutes") == 70 and offer.int_at("limit_minutes") == 200
     expect offer.int_at("clear_minutes") == 60 and offer.int_at("clear_minutes_now") == 60
-    expect offer.json_at("warnings") == "[]" and warnings_for(guide) == "[]"
+    expect warnings_in(offer).is_empty() and warnings_for(guide).is_empty()
   })
 }
 
@@ -761,10 +784,11 @@ test "the limit and the warnings go by a corrected temperature, colder or warmer
   with_lake_outing((guide, offer) => {
     cold = correct_temperature(guide, -20)
     expect cold.status() == 200 and cold.body == guide.get("/outings/1").body
-    expect cold.int_at("limit_minutes") == 30 and cold.json_at("warnings") == "[]"
+    expect cold.int_at("limit_minutes") == 30 and warnings_in(cold).is_empty()
 
     colder = correct_temperature(guide, -21)
-    expect colder.int_at("limit_minutes") == 15 and colder.json_at("warnings") == fell_track_exposed
+    expect colder.int_at("limit_minutes") == 15
+      and warnings_in(colder) == [too_far_from_hut(lodge_lake)]
     expect guide.get("/warnings").int_at("outings.0.celsius") == -21
     kill()
     start([])
@@ -772,7 +796,7 @@ test "the limit and the warnings go by a corrected temperature, colder or warmer
 
     coldest = correct_temperature(guide, -31)
     expect coldest.status() == 200 and not coldest.contains("limit_minutes")
-    expect coldest.json_at("warnings") == `[{"type":"too_cold"}]`
+    expect warnings_in(coldest) == [too_cold]
     expect correct_temperature(guide, -8).body == offer.body
   })
 }
@@ -829,10 +853,14 @@ test "corrections that race each other and a closure leave one temperature, and 
     })
 
     expect statuses == [200, 200, 204]
-    closed = `{"type":"trail_closed","trail_id":1}`
-    expect [(-21, "[{closed}]"), (-31, "[{closed},\{\"type\":\"too_cold\"}]")].has(
-      (guide.get("/outings/1").int_at("celsius"), warnings_for(guide))
-    )
+    celsius = guide.get("/outings/1").int_at("celsius")
+    expect celsius is -21 | -31
+    expect warnings_for(guide)
+      == if celsius == -21 {
+        [trail_closed(lodge_lake)]
+      } else {
+        [trail_closed(lodge_lake), too_cold]
+      }
   })
 }
 
@@ -840,7 +868,7 @@ test "whatever fails, a cold snap that was acknowledged gives a warning" {
   set_time_limit(120s)
   with_lake_outing((guide, _) => {
     reply = simulate(() => correct_temperature(guide, -21))
-    if reply.end is :status(200) { expect warnings_for(guide) == fell_track_exposed }
+    if reply.end is :status(200) { expect warnings_for(guide) == [too_far_from_hut(lodge_lake)] }
   })
 }
 
@@ -848,16 +876,14 @@ fn clear_minutes_now(guide: TestClient) -> Int {
   guide.get("/outings/1").int_at("clear_minutes_now")
 }
 
-const only_view_lost: Str = `[{"type":"view_lost"}]`
-
 test "the view is lost below the least clear minutes, which are added up and then rounded down" {
   with_lake_outing((guide, _) => {
-    reports: List<(List<Text>, Int, Text)> = [
-      ([gap("18:30", "19:00")], 30, "[]"),
-      ([gap("18:30", "18:59:59")], 29, only_view_lost),
-      ([gap("18:00", "18:40:30"), gap("19:20:30", "21:00")], 30, "[]"),
-      ([], 0, only_view_lost),
-      ([gap("00:00", "23:00")], 70, "[]"),
+    reports: List<(List<Text>, Int, List<Text>)> = [
+      ([gap("18:30", "19:00")], 30, []),
+      ([gap("18:30", "18:59:59")], 29, [view_lost]),
+      ([gap("18:00", "18:40:30"), gap("19:20:30", "21:00")], 30, []),
+      ([], 0, [view_lost]),
+      ([gap("00:00", "23:00")], 70, []),
     ]
 
     for (gaps, clear_minutes, expected) in reports {
@@ -880,9 +906,9 @@ test "a part of the stay that has passed still counts" {
 test "a place that's no longer a viewing spot loses the view, until it's one again" {
   with_lake_outing((guide, offer) => {
     _ = correct_place(lake, "Lake", is_viewing_spot: false)
-    expect clear_minutes_now(guide) == 0 and warnings_for(guide) == only_view_lost
+    expect clear_minutes_now(guide) == 0 and warnings_for(guide) == [view_lost]
     _ = report_trail(lodge_lake, false)
-    expect warnings_for(guide) == `[{"type":"trail_closed","trail_id":1},{"type":"view_lost"}]`
+    expect warnings_for(guide) == [trail_closed(lodge_lake), view_lost]
     _ = report_trail(lodge_lake, true)
     _ = correct_place(lake, "Lake", is_viewing_spot: true)
     expect guide.get("/outings/1").body == offer.body
@@ -902,33 +928,28 @@ test "an outing from before an upgrade needs 15 clear minutes, or as many as it 
 
   test_db.run(main, database.Migrations.steps[..13], inserts: inserts, () => {
     for (id, least) in [(1, 15), (2, 10)] {
-      for (minutes, expected) in [(least - 1, only_view_lost), (least, "[]")] {
+      cases: List<(Int, List<Text>)> = [(least - 1, [view_lost]), (least, [])]
+      for (minutes, expected) in cases {
         expect report_sky(lake, [gap("19:00", "19:{minutes.zero_pad(2)}")]).status() == 204
         sent = manager().get("/outings/{id}")
-        expect sent.int_at("clear_minutes_now") == minutes and sent.json_at("warnings") == expected
+        expect sent.int_at("clear_minutes_now") == minutes and warnings_in(sent) == expected
       }
 
-      expect correct_temperature(manager(), -21, id).json_at("warnings") == fell_track_exposed
+      expect warnings_in(correct_temperature(manager(), -21, id)) == [too_far_from_hut(lodge_lake)]
     }
   })
 }
 
 test "a delay that leaves no time at the spot says so, beside the overrun" {
   with_lake_outing((guide, _) => {
-    for (delay, clear_minutes, expected) in [
-      (20, 30, `[{"type":"over_time","minutes":40}]`),
-      (34, 2, `[{"type":"over_time","minutes":68},{"type":"view_lost"}]`),
-      (
-        35,
-        0,
-        `[{"type":"over_time","minutes":70},{"type":"view_lost"},{"type":"no_time_at_spot"}]`,
-      ),
-      (
-        100,
-        0,
-        `[{"type":"over_time","minutes":200},{"type":"view_lost"},{"type":"no_time_at_spot"}]`,
-      ),
-    ] {
+    cases: List<(Int, Int, List<Text>)> = [
+      (20, 30, [over_time(40)]),
+      (34, 2, [over_time(68), view_lost]),
+      (35, 0, [over_time(70), view_lost, no_time_at_spot]),
+      (100, 0, [over_time(200), view_lost, no_time_at_spot]),
+    ]
+
+    for (delay, clear_minutes, expected) in cases {
       _ = report_trail(lodge_lake, true, delay)
       expect clear_minutes_now(guide) == clear_minutes and warnings_for(guide) == expected
     }
@@ -993,24 +1014,12 @@ fn expect_way(sent: Reply, goal: Str, to_id: Int, trail_ids: [Int], minutes: Int
   expect sent.contains("leave_by") == (goal == "home")
 }
 
-// Expects these warnings on outing 1, which is listed as spoiled just if there are any.
-fn expect_warnings(guide: TestClient, expected: Str) {
-  sent = guide.get("/outings/1")
-  expect sent.json_at("warnings") == expected
-  expect guide.get("/warnings").json_at("outings")
-    == if expected == "[]" { "[]" } else { "[{sent.body}]" }
-}
-
-fn closed_warning(id: Int) -> Text { "[\{\"type\":\"trail_closed\",\"trail_id\":{id}}]" }
-fn exposed_warning(id: Int) -> Text { "[\{\"type\":\"too_far_from_hut\",\"trail_id\":{id}}]" }
-fn late_warning(minutes: Int) -> Text { "[\{\"type\":\"over_time\",\"minutes\":{minutes}}]" }
-
 test "a group that turns back is sent home the safe way, and the offer stays as it was" {
   with_group_out((guide, offer) => {
     expect not offer.contains("turn_back")
     _ = report_trail(lake_fell, false)
     spoiled = guide.get("/outings/1")
-    expect warnings_for(guide) == closed_warning(lake_fell)
+    expect warnings_for(guide) == [trail_closed(lake_fell)]
     sent = guide.put("/outings/1/turn-back", `{"from_id":4,"leaves_at":"2027-03-01T19:00:00Z"}`)
     expect_way(sent, "home", lodge, [fell_cabin, cabin_lodge], 40)
     expect sent.int_at("turn_back.from_id") == fell
@@ -1023,38 +1032,40 @@ test "a group that turns back is sent home the safe way, and the offer stays as 
     expect sent.int_at("way_home.0.to_id") == lake
     expect sent.text_at("turnaround_at") == today_at("19:35")
 
-    expect_warnings(guide, "[]")
+    expect warnings_for(guide).is_empty()
 
     kill()
     start([])
-    expect_warnings(guide, "[]")
+    expect warnings_for(guide).is_empty()
     for reader in [guide, manager()] {
       expect reader.get("/outings/1").body == sent.body
       expect reader.get("/outings").json_at("items") == "[{sent.body}]"
     }
 
     expect take_back(guide).status() == 204 and guide.get("/outings/1").body == spoiled.body
-    expect_warnings(guide, closed_warning(lake_fell))
+    expect warnings_for(guide) == [trail_closed(lake_fell)]
   })
 }
 
 test "lateness is rounded up, and a way stays until the guide asks again" {
   with_group_out((guide, _) => {
     _ = report_trail(lake_fell, false)
-    for (at, expected) in [
-      ("19:20", "[]"),
-      ("19:20:01", late_warning(1)),
-      ("19:35", late_warning(15)),
-    ] {
-      expect turn_back(guide, leaves_at: today_at(at)).json_at("warnings") == expected
-      expect_warnings(guide, expected)
+    cases: List<(Text, List<Text>)> = [
+      ("19:20", []),
+      ("19:20:01", [over_time(1)]),
+      ("19:35", [over_time(15)]),
+    ]
+
+    for (at, expected) in cases {
+      expect warnings_in(turn_back(guide, leaves_at: today_at(at))) == expected
+      expect warnings_for(guide) == expected
     }
 
     expect_way(correct_temperature(guide, -8), "home", lodge, [fell_cabin, cabin_lodge], 40)
     again = turn_back(guide, leaves_at: today_at("19:20"))
     expect_way(again, "home", lodge, [fell_lodge], 34)
     expect again.text_at("turn_back.leave_by") == today_at("19:26")
-    expect_warnings(guide, "[]")
+    expect warnings_for(guide).is_empty()
   })
 }
 
@@ -1063,26 +1074,23 @@ test "a way home follows the reports on its trails, and not the sky" {
     _ = report_trail(lake_fell, false)
     _ = turn_back(guide)
     _ = report_sky(fell, [])
-    expect_warnings(guide, "[]")
+    expect warnings_for(guide).is_empty()
 
     _ = report_trail(cabin_lodge, true, delay: 10)
     slower = guide.get("/outings/1")
     expect_way(slower, "home", lodge, [fell_cabin, cabin_lodge], 50)
     expect slower.text_at("turn_back.leave_by") == today_at("19:10")
-    expect_warnings(guide, "[]")
+    expect warnings_for(guide).is_empty()
     _ = report_trail(cabin_lodge, true, delay: 11)
-    expect_warnings(guide, exposed_warning(cabin_lodge))
+    expect warnings_for(guide) == [too_far_from_hut(cabin_lodge)]
     _ = report_trail(cabin_lodge, true, delay: 25)
-    expect_warnings(
-      guide,
-      `[{"type":"too_far_from_hut","trail_id":4},{"type":"over_time","minutes":5}]`,
-    )
+    expect warnings_for(guide) == [too_far_from_hut(cabin_lodge), over_time(5)]
 
     _ = report_trail(cabin_lodge, false)
-    expect_warnings(guide, closed_warning(cabin_lodge))
+    expect warnings_for(guide) == [trail_closed(cabin_lodge)]
     expect_way(guide.get("/outings/1"), "home", lodge, [fell_cabin, cabin_lodge], 40)
     expect_way(turn_back(guide), "shelter", cabin, [fell_cabin], 10)
-    expect_warnings(guide, "[]")
+    expect warnings_for(guide).is_empty()
   })
 }
 
@@ -1090,18 +1098,15 @@ test "a group with no safe way home is sent to shelter, and warned if that close
   with_group_out((guide, _) => {
     _ = correct_temperature(guide, -25)
     expect_way(turn_back(guide), "shelter", cabin, [fell_cabin], 10)
-    expect_warnings(guide, "[]")
+    expect warnings_for(guide).is_empty()
     _ = report_hut(cabin, false)
-    expect_warnings(
-      guide,
-      `[{"type":"too_far_from_hut","trail_id":3},{"type":"hut_closed","place_id":1}]`,
-    )
+    expect warnings_for(guide) == [too_far_from_hut(fell_cabin), hut_closed(cabin)]
 
     expect_way(turn_back(guide), "shelter", lodge, [lake_fell, lodge_lake], 25)
-    expect_warnings(guide, exposed_warning(lake_fell))
+    expect warnings_for(guide) == [too_far_from_hut(lake_fell)]
     _ = correct_temperature(guide, -31)
     expect_way(turn_back(guide), "shelter", lodge, [lake_fell, lodge_lake], 25)
-    expect_warnings(guide, `[{"type":"too_cold"}]`)
+    expect warnings_for(guide) == [too_cold]
   })
 }
 
@@ -1110,9 +1115,9 @@ test "a way may have no legs, and shelter is the nearest hut, or the start in a 
     already_home = turn_back(guide, lodge)
     expect_way(already_home, "home", lodge, [], 0)
     expect already_home.text_at("turn_back.leave_by") == today_at("20:00")
-    expect_warnings(guide, "[]")
+    expect warnings_for(guide).is_empty()
     _ = report_hut(lodge, false)
-    expect_warnings(guide, `[{"type":"start_too_far_from_hut"}]`)
+    expect warnings_for(guide) == [start_too_far_from_hut]
     _ = report_hut(lodge, true)
 
     expect_way(turn_back(guide, cabin, goal: "shelter"), "shelter", cabin, [], 0)
@@ -1120,7 +1125,7 @@ test "a way may have no legs, and shelter is the nearest hut, or the start in a 
     _ = report_trail(fell_cabin, true, delay: 15)
     tied = turn_back(guide, leaves_at: today_at("23:00"), goal: "shelter")
     expect_way(tied, "shelter", lodge, [lake_fell, lodge_lake], 25)
-    expect_warnings(guide, exposed_warning(lake_fell))
+    expect warnings_for(guide) == [too_far_from_hut(lake_fell)]
   })
 }
 
@@ -1141,13 +1146,13 @@ test "a group that's cut off keeps its last way" {
     fell_trails = [lake_fell, fell_cabin, fell_lodge]
     for id in fell_trails { _ = report_trail(id, false) }
     expect_cut_off(guide)
-    expect_warnings(guide, `[{"type":"trail_closed","trail_id":2},{"type":"cut_off","place_id":4}]`)
+    expect warnings_for(guide) == [trail_closed(lake_fell), cut_off(fell)]
 
     for id in fell_trails { _ = report_trail(id, true) }
     for id in [cabin, lodge] { _ = report_hut(id, false) }
     exposed = warnings_for(guide)
     expect_cut_off(guide)
-    expect_warnings(guide, exposed)
+    expect warnings_for(guide) == exposed
   })
 }
 
@@ -1170,7 +1175,7 @@ test "a way home may be longer than any offer's" {
 
     _ = set_limits([(-30, 1440)])
     expect_way(turn_back(guide, 804), "home", lodge, List.filled_by(800, at => 805 - at), 800)
-    expect_warnings(guide, late_warning(740))
+    expect warnings_for(guide) == [over_time(740)]
   })
 }
 
@@ -1272,13 +1277,13 @@ test "turn-backs that race each other and a closure leave one whole way, and its
     sent = guide.get("/outings/1")
     if sent.text_at("turn_back.leaves_at") == today_at("19:10") {
       expect_way(sent, "shelter", lodge, [lodge_lake], 10)
-      expect_warnings(guide, "[]")
+      expect warnings_for(guide).is_empty()
     } else if sent.int_at("turn_back.minutes") == 25 {
       expect_way(sent, "home", lodge, [lake_fell, lodge_lake], 25)
-      expect_warnings(guide, closed_warning(lake_fell))
+      expect warnings_for(guide) == [trail_closed(lake_fell)]
     } else {
       expect_way(sent, "home", lodge, [fell_cabin, cabin_lodge], 40)
-      expect_warnings(guide, "[]")
+      expect warnings_for(guide).is_empty()
     }
   })
 }
@@ -1316,7 +1321,7 @@ test "whatever fails, a turn-back that was acknowledged is watched" {
   set_time_limit(120s)
   with_round_outing((guide, _) => {
     reply = simulate(() => turn_back(guide, leaves_at: today_at("19:40")))
-    if reply.end is :status(200) { expect_warnings(guide, late_warning(5)) }
+    if reply.end is :status(200) { expect warnings_for(guide) == [over_time(5)] }
   })
 }
 
@@ -1362,7 +1367,7 @@ fn expect_route(offer: Reply, spot_id: Int, trail_ids: [Int], travel: Int, clear
   legs = offer.int_at("way_out.size")
   expect List.filled_by(legs, at => offer.int_at("way_out.{at}.trail_id")) == trail_ids
   expect offer.int_at("travel_minutes") == travel and offer.int_at("clear_minutes") == clear
-  expect offer.json_at("warnings") == "[]"
+  expect warnings_in(offer).is_empty()
 }
 
 test "a group is offered the best outing within its own limit" {
@@ -1416,9 +1421,8 @@ test "each outing is warned by its own limit" {
     for limit in [some(15), some(17), none] { _ = plan(guide, Wish { group_limit_minutes: limit }) }
     _ = report_trail(cabin_lodge, true, delay: 1)
     sent = [1, 2, 3].map(id => guide.get("/outings/{id}"))
-    expect sent[0].json_at("warnings")
-      == `[{"type":"too_far_from_hut","trail_id":4},{"type":"over_time","minutes":2}]`
-    expect sent[1].json_at("warnings") == late_warning(2) and sent[2].json_at("warnings") == "[]"
+    expect warnings_in(sent[0]) == [too_far_from_hut(cabin_lodge), over_time(2)]
+    expect warnings_in(sent[1]) == [over_time(2)] and warnings_in(sent[2]).is_empty()
     expect guide.get("/warnings").json_at("outings") == "[{sent[0].body},{sent[1].body}]"
   })
 }
@@ -1457,12 +1461,12 @@ test "a group turns back within its own limit" {
     home = turn_back(guide)
     expect_way(home, "home", lodge, [fell_cabin, cabin_lodge], 40)
     expect_limits(home, 17, group: 17)
-    expect_warnings(guide, "[]")
+    expect warnings_for(guide).is_empty()
 
     _ = report_trail(cabin_lodge, true, delay: 5)
-    expect_warnings(guide, exposed_warning(cabin_lodge))
+    expect warnings_for(guide) == [too_far_from_hut(cabin_lodge)]
     expect_way(turn_back(guide), "shelter", cabin, [fell_cabin], 10)
-    expect_warnings(guide, "[]")
+    expect warnings_for(guide).is_empty()
 
     usual = turn_back(guide, id: usual_id)
     expect_way(usual, "home", lodge, [lake_fell, lodge_lake], 25)
@@ -1497,14 +1501,14 @@ test "a group with its own limit is still warned of a cold snap, or a stricter t
   with_two_spots(guide => {
     offer = plan(guide, Wish { group_limit_minutes: 18 })
     expect_limits(correct_temperature(guide, -25), 12, group: 18)
-    expect_warnings(guide, exposed_warning(lake_fell))
+    expect warnings_for(guide) == [too_far_from_hut(lake_fell)]
     expect_limits(correct_temperature(guide, -31), none, group: 18)
-    expect_warnings(guide, `[{"type":"too_cold"}]`)
+    expect warnings_for(guide) == [too_cold]
     expect correct_temperature(guide, -8).body == offer.body
 
     _ = set_limits([(-10, 17)])
     expect_limits(guide.get("/outings/1"), 17, group: 18)
-    expect_warnings(guide, exposed_warning(lake_fell))
+    expect warnings_for(guide) == [too_far_from_hut(lake_fell)]
   })
 }
 
@@ -1523,17 +1527,17 @@ test "the offered route is watched until the group leaves by its way back" {
   with_noon_outing(guide => {
     sent = turn_back(guide, leaves_at: today_at("19:30"), goal: "shelter")
     expect_way(sent, "shelter", cabin, [fell_cabin], 10)
-    expect_warnings(guide, "[]")
+    expect warnings_for(guide).is_empty()
     _ = report_trail(lodge_lake, false)
-    expect_warnings(guide, closed_warning(lodge_lake))
+    expect warnings_for(guide) == [trail_closed(lodge_lake)]
 
     // The offer is over time now too, which isn't said.
     _ = report_trail(lodge_lake, true, delay: 20)
-    expect_warnings(guide, exposed_warning(lodge_lake))
+    expect warnings_for(guide) == [too_far_from_hut(lodge_lake)]
     set_clock(today_at("19:29"))
-    expect_warnings(guide, exposed_warning(lodge_lake))
+    expect warnings_for(guide) == [too_far_from_hut(lodge_lake)]
     set_clock(today_at("19:30"))
-    expect_warnings(guide, "[]")
+    expect warnings_for(guide).is_empty()
   })
 }
 
@@ -1541,17 +1545,15 @@ test "a trail that's on both the offered route and the way back is listed once" 
   with_noon_outing(guide => {
     expect_way(turn_back(guide), "home", lodge, [lake_fell, lodge_lake], 25)
     _ = report_trail(lake_fell, false)
-    expect_warnings(guide, closed_warning(lake_fell))
+    expect warnings_for(guide) == [trail_closed(lake_fell)]
     expect_way(turn_back(guide), "home", lodge, [fell_lodge], 34)
-    expect_warnings(guide, closed_warning(lake_fell))
+    expect warnings_for(guide) == [trail_closed(lake_fell)]
     set_clock(today_at("19:00"))
-    expect_warnings(guide, "[]")
+    expect warnings_for(guide).is_empty()
   })
 }
 
 // ## A group that's cut off
-
-fn cut_off_warning(id: Int) -> Text { "[\{\"type\":\"cut_off\",\"place_id\":{id}}]" }
 
 fn ask_for_shelter_now(guide: TestClient, from_id: Int = fell) -> Reply {
   turn_back(guide, from_id, leaves_at: none, goal: "shelter")
@@ -1566,23 +1568,23 @@ test "a group that's refused as cut off is warned while that's true, until it's 
     set_clock(today_at("19:00"))
     way = ask_for_shelter_now(guide).json_at("turn_back")
     set_lake_trails(is_open: false)
-    expect_warnings(guide, "[]")
+    expect warnings_for(guide).is_empty()
 
     _ = expect_refusal(ask_for_shelter_now(guide, lake), "cut_off")
     expect_way(guide.get("/outings/1"), "shelter", cabin, [fell_cabin], 10)
     expect guide.get("/outings/1").json_at("turn_back") == way
-    expect_warnings(guide, cut_off_warning(lake))
-    expect manager().get("/outings/1").json_at("warnings") == cut_off_warning(lake)
+    expect warnings_for(guide) == [cut_off(lake)]
+    expect warnings_in(manager().get("/outings/1")) == [cut_off(lake)]
     kill()
     start([])
-    expect_warnings(guide, cut_off_warning(lake))
+    expect warnings_for(guide) == [cut_off(lake)]
 
     _ = report_trail(lake_fell, true)
-    expect_warnings(guide, "[]")
+    expect warnings_for(guide).is_empty()
     _ = report_trail(lake_fell, false)
-    expect_warnings(guide, cut_off_warning(lake))
-    expect ask_for_shelter_now(guide).json_at("warnings") == "[]"
-    expect_warnings(guide, "[]")
+    expect warnings_for(guide) == [cut_off(lake)]
+    expect warnings_in(ask_for_shelter_now(guide)).is_empty()
+    expect warnings_for(guide).is_empty()
   })
 }
 
@@ -1590,21 +1592,21 @@ test "a group with no way back is warned that it's cut off too, until the guide 
   with_noon_outing(guide => {
     set_clock(today_at("18:10"))
     set_lake_trails(is_open: false)
-    closed = `{"type":"trail_closed","trail_id":2},{"type":"trail_closed","trail_id":1}`
+    closed: List<Text> = [trail_closed(lake_fell), trail_closed(lodge_lake)]
     expect ask_for_shelter_now(add_account("eero", "guide"), lake).status() == 404
-    expect_warnings(guide, "[{closed}]")
+    expect warnings_for(guide) == closed
 
     _ = expect_refusal(ask_for_shelter_now(guide, lake), "cut_off")
-    all_three = "[{closed}," + `{"type":"cut_off","place_id":3}]`
-    expect_warnings(guide, all_three)
+    all_three = closed + [cut_off(lake)]
+    expect warnings_for(guide) == all_three
     expect not guide.get("/outings/1").contains("turn_back")
 
     expect ask_for_shelter_now(guide, 99).text_at("code") == "unknown_place"
     expect turn_back(guide, leaves_at: today_at("12:00")).text_at("code") == "bad_time"
     expect take_back(manager()).status() == 404
-    expect_warnings(guide, all_three)
+    expect warnings_for(guide) == all_three
     expect take_back(guide).status() == 204
-    expect_warnings(guide, "[{closed}]")
+    expect warnings_for(guide) == closed
   })
 }
 
@@ -1624,7 +1626,7 @@ test "a later cut_off replaces the place, and ending the outing leaves nothing b
     island = add_place("Island")
     for place in [lake, island, lake] {
       _ = expect_refusal(ask_for_shelter_now(guide, place), "cut_off")
-      expect_warnings(guide, cut_off_warning(place))
+      expect warnings_for(guide) == [cut_off(place)]
     }
 
     expect guide.delete("/outings/1").status() == 204
@@ -1637,8 +1639,8 @@ test "a cut_off doesn't use up its idempotency key, and a repeated way doesn't f
     retrying = guide.with_header("idempotency-key", "k")
     for _ in 0..2 {
       _ = expect_refusal(ask_for_shelter_now(retrying, lake), "cut_off")
-      expect_warnings(guide, cut_off_warning(lake))
-      expect ask_for_shelter_now(guide).json_at("warnings") == "[]"
+      expect warnings_for(guide) == [cut_off(lake)]
+      expect warnings_in(ask_for_shelter_now(guide)).is_empty()
     }
 
     set_lake_trails(is_open: true)
@@ -1648,7 +1650,7 @@ test "a cut_off doesn't use up its idempotency key, and a repeated way doesn't f
 
     island = add_place("Island")
     _ = expect_refusal(ask_for_shelter_now(guide, island), "cut_off")
-    expect ask_for_shelter_now(retrying, lake).json_at("warnings") == cut_off_warning(island)
+    expect warnings_in(ask_for_shelter_now(retrying, lake)) == [cut_off(island)]
     _ = guide.delete("/outings/1")
     gone = ask_for_shelter_now(retrying, lake)
     _ = expect_refusal(gone, "already_done")
@@ -1669,10 +1671,8 @@ test "a request that races a reopening is given a way, or else remembered as cut
 
     expect statuses[0] is 200 | 409 and statuses[1] == 204
     _ = report_trail(lodge_lake, false)
-    expect_warnings(
-      guide,
-      if statuses[0] == 200 { closed_warning(lodge_lake) } else { cut_off_warning(lake) },
-    )
+    expect warnings_for(guide)
+      == if statuses[0] == 200 { [trail_closed(lodge_lake)] } else { [cut_off(lake)] }
   })
 }
 
@@ -1695,7 +1695,7 @@ test "whatever fails, a group that was refused as cut off is warned" {
   set_time_limit(120s)
   with_lake_cut_off(guide => {
     reply = simulate(() => ask_for_shelter_now(guide, lake))
-    if reply.end is :status(409) { expect_warnings(guide, cut_off_warning(lake)) }
+    if reply.end is :status(409) { expect warnings_for(guide) == [cut_off(lake)] }
   })
 }
 
@@ -1719,11 +1719,11 @@ test "a group that set out early is given shelter, and its offered route stays w
     expect sent.text_at("turn_back.arrives_at").starts_with("2027-03-01T18:00:00")
 
     _ = report_trail(lodge_lake, false)
-    expect_warnings(guide, closed_warning(lodge_lake))
+    expect warnings_for(guide) == [trail_closed(lodge_lake)]
     set_clock(today_at("19:00"))
-    expect_warnings(guide, closed_warning(lodge_lake))
-    expect ask_for_shelter_now(guide).json_at("warnings") == "[]"
-    expect_warnings(guide, "[]")
+    expect warnings_for(guide) == [trail_closed(lodge_lake)]
+    expect warnings_in(ask_for_shelter_now(guide)).is_empty()
+    expect warnings_for(guide).is_empty()
   })
 }
 
@@ -1786,9 +1786,9 @@ test "a slow report that a trail or a hut is open doesn't undo a later closure" 
 
     expect replies[1].status() == 204
     _ = expect_refusal(replies[0], "stale_report")
-    expect not subject.is_open() and warnings_for(guide) != "[]"
+    expect not subject.is_open() and not warnings_for(guide).is_empty()
     expect subject.report(ville, true).status() == 204
-    expect subject.is_open() and warnings_for(guide) == "[]"
+    expect subject.is_open() and warnings_for(guide).is_empty()
   })
 }
 
@@ -2042,7 +2042,7 @@ fn compare_with_model(world: World, name: Str) -> Int {
 
     report_changes(world, after, ids)
     is_sound = after.is_near_hut(0) and route.all(at => after.may_ride(after.trails[at]))
-    expect (warnings_for(manager()) == "[]") == is_sound
+    expect warnings_for(manager(), offer.int_at("id")).is_empty() == is_sound
     if not is_sound { spoiled += 1 }
     report_changes(after, world, ids)
   }
