@@ -13,7 +13,7 @@ import server/scenarios {
 }
 import server/test_db
 import server/two_worlds
-import ./plain_model { World, random_world }
+import ./plain_model { Choice, World, random_world }
 import ./plain_service { Booking, Change, Region, Request, Sent, Site, Track, Turned, evening }
 
 with scenarios
@@ -82,7 +82,7 @@ test "only managers hand out tokens, and a new token ends the last one" {
 test "the admin isn't given a second token, which ADMIN_TOKEN wouldn't end" {
   with_server(() => {
     reply = add_account("olli", "manager").post("/accounts/1/token", "")
-    expect reply.status() == 409 and reply.text_at("code") == "token_is_a_setting"
+    expect_refusal(reply, "token_is_a_setting")
   })
 }
 
@@ -469,11 +469,11 @@ test "a refusal says why" {
         "bad_departure",
       ),
     ] {
-      expect reply.status() == status and reply.text_at("code") == code
+      expect_refusal(reply, code, status)
     }
 
     _ = correct_place(fell, "Fell", is_viewing_spot: false)
-    expect plan(guide, valley_wish).text_at("code") == "no_clear_sky_in_reach"
+    expect_refusal(plan(guide, valley_wish), "no_clear_sky_in_reach")
   })
 }
 
@@ -528,14 +528,14 @@ test "a guide keeps at most 100 outings, even when they're planned at the same t
     guide = add_account("aino", "guide")
     for _ in 0..99 { expect plan(guide, valley_wish).status() == 201 }
     expect tasks.map_index(3, _ => plan(guide, valley_wish).status()).sorted() == [201, 409, 409]
-    expect plan(guide, valley_wish).text_at("code") == "too_many_outings"
+    expect_refusal(plan(guide, valley_wish), "too_many_outings")
     expect plan(manager(), valley_wish).status() == 201
 
     // Ending an outing makes room for one, and a refusal takes up none.
     expect guide.delete("/outings/1").status() == 204
-    expect plan(guide, Wish { ..valley_wish, celsius: -31 }).text_at("code") == "too_cold"
+    expect_refusal(plan(guide, Wish { ..valley_wish, celsius: -31 }), "too_cold")
     expect plan(guide, valley_wish).status() == 201
-    expect plan(guide, valley_wish).text_at("code") == "too_many_outings"
+    expect_refusal(plan(guide, valley_wish), "too_many_outings")
   })
 }
 
@@ -546,9 +546,9 @@ test "outings from before an upgrade count toward the quota" {
   ]
 
   test_db.run(main, database.Migrations.steps[..12], inserts: inserts, () => {
-    expect plan(manager(), valley_wish).text_at("code") == "too_many_outings"
+    expect_refusal(plan(manager(), valley_wish), "too_many_outings")
     expect manager().delete("/outings/1").status() == 204
-    expect plan(manager(), valley_wish).text_at("code") == "too_cold"
+    expect_refusal(plan(manager(), valley_wish), "too_cold")
   })
 }
 
@@ -1133,7 +1133,7 @@ fn expect_cut_off(guide: TestClient) {
   before = guide.get("/outings/1")
   for goal in ["home", "shelter"] {
     reply = turn_back(guide, leaves_at: today_at("19:10"), goal: goal)
-    expect reply.status() == 409 and reply.text_at("code") == "cut_off"
+    expect_refusal(reply, "cut_off")
   }
 
   after = guide.get("/outings/1")
@@ -1199,7 +1199,7 @@ test "only its guide turns a group back, from a mapped place at a possible time"
       (turn_back(guide, leaves_at: "2028-03-01T09:01:00Z"), "bad_time"),
       (turn_back(guide, leaves_at: "9999-12-31T23:59:59-23:00"), "bad_time"),
     ] {
-      expect reply.status() == 400 and reply.text_at("code") == code
+      expect_refusal(reply, code, 400)
     }
 
     expect turn_back(guide, goal: "spot").status() == 400
@@ -1390,7 +1390,7 @@ test "a group is offered the best outing within its own limit" {
       expect_limits(offer, limit, group: limit)
     }
 
-    _ = expect_refusal(plan(guide, Wish { group_limit_minutes: 9 }), "no_clear_sky_in_reach")
+    expect_refusal(plan(guide, Wish { group_limit_minutes: 9 }), "no_clear_sky_in_reach")
     expect guide.get("/outings/1").body == usual.body
     expect guide.get("/limits").body == limits_body([(-10, 25), (-20, 20), (-30, 12)])
   })
@@ -1405,11 +1405,11 @@ test "the start has to be within the group's limit" {
       travel: 0,
       clear: 30,
     )
-    _ = expect_refusal(
+    expect_refusal(
       plan(guide, Wish { start_id: lake, group_limit_minutes: 9 }),
       "start_too_far_from_hut",
     )
-    _ = expect_refusal(
+    expect_refusal(
       plan(guide, Wish { start_id: lake, celsius: -31, group_limit_minutes: 9 }),
       "too_cold",
     )
@@ -1481,7 +1481,7 @@ test "a group's limit is a whole number from a minute to a day" {
     }
 
     expect guide.get("/outings").int_at("items.size") == 0
-    _ = expect_refusal(plan(guide, Wish { group_limit_minutes: 1 }), "no_clear_sky_in_reach")
+    expect_refusal(plan(guide, Wish { group_limit_minutes: 1 }), "no_clear_sky_in_reach")
     expect plan(guide, Wish { group_limit_minutes: 1440 }).int_at("group_limit_minutes") == 1440
     expect_limits(guide.post("/outings", wish.replace("777", "null")), 25, group: none)
   })
@@ -1493,7 +1493,7 @@ test "a group's limit never takes it farther than the cold allows" {
     expect_route(offer, lake, [lodge_lake], travel: 20, clear: 20)
     expect_limits(offer, 12, group: 1440)
     expect_way(turn_back(guide), "shelter", cabin, [fell_cabin], 10)
-    _ = expect_refusal(plan(guide, Wish { celsius: -31, group_limit_minutes: 1440 }), "too_cold")
+    expect_refusal(plan(guide, Wish { celsius: -31, group_limit_minutes: 1440 }), "too_cold")
   })
 }
 
@@ -1570,7 +1570,7 @@ test "a group that's refused as cut off is warned while that's true, until it's 
     set_lake_trails(is_open: false)
     expect warnings_for(guide).is_empty()
 
-    _ = expect_refusal(ask_for_shelter_now(guide, lake), "cut_off")
+    expect_refusal(ask_for_shelter_now(guide, lake), "cut_off")
     expect_way(guide.get("/outings/1"), "shelter", cabin, [fell_cabin], 10)
     expect guide.get("/outings/1").json_at("turn_back") == way
     expect warnings_for(guide) == [cut_off(lake)]
@@ -1596,13 +1596,13 @@ test "a group with no way back is warned that it's cut off too, until the guide 
     expect ask_for_shelter_now(add_account("eero", "guide"), lake).status() == 404
     expect warnings_for(guide) == closed
 
-    _ = expect_refusal(ask_for_shelter_now(guide, lake), "cut_off")
+    expect_refusal(ask_for_shelter_now(guide, lake), "cut_off")
     all_three = closed + [cut_off(lake)]
     expect warnings_for(guide) == all_three
     expect not guide.get("/outings/1").contains("turn_back")
 
-    expect ask_for_shelter_now(guide, 99).text_at("code") == "unknown_place"
-    expect turn_back(guide, leaves_at: today_at("12:00")).text_at("code") == "bad_time"
+    expect_refusal(ask_for_shelter_now(guide, 99), "unknown_place", 400)
+    expect_refusal(turn_back(guide, leaves_at: today_at("12:00")), "bad_time", 400)
     expect take_back(manager()).status() == 404
     expect warnings_for(guide) == all_three
     expect take_back(guide).status() == 204
@@ -1625,7 +1625,7 @@ test "a later cut_off replaces the place, and ending the outing leaves nothing b
   with_lake_cut_off(guide => {
     island = add_place("Island")
     for place in [lake, island, lake] {
-      _ = expect_refusal(ask_for_shelter_now(guide, place), "cut_off")
+      expect_refusal(ask_for_shelter_now(guide, place), "cut_off")
       expect warnings_for(guide) == [cut_off(place)]
     }
 
@@ -1638,22 +1638,22 @@ test "a cut_off doesn't use up its idempotency key, and a repeated way doesn't f
   with_lake_cut_off(guide => {
     retrying = guide.with_header("idempotency-key", "k")
     for _ in 0..2 {
-      _ = expect_refusal(ask_for_shelter_now(retrying, lake), "cut_off")
+      expect_refusal(ask_for_shelter_now(retrying, lake), "cut_off")
       expect warnings_for(guide) == [cut_off(lake)]
       expect warnings_in(ask_for_shelter_now(guide)).is_empty()
     }
 
     set_lake_trails(is_open: true)
     expect_way(ask_for_shelter_now(retrying, lake), "shelter", lodge, [lodge_lake], 10)
-    _ = expect_refusal(ask_for_shelter_now(retrying, fell), "key_reused")
+    expect_refusal(ask_for_shelter_now(retrying, fell), "key_reused")
     expect retrying.put("/outings/1/turn-back", "\{}").status() == 400
 
     island = add_place("Island")
-    _ = expect_refusal(ask_for_shelter_now(guide, island), "cut_off")
+    expect_refusal(ask_for_shelter_now(guide, island), "cut_off")
     expect warnings_in(ask_for_shelter_now(retrying, lake)) == [cut_off(island)]
     _ = guide.delete("/outings/1")
     gone = ask_for_shelter_now(retrying, lake)
-    _ = expect_refusal(gone, "already_done")
+    expect_refusal(gone, "already_done")
     expect gone.header("x-already-done") == "1"
   })
 }
@@ -1706,7 +1706,7 @@ test "a group that set out early is given shelter, and its offered route stays w
     // The calls take a little time, so this is 17:50 to the nearest second.
     set_clock(today_at("17:49:59"))
     refusal = turn_back(guide, leaves_at: today_at("16:49"))
-    expect refusal.status() == 400 and refusal.text_at("code") == "bad_time"
+    expect_refusal(refusal, "bad_time", 400)
     for at in ["16:50", "17:45", "17:55"] {
       expect turn_back(guide, leaves_at: today_at(at)).text_at("turn_back.leaves_at")
         == today_at(at)
@@ -1741,7 +1741,7 @@ test "whatever the time, a group may leave now, within the last hour or since th
       for leaves_at in quarters {
         reply = turn_back(guide, leaves_at: "{leaves_at}")
         if leaves_at < departure and clock - leaves_at > 1h {
-          expect reply.status() == 400 and reply.text_at("code") == "bad_time"
+          expect_refusal(reply, "bad_time", 400)
         } else {
           expect reply.text_at("turn_back.leaves_at") == "{leaves_at}"
         }
@@ -1785,7 +1785,7 @@ test "a slow report that a trail or a hut is open doesn't undo a later closure" 
     })
 
     expect replies[1].status() == 204
-    _ = expect_refusal(replies[0], "stale_report")
+    expect_refusal(replies[0], "stale_report")
     expect not subject.is_open() and not warnings_for(guide).is_empty()
     expect subject.report(ville, true).status() == 204
     expect subject.is_open() and warnings_for(guide).is_empty()
@@ -1799,14 +1799,14 @@ test "an open report is judged by when it was made, and a closure is always take
     expect subject.report(ville, false, today_at("18:10")).status() == 204
     closed = subject.listing()
     expect closed.contains(`"reported_at":"2027-03-01T18:20:00`)
-    _ = expect_refusal(subject.report(ville, true, today_at("18:05")), "stale_report")
+    expect_refusal(subject.report(ville, true, today_at("18:05")), "stale_report")
     expect subject.listing() == closed
     expect subject.report(ville, true, today_at("18:10")).status() == 204 and subject.is_open()
 
     expect subject.report(ville, false, today_at("18:00")).status() == 204
     kill()
     start([])
-    _ = expect_refusal(subject.report(ville, true, today_at("18:05")), "stale_report")
+    expect_refusal(subject.report(ville, true, today_at("18:05")), "stale_report")
     expect not subject.is_open()
 
     for made_at in [
@@ -1852,7 +1852,7 @@ test "in whatever order reports arrive, none that says open undoes a later one" 
     for at in List.filled_by(6, at => at).sorted_by(at => ends[at]) {
       made_at = if given[at] is some(said) and said < begins[at] { said } else { begins[at] }
       if reports[at].is_open and taken.any(other => other > made_at) {
-        _ = expect_refusal(replies[at], "stale_report")
+        expect_refusal(replies[at], "stale_report")
       } else {
         expect replies[at].status() == 204
         taken.push(made_at)
@@ -1891,7 +1891,7 @@ test "a report from before an upgrade was made when it was saved" {
 
   test_db.run(main, database.Migrations.steps[..20], inserts: inserts, () => {
     for subject in Subject.all {
-      _ = expect_refusal(subject.report(manager(), true, today_at("06:59")), "stale_report")
+      expect_refusal(subject.report(manager(), true, today_at("06:59")), "stale_report")
       expect subject.listing().contains(today_at("07:00"))
       expect subject.report(manager(), true, today_at("07:00")).status() == 204
     }
@@ -2126,14 +2126,25 @@ fn wish_for(request: Request, region: Region) -> Wish {
   }
 }
 
-// Expects the model's refusal or its best outing. Routes can tie, so the server's is taken once
-// it's been found sound.
-fn expect_offer(reply: Reply, region: Region, request: Request, guide_id: Int) -> Booking? {
-  world = region.world_for(request) else return expect_refusal(reply, "too_cold")
-  if not world.is_near_hut(request.start) { return expect_refusal(reply, "start_too_far_from_hut") }
-  best = world.best_outing(request.start, request.minutes, request.least_clear)
-    else return expect_refusal(reply, "no_clear_sky_in_reach")
+// The model's best outing, or the code of its refusal.
+type Answer = offer(Choice) | refusal(Text)
 
+fn answer_to(request: Request, region: Region) -> Answer {
+  world = region.world_for(request) else return :refusal("too_cold")
+  if not world.is_near_hut(request.start) { return :refusal("start_too_far_from_hut") }
+  best = world.best_outing(request.start, request.minutes, request.least_clear)
+    else return :refusal("no_clear_sky_in_reach")
+  :offer(best)
+}
+
+// Routes can tie, so the server's is taken once it's been found as good as the model's best.
+fn expect_offer(
+  reply: Reply,
+  best: Choice,
+  region: Region,
+  request: Request,
+  guide_id: Int,
+) -> Booking {
   expect reply.status() == 201
   sent = json.decode_strict<Sent>(reply.body)
   booking = Booking {
@@ -2155,9 +2166,8 @@ fn expect_offer(reply: Reply, region: Region, request: Request, guide_id: Int) -
   booking
 }
 
-fn expect_refusal(reply: Reply, code: Str) -> Booking? {
-  expect reply.status() == 409 and reply.text_at("code") == code
-  none
+fn expect_refusal(reply: Reply, code: Str, status: Int = 409) {
+  expect reply.status() == status and reply.text_at("code") == code
 }
 
 // Turns the group back from a random place, or sometimes takes that back, and returns what came of
@@ -2186,12 +2196,12 @@ fn turn_with_model(
     () => turn_back(guide, region.sites[from].id, leaves_at, goal, booking.id),
   )
   if leaves < 0 and region.clock - (60 * request.departs + leaves) > 3600 {
-    expect reply.status() == 400 and reply.text_at("code") == "bad_time"
+    expect_refusal(reply, "bad_time", 400)
     return "refused as bad_time"
   }
 
   best = region.best_retreat(request, from, wants_home) else {
-    _ = expect_refusal(reply, "cut_off")
+    expect_refusal(reply, "cut_off")
     booking.refused_at = from
     return "refused as cut_off"
   }
@@ -2251,12 +2261,16 @@ fn walk_with_model(seed: Int, steps: Int) -> Set<Text> {
     } else if rng.below(3) == 0 {
       request = region.random_request(edit rng)
       reply = plan(guides[asker], wish_for(request, region))
-      match expect_offer(reply, region, request, guide_id) {
-        some(booking) => {
+      match answer_to(request, region) {
+        :offer(best) => {
+          booking = expect_offer(reply, best, region, request, guide_id)
           seen.add("an offer with {min(booking.route.size, 2)} trails")
           bookings.push(booking)
         }
-        none => seen.add("refused as {reply.text_at("code")}")
+        :refusal(code) => {
+          expect_refusal(reply, code)
+          seen.add("refused as {code}")
+        }
       }
     } else if not bookings.is_empty() and rng.below(8) == 0 {
       edit booking = bookings[rng.below(bookings.size)]
