@@ -26,6 +26,20 @@ with Keys, KeyChecks =
 
 fn with_server(scene: fn()) { test_db.run(main, database.Migrations.steps, scene) }
 
+// How many of the migrations each older build had.
+const before_places = 3
+const before_admin_token_rule = 11
+const before_tallies = 12
+const before_temperature_corrections = 13
+const before_turning_back = 17
+const before_group_limits = 18
+const before_cut_offs = 20
+
+// The server starts on the database that an older build left, with these rows.
+fn with_upgrade(older_build: Int, rows: [Sql], scene: fn()) {
+  test_db.run(main, database.Migrations.steps[..older_build], inserts: rows, scene)
+}
+
 fn with_token(name: Str, token: Str) -> TestClient {
   as_user(name).with_header("authorization", "Bearer {token}")
 }
@@ -87,13 +101,12 @@ test "the admin isn't given a second token, which ADMIN_TOKEN wouldn't end" {
 }
 
 test "an upgrade ends a token that was stored for the admin, and keeps the others" {
-  steps = database.Migrations.steps
-  inserts: List<Sql> = [
+  rows: List<Sql> = [
     "update account set token_hash = sha256('stored for the admin')",
     "insert into account (name, role, token_hash) values ('aino', 'guide', sha256('her own token'))",
   ]
 
-  test_db.run(main, steps[..11], inserts: inserts, () => {
+  with_upgrade(before_admin_token_rule, rows, () => {
     expect with_token("thief", "stored for the admin").get("/limits").status() == 401
     expect with_token("aino", "her own token").get("/limits").status() == 200
     expect manager().get("/limits").status() == 200
@@ -540,12 +553,12 @@ test "a guide keeps at most 100 outings, even when they're planned at the same t
 }
 
 test "outings from before an upgrade count toward the quota" {
-  inserts: List<Sql> = [
+  rows: List<Sql> = [
     lake_map_rows,
     "insert into outing select n, 1, 2, 2, now(), 60, 0, 60, 60, '\{}' from generate_series(1, 100) n",
   ]
 
-  test_db.run(main, database.Migrations.steps[..12], inserts: inserts, () => {
+  with_upgrade(before_tallies, rows, () => {
     expect_refusal(plan(manager(), valley_wish), "too_many_outings")
     expect manager().delete("/outings/1").status() == 204
     expect_refusal(plan(manager(), valley_wish), "too_cold")
@@ -916,7 +929,7 @@ test "a place that's no longer a viewing spot loses the view, until it's one aga
 }
 
 test "an outing from before an upgrade needs 15 clear minutes, or as many as it was offered" {
-  inserts: List<Sql> = [
+  rows: List<Sql> = [
     lake_map_rows,
     "insert into band values (-10, 200), (-30, 15)",
     """
@@ -926,7 +939,7 @@ test "an outing from before an upgrade needs 15 clear minutes, or as many as it 
       """,
   ]
 
-  test_db.run(main, database.Migrations.steps[..13], inserts: inserts, () => {
+  with_upgrade(before_temperature_corrections, rows, () => {
     for (id, least) in [(1, 15), (2, 10)] {
       cases: List<(Int, List<Text>)> = [(least - 1, [view_lost]), (least, [])]
       for (minutes, expected) in cases {
@@ -1326,13 +1339,14 @@ test "whatever fails, a turn-back that was acknowledged is watched" {
 }
 
 test "an outing from before an upgrade can turn back" {
-  inserts: List<Sql> = [
+  rows: List<Sql> = [
     lake_map_rows,
     "insert into band values (-10, 200)",
     "insert into outing values (1, 1, 2, 3, '2027-03-01T18:00:00Z', 120, -8, 70, 60, array[1])",
   ]
 
-  test_db.run(main, database.Migrations.steps[..each(13, 17, 18)], inserts: inserts, () => {
+  older_build = each(before_temperature_corrections, before_turning_back, before_group_limits)
+  with_upgrade(older_build, rows, () => {
     sent = manager().get("/outings/1")
     expect not sent.contains("turn_back")
     expect_limits(sent, 200, group: none)
@@ -1878,7 +1892,7 @@ test "reports that race are judged as if they'd come one at a time" {
 }
 
 test "a report from before an upgrade was made when it was saved" {
-  inserts: List<Sql> = [
+  rows: List<Sql> = [
     """
       insert into place (name, is_viewing_spot, has_hut, reported_at)
       values ('Cabin', false, true, '2027-03-01T07:00:00Z'), ('Lodge', false, true, null)
@@ -1889,7 +1903,7 @@ test "a report from before an upgrade was made when it was saved" {
       """,
   ]
 
-  test_db.run(main, database.Migrations.steps[..20], inserts: inserts, () => {
+  with_upgrade(before_cut_offs, rows, () => {
     for subject in Subject.all {
       expect_refusal(subject.report(manager(), true, today_at("06:59")), "stale_report")
       expect subject.listing().contains(today_at("07:00"))
@@ -1930,12 +1944,13 @@ fn starts<S: Schema>() -> Bool {
 }
 
 test "no build that drops warnings starts on a database that this one has upgraded" {
-  test_db.run(main, database.Migrations.steps[..each(13, 18, 20)], () => {
+  older_build = each(before_temperature_corrections, before_group_limits, before_cut_offs)
+  with_upgrade(older_build, [], () => {
     expect starts<database.Migrations>()
-    expect not starts<Older<20>>()  // It has no cut_off, and takes stale reports.
-    expect not starts<Older<18>>()  // It has no group limits either.
-    expect not starts<Older<17>>()  // Nor has it ways back.
-    expect not starts<Older<3>>()
+    expect not starts<Older<before_cut_offs>>()  // It takes stale reports too.
+    expect not starts<Older<before_group_limits>>()
+    expect not starts<Older<before_turning_back>>()
+    expect not starts<Older<before_places>>()
   })
 }
 
