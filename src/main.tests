@@ -1,57 +1,31 @@
 // These tests run the real server beside an empty database, on a simulated network and clock.
 import error
-import json { Json }
-import keys { FakeKeys }
+import json
 import random
 import sql
 import tasks
-import time
 import server/access_test { Customer }
 import server/db { Schema }
-import server/scenarios {
-  Reply, TestClient, anonymous, as_user, becomes_true, kill, set_peer, start, wait,
-}
+import server/scenarios { Reply, TestClient, anonymous, becomes_true, kill, set_peer, start, wait }
 import server/test_db
 import server/two_worlds
 import ./plain_model { Choice, World, random_world }
 import ./plain_service { Booking, Change, Region, Request, Sent, Site, Track, Turned, evening }
+import ./scenes/helpers/ids {
+  cabin, cabin_lodge, fell, fell_cabin, fell_lodge, lake, lake_fell, lodge, lodge_lake,
+}
+import ./scenes/helpers/requests {
+  OutingChange, Wish, add_place, ask_for_shelter_now, correct_place, correct_temperature,
+  correct_trail, gap, gap_between, limits_body, place_body, plan, post_trail, report_hut,
+  report_sky, report_trail, set_limits, sky_body, take_back, turn_back, update_outing,
+}
+import ./scenes/helpers/setup {
+  add_account, before_admin_token_rule, before_cut_offs, before_group_limits, before_places,
+  before_tallies, before_temperature_corrections, before_turning_back, manager, moment_of,
+  set_clock, today_at, with_server, with_token, with_upgrade,
+}
 
 with scenarios
-
-const admin_token: Str = "the admin's token for tests"
-
-// The test database accepts any client, so its password is empty.
-with Keys, KeyChecks =
-  FakeKeys.with_keys([("DATABASE_URL", "".bytes), ("ADMIN_TOKEN", admin_token.bytes)])
-
-fn with_server(scene: fn()) { test_db.run(main, database.Migrations.steps, scene) }
-
-// How many of the migrations each older build had.
-const before_places = 3
-const before_admin_token_rule = 11
-const before_tallies = 12
-const before_temperature_corrections = 13
-const before_turning_back = 17
-const before_group_limits = 18
-const before_cut_offs = 20
-
-// The server starts on the database that an older build left, with these rows.
-fn with_upgrade(older_build: Int, rows: [Sql], scene: fn()) {
-  test_db.run(main, database.Migrations.steps[..older_build], inserts: rows, scene)
-}
-
-fn with_token(name: Str, token: Str) -> TestClient {
-  as_user(name).with_header("authorization", "Bearer {token}")
-}
-
-fn manager() -> TestClient { with_token("admin", admin_token) }
-
-fn add_account(name: Str, role: Str) -> TestClient {
-  id = manager()
-    .post("/accounts", json.object().text("name", name).text("role", role).finish())
-    .int_at("id")
-  with_token(name, manager().post("/accounts/{id}/token", "").text_at("token"))
-}
 
 // ## Health
 
@@ -169,38 +143,6 @@ test "a manager who races to renew their own token is still shut out" {
 
 // ## Places
 
-fn place_body(name: Str, has_hut: Bool = false, is_viewing_spot: Bool = false) -> Text {
-  json.object()
-    .put("name", name)
-    .put("has_hut", has_hut)
-    .put("is_viewing_spot", is_viewing_spot)
-    .finish()
-}
-
-fn add_place(name: Str, has_hut: Bool = false, is_viewing_spot: Bool = false) -> Int {
-  manager().post("/places", place_body(name, has_hut, is_viewing_spot)).int_at("id")
-}
-
-fn correct_place(
-  id: Int,
-  name: Str,
-  has_hut: Bool = false,
-  is_viewing_spot: Bool = false,
-) -> Reply {
-  manager().put("/places/{id}", place_body(name, has_hut, is_viewing_spot))
-}
-
-data Report is Json { is_open: Bool, delay_minutes: Int? = none, made_at: Text? }
-
-fn report_hut(
-  id: Int,
-  is_open: Bool,
-  warden: TestClient = manager(),
-  made_at: Text? = none,
-) -> Reply {
-  warden.put("/places/{id}/hut", json.encode(Report { is_open, made_at }))
-}
-
 fn is_first_hut_open() -> Bool {
   manager().get("/places").json_at("items.0.is_hut_open") == "true"
 }
@@ -235,29 +177,6 @@ test "renaming a place leaves its hut open, and removing the hut closes it" {
 
 // ## Trails
 
-fn post_trail(from_id: Int, to_id: Int, minutes: Int) -> Reply {
-  ends = json.object().put("from_id", from_id).put("to_id", to_id)
-  manager().post("/trails", ends.put("name", "Track").put("minutes", minutes).finish())
-}
-
-fn report_trail(
-  id: Int,
-  is_open: Bool,
-  delay: Int? = none,
-  warden: TestClient = manager(),
-  made_at: Text? = none,
-) -> Reply {
-  warden.put("/trails/{id}/condition", json.encode(Report {
-    is_open,
-    delay_minutes: delay,
-    made_at,
-  }))
-}
-
-fn correct_trail(id: Int, name: Str, minutes: Int, caller: TestClient = manager()) -> Reply {
-  caller.put("/trails/{id}", json.object().put("name", name).put("minutes", minutes).finish())
-}
-
 test "a trail joins two places, and takes from a minute to a day" {
   with_server(() => {
     (here, there) = (add_place("Lodge"), add_place("Lake"))
@@ -288,17 +207,6 @@ test "a trail is closed until it's reported open, and a correction keeps its con
 
 // ## Limits
 
-// Each band is its coldest temperature and its minutes.
-fn limits_body(bands: [(Int, Int)]) -> Text {
-  items = bands.map(((celsius, minutes)) => {
-    json.object().put("down_to_celsius", celsius).put("minutes", minutes).finish()
-  })
-
-  "\{\"bands\":[{items.join(",")}]}"
-}
-
-fn set_limits(bands: [(Int, Int)]) -> Reply { manager().put("/limits", limits_body(bands)) }
-
 test "only a manager sets the limits, and never looser for colder weather" {
   with_server(() => {
     warden = add_account("ville", "warden")
@@ -323,30 +231,6 @@ test "tables that are set at the same time don't mix" {
 }
 
 // ## Forecasts
-
-// A time such as "18:30" or "18:30:15" on the day of every scene, as the server writes it. A scene
-// starts at 09:00.
-fn today_at(clock: Str) -> Text {
-  seconds = if clock.count(":") == 1 { ":00" } else { "" }
-  "2027-03-01T{clock}{seconds}.000Z"
-}
-
-fn moment_of(text: Str) -> Moment { time.parse(text) else panic("a time") }
-
-// Changes the server's date, without letting any time pass.
-fn set_clock(to: Str) { scenarios.move_clock(moment_of(to) - Clock.now()) }
-
-fn gap(from: Str, until: Str) -> Text { gap_between(today_at(from), today_at(until)) }
-
-fn gap_between(starts_at: Str, ends_at: Str) -> Text {
-  json.object().put("starts_at", starts_at).put("ends_at", ends_at).finish()
-}
-
-fn sky_body(gaps: [Text]) -> Text { "\{\"gaps\":[{gaps.join(",")}]}" }
-
-fn report_sky(id: Int, gaps: [Text], warden: TestClient = manager()) -> Reply {
-  warden.put("/places/{id}/sky", sky_body(gaps))
-}
 
 test "a warden's report replaces a viewing spot's gaps" {
   with_server(() => {
@@ -389,17 +273,6 @@ test "a gap may reach to the ends of the calendar" {
 
 // ## Outings
 
-// Every map has these four places, and the first few of these trails. So each has one id.
-const cabin = 1
-const lodge = 2
-const lake = 3
-const fell = 4
-const lodge_lake = 1
-const lake_fell = 2
-const fell_cabin = 3
-const cabin_lodge = 4
-const fell_lodge = 5
-
 // The cabin and the lodge have open huts. Each trail is its two ends and its minutes, and is open.
 fn draw_map(spot: Int, trails: [(Int, Int, Int)]) {
   for name in ["Cabin", "Lodge"] { _ = report_hut(add_place(name, has_hut: true), true) }
@@ -418,20 +291,6 @@ fn with_valley(scene: fn()) {
     _ = set_limits([(-10, 60), (-20, 30), (-30, 15)])
     scene()
   })
-}
-
-// A request for an outing. The defaults suit every map but the valley.
-data Wish is Json {
-  start_id: Int = lodge,
-  departs_at: Text = today_at("18:00"),
-  tour_minutes: Int = 120,
-  celsius: Int = -8,
-  least_clear_minutes: Int? = none,
-  group_limit_minutes: Int? = none,
-}
-
-fn plan(guide: TestClient, wish: Wish = Wish {}) -> Reply {
-  guide.post("/outings", json.encode(wish))
 }
 
 // In the valley, this is offered the fell.
@@ -587,12 +446,6 @@ test "a retry doesn't plan twice, even if a reply is lost" {
     expect plan(guide, valley_wish).status() == 201
     expect guide.get("/outings").int_at("items.size") == 1
   })
-}
-
-type OutingChange {}
-
-fn update_outing(change: sql.Fragment<OutingChange>) {
-  db.transaction(tx => tx.execute("update outing set celsius = -16, {change}"))
 }
 
 test "the database refuses a change that would turn a saved route into another" {
@@ -778,10 +631,6 @@ const lake_map_rows: Sql = """
   values ('Cabin', false, true, true), ('Lodge', false, true, true), ('Lake', true, false, false);
   insert into trail (name, from_id, to_id, minutes, is_open) values ('Track', 2, 3, 25, true)
   """
-
-fn correct_temperature(guide: TestClient, celsius: Int, id: Int = 1) -> Reply {
-  guide.put("/outings/{id}/temperature", json.object().put("celsius", celsius).finish())
-}
 
 test "a fresh offer has no warnings, and all of its clear minutes" {
   with_lake_outing((guide, offer) => {
@@ -1006,18 +855,6 @@ fn with_group_out(scene: fn(TestClient, Reply)) {
   })
 }
 
-data Asked is Json { from_id: Int, leaves_at: Text?, goal: Text }
-
-fn turn_back(
-  guide: TestClient,
-  from_id: Int = fell,
-  leaves_at: Text? = today_at("19:00"),
-  goal: Str = "home",
-  id: Int = 1,
-) -> Reply {
-  guide.put("/outings/{id}/turn-back", json.encode(Asked { from_id, leaves_at, goal }))
-}
-
 // Expects the outing's way back to have this goal, end, trails and minutes.
 fn expect_way(sent: Reply, goal: Str, to_id: Int, trail_ids: [Int], minutes: Int) {
   expect sent.status() == 200 and sent.text_at("turn_back.goal") == goal
@@ -1228,8 +1065,6 @@ test "only its guide turns a group back, from a mapped place at a possible time"
     expect guide.delete("/outings/1").status() == 204 and turn_back(guide).status() == 404
   })
 }
-
-fn take_back(guide: TestClient, id: Int = 1) -> Reply { guide.delete("/outings/{id}/turn-back") }
 
 test "only its guide takes a turn-back back, and only that outing's" {
   with_round_outing((guide, offer) => {
@@ -1568,10 +1403,6 @@ test "a trail that's on both the offered route and the way back is listed once" 
 }
 
 // ## A group that's cut off
-
-fn ask_for_shelter_now(guide: TestClient, from_id: Int = fell) -> Reply {
-  turn_back(guide, from_id, leaves_at: none, goal: "shelter")
-}
 
 fn set_lake_trails(is_open: Bool) {
   for id in [lodge_lake, lake_fell] { expect report_trail(id, is_open).status() == 204 }
