@@ -14,6 +14,15 @@ import ./plain_service { Booking, Change, Region, Request, Sent, Site, Track, Tu
 import ./scenes/helpers/ids {
   cabin, cabin_lodge, fell, fell_cabin, fell_lodge, lake, lake_fell, lodge, lodge_lake,
 }
+import ./scenes/helpers/maps {
+  lake_map_rows, round_wish, valley_wish, with_group_out, with_lake_outing, with_noon_outing,
+  with_round_map, with_round_outing, with_two_spots, with_valley,
+}
+import ./scenes/helpers/replies {
+  cut_off, expect_limits, expect_refusal, expect_route, expect_way, hut_closed, leg,
+  no_time_at_spot, over_time, start_too_far_from_hut, too_cold, too_far_from_hut, trail_closed,
+  view_lost, warnings_for, warnings_in,
+}
 import ./scenes/helpers/requests {
   OutingChange, Wish, add_place, ask_for_shelter_now, correct_place, correct_temperature,
   correct_trail, gap, gap_between, limits_body, place_body, plan, post_trail, report_hut,
@@ -273,34 +282,6 @@ test "a gap may reach to the ends of the calendar" {
 
 // ## Outings
 
-// The cabin and the lodge have open huts. Each trail is its two ends and its minutes, and is open.
-fn draw_map(spot: Int, trails: [(Int, Int, Int)]) {
-  for name in ["Cabin", "Lodge"] { _ = report_hut(add_place(name, has_hut: true), true) }
-  _ = add_place("Lake", is_viewing_spot: spot == lake)
-  _ = add_place("Fell", is_viewing_spot: spot == fell)
-  for (from, to, minutes) in trails {
-    _ = report_trail(post_trail(from, to, minutes).int_at("id"), true)
-  }
-}
-
-// lodge (hut) --20-- lake --20-- fell (viewing spot) --5-- cabin (hut)
-fn with_valley(scene: fn()) {
-  with_server(() => {
-    draw_map(spot: fell, [(lodge, lake, 20), (fell, lake, 20), (fell, cabin, 5)])
-    _ = report_sky(fell, [gap("21:00", "23:00")])
-    _ = set_limits([(-10, 60), (-20, 30), (-30, 15)])
-    scene()
-  })
-}
-
-// In the valley, this is offered the fell.
-const valley_wish = Wish { departs_at: today_at("20:00"), tour_minutes: 180, celsius: -15 }
-
-fn leg(trail_id: Int, from_id: Int, to_id: Int, minutes: Int) -> Text {
-  ends = json.object().put("trail_id", trail_id).put("from_id", from_id).put("to_id", to_id)
-  ends.put("minutes", minutes).finish()
-}
-
 test "a guide gets a route and a turnaround time" {
   with_valley(() => {
     offer = plan(add_account("aino", "guide"), valley_wish)
@@ -486,35 +467,6 @@ test "the database refuses a change that would turn a saved route into another" 
 
 // ## Warnings
 
-// Each warning as its exact JSON.
-fn trail_closed(id: Int) -> Text { warning_with("trail_closed", "trail_id", id) }
-fn too_far_from_hut(id: Int) -> Text { warning_with("too_far_from_hut", "trail_id", id) }
-fn hut_closed(id: Int) -> Text { warning_with("hut_closed", "place_id", id) }
-fn cut_off(id: Int) -> Text { warning_with("cut_off", "place_id", id) }
-fn over_time(minutes: Int) -> Text { warning_with("over_time", "minutes", minutes) }
-const start_too_far_from_hut: Text = `{"type":"start_too_far_from_hut"}`
-const too_cold: Text = `{"type":"too_cold"}`
-const view_lost: Text = `{"type":"view_lost"}`
-const no_time_at_spot: Text = `{"type":"no_time_at_spot"}`
-
-fn warning_with(kind: Str, field: Str, value: Int) -> Text {
-  json.object().put("type", kind).put(field, value).finish()
-}
-
-fn warnings_in(reply: Reply, path: Str = "warnings") -> List<Text> {
-  List.filled_by(reply.int_at("{path}.size"), at => reply.json_at("{path}.{at}"))
-}
-
-// The outing's warnings now. It also expects the guide's `GET /warnings` to list that outing just
-// if there are any, and to list no other.
-fn warnings_for(guide: TestClient, id: Int = 1) -> List<Text> {
-  sent = guide.get("/outings/{id}")
-  found = warnings_in(sent)
-  expect guide.get("/warnings").json_at("outings")
-    == if found.is_empty() { "[]" } else { "[{sent.body}]" }
-  found
-}
-
 test "each kind of closure warns the guide, until it's lifted" {
   with_valley(() => {
     guide = add_account("aino", "guide")
@@ -613,24 +565,6 @@ test "whatever fails, a closure that was acknowledged gives a warning" {
 }
 
 // ## An evening by the lake
-
-// lodge (hut) --25-- lake (viewing spot). The scene is given the guide, and the offer of outing 1.
-fn with_lake_outing(scene: fn(TestClient, Reply)) {
-  with_server(() => {
-    draw_map(spot: lake, [(lodge, lake, 25)])
-    _ = set_limits([(-10, 200), (-20, 30), (-30, 15)])
-    _ = report_sky(lake, [gap("18:30", "19:30")])
-    guide = add_account("aino", "guide")
-    scene(guide, plan(guide, Wish { least_clear_minutes: 30 }))
-  })
-}
-
-// The lake's map, for a database that an older build left.
-const lake_map_rows: Sql = """
-  insert into place (name, is_viewing_spot, has_hut, is_hut_open)
-  values ('Cabin', false, true, true), ('Lodge', false, true, true), ('Lake', true, false, false);
-  insert into trail (name, from_id, to_id, minutes, is_open) values ('Track', 2, 3, 25, true)
-  """
 
 test "a fresh offer has no warnings, and all of its clear minutes" {
   with_lake_outing((guide, offer) => {
@@ -821,48 +755,6 @@ test "a delay that leaves no time at the spot says so, beside the overrun" {
 }
 
 // ## Turning back
-
-// lodge (hut) --10-- lake --15-- fell (viewing spot) --10-- cabin (hut) --30-- lodge --34-- fell
-fn with_round_map(scene: fn(TestClient)) {
-  with_server(() => {
-    draw_map(spot: fell, [
-      (lodge, lake, 10),
-      (lake, fell, 15),
-      (fell, cabin, 10),
-      (cabin, lodge, 30),
-      (fell, lodge, 34),
-    ])
-
-    _ = report_sky(fell, [gap("18:30", "19:30")])
-    _ = set_limits([(-10, 25), (-20, 20), (-30, 12)])
-    scene(add_account("aino", "guide"))
-  })
-}
-
-// At this temperature, the trail from the fell straight to the lodge is beyond the limit.
-const round_wish = Wish { celsius: -18 }
-
-// The scene is given the guide, and the offer of outing 1, which goes by the lake.
-fn with_round_outing(scene: fn(TestClient, Reply)) {
-  with_round_map(guide => scene(guide, plan(guide, round_wish)))
-}
-
-// The same, so late that the group has left by any way back, and only that way is watched.
-fn with_group_out(scene: fn(TestClient, Reply)) {
-  with_round_outing((guide, offer) => {
-    set_clock(today_at("23:30"))
-    scene(guide, offer)
-  })
-}
-
-// Expects the outing's way back to have this goal, end, trails and minutes.
-fn expect_way(sent: Reply, goal: Str, to_id: Int, trail_ids: [Int], minutes: Int) {
-  expect sent.status() == 200 and sent.text_at("turn_back.goal") == goal
-  expect sent.int_at("turn_back.to_id") == to_id and sent.int_at("turn_back.minutes") == minutes
-  legs = sent.int_at("turn_back.legs.size")
-  expect List.filled_by(legs, at => sent.int_at("turn_back.legs.{at}.trail_id")) == trail_ids
-  expect sent.contains("leave_by") == (goal == "home")
-}
 
 test "a group that turns back is sent home the safe way, and the offer stays as it was" {
   with_group_out((guide, offer) => {
@@ -1191,34 +1083,6 @@ test "an outing from before an upgrade can turn back" {
 
 // ## A group's own limit
 
-// The round map, where the lake is a viewing spot too.
-fn with_two_spots(scene: fn(TestClient)) {
-  with_round_map(guide => {
-    _ = correct_place(lake, "Lake", is_viewing_spot: true)
-    _ = report_sky(lake, [gap("18:00", "18:30")])
-    scene(guide)
-  })
-}
-
-// Expects the outing's `limit_minutes` and `group_limit_minutes`, or that they're left out.
-fn expect_limits(sent: Reply, limit: Int?, group: Int?) {
-  for (field, expected) in [("limit_minutes", limit), ("group_limit_minutes", group)] {
-    match expected {
-      some(minutes) => expect sent.int_at(field) == minutes
-      none => expect not sent.body.contains("\"{field}\"")
-    }
-  }
-}
-
-// Expects a new outing with no warnings, and with this spot, way out and minutes.
-fn expect_route(offer: Reply, spot_id: Int, trail_ids: [Int], travel: Int, clear: Int) {
-  expect offer.status() == 201 and offer.int_at("spot_id") == spot_id
-  legs = offer.int_at("way_out.size")
-  expect List.filled_by(legs, at => offer.int_at("way_out.{at}.trail_id")) == trail_ids
-  expect offer.int_at("travel_minutes") == travel and offer.int_at("clear_minutes") == clear
-  expect warnings_in(offer).is_empty()
-}
-
 test "a group is offered the best outing within its own limit" {
   with_two_spots(guide => {
     usual = plan(guide)
@@ -1362,15 +1226,6 @@ test "a group with its own limit is still warned of a cold snap, or a stricter t
 }
 
 // ## Asking for a way back ahead of time
-
-// At noon, the guide is offered outing 1, which goes by the lake to the fell at 18:00.
-fn with_noon_outing(scene: fn(TestClient)) {
-  with_two_spots(guide => {
-    set_clock(today_at("12:00"))
-    expect_route(plan(guide), fell, [lodge_lake, lake_fell], travel: 50, clear: 60)
-    scene(guide)
-  })
-}
 
 test "the offered route is watched until the group leaves by its way back" {
   with_noon_outing(guide => {
@@ -2010,10 +1865,6 @@ fn expect_offer(
   expect sent.clear_minutes_now == sent.clear_minutes
   expect (sent.way_out.last()?.to_id else sent.start_id) == sent.spot_id
   booking
-}
-
-fn expect_refusal(reply: Reply, code: Str, status: Int = 409) {
-  expect reply.status() == status and reply.text_at("code") == code
 }
 
 // Turns the group back from a random place, or sometimes takes that back, and returns what came of
