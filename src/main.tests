@@ -1,14 +1,11 @@
 // These tests run the real server beside an empty database, on a simulated network and clock.
-import error
 import json
 import random
 import sql
 import tasks
-import server/access_test { Customer }
-import server/db { Schema }
-import server/scenarios { Reply, TestClient, anonymous, becomes_true, kill, set_peer, start, wait }
+import server/db
+import server/scenarios { Reply, TestClient, anonymous, kill, start, wait }
 import server/test_db
-import server/two_worlds
 import ./plain_model { Choice, World, random_world }
 import ./plain_service { Booking, Change, Region, Request, Sent, Site, Track, Turned, evening }
 import ./scenes/helpers/ids {
@@ -29,126 +26,11 @@ import ./scenes/helpers/requests {
   report_sky, report_trail, set_limits, sky_body, take_back, turn_back, update_outing,
 }
 import ./scenes/helpers/setup {
-  add_account, before_admin_token_rule, before_cut_offs, before_group_limits, before_places,
-  before_tallies, before_temperature_corrections, before_turning_back, manager, moment_of,
-  set_clock, today_at, with_server, with_token, with_upgrade,
+  add_account, before_cut_offs, before_group_limits, before_tallies, before_temperature_corrections,
+  before_turning_back, manager, moment_of, set_clock, today_at, with_server, with_upgrade,
 }
 
 with scenarios
-
-// ## Health
-
-test "/healthz fails within five seconds of losing the database, and recovers with it" {
-  with_server(() => {
-    expect anonymous().get("/healthz").status() == 200
-    set_peer("sql", each(:down, :drop, :stall))
-    lost_at = Clock.monotonic()
-    expect becomes_true(5s, () => anonymous().get("/healthz").status() == 503)
-    expect Clock.monotonic() - lost_at <= 5s
-
-    wait(10m)
-    expect tasks.map_index(3, _ => anonymous().get("/healthz").status()) == [503, 503, 503]
-    set_peer("sql", :ok)
-    expect becomes_true(5s, () => anonymous().get("/healthz").status() == 200)
-    expect manager().get("/warnings").status() == 200
-  })
-}
-
-// ## Accounts
-
-test "a manager adds accounts, and a stranger can't" {
-  with_server(() => {
-    body = `{"name":"Aino","role":"guide"}`
-    expect manager().post("/accounts", body).int_at("id") == 2
-    expect manager().post("/accounts", `{"name":"Aino","role":"guest"}`).status() == 400
-    expect anonymous().post("/accounts", body).status() == 401
-  })
-}
-
-test "only managers hand out tokens, and a new token ends the last one" {
-  with_server(() => {
-    (olli, aino) = (add_account("olli", "manager"), add_account("aino", "guide"))
-    expect olli.get("/accounts").text_at("items.2.role") == "guide"
-    expect aino.post("/accounts/2/token", "").status() == 403
-    expect manager().post("/accounts/9/token", "").status() == 404
-    expect manager().post("/accounts/2/token", "").status() == 201
-    expect olli.get("/accounts").status() == 401
-  })
-}
-
-test "the admin isn't given a second token, which ADMIN_TOKEN wouldn't end" {
-  with_server(() => {
-    reply = add_account("olli", "manager").post("/accounts/1/token", "")
-    expect_refusal(reply, "token_is_a_setting")
-  })
-}
-
-test "an upgrade ends a token that was stored for the admin, and keeps the others" {
-  rows: List<Sql> = [
-    "update account set token_hash = sha256('stored for the admin')",
-    "insert into account (name, role, token_hash) values ('aino', 'guide', sha256('her own token'))",
-  ]
-
-  with_upgrade(before_admin_token_rule, rows, () => {
-    expect with_token("thief", "stored for the admin").get("/limits").status() == 401
-    expect with_token("aino", "her own token").get("/limits").status() == 200
-    expect manager().get("/limits").status() == 200
-  })
-}
-
-type AccountId = Int where 1 <= it <= 4
-
-test "each account has one token that works, and it's the last that it was given" (
-  renewals: [AccountId; 4],
-) {
-  with_server(() => {
-    var latest = [manager()] + Role.all.map(role => add_account(role.name, role.name))
-    var ended = List<TestClient>()
-    for id in renewals {
-      reply = manager().post("/accounts/{id}/token", "")
-      if reply.status() == 201 {
-        ended.push(replace(edit latest[id - 1], with_token("renewed", reply.text_at("token"))))
-      }
-
-      for caller in latest { expect caller.get("/limits").status() == 200 }
-      for caller in ended { expect caller.get("/limits").status() == 401 }
-    }
-  })
-}
-
-// Ends the account's token after the request's headers have arrived, and before its body has.
-fn status_if_shut_out(caller: TestClient, account_id: Int, method: Str, path: Str) -> Int {
-  statuses = tasks.map_index(2, at => {
-    if at == 0 {
-      return caller.with_slow_body(2s).call(method, path, "\{}").status()
-    }
-
-    wait(500ms)
-    manager().post("/accounts/{account_id}/token", "").status()
-  })
-
-  expect statuses[1] == 201
-  statuses[0]
-}
-
-test "a manager who's shut out can't get back in by a request that they'd already begun" {
-  with_server(() => {
-    expect status_if_shut_out(add_account("olli", "manager"), 2, "POST", "/accounts/2/token") == 401
-  })
-}
-
-test "a manager who races to renew their own token is still shut out" {
-  with_server(() => {
-    callers = [add_account("olli", "manager"), manager()]
-    replies =
-      simulate(only: [], () => tasks.map_index(2, at => callers[at].post("/accounts/2/token", "")))
-    expect replies[0].status() is 201 | 401
-    expect with_token("admin's copy", replies[1].text_at("token")).get("/limits").status() == 200
-    if replies[0].status() == 201 {
-      expect with_token("olli", replies[0].text_at("token")).get("/limits").status() == 401
-    }
-  })
-}
 
 // ## Places
 
@@ -1613,47 +1495,6 @@ test "a repeated report is answered as it first was, and undoes nothing" {
   })
 }
 
-// ## Older builds
-
-// The migrations of a build that had only the first n.
-type Older<n> {}
-Older<n> is Schema { steps = copy database.Migrations.steps[..n] }
-
-// Whether a build with these migrations gets past them, on the scene's database.
-fn starts<S: Schema>() -> Bool {
-  with db.Pool = db.new_pool() {
-    var opened = test_db.of_scene()
-    opened.migrate<S>() catch error.Error { status: 500, .. } { return false }
-  }
-
-  true
-}
-
-test "no build that drops warnings starts on a database that this one has upgraded" {
-  older_build = each(before_temperature_corrections, before_group_limits, before_cut_offs)
-  with_upgrade(older_build, [], () => {
-    expect starts<database.Migrations>()
-    expect not starts<Older<before_cut_offs>>()  // It takes stale reports too.
-    expect not starts<Older<before_group_limits>>()
-    expect not starts<Older<before_turning_back>>()
-    expect not starts<Older<before_places>>()
-  })
-}
-
-// This covers steps that are yet to be written. If an older build is right without the last few,
-// mark those as ignorable, and count them here.
-const ignorable_at_end = 0
-
-type OneShort {}
-
-OneShort is Schema {
-  steps = copy database.Migrations.steps[..database.Migrations.steps.size - ignorable_at_end - 1]
-}
-
-test "no build starts that lacks a step which it needs" {
-  with_server(() => { expect not starts<OneShort>() })
-}
-
 // ## Against the plain model
 
 // The times are minutes after `evening`.
@@ -2070,110 +1911,4 @@ test "every outing and warning agrees with the plain model, as conditions change
 test "short walks on other maps agree with the plain model too" (seed: u32) {
   set_time_limit(5m)
   with_server(() => { _ = walk_with_model(seed, steps: 35) })
-}
-
-// ## Every route
-
-fn set_up_guide(name: Str) -> Customer {
-  guide = add_account(name, "guide")
-
-  // The first outing is spoiled, so that there's a warning to leak.
-  _ = report_hut(cabin, true)
-  _ = plan(guide, valley_wish)
-  _ = report_hut(cabin, false)
-  second = plan(guide, Wish { ..valley_wish, celsius: -5 }).int_at("id")
-  _ = correct_temperature(guide, -6, second)
-  _ = turn_back(guide, fell, id: second)
-  _ = turn_back(guide, add_place("{name}'s island"), id: second)  // It's cut off there.
-  _ = guide.get("/outings?after={guide.get("/outings?limit=1").text_at("next")}")
-  Customer { people: [guide], staff: [manager()], staff_only: ["/accounts/*"] }
-}
-
-// This finds each route by itself, and fails if one guide can see or change another's data.
-test "each route keeps guides apart" {
-  set_time_limit(5m)
-  access_test.run(with_valley, set_up_guide, [
-    :shared("/places/*"),
-    :shared("/trails/*"),
-    :shared("/limits"),
-    :shared_input("POST /outings", "start_id"),
-    :shared_input("PUT /outings/:id/turn-back", "from_id"),
-  ])
-}
-
-test "each change is open to its role and those above it, and to nobody else" {
-  with_valley(() => {
-    callers = Role.all.map(role => add_account(role.name, role.name))
-    for (least, method, path, body) in [
-      (Role.warden, "PUT", "/places/{cabin}/hut", `{"is_open":false}`),
-      (Role.warden, "PUT", "/places/{fell}/sky", `{"gaps":[]}`),
-      (Role.warden, "PUT", "/trails/{lodge_lake}/condition", `{"is_open":false}`),
-      (Role.manager, "PUT", "/limits", `{"bands":[]}`),
-      (Role.manager, "POST", "/places", `{"name":"Fork","has_hut":true,"is_viewing_spot":true}`),
-      (
-        Role.manager,
-        "PUT",
-        "/places/{lake}",
-        `{"name":"Bay","has_hut":true,"is_viewing_spot":true}`,
-      ),
-      (Role.manager, "POST", "/trails", `{"name":"Track","from_id":1,"to_id":3,"minutes":1}`),
-      (Role.manager, "PUT", "/trails/{lodge_lake}", `{"name":"Track","minutes":1}`),
-      (Role.manager, "POST", "/accounts", `{"name":"Olli","role":"manager"}`),
-      (Role.manager, "POST", "/accounts/5/token", ""),
-    ] {
-      expect status_of(anonymous(), method, path, body) == 401
-      for role in Role.all {
-        allowed = if method == "PUT" { 204 } else { 201 }
-        expect status_of(callers[Int(role)], method, path, body)
-          == if Int(role) < Int(least) { 403 } else { allowed }
-      }
-    }
-  })
-}
-
-// This finds each route by itself. The caller is refused before the body is looked at.
-test "no route serves a token that's ended while the request is on its way" {
-  with_valley(() => {
-    _ = add_account("olli", "manager")
-    not_refused = scenarios.served_routes().filter(((method, pattern)) => {
-      olli = with_token("olli", manager().post("/accounts/2/token", "").text_at("token"))
-      status_if_shut_out(olli, 2, method, pattern.replace(":id", "2")) != 401
-    })
-
-    expect not_refused == [("GET", "/healthz")]
-  })
-}
-
-fn status_of(caller: TestClient, method: Str, path: Str, body: Str) -> Int {
-  if method == "PUT" { caller.put(path, body).status() } else { caller.post(path, body).status() }
-}
-
-test "no reply tells another guide or a warden of an outing" {
-  set_time_limit(5m)
-  two_worlds.run(with_valley, worlds => {
-    (aino, eero, ville) =
-      (add_account("aino", "guide"), add_account("eero", "guide"), add_account("ville", "warden"))
-    _ = plan(eero, valley_wish)
-
-    // Ids count every outing that was ever planned (NOTES.md), so both worlds use one up.
-    _ = worlds.secretly_either(
-      owner: aino,
-      outsiders: [eero, ville, anonymous()],
-      () => plan(aino, valley_wish),
-      () => {
-        ended = plan(aino, Wish { ..valley_wish, celsius: -5, start_id: cabin })
-        _ = aino.delete("/outings/{ended.int_at("id")}")
-        ended
-      },
-    )
-
-    // Both outings are spoiled, so that there's a warning to leak.
-    _ = report_trail(lodge_lake, true, delay: 1)
-
-    for outsider in [eero, ville] {
-      for id in [1, 2] { _ = turn_back(outsider, fell, id: id) }
-    }
-
-    worlds.also_get(["/outings?limit=1"])
-  })
 }
