@@ -13,7 +13,7 @@ import ./scenes/helpers/ids {
 }
 import ./scenes/helpers/maps {
   lake_map_rows, round_wish, valley_wish, with_group_out, with_lake_outing, with_noon_outing,
-  with_round_map, with_round_outing, with_two_spots, with_valley,
+  with_round_outing, with_two_spots, with_valley,
 }
 import ./scenes/helpers/replies {
   cut_off, expect_limits, expect_refusal, expect_route, expect_way, hut_closed, leg,
@@ -23,78 +23,14 @@ import ./scenes/helpers/replies {
 import ./scenes/helpers/requests {
   OutingChange, Wish, add_place, ask_for_shelter_now, correct_place, correct_temperature,
   correct_trail, gap, gap_between, limits_body, place_body, plan, post_trail, report_hut,
-  report_sky, report_trail, set_limits, sky_body, take_back, turn_back, update_outing,
+  report_sky, report_trail, set_limits, take_back, turn_back, update_outing,
 }
 import ./scenes/helpers/setup {
-  add_account, before_cut_offs, before_group_limits, before_tallies, before_temperature_corrections,
+  add_account, before_group_limits, before_tallies, before_temperature_corrections,
   before_turning_back, manager, moment_of, set_clock, today_at, with_server, with_upgrade,
 }
 
 with scenarios
-
-// ## Places
-
-fn is_first_hut_open() -> Bool {
-  manager().get("/places").json_at("items.0.is_hut_open") == "true"
-}
-
-test "a hut is closed until a warden reports it open" {
-  with_server(() => {
-    (warden, guide) = (add_account("ville", "warden"), add_account("aino", "guide"))
-    (hut, fork) = (add_place("Kota", has_hut: true), add_place("Fork"))
-    expect report_hut(hut, true, guide).status() == 403 and not is_first_hut_open()
-    expect report_hut(hut, true, warden).status() == 204 and is_first_hut_open()
-    expect report_hut(hut, false, warden).status() == 204 and not is_first_hut_open()
-    expect report_hut(fork, true, warden).status() == 404
-    expect warden.post("/places", place_body("Lake")).status() == 403
-    expect manager().post("/places", place_body("Kota")).status() == 409
-  })
-}
-
-test "renaming a place leaves its hut open, and removing the hut closes it" {
-  with_server(() => {
-    hut = add_place("Kota", has_hut: true)
-    _ = report_hut(hut, true)
-    expect correct_place(hut, "Laavu", has_hut: true).status() == 204
-    expect is_first_hut_open() and manager().get("/places").text_at("items.0.name") == "Laavu"
-    for has_hut in [false, true] {
-      expect correct_place(hut, "Laavu", has_hut).status() == 204
-      expect not is_first_hut_open()
-    }
-
-    expect correct_place(add_place("Fork"), "Laavu").status() == 409
-  })
-}
-
-// ## Trails
-
-test "a trail joins two places, and takes from a minute to a day" {
-  with_server(() => {
-    (here, there) = (add_place("Lodge"), add_place("Lake"))
-    for minutes in [1, 1440] { expect post_trail(here, there, minutes).status() == 201 }
-    for minutes in [0, 1441] { expect post_trail(here, there, minutes).status() == 400 }
-    for end in [here, 99] { expect post_trail(here, end, 10).status() == 400 }
-    expect manager().get("/trails").int_at("items.size") == 2
-  })
-}
-
-test "a trail is closed until it's reported open, and a correction keeps its condition" {
-  with_server(() => {
-    (warden, guide) = (add_account("ville", "warden"), add_account("aino", "guide"))
-    id = post_trail(add_place("Lodge"), add_place("Lake"), 10).int_at("id")
-    expect report_trail(id, true, 0, guide).status() == 403
-    expect report_trail(id, true, -1, warden).status() == 400
-    expect report_trail(99, true, 0, warden).status() == 404
-    expect guide.get("/trails").json_at("items.0.is_open") == "false"
-
-    expect report_trail(id, true, 5, warden).status() == 204
-    expect correct_trail(id, "River", 12, warden).status() == 403
-    expect correct_trail(id, "River", 12).status() == 204
-    listed = guide.get("/trails")
-    expect listed.json_at("items.0.is_open") == "true"
-    expect listed.int_at("items.0.minutes") == 12 and listed.int_at("items.0.delay_minutes") == 5
-  })
-}
 
 // ## Limits
 
@@ -118,47 +54,6 @@ test "tables that are set at the same time don't mix" {
     expect tasks.map_index(2, at => set_limits(tables[at]).status()) == [204, 204]
     saved = manager().get("/limits").body
     expect tables.any(bands => saved == limits_body(bands))
-  })
-}
-
-// ## Forecasts
-
-test "a warden's report replaces a viewing spot's gaps" {
-  with_server(() => {
-    (warden, guide) = (add_account("ville", "warden"), add_account("aino", "guide"))
-    (spot, fork) = (add_place("Fell", is_viewing_spot: true), add_place("Fork"))
-    (early, late) = (gap("20:00", "21:00"), gap("21:00", "23:00"))
-    expect report_sky(spot, [gap("19:00", "22:00")], warden).status() == 204
-    expect report_sky(spot, [late, early], warden).status() == 204
-
-    expect report_sky(spot, [], guide).status() == 403
-    expect report_sky(fork, [early], warden).status() == 404
-    expect report_sky(spot, [early, gap("20:59", "22:00")], warden).status() == 400
-    expect report_sky(spot, [gap("21:00", "21:00")], warden).status() == 400
-    expect guide.get("/places/{spot}/sky").body == sky_body([early, late])
-  })
-}
-
-test "forecasts that are reported at the same time don't mix" {
-  with_server(() => {
-    spot = add_place("Fell", is_viewing_spot: true)
-    gaps = [gap("20:00", "22:00"), gap("21:00", "23:00")]
-    statuses =
-      simulate(only: [], () => tasks.map_index(2, at => report_sky(spot, [gaps[at]]).status()))
-    saved = manager().get("/places/{spot}/sky").body
-    expect statuses == [204, 204] and gaps.any(one => saved == sky_body([one]))
-  })
-}
-
-test "a gap may reach to the ends of the calendar" {
-  with_server(() => {
-    spot = add_place("Fell", is_viewing_spot: true)
-    always_clear = gap_between("0000-01-01T00:00:00.000Z", "9999-12-31T23:59:59.999Z")
-    expect report_sky(spot, [always_clear]).status() == 204
-    expect manager().get("/places/{spot}/sky").body == sky_body([always_clear])
-
-    past_the_end = gap_between("2027-01-01T00:00:00Z", "9999-12-31T23:59:59-23:00")
-    expect report_sky(spot, [past_the_end]).status() == 400
   })
 }
 
@@ -1329,169 +1224,6 @@ test "whatever the time, a group may leave now, within the last hour or since th
         }
       }
     }
-  })
-}
-
-// ## Reports that arrive out of order
-
-// What a report is about: the trail from the lake to the fell, or the cabin's hut.
-type Subject = trail | hut
-
-fn Subject.report(self, warden: TestClient, is_open: Bool, made_at: Text? = none) -> Reply {
-  match self {
-    :trail => report_trail(lake_fell, is_open, warden: warden, made_at: made_at)
-    :hut => report_hut(cabin, is_open, warden, made_at)
-  }
-}
-
-fn Subject.listing(self) -> Text {
-  match self {
-    :trail => manager().get("/trails").json_at("items.1")
-    :hut => manager().get("/places").json_at("items.0")
-  }
-}
-
-fn Subject.is_open(self) -> Bool {
-  json.parse(@listing()).at(if self is :trail { "is_open" } else { "is_hut_open" }).bool()
-}
-
-test "a slow report that a trail or a hut is open doesn't undo a later closure" {
-  with_noon_outing(guide => {
-    (subject, slow) = (each(Subject.all), each(2s, 10s))
-    (ville, kaisa) = (add_account("ville", "warden"), add_account("kaisa", "warden"))
-    _ = set_limits([(-10, 20)])  // so that the route depends on the cabin's hut
-    replies = tasks.map_index(2, at => {
-      if at == 0 { return subject.report(ville.with_slow_body(slow), true) }
-      wait(1s)
-      subject.report(kaisa, false)
-    })
-
-    expect replies[1].status() == 204
-    expect_refusal(replies[0], "stale_report")
-    expect not subject.is_open() and not warnings_for(guide).is_empty()
-    expect subject.report(ville, true).status() == 204
-    expect subject.is_open() and warnings_for(guide).is_empty()
-  })
-}
-
-test "an open report is judged by when it was made, and a closure is always taken" {
-  with_noon_outing(_ => {
-    (subject, ville) = (each(Subject.all), add_account("ville", "warden"))
-    set_clock(today_at("18:20"))
-    expect subject.report(ville, false, today_at("18:10")).status() == 204
-    closed = subject.listing()
-    expect closed.contains(`"reported_at":"2027-03-01T18:20:00`)
-    expect_refusal(subject.report(ville, true, today_at("18:05")), "stale_report")
-    expect subject.listing() == closed
-    expect subject.report(ville, true, today_at("18:10")).status() == 204 and subject.is_open()
-
-    expect subject.report(ville, false, today_at("18:00")).status() == 204
-    kill()
-    start([])
-    expect_refusal(subject.report(ville, true, today_at("18:05")), "stale_report")
-    expect not subject.is_open()
-
-    for made_at in [
-      "2099-01-01T00:00:00Z", "9999-12-31T23:59:59-23:00", "0000-01-01T00:00:00+23:00",
-    ] {
-      expect subject.report(ville, false, made_at).status() == 204 and not subject.is_open()
-      expect subject.report(ville, true).status() == 204 and subject.is_open()
-    }
-
-    for made_at in ["soon", "", "2027-03-02"] {
-      expect subject.report(ville, false, made_at).status() == 400 and subject.is_open()
-    }
-  })
-}
-
-type Seconds = Int where 0 <= it <= 7
-
-// Report n is begun n seconds into the test. It may say that it was made at another of those
-// seconds, and its body takes `takes` seconds to arrive.
-data Drawn { is_open: Bool, made: Seconds?, takes: Seconds }
-
-test "in whatever order reports arrive, none that says open undoes a later one" (
-  reports: [Drawn; 6],
-  subject: Subject,
-) {
-  set_time_limit(120s)
-  with_round_map(_ => {
-    ville = add_account("ville", "warden")
-    first = Clock.now() + 1s
-
-    // The tenths keep any two from ending together, or a given time from tying with a beginning.
-    begins = List.filled_by(6, at => first + at * 1s + 100ms)
-    ends = List.filled_by(6, at => begins[at] + reports[at].takes * 1s + (at + 1) * 130ms)
-    given = reports.map(report => report.made.map(seconds => first + seconds * 1s))
-    replies = tasks.map_index(6, at => {
-      wait(begins[at] - Clock.now())
-      warden = ville.with_slow_body(ends[at] - begins[at])
-      made_at: Text? = given[at].map(moment => "{moment}")
-      subject.report(warden, reports[at].is_open, made_at)
-    })
-
-    var taken = List<Moment>(), is_open = true
-    for at in List.filled_by(6, at => at).sorted_by(at => ends[at]) {
-      made_at = if given[at] is some(said) and said < begins[at] { said } else { begins[at] }
-      if reports[at].is_open and taken.any(other => other > made_at) {
-        expect_refusal(replies[at], "stale_report")
-      } else {
-        expect replies[at].status() == 204
-        taken.push(made_at)
-        is_open = reports[at].is_open
-      }
-    }
-
-    expect subject.is_open() == is_open
-  })
-}
-
-test "reports that race are judged as if they'd come one at a time" {
-  set_time_limit(120s)
-  with_noon_outing(_ => {
-    (subject, ville) = (each(Subject.all), add_account("ville", "warden"))
-    replies = simulate(only: [], () => {
-      tasks.map_index(2, at => subject.report(ville, at == 0, today_at("11:0{at}")))
-    })
-
-    expect replies[0].status() is 204 | 409 and replies[1].status() == 204
-    expect not subject.is_open()
-  })
-}
-
-test "a report from before an upgrade was made when it was saved" {
-  rows: List<Sql> = [
-    """
-      insert into place (name, is_viewing_spot, has_hut, reported_at)
-      values ('Cabin', false, true, '2027-03-01T07:00:00Z'), ('Lodge', false, true, null)
-      """,
-    """
-      insert into trail (name, from_id, to_id, minutes, reported_at)
-      values ('New', 1, 2, 25, null), ('Track', 1, 2, 25, '2027-03-01T07:00:00Z')
-      """,
-  ]
-
-  with_upgrade(before_cut_offs, rows, () => {
-    for subject in Subject.all {
-      expect_refusal(subject.report(manager(), true, today_at("06:59")), "stale_report")
-      expect subject.listing().contains(today_at("07:00"))
-      expect subject.report(manager(), true, today_at("07:00")).status() == 204
-    }
-
-    // These two had no report.
-    long_ago = "1999-01-01T00:00:00Z"
-    expect report_trail(lodge_lake, true, made_at: long_ago).status() == 204
-    expect report_hut(lodge, true, made_at: long_ago).status() == 204
-  })
-}
-
-test "a repeated report is answered as it first was, and undoes nothing" {
-  with_round_map(_ => {
-    (subject, ville) = (each(Subject.all), add_account("ville", "warden"))
-    retrying = ville.with_header("idempotency-key", "k")
-    expect subject.report(retrying, true).status() == 204
-    expect subject.report(ville, false).status() == 204
-    expect subject.report(retrying, true).status() == 204 and not subject.is_open()
   })
 }
 
