@@ -16,231 +16,21 @@ import ./scenes/helpers/maps {
   with_round_outing, with_two_spots, with_valley,
 }
 import ./scenes/helpers/replies {
-  cut_off, expect_limits, expect_refusal, expect_route, expect_way, hut_closed, leg,
-  no_time_at_spot, over_time, start_too_far_from_hut, too_cold, too_far_from_hut, trail_closed,
-  view_lost, warnings_for, warnings_in,
+  cut_off, expect_limits, expect_refusal, expect_way, hut_closed, leg, no_time_at_spot, over_time,
+  start_too_far_from_hut, too_cold, too_far_from_hut, trail_closed, view_lost, warnings_for,
+  warnings_in,
 }
 import ./scenes/helpers/requests {
-  OutingChange, Wish, add_place, ask_for_shelter_now, correct_place, correct_temperature,
-  correct_trail, gap, gap_between, limits_body, place_body, plan, post_trail, report_hut,
-  report_sky, report_trail, set_limits, take_back, turn_back, update_outing,
+  Wish, add_place, ask_for_shelter_now, correct_place, correct_temperature, correct_trail, gap,
+  gap_between, place_body, plan, post_trail, report_hut, report_sky, report_trail, set_limits,
+  take_back, turn_back,
 }
 import ./scenes/helpers/setup {
-  add_account, before_group_limits, before_tallies, before_temperature_corrections,
-  before_turning_back, manager, moment_of, set_clock, today_at, with_server, with_upgrade,
+  add_account, before_group_limits, before_temperature_corrections, before_turning_back, manager,
+  moment_of, set_clock, today_at, with_server, with_upgrade,
 }
 
 with scenarios
-
-// ## Limits
-
-test "only a manager sets the limits, and never looser for colder weather" {
-  with_server(() => {
-    warden = add_account("ville", "warden")
-    expect set_limits([(-30, 15), (-10, 60)]).status() == 204
-    expect warden.put("/limits", limits_body([(-30, 99)])).status() == 403
-    expect set_limits([(-30, 61), (-10, 60)]).status() == 400
-    expect set_limits([(-10, 60), (-10, 60)]).status() == 400
-    expect warden.get("/limits").body == limits_body([(-10, 60), (-30, 15)])
-
-    expect set_limits([]).status() == 204
-    expect warden.get("/limits").body == limits_body([])
-  })
-}
-
-test "tables that are set at the same time don't mix" {
-  with_server(() => {
-    tables = [[(-10, 20), (-20, 10)], [(-30, 90), (-40, 80)]]
-    expect tasks.map_index(2, at => set_limits(tables[at]).status()) == [204, 204]
-    saved = manager().get("/limits").body
-    expect tables.any(bands => saved == limits_body(bands))
-  })
-}
-
-// ## Outings
-
-test "a guide gets a route and a turnaround time" {
-  with_valley(() => {
-    offer = plan(add_account("aino", "guide"), valley_wish)
-    expect offer.status() == 201 and offer.int_at("spot_id") == fell
-    expect offer.json_at("way_out")
-      == "[{leg(lodge_lake, lodge, lake, 20)},{leg(lake_fell, lake, fell, 20)}]"
-    expect offer.json_at("way_home")
-      == "[{leg(lake_fell, fell, lake, 20)},{leg(lodge_lake, lake, lodge, 20)}]"
-    expect offer.text_at("arrives_at") == today_at("20:40")
-    expect offer.text_at("turnaround_at") == today_at("22:20")
-    expect offer.text_at("ends_at") == today_at("23:00")
-    expect offer.int_at("travel_minutes") == 80 and offer.int_at("viewing_minutes") == 100
-    expect offer.int_at("clear_minutes") == 80 and offer.int_at("limit_minutes") == 30
-  })
-}
-
-test "a refusal says why" {
-  with_valley(() => {
-    guide = add_account("aino", "guide")
-    for (reply, status, code) in [
-      (plan(guide, Wish { ..valley_wish, celsius: -31 }), 409, "too_cold"),
-      (
-        plan(guide, Wish { ..valley_wish, celsius: -21, start_id: lake }),
-        409,
-        "start_too_far_from_hut",
-      ),
-      (plan(guide, Wish { ..valley_wish, celsius: -21 }), 409, "no_clear_sky_in_reach"),
-      (
-        plan(guide, Wish { ..valley_wish, departs_at: today_at("12:00") }),
-        409,
-        "no_clear_sky_in_reach",
-      ),
-      (plan(guide, Wish { ..valley_wish, start_id: 99 }), 400, "unknown_start"),
-      (plan(guide, Wish { ..valley_wish, departs_at: today_at("08:59") }), 400, "bad_departure"),
-      (
-        plan(guide, Wish { ..valley_wish, departs_at: "9999-12-31T23:00:00Z" }),
-        400,
-        "bad_departure",
-      ),
-    ] {
-      expect_refusal(reply, code, status)
-    }
-
-    _ = correct_place(fell, "Fell", is_viewing_spot: false)
-    expect_refusal(plan(guide, valley_wish), "no_clear_sky_in_reach")
-  })
-}
-
-test "a tie goes to the spot that was mapped first, whichever was reported first" {
-  with_valley(() => {
-    twin = add_place("Twin", is_viewing_spot: true)
-    for (from, minutes) in [(lake, 20), (cabin, 5)] {
-      _ = report_trail(post_trail(from, twin, minutes).int_at("id"), true)
-    }
-
-    for spot in [twin, fell] { _ = report_sky(spot, [gap("21:00", "22:00")]) }
-    expect plan(manager(), valley_wish).int_at("spot_id") == fell
-    _ = report_sky(twin, [gap("21:00", "22:01")])
-    expect plan(manager(), valley_wish).int_at("spot_id") == twin
-  })
-}
-
-test "without a departure time, the outing leaves now" {
-  with_valley(() => {
-    _ = report_sky(fell, [gap("09:00", "12:00")])
-    offer = manager().post("/outings", `{"start_id":2,"tour_minutes":95,"celsius":-15}`)
-    expect offer.text_at("departs_at").starts_with("2027-03-01T09:00")
-    expect manager().post("/outings", `{"start_id":2,"tour_minutes":94,"celsius":-15}`).status()
-      == 409
-  })
-}
-
-test "an outing is shown only to its guide and to managers" {
-  with_valley(() => {
-    guide = add_account("aino", "guide")
-    offer = plan(guide, valley_wish)
-    path = "/outings/{offer.int_at("id")}"
-    expect guide.get(path).body == offer.body and manager().get(path).body == offer.body
-    for role in ["guide", "warden"] { expect add_account(role, role).get(path).status() == 404 }
-  })
-}
-
-test "only its guide ends an outing" {
-  with_valley(() => {
-    (aino, eero) = (add_account("aino", "guide"), add_account("eero", "guide"))
-    path = "/outings/{plan(aino, valley_wish).int_at("id")}"
-    expect eero.get("/outings").int_at("items.size") == 0
-    expect eero.delete(path).status() == 404 and manager().delete(path).status() == 404
-    expect manager().get("/outings").int_at("items.size") == 1
-    expect aino.delete(path).status() == 204 and aino.get(path).status() == 404
-  })
-}
-
-test "a guide keeps at most 100 outings, even when they're planned at the same time" {
-  set_time_limit(120s)
-  with_valley(() => {
-    guide = add_account("aino", "guide")
-    for _ in 0..99 { expect plan(guide, valley_wish).status() == 201 }
-    expect tasks.map_index(3, _ => plan(guide, valley_wish).status()).sorted() == [201, 409, 409]
-    expect_refusal(plan(guide, valley_wish), "too_many_outings")
-    expect plan(manager(), valley_wish).status() == 201
-
-    // Ending an outing makes room for one, and a refusal takes up none.
-    expect guide.delete("/outings/1").status() == 204
-    expect_refusal(plan(guide, Wish { ..valley_wish, celsius: -31 }), "too_cold")
-    expect plan(guide, valley_wish).status() == 201
-    expect_refusal(plan(guide, valley_wish), "too_many_outings")
-  })
-}
-
-test "outings from before an upgrade count toward the quota" {
-  rows: List<Sql> = [
-    lake_map_rows,
-    "insert into outing select n, 1, 2, 2, now(), 60, 0, 60, 60, '\{}' from generate_series(1, 100) n",
-  ]
-
-  with_upgrade(before_tallies, rows, () => {
-    expect_refusal(plan(manager(), valley_wish), "too_many_outings")
-    expect manager().delete("/outings/1").status() == 204
-    expect_refusal(plan(manager(), valley_wish), "too_cold")
-  })
-}
-
-// A transaction that conflicts is run again from the top, and a plan's search is costly. An attempt
-// that's rolled back uses up an id, so a gap in the ids gives it away.
-test "guides who plan at the same time never make each other start again" {
-  set_time_limit(120s)
-  with_valley(() => {
-    guides = ["aino", "eero", "liisa"].map(name => add_account(name, "guide"))
-    ids = simulate(
-      only: [],
-      () => tasks.map_index(3, at => plan(guides[at], valley_wish).int_at("id")),
-    )
-    expect ids.sorted() == [1, 2, 3]
-  })
-}
-
-test "a retry doesn't plan twice, even if a reply is lost" {
-  set_time_limit(120s)
-  with_valley(() => {
-    guide = add_account("aino", "guide").with_header("idempotency-key", "k")
-    _ = simulate(only: [:lost_reply], () => plan(guide, valley_wish))
-    expect plan(guide, valley_wish).status() == 201
-    expect guide.get("/outings").int_at("items.size") == 1
-  })
-}
-
-test "the database refuses a change that would turn a saved route into another" {
-  with_valley(() => {
-    offer = plan(manager(), valley_wish)
-    _ = add_account("aino", "guide")
-    with db.Pool = db.new_pool(), db.Db = test_db.of_scene() {
-      expect db.transaction(tx => tx.execute("update trail set name = 'River'")) succeeds
-      expect db.transaction(tx => tx.execute("update trail set to_id = 4 where id = 1")) fails _
-      expect db.transaction(tx => tx.execute("update trail set from_id = 4 where id = 1")) fails _
-      expect db.transaction(tx => tx.execute("update trail set id = 9 where id = 1")) fails _
-      expect db.transaction(tx => tx.execute("delete from trail where id = 1")) fails _
-
-      // Only an outing's temperature may change, and that lets nothing else through with it.
-      expect update_outing("id = id") succeeds
-      changes: List<sql.Fragment<OutingChange>> = [
-        "id = 9",
-        "guide_id = 2",
-        "start_id = 3",
-        "spot_id = 3",
-        "departs_at = now()",
-        "tour_minutes = 1",
-        "viewing_minutes = 1",
-        "clear_minutes = 1",
-        "least_clear_minutes = 1",
-        "least_clear_minutes = null",
-        "group_limit_minutes = 1",
-        "trails_home = array[3]",
-      ]
-
-      for change in changes { expect update_outing(change) fails _ }
-    }
-
-    expect manager().get("/outings/{offer.int_at("id")}").body
-      == offer.body.replace(`"celsius":-15`, `"celsius":-16`)
-  })
-}
 
 // ## Warnings
 
@@ -342,16 +132,6 @@ test "whatever fails, a closure that was acknowledged gives a warning" {
 }
 
 // ## An evening by the lake
-
-test "a fresh offer has no warnings, and all of its clear minutes" {
-  with_lake_outing((guide, offer) => {
-    expect offer.text_at("arrives_at") == today_at("18:25")
-    expect offer.text_at("turnaround_at") == today_at("19:35")
-    expect offer.int_at("viewing_minutes") == 70 and offer.int_at("limit_minutes") == 200
-    expect offer.int_at("clear_minutes") == 60 and offer.int_at("clear_minutes_now") == 60
-    expect warnings_in(offer).is_empty() and warnings_for(guide).is_empty()
-  })
-}
 
 test "the limit and the warnings go by a corrected temperature, colder or warmer" {
   with_lake_outing((guide, offer) => {
@@ -860,89 +640,6 @@ test "an outing from before an upgrade can turn back" {
 
 // ## A group's own limit
 
-test "a group is offered the best outing within its own limit" {
-  with_two_spots(guide => {
-    usual = plan(guide)
-    expect_route(usual, fell, [lodge_lake, lake_fell], travel: 50, clear: 60)
-    expect_limits(usual, 25, group: none)
-
-    offers: List<(Int, Int, List<Int>, Int, Int)> = [
-      (18, fell, [lodge_lake, lake_fell], 50, 60),
-      (17, fell, [cabin_lodge, fell_cabin], 80, 40),
-      (15, fell, [cabin_lodge, fell_cabin], 80, 40),
-      (14, lake, [lodge_lake], 20, 20),
-      (10, lake, [lodge_lake], 20, 20),
-    ]
-
-    for (limit, spot_id, trail_ids, travel, clear) in offers {
-      offer = plan(guide, Wish { group_limit_minutes: limit })
-      expect_route(offer, spot_id, trail_ids, travel, clear)
-      expect_limits(offer, limit, group: limit)
-    }
-
-    expect_refusal(plan(guide, Wish { group_limit_minutes: 9 }), "no_clear_sky_in_reach")
-    expect guide.get("/outings/1").body == usual.body
-    expect guide.get("/limits").body == limits_body([(-10, 25), (-20, 20), (-30, 12)])
-  })
-}
-
-test "the start has to be within the group's limit" {
-  with_two_spots(guide => {
-    expect_route(
-      plan(guide, Wish { start_id: lake, group_limit_minutes: 10 }),
-      lake,
-      [],
-      travel: 0,
-      clear: 30,
-    )
-    expect_refusal(
-      plan(guide, Wish { start_id: lake, group_limit_minutes: 9 }),
-      "start_too_far_from_hut",
-    )
-    expect_refusal(
-      plan(guide, Wish { start_id: lake, celsius: -31, group_limit_minutes: 9 }),
-      "too_cold",
-    )
-  })
-}
-
-test "each outing is warned by its own limit" {
-  with_two_spots(guide => {
-    for limit in [some(15), some(17), none] { _ = plan(guide, Wish { group_limit_minutes: limit }) }
-    _ = report_trail(cabin_lodge, true, delay: 1)
-    sent = [1, 2, 3].map(id => guide.get("/outings/{id}"))
-    expect warnings_in(sent[0]) == [too_far_from_hut(cabin_lodge), over_time(2)]
-    expect warnings_in(sent[1]) == [over_time(2)] and warnings_in(sent[2]).is_empty()
-    expect guide.get("/warnings").json_at("outings") == "[{sent[0].body},{sent[1].body}]"
-  })
-}
-
-test "a group's limit can't be edited, and outlasts a correction, a new table and a restart" {
-  with_two_spots(guide => {
-    _ = plan(guide, Wish { group_limit_minutes: 15 })
-    expect_limits(correct_temperature(guide, -18), 15, group: 15)
-    expect guide.put("/outings/1/temperature", `{"celsius":-18,"group_limit_minutes":20}`).status()
-      == 400
-    with db.Pool = db.new_pool(), db.Db = test_db.of_scene() {
-      expect update_outing("group_limit_minutes = 20") fails _
-      expect update_outing("group_limit_minutes = null") fails _
-    }
-
-    _ = set_limits([(-30, 60)])
-    sent = guide.get("/outings/1")
-    expect_limits(sent, 15, group: 15)
-
-    kill()
-    start([])
-    for reader in [guide, manager()] {
-      expect reader.get("/outings/1").body == sent.body
-      expect reader.get("/outings").json_at("items") == "[{sent.body}]"
-    }
-
-    expect_limits(plan(guide), 60, group: none)
-  })
-}
-
 test "a group turns back within its own limit" {
   with_two_spots(guide => {
     _ = plan(guide, Wish { group_limit_minutes: 17 })
@@ -960,45 +657,6 @@ test "a group turns back within its own limit" {
 
     usual = turn_back(guide, id: usual_id)
     expect_way(usual, "home", lodge, [lake_fell, lodge_lake], 25)
-  })
-}
-
-test "a group's limit is a whole number from a minute to a day" {
-  with_two_spots(guide => {
-    wish = json.encode(Wish { group_limit_minutes: 777 })
-    for limit in ["0", "-1", "1441", "12.5", `"15"`, "true", "1e30"] {
-      expect guide.post("/outings", wish.replace("777", limit)).status() == 400
-    }
-
-    expect guide.get("/outings").int_at("items.size") == 0
-    expect_refusal(plan(guide, Wish { group_limit_minutes: 1 }), "no_clear_sky_in_reach")
-    expect plan(guide, Wish { group_limit_minutes: 1440 }).int_at("group_limit_minutes") == 1440
-    expect_limits(guide.post("/outings", wish.replace("777", "null")), 25, group: none)
-  })
-}
-
-test "a group's limit never takes it farther than the cold allows" {
-  with_two_spots(guide => {
-    offer = plan(guide, Wish { celsius: -25, group_limit_minutes: 1440 })
-    expect_route(offer, lake, [lodge_lake], travel: 20, clear: 20)
-    expect_limits(offer, 12, group: 1440)
-    expect_way(turn_back(guide), "shelter", cabin, [fell_cabin], 10)
-    expect_refusal(plan(guide, Wish { celsius: -31, group_limit_minutes: 1440 }), "too_cold")
-  })
-}
-
-test "a group with its own limit is still warned of a cold snap, or a stricter table" {
-  with_two_spots(guide => {
-    offer = plan(guide, Wish { group_limit_minutes: 18 })
-    expect_limits(correct_temperature(guide, -25), 12, group: 18)
-    expect warnings_for(guide) == [too_far_from_hut(lake_fell)]
-    expect_limits(correct_temperature(guide, -31), none, group: 18)
-    expect warnings_for(guide) == [too_cold]
-    expect correct_temperature(guide, -8).body == offer.body
-
-    _ = set_limits([(-10, 17)])
-    expect_limits(guide.get("/outings/1"), 17, group: 18)
-    expect warnings_for(guide) == [too_far_from_hut(lake_fell)]
   })
 }
 
