@@ -1,19 +1,17 @@
-// These tests run the real server beside an empty database, on a simulated network and clock.
+// Compares the server with the plain model, on random maps.
 import json
 import random
 import server/scenarios { Reply, TestClient }
-import ./plain_model { Choice, World, random_world }
-import ./plain_service { Booking, Change, Region, Request, Sent, Site, Track, Turned, evening }
-import ./scenes/helpers/replies { expect_refusal, warnings_for }
-import ./scenes/helpers/requests {
+import /src/plain_model { Choice, World, random_world }
+import /src/plain_service { Booking, Change, Region, Request, Sent, Site, Track, Turned, evening }
+import ./helpers/replies { expect_refusal, warnings_for }
+import ./helpers/requests {
   Wish, add_place, correct_place, correct_temperature, correct_trail, gap_between, place_body, plan,
   post_trail, report_hut, report_sky, report_trail, set_limits, take_back, turn_back,
 }
-import ./scenes/helpers/setup { add_account, manager, with_server }
+import ./helpers/setup { add_account, manager, with_server }
 
 with scenarios
-
-// ## Against the plain model
 
 // The times are minutes after `evening`.
 fn report_gaps(id: Int, gaps: [(Int, Int)]) -> Reply {
@@ -22,6 +20,8 @@ fn report_gaps(id: Int, gaps: [(Int, Int)]) -> Reply {
     gaps.map(((opens, closes)) => gap_between("{evening + opens * 1m}", "{evening + closes * 1m}")),
   )
 }
+
+// ## One offer on each map, and every closure
 
 // The ids that the server gave to a world's places and trails. It takes no trail that's a loop.
 data Mapped { places: List<Int>, trails: List<Int?> }
@@ -142,7 +142,7 @@ test "the server's offers and warnings agree with the plain model" {
   })
 }
 
-// ## Against the plain model, as conditions change
+// ## A walk, as conditions change
 
 fn make_change(edit region: Region, change: Change) {
   reply = match change {
