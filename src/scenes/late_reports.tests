@@ -3,10 +3,12 @@ import json
 import sql
 import tasks
 import server/scenarios { Reply, TestClient, kill, start, wait }
-import ./helpers/ids { cabin, lake_fell, lodge, lodge_lake }
+import ./helpers/ids { cabin, lake, lake_fell, lodge, lodge_lake }
 import ./helpers/maps { with_noon_outing, with_round_map }
-import ./helpers/replies { expect_refusal, warnings_for }
-import ./helpers/requests { report_hut, report_trail, set_limits }
+import ./helpers/replies { expect_refusal, over_time, too_far_from_hut, warnings_for }
+import ./helpers/requests {
+  correct_place, correct_trail, post_trail, report_hut, report_trail, set_limits,
+}
 import ./helpers/setup { add_account, before_cut_offs, manager, set_clock, today_at, with_upgrade }
 
 with scenarios
@@ -81,6 +83,33 @@ test "an open report is judged by when it was made, and a closure is always take
   })
 }
 
+test "a stale report doesn't clear a delay, and a null made_at is the same as none" {
+  with_noon_outing(guide => {
+    expect report_trail(lodge_lake, true, delay: 20).status() == 204
+    expect_refusal(report_trail(lodge_lake, true, made_at: today_at("11:00")), "stale_report")
+    expect warnings_for(guide) == [too_far_from_hut(lodge_lake), over_time(40)]
+
+    undated = `{"is_open":true,"made_at":null}`
+    expect manager().put("/trails/{lodge_lake}/condition", undated).status() == 204
+    expect warnings_for(guide).is_empty()
+  })
+}
+
+test "a manager's correction isn't a report, and doesn't forget one" {
+  with_noon_outing(_ => {
+    expect report_hut(cabin, false).status() == 204
+    expect correct_place(cabin, "Cabin", has_hut: false).status() == 204
+    expect report_hut(cabin, true, made_at: today_at("11:00")).status() == 404
+    expect correct_place(cabin, "Cabin", has_hut: true).status() == 204
+    expect_refusal(report_hut(cabin, true, made_at: today_at("11:00")), "stale_report")
+
+    trail = post_trail(cabin, lake, 20).int_at("id")
+    expect report_trail(trail, false, made_at: today_at("11:00")).status() == 204
+    expect correct_trail(trail, "River", 12).status() == 204
+    expect report_trail(trail, true, made_at: today_at("11:30")).status() == 204
+  })
+}
+
 type Seconds = Int where 0 <= it <= 7
 
 // Report n is begun n seconds into the test. It may say that it was made at another of those
@@ -127,8 +156,9 @@ test "reports that race are judged as if they'd come one at a time" {
   set_time_limit(120s)
   with_noon_outing(_ => {
     (subject, ville) = (each(Subject.all), add_account("ville", "warden"))
+    set_clock(today_at("14:00"))
     replies = simulate(only: [], () => {
-      tasks.map_index(2, at => subject.report(ville, at == 0, today_at("11:0{at}")))
+      tasks.map_index(2, at => subject.report(ville, at == 0, today_at("13:0{at}")))
     })
 
     expect replies[0].status() is 204 | 409 and replies[1].status() == 204

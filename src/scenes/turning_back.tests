@@ -2,7 +2,7 @@
 import sql
 import tasks
 import server/db
-import server/scenarios { TestClient, anonymous, kill, start }
+import server/scenarios { Reply, TestClient, anonymous, kill, start }
 import server/test_db
 import /src/access { Role }
 import ./helpers/ids {
@@ -16,8 +16,8 @@ import ./helpers/replies {
   start_too_far_from_hut, too_cold, too_far_from_hut, trail_closed, warnings_for, warnings_in,
 }
 import ./helpers/requests {
-  Wish, add_place, ask_for_shelter_now, correct_temperature, plan, report_hut, report_sky,
-  report_trail, set_limits, take_back, turn_back,
+  Wish, add_place, correct_place, correct_temperature, plan, report_hut, report_sky, report_trail,
+  set_limits, take_back, turn_back,
 }
 import ./helpers/setup {
   add_account, before_group_limits, before_temperature_corrections, before_turning_back, manager,
@@ -25,6 +25,18 @@ import ./helpers/setup {
 }
 
 with scenarios
+
+fn ask_for_shelter_now(guide: TestClient, from_id: Int = fell) -> Reply {
+  turn_back(guide, from_id, leaves_at: none, goal: "shelter")
+}
+
+fn ask_ahead_for_shelter(guide: TestClient, from_id: Int = fell, id: Int = 1) -> Reply {
+  turn_back(guide, from_id, today_at("19:30"), "shelter", id)
+}
+
+fn set_lake_trails(is_open: Bool) {
+  for id in [lodge_lake, lake_fell] { expect report_trail(id, is_open).status() == 204 }
+}
 
 // ## The way that's given
 
@@ -206,7 +218,7 @@ test "a way home follows the reports on its trails, and not the sky" {
 
 test "the offered route is watched until the group leaves by its way back" {
   with_noon_outing(guide => {
-    sent = turn_back(guide, leaves_at: today_at("19:30"), goal: "shelter")
+    sent = ask_ahead_for_shelter(guide)
     expect_way(sent, "shelter", cabin, [fell_cabin], 10)
     expect warnings_for(guide).is_empty()
     _ = report_trail(lodge_lake, false)
@@ -234,6 +246,50 @@ test "a trail that's on both the offered route and the way back is listed once" 
   })
 }
 
+test "the warnings of a way back, of the offer and of being cut off come in that order" {
+  with_noon_outing(guide => {
+    expect_way(ask_ahead_for_shelter(guide), "shelter", cabin, [fell_cabin], 10)
+    set_lake_trails(is_open: false)
+    expect_refusal(ask_ahead_for_shelter(guide, lake), "cut_off")
+    _ = report_hut(cabin, false)
+    others: List<Text> = [
+      hut_closed(cabin),
+      trail_closed(lake_fell),
+      trail_closed(lodge_lake),
+      cut_off(lake),
+    ]
+    expect warnings_for(guide) == [too_far_from_hut(fell_cabin)] + others
+    _ = correct_temperature(guide, -31)
+    expect warnings_for(guide) == [too_cold] + others
+  })
+}
+
+test "each page of outings has its own outing's way back and cut_off" {
+  with_noon_outing(guide => {
+    (second, third) = (plan(guide).int_at("id"), plan(guide).int_at("id"))
+    expect ask_ahead_for_shelter(guide, id: second).status() == 200
+    island = add_place("Island")
+    expect_refusal(ask_ahead_for_shelter(guide, island, id: third), "cut_off")
+
+    outings: List<(Int, Bool, List<Text>)> = [
+      (1, false, []),
+      (second, true, []),
+      (third, false, [cut_off(island)]),
+    ]
+    for reader in [guide, manager()] {
+      var page = reader.get("/outings?limit=1")
+      for (id, has_way, expected) in outings {
+        expect page.int_at("items.size") == 1 and page.int_at("items.0.id") == id
+        expect page.contains("turn_back") == has_way
+        expect warnings_in(page, "items.0.warnings") == expected
+        if id != third {
+          page = reader.get("/outings?limit=1&after={page.text_at("next")}")
+        }
+      }
+    }
+  })
+}
+
 // ## Who may ask, and for when
 
 test "only its guide turns a group back, from a mapped place at a possible time" {
@@ -253,7 +309,7 @@ test "only its guide turns a group back, from a mapped place at a possible time"
       (turn_back(guide, from_id: 99, leaves_at: too_early), "unknown_place"),
       (turn_back(guide, leaves_at: too_early), "bad_time"),
       (turn_back(guide, leaves_at: "0000-01-01T00:00:00+23:00"), "bad_time"),
-      (turn_back(guide, leaves_at: "2028-03-01T09:01:00Z"), "bad_time"),
+      (turn_back(guide, leaves_at: "2028-03-01T12:01:00Z"), "bad_time"),
       (turn_back(guide, leaves_at: "9999-12-31T23:59:59-23:00"), "bad_time"),
     ] {
       expect_refusal(reply, code, 400)
@@ -268,7 +324,7 @@ test "only its guide turns a group back, from a mapped place at a possible time"
     }
 
     expect guide.put(path, `{"from_id":4}`).status() == 200
-    expect turn_back(guide, leaves_at: "2028-03-01T09:00:00Z").status() == 200
+    expect turn_back(guide, leaves_at: "2028-03-01T12:00:00Z").status() == 200
     expect guide.delete("/outings/1").status() == 204 and turn_back(guide).status() == 404
   })
 }
@@ -356,10 +412,6 @@ test "whatever the time, a group may leave now, within the last hour or since th
 }
 
 // ## A group that's cut off
-
-fn set_lake_trails(is_open: Bool) {
-  for id in [lodge_lake, lake_fell] { expect report_trail(id, is_open).status() == 204 }
-}
 
 // At 19:00 the group has a way from the fell to the cabin, and both of the lake's trails are
 // closed.
@@ -459,6 +511,20 @@ test "a later cut_off replaces the place, and ending the outing leaves nothing b
   })
 }
 
+test "a cut_off ends while the place has an open hut of its own" {
+  with_noon_outing(guide => {
+    set_lake_trails(is_open: false)
+    expect_refusal(ask_ahead_for_shelter(guide, lake), "cut_off")
+    closed: List<Text> = [trail_closed(lake_fell), trail_closed(lodge_lake)]
+    _ = correct_place(lake, "Lake", has_hut: true, is_viewing_spot: true)
+    expect warnings_for(guide) == closed + [cut_off(lake)]
+    _ = report_hut(lake, true, add_account("ville", "warden"))
+    expect warnings_for(guide) == closed
+    _ = correct_place(lake, "Lake", has_hut: false, is_viewing_spot: true)
+    expect warnings_for(guide) == closed + [cut_off(lake)]
+  })
+}
+
 // ## Repeats, races and failures
 
 test "a repeated turn-back doesn't undo what came later, and shows the outing as it is now" {
@@ -469,6 +535,17 @@ test "a repeated turn-back doesn't undo what came later, and shows the outing as
     expect later.int_at("turn_back.from_id") == lake and turn_back(retrying).body == later.body
     _ = take_back(guide)
     expect turn_back(retrying).body == offer.body
+  })
+}
+
+test "a key is used up by the first request that's given a way, and only a repeat says so" {
+  with_noon_outing(guide => {
+    retrying = guide.with_header("idempotency-key", "k")
+    expect_refusal(ask_ahead_for_shelter(retrying, 999), "unknown_place", 400)
+    (first, repeat) = (ask_ahead_for_shelter(retrying), ask_ahead_for_shelter(retrying))
+    expect first.status() == 200 and not first.contains("x-already-done")
+    expect repeat.status() == 200 and repeat.header("x-already-done") == "1"
+    expect_refusal(ask_ahead_for_shelter(retrying, lake), "key_reused")
   })
 }
 

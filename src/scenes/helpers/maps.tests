@@ -57,8 +57,10 @@ pub const lake_map_rows: Sql = """
 // ## The round
 
 // lodge (hut) --10-- lake --15-- fell (viewing spot) --10-- cabin (hut) --30-- lodge --34-- fell
+// It's mapped and reported at noon, and the scene is given a guide.
 pub fn with_round_map(scene: fn(TestClient)) {
   with_server(() => {
+    set_clock(today_at("12:00"))
     draw_map(spot: fell, [
       (lodge, lake, 10),
       (lake, fell, 15),
@@ -102,7 +104,6 @@ pub fn with_two_spots(scene: fn(TestClient)) {
 // At noon, the guide is offered outing 1, which goes by the lake to the fell at 18:00.
 pub fn with_noon_outing(scene: fn(TestClient)) {
   with_two_spots(guide => {
-    set_clock(today_at("12:00"))
     expect_route(plan(guide), fell, [lodge_lake, lake_fell], travel: 50, clear: 60)
     scene(guide)
   })

@@ -118,10 +118,6 @@ pub fn turn_back(
   guide.put("/outings/{id}/turn-back", json.encode(Asked { from_id, leaves_at, goal }))
 }
 
-pub fn ask_for_shelter_now(guide: TestClient, from_id: Int = fell) -> Reply {
-  turn_back(guide, from_id, leaves_at: none, goal: "shelter")
-}
-
 pub fn take_back(guide: TestClient, id: Int = 1) -> Reply {
   guide.delete("/outings/{id}/turn-back")
 }
