@@ -1,6 +1,8 @@
 // Reports of the gaps in the clouds.
 import tasks
 import server/scenarios
+import ./helpers/ids { fell }
+import ./helpers/maps { with_round_map }
 import ./helpers/requests { add_place, gap, gap_between, report_sky, sky_body }
 import ./helpers/setup { add_account, manager, with_server }
 
@@ -19,6 +21,14 @@ test "a warden's report replaces a viewing spot's gaps" {
     expect report_sky(spot, [early, gap("20:59", "22:00")], warden).status() == 400
     expect report_sky(spot, [gap("21:00", "21:00")], warden).status() == 400
     expect guide.get("/places/{spot}/sky").body == sky_body([early, late])
+  })
+}
+
+test "a report has at most 24 gaps" {
+  with_round_map(_ => {
+    gaps = List.filled_by(25, at => gap("20:{at.zero_pad(2)}", "20:{at.zero_pad(2)}:30"))
+    expect report_sky(fell, gaps[..24]).status() == 204
+    expect report_sky(fell, gaps).status() == 400
   })
 }
 

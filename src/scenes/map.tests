@@ -1,5 +1,7 @@
 // Mapping places and trails.
 import server/scenarios
+import ./helpers/ids { lodge_lake }
+import ./helpers/maps { with_round_map }
 import ./helpers/requests {
   add_place, correct_place, correct_trail, place_body, post_trail, report_hut, report_trail,
 }
@@ -41,6 +43,14 @@ test "renaming a place leaves its hut open, and removing the hut closes it" {
   })
 }
 
+test "a place's name has from 1 to 100 characters, however many bytes those take" {
+  with_server(() => {
+    for (length, status) in [(100, 201), (101, 400), (0, 400)] {
+      expect manager().post("/places", place_body("ä".repeat(length))).status() == status
+    }
+  })
+}
+
 // ## Trails
 
 test "a trail joins two places, and takes from a minute to a day" {
@@ -68,5 +78,12 @@ test "a trail is closed until it's reported open, and a correction keeps its con
     listed = guide.get("/trails")
     expect listed.json_at("items.0.is_open") == "true"
     expect listed.int_at("items.0.minutes") == 12 and listed.int_at("items.0.delay_minutes") == 5
+  })
+}
+
+test "a delay is at most a day" {
+  with_round_map(_ => {
+    expect report_trail(lodge_lake, true, delay: 1440).status() == 204
+    expect report_trail(lodge_lake, true, delay: 1441).status() == 400
   })
 }

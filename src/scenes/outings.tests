@@ -5,7 +5,9 @@ import server/db
 import server/scenarios
 import server/test_db
 import ./helpers/ids { cabin, fell, lake, lake_fell, lodge, lodge_lake }
-import ./helpers/maps { lake_map_rows, valley_wish, with_lake_outing, with_valley }
+import ./helpers/maps {
+  lake_map_rows, valley_wish, with_lake_outing, with_noon_outing, with_valley,
+}
 import ./helpers/replies { expect_refusal, leg, warnings_for, warnings_in }
 import ./helpers/requests {
   OutingChange, Wish, add_place, correct_place, gap, plan, post_trail, report_sky, report_trail,
@@ -96,6 +98,16 @@ test "without a departure time, the outing leaves now" {
     expect offer.text_at("departs_at").starts_with("2027-03-01T09:00")
     expect manager().post("/outings", `{"start_id":2,"tour_minutes":94,"celsius":-15}`).status()
       == 409
+  })
+}
+
+test "a departure may be up to 366 days ahead" {
+  with_noon_outing(guide => {
+    expect_refusal(
+      plan(guide, Wish { departs_at: "2028-03-01T11:59:00Z" }),
+      "no_clear_sky_in_reach",
+    )
+    expect_refusal(plan(guide, Wish { departs_at: "2028-03-01T12:01:00Z" }), "bad_departure", 400)
   })
 }
 

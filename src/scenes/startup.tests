@@ -2,15 +2,25 @@
 import error
 import tasks
 import server/db { Schema }
-import server/scenarios { anonymous, becomes_true, set_peer, wait }
+import server/scenarios { anonymous, becomes_true, run_command, set_peer, wait }
 import server/test_db
 import /src/database
+import /src/main
 import ./helpers/setup {
   before_cut_offs, before_group_limits, before_places, before_temperature_corrections,
   before_turning_back, manager, with_server, with_upgrade,
 }
 
 with scenarios
+
+// ## Settings
+
+test "without an ADMIN_TOKEN of 16 bytes, the program exits and says why" {
+  test_db.run(main.main, database.Migrations.steps, autostart: false, () => {
+    ended = run_command(each("", "ADMIN_TOKEN={"x".repeat(15)}"))
+    expect ended.exit_code == 2 and ended.stderr.contains("ADMIN_TOKEN")
+  })
+}
 
 // ## Health
 
