@@ -40,10 +40,10 @@ pub data Leg { trail: Size, from: Size, to: Size }
 
 pub data Outing { tour: Tour, spot: Size, way_home: List<Leg>, viewing_minutes: Minutes }
 
-pub fn Outing.way_out(self) -> List<Leg> { turned_around(@way_home) }
+pub fn Outing.way_out(self) -> List<Leg> { in_reverse(@way_home) }
 
 // The same trails, ridden from the other end.
-pub fn turned_around(legs: [Leg]) -> List<Leg> {
+pub fn in_reverse(legs: [Leg]) -> List<Leg> {
   claim result.size == legs.size
   claim every at, leg in result {
     back = legs[result.size - 1 - at]

@@ -1,9 +1,10 @@
 // Searches the acceptable trails for a viewing spot and a way home.
 import ./cold { Limits }
 import ./outing { Leg, Outing, Tour, fits_tour, is_route, minutes_along, stays_near_shelter }
+import ./search
 import ./shelter { Shelter, reaches_hut }
 import ./sky { Forecast }
-import ./terrain { Minutes, Ride, Terrain }
+import ./terrain { Minutes, Ride }
 import ./trips { Merit, Trip, merit_of, quickest_ride_is_best }
 
 pub data Spot { place: Size, forecast: Forecast }
@@ -69,8 +70,8 @@ pub fn plan(
   limit = tour.limit(limits) else fail Refusal.too_cold
   if not shelter.covers_place(tour.start, limit) { fail Refusal.start_too_far_from_hut }
 
-  is_acceptable = List.filled_by(map.trails.size, at => shelter.covers_trail(at, limit))
-  rides = map.quickest_rides([Int(tour.start)], is_acceptable)
+  from_start = search.along_acceptable_trails(shelter, limit, tour.start)
+  rides = from_start.rides
   prove every trip: Trip {
     if trip.is_safe(map, limit, spots, tour.start) {
       rides[spots[trip.spot].place] is some(ride)
@@ -84,7 +85,7 @@ pub fn plan(
   stay = best_stay(spots, rides, tour) else fail Refusal.no_clear_sky_in_reach
   if stay.clear_minutes < least_clear_minutes { fail Refusal.no_clear_sky_in_reach }
 
-  way_home = trace_home(map, rides, stay.place, tour.start, is_acceptable)
+  way_home = from_start.legs_to_source(map, stay.place)
   Offer {
     outing: Outing { tour, spot: stay.place, way_home, viewing_minutes: stay.viewing_minutes },
     clear_minutes: stay.clear_minutes,
@@ -128,7 +129,7 @@ fn stay_at(spot: Spot, ride: Ride, tour: Tour) -> Stay? {
   Stay { place: spot.place, viewing_minutes, clear_minutes }
 }
 
-// A spot that's cut off counts as one whose ride takes the whole tour.
+// A spot that has no ride counts as one whose ride takes the whole tour.
 spec fn merit_by_ride(spots: [Spot], at: Int, rides: [Ride?], tour: Tour) -> Merit {
   minutes = rides[spots[at].place]?.minutes else tour.minutes
   merit_of(spots, at, tour, minutes, minutes)
@@ -139,34 +140,4 @@ spec fn is_stay_after_ride(stay: Stay, rides: [Ride?], tour: Tour) -> Bool {
     and rides[stay.place] is some(ride)
     and 2 * ride.minutes + stay.viewing_minutes == tour.minutes
     and stay.clear_minutes <= stay.viewing_minutes
-}
-
-// Follows the rides from `spot` back to `home`, which is their one source.
-pub fn trace_home(
-  map: Terrain,
-  rides: [Ride?],
-  spot: Size,
-  home: Size,
-  is_usable: [Bool],
-) -> List<Leg> {
-  proved require rides.size == map.places.size and is_usable.size == map.trails.size
-  proved require spot < rides.size and rides[spot] is not none
-  proved require every place in 0..rides.size { map.leads_on(rides, place, [Int(home)], is_usable) }
-  claim is_route(map, result, spot, home)
-  claim every leg in result { leg.trail < is_usable.size and is_usable[leg.trail] }
-  claim rides[spot] is some(whole) and minutes_along(map, result) == whole.minutes
-
-  var legs = List<Leg>(), place = spot
-  while rides[place]?.first_trail is some(trail) {
-    invariant place < rides.size and is_route(map, legs, spot, place)
-    invariant rides[spot] is some(whole)
-      and rides[place] is some(rest)
-      and minutes_along(map, legs) + rest.minutes == whole.minutes
-
-    to = map.trails[trail].other_end(place)
-    legs.push(Leg { trail, from: place, to })
-    place = to
-  }
-
-  legs
 }

@@ -51,7 +51,7 @@ pub spec fn is_no_shortcut(trail: Trail, rides: [Ride?]) -> Bool {
   }
 }
 
-// Works outward from `sources` along the usable trails. A place that's cut off has no ride.
+// Works outward from `sources` along the usable trails. A place that they don't reach has no ride.
 pub fn Terrain.quickest_rides(self, sources: [Int], is_usable: [Bool]) -> List<Ride?> {
   require is_usable.size == @trails.size
   require every source in sources { 0 <= source < @places.size }

@@ -1,7 +1,8 @@
 // Every trip that a guide could make, with no search. Only claims use this module: they set the
 // planner's offer against each of these.
-import ./outing { Leg, Tour, is_route, minutes_along }
+import ./outing { Leg, Tour, minutes_along }
 import ./planner { Spot }
+import ./search { is_safe_way, no_way_is_a_shortcut }
 import ./shelter { is_acceptable }
 import ./sky { clear_micros }
 import ./terrain { Ride, Terrain, is_no_shortcut }
@@ -15,12 +16,6 @@ pub spec fn Trip.is_safe(self, map: Terrain, limit: Int, spots: [Spot], start: I
   spot = spots.get(@spot) else return false
   is_safe_way(map, limit, @way_out, start, spot.place)
     and is_safe_way(map, limit, @way_home, spot.place, start)
-}
-
-pub spec fn is_safe_way(map: Terrain, limit: Int, legs: [Leg], from: Int, to: Int) -> Bool {
-  is_route(map, legs, from, to) and every leg in legs {
-    leg.trail < map.trails.size and is_acceptable(map, map.trails[leg.trail], limit)
-  }
 }
 
 // What a trip gives the guests. `spot` is a position in the list of spots.
@@ -92,21 +87,5 @@ pub proof fn quickest_ride_is_best(
       departs + (tour.minutes - minutes_along(map, trip.way_home)) * minute,
       departs + (tour.minutes - ride.minutes) * minute,
     )
-  }
-}
-
-pub proof fn no_way_is_a_shortcut(map: Terrain, rides: [Ride?], legs: [Leg], from: Int, to: Int) {
-  require rides.size == map.places.size, is_route(map, legs, from, to)
-  require every leg in legs { is_no_shortcut(map.trails[leg.trail], rides) }
-  require 0 <= from < rides.size, 0 <= to < rides.size
-  decreases legs.size
-  claim match (rides[from], rides[to]) {
-    (some(first), some(last)) => (first.minutes - last.minutes).abs() <= minutes_along(map, legs)
-    (none, none) => true
-    else => false
-  }
-
-  if legs.last() is some(leg) {
-    no_way_is_a_shortcut(map, rides, legs[..legs.size - 1], from, leg.from)
   }
 }

@@ -2,11 +2,10 @@
 import json { Json }
 import sql { Row }
 import ./cold { Limits }
-import ./outing { Leg, Tour, is_route, minutes_along, turned_around }
-import ./planner { trace_home }
+import ./outing { Leg, Tour, is_route, minutes_along, in_reverse }
+import ./search { is_safe_way, no_way_is_a_shortcut }
 import ./shelter { Shelter, reaches_hut, reaches_no_hut }
 import ./terrain { Minutes, Ride, Terrain, is_no_shortcut }
-import ./trips { is_safe_way, no_way_is_a_shortcut }
 
 pub type Goal = home | shelter
 pub Goal is Json
@@ -72,8 +71,8 @@ fn safe_way_home(shelter: Shelter, limit: Minutes, from: Size, start: Size) -> W
   if not shelter.covers_place(start, limit) { return none }
 
   map = shelter.map
-  is_acceptable = List.filled_by(map.trails.size, at => shelter.covers_trail(at, limit))
-  rides = map.quickest_rides([Int(start)], is_acceptable)
+  from_start = search.along_acceptable_trails(shelter, limit, start)
+  rides = from_start.rides
   prove every other: WayBack {
     if other.is_safe_home(map, limit, from, start) {
       rides[from] is some(ride) and ride.minutes <= other.minutes(map)
@@ -83,7 +82,7 @@ fn safe_way_home(shelter: Shelter, limit: Minutes, from: Size, start: Size) -> W
   }
 
   if rides[from] is none { return none }
-  WayBack { goal: :home, from, to: start, legs: trace_home(map, rides, from, start, is_acceptable) }
+  WayBack { goal: :home, from, to: start, legs: from_start.legs_to_source(map, from) }
 }
 
 // This searches from the group, since Shelter's search from the huts breaks ties in any way.
@@ -96,8 +95,8 @@ fn way_to_nearest_hut(map: Terrain, from: Size, start: Size) -> WayBack? {
 
   claim if result is none { reaches_no_hut(map, from) }
 
-  is_open = map.trails.map(trail => trail.is_open)
-  rides = map.quickest_rides([Int(from)], is_open)
+  from_group = search.along_open_trails(map, from)
+  rides = from_group.rides
   prove every seconds: Int {
     if reaches_hut(map, from, seconds) { has_ride_to_hut(map, rides) }
   } by {
@@ -113,7 +112,7 @@ fn way_to_nearest_hut(map: Terrain, from: Size, start: Size) -> WayBack? {
   }
 
   hut = try nearest_hut(map, rides, start)
-  legs = turned_around(trace_home(map, rides, hut, from, is_open))
+  legs = in_reverse(from_group.legs_to_source(map, hut))
   WayBack { goal: :shelter, from, to: hut, legs }
 }
 
