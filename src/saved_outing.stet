@@ -11,7 +11,7 @@ import ./shelter { is_acceptable, reaches_hut, reaches_no_hut }
 import ./sky { CalendarTime, Skies, clear_micros }
 import ./terrain { Minutes, Terrain }
 import ./turn_back { TurnBack, TurnBackView, turn_back_of }
-import ./warnings { AtPlace, OnTrail, Outlook, Warning, is_due }
+import ./warnings { AtPlace, OnTrail, Outlook, Warning, is_due_on_offer }
 import ./way_back { Goal, WayBack }
 
 // A trail takes at least a minute each way, so no tour has time for more.
@@ -166,7 +166,7 @@ pub fn SavedOuting.view(self, now: Conditions, skies: Skies) -> OutingView {
       least_clear_minutes: @plan.needed_clear_minutes(),
     }
 
-    is_of_offer = is_due(warning, now.shelter.map, now.limits, @plan.outing(now), outlook)
+    is_of_offer = is_due_on_offer(warning, now.shelter.map, now.limits, @plan.outing(now), outlook)
     result.warnings.has(warning) == match @turn_back {
       _ if warning is :cut_off(named) => @cut_off_place_id == named.place_id and @is_cut_off(now)
       none => is_of_offer
@@ -183,7 +183,7 @@ pub fn SavedOuting.view(self, now: Conditions, skies: Skies) -> OutingView {
     least_clear_minutes: @plan.needed_clear_minutes(),
   }
 
-  of_offer = warnings.for_outing(now.shelter, now.limits, planned, outlook)
+  of_offer = warnings.for_offer(now.shelter, now.limits, planned, outlook)
   spec offer_had = of_offer
   (turn_back, found): (TurnBackView?, List<Warning>) = match @turn_back {
     none => (none, of_offer)

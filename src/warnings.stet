@@ -1,4 +1,5 @@
-// What has spoiled an outing since it was offered, or its way back once it has turned back.
+// What has spoiled an outing since it was offered. Once the group has turned back, that's what is
+// wrong with its way back, and with the offered route for as long as that's still watched.
 import json { Json }
 import ./cold { Limits }
 import ./outing { Leg, Outing, Tour, fits_tour, minutes_along, stays_near_shelter }
@@ -23,7 +24,7 @@ pub type Warning =
 
 pub Warning is Json { tag = :member("type") }
 
-// The other two only say that the ride would be wasted.
+// `view_lost` and `no_time_at_spot` only say that the ride would be wasted.
 pub spec fn Warning.is_about_safety(self) -> Bool { self is not (:view_lost | :no_time_at_spot) }
 
 // Whether it says that the route is closed or beyond the limit, or that there's no limit.
@@ -35,9 +36,9 @@ pub spec fn Warning.is_about_exposure(self) -> Bool {
 // for.
 pub data Outlook { clear_minutes: Int, least_clear_minutes: Minutes }
 
-// Whether what `warning` says of the outing is true. A closed trail is only reported as closed, and
+// Whether what `warning` says of the offer is true. A closed trail is only reported as closed, and
 // without a limit nothing is too far.
-pub spec fn is_due(
+pub spec fn is_due_on_offer(
   warning: Warning,
   map: Terrain,
   limits: Limits,
@@ -61,7 +62,7 @@ pub spec fn is_due(
   }
 }
 
-// The same, once the group has turned back. Lateness is rounded up to a whole minute.
+// Whether what `warning` says of the way back is true. Lateness is rounded up to a whole minute.
 pub spec fn is_due_on_way_back(
   warning: Warning,
   map: Terrain,
@@ -108,8 +109,7 @@ spec fn takes_exposed_trail(map: Terrain, legs: [Leg], named: OnTrail, limit: In
   }
 }
 
-// The whole route is judged, since the service doesn't know how far along it the group is.
-pub fn for_outing(
+pub fn for_offer(
   shelter: Shelter,
   limits: Limits,
   outing: Outing,
@@ -124,24 +124,11 @@ pub fn for_outing(
     == not stays_near_shelter(shelter.map, limits, outing)
 
   claim every warning: Warning {
-    result.has(warning) == is_due(warning, shelter.map, limits, outing, outlook)
-  }
-
-  // No other trouble hides a closed trail.
-  claim every leg in outing.way_home {
-    trail = shelter.map.trails[leg.trail]
-    trail.is_open or result.has(:trail_closed(OnTrail { trail_id: trail.id }))
+    result.has(warning) == is_due_on_offer(warning, shelter.map, limits, outing, outlook)
   }
 
   limit = outing.tour.limit(limits)
-  var warnings = outing.way_home.filter_map(leg => for_trail(shelter, leg.trail, limit))
-  match limit {
-    none => warnings.push(:too_cold)
-    some(minutes) => if not shelter.covers_place(outing.tour.start, minutes) {
-      warnings.push(:start_too_far_from_hut)
-    }
-  }
-
+  var warnings = for_route(shelter, limit, outing.way_home, home: outing.tour.start)
   travel_minutes = 2 * outing.ride_minutes(shelter.map)
   overrun = travel_minutes + outing.viewing_minutes - outing.tour.minutes
   if overrun > 0 { warnings.push(:over_time(Overrun { minutes: overrun })) }
@@ -174,15 +161,10 @@ pub fn for_way_back(
         :shelter => shelter.map.places[way.to].has_open_hut
       })
 
-  limit = tour.limit(limits)
-  var warnings = way.legs.filter_map(leg => for_trail(shelter, leg.trail, limit))
-  if limit is none { warnings.push(:too_cold) }
+  home: Size? = if way.goal is :home { tour.start } else { none }
+  var warnings = for_route(shelter, tour.limit(limits), way.legs, home)
   match way.goal {
     :home => {
-      if limit is some(minutes) and not shelter.covers_place(tour.start, minutes) {
-        warnings.push(:start_too_far_from_hut)
-      }
-
       overrun = (arrives_at - tour.ends_at()).micros().ceil_div(1m.micros())
       if overrun > 0 { warnings.push(:over_time(Overrun { minutes: overrun })) }
     }
@@ -207,12 +189,28 @@ pub fn with_exposure(of_way_back: [Warning], of_offer: [Warning]) -> List<Warnin
     == (of_way_back.is_empty() and not of_offer.any(warning => warning.is_about_exposure()))
   claim every at, warning in result { not result[..at].has(warning) }
 
+  // This repeats the list in `is_about_exposure` on purpose. The claims check this code by that
+  // function, so if the code called it too, one slip would change both and still be proved.
   var found = Set.of(of_way_back)
   found.extend(of_offer.filter(warning => {
     warning is :trail_closed(_) | :too_far_from_hut(_) | :start_too_far_from_hut | :too_cold
   }))
 
   found.into_list()
+}
+
+// Checks the trails, then the cold, and then the outing's start if the route leads `home` to it.
+// The whole route is judged, since the service doesn't know how far along it the group is.
+fn for_route(shelter: Shelter, limit: Minutes?, legs: [Leg], home: Size?) -> List<Warning> {
+  var warnings = legs.filter_map(leg => for_trail(shelter, leg.trail, limit))
+  match limit {
+    none => warnings.push(:too_cold)
+    some(minutes) => if home is some(start) and not shelter.covers_place(start, minutes) {
+      warnings.push(:start_too_far_from_hut)
+    }
+  }
+
+  warnings
 }
 
 // Without a limit only a closure is reported, since the whole outing is then too cold.

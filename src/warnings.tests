@@ -16,7 +16,7 @@ fn warnings_on(
   tour = Tour { start: 0, departs_at: Moment.epoch(), minutes: 120, celsius, group_limit_minutes }
   way_home: List<Leg> = [Leg { trail: 0, from: 1, to: 0 }]
   planned = Outing { tour, spot: 1, way_home, viewing_minutes: 40 }
-  for_outing(Shelter.new(map_of(huts, trails)), limits, planned, Outlook {
+  for_offer(Shelter.new(map_of(huts, trails)), limits, planned, Outlook {
     clear_minutes,
     least_clear_minutes: 30,
   })
