@@ -16,12 +16,14 @@ import ./limits
 import ./outings
 import ./places
 import ./trails
+import ./turn_back/handlers as turn_back
+import ./turn_back/statements
 
-// The route that asks the planner is the only one that saves an outing.
+// The handler that asks the planner is the only one that saves an outing.
 claim never uses outings.save except [outings.add_outing]
 
 // Likewise for a way back.
-claim never uses outings.save_turn_back except [outings.turn_around]
+claim never uses statements.save_turn_back except [turn_back.give_way_back]
 
 fn add_routes(edit router: http.Router<Login>, opened: db.Database) {
   from opened
@@ -32,6 +34,7 @@ fn add_routes(edit router: http.Router<Login>, opened: db.Database) {
   limits.add_routes(edit router)
   forecasts.add_routes(edit router)
   outings.add_routes(edit router)
+  turn_back.add_routes(edit router)
   router.health("/healthz", () => database.is_up(opened))
 }
 

@@ -17,19 +17,19 @@ import ./planner { Refusal }
 import ./saved_outing { OutingView, Plan, SavedOuting }
 import ./sky { Skies }
 import ./terrain { Minutes }
-import ./turn_back { TurnBack, turn_back_of }
-import ./turn_back_route
-import ./way_back { Goal }
+import ./turn_back/statements { read_cut_offs, read_turn_backs }
 
 const max_outings_per_guide = 100
-const max_notice = 366 * 24h
+pub const max_notice = 366 * 24h
+
+// With a time limit, the limit on CPU time is for each search, and not for all of a request's
+// tries.
+pub const search_options = http.Options { time_limit: 60s }
 
 pub fn add_routes(edit router: http.Router<Login>) {
-  // With a time limit, the limit on CPU time is for each search, and not for all of a plan's tries.
-  router.with(http.Options { time_limit: 60s }, group => {
+  router.with(search_options, group => {
     // The reply is made afresh, so a repeated request doesn't get an offer that has gone stale.
     group.change_then("POST /outings", add_outing, show_added)
-    turn_back_route.add(edit group)
   })
 
   // A full list of the longest ways back is 60 MB, and writing it could pass the usual CPU limit.
@@ -40,7 +40,6 @@ pub fn add_routes(edit router: http.Router<Login>) {
 
   router.query("GET /outings/:id", show_outing)
   router.change_then("PUT /outings/:id/temperature", correct_temperature, find_view)
-  router.change("DELETE /outings/:id/turn-back", carry_on)
   router.change("DELETE /outings/:id", end_outing)
 }
 
@@ -175,24 +174,16 @@ fn list_outings(user: User, edit tx: Tx, paging: Paging) -> Page<OutingView> {
 }
 
 data OutingRow is Row { id: Int, guide_id: Int, plan: Plan }
-data TurnBackRow is Row { outing_id: Int, turn_back: TurnBack }
-data CutOffRow is Row { outing_id: Int, place_id: Int }
 
 // Adds each outing's way back, and the place where it was cut off.
 fn read_saved(user: User, edit tx: Tx, outings: [OutingRow]) -> List<SavedOuting> {
   ids = outings.map(each => each.id)
-  rows = tx.all<TurnBackRow>(
-    "select * from {access.visible_turn_backs(user)} where outing_id = any({ids})"
-  )
-
-  cut_offs =
-    tx.all<CutOffRow>("select * from {access.visible_cut_offs(user)} where outing_id = any({ids})")
-
+  (turn_backs, cut_offs) = (read_turn_backs(user, edit tx, ids), read_cut_offs(user, edit tx, ids))
   outings.map(each => SavedOuting {
     id: each.id,
     guide_id: each.guide_id,
     plan: each.plan,
-    turn_back: rows.first_where(found => found.outing_id == each.id)?.turn_back,
+    turn_back: turn_backs.first_where(found => found.outing_id == each.id)?.turn_back,
     cut_off_place_id: cut_offs.first_where(found => found.outing_id == each.id)?.place_id,
   })
 }
@@ -217,86 +208,7 @@ fn correct_temperature(
   http.Noted { note: (), reply: id }
 }
 
-pub data Retreat is Json { from_id: Int, leaves_at: Moment? = none, goal: Goal = :home }
-
-// Returns false, and saves nothing, if the group is cut off.
-pub fn turn_around(guide: User, edit tx: Tx, id: Int, retreat: Retreat) -> Bool {
-  // The search is given what the guide asked for, and what has just been read.
-  claim before way_back.find(shelter, limits, tour, from, wanted) {
-    wanted == retreat.goal and any conditions.load(_) returned now {
-      shelter == now.shelter
-        and limits == now.limits
-        and now.place_at.get(retreat.from_id) == from
-        and any own_plan(_, _, outing_id) returned plan {
-          outing_id == id and tour == plan.tour(now)
-        }
-    }
-  }
-
-  // Nothing but the way that it finds is saved, so the last one stays if the group is cut off.
-  claim before save_turn_back(_, _, outing_id, new) {
-    outing_id == id
-      and (retreat.leaves_at is none or retreat.leaves_at == new.leaves_at)
-      and any way_back.find(shelter, _, _, _, _) returned some(way) {
-        new == turn_back_of(way, shelter.map, new.leaves_at)
-      }
-  }
-
-  // A place where the group was cut off is forgotten just when it's given a way.
-  claim before forget_cut_off(_, _, outing_id) { outing_id == id and save_turn_back returned _ }
-  claim if succeeds {
-    if result { forget_cut_off returned _ } else { way_back.find returned none }
-  }
-
-  plan = own_plan(guide, edit tx, id)
-  now = conditions.load(edit tx)
-  from = now.place_at.get(retreat.from_id)
-    else fail error.bad_request("That place isn't on the map.", code: "unknown_place")
-
-  // A group may have set out early, so it can always leave now.
-  leaves_at = retreat.leaves_at else now.time
-  error.check(
-    min(plan.departs_at, now.time - 1h) <= leaves_at <= now.time + max_notice,
-    "That's both before the departure and over an hour ago, or it's over a year from now.",
-    code: "bad_time",
-  )
-
-  way = way_back.find(now.shelter, now.limits, plan.tour(now), from, retreat.goal) else return false
-  save_turn_back(guide, edit tx, id, turn_back_of(way, now.shelter.map, leaves_at))
-  forget_cut_off(guide, edit tx, id)
-  true
-}
-
-fn save_turn_back(guide: User, edit tx: Tx, id: Int, new: TurnBack) {
-  tx.execute("""
-    insert into {access.own_turn_backs(guide).under_parent(id)}
-      (goal, from_id, to_id, leaves_at, trail_ids)
-    values ({new.goal}, {new.from_id}, {new.to_id}, {new.leaves_at}, {new.trail_ids}::bigint[])
-    on conflict (outing_id) do update
-    set goal = excluded.goal, from_id = excluded.from_id, to_id = excluded.to_id,
-      leaves_at = excluded.leaves_at, trail_ids = excluded.trail_ids
-    """)
-}
-
-pub fn save_cut_off(guide: User, edit tx: Tx, id: Int, place_id: Int) {
-  tx.execute("""
-    insert into {access.own_cut_offs(guide).under_parent(id)} (place_id) values ({place_id})
-    on conflict (outing_id) do update set place_id = excluded.place_id
-    """)
-}
-
-fn forget_cut_off(guide: User, edit tx: Tx, id: Int) {
-  tx.execute("delete from {access.own_cut_offs(guide)} where outing_id = {id}")
-}
-
-// Takes back a turn-back, and a place where the group was cut off, if there is either.
-fn carry_on(guide: User, edit tx: Tx, id: Int) {
-  _ = own_plan(guide, edit tx, id)
-  tx.execute("delete from {access.own_turn_backs(guide)} where outing_id = {id}")
-  forget_cut_off(guide, edit tx, id)
-}
-
-fn own_plan(guide: User, edit tx: Tx, id: Int) -> Plan {
+pub fn own_plan(guide: User, edit tx: Tx, id: Int) -> Plan {
   error.found(tx.find<OutingRow>(access.own_outings(guide), id)).plan
 }
 

@@ -74,22 +74,22 @@ pub fn World.best_outing(self, start: Int, tour_minutes: Int, least_clear: Int) 
   copy choices.min_by(choice => (-choice.clear_minutes, choice.travel_minutes, choice.spot))
 }
 
-pub data Retreat { is_home: Bool, to: Int, minutes: Int }
+pub data PlainWayBack { is_home: Bool, to: Int, minutes: Int }
 
 // The limit plays no part in a way to shelter. It's none if the group is cut off.
-pub fn World.best_retreat(self, from: Int, start: Int, tries_home: Bool) -> Retreat? {
+pub fn World.best_way_back(self, from: Int, start: Int, tries_home: Bool) -> PlainWayBack? {
   if tries_home and @is_near_hut(from) and @is_near_hut(start) {
     allowed = @trails.filter(trail => @may_ride(trail))
     if route_lengths(allowed, from, start).min() is some(minutes) {
-      return Retreat { is_home: true, to: start, minutes }
+      return PlainWayBack { is_home: true, to: start, minutes }
     }
   }
 
-  var choices = List<Retreat>()
+  var choices = List<PlainWayBack>()
   for to, place in @places {
     if not place.has_open_hut { continue }
     for minutes in route_lengths(@trails, from, to) {
-      choices.push(Retreat { is_home: false, to, minutes })
+      choices.push(PlainWayBack { is_home: false, to, minutes })
     }
   }
 

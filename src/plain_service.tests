@@ -3,7 +3,7 @@
 // program's.
 import json { Json }
 import random
-import ./plain_model { PlainPlace, PlainTrail, Retreat, World, random_gaps }
+import ./plain_model { PlainPlace, PlainTrail, PlainWayBack, World, random_gaps }
 
 // Places and trails are known by their positions, and times are minutes after this one.
 pub const evening = Moment.from_seconds(1_803_931_200)  // 2027-03-01 at 20:00
@@ -93,10 +93,10 @@ pub fn Region.world_for(self, request: Request) -> World? {
   @world_with(request, limit)
 }
 
-pub fn Region.best_retreat(self, request: Request, from: Int, wants_home: Bool) -> Retreat? {
+pub fn Region.best_way_back(self, request: Request, from: Int, wants_home: Bool) -> PlainWayBack? {
   match @world_for(request) {
-    some(world) => world.best_retreat(from, request.start, tries_home: wants_home)
-    none => @world_with(request, limit: 0).best_retreat(from, request.start, tries_home: false)
+    some(world) => world.best_way_back(from, request.start, tries_home: wants_home)
+    none => @world_with(request, limit: 0).best_way_back(from, request.start, tries_home: false)
   }
 }
 
@@ -286,7 +286,7 @@ fn Region.warnings(
 
 fn Region.warnings_if_cut_off(self, booking: Booking) -> List<SentWarning> {
   place = booking.refused_at else return []
-  if @best_retreat(booking.request, place, wants_home: false) is not none { return [] }
+  if @best_way_back(booking.request, place, wants_home: false) is not none { return [] }
   [SentWarning { kind: "cut_off", place_id: @sites[place].id }]
 }
 

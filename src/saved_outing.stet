@@ -10,9 +10,9 @@ import ./planner { Offer, Spot }
 import ./shelter { is_acceptable, reaches_hut, reaches_no_hut }
 import ./sky { CalendarTime, Skies, clear_micros }
 import ./terrain { Minutes, Terrain }
-import ./turn_back { TurnBack, TurnBackView, turn_back_of }
+import ./turn_back/saved_turn_back { TurnBack, TurnBackView, turn_back_of }
 import ./warnings { AtPlace, OnTrail, Outlook, Warning, is_due_on_offer }
-import ./way_back { Goal, WayBack }
+import ./turn_back/way_back { Goal, WayBack }
 
 // A trail takes at least a minute each way, so no tour has time for more.
 type TrailIds = List<Int> where it.size <= 720

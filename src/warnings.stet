@@ -5,7 +5,7 @@ import ./cold { Limits }
 import ./outing { Leg, Outing, Tour, fits_tour, minutes_along, stays_near_shelter }
 import ./shelter { Shelter, is_acceptable, reaches_hut }
 import ./terrain { Minutes, Terrain }
-import ./way_back { WayBack }
+import ./turn_back/way_back { WayBack }
 
 pub data OnTrail { trail_id: Int }
 pub data AtPlace { place_id: Int }

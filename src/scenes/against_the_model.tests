@@ -256,7 +256,7 @@ fn turn_with_model(
     return "refused as bad_time"
   }
 
-  best = region.best_retreat(request, from, wants_home) else {
+  best = region.best_way_back(request, from, wants_home) else {
     expect_refusal(reply, "cut_off")
     booking.refused_at = from
     return "refused as cut_off"

@@ -1,8 +1,8 @@
 import random
-import ./cold { Band, Celsius }
-import ./plain_model { Retreat, World, random_world }
-import ./sample_maps { closed, map_of, map_of_world, open }
-import ./terrain { Trail }
+import ../cold { Band, Celsius }
+import ../plain_model { PlainWayBack, World, random_world }
+import ../sample_maps { closed, map_of, map_of_world, open }
+import ../terrain { Trail }
 
 const limits = Limits { bands: [Band { down_to_celsius: -20, minutes: 30 }] }
 
@@ -70,7 +70,7 @@ test "a group is only cut off if no open trails lead to an open hut" {
 // ## Against the plain model
 
 // Rides the way that's found, and expects each leg to be allowed.
-fn retreat_in(world: World, from: Size, tour: Tour, wanted: Goal) -> Retreat? {
+fn way_back_in(world: World, from: Size, tour: Tour, wanted: Goal) -> PlainWayBack? {
   one_band = Limits { bands: [Band { down_to_celsius: -20, minutes: world.limit }] }
   way = try find(Shelter.new(map_of_world(world)), one_band, tour, from, wanted)
   var here = from, minutes = 0
@@ -83,7 +83,7 @@ fn retreat_in(world: World, from: Size, tour: Tour, wanted: Goal) -> Retreat? {
   }
 
   expect way.from == from and way.to == here
-  Retreat { is_home: way.goal is :home, to: here, minutes }
+  PlainWayBack { is_home: way.goal is :home, to: here, minutes }
 }
 
 test "the best way back is found whenever there is one" {
@@ -92,9 +92,9 @@ test "the best way back is found whenever there is one" {
     world = random_world(edit rng)
     (from, start) = (rng.below(6), rng.below(6))
     (wanted, is_too_cold) = (Goal.all[rng.below(2)], rng.below(8) == 0)
-    best = world.best_retreat(from, start, tries_home: wanted is :home and not is_too_cold)
+    best = world.best_way_back(from, start, tries_home: wanted is :home and not is_too_cold)
     tour = tour_from(start, if is_too_cold { -21 } else { -20 })
-    expect retreat_in(world, from, tour, wanted) == best
+    expect way_back_in(world, from, tour, wanted) == best
     match best {
       none => cut_off += 1
       some(way) => if way.minutes > 8 {

@@ -1,13 +1,13 @@
 // A way back as it's kept in the database, and as it's shown under the current conditions.
 import json { Json }
 import sql { Row }
-import ./conditions { Conditions }
-import ./outing { Tour, minutes_to_ride }
-import ./saved_outing { LegView, is_later_by, legs_along, show_route, view_of }
-import ./shelter { is_acceptable, reaches_hut }
-import ./sky { CalendarTime }
-import ./terrain { Terrain }
-import ./warnings { Warning, is_due_on_way_back }
+import ../conditions { Conditions }
+import ../outing { Tour, minutes_to_ride }
+import ../saved_outing { LegView, is_later_by, legs_along, show_route, view_of }
+import ../shelter { is_acceptable, reaches_hut }
+import ../sky { CalendarTime }
+import ../terrain { Terrain }
+import ../warnings { Warning, is_due_on_way_back }
 import ./way_back { Goal, WayBack }
 
 pub data TurnBack is Row {

@@ -1,11 +1,11 @@
 // Finds a way home, or to the nearest hut, for a group that's already out.
 import json { Json }
 import sql { Row }
-import ./cold { Limits }
-import ./outing { Leg, Tour, is_route, minutes_along, in_reverse }
-import ./search { is_safe_way, no_way_is_a_shortcut }
-import ./shelter { Shelter, reaches_hut, reaches_no_hut }
-import ./terrain { Minutes, Ride, Terrain, is_no_shortcut }
+import ../cold { Limits }
+import ../outing { Leg, Tour, is_route, minutes_along, in_reverse }
+import ../search { is_safe_way, no_way_is_a_shortcut }
+import ../shelter { Shelter, reaches_hut, reaches_no_hut }
+import ../terrain { Minutes, Ride, Terrain, is_no_shortcut }
 
 pub type Goal = home | shelter
 pub Goal is Json
