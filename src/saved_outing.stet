@@ -1,5 +1,5 @@
 // An outing as it's kept in the database, and as it's shown under the current conditions.
-part lemmas/saved_route, lemmas/within_limit
+part lemmas/within_limit
 
 import json { Json }
 import sql { Row }
@@ -7,6 +7,10 @@ import ./cold { Celsius }
 import ./conditions { Conditions }
 import ./outing { Leg, Outing, Tour, fits_tour, is_route, minutes_along, stays_near_shelter }
 import ./planner { Offer, Spot }
+import ./saved_route {
+  LegView, are_within, is_later_by, is_same_leg, is_way, leg_is_found_again, legs_along, show_route,
+  shown_route_is_a_way, view_of,
+}
 import ./shelter { is_acceptable, reaches_hut, reaches_no_hut }
 import ./sky { CalendarTime, Skies, clear_micros }
 import ./terrain { Minutes, Terrain }
@@ -82,22 +86,6 @@ fn Plan.outing(self, now: Conditions) -> Outing {
   way_home = legs_along(now, spot, @trails_home)
   Outing { tour: @tour(now), spot, way_home, viewing_minutes: @viewing_minutes }
 }
-
-pub fn legs_along(now: Conditions, first: Size, trail_ids: [Int]) -> List<Leg> {
-  claim is_read_back(result, now, first, trail_ids)
-
-  var legs = List<Leg>(), from = first
-  for id in trail_ids {
-    trail = now.trail_at[id]
-    to = now.shelter.map.trails[trail].other_end(from)
-    legs.push(Leg { trail, from, to })
-    from = to
-  }
-
-  legs
-}
-
-pub data LegView { trail_id: Int, from_id: Int, to_id: Int, minutes: Int }
 
 // Its fields are private, so every outing that a route sends comes from `view`.
 pub type OutingView {
@@ -240,15 +228,6 @@ fn SavedOuting.add_cut_off(self, take others: List<Warning>, now: Conditions) ->
   others + [:cut_off(AtPlace { place_id })]
 }
 
-pub fn view_of(leg: Leg, map: Terrain) -> LegView {
-  LegView {
-    trail_id: map.trails[leg.trail].id,
-    from_id: map.places[leg.from].id,
-    to_id: map.places[leg.to].id,
-    minutes: map.trails[leg.trail].minutes,
-  }
-}
-
 // ## The rules for what a guide is sent
 // Only claims use these. They go by the ids, minutes and times that the guide reads.
 
@@ -280,10 +259,6 @@ spec fn OutingView.keeps_time(self, now: Conditions) -> Bool {
     and is_later_by(@departs_at, @arrives_at, out)
     and is_later_by(@turnaround_at, @ends_at, home)
     and is_later_by(@departs_at, @ends_at, @tour_minutes)
-}
-
-pub spec fn is_later_by(from: Moment, until: Moment, minutes: Int) -> Bool {
-  until.micros() - from.micros() == minutes * 1m.micros()
 }
 
 // The time between the arrival and the turnaround that's inside one of the spot's gaps.
@@ -345,12 +320,6 @@ spec fn OutingView.stays_within(self, now: Conditions, limit: Int) -> Bool {
   }
 }
 
-spec fn are_within(now: Conditions, legs: [LegView], limit: Int) -> Bool {
-  every leg in legs {
-    now.trail(leg.trail_id) is some(trail) and is_acceptable(now.shelter.map, trail, limit)
-  }
-}
-
 // Whether it stays within what the table allows for the cold, and within the group's own limit.
 // This leaves out `limit_minutes`, so that it doesn't depend on how that's chosen.
 spec fn OutingView.keeps_both_limits(self, plan: Plan, now: Conditions) -> Bool {
@@ -361,15 +330,6 @@ spec fn OutingView.keeps_both_limits(self, plan: Plan, now: Conditions) -> Bool 
 
 spec fn OutingView.warns_of_exposure(self) -> Bool {
   any warning in @warnings { warning.is_about_exposure() }
-}
-
-// Whether the legs follow the map's trails from one place to the other, with no jumps.
-spec fn is_way(now: Conditions, legs: [LegView], from_id: Int, to_id: Int) -> Bool {
-  if legs.is_empty() { return from_id == to_id }
-  legs[0].from_id == from_id
-    and legs[legs.size - 1].to_id == to_id
-    and (every at in 1..legs.size { legs[at - 1].to_id == legs[at].from_id })
-    and every leg in legs { now.joins(leg.trail_id, leg.from_id, leg.to_id) }
 }
 
 // Whether it has the route, the times, the minutes and the group's limit of an offer that was made
@@ -384,15 +344,6 @@ spec fn OutingView.is_of(self, offer: Offer, map: Terrain) -> Bool {
     and @viewing_minutes == offered.viewing_minutes
     and @clear_minutes == offer.clear_minutes
     and show_route(@way_home, offered.way_home, map)
-}
-
-// Whether the legs have the trails and the places of a route on `map`.
-pub spec fn show_route(legs: [LegView], route: [Leg], map: Terrain) -> Bool {
-  legs.size == route.size and every at, leg in route {
-    legs[at].trail_id == map.trails[leg.trail].id
-      and legs[at].from_id == map.places[leg.from].id
-      and legs[at].to_id == map.places[leg.to].id
-  }
 }
 
 // ## The table's limit and the group's

@@ -55,3 +55,19 @@ proof fn stays_within_a_larger_limit(sent: OutingView, now: Conditions, limit: I
 
   now.shelter.larger_limit_covers_it(limit, larger)
 }
+
+// The rules say the same of the legs that are sent, both ways, as of the planned way home.
+proof fn sent_legs_are_judged_alike(sent: OutingView, planned: Outing, now: Conditions) {
+  spec (map, size) = (now.shelter.map, planned.way_home.size)
+
+  require sent.limit_minutes == planned.tour.limit(now.limits)
+  require now.place_at.get(sent.start_id) == planned.tour.start
+  require sent.way_home.size == size, sent.way_out.size == size
+  require every at, leg in sent.way_home {
+    now.trail_at.get(leg.trail_id) == planned.way_home[at].trail
+  }
+
+  require every at, leg in sent.way_out { leg.trail_id == sent.way_home[size - 1 - at].trail_id }
+
+  claim sent.is_offer_sheltered(now) == stays_near_shelter(map, now.limits, planned)
+}

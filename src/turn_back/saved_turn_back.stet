@@ -3,7 +3,7 @@ import json { Json }
 import sql { Row }
 import ../conditions { Conditions }
 import ../outing { Tour, minutes_to_ride }
-import ../saved_outing { LegView, is_later_by, legs_along, show_route, view_of }
+import ../saved_route { LegView, is_later_by, legs_along, show_route, view_of }
 import ../shelter { is_acceptable, reaches_hut }
 import ../sky { CalendarTime }
 import ../terrain { Terrain }
