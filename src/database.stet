@@ -100,7 +100,7 @@ pub Migrations is db.Schema {
         """,
     ),
 
-    // saved_outing.sends_the_offer relies on these three, since a saved route is only a list of
+    // outing_view.sends_the_offer relies on these three, since a saved route is only a list of
     // ids. A later step replaces the third.
     db_rules.on_update(
       "trail_keeps_its_ends",

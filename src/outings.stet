@@ -13,8 +13,9 @@ import ./conditions { Conditions }
 import ./forecasts
 import ./inputs { Paging }
 import ./outing { Tour }
+import ./outing_view { OutingView }
 import ./planner { Refusal }
-import ./saved_outing { OutingView, Plan, SavedOuting }
+import ./saved_outing { Plan, SavedOuting }
 import ./sky { Skies }
 import ./terrain { Minutes }
 import ./turn_back/statements { read_cut_offs, read_turn_backs }
@@ -163,14 +164,14 @@ fn show_outing(user: User, edit tx: Tx, id: Int) -> OutingView {
 pub fn find_view(user: User, edit tx: Tx, id: Int) -> OutingView? {
   found = try tx.find<OutingRow>(access.visible_outings(user), id)
   saved = read_saved(user, edit tx, [found])
-  saved[0].view(conditions.load(edit tx), skies_for(edit tx, saved))
+  OutingView(saved[0], conditions.load(edit tx), skies_for(edit tx, saved))
 }
 
 fn list_outings(user: User, edit tx: Tx, paging: Paging) -> Page<OutingView> {
   page = tx.page<OutingRow>(access.visible_outings(user), "id", paging.page())
   listed = read_saved(user, edit tx, page.items)
   (now, skies) = (conditions.load(edit tx), skies_for(edit tx, listed))
-  Page { items: listed.map(saved => saved.view(now, skies)), next: page.next }
+  Page { items: listed.map(saved => OutingView(saved, now, skies)), next: page.next }
 }
 
 data OutingRow is Row { id: Int, guide_id: Int, plan: Plan }
@@ -227,12 +228,14 @@ fn list_spoiled(guide: User, edit tx: Tx) -> Spoiled {
 
 fn spoiled_among(outings: [SavedOuting], now: Conditions, skies: Skies) -> List<OutingView> {
   claim every saved in outings {
-    if saved.view(now, skies) returns view { result.has(view) == view.is_spoiled(saved, now) }
+    if OutingView(saved, now, skies) returns view {
+      result.has(view) == view.is_spoiled(saved, now)
+    }
   }
 
   claim every view in result {
-    any saved in outings { saved.view(now, skies) == view }
+    any saved in outings { OutingView(saved, now, skies) == view }
   }
 
-  outings.map(saved => saved.view(now, skies)).filter(view => not view.warnings.is_empty())
+  outings.map(saved => OutingView(saved, now, skies)).filter(view => not view.warnings.is_empty())
 }

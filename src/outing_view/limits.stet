@@ -1,5 +1,23 @@
-// Why an outing that isn't warned of exposure is within its limit, and so within any larger one.
-part of saved_outing
+// The theorem that a group is warned by both the table's limit and its own.
+part of outing_view
+
+// Whatever has been reported or corrected, a group that would go beyond either limit is warned, and
+// not only about the time or the sky.
+pub proof fn warns_beyond_either_limit(
+  saved: SavedOuting,
+  now: Conditions,
+  skies: Skies,
+  sent: OutingView,
+) {
+  require OutingView(saved, now, skies) == sent
+  claim sent.keeps_both_limits(saved.plan, now) or sent.warns_of_exposure()
+
+  warns_beyond_its_limit(saved, now, skies, sent)
+  its_limit_is_within_both(saved, now, skies, sent)
+}
+
+// ## Why it holds
+// An outing that isn't warned of exposure is within its limit, and so within any larger one.
 
 proof fn warns_beyond_its_limit(
   saved: SavedOuting,
@@ -7,7 +25,7 @@ proof fn warns_beyond_its_limit(
   skies: Skies,
   sent: OutingView,
 ) {
-  require saved.view(now, skies) == sent
+  require OutingView(saved, now, skies) == sent
   claim sent.warns_of_exposure()
     or (sent.limit_minutes is some(limit) and sent.stays_within(now, limit))
 
@@ -35,7 +53,7 @@ proof fn its_limit_is_within_both(
   skies: Skies,
   sent: OutingView,
 ) {
-  require saved.view(now, skies) == sent
+  require OutingView(saved, now, skies) == sent
   claim if sent.limit_minutes is some(limit) and sent.stays_within(now, limit) {
     sent.keeps_both_limits(saved.plan, now)
   }
@@ -54,20 +72,4 @@ proof fn stays_within_a_larger_limit(sent: OutingView, now: Conditions, limit: I
   claim if sent.stays_within(now, limit) { sent.stays_within(now, larger) }
 
   now.shelter.larger_limit_covers_it(limit, larger)
-}
-
-// The rules say the same of the legs that are sent, both ways, as of the planned way home.
-proof fn sent_legs_are_judged_alike(sent: OutingView, planned: Outing, now: Conditions) {
-  spec (map, size) = (now.shelter.map, planned.way_home.size)
-
-  require sent.limit_minutes == planned.tour.limit(now.limits)
-  require now.place_at.get(sent.start_id) == planned.tour.start
-  require sent.way_home.size == size, sent.way_out.size == size
-  require every at, leg in sent.way_home {
-    now.trail_at.get(leg.trail_id) == planned.way_home[at].trail
-  }
-
-  require every at, leg in sent.way_out { leg.trail_id == sent.way_home[size - 1 - at].trail_id }
-
-  claim sent.is_offer_sheltered(now) == stays_near_shelter(map, now.limits, planned)
 }
