@@ -2,9 +2,11 @@
 // wrong with its way back, and with the offered route for as long as that's still watched.
 import json { Json }
 import ./cold { Limits }
+import ./conditions { Conditions }
 import ./outing { Leg, Outing, Tour, fits_tour, minutes_along, stays_near_shelter }
 import ./shelter { Shelter, is_acceptable, reaches_hut }
 import ./terrain { Minutes, Terrain }
+import ./turn_back/saved_turn_back { TimedWay }
 import ./turn_back/way_back { WayBack }
 
 pub data OnTrail { trail_id: Int }
@@ -24,89 +26,43 @@ pub type Warning =
 
 pub Warning is Json { tag = :member("type") }
 
-// `view_lost` and `no_time_at_spot` only say that the ride would be wasted.
-pub spec fn Warning.is_about_safety(self) -> Bool { self is not (:view_lost | :no_time_at_spot) }
-
-// Whether it says that the route is closed or beyond the limit, or that there's no limit.
-pub spec fn Warning.is_about_exposure(self) -> Bool {
-  self is :too_far_from_hut(_) | :start_too_far_from_hut | :trail_closed(_) | :too_cold
-}
-
 // The clear sky during the stay as it's now forecast, and the least that the guide would go out
 // for.
 pub data Outlook { clear_minutes: Int, least_clear_minutes: Minutes }
 
-// Whether what `warning` says of the offer is true. A closed trail is only reported as closed, and
-// without a limit nothing is too far.
-pub spec fn is_due_on_offer(
-  warning: Warning,
-  map: Terrain,
-  limits: Limits,
-  outing: Outing,
+// All of an outing's warnings, in the order that they're sent. OutingView.new claims that they're
+// just the ones that are true.
+pub fn for_outing(
+  now: Conditions,
+  offer: Outing,
   outlook: Outlook,
-) -> Bool {
-  limit = outing.tour.limit(limits)
-  match warning {
-    :trail_closed(named) => takes_closed_trail(map, outing.way_home, named)
-    :too_far_from_hut(named) =>
-      limit is some(minutes) and takes_exposed_trail(map, outing.way_home, named, minutes)
-    :start_too_far_from_hut =>
-      limit is some(minutes) and not reaches_hut(map, outing.tour.start, 60 * minutes)
-    :too_cold => limit is none
-    :hut_closed(_) | :cut_off(_) => false
-    :over_time(overrun) => overrun.minutes > 0
-      and 2 * minutes_along(map, outing.way_home) + outing.viewing_minutes
-        == outing.tour.minutes + overrun.minutes
-    :view_lost => outlook.clear_minutes < outlook.least_clear_minutes
-    :no_time_at_spot => 2 * minutes_along(map, outing.way_home) >= outing.tour.minutes
-  }
-}
-
-// Whether what `warning` says of the way back is true. Lateness is rounded up to a whole minute.
-pub spec fn is_due_on_way_back(
-  warning: Warning,
-  map: Terrain,
-  limits: Limits,
-  tour: Tour,
-  way: WayBack,
-  arrives_at: Moment,
-) -> Bool {
-  limit = tour.limit(limits)
-  match warning {
-    :trail_closed(named) => takes_closed_trail(map, way.legs, named)
-    :too_far_from_hut(named) =>
-      limit is some(minutes) and takes_exposed_trail(map, way.legs, named, minutes)
-    :start_too_far_from_hut => way.goal is :home
-      and limit is some(minutes)
-      and not reaches_hut(map, tour.start, 60 * minutes)
-    :too_cold => limit is none
-    :hut_closed(named) => way.goal is :shelter
-      and map.places.get(way.to) is some(end)
-      and end.id == named.place_id
-      and not end.has_open_hut
-    :over_time(overrun) => {
-      late = arrives_at.micros() - tour.ends_at().micros()
-      way.goal is :home
-        and late > 0
-        and (overrun.minutes - 1) * 1m.micros() < late <= overrun.minutes * 1m.micros()
+  way_back: TimedWay?,
+  cut_off_place_id: Int?,
+) -> List<Warning> {
+  of_offer = for_offer(now.shelter, now.limits, offer, outlook)
+  var found = match way_back {
+    none => of_offer
+    some(timed) => {
+      of_way_back = for_way_back(now.shelter, now.limits, offer.tour, timed.way, timed.arrives_at)
+      if is_offer_watched(offer.tour.departs_at, timed.leaves_at, now.time) {
+        with_exposure(of_way_back, of_offer)
+      } else {
+        of_way_back
+      }
     }
-    :cut_off(_) | :view_lost | :no_time_at_spot => false
   }
+
+  if cut_off_place_id is some(place_id) and now.shelter.is_cut_off(now.place_at[place_id]) {
+    found.push(:cut_off(AtPlace { place_id }))
+  }
+
+  found
 }
 
-spec fn takes_closed_trail(map: Terrain, legs: [Leg], named: OnTrail) -> Bool {
-  any leg in legs {
-    map.trails.get(leg.trail) is some(trail) and trail.id == named.trail_id and not trail.is_open
-  }
-}
-
-spec fn takes_exposed_trail(map: Terrain, legs: [Leg], named: OnTrail, limit: Int) -> Bool {
-  any leg in legs {
-    map.trails.get(leg.trail) is some(trail)
-      and trail.id == named.trail_id
-      and trail.is_open
-      and not is_acceptable(map, trail, limit)
-  }
+// Whether a group that has a way back may still ride the offered route. If that way leaves before
+// the departure, the group may yet set out after it.
+fn is_offer_watched(departs_at: Moment, leaves_at: Moment, time: Moment) -> Bool {
+  time < leaves_at or leaves_at < departs_at
 }
 
 pub fn for_offer(
@@ -179,7 +135,7 @@ pub fn for_way_back(
 
 // A way back's warnings, and those of the offer that are still to be given beside them. A set finds
 // the repeats, since the two may have thousands.
-pub fn with_exposure(of_way_back: [Warning], of_offer: [Warning]) -> List<Warning> {
+fn with_exposure(of_way_back: [Warning], of_offer: [Warning]) -> List<Warning> {
   claim every warning: Warning {
     result.has(warning)
       == (of_way_back.has(warning) or (of_offer.has(warning) and warning.is_about_exposure()))
@@ -219,4 +175,88 @@ fn for_trail(shelter: Shelter, at: Size, limit: Minutes?) -> Warning? {
   if not trail.is_open { return :trail_closed(OnTrail { trail_id: trail.id }) }
   if shelter.covers_trail(at, try limit) { return none }
   :too_far_from_hut(OnTrail { trail_id: trail.id })
+}
+
+// ## The rules
+// Only claims use these.
+
+// `view_lost` and `no_time_at_spot` only say that the ride would be wasted.
+pub spec fn Warning.is_about_safety(self) -> Bool { self is not (:view_lost | :no_time_at_spot) }
+
+// Whether it says that the route is closed or beyond the limit, or that there's no limit.
+pub spec fn Warning.is_about_exposure(self) -> Bool {
+  self is :too_far_from_hut(_) | :start_too_far_from_hut | :trail_closed(_) | :too_cold
+}
+
+// Whether what `warning` says of the offer is true. A closed trail is only reported as closed, and
+// without a limit nothing is too far.
+pub spec fn is_due_on_offer(
+  warning: Warning,
+  map: Terrain,
+  limits: Limits,
+  outing: Outing,
+  outlook: Outlook,
+) -> Bool {
+  limit = outing.tour.limit(limits)
+  match warning {
+    :trail_closed(named) => takes_closed_trail(map, outing.way_home, named)
+    :too_far_from_hut(named) =>
+      limit is some(minutes) and takes_exposed_trail(map, outing.way_home, named, minutes)
+    :start_too_far_from_hut =>
+      limit is some(minutes) and not reaches_hut(map, outing.tour.start, 60 * minutes)
+    :too_cold => limit is none
+    :hut_closed(_) | :cut_off(_) => false
+    :over_time(overrun) => overrun.minutes > 0
+      and 2 * minutes_along(map, outing.way_home) + outing.viewing_minutes
+        == outing.tour.minutes + overrun.minutes
+    :view_lost => outlook.clear_minutes < outlook.least_clear_minutes
+    :no_time_at_spot => 2 * minutes_along(map, outing.way_home) >= outing.tour.minutes
+  }
+}
+
+// Whether what `warning` says of the way back is true. Lateness is rounded up to a whole minute.
+pub spec fn is_due_on_way_back(
+  warning: Warning,
+  map: Terrain,
+  limits: Limits,
+  tour: Tour,
+  way: WayBack,
+  arrives_at: Moment,
+) -> Bool {
+  limit = tour.limit(limits)
+  match warning {
+    :trail_closed(named) => takes_closed_trail(map, way.legs, named)
+    :too_far_from_hut(named) =>
+      limit is some(minutes) and takes_exposed_trail(map, way.legs, named, minutes)
+    :start_too_far_from_hut => way.goal is :home
+      and limit is some(minutes)
+      and not reaches_hut(map, tour.start, 60 * minutes)
+    :too_cold => limit is none
+    :hut_closed(named) => way.goal is :shelter
+      and map.places.get(way.to) is some(end)
+      and end.id == named.place_id
+      and not end.has_open_hut
+    :over_time(overrun) => {
+      late = arrives_at.micros() - tour.ends_at().micros()
+      way.goal is :home
+        and late > 0
+        and (overrun.minutes - 1) * 1m.micros() < late <= overrun.minutes * 1m.micros()
+    }
+    :cut_off(_) | :view_lost | :no_time_at_spot => false
+  }
+}
+
+spec fn takes_closed_trail(map: Terrain, legs: [Leg], named: OnTrail) -> Bool {
+  any leg in legs {
+    map.trails.get(leg.trail) is some(trail) and trail.id == named.trail_id and not trail.is_open
+  }
+}
+
+spec fn takes_exposed_trail(map: Terrain, legs: [Leg], named: OnTrail, limit: Int) -> Bool {
+  any leg in legs {
+    map.trails.get(leg.trail) is some(trail)
+      and trail.id == named.trail_id
+      and trail.is_open
+      and not is_acceptable(map, trail, limit)
+  }
 }

@@ -85,3 +85,42 @@ pub proof fn sends_a_sound_offer(
     sky.only_the_stay_counts(spot.forecast.gaps, gaps, from, until)
   }
 }
+
+// Until the group turns back, it's warned of a wasted ride, and that hides no warning about safety.
+pub proof fn warns_of_a_wasted_ride(
+  saved: SavedOuting,
+  now: Conditions,
+  skies: Skies,
+  sent: OutingView,
+) {
+  require OutingView(saved, now, skies) == sent
+
+  spec follows_offer = saved.turn_back is none
+  claim if follows_offer {
+    sent.warnings.any(warning => warning.is_about_safety())
+      == (not sent.keeps_rules(now) or is_cut_off(saved, now))
+  }
+
+  // A guide is never left to find out that they'd have to turn around before they arrive.
+  claim if sent.turnaround_at <= sent.arrives_at {
+    sent.clear_minutes_now == 0 and (sent.warnings.has(:no_time_at_spot) or not follows_offer)
+  }
+
+  claim sent.warnings.has(:view_lost) == (follows_offer and sent.has_lost_view(saved.plan))
+  claim sent.warnings.has(:no_time_at_spot)
+    == (follows_offer and sent.travel_minutes >= sent.tour_minutes)
+
+  spec offer = saved.plan.outing(now)
+  spec outlook = Outlook {
+    clear_minutes: sent.clear_minutes_now,
+    least_clear_minutes: saved.plan.needed_clear_minutes(),
+  }
+
+  sent_legs_are_judged_alike(sent, offer, now)
+  prove if follows_offer {
+    sent.warnings.any(warning => warning.is_about_safety())
+      == (warnings.for_offer(now.shelter, now.limits, offer, outlook)
+          .any(warning => warning.is_about_safety())
+        or is_cut_off(saved, now))
+  }
+}

@@ -32,6 +32,15 @@ spec fn OutingView.keeps_time(self, now: Conditions) -> Bool {
     and is_later_by(@departs_at, @ends_at, @tour_minutes)
 }
 
+// Whether it has the turn-back that was saved, if there is one, at its trails' current minutes.
+spec fn OutingView.shows_turn_back(self, saved: SavedOuting, now: Conditions) -> Bool {
+  turned = saved.turn_back else return @turn_back is none
+  way = @turn_back else return false
+  way.shows(turned)
+    and way.keeps_time(now, @ends_at)
+    and every at, leg in way.legs { leg == view_of(turned.way(now).legs[at], now.shelter.map) }
+}
+
 // The time between the arrival and the turnaround that's inside one of the spot's gaps.
 spec fn OutingView.clear_micros_of_stay(self, skies: Skies) -> Int {
   forecast = skies.by_spot.get(@spot_id) else return 0
@@ -68,6 +77,25 @@ spec fn is_cut_off(saved: SavedOuting, now: Conditions) -> Bool {
   saved.cut_off_place_id is some(id)
     and now.place_at.get(id) is some(place)
     and reaches_no_hut(now.shelter.map, place)
+}
+
+// Whether the outing should have this warning. Once there's a way back, the offer's only warnings
+// are of exposure, and only while it's watched.
+spec fn OutingView.is_due(self, warning: Warning, saved: SavedOuting, now: Conditions) -> Bool {
+  if warning is :cut_off(named) {
+    return saved.cut_off_place_id == named.place_id and is_cut_off(saved, now)
+  }
+
+  (map, offer) = (now.shelter.map, saved.plan.outing(now))
+  outlook = Outlook {
+    clear_minutes: @clear_minutes_now,
+    least_clear_minutes: saved.plan.needed_clear_minutes(),
+  }
+
+  is_of_offer = is_due_on_offer(warning, map, now.limits, offer, outlook)
+  (some(turned), some(way)) = (saved.turn_back, @turn_back) else return is_of_offer
+  is_due_on_way_back(warning, map, now.limits, offer.tour, turned.way(now), way.arrives_at)
+    or (is_of_offer and warning.is_about_exposure() and @watches_offer(now))
 }
 
 // Whether the group is cut off, or anything is wrong with the offer, or with the way back and a

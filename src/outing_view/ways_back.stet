@@ -79,6 +79,21 @@ pub proof fn sends_the_way_back(
   }
 }
 
+// A way back has no warnings of its own just when it keeps every rule, as the guide reads it.
+pub proof fn judges_the_way_as_sent(
+  turned: TurnBack,
+  now: Conditions,
+  tour: Tour,
+  way: TurnBackView,
+  of_way: [Warning],
+) {
+  require TurnBackView(turned.timed(now), now.shelter.map, tour.ends_at()) == way
+  require warnings.for_way_back(now.shelter, now.limits, tour, turned.way(now), way.arrives_at)
+    == of_way
+  claim now.shelter.map.places.get(tour.start) is some(start)
+    and of_way.is_empty() == way.keeps_rules(now, tour.limit(now.limits), start.id, tour.ends_at())
+}
+
 // Until something is reported, a way home can only be late, and a way to shelter can only be too
 // far from a hut or too cold. So neither is closed, and nor is its hut. That's apart from any
 // warnings about the offered route.
@@ -96,13 +111,19 @@ pub proof fn sends_a_sound_way_back(
   require way_back.find(now.shelter, now.limits, saved.plan.tour(now), from, wanted) == found
   require saved.turn_back == turn_back_of(found, now.shelter.map, leaves_at)
   require OutingView(saved, now, skies) == sent
-  claim every warning in turn_back_of(found, now.shelter.map, leaves_at)
-      .view(now, saved.plan.tour(now)).1 {
-    match found.goal {
-      :home => warning is :over_time(_)
-      :shelter => warning is :too_far_from_hut(_) | :too_cold
+  claim sent.turn_back is some(way)
+    and every warning in warnings.for_way_back(
+      now.shelter,
+      now.limits,
+      saved.plan.tour(now),
+      turn_back_of(found, now.shelter.map, leaves_at).way(now),
+      way.arrives_at,
+    ) {
+      match found.goal {
+        :home => warning is :over_time(_)
+        :shelter => warning is :too_far_from_hut(_) | :too_cold
+      }
     }
-  }
 
   claim if found.goal is :home { sent.turn_back?.to_id == sent.start_id }
   claim if found.goal is :home { sent.keeps_both_limits(saved.plan, now) }
