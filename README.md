@@ -1,36 +1,95 @@
 # Aurora Trails Near Shelter
 
-An HTTP service on Postgres that finds snowmobile outings to clear skies, on which guests are never
-too far along the trails from a warm hut. Managers map the trails and set a limit for each
-temperature. Wardens report huts, trail conditions and gaps in the clouds. Guides get a route, a
-turnaround time, and a warning if a closure, a delay, the cold or the clouds spoil the outing. A
-group that's already out can turn back, and is given a new way home or to the nearest hut. A guide
-can also give a group a tighter limit of its own.
+Lapland guides take guests out on snowmobiles to see the northern lights through gaps in the clouds,
+but the cold limits how far those guests may be from shelter. This HTTP service finds the outing
+with the most clear sky on which they're never too far along the trails from a warm hut.
+
+Managers map the trails and set a limit for each temperature. Wardens report which huts and trails
+are open, and when the sky will be clear, since no weather service is called. A guide gives the
+temperature, and gets a route and a turnaround time. If a closure, a delay, the cold or the clouds
+then spoil the outing, it has warnings, which the guide's app has to poll for. A group that's
+already out can turn back, and is given a new way home or to the nearest hut.
 
 ## Running it
-Postgres 14 or later has to be installed. This starts a development database, unless DATABASE_URL
-names one, and listens on 127.0.0.1:8080, unless HOST and PORT say otherwise.
+You need Stet, Postgres 14 or later, and curl 7.82 or later. These commands build the service, start
+it on a development database, and wait until it's ready. It listens on 127.0.0.1:8080 unless HOST
+and PORT say otherwise, and you can name a database of your own in DATABASE_URL. ADMIN_TOKEN is the
+first manager's token, and has to have at least 16 bytes.
 
-    stet build
-    export ADMIN_TOKEN=$(openssl rand -hex 16)    # the first manager's token
-    kit/bin/with-database tmp/main &
+```sh
+stet build
+export ADMIN_TOKEN=$(openssl rand -hex 16)
+kit/bin/with-database tmp/main &
+until curl -fs -o /dev/null 127.0.0.1:8080/healthz; do sleep 1; done
+api() { curl -sS -X "$1" "127.0.0.1:8080$2" -H "Authorization: Bearer $ADMIN_TOKEN" ${3:+--json} ${3:+"$3"}; echo; }
+```
 
-Once it's listening, map a lodge and a fell, and plan two hours at -18 °C:
+In this example the manager acts as the warden and the guide too. It starts from an empty database,
+so ids count from 1. First map three places and the trails between them, and allow 30 minutes from a
+hut down to -20 °C. Each `POST` replies with its id, as in `{"id":1}`, and these `PUT`s have no
+reply.
 
-    api() { curl -sS -X "$1" "127.0.0.1:8080$2" -H "Authorization: Bearer $ADMIN_TOKEN" ${3:+--json} ${3:+"$3"}; echo; }
-    api POST /places '{"name": "Lodge", "has_hut": true, "is_viewing_spot": false}'
-    api POST /places '{"name": "Fell", "has_hut": false, "is_viewing_spot": true}'
-    api POST /trails '{"name": "Fell track", "from_id": 1, "to_id": 2, "minutes": 25}'
-    api PUT /limits '{"bands": [{"down_to_celsius": -20, "minutes": 30}, {"down_to_celsius": -30, "minutes": 15}]}'
-    api PUT /places/1/hut '{"is_open": true}'
-    api PUT /trails/1/condition '{"is_open": true}'
-    api PUT /places/2/sky '{"gaps": [{"starts_at": "2027-01-01T00:00:00Z", "ends_at": "2099-01-01T00:00:00Z"}]}'
-    api POST /outings '{"start_id": 1, "tour_minutes": 120, "celsius": -18}'
+```sh
+api POST /places '{"name": "Lodge", "has_hut": true, "is_viewing_spot": false}'
+api POST /places '{"name": "Fell", "has_hut": false, "is_viewing_spot": true}'
+api POST /places '{"name": "Cabin", "has_hut": true, "is_viewing_spot": false}'
+api POST /trails '{"name": "Fell track", "from_id": 1, "to_id": 2, "minutes": 25}'
+api POST /trails '{"name": "Ridge", "from_id": 2, "to_id": 3, "minutes": 10}'
+api POST /trails '{"name": "River", "from_id": 3, "to_id": 1, "minutes": 30}'
+api PUT /limits '{"bands": [{"down_to_celsius": -20, "minutes": 30}]}'
+```
 
-The offer has 50 minutes of travel and 70 of viewing. Close the hut, and it's spoiled:
+A new hut or trail is closed until someone reports it open. Report them all, and a clear sky over
+Fell. Then plan two hours from Lodge at -18 °C, leaving now.
 
-    api PUT /places/1/hut '{"is_open": false}'
-    api GET /warnings
+```sh
+for id in 1 3; do api PUT /places/$id/hut '{"is_open": true}'; done
+for id in 1 2 3; do api PUT /trails/$id/condition '{"is_open": true}'; done
+api PUT /places/2/sky '{"gaps": [{"starts_at": "2027-01-01T00:00:00Z", "ends_at": "2099-01-01T00:00:00Z"}]}'
+api POST /outings '{"start_id": 1, "tour_minutes": 120, "celsius": -18}'
+```
+
+The offer goes to Fell by the Fell track, and has 70 minutes of viewing. Your times will differ.
+
+```json
+{"id":1,"guide_id":1,"start_id":1,"spot_id":2,"celsius":-18,"limit_minutes":30,
+ "tour_minutes":120,"travel_minutes":50,"viewing_minutes":70,"clear_minutes":70,"clear_minutes_now":70,
+ "departs_at":"2027-01-09T18:00:00.000Z","arrives_at":"2027-01-09T18:25:00.000Z",
+ "turnaround_at":"2027-01-09T19:35:00.000Z","ends_at":"2027-01-09T20:00:00.000Z",
+ "way_out":[{"trail_id":1,"from_id":1,"to_id":2,"minutes":25}],
+ "way_home":[{"trail_id":1,"from_id":2,"to_id":1,"minutes":25}],"warnings":[]}
+```
+
+Now the Fell track closes behind the group, and the guide's next poll lists the outing with a
+warning. From here on, `…` stands for the fields that are shown above.
+
+```sh
+api PUT /trails/1/condition '{"is_open": false}'
+api GET /warnings
+```
+```json
+{"outings":[{…,"warnings":[{"type":"trail_closed","trail_id":1}]}]}
+```
+
+The guide turns back from Fell, and is sent home by Cabin. That way is safe, so the warning is gone.
+
+```sh
+api PUT /outings/1/turn-back '{"from_id": 2}'
+```
+```json
+{…,"turn_back":{"goal":"home","from_id":2,"to_id":1,
+ "legs":[{"trail_id":2,"from_id":2,"to_id":3,"minutes":10},{"trail_id":3,"from_id":3,"to_id":1,"minutes":30}],
+ "minutes":40,"leaves_at":"2027-01-09T18:30:00.000Z","arrives_at":"2027-01-09T19:10:00.000Z",
+ "leave_by":"2027-01-09T19:20:00.000Z"},"warnings":[]}
+```
+
+Once the group is home, the guide ends the outing, which has no reply. The last line stops the
+service. Its database is kept, so the ids will be different if you run the example again.
+
+```sh
+api DELETE /outings/1
+kill $!
+```
 
 ### Upgrading
 **Stop every old copy before upgrading.** One that's left running keeps serving the upgraded
@@ -56,7 +115,7 @@ otherwise 200. Each check briefly opens a connection of its own, so leave Postgr
 | `PUT /limits` | manager | `bands`, each with `down_to_celsius` and `minutes` |
 | `PUT /places/:id/hut` | warden | `is_open`, `made_at` (as it begins to arrive) |
 | `PUT /trails/:id/condition` | warden | `is_open`, `delay_minutes` (0), `made_at` (as it begins to arrive) |
-| `PUT /places/:id/sky` | warden | `gaps`, each with `starts_at` and `ends_at` |
+| `PUT /places/:id/sky` | warden | `gaps`, each with `starts_at` and `ends_at`. They mustn't overlap. |
 | `GET /places`, `/trails`, `/limits`, `/places/:id/sky` | anyone | |
 | `POST /outings` | anyone | `start_id`, `tour_minutes`, `celsius`, `departs_at` (now), `least_clear_minutes` (15), `group_limit_minutes` (none) |
 | `GET /outings`, `/outings/:id` | its guide, or a manager | |
@@ -69,13 +128,15 @@ otherwise 200. Each check briefly opens a connection of its own, so leave Postgr
 Account 1 is the admin, whose only token is ADMIN_TOKEN. To replace it, change that setting and
 restart. Asking for a new one gets a 409 whose `code` is `token_is_a_setting`.
 
-If there's no outing to offer, the reply is a 409 whose `code` is `too_cold`,
-`start_too_far_from_hut` or `no_clear_sky_in_reach`. Before any search, a request can be refused
-with a 400 for `bad_departure` or `unknown_start`, or a 409 for `too_many_outings`.
+### Offers and warnings
+If there's no outing to offer, the reply is a 409 whose `code` is the first that applies of
+`too_cold`, `start_too_far_from_hut` and `no_clear_sky_in_reach`. Before any search, a request can
+be refused with a 400 for `bad_departure` or `unknown_start`, or a 409 for `too_many_outings`.
 
-An outing's `clear_minutes` are as offered. Its `clear_minutes_now` are those between its current
-`arrives_at` and `turnaround_at`, by the spot's current gaps, and are 0 if it's no longer a viewing
-spot. Its `warnings` each have a `type`:
+An outing's route, `viewing_minutes` and `clear_minutes` stay as they were offered. Its travel
+minutes, arrival, turnaround, limit and warnings follow the current reports and limits. Its
+`clear_minutes_now` are those between its current `arrives_at` and `turnaround_at`, by the spot's
+current gaps, and are 0 if it's no longer a viewing spot. Its `warnings` each have a `type`:
 
 | Type | Meaning |
 |-|-|
@@ -108,11 +169,14 @@ Below the coldest band it's too cold for every group, and there's no `limit_minu
 
 ### Turning back
 The group is given the quickest way to the outing's start that stays within the limit, however long
-that is. If there's none, or the guide asks for `shelter`, it's given the quickest way to the
-nearest open hut, which may be beyond the limit. Before any search, a request can be refused with a
-400 for `unknown_place` or `bad_time`, which changes nothing. A `leaves_at` is a bad time if it's
-both before the departure and more than an hour ago, or if it's over 366 days ahead. Left out, it's
-never refused.
+that is. If there's none, if it's too cold for any limit, or if the guide asks for `shelter`, it's
+given the quickest way to the nearest open hut, which may be beyond the limit. Of equally near huts
+that's the outing's start, and otherwise the one that was mapped first. Its goal is `shelter` even
+if it ends at the start.
+
+Before any search, a request can be refused with a 400 for `unknown_place` or `bad_time`, which
+changes nothing. A `leaves_at` is a bad time if it's both before the departure and more than an hour
+ago, or if it's over 366 days ahead. Left out, it's never refused.
 
 If no open hut can be reached, the reply is a 409 for `cut_off`, and any earlier way stays. The
 outing remembers that place, and has the warning `cut_off`, beside any others, whenever no open
@@ -135,135 +199,69 @@ before `departs_at`. Meanwhile the outing also has that route's `trail_closed`, 
 and `start_too_far_from_hut`, with none listed twice.
 
 ## What's proved, and what's tested
-These are proved for every map, forecast and table of limits.
+These are **proved** for every map, forecast and table of limits.
+- **An offer is safe.** It follows open trails, and at every second of the ride, open trails lead to
+  an open hut within both the table's limit and the group's. Travel and viewing fit the tour. Colder
+  weather never allows more.
+- **It's the best.** Its clear minutes are inside the reported gaps, and no safe trip that views
+  from one spot has more, by the forecast when it's planned. If the planner refuses, its reason is
+  true.
+- **A way back is the quickest** safe way home, if the guide wants that and there is one, and
+  otherwise the quickest open way to an open hut. The search finds none only if there is none.
+- **A guide is sent what was found,** whatever has been reported since, at the trails' current
+  minutes. A group that leaves at the turnaround time, or at `leave_by`, is home as the tour ends.
+- **An outing has a warning exactly when that's true,** as the tables above give it. So a way back
+  hides no closure on the offered route before `leaves_at`. Of the outings that `GET /warnings`
+  reads, it lists just those with a warning. If nothing has changed, an offer has none.
+- **A late report is refused** exactly when it says open and was made before the latest one.
 
-**The offer**
-- Its route joins the start and the spot along open trails, with no jumps. At every second of the
-  ride, open trails lead to an open hut within the limit. Closed trails never count.
-- Its clear minutes are the time during the stay that's inside a reported gap, rounded down, and are
-  at least as many as the guide asked for. That's by the forecast when it's planned, and no later.
-- No safe trip that views from one spot has more clear minutes, even by different ways out and home.
-  A tie goes to the shorter ride, and then to the spot that the planner was given first.
-- The planner refuses only if it's too cold, the start is too far from a hut, or no safe trip has
-  enough clear minutes. The reason is the first of those that applies.
-- The limit is that of the temperature's band, or the group's own if that's less. Below the coldest
-  band there's none, and colder weather never allows more.
+The proofs have these **limits and assumptions.**
+- They go by the reports and by the times that the guide gave, and not by where the group is. So a
+  group that's overdue isn't warned of that, and one that leaves later than it said is no longer
+  warned about the offered route. A way to shelter may be beyond both limits.
+- They stop short of the SQL statements and of writing the JSON, and they don't rule out a 500. They
+  rely on the claims of Stet's libraries, such as its search for shortest paths.
+- That a fresh offer has no warnings assumes that planning and sending read the same sky. A way
+  back's times are proved for rides of up to 2,000 years.
+- Some rules are checked as the service runs. The database refuses to delete a trail, move its ends
+  or change anything of a saved outing but its temperature, and the proofs of what's sent rely on
+  that. It also refuses to store a token for the admin. The order of the table of limits, and that a
+  spot's gaps don't overlap, are checked whenever they're saved, or read to plan or send an outing.
 
-**What a guide is sent**
-- The planner is given the guide's request and the map that was read. `POST /outings` passes only
-  the planner's offer on to be saved.
-- A saved outing is sent with the offer's start, spot, tour, group's limit, route, viewing minutes
-  and clear minutes, whatever has been reported or corrected since. Its way out is its way home in
-  reverse. Its limit and its warnings go by the temperature that's now saved with it.
-- If nothing has changed since the offer, it has no warnings, its `clear_minutes_now` equals its
-  `clear_minutes`, and its travel and viewing minutes add up to the tour's length. This assumes that
-  planning and sending read the same sky for the tour, which is only tested.
-- Its legs have their trails' current minutes, and the travel minutes and the arrival follow from
-  them. A group that leaves the spot at the turnaround time is home as the tour ends.
-- Its `clear_minutes_now` is the time from the arrival to the turnaround that's inside one of its
-  spot's gaps, rounded down. It's 0 if a delay puts the turnaround at or before the arrival.
+These are **only tested.**
+- Saving rows, reading them and handing them to the proved functions. That includes adding delays,
+  finding huts, spots and gaps in the order that breaks ties, saving a corrected temperature,
+  matching a way back to its outing, remembering and forgetting where a group was cut off, and
+  noting when a report began to arrive and keeping the latest time.
+- The JSON, each refusal's `code`, defaults, the refusals before a search, and that no warning is
+  listed twice. Every field of the server's outings is compared with a plain model that tries every
+  route, as conditions change, and each search alone is compared with it on 20,000 maps.
+- Who may do what, and that an ended token is refused, even in a request that's on its way. No reply
+  tells another guide or a warden of an outing, except that ids count all that have been planned.
+- Races, slow reports, retries, crashes, upgrades, that an older build doesn't start, and
+  `/healthz`.
+- The largest map that the quotas allow. On four cores a plan takes about 0.1 s there, and turning
+  back takes less. 100 guides who ask at once all have their plans in about 4 s, but that can be 18
+  s if they send idempotency keys. A guide's 100 outings with the longest ways back are listed in
+  about half a second.
 
-**Warnings, until the group turns back**
-- An outing has a warning exactly when that warning is true, with its type, its trail and its
-  minutes. A closed trail is only reported as closed.
-- It has `view_lost` exactly when `clear_minutes_now` is below the least that the guide planned
-  with. For an older outing that didn't save that, the least is 15, or its `clear_minutes` if fewer.
-- It has `no_time_at_spot` exactly when its travel minutes are at least the tour's. So it's warned
-  whenever the turnaround is at or before the arrival.
-- The other warnings are about safety, and those two never hide one. It has none about safety
-  exactly when the route is open, every point is within the limit, travel and viewing fit the tour,
-  and it doesn't have `cut_off`.
-- Of the outings that `GET /warnings` reads, it lists just those that have a warning.
-
-**Turning back**
-- The way starts where the guide said, and follows open trails with no jumps.
-- If the guide asks for home, and any way to the start is within the limit at every second and at
-  both ends, they're given such a way, and none is quicker.
-- Otherwise the way ends at an open hut, and no open way to any open hut is quicker. A tie goes to
-  the start, and then to the hut that the search was given first. The search finds no way only if no
-  open trails lead to an open hut.
-- The search is given the guide's request, and the outing and the map that were read. Only the way
-  that it finds is passed on to be saved.
-- A saved way is sent with the same goal, ends, legs and time of leaving, whatever has been reported
-  or corrected since. Turning back changes nothing else that's sent but the warnings.
-- Its legs have their trails' current minutes, and its `minutes` and `arrives_at` follow from them.
-  Only a way home has a `leave_by`, and a group that leaves then is home as the tour ends. The times
-  are proved for rides of up to 2,000 years.
-- Apart from `cut_off`, the outing has a warning exactly when that's true of the way back, with its
-  type, its trail or place and its minutes, or when it says that the offered route is closed or
-  beyond the limit while that's still watched. `GET /warnings` lists it if it has any.
-- It has none exactly when the way is open, every point is within the limit, it ends at home in time
-  or at an open hut, a route that's still watched is open and within the limit, and it doesn't have
-  `cut_off`.
-- Until the clock reaches `leaves_at`, the outing has `trail_closed` for each closed trail of the
-  offered route, and each warning that it's beyond the limit that it would have with no way back.
-- If nothing has changed since a way home was found, that way's only possible warning is
-  `over_time`. For a way to shelter, they're `too_far_from_hut` and `too_cold`.
-
-**Being cut off**
-- An outing that remembers a place has `cut_off` for it exactly while no open trails lead from there
-  to an open hut, with or without a way back. So it has it whenever the search would refuse that
-  place. Remembering the place and forgetting it are only tested.
-
-**Reports that arrive late**
-- Given the latest time at which a trail's or a hut's reports were made, one is refused exactly when
-  it says open, and its `made_at` or the start of its request is before that. So a closure is never
-  refused. That latest time never goes back, and a `made_at` in the future doesn't move it past the
-  start of its request. Noting that start, and saving and reading the latest time, are only tested.
-
-**A group's own limit**
-- If nothing has changed since an offer or a way home was found, every point of it is within the
-  group's limit, and within the table's too. A way to shelter may be beyond both.
-- Whatever has been reported or corrected since, if any point of the route is beyond either limit,
-  the outing has `too_far_from_hut`, `start_too_far_from_hut`, `trail_closed` or `too_cold`. Once the
-  group has turned back, this is said of the way back's trails, and the start if it's going home.
-
-All of this goes by the reports and by the times that the guide gave, and not by where the group is.
-The clock only says when to stop watching the offered route. So a group that's overdue isn't warned
-of that, and one that leaves later than it said is no longer warned about the offered route.
-
-The proofs stop short of the SQL statements and of writing the JSON, and they don't rule out a 500.
-They rely on the claims of Stet's libraries, such as its search for shortest paths.
-
-These are checked as the service runs:
-- The database refuses a commit that deletes a trail, moves its ends or changes anything of a saved
-  outing but its temperature. The proofs that a guide is sent the offer and the way back rely on
-  that.
-- The database refuses to store a token for the admin.
-- That the manager's table is in order, and that a spot's gaps don't overlap, is checked each time
-  that they're saved, or read to plan or send an outing.
-
-These are only tested:
-- The statements that save reports, outings and ways back and read them again, and the lines that
-  hand their rows to the proved functions. That includes adding a delay to a trail's minutes, finding
-  the huts, the spots and their gaps in the order that they were mapped, reading no gaps for a place
-  that's no longer a viewing spot, saving a corrected temperature, matching each outing with its way
-  back and the place where it was cut off, and taking those back.
-- The JSON, the `code` of each refusal, a request's defaults, the refusals before the search, such
-  as `bad_time`, and that no warning is listed twice.
-- For both, every field of the server's offers, ways back and warnings is compared with a plain
-  model that tries every route, while delays, trails' minutes, limits, huts, spots, temperatures,
-  the sky and the clock change, and the map grows. Half of those requests give the group a limit.
-  Each of the two searches alone is compared with it on 20,000 maps.
-- Who may do what. Each role tries each change to the map, the reports, the limits and the accounts.
-  Another guide or a warden gets the same replies whether or not an outing is kept, except that ids
-  count the outings that have been planned. Only its guide can correct an outing's temperature, turn
-  it back or take that back.
-- That each account has one working token, and that every route refuses one that's been ended, even
-  while the request is on its way.
-- Calls that race, slow reports that overlap, retries and crashes, and outings and reports that an
-  older build saved.
-- That a build with an older list of migrations doesn't start. Four real older builds were tried by
-  hand.
-- That `/healthz` fails and recovers with the database.
-- The largest map that the quotas allow. On four cores a plan takes about 0.1 s there, and 100
-  guides who ask at once all have theirs in about 4 s. By hand, that took up to 18 s if they sent
-  idempotency keys and few others had that day. Turning back is quicker than a plan. A guide's 100
-  outings, each with a way back past all 5,000 places, are listed in about half a second.
+To check all of this, run `stet prove --thorough` and then `stet test --thorough --scripts`.
 
 ## The code
-In src/, the rules use no database: terrain (quickest rides), shelter (acceptable trails), cold,
-sky, outing, planner, way_back and warnings. trips and lemmas/ are only for proofs. conditions,
-saved_outing and turn_back carry rows to the rules and back. accounts, places, trails, limits,
-forecasts, outings and turn_back_route have the routes, reports finds the reports that are stale,
-access says who may reach which rows, and database has the tables. NOTES.md has the smaller rules.
+NOTES.md has the rules that must always hold, and the smaller ones that aren't given here.
+
+| In src/ | What it has |
+|-|-|
+| main, access, database | Startup, who may reach which rows, and the tables |
+| accounts, places, trails, limits, forecasts, outings | The handlers, with their statements |
+| inputs, reports | Inputs that handlers share, and the rule for late reports |
+| terrain, shelter, cold, sky, outing | The rules on plain values: quickest rides, acceptable trails, limits, clear minutes and routes |
+| search, planner, trips | The search that offers and ways back share, the choice of an offer, and the trips that its proof sets it against |
+| turn_back/ | Turning back: its handlers, statements, search (way_back), saved row and reply |
+| conditions, saved_outing, saved_route | The current map, and saved outings and routes as they're found on it |
+| warnings | Which warnings an outing gets, starting at `for_outing` |
+| outing_view | An outing as it's sent. The rules and theorems about that are in outing_view/. |
+| scenes/ | Tests of the whole server, with a file for each subject, and helpers/ for what they share |
+| Other .tests files | Tests of the module beside them, and the plain model in plain_model and plain_service |
+
+The scripts in test/ run the built program on the largest map, and while its database is down.
