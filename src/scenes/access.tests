@@ -80,7 +80,7 @@ test "no reply tells another guide or a warden of an outing" {
       (add_account("aino", "guide"), add_account("eero", "guide"), add_account("ville", "warden"))
     _ = plan(eero, valley_wish)
 
-    // Ids count every outing that was ever planned (NOTES.md), so both worlds use one up.
+    // Ids count every outing that was ever planned (README.md), so both worlds use one up.
     _ = worlds.secretly_either(
       owner: aino,
       outsiders: [eero, ville, anonymous()],
