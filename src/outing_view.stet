@@ -4,11 +4,11 @@ part outing_view/rules, outing_view/offers, outing_view/limits, outing_view/ways
 
 import json { Json }
 import ./conditions { Conditions }
-import ./outing { Leg, Outing, Tour, fits_tour, is_route, minutes_along, stays_near_shelter }
+import ./outing { Outing, Tour, is_route, stays_near_shelter }
 import ./planner { Offer, Spot }
 import ./saved_outing { Plan, SavedOuting, plan_of }
 import ./saved_route {
-  LegView, are_within, is_later_by, is_same_leg, is_way, leg_is_found_again, legs_along, show_route,
+  LegView, are_within, is_later_by, is_same_leg, is_way, leg_is_found_again, show_route,
   shown_route_is_a_way, view_of,
 }
 import ./shelter { is_acceptable, reaches_hut, reaches_no_hut }

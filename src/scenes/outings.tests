@@ -48,28 +48,16 @@ test "a fresh offer has no warnings, and all of its clear minutes" {
 test "a refusal says why" {
   with_valley(() => {
     guide = add_account("aino", "guide")
-    for (reply, status, code) in [
-      (plan(guide, Wish { ..valley_wish, celsius: -31 }), 409, "too_cold"),
-      (
-        plan(guide, Wish { ..valley_wish, celsius: -21, start_id: lake }),
-        409,
-        "start_too_far_from_hut",
-      ),
-      (plan(guide, Wish { ..valley_wish, celsius: -21 }), 409, "no_clear_sky_in_reach"),
-      (
-        plan(guide, Wish { ..valley_wish, departs_at: today_at("12:00") }),
-        409,
-        "no_clear_sky_in_reach",
-      ),
-      (plan(guide, Wish { ..valley_wish, start_id: 99 }), 400, "unknown_start"),
-      (plan(guide, Wish { ..valley_wish, departs_at: today_at("08:59") }), 400, "bad_departure"),
-      (
-        plan(guide, Wish { ..valley_wish, departs_at: "9999-12-31T23:00:00Z" }),
-        400,
-        "bad_departure",
-      ),
+    for (wish, code, status) in [
+      (Wish { ..valley_wish, celsius: -31 }, "too_cold", 409),
+      (Wish { ..valley_wish, celsius: -21, start_id: lake }, "start_too_far_from_hut", 409),
+      (Wish { ..valley_wish, celsius: -21 }, "no_clear_sky_in_reach", 409),
+      (Wish { ..valley_wish, departs_at: today_at("12:00") }, "no_clear_sky_in_reach", 409),
+      (Wish { ..valley_wish, start_id: 99 }, "unknown_start", 400),
+      (Wish { ..valley_wish, departs_at: today_at("08:59") }, "bad_departure", 400),
+      (Wish { ..valley_wish, departs_at: "9999-12-31T23:00:00Z" }, "bad_departure", 400),
     ] {
-      expect_refusal(reply, code, status)
+      expect_refusal(plan(guide, wish), code, status)
     }
 
     _ = correct_place(fell, "Fell", is_viewing_spot: false)

@@ -2,7 +2,7 @@
 import json { Json }
 import sql { Row }
 import ../cold { Limits }
-import ../outing { Leg, Tour, is_route, minutes_along, in_reverse }
+import ../outing { Leg, Tour, in_reverse, is_route, minutes_along }
 import ../search { is_safe_way, no_way_is_a_shortcut }
 import ../shelter { Shelter, reaches_hut, reaches_no_hut }
 import ../terrain { Minutes, Ride, Terrain, is_no_shortcut }
