@@ -1,4 +1,4 @@
-// Every map has these four places, and the first few of these trails. So each has one id.
+// Every map has the first few of these places and trails. So each has one id.
 
 pub const cabin = 1
 pub const lodge = 2

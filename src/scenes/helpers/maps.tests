@@ -7,13 +7,13 @@ import ./requests {
   Wish, add_place, correct_place, gap, plan, post_trail, report_hut, report_sky, report_trail,
   set_limits,
 }
-import ./setup { add_account, set_clock, today_at, with_server }
+import ./setup { add_account, set_clock, today_at, with_rows, with_server }
 
 // The cabin and the lodge have open huts. Each trail is its two ends and its minutes, and is open.
-fn draw_map(spot: Int, trails: [(Int, Int, Int)]) {
+fn draw_map(trails: [(Int, Int, Int)]) {
   for name in ["Cabin", "Lodge"] { _ = report_hut(add_place(name, has_hut: true), true) }
-  _ = add_place("Lake", is_viewing_spot: spot == lake)
-  _ = add_place("Fell", is_viewing_spot: spot == fell)
+  _ = add_place("Lake")
+  _ = add_place("Fell", is_viewing_spot: true)
   for (from, to, minutes) in trails {
     _ = report_trail(post_trail(from, to, minutes).int_at("id"), true)
   }
@@ -24,7 +24,7 @@ fn draw_map(spot: Int, trails: [(Int, Int, Int)]) {
 // lodge (hut) --20-- lake --20-- fell (viewing spot) --5-- cabin (hut)
 pub fn with_valley(scene: fn()) {
   with_server(() => {
-    draw_map(spot: fell, [(lodge, lake, 20), (fell, lake, 20), (fell, cabin, 5)])
+    draw_map([(lodge, lake, 20), (fell, lake, 20), (fell, cabin, 5)])
     _ = report_sky(fell, [gap("21:00", "23:00")])
     _ = set_limits([(-10, 60), (-20, 30), (-30, 15)])
     scene()
@@ -36,23 +36,27 @@ pub const valley_wish = Wish { departs_at: today_at("20:00"), tour_minutes: 180,
 
 // ## The lake
 
-// lodge (hut) --25-- lake (viewing spot). The scene is given the guide, and the offer of outing 1.
-pub fn with_lake_outing(scene: fn(TestClient, Reply)) {
-  with_server(() => {
-    draw_map(spot: lake, [(lodge, lake, 25)])
-    _ = set_limits([(-10, 200), (-20, 30), (-30, 15)])
-    _ = report_sky(lake, [gap("18:30", "19:30")])
-    guide = add_account("aino", "guide")
-    scene(guide, plan(guide, Wish { least_clear_minutes: 30 }))
-  })
-}
-
-// The lake's map, for a database that an older build left.
+// lodge (hut) --25-- lake (viewing spot). As rows, it suits an older build's database too, and it
+// keeps each run of a simulation short.
 pub const lake_map_rows: Sql = """
   insert into place (name, is_viewing_spot, has_hut, is_hut_open)
   values ('Cabin', false, true, true), ('Lodge', false, true, true), ('Lake', true, false, false);
   insert into trail (name, from_id, to_id, minutes, is_open) values ('Track', 2, 3, 25, true)
   """
+
+// The scene is given the guide, and the offer of outing 1.
+pub fn with_lake_outing(scene: fn(TestClient, Reply)) {
+  rows: List<Sql> = [
+    lake_map_rows,
+    "insert into band values (-10, 200), (-20, 30), (-30, 15)",
+    "insert into gap values (3, '2027-03-01T18:30:00Z', '2027-03-01T19:30:00Z')",
+  ]
+
+  with_rows(rows, () => {
+    guide = add_account("aino", "guide")
+    scene(guide, plan(guide, Wish { least_clear_minutes: 30 }))
+  })
+}
 
 // ## The round
 
@@ -61,7 +65,7 @@ pub const lake_map_rows: Sql = """
 pub fn with_round_map(scene: fn(TestClient)) {
   with_server(() => {
     set_clock(today_at("12:00"))
-    draw_map(spot: fell, [
+    draw_map([
       (lodge, lake, 10),
       (lake, fell, 15),
       (fell, cabin, 10),

@@ -12,8 +12,10 @@ import /src/main
 const admin_token: Str = "the admin's token for tests"
 
 // The database is empty.
-pub fn with_server(scene: fn()) {
-  test_db.run(main.main, database.Migrations.steps, settings: ["ADMIN_TOKEN={admin_token}"], scene)
+pub fn with_server(scene: fn()) { with_rows([], scene) }
+
+pub fn with_rows(rows: [Sql], scene: fn()) {
+  with_upgrade(database.Migrations.steps.size, rows, scene)
 }
 
 // How many of the migrations each older build had.
