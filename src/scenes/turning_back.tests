@@ -2,7 +2,7 @@
 import sql
 import tasks
 import server/db
-import server/scenarios { Reply, TestClient, anonymous, kill, start }
+import server/scenarios { Reply, TestClient, anonymous, kill, start, wait }
 import server/test_db
 import /src/access { Role }
 import ./helpers/ids {
@@ -576,11 +576,19 @@ test "a cut_off doesn't use up its idempotency key, and a repeated way doesn't f
 test "turn-backs that race each other and a closure leave one whole way, and its warnings" {
   set_time_limit(120s)
   with_group_out((guide, _) => {
+    // Few orders save the way home last and before the closure, so some runs hold those two back.
+    lag = each(0s, 1s)
     statuses = simulate(only: [], () => {
       tasks.map_index(3, at => match at {
-        0 => turn_back(guide).status()
+        0 => {
+          wait(lag)
+          turn_back(guide).status()
+        }
         1 => turn_back(guide, lake, leaves_at: today_at("19:10"), goal: "shelter").status()
-        else => report_trail(lake_fell, false).status()
+        else => {
+          wait(lag * 2)
+          report_trail(lake_fell, false).status()
+        }
       })
     })
 
