@@ -241,8 +241,8 @@ These are **only tested.**
 - Races, slow reports, retries, crashes, upgrades, that an older build doesn't start, and
   `/healthz`.
 - The largest map that the quotas allow. On four cores a plan takes about 0.1 s there, and turning
-  back takes less. 100 guides who ask at once all have their plans in about 4 s, but that can be 18
-  s if they send idempotency keys. A guide's 100 outings with the longest ways back are listed in
+  back takes less. 100 guides who ask at once all have their plans in about 4 s, but that can be
+  18 s if they send idempotency keys. A guide's 100 outings with the longest ways back are listed in
   about half a second.
 
 To check all of this, run `stet prove --thorough` and then `stet test --thorough --scripts`.
